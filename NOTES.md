@@ -1,0 +1,14 @@
+# Notes
+
+## Open questions
+- Should a frosted panel pick up colors from just outside it? SPEC.md says "the colors beneath it",
+  so it doesn't: it blurs only its own rectangle, as far as that lies in the image.
+- Should a shadow also darken the pixels that its card covers? SPEC.md says "under a card". It
+  doesn't, since the shadow would show through a frosted card and turn it gray.
+
+## Rules that must always hold
+1. Every pixel matches a plain version that adds up each window afresh and rounds the same way.
+2. Blurring an image of one flat color leaves it unchanged, right up to the borders.
+3. Frosting a panel never alters a pixel outside it, even in its rounded corners.
+4. A card may be any size and lie anywhere, even off the screen, without a crash.
+5. A few dozen screens of about two million pixels render in seconds.
