@@ -29,3 +29,23 @@ pub fn blurred_line(line: [u8], softness: u8) -> List<u8> {
   [first, second, third] = box_widths(softness)
   box(box(box(line, first), second), third)
 }
+
+// Blurs every column and then every row, of a picture that has `depth` bytes to a pixel.
+pub fn blurred(pixels: [u8], width: Int, height: Int, depth: Int, softness: u8) -> List<u8> {
+  var out = copy pixels
+  for channel in 0..depth {
+    for x in 0..width {
+      column = List.filled_by(height, y => out[(y * width + x) * depth + channel])
+      for y, byte in blurred_line(column, softness) {
+        out[(y * width + x) * depth + channel] = byte
+      }
+    }
+
+    for y in 0..height {
+      row = List.filled_by(width, x => out[(y * width + x) * depth + channel])
+      for x, byte in blurred_line(row, softness) { out[(y * width + x) * depth + channel] = byte }
+    }
+  }
+
+  out
+}
