@@ -1,0 +1,18 @@
+// Colors, and how they're mixed into pixels.
+
+// An alpha of 0 is clear and 255 is opaque. The other channels aren't premultiplied.
+pub data Color { red: u8, green: u8, blue: u8, alpha: u8 = 255 }
+
+// Returns the pixel that the color would be if it were opaque.
+pub fn Color.opaque(self) -> [u8; 4] { [@red, @green, @blue, 255] }
+
+// Goes weight / 255 of the way from one byte to another, and rounds to the nearest.
+pub inline fn mix(from: u8, to: u8, weight: u8) -> u8 {
+  claim min(from, to) <= result <= max(from, to)
+  claim if weight == 0 { result == from }
+  claim if weight == 255 { result == to }
+
+  // The total is at most 255 * 255 + 127, so nothing wraps.
+  total = u16(from) *% u16(255 - weight) +% u16(to) *% u16(weight) +% 127
+  u8.wrap(total / 255)
+}

@@ -1,0 +1,52 @@
+import frost { Color, Image }
+import ./plain
+import ./samples { Side }
+
+expect Image.filled(2, 1, Color { red: 255, green: 100, blue: 0, alpha: 51 }).pixels
+  == [51, 20, 0, 51, 51, 20, 0, 51]
+
+test "a blur matches the plain version" (width: Side, height: Side, softness: u8) {
+  var image = samples.noise(width, height)
+  expected = plain.blurred(image.pixels, width, height, 4, softness)
+  image.blur(softness)
+  expect image.pixels == expected
+}
+
+test "a flat color is unchanged" (width: Side, height: Side, color: Color, softness: u8) {
+  var image = Image.filled(width, height, color)
+  image.blur(softness)
+  expect image == Image.filled(width, height, color)
+}
+
+test "every flat value is unchanged at every softness" {
+  // The 64 images have each of the 256 values in one of their channels.
+  for softness in 0..=255 {
+    for n in 0..64 {
+      pixels = List.filled_by(4 * 4, i => u8(4 * n + i % 4))
+      var image = Image { width: 2, height: 2, pixels }
+      image.blur(u8(softness))
+      expect image.pixels == pixels
+    }
+  }
+}
+
+test "a softness of 0 changes nothing" {
+  var image = samples.noise(19, 21)
+  image.blur(0)
+  expect image == samples.noise(19, 21)
+}
+
+// This doesn't use the plain version, so it would catch a mistake that the two share.
+test "a sharp edge becomes a Gaussian's slope, to within 2% of white" {
+  softness = each(8, 15, 32, 61)
+  width = 8 * softness
+  pixels = List.filled_by(4 * width, i => if i / 4 < width / 2 { u8(0) } else { u8(255) })
+  var image = Image { width, height: 1, pixels }
+  image.blur(u8(softness))
+
+  bell = List.filled_by(width + 1, i => (-2.0 * (F64(i - width / 2) / F64(softness)).powi(2)).exp())
+  for x in 0..width {
+    expected = 255.0 * bell[..=x].sum() / bell.sum()
+    expect (F64(image.pixel(x, 0)[0]) - expected).abs() < 0.02 * 255.0
+  }
+}
