@@ -1,0 +1,60 @@
+// A card's shape, which is a rectangle with rounded corners.
+
+// These have 32 bits so that the square of a distance fits in an Int.
+pub type Offset = Int where -(1 << 31) <= it < 1 << 31
+pub type Length = Int where 0 <= it < 1 << 31
+
+// x and y are the top left pixel. A corner radius beyond half of the shorter side counts as that
+// half, rounded down.
+pub data Card { x: Offset, y: Offset, width: Length, height: Length, corner_radius: Length = 0 }
+
+// The columns or rows from `start` up to but not including `end`.
+pub data Span { start: Int, end: Int } where start <= end
+
+pub fn Span.size(self) -> Int { @end - @start }
+
+pub fn Span.has(self, at: Int) -> Bool { @start <= at < @end }
+
+// Returns the part that's inside the bounds. Even if it's empty, it lies within them.
+pub fn Span.inside(self, bounds: Span) -> Span {
+  Span { start: @start.clamp(bounds.start, bounds.end), end: @end.clamp(bounds.start, bounds.end) }
+}
+
+pub fn Card.columns(self) -> Span { Span { start: @x, end: @x + @width } }
+
+pub fn Card.rows(self) -> Span { Span { start: @y, end: @y + @height } }
+
+pub fn Card.radius(self) -> Length { min(@corner_radius, min(@width, @height) / 2) }
+
+// Returns how much of a pixel the card covers, from 0 for none to 255 for all. In a corner, that
+// falls evenly as the pixel's center goes from half a pixel inside the arc to half a pixel outside.
+pub fn Card.coverage(self, x: Int, y: Int) -> u8 {
+  if not @columns().has(x) or not @rows().has(y) { return 0 }
+
+  across = half_pixels_into_corner(x, @columns(), @radius())
+  down = half_pixels_into_corner(y, @rows(), @radius())
+  if across == 0 or down == 0 { return 255 }
+
+  distance = F64(across * across + down * down).sqrt() / 2.0
+  u8((255.0 * (F64(@radius()) + 0.5 - distance)).round().to_int_clamped(0, 255))
+}
+
+// Returns columns that the card covers completely in one of its rows. That's all but the ends of a
+// row that has corners, so that few pixels need their coverage worked out.
+pub fn Card.solid_columns(self, y: Int) -> Span {
+  require @rows().has(y)
+
+  down = half_pixels_into_corner(y, @rows(), @radius())
+  if down == 0 { return @columns() }
+
+  // A pixel is solid if its center is at least half a pixel inside the arc.
+  limit = 2 * @radius() - 1
+  inset = @radius() - ((limit * limit - down * down).isqrt() + 1) / 2
+  Span { start: @x + inset, end: @x + @width - inset }
+}
+
+// Returns how far a pixel's center lies beyond the straight part of a side, or 0 if it doesn't.
+fn half_pixels_into_corner(at: Int, side: Span, radius: Length) -> Int {
+  center = 2 * at + 1
+  max(0, max(2 * (side.start + radius) - center, center - 2 * (side.end - radius)))
+}
