@@ -6,9 +6,15 @@
 pub module
 
 import ./blur/plane { Layout }
+import ./draw/card as cards
 import ./draw/paint
+import ./draw/panel
 
+pub type Card = cards.Card
+pub type Offset = cards.Offset
+pub type Length = cards.Length
 pub type Color = paint.Color
+pub type Frost = panel.Frost
 
 // Rows from the top down, with nothing between them. A pixel is four bytes: red, green, blue and
 // alpha, with the first three premultiplied by the alpha. That's plain RGBA if it's opaque.
@@ -34,4 +40,10 @@ pub fn Image.blur(edit self, softness: u8) {
   stride = 4 * @width
   half = plane.start<4>(@pixels, Layout { width: @width, height: @height, stride }, softness)
   half.finish(edit @pixels, stride, (_, blurred, edit row) => row.copy_from(blurred))
+}
+
+// Blurs what's beneath the card, and lays the tint over it. The blur reads only the part of the
+// card's rectangle that's in the image, as if there were a mirror along each side of that.
+pub fn Image.frost_panel(edit self, card: Card, frost: Frost) {
+  panel.draw(edit @pixels, @width, @height, card, frost)
 }

@@ -9,22 +9,27 @@ pub type Length = Int where 0 <= it < 1 << 31
 pub data Card { x: Offset, y: Offset, width: Length, height: Length, corner_radius: Length = 0 }
 
 // The columns or rows from `start` up to but not including `end`.
-pub data Span { start: Int, end: Int } where start <= end
+internal data Span { start: Int, end: Int } where start <= end
 
-pub fn Span.size(self) -> Int { @end - @start }
+internal fn Span.size(self) -> Int { @end - @start }
 
-pub fn Span.has(self, at: Int) -> Bool { @start <= at < @end }
+internal fn Span.has(self, at: Int) -> Bool { @start <= at < @end }
 
 // Returns the part that's inside the bounds. Even if it's empty, it lies within them.
-pub fn Span.inside(self, bounds: Span) -> Span {
+internal fn Span.inside(self, bounds: Span) -> Span {
   Span { start: @start.clamp(bounds.start, bounds.end), end: @end.clamp(bounds.start, bounds.end) }
 }
 
-pub fn Card.columns(self) -> Span { Span { start: @x, end: @x + @width } }
+// Returns the parts that come before and after an inner span.
+internal fn Span.around(self, inner: Span) -> [Span; 2] {
+  [Span { start: @start, end: inner.start }, Span { start: inner.end, end: @end }]
+}
 
-pub fn Card.rows(self) -> Span { Span { start: @y, end: @y + @height } }
+internal fn Card.columns(self) -> Span { Span { start: @x, end: @x + @width } }
 
-pub fn Card.radius(self) -> Length { min(@corner_radius, min(@width, @height) / 2) }
+internal fn Card.rows(self) -> Span { Span { start: @y, end: @y + @height } }
+
+internal fn Card.radius(self) -> Length { min(@corner_radius, min(@width, @height) / 2) }
 
 // Returns how much of a pixel the card covers, from 0 for none to 255 for all. In a corner, that
 // falls evenly as the pixel's center goes from half a pixel inside the arc to half a pixel outside.
@@ -41,7 +46,7 @@ pub fn Card.coverage(self, x: Int, y: Int) -> u8 {
 
 // Returns columns that the card covers completely in one of its rows. That's all but the ends of a
 // row that has corners, so that few pixels need their coverage worked out.
-pub fn Card.solid_columns(self, y: Int) -> Span {
+internal fn Card.solid_columns(self, y: Int) -> Span {
   require @rows().has(y)
 
   down = half_pixels_into_corner(y, @rows(), @radius())

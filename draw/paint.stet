@@ -16,3 +16,11 @@ pub inline fn mix(from: u8, to: u8, weight: u8) -> u8 {
   total = u16(from) *% u16(255 - weight) +% u16(to) *% u16(weight) +% 127
   u8.wrap(total / 255)
 }
+
+// Sets a run of pixels to those of `source` with the color laid over them.
+pub simd fn tint(source: [u8], color: Color, edit out: [u8]) {
+  require out.size == source.size
+
+  pixel = color.opaque()
+  for i in 0..out.size { out[i] = mix(source[i], pixel[i % 4], color.alpha) }
+}

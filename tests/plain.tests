@@ -1,5 +1,7 @@
 // The plain version, which adds up each window afresh. It's written from README.md, and must share
-// no code with the package.
+// no code with the package, apart from its records.
+
+import frost { Card, Color, Frost, Image }
 
 pub fn box_widths(softness: Int) -> [Int; 3] {
   if softness == 0 { return [1, 1, 1] }
@@ -44,6 +46,49 @@ pub fn blurred(pixels: [u8], width: Int, height: Int, depth: Int, softness: u8) 
     for y in 0..height {
       row = List.filled_by(width, x => out[(y * width + x) * depth + channel])
       for x, byte in blurred_line(row, softness) { out[(y * width + x) * depth + channel] = byte }
+    }
+  }
+
+  out
+}
+
+fn mixed(from: u8, to: u8, weight: u8) -> u8 {
+  rounded(Int(from) * (255 - Int(weight)) + Int(to) * Int(weight), 255)
+}
+
+fn channels(color: Color) -> [u8; 4] { [color.red, color.green, color.blue, 255] }
+
+pub fn coverage(card: Card, x: Int, y: Int) -> u8 {
+  if x < card.x or x >= card.x + card.width or y < card.y or y >= card.y + card.height { return 0 }
+
+  // Find the nearest point of the rectangle that joins the centers of the corners' arcs.
+  radius = min(card.corner_radius, min(card.width / 2, card.height / 2))
+  (center_x, center_y) = (F64(x) + 0.5, F64(y) + 0.5)
+  dx = center_x - center_x.clamp(F64(card.x + radius), F64(card.x + card.width - radius))
+  dy = center_y - center_y.clamp(F64(card.y + radius), F64(card.y + card.height - radius))
+  if dx == 0.0 or dy == 0.0 { return 255 }
+
+  share = (F64(radius) + 0.5 - (dx * dx + dy * dy).sqrt()).clamp(0.0, 1.0)
+  u8((255.0 * share).round().to_int() else panic("a share is between 0 and 1"))
+}
+
+pub fn frosted(image: Image, card: Card, frost: Frost) -> List<u8> {
+  xs = List.filled_by(image.width, x => x).filter(x => card.x <= x < card.x + card.width)
+  ys = List.filled_by(image.height, y => y).filter(y => card.y <= y < card.y + card.height)
+  var beneath = List<u8>()
+  for y in ys {
+    for x in xs { beneath.extend(image.pixels.chunk(y * image.width + x, 4)) }
+  }
+
+  soft = blurred(beneath, xs.size, ys.size, 4, frost.softness)
+  var out = copy image.pixels
+  for j, y in ys {
+    for i, x in xs {
+      for c, tint in channels(frost.tint) {
+        glass = mixed(soft[4 * (j * xs.size + i) + c], tint, frost.tint.alpha)
+        at = 4 * (y * image.width + x) + c
+        out[at] = mixed(out[at], glass, coverage(card, x, y))
+      }
     }
   }
 

@@ -1,7 +1,8 @@
 // Inputs that several tests share.
 
-import frost { Image }
+import frost { Card, Image }
 import random
+import sim
 
 pub type Side = Int where 0 <= it <= 40
 
@@ -15,4 +16,20 @@ pub fn noise(width: Size, height: Size) -> Image {
   }
 
   Image { width, height, pixels }
+}
+
+// Returns a card that usually overlaps the image, and often hangs over its borders.
+pub fn card_near(image: Image) -> Card {
+  Card {
+    x: Sim.below(image.width + 12) - 10,
+    y: Sim.below(image.height + 12) - 10,
+    width: Sim.below(image.width + 20),
+    height: Sim.below(image.height + 20),
+    corner_radius: Sim.below(sim.one_of([3, 12, 40])),
+  }
+}
+
+// Whether no channel is brighter than its pixel's alpha allows.
+pub fn is_premultiplied(image: Image) -> Bool {
+  image.pixels.chunks(4).all(pixel => pixel.all(channel => channel <= pixel[3]))
 }
