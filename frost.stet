@@ -9,12 +9,14 @@ import ./blur/plane { Layout }
 import ./draw/card as cards
 import ./draw/paint
 import ./draw/panel
+import ./draw/shadow as shadows
 
 pub type Card = cards.Card
 pub type Offset = cards.Offset
 pub type Length = cards.Length
 pub type Color = paint.Color
 pub type Frost = panel.Frost
+pub type Shadow = shadows.Shadow
 
 // Rows from the top down, with nothing between them. A pixel is four bytes: red, green, blue and
 // alpha, with the first three premultiplied by the alpha. That's plain RGBA if it's opaque.
@@ -46,4 +48,10 @@ pub fn Image.blur(edit self, softness: u8) {
 // card's rectangle that's in the image, as if there were a mirror along each side of that.
 pub fn Image.frost_panel(edit self, card: Card, frost: Frost) {
   panel.draw(edit @pixels, @width, @height, card, frost)
+}
+
+// Draws the card's blurred silhouette in the shadow's color. What the card itself covers is left
+// alone, so that the shadow doesn't show through a frosted card.
+pub fn Image.cast_shadow(edit self, card: Card, shadow: Shadow) {
+  shadows.draw(edit @pixels, @width, @height, card, shadow)
 }

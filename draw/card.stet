@@ -15,6 +15,14 @@ internal fn Span.size(self) -> Int { @end - @start }
 
 internal fn Span.has(self, at: Int) -> Bool { @start <= at < @end }
 
+internal fn Span.moved(self, offset: Int) -> Span {
+  Span { start: @start + offset, end: @end + offset }
+}
+
+internal fn Span.grown(self, margin: Size) -> Span {
+  Span { start: @start - margin, end: @end + margin }
+}
+
 // Returns the part that's inside the bounds. Even if it's empty, it lies within them.
 internal fn Span.inside(self, bounds: Span) -> Span {
   Span { start: @start.clamp(bounds.start, bounds.end), end: @end.clamp(bounds.start, bounds.end) }

@@ -1,7 +1,7 @@
 // The plain version, which adds up each window afresh. It's written from README.md, and must share
 // no code with the package, apart from its records.
 
-import frost { Card, Color, Frost, Image }
+import frost { Card, Color, Frost, Image, Shadow }
 
 pub fn box_widths(softness: Int) -> [Int; 3] {
   if softness == 0 { return [1, 1, 1] }
@@ -88,6 +88,44 @@ pub fn frosted(image: Image, card: Card, frost: Frost) -> List<u8> {
         glass = mixed(soft[4 * (j * xs.size + i) + c], tint, frost.tint.alpha)
         at = 4 * (y * image.width + x) + c
         out[at] = mixed(out[at], glass, coverage(card, x, y))
+      }
+    }
+  }
+
+  out
+}
+
+// Returns the middle of a line after the three boxes, which is all that they can see whole.
+fn blurred_middle(line: [u8], softness: u8) -> List<u8> {
+  var out = copy line
+  for width in box_widths(softness) {
+    out = List.filled_by(
+      out.size - width + 1,
+      i => rounded(out[i..i + width].sum(byte => Int(byte)), width),
+    )
+  }
+
+  out
+}
+
+// A silhouette goes on forever, so this uses no mirrors, and looks beyond the image instead.
+pub fn shadowed(image: Image, card: Card, shadow: Shadow) -> List<u8> {
+  margin = box_widths(shadow.softness).sum(width => width / 2)
+  columns = List.filled_by(image.width + 2 * margin, i => {
+    column = List.filled_by(
+      image.height + 2 * margin,
+      j => coverage(card, i - margin - shadow.offset_x, j - margin - shadow.offset_y),
+    )
+    blurred_middle(column, shadow.softness)
+  })
+
+  var out = copy image.pixels
+  for y in 0..image.height {
+    for x, strength in blurred_middle(columns.map(column => column[y]), shadow.softness) {
+      weight = mixed(0, shadow.color.alpha, mixed(strength, 0, coverage(card, x, y)))
+      for c, byte in channels(shadow.color) {
+        at = 4 * (y * image.width + x) + c
+        out[at] = mixed(out[at], byte, weight)
       }
     }
   }

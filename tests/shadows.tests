@@ -1,0 +1,95 @@
+import frost { Card, Color, Image, Offset, Shadow }
+import sim
+import ./plain
+import ./samples { Side }
+
+const ink = Color { red: 20, green: 10, blue: 60, alpha: 230 }
+
+// The plain version's work grows with the cube of the softness, so the softest have their own test.
+type Softness = u8 where it <= 24
+
+fn expect_plain(take image: Image, card: Card, shadow: Shadow) {
+  expected = plain.shadowed(image, card, shadow)
+  image.cast_shadow(card, shadow)
+  expect image.pixels == expected
+  expect samples.is_premultiplied(image)
+}
+
+test "a shadow matches the plain version" (
+  width: Side,
+  height: Side,
+  softness: Softness,
+  color: Color,
+) {
+  image = samples.noise(width, height)
+  shadow = Shadow { softness, color, offset_x: Sim.below(31) - 15, offset_y: Sim.below(31) - 15 }
+  expect_plain(image, samples.card_near(image), shadow)
+}
+
+test "any card and offset match the plain version" (
+  card: Card,
+  offset_x: Offset,
+  offset_y: Offset,
+  softness: Softness,
+) {
+  expect_plain(samples.noise(21, 18), card, Shadow { softness, color: ink, offset_x, offset_y })
+}
+
+test "the softest shadows match the plain version" {
+  set_time_limit(120s)
+  card = Card { x: 8, y: -200, width: 300, height: 206, corner_radius: 30 }
+  expect_plain(samples.noise(16, 12), card, Shadow {
+    softness: each(100, 255),
+    color: ink,
+    offset_y: 5,
+  })
+}
+
+test "a card may be over any border or corner, or cast its shadow from beyond it" {
+  card = Card {
+    x: each(-60, -42, -9, 10, 40, 62),
+    y: each(-50, -37, -9, 8, 30, 52),
+    width: 40,
+    height: 35,
+    corner_radius: 5,
+  }
+
+  expect_plain(samples.noise(60, 50), card, Shadow {
+    softness: 6,
+    color: ink,
+    offset_x: -2,
+    offset_y: 3,
+  })
+}
+
+test "a huge card far away can cast its shadow on the image" {
+  card = Card {
+    x: -(1 << 31),
+    y: -(1 << 31),
+    width: (1 << 31) - 1,
+    height: (1 << 31) - 1,
+    corner_radius: 6,
+  }
+
+  shadow = Shadow {
+    softness: 5,
+    color: ink,
+    offset_x: each(12, (1 << 31) - 1),
+    offset_y: each(12, (1 << 31) - 1),
+  }
+
+  expect_plain(samples.noise(20, 20), card, shadow)
+}
+
+test "a shadow fades away from its card, and leaves the card's own pixels alone" {
+  var image = Image.filled(12, 1, Color { red: 255, green: 255, blue: 255 })
+  card = Card { x: 3, y: -50, width: 4, height: 100 }
+  image.cast_shadow(card, Shadow {
+    softness: 3,
+    color: Color { red: 0, green: 0, blue: 0 },
+    offset_x: 1,
+  })
+
+  expect List.filled_by(12, x => image.pixel(x, 0)[0])
+    == [255, 246, 217, 255, 255, 255, 255, 94, 161, 217, 246, 255]
+}
