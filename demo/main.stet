@@ -1,10 +1,12 @@
-// Renders 36 made-up screens and says how long that took. Given a folder, it also saves them there.
+// Renders 36 made-up screens and says how long that took. Given a folder, it also saves the first
+// few there.
 
 import io
 import ./bmp
 import ./screens
 
 const screen_count = 36
+const saved_count = 3
 
 fn main() -> u8 {
   args = Env.args()
@@ -18,7 +20,7 @@ fn main() -> u8 {
     start = Clock.monotonic()
     image = screens.render(number)
     spent += Clock.monotonic() - start
-    if args is [folder] {
+    if number < saved_count and args is [folder] {
       io.make_folders("{folder}")
       io.save("{folder}/screen-{number.zero_pad(2)}.bmp", bmp.encode(image), durable: false)
     }

@@ -1,0 +1,76 @@
+// Compares an optimized build with the plain version. The other tests run vector code a lane at a
+// time, on one thread, so only this one tries the real instructions and whole screens.
+
+import frost { Card, Color, Frost, Image, Shadow }
+import random { Rng }
+import ./plain
+
+data Mismatch { effect: Text, width: Size, height: Size, softness: u8 }
+
+fn main() {
+  var rng = random.new(1)
+  for softness in 0..=255 {
+    (width, height) = (rng.between(1, 90), rng.between(1, 90))
+    card = Card {
+      x: rng.between(-20, width / 2),
+      y: rng.between(-20, height / 2),
+      width: rng.between(21, 120),
+      height: rng.between(21, 120),
+      corner_radius: rng.below(40),
+    }
+
+    compare(noise(width, height, edit rng), card, u8(softness), any_color(edit rng))
+  }
+
+  screen = noise(1920, 1080, edit rng)
+  for card in [
+    Card { x: 101, y: 67, width: 1703, height: 931, corner_radius: 48 },
+    Card { x: -300, y: 500, width: 2000, height: 900, corner_radius: 450 },
+  ] {
+    compare(screen, card, u8(rng.between(10, 30)), any_color(edit rng))
+  }
+
+  Console.print("every pixel matches")
+}
+
+fn compare(image: Image, card: Card, softness: u8, color: Color) {
+  mismatch = Mismatch { effect: "", width: image.width, height: image.height, softness }
+
+  var blurred = copy image
+  blurred.blur(softness)
+  if blurred.pixels != plain.blurred(image.pixels, image.width, image.height, 4, softness) {
+    fail Mismatch { ..mismatch, effect: "blur" }
+  }
+
+  var frosted = copy image
+  frost = Frost { softness, tint: color }
+  frosted.frost_panel(card, frost)
+  if frosted.pixels != plain.frosted(image, card, frost) {
+    fail Mismatch { ..mismatch, effect: "frost" }
+  }
+
+  var shadowed = copy image
+  shadow = Shadow { softness, color, offset_x: -3, offset_y: softness / 4 }
+  shadowed.cast_shadow(card, shadow)
+  if shadowed.pixels != plain.shadowed(image, card, shadow) {
+    fail Mismatch { ..mismatch, effect: "shadow" }
+  }
+}
+
+// Random bytes over large squares of dark and light, which a wide blur doesn't turn to a flat gray.
+fn noise(width: Size, height: Size, edit rng: Rng) -> Image {
+  var pixels = rng.bytes(4 * width * height)
+  for i, edit byte in pixels {
+    (x, y) = (i / 4 % width, i / 4 / width)
+    if (x / 37 + y / 29 + i % 4) % 3 == 0 {
+      byte = if i % 2 == 0 { 0 } else { 255 }
+    }
+  }
+
+  Image { width, height, pixels }
+}
+
+fn any_color(edit rng: Rng) -> Color {
+  bytes = rng.bytes(4)
+  Color { red: bytes[0], green: bytes[1], blue: bytes[2], alpha: bytes[3] }
+}
