@@ -79,6 +79,7 @@ simd fn load(pixels: [u8], stride: Size, size: Size, edit rows: [Row]) {
 
   for y, edit row in rows {
     at = y * stride
+    pixels.prefetch(at + 2 * lanes - 1)  // The next strip will want this.
     if size == lanes {
       row.copy_from(pixels[at..at + lanes])  // A fixed size makes this a vector move, not a call.
     } else {

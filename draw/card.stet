@@ -48,7 +48,12 @@ pub fn Card.coverage(self, x: Int, y: Int) -> u8 {
   down = half_pixels_into_corner(y, @rows(), @radius())
   if across == 0 or down == 0 { return 255 }
 
-  distance = F64(across * across + down * down).sqrt() / 2.0
+  // Most of the pixels that get this far are well outside the arc, and need no square root.
+  squared = across * across + down * down
+  outer = 2 * @radius() + 1
+  if squared >= outer * outer { return 0 }
+
+  distance = F64(squared).sqrt() / 2.0
   u8((255.0 * (F64(@radius()) + 0.5 - distance)).round().to_int_clamped(0, 255))
 }
 

@@ -29,8 +29,8 @@ internal fn Silhouette.new(
 }
 
 // Returns the strengths in some of the wanted columns of a wanted row.
-internal fn Silhouette.run(self, columns: Span, y: Int) -> [u8] {
-  row = @strengths.chunk(y - @rows.start, @columns.size())
+internal fn Silhouette.run(self, columns: Span, y: Int) -> edit [u8] {
+  edit row = @strengths.chunk(y - @rows.start, @columns.size())
   row[columns.start - @columns.start..columns.end - @columns.start]
 }
 
