@@ -47,3 +47,13 @@ pub fn Divider.new(radius: Radius) -> Divider {
 pub inline fn Divider.mean(self, biased_sum: u16) -> u8 {
   u8.wrap(u16.wrap((u32(biased_sum) * u32(@multiplier)) >> 16) >> @shift)
 }
+
+// The multiply and shift give the mean rounded to the nearest, for every sum that a box can have.
+pub proof fn means_are_exact(radius: Radius, sum: u16) {
+  require sum <= 255 * (2 * radius + 1)
+
+  spec divider = Divider(radius)
+
+  claim sum + divider.bias <= 0xffff
+  claim divider.mean(sum + divider.bias) == (sum + radius) / (2 * radius + 1) by { cases radius }
+}
