@@ -47,6 +47,12 @@ pub fn Image.blur(edit self, softness: u8) {
 // Blurs what's beneath the card, and lays the tint over it. The blur reads only the part of the
 // card's rectangle that's in the image, as if there were a mirror along each side of that.
 pub fn Image.frost_panel(edit self, card: Card, frost: Frost) {
+  // No pixel outside the card changes.
+  claim @width == old @width and @height == old @height
+  claim every y in 0..@height {
+    every x in 0..@width { card.touches(x, y) or @pixel(x, y) == (old self).pixel(x, y) }
+  }
+
   panel.draw(edit @pixels, @width, @height, card, frost)
 }
 

@@ -39,9 +39,22 @@ internal fn Card.rows(self) -> Span { Span { start: @y, end: @y + @height } }
 
 internal fn Card.radius(self) -> Length { min(@corner_radius, min(@width, @height) / 2) }
 
+// Whether a pixel is in the card's rectangle, with its center less than half a pixel outside any
+// corner's arc. Lengths here are in half pixels.
+pub spec fn Card.touches(self, x: Int, y: Int) -> Bool {
+  radius = min(@corner_radius, min(@width, @height) / 2)
+  across = max(0, (2 * (x - @x) + 1 - @width).abs() - (@width - 2 * radius))
+  down = max(0, (2 * (y - @y) + 1 - @height).abs() - (@height - 2 * radius))
+  @x <= x < @x + @width
+    and @y <= y < @y + @height
+    and across * across + down * down < (2 * radius + 1) * (2 * radius + 1)
+}
+
 // Returns how much of a pixel the card covers, from 0 for none to 255 for all. In a corner, that
 // falls evenly as the pixel's center goes from half a pixel inside the arc to half a pixel outside.
 pub fn Card.coverage(self, x: Int, y: Int) -> u8 {
+  claim @touches(x, y) or result == 0
+
   if not @columns().has(x) or not @rows().has(y) { return 0 }
 
   across = half_pixels_into_corner(x, @columns(), @radius())
@@ -61,6 +74,7 @@ pub fn Card.coverage(self, x: Int, y: Int) -> u8 {
 // row that has corners, so that few pixels need their coverage worked out.
 internal fn Card.solid_columns(self, y: Int) -> Span {
   require @rows().has(y)
+  claim every x in result.start..result.end { @touches(x, y) }
 
   down = half_pixels_into_corner(y, @rows(), @radius())
   if down == 0 { return @columns() }

@@ -8,16 +8,26 @@ pub data Frost { softness: u8, tint: Color }
 
 pub fn draw(edit pixels: [u8], width: Size, height: Size, card: Card, frost: Frost) {
   require pixels.size == 4 * width * height
+  claim is_kept_outside(card, old pixels, pixels, 4 * width, 0)
 
   columns = card.columns().inside(Span { start: 0, end: width })
   rows = card.rows().inside(Span { start: 0, end: height })
   if columns.size() == 0 or rows.size() == 0 { return }
 
   stride = 4 * width
-  edit band = pixels[rows.start * stride..rows.end * stride]
+  draw_band(edit pixels[rows.start * stride..rows.end * stride], stride, columns, rows, card, frost)
+}
+
+// `band` holds the whole of the given rows, each of `stride` bytes.
+fn draw_band(edit band: [u8], stride: Size, columns: Span, rows: Span, card: Card, frost: Frost) {
+  require stride > 0
+  claim is_kept_outside(card, old band, band, stride, rows.start)
+
   layout = Layout { width: columns.size(), height: rows.size(), stride }
   half = plane.start<4>(band[4 * columns.start..], layout, frost.softness)
   half.finish(edit band, stride, (i, blurred, edit row) => {
+    invariant is_kept_outside(card, old band, band, stride, rows.start)
+
     draw_row(
       edit row[4 * columns.start..4 * columns.end],
       blurred,
@@ -31,6 +41,10 @@ pub fn draw(edit pixels: [u8], width: Size, height: Size, card: Card, frost: Fro
 
 // `row` and `blurred` both hold the given columns of row y.
 fn draw_row(edit row: [u8], blurred: [u8], columns: Span, y: Int, card: Card, tint: Color) {
+  claim every i in 0..row.size {
+    card.touches(columns.start + i / 4, y) or row[i] == (old row)[i]
+  }
+
   solid = card.solid_columns(y).inside(columns)
   (from, to) = (4 * (solid.start - columns.start), 4 * (solid.end - columns.start))
   paint.tint(blurred[from..to], tint, edit row[from..to])
@@ -44,5 +58,12 @@ fn draw_row(edit row: [u8], blurred: [u8], columns: Span, y: Int, card: Card, ti
         row[at] = paint.mix(row[at], paint.mix(blurred[at], tint_byte, tint.alpha), coverage)
       }
     }
+  }
+}
+
+// Whether each byte that differs belongs to a pixel of the card. The bytes start at row `top`.
+spec fn is_kept_outside(card: Card, before: [u8], after: [u8], stride: Int, top: Int) -> Bool {
+  before.size == after.size and every i in 0..after.size {
+    after[i] == before[i] or (stride > 0 and card.touches(i % stride / 4, top + i / stride))
   }
 }
