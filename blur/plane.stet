@@ -15,6 +15,8 @@ pub data Layout { width: Size, height: Size, stride: Size } where width > 0 and 
 pub type HalfBlurred<depth> { pixels: List<u8>, layout: Layout, softness: u8 }
 
 pub fn start<depth>(pixels: [u8], layout: Layout, softness: u8) -> HalfBlurred<depth> {
+  require pixels.size >= (layout.height - 1) * layout.stride + layout.width * depth
+
   stride = transposed_stride<depth>(layout)
   var turned = List.filled(layout.width.round_up(lanes / depth) * stride, u8(0))
   turned.parallel_chunks(lanes / depth * stride, (at, edit band) => {

@@ -5,7 +5,7 @@ fn expect_plain<depth>(width: Size, height: Size, softness: u8) {
   var rng = random.new(width * 1000 + height)
   var pixels = List<u8>()
   for _ in 0..width * height * depth { pixels.push(u8(rng.below(256))) }
-  expected = plain.blurred(pixels, width, height, depth, softness)
+  expected = plain.blurred(pixels, width, height, u8(depth), softness)
 
   half = start<depth>(pixels, Layout { width, height, stride: width * depth }, softness)
   half.finish(edit pixels, width * depth, (_, blurred, edit row) => row.copy_from(blurred))

@@ -33,7 +33,9 @@ pub fn blurred_line(line: [u8], softness: u8) -> List<u8> {
 }
 
 // Blurs every column and then every row, of a picture that has `depth` bytes to a pixel.
-pub fn blurred(pixels: [u8], width: Int, height: Int, depth: Int, softness: u8) -> List<u8> {
+pub fn blurred(pixels: [u8], width: Size, height: Size, depth: u8, softness: u8) -> List<u8> {
+  require pixels.size == width * height * depth
+
   var out = copy pixels
   for channel in 0..depth {
     for x in 0..width {
