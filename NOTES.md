@@ -10,5 +10,11 @@
 1. Every pixel matches a plain version that adds up each window afresh and rounds the same way.
 2. Blurring an image of one flat color leaves it unchanged, right up to the borders.
 3. Frosting a panel never alters a pixel outside it, even in its rounded corners.
-4. A card may be any size and lie anywhere, even off the screen, without a crash.
+4. A card may be empty or huge, and lie partly or wholly off the screen, without a crash.
 5. A few dozen screens of about two million pixels render in seconds.
+
+## Other rules
+- A corner radius beyond half of a card's shorter side counts as that half, rounded down.
+- An image or a card with no width or no height is allowed. Such a card frosts nothing, and casts no
+  shadow.
+- Colors are blurred and mixed as they're stored, with no gamma conversion.
