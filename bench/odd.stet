@@ -1,0 +1,46 @@
+// Tiny and unusual calls, which tuning for whole screens could make slower.
+
+import frost { Card, Color, Frost, Image, Shadow }
+import random
+
+const color = Color { red: 20, green: 40, blue: 90, alpha: 120 }
+
+pub fn time_all() {
+  tiny = Card { x: 1, y: 1, width: 5, height: 4, corner_radius: 2 }
+  time("blur 8 x 8", 8, 8, (edit image) => image.blur(3))
+  time("blur 8 x 8, softest", 8, 8, (edit image) => image.blur(255))
+  time_card("tiny card", 8, 8, tiny, 3)
+  time("blur one row", 500_000, 1, (edit image) => image.blur(30))
+  time("blur one column", 1, 500_000, (edit image) => image.blur(30))
+  time("blur 2048 x 2048, softness 1", 2048, 2048, (edit image) => image.blur(1))
+  time("blur 2048 x 2048, softest", 2048, 2048, (edit image) => image.blur(255))
+
+  circle = Card { x: 460, y: 40, width: 1000, height: 1000, corner_radius: 500 }
+  time_card("large circle", 1920, 1080, circle, 255)
+
+  side = 2_000_000_000
+  arc = Card { x: -399_999_000, y: -199_999_500, width: side, height: side, corner_radius: side }
+  time_card("arc of a huge circle", 1920, 1080, arc, 40)
+  time_card("hairline", 1920, 1080, Card { x: 900, y: 0, width: 1, height: 1080 }, 8)
+}
+
+fn time_card(name: Str, width: Size, height: Size, card: Card, softness: u8) {
+  frost = Frost { softness, tint: color }
+  shadow = Shadow { softness, color, offset_y: 2 }
+  time("{name}, frost", width, height, (edit image) => image.frost_panel(card, frost))
+  time("{name}, shadow", width, height, (edit image) => image.cast_shadow(card, shadow))
+}
+
+// The image is noise of every opacity.
+fn time(name: Str, width: Size, height: Size, draw: fn(edit Image)) {
+  var rng = random.new(1), calls = 0
+  var image = Image { width, height, pixels: rng.bytes(4 * width * height) }
+  start = Clock.monotonic()
+  while Clock.monotonic() - start < 200ms {
+    draw(edit image)
+    calls += 1
+  }
+
+  micros = 1e6 * (Clock.monotonic() - start).float_seconds() / F64(calls)
+  Console.print("{name.pad_end(32)}{micros.to_fixed(1).pad_start(10)} us")
+}
