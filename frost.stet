@@ -49,7 +49,7 @@ pub fn Image.blur(edit self, softness: u8) {
 pub fn Image.frost_panel(edit self, card: Card, frost: Frost) {
   // No pixel outside the card changes.
   claim @width == old @width and @height == old @height
-  claim every y in 0..@height {
+  tested claim every y in 0..@height {
     every x in 0..@width { card.touches(x, y) or @pixel(x, y) == (old self).pixel(x, y) }
   }
 

@@ -8,12 +8,20 @@ pub type Length = Int where 0 <= it < 1 << 31
 // half, rounded down.
 pub data Card { x: Offset, y: Offset, width: Length, height: Length, corner_radius: Length = 0 }
 
+// A column or row of any image, card or shadow. The range spares sums of these their guards.
+internal type Place = Int where -(1 << 57) <= it <= 1 << 57
+
 // The columns or rows from `start` up to but not including `end`.
-internal data Span { start: Int, end: Int } where start <= end
+internal data Span { start: Place, end: Place } where start <= end
 
 internal fn Span.size(self) -> Int { @end - @start }
 
 internal fn Span.has(self, at: Int) -> Bool { @start <= at < @end }
+
+internal fn Span.holds(self, inner: Span) -> Bool { @start <= inner.start and inner.end <= @end }
+
+// Returns how many steps outside the span a column or row is, or 0 if it's inside.
+internal fn Span.distance_to(self, at: Int) -> Int { max(0, max(@start - at, at + 1 - @end)) }
 
 internal fn Span.moved(self, offset: Int) -> Span {
   Span { start: @start + offset, end: @end + offset }
@@ -38,6 +46,15 @@ internal fn Card.columns(self) -> Span { Span { start: @x, end: @x + @width } }
 internal fn Card.rows(self) -> Span { Span { start: @y, end: @y + @height } }
 
 internal fn Card.radius(self) -> Length { min(@corner_radius, min(@width, @height) / 2) }
+
+// Returns the columns between the corners.
+internal fn Card.straight_columns(self) -> Span {
+  Span { start: @x + @radius(), end: @x + @width - @radius() }
+}
+
+internal fn Card.straight_rows(self) -> Span {
+  Span { start: @y + @radius(), end: @y + @height - @radius() }
+}
 
 // Whether a pixel is in the card's rectangle, with its center less than half a pixel outside any
 // corner's arc. Lengths here are in half pixels.
@@ -68,6 +85,12 @@ pub fn Card.coverage(self, x: Int, y: Int) -> u8 {
 
   distance = F64(squared).sqrt() / 2.0
   u8((255.0 * (F64(@radius()) + 0.5 - distance)).round().to_int_clamped(0, 255))
+}
+
+// Whether all of these pixels are in the card, and none is in the square around a corner.
+internal inline fn Card.is_solid(self, columns: Span, rows: Span) -> Bool {
+  (@columns().holds(columns) and @straight_rows().holds(rows))
+    or (@straight_columns().holds(columns) and @rows().holds(rows))
 }
 
 // Returns columns that the card covers completely in one of its rows. That's all but the ends of a

@@ -1,14 +1,17 @@
 // Frosts the pixels beneath a card.
 
 import ../blur/plane { Layout }
+import ../blur/vectors { Wide, row_pixels }
+import ./bands
 import ./card { Card, Span }
+import ./masks
 import ./paint { Color }
 
 pub data Frost { softness: u8, tint: Color }
 
 pub fn draw(edit pixels: [u8], width: Size, height: Size, card: Card, frost: Frost) {
   require pixels.size == 4 * width * height
-  claim is_kept_outside(card, old pixels, pixels, 4 * width, 0)
+  tested claim is_kept_outside(card, old pixels, pixels, 4 * width, 0)
 
   columns = card.columns().inside(Span { start: 0, end: width })
   rows = card.rows().inside(Span { start: 0, end: height })
@@ -21,13 +24,26 @@ pub fn draw(edit pixels: [u8], width: Size, height: Size, card: Card, frost: Fro
 // `band` holds the whole of the given rows, each of `stride` bytes.
 fn draw_band(edit band: [u8], stride: Size, columns: Span, rows: Span, card: Card, frost: Frost) {
   require stride > 0
-  claim is_kept_outside(card, old band, band, stride, rows.start)
+  tested claim is_kept_outside(card, old band, band, stride, rows.start)
+
+  // An opaque tint hides the blur.
+  if frost.softness == 0 or frost.tint.alpha == 255 {
+    bands.share_out(
+      edit band,
+      stride,
+      rows,
+      columns.size() * rows.size(),
+      (some_rows, edit part) => {
+        paint_rows(edit part, stride, columns, some_rows, card, frost.tint)
+      },
+    )
+
+    return
+  }
 
   layout = Layout { width: columns.size(), height: rows.size(), stride }
   half = plane.start<4>(band[4 * columns.start..], layout, frost.softness)
   half.finish(edit band, stride, (i, blurred, edit row) => {
-    invariant is_kept_outside(card, old band, band, stride, rows.start)
-
     draw_row(
       edit row[4 * columns.start..4 * columns.end],
       blurred,
@@ -39,9 +55,37 @@ fn draw_band(edit band: [u8], stride: Size, columns: Span, rows: Span, card: Car
   })
 }
 
+// Tints the card without blurring. `band` holds the whole of the given rows, which are at most 16.
+simd fn paint_rows(
+  edit band: [u8],
+  stride: Size,
+  columns: Span,
+  rows: Span,
+  card: Card,
+  tint: Color,
+) {
+  ink = tint.opaque_pixels()
+  alphas = [u16(tint.alpha); 32]
+  var mask = masks.blank()
+  for x in columns.start..columns.end by row_pixels {
+    tile = Span { start: x, end: min(x + row_pixels, columns.end) }
+    if tile.size() == row_pixels and card.is_solid(tile, rows) {
+      vectors.change_rows(edit band, 4 * x, stride, rows.size(), (_, row) => {
+        vectors.narrow(paint.mix_pixels(vectors.widen(row), ink, alphas))
+      })
+    } else {
+      masks.fill(edit mask, card, tile, rows)
+      vectors.change_rows(edit band, 4 * x, stride, rows.size(), (i, row) => {
+        under = vectors.widen(row)
+        vectors.narrow(paint.mix_pixels(under, paint.mix_pixels(under, ink, alphas), mask[i]))
+      })
+    }
+  }
+}
+
 // `row` and `blurred` both hold the given columns of row y.
 fn draw_row(edit row: [u8], blurred: [u8], columns: Span, y: Int, card: Card, tint: Color) {
-  claim every i in 0..row.size {
+  tested claim every i in 0..row.size {
     card.touches(columns.start + i / 4, y) or row[i] == (old row)[i]
   }
 

@@ -16,6 +16,17 @@ test "a panel matches the plain version" (width: Side, height: Side, frost: Fros
   expect_plain(image, samples.card_near(image), frost)
 }
 
+test "a card that needs no blur matches the plain version" (
+  width: Side,
+  height: Side,
+  frost: Frost,
+) {
+  image = samples.noise(width, height)
+  card = samples.card_near(image)
+  expect_plain(image, card, Frost { ..frost, softness: 0 })
+  expect_plain(image, card, Frost { ..frost, tint: Color { ..frost.tint, alpha: 255 } })
+}
+
 test "a panel of any size and place matches the plain version" (card: Card, frost: Frost) {
   expect_plain(samples.noise(21, 18), card, frost)
 }

@@ -1,0 +1,103 @@
+// The vectors that the hot loops work on, and how they get to and from memory.
+//
+// Everything here is copied a lane at a time. That becomes one vector instruction, whereas
+// assigning a whole array would keep it in memory, and out of registers.
+
+import hint
+
+// A row is one cache line: 64 bytes, or 16 pixels.
+pub const lanes = 64
+pub const row_pixels = 16
+
+pub type Row = [u8; lanes]
+
+// A row with 16 bits for each byte: first its even bytes, and then its odd ones. A pixel has two
+// neighboring lanes in each half.
+pub type Wide = [Half; 2]
+pub type Half = [u16; 32]
+
+pub inline fn widen(row: Row) -> Wide {
+  var wide = [[u16(0); 32]; 2]
+  for k in 0..32 { wide[0][k] = row.load_le16(2 * k) & 0xff }
+  for k in 0..32 { wide[1][k] = row.load_le16(2 * k) >> 8 }
+  wide
+}
+
+// Undoes `widen`, so each lane has to hold a byte.
+pub inline fn narrow(wide: Wide) -> Row {
+  var row = [u8(0); lanes]
+  for k in 0..32 { row.store_le16(2 * k, wide[0][k] | (wide[1][k] <<% 8)) }
+  row
+}
+
+// Returns `value` in the lanes of the first `count` pixels, and 0 in the rest.
+pub inline fn first_pixels(count: Int, value: u16) -> Half {
+  lane_count = u16(2 * count)
+  var half = [u16(0); 32]
+  for k in 0..32 {
+    half[k] = if u16(k) < lane_count { value } else { 0 }
+  }
+
+  half
+}
+
+pub inline fn load(bytes: [u8], at: Int) -> Row {
+  require 0 <= at <= bytes.size - lanes
+
+  var row = [u8(0); lanes]
+  for k in 0..lanes { row[k] = bytes[at + k] }
+  row
+}
+
+pub inline fn store(edit bytes: [u8], at: Int, row: Row) {
+  require 0 <= at <= bytes.size - lanes
+
+  for k in 0..lanes { bytes[at + k] = row[k] }
+}
+
+// Like `load`, but the row may run past the end of the bytes, and has zeros there.
+pub inline fn load_up_to(bytes: [u8], at: Int) -> Row {
+  var row = [u8(0); lanes]
+  if 0 <= at <= bytes.size - lanes {
+    for k in 0..lanes { row[k] = bytes[at + k] }
+  } else {
+    hint.cold_path()
+    var last = [u8(0); lanes]
+    for k in 0..bytes.size - at { last[k] = bytes[at + k] }
+    for k in 0..lanes { row[k] = last[k] }
+  }
+
+  row
+}
+
+// Like `store`, but leaves out whatever runs past the end of the bytes.
+pub inline fn store_up_to(edit bytes: [u8], at: Int, row: Row) {
+  if 0 <= at <= bytes.size - lanes {
+    store(edit bytes, at, row)
+  } else {
+    hint.cold_path()
+    var last = [u8(0); lanes]
+    for k in 0..lanes { last[k] = row[k] }
+    for k in 0..bytes.size - at { bytes[at + k] = last[k] }
+  }
+}
+
+// Replaces `count` rows, which start at byte `first` and are `stride` apart, with what `change`
+// makes of each one's number and bytes. Rows may overlap, or run past the end of the bytes.
+pub inline fn change_rows(
+  edit bytes: [u8],
+  first: Size,
+  stride: Size,
+  count: Int,
+  change: fn(Int, Row) -> Row,
+) {
+  require count <= row_pixels
+
+  var i = 0
+  while i < count {
+    at = first + i * stride
+    bytes.prefetch(at + 3 * lanes)  // The processor doesn't follow so many rows by itself.
+    store_up_to(edit bytes, at, change(i, load_up_to(bytes, at)))
+    i += 1
+  }
+}

@@ -1,0 +1,82 @@
+// A card's coverage of a tile of 16 x 16 pixels.
+//
+// A pixel's distance from the center of a corner's arc doesn't depend on the radius, so one table
+// of distances serves every card, and a coverage is one subtraction away.
+
+import hint
+import ../blur/vectors { Half, row_pixels }
+import ./card { Card, Span }
+
+// Each pixel has two lanes, as it does in a half of a wide row.
+pub type Mask = [Half; row_pixels]
+
+// Larger corners take a square root for each pixel near their arc.
+const largest_tabled_radius = 128
+
+// A line of the table has a left corner, a tile's width of the straight part, and a right corner.
+// A corner has room for a tile that hangs over the card's side.
+const corner_size = largest_tabled_radius + row_pixels
+const line_size = 2 * corner_size + row_pixels
+
+// Line 0 is for the rows between the corners, and line n for the nth row beyond those.
+const distances: List<[u16; line_size]> = List.filled_by(corner_size, row => distances_in(row))
+
+fn distances_in(row: Size) -> [u16; line_size] {
+  straight = Span { start: corner_size, end: corner_size + row_pixels }
+  var line = [u16(0); line_size]
+  for i, edit item in line { item = distance(straight.distance_to(i), row) }
+  line
+}
+
+// Returns how far a pixel reaches from an arc's center, in 255ths: the distance to its center, and
+// half a pixel more. It's the given number of columns and rows beyond the straight ones.
+fn distance(column: Size, row: Size) -> u16 {
+  if column == 0 and row == 0 { return 0 }
+
+  (across, down) = (max(F64(column) - 0.5, 0.0), max(F64(row) - 0.5, 0.0))
+  scaled = 255.0 * ((across * across + down * down).sqrt() + 0.5)
+  u16(scaled.round().to_int() else panic("a distance is finite"))
+}
+
+pub inline fn blank() -> Mask { [[u16(0); 32]; row_pixels] }
+
+// Writes the coverage of a tile that meets the card's rectangle. Columns past the tile's get 0.
+internal simd fn fill(edit mask: Mask, card: Card, columns: Span, rows: Span) {
+  require columns.size() <= row_pixels, rows.size() <= row_pixels
+
+  if card.radius() > largest_tabled_radius {
+    fill_without_table(edit mask, card, columns, rows)
+    return
+  }
+
+  straight_rows = card.straight_rows()
+  left = corner_size + min(0, columns.start - card.straight_columns().start)
+  right = corner_size + max(0, columns.start + row_pixels - card.straight_columns().end)
+  limits = vectors.first_pixels(columns.size(), u16(255 * (card.radius() + 1)))
+  for i, edit coverages in mask[..rows.size()] {
+    line = distances[straight_rows.distance_to(rows.start + i)]
+    (from_left, from_right) = (line[left..left + row_pixels], line[right..right + row_pixels])
+    var reaches = [u16(0); row_pixels]
+    for k in 0..row_pixels { reaches[k] = max(from_left[k], from_right[k]) }
+    for k in 0..32 {
+      coverages[k] = min(limits[k].saturating_sub(reaches[k / 2]), 255)
+    }
+  }
+}
+
+// Coverage only falls from a row's middle outward, so three pixels settle most rows of a tile.
+fn fill_without_table(edit mask: Mask, card: Card, columns: Span, rows: Span) {
+  hint.no_inline()
+  middle = card.x + card.width / 2
+  innermost = middle.clamp(columns.start, columns.end - 1)
+  for i, edit coverages in mask[..rows.size()] {
+    y = rows.start + i
+    most = card.coverage(innermost, y)
+    coverages = vectors.first_pixels(columns.size(), most)
+    if most > 0 and min(card.coverage(columns.start, y), card.coverage(columns.end - 1, y)) < most {
+      for k in 0..columns.size() {
+        coverages.chunk(k, 2).fill(card.coverage(columns.start + k, y))
+      }
+    }
+  }
+}
