@@ -4,15 +4,17 @@
 // 16-bit lane.
 pub type Radius = Int where 0 <= it <= 127
 
-// Returns the radii of the three boxes, in the order that they're applied.
+// Returns the radii of the three boxes, in the order that they're applied. The last two are equal.
 //
 // Three boxes of width w have a standard deviation of about w / 2, so each is about `softness`
 // wide. A box has to be odd to have a center, so an even softness mixes its two odd neighbors.
 pub fn radii(softness: u8) -> [Radius; 3] {
+  claim result[1] == result[2]
+
   half = Int(softness) / 2
   match softness {
     0 => [0, 0, 0]
-    1 => [0, 0, 1]  // Three boxes of one pixel wouldn't blur at all.
+    1 => [1, 0, 0]  // Three boxes of one pixel wouldn't blur at all.
     else => [(Int(softness) - 1) / 2, half, half]
   }
 }
@@ -44,8 +46,8 @@ pub fn Divider.new(radius: Radius) -> Divider {
 }
 
 // Returns a box's mean, rounded to the nearest, given its sum plus the bias.
-pub inline fn Divider.mean(self, biased_sum: u16) -> u8 {
-  u8.wrap(u16.wrap((u32(biased_sum) * u32(@multiplier)) >> 16) >> @shift)
+pub inline fn Divider.mean(self, biased_sum: u16) -> u16 {
+  u16((u32(biased_sum) * u32(@multiplier)) >> 16) >> @shift
 }
 
 // The multiply and shift give the mean rounded to the nearest, for every sum that a box can have.

@@ -50,7 +50,7 @@ simd fn slide(edit rows: [Row], radius: Radius) {
   for y in 0..rows.size - 2 * radius {
     var means = [u8(0); lanes]
     for k in 0..lanes { sums[k] = sums[k] +% u16(rows[y + 2 * radius][k]) }
-    for k in 0..lanes { means[k] = divider.mean(sums[k]) }
+    for k in 0..lanes { means[k] = u8.wrap(divider.mean(sums[k])) }
     for k in 0..lanes { sums[k] = sums[k] -% u16(rows[y][k]) }
     rows[y] = means
   }

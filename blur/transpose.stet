@@ -4,6 +4,8 @@
 
 import ./strip { Row, lanes }
 
+pub const block_side = 16
+
 // Writes each of the strip's lanes / depth columns of pixels as a row of `out`. The strip's height
 // has to be a multiple of its width in pixels, so that there are no partial blocks.
 pub fn columns_to_rows<depth>(rows: [Row], edit out: [u8], stride: Size) {
@@ -38,9 +40,11 @@ inline fn color_block(rows: [Row], at: Size, edit out: [u8], stride: Size) {
   }
 }
 
-simd fn bytes(rows: [Row], edit out: [u8], stride: Size) {
+// Writes a strip's first columns of bytes as the rows of `out`. Both have a whole number of blocks.
+pub simd fn bytes(rows: [Row], edit out: [u8], stride: Size) {
+  quarters = out.size / (block_side * stride)
   for y in 0..rows.size by 16 {
-    for quarter in 0..4 {
+    for quarter in 0..quarters {
       byte_block(rows[y..y + 16], 16 * quarter, edit out[16 * quarter * stride + y..], stride)
     }
   }

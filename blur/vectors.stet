@@ -16,6 +16,15 @@ pub type Row = [u8; lanes]
 pub type Wide = [Half; 2]
 pub type Half = [u16; 32]
 
+pub inline fn filled(value: u16) -> Wide {
+  var wide = [[u16(0); 32]; 2]
+  for half in 0..2 {
+    for k in 0..32 { wide[half][k] = value }
+  }
+
+  wide
+}
+
 pub inline fn widen(row: Row) -> Wide {
   var wide = [[u16(0); 32]; 2]
   for k in 0..32 { wide[0][k] = row.load_le16(2 * k) & 0xff }
@@ -55,33 +64,6 @@ pub inline fn store(edit bytes: [u8], at: Int, row: Row) {
   for k in 0..lanes { bytes[at + k] = row[k] }
 }
 
-// Like `load`, but the row may run past the end of the bytes, and has zeros there.
-pub inline fn load_up_to(bytes: [u8], at: Int) -> Row {
-  var row = [u8(0); lanes]
-  if 0 <= at <= bytes.size - lanes {
-    for k in 0..lanes { row[k] = bytes[at + k] }
-  } else {
-    hint.cold_path()
-    var last = [u8(0); lanes]
-    for k in 0..bytes.size - at { last[k] = bytes[at + k] }
-    for k in 0..lanes { row[k] = last[k] }
-  }
-
-  row
-}
-
-// Like `store`, but leaves out whatever runs past the end of the bytes.
-pub inline fn store_up_to(edit bytes: [u8], at: Int, row: Row) {
-  if 0 <= at <= bytes.size - lanes {
-    store(edit bytes, at, row)
-  } else {
-    hint.cold_path()
-    var last = [u8(0); lanes]
-    for k in 0..lanes { last[k] = row[k] }
-    for k in 0..bytes.size - at { bytes[at + k] = last[k] }
-  }
-}
-
 // Replaces `count` rows, which start at byte `first` and are `stride` apart, with what `change`
 // makes of each one's number and bytes. Rows may overlap, or run past the end of the bytes.
 pub inline fn change_rows(
@@ -93,11 +75,21 @@ pub inline fn change_rows(
 ) {
   require count <= row_pixels
 
-  var i = 0
-  while i < count {
-    at = first + i * stride
+  var i = 0, at: Int = first
+  while i < count and at <= bytes.size - lanes {
     bytes.prefetch(at + 3 * lanes)  // The processor doesn't follow so many rows by itself.
-    store_up_to(edit bytes, at, change(i, load_up_to(bytes, at)))
+    store(edit bytes, at, change(i, load(bytes, at)))
     i += 1
+    at += stride
+  }
+
+  while i < count {
+    hint.cold_path()
+    var padded = copy bytes[at..]
+    padded.grow_to(lanes, 0)
+    store(edit padded, 0, change(i, load(padded, 0)))
+    bytes[at..].copy_from(padded[..bytes.size - at])
+    i += 1
+    at += stride
   }
 }

@@ -1,5 +1,7 @@
 // A card's shape, which is a rectangle with rounded corners.
 
+import ../blur/vectors { row_pixels }
+
 // These have 32 bits so that the square of a distance fits in an Int.
 pub type Offset = Int where -(1 << 31) <= it < 1 << 31
 pub type Length = Int where 0 <= it < 1 << 31
@@ -22,6 +24,13 @@ internal fn Span.holds(self, inner: Span) -> Bool { @start <= inner.start and in
 
 // Returns how many steps outside the span a column or row is, or 0 if it's inside.
 internal fn Span.distance_to(self, at: Int) -> Int { max(0, max(@start - at, at + 1 - @end)) }
+
+internal fn Span.meets(self, other: Span) -> Bool { @start < other.end and other.start < @end }
+
+// Returns a tile's worth of the span from `start` on, or as much as is left.
+internal fn Span.tile_from(self, start: Int) -> Span {
+  Span { start, end: min(start + row_pixels, @end) }
+}
 
 internal fn Span.moved(self, offset: Int) -> Span {
   Span { start: @start + offset, end: @end + offset }
@@ -87,15 +96,16 @@ pub fn Card.coverage(self, x: Int, y: Int) -> u8 {
   u8((255.0 * (F64(@radius()) + 0.5 - distance)).round().to_int_clamped(0, 255))
 }
 
-// Whether all of these pixels are in the card, and none is in the square around a corner.
-internal inline fn Card.is_solid(self, columns: Span, rows: Span) -> Bool {
-  (@columns().holds(columns) and @straight_rows().holds(rows))
-    or (@straight_columns().holds(columns) and @rows().holds(rows))
+// Returns columns that the card covers completely in all of the given rows.
+internal fn Card.solid_columns(self, rows: Span) -> Span {
+  if @straight_rows().holds(rows) { return @columns() }
+  if @rows().holds(rows) { return @straight_columns() }
+  Span { start: 0, end: 0 }
 }
 
 // Returns columns that the card covers completely in one of its rows. That's all but the ends of a
 // row that has corners, so that few pixels need their coverage worked out.
-internal fn Card.solid_columns(self, y: Int) -> Span {
+internal fn Card.solid_in_row(self, y: Int) -> Span {
   require @rows().has(y)
   claim every x in result.start..result.end { @touches(x, y) }
 

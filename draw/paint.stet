@@ -55,16 +55,3 @@ pub simd fn tint(source: [u8], color: Color, edit out: [u8]) {
   pixel = color.opaque()
   for i in 0..out.size { out[i] = mix(source[i], pixel[i % 4], color.alpha) }
 }
-
-// Lays the color over a run of pixels, with a strength from 0 to 255 for each.
-pub simd fn shade(edit pixels: [u8], strengths: [u8], color: Color) {
-  require pixels.size == 4 * strengths.size
-
-  opaque = color.opaque()
-  for x, strength in strengths {
-    weight = mix(0, color.alpha, strength)
-    for channel in 0..4 {
-      pixels[4 * x + channel] = mix(pixels[4 * x + channel], opaque[channel], weight)
-    }
-  }
-}

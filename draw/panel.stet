@@ -66,10 +66,11 @@ simd fn paint_rows(
 ) {
   ink = tint.opaque_pixels()
   alphas = [u16(tint.alpha); 32]
+  solid = card.solid_columns(rows)
   var mask = masks.blank()
   for x in columns.start..columns.end by row_pixels {
-    tile = Span { start: x, end: min(x + row_pixels, columns.end) }
-    if tile.size() == row_pixels and card.is_solid(tile, rows) {
+    tile = columns.tile_from(x)
+    if tile.size() == row_pixels and solid.holds(tile) {
       vectors.change_rows(edit band, 4 * x, stride, rows.size(), (_, row) => {
         vectors.narrow(paint.mix_pixels(vectors.widen(row), ink, alphas))
       })
@@ -89,7 +90,7 @@ fn draw_row(edit row: [u8], blurred: [u8], columns: Span, y: Int, card: Card, ti
     card.touches(columns.start + i / 4, y) or row[i] == (old row)[i]
   }
 
-  solid = card.solid_columns(y).inside(columns)
+  solid = card.solid_in_row(y).inside(columns)
   (from, to) = (4 * (solid.start - columns.start), 4 * (solid.end - columns.start))
   paint.tint(blurred[from..to], tint, edit row[from..to])
 

@@ -93,3 +93,37 @@ test "a shadow fades away from its card, and leaves the card's own pixels alone"
   expect List.filled_by(12, x => image.pixel(x, 0)[0])
     == [255, 246, 217, 255, 255, 255, 255, 94, 161, 217, 246, 255]
 }
+
+// Only one corner is blurred, so these try the sizes at which the straight part starts to matter.
+test "a card may be just too narrow or just wide enough to have a level middle" {
+  size = each(16..=40)
+  shadow = Shadow { softness: 5, color: ink, offset_x: 9, offset_y: 11 }
+  card = Card { x: 7, y: 6, width: size, height: size, corner_radius: 3 }
+  expect_plain(samples.noise(64, 64), card, shadow)
+}
+
+test "the faintest and the strongest inks match the plain version" {
+  color = Color { red: 255, green: 0, blue: 0, alpha: each(0, 1, 2, 63, 64, 127, 128, 255) }
+  card = Card { x: 12, y: 10, width: 20, height: 21, corner_radius: 6 }
+  expect_plain(samples.noise(48, 48), card, Shadow { softness: each(0, 1, 7), color, offset_y: 8 })
+}
+
+test "any corner of a huge circle may cast its shadow across the image" {
+  // The arc passes through (10, 10), since 3, 4 and 5 make a right triangle.
+  card = Card {
+    x: 10 - each(400_000_000, 1_600_000_000),
+    y: 10 - each(200_000_000, 1_800_000_000),
+    width: 2_000_000_000,
+    height: 2_000_000_000,
+    corner_radius: 1_000_000_000,
+  }
+
+  expect_plain(samples.noise(20, 20), card, Shadow { softness: 6, color: ink, offset_y: 2 })
+}
+
+test "a card with no width or no height casts no shadow" {
+  (width, height) = each((0, 9), (9, 0), (0, 0))
+  var image = samples.noise(20, 20)
+  image.cast_shadow(Card { x: 5, y: 5, width, height }, Shadow { softness: 4, color: ink })
+  expect image == samples.noise(20, 20)
+}
