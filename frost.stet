@@ -37,11 +37,16 @@ pub fn Image.pixel(self, x: Size, y: Size) -> [u8; 4] {
 
 // Blurs the whole image, as if there were a mirror along each border.
 pub fn Image.blur(edit self, softness: u8) {
-  if @width == 0 or @height == 0 { return }
+  if @width == 0 or @height == 0 or softness == 0 { return }
 
-  stride = 4 * @width
-  half = plane.start<4>(@pixels, Layout { width: @width, height: @height, stride }, softness)
-  half.finish(edit @pixels, stride, (_, blurred, edit row) => row.copy_from(blurred))
+  layout = Layout { left: 0, width: @width, height: @height, stride: 4 * @width }
+  plane.blur(
+    edit @pixels,
+    layout,
+    softness,
+    blurred => blurred,
+    (tile, spot, edit band) => { plane.copy_tile(tile, spot, edit band, layout.stride) },
+  )
 }
 
 // Blurs what's beneath the card, and lays the tint over it. The blur reads only the part of the

@@ -1,91 +1,155 @@
-// Blurs a rectangle of pixels in both directions. One routine blurs columns and writes them as
-// rows, so running it twice blurs both ways and turns the picture upright again.
-//
-// A pixel has `depth` bytes, which is 4 for a color and 1 for a silhouette.
+// Blurs a rectangle of pixels in both directions. The slider goes down strips of 16 columns, which
+// are transposed a tile at a time. It then goes along each band of 16 rows of those tiles, which
+// are transposed back. Strips run on all cores, and then bands do.
 
-import ./boxes
-import ./strip { Row, lanes }
+import hint
+import ./slider { History, Slider }
 import ./transpose
+import ./vectors { Row, Tile, Wide, lanes, row_pixels }
 
-// The width and height are in pixels, and the stride is the number of bytes from row to row.
-pub data Layout { width: Size, height: Size, stride: Size } where width > 0 and height > 0
+// The picture is `width` pixels of each row, from column `left` on. A row has `stride` bytes.
+pub data Layout { left: Size, width: Size, height: Size, stride: Size }
+  where width > 0 and height > 0 and 4 * (left + width) <= stride
 
-// A picture that has been blurred down its columns, and transposed. It no longer needs the pixels
-// that it came from, so `finish` can write over them.
-pub type HalfBlurred<depth> { pixels: List<u8>, layout: Layout, softness: u8 }
+// Where a tile's top left pixel is in the rows, and how many of its pixels are in the picture.
+pub data Spot { x: Size, y: Size, width: Size, height: Size }
+  where width <= row_pixels and height <= row_pixels
 
-pub fn start<depth>(pixels: [u8], layout: Layout, softness: u8) -> HalfBlurred<depth> {
-  require pixels.size >= (layout.height - 1) * layout.stride + layout.width * depth
-
-  stride = transposed_stride<depth>(layout)
-  var turned = List.filled(layout.width.round_up(lanes / depth) * stride, u8(0))
-  turned.parallel_chunks(lanes / depth * stride, (at, edit band) => {
-    blur_strip<depth>(pixels, layout, at / stride, softness, edit band)
-  })
-
-  turned_layout = Layout { width: layout.height, height: layout.width, stride }
-  HalfBlurred { pixels: turned, layout: turned_layout, softness }
-}
-
-// Blurs in the other direction, and calls `put` with each row's number, its blurred pixels, and the
-// row of `out` that has that number. `out` has as many rows as the picture, of `out_stride` bytes.
-pub fn HalfBlurred.finish(
-  self,
-  edit out: [u8],
-  out_stride: Size,
-  put: pure fn(Size, [u8], edit [u8]),
+// Blurs the picture, and passes each run of blurred pixels through `recolor`. Then `put` gets each
+// tile of them, along with the whole of the rows that it belongs in.
+pub fn blur(
+  edit pixels: [u8],
+  layout: Layout,
+  softness: u8,
+  recolor: pure fn(Wide) -> Wide,
+  put: pure fn(Tile, Spot, edit [u8]),
 ) {
-  require out.size == @layout.width * out_stride
+  require pixels.size == layout.height * layout.stride
 
-  stride = transposed_stride<depth>(@layout)
-  out.parallel_chunks(lanes / depth * out_stride, (at, edit out_band) => {
-    top = at / out_stride
-    var band = List.filled(lanes / depth * stride, u8(0))
-    blur_strip<depth>(@pixels, @layout, top, @softness, edit band)
-    for i in 0..out_band.size / out_stride {
-      put(
-        top + i,
-        band.chunk(i, stride)[..@layout.height * depth],
-        edit out_band.chunk(i, out_stride),
-      )
-    }
+  var strips = List.filled(layout.width.ceil_div(row_pixels), List<Row>())
+  strips.parallel_each((i, edit strip) => {
+    blur_strip(pixels[4 * layout.left + i * lanes..], layout, softness, edit strip)
+  })
+
+  pixels.parallel_chunks(row_pixels * layout.stride, (at, edit band) => {
+    blur_band(strips, at / layout.stride, layout, softness, edit band, recolor, put)
   })
 }
 
-// A transposed row is padded to an odd number of cache lines. With a power of two, the rows of a
-// strip would all compete for the same few places in the cache.
-fn transposed_stride<depth>(layout: Layout) -> Size {
-  ((layout.height * depth).ceil_div(lanes) | 1) * lanes
-}
-
-// Blurs the lanes / depth columns that start at `left`, and writes them as the rows of `band`.
-// Whatever lies past the picture's edge there is padding, and is never shown.
-fn blur_strip<depth>(pixels: [u8], layout: Layout, left: Size, softness: u8, edit band: [u8]) {
-  margin = boxes.reach(softness)
-  padded_height = layout.height.round_up(lanes / depth)
-  var rows = List.filled(padded_height + 2 * margin, [u8(0); lanes])
-
-  size = min(lanes, (layout.width - left) * depth)
-  load(pixels[left * depth..], layout.stride, size, edit rows[margin..margin + layout.height])
-  strip.blur(edit rows[..layout.height + 2 * margin], softness)
-  transpose.columns_to_rows<depth>(
-    rows[..padded_height],
-    edit band,
-    transposed_stride<depth>(layout),
-  )
-}
-
-// Copies the first `size` bytes of each row of pixels.
-simd fn load(pixels: [u8], stride: Size, size: Size, edit rows: [Row]) {
-  require size <= lanes
-
-  for y, edit row in rows {
-    at = y * stride
-    pixels.prefetch(at + 2 * lanes - 1)  // The next strip will want this.
-    if size == lanes {
-      row.copy_from(pixels[at..at + lanes])  // A fixed size makes this a vector move, not a call.
-    } else {
-      row[..size].copy_from(pixels[at..at + size])
+// Writes a tile's pixels over those in its rows.
+pub inline fn copy_tile(tile: Tile, spot: Spot, edit band: [u8], stride: Size) {
+  if spot.width == row_pixels {
+    for i, row in tile[..spot.height] {
+      vectors.store(edit band, 4 * spot.x + i * stride, vectors.load(row, 0))
+    }
+  } else {
+    size = 4 * spot.width
+    for i, row in tile[..spot.height] {
+      band[4 * spot.x + i * stride..][..size].copy_from(row[..size])
     }
   }
+}
+
+// Blurs down the 16 columns that `pixels` starts with, and adds their transposed tiles to `turned`.
+simd fn blur_strip(pixels: [u8], layout: Layout, softness: u8, edit turned: List<Row>) {
+  turned.reserve_exact(layout.height.round_up(row_pixels))
+  var reader = RowReader { pixels, at: 0, step: layout.stride }
+  var history = History(softness), tile = vectors.blank_tile()
+  var sums = Slider.after_mirror(softness, edit history, () => reader.next())
+  for y in 0..layout.height by row_pixels {
+    for edit row in tile[..min(row_pixels, layout.height - y)] {
+      vectors.store(edit row, 0, vectors.narrow(sums.slide(edit history, reader.next())))
+    }
+
+    transpose.colors(tile, (_, column) => turned.push(column))
+  }
+}
+
+// Reads a strip's rows from the top down. At either end it turns back, as a mirror would show them.
+type RowReader { pixels: [u8], at: Int, step: Int }
+
+inline fn RowReader.next(edit self) -> Wide {
+  var row = [u8(0); lanes]
+  if 0 <= @at <= @pixels.size - lanes {
+    @pixels.prefetch(@at + 2 * lanes - 1)  // The next strip will want this.
+    for k in 0..lanes { row[k] = @pixels[@at + k] }
+  } else {
+    hint.cold_path()
+    if not 0 <= @at < @pixels.size {
+      @step = -@step
+      @at += @step
+    }
+
+    var padded = [u8(0); lanes]
+    for k, byte in @pixels[@at..].first_items(lanes) { padded[k] = byte }
+    for k in 0..lanes { row[k] = padded[k] }
+  }
+
+  @at += @step
+  vectors.widen(row)
+}
+
+// Blurs along the rows of `band`, which start at row `top`.
+simd fn blur_band(
+  strips: [List<Row>],
+  top: Size,
+  layout: Layout,
+  softness: u8,
+  edit band: [u8],
+  recolor: pure fn(Wide) -> Wide,
+  put: pure fn(Tile, Spot, edit [u8]),
+) {
+  height = min(row_pixels, layout.height - top)
+  var reader = ColumnReader { strips, top, width: layout.width, tile: [], next_tile: [] }
+  var history = History(softness), tile = vectors.blank_tile(), upright = vectors.blank_tile()
+  var sums = Slider.after_mirror(softness, edit history, () => reader.next())
+  for x in 0..layout.width by row_pixels {
+    spot = Spot { x: layout.left + x, y: top, width: min(row_pixels, layout.width - x), height }
+    var wanted_soon = 4 * spot.x + 2 * lanes - 1
+    for edit column in tile[..spot.width] {
+      band.prefetch(wanted_soon)
+      wanted_soon += layout.stride
+      blurred = sums.slide(edit history, reader.next())
+      vectors.store(edit column, 0, vectors.narrow(recolor(blurred)))
+    }
+
+    transpose.colors(tile, (i, row) => vectors.store(edit upright[i], 0, row))
+    put(upright, spot, edit band)
+  }
+}
+
+// Reads a band's columns from left to right, and turns back at either end too. The next is number
+// `at` of the tile that starts at column `left`.
+type ColumnReader {
+  strips: [List<Row>],
+  top: Size,
+  width: Size,
+  tile: [Row],
+  next_tile: [Row],
+  left: Size = 0,
+  at: Int = 0,
+  step: Int where -1 <= it <= 1 = 1,
+}
+
+inline fn ColumnReader.next(edit self) -> Wide {
+  if not 0 <= @at < @tile.size { @change_tile() }
+
+  @next_tile.prefetch(@at)
+  column = vectors.load(@tile[@at], 0)
+  @at += @step
+  vectors.widen(column)
+}
+
+inline fn ColumnReader.change_tile(edit self) {
+  var x = @left + @at
+  if not 0 <= x < @width {
+    @step = -@step
+    x += @step
+  }
+
+  number = x / row_pixels
+  @left = number * row_pixels
+  @at = x - @left
+  @tile = @strips[number][@top..@top + min(row_pixels, @width - @left)]
+  @next_tile = @strips[min(number + 1, @strips.size - 1)][@top..]
 }

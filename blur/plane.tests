@@ -1,28 +1,35 @@
 import random
 import /tests/plain
 
-fn expect_plain<depth>(width: Size, height: Size, softness: u8) {
+// The picture has two columns to its left and one to its right, which have to stay as they are.
+fn expect_plain(width: Size, height: Size, softness: u8) {
+  layout = Layout { left: 2, width, height, stride: 4 * (width + 3) }
   var rng = random.new(width * 1000 + height)
-  var pixels = List<u8>()
-  for _ in 0..width * height * depth { pixels.push(u8(rng.below(256))) }
-  expected = plain.blurred(pixels, width, height, u8(depth), softness)
+  var pixels = rng.bytes(layout.stride * height)
+  picture = pixels.chunks(layout.stride).map(row => row[8..8 + 4 * width].list()).flatten()
+  soft = plain.blurred(picture, width, height, 4, softness)
+  var expected = copy pixels
+  for y in 0..height {
+    expected.chunk(y, layout.stride)[8..8 + 4 * width].copy_from(soft.chunk(y, 4 * width))
+  }
 
-  half = start<depth>(pixels, Layout { width, height, stride: width * depth }, softness)
-  half.finish(edit pixels, width * depth, (_, blurred, edit row) => row.copy_from(blurred))
+  blur(
+    edit pixels,
+    layout,
+    softness,
+    blurred => blurred,
+    (tile, spot, edit band) => { copy_tile(tile, spot, edit band, layout.stride) },
+  )
+
   expect pixels == expected
 }
 
-test "colors match the plain version at sizes around a block and a strip" {
-  expect_plain<4>(each(1, 7, 8, 15, 16, 17, 33), each(1, 7, 8, 15, 16, 17, 33), 4)
-}
-
-test "silhouettes match the plain version at sizes around a block and a strip" {
-  expect_plain<1>(each(1, 15, 17, 63, 64, 65, 129), each(1, 15, 17, 63, 64, 65, 129), 4)
+test "colors match the plain version at sizes around a tile" {
+  expect_plain(each(1, 7, 8, 15, 16, 17, 33), each(1, 7, 8, 15, 16, 17, 33), 4)
 }
 
 type Side = Int where 1 <= it <= 40
 
 test "any size and softness matches the plain version" (width: Side, height: Side, softness: u8) {
-  expect_plain<4>(width, height, softness)
-  expect_plain<1>(width, height, softness)
+  expect_plain(width, height, softness)
 }

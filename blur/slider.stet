@@ -46,6 +46,53 @@ pub inline fn Slider.new(softness: u8) -> Slider {
   }
 }
 
+// Returns a slider that has taken a line's first `lag` rows from `next`, and has seen their
+// reflection before them. So it's about to return the first blurred row. The history has to be new.
+//
+// A box turns mirrored rows into mirrored rows, so each box reflects what the one before gives it,
+// and none has to slide through the mirror.
+pub inline fn Slider.after_mirror(
+  softness: u8,
+  edit history: History,
+  next: fn() -> Wide,
+) -> Slider {
+  [first, later, _] = boxes.radii(softness)
+  var slider = Slider(softness)
+  for i in 0..=first {
+    row = next()
+    exchange(edit slider.first_sums, edit history.first.chunk(first + i, lanes), row)
+    if i < first {
+      exchange(edit slider.first_sums, edit history.first.chunk(first - 1 - i, lanes), row)
+    }
+  }
+
+  for i in 0..=later {
+    row = slider.slide_first(edit history, next())
+    exchange(edit slider.second_sums, edit history.later.chunk(2 * (later + i), lanes), row)
+    if i < later {
+      exchange(edit slider.second_sums, edit history.later.chunk(2 * (later - 1 - i), lanes), row)
+    }
+  }
+
+  // The second box moves on meanwhile, so the third's oldest row goes where that will have got to.
+  for i in 0..=later {
+    row = means(slider.second_sums, slider.later_divider)
+    once = slider.slide_first(edit history, next())
+    exchange(edit slider.second_sums, edit history.later.chunk(2 * i, lanes), once)
+    exchange(edit slider.third_sums, edit history.later.chunk(2 * i + 1, lanes), row)
+    if i < later {
+      exchange(
+        edit slider.third_sums,
+        edit history.later.chunk(2 * (2 * later - i) + 1, lanes),
+        row,
+      )
+    }
+  }
+
+  slider.later_oldest = (later + 1) * 2 * lanes
+  slider
+}
+
 // Takes the next row, and returns the blurred row that's `lag` rows before it.
 pub inline fn Slider.slide(edit self, edit history: History, row: Wide) -> Wide {
   blurred = means(@third_sums, @later_divider)

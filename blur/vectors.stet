@@ -11,6 +11,11 @@ pub const row_pixels = 16
 
 pub type Row = [u8; lanes]
 
+// A square of pixels.
+pub type Tile = [Row; row_pixels]
+
+pub inline fn blank_tile() -> Tile { [[u8(0); lanes]; row_pixels] }
+
 // A row with 16 bits for each byte: first its even bytes, and then its odd ones. A pixel has two
 // neighboring lanes in each half.
 pub type Wide = [Half; 2]

@@ -103,21 +103,6 @@ internal fn Card.solid_columns(self, rows: Span) -> Span {
   Span { start: 0, end: 0 }
 }
 
-// Returns columns that the card covers completely in one of its rows. That's all but the ends of a
-// row that has corners, so that few pixels need their coverage worked out.
-internal fn Card.solid_in_row(self, y: Int) -> Span {
-  require @rows().has(y)
-  claim every x in result.start..result.end { @touches(x, y) }
-
-  down = half_pixels_into_corner(y, @rows(), @radius())
-  if down == 0 { return @columns() }
-
-  // A pixel is solid if its center is at least half a pixel inside the arc.
-  limit = 2 * @radius() - 1
-  inset = @radius() - ((limit * limit - down * down).isqrt() + 1) / 2
-  Span { start: @x + inset, end: @x + @width - inset }
-}
-
 // Returns how far a pixel's center lies beyond the straight part of a side, or 0 if it doesn't.
 fn half_pixels_into_corner(at: Int, side: Span, radius: Length) -> Int {
   center = 2 * at + 1

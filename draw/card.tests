@@ -17,14 +17,21 @@ test "too large a radius makes a circle" {
   expect total == 2_003_200
 }
 
-test "solid columns are fully covered, and leave out only the edge" {
+test "solid columns are fully covered, and leave out only the corners" {
   for corner_radius in 0..=40 {
     card = Card { x: -7, y: 3, width: 81, height: 80, corner_radius }
-    for y in 3..83 {
-      solid = card.solid_in_row(y)
-      for x in solid.start..solid.end { expect card.coverage(x, y) == 255 }
-      expect List.filled_by(81, i => card.coverage(i - 7, y)).count(c => c == 255)
-        <= solid.size() + 4
+    for start in 0..86 {
+      for height in [1, 3] {
+        solid = card.solid_columns(Span { start, end: start + height })
+        for y in start..start + height {
+          for x in solid.start..solid.end { expect card.coverage(x, y) == 255 }
+        }
+
+        margin = min(start - 3, 83 - (start + height))
+        if margin >= 0 {
+          expect solid.size() == if margin >= corner_radius { 81 } else { 81 - 2 * corner_radius }
+        }
+      }
     }
   }
 }
@@ -33,5 +40,5 @@ test "the largest card's corners don't overflow" {
   most = (1 << 31) - 1
   card = Card { x: most, y: most, width: most, height: most, corner_radius: most }
   expect card.coverage(most, most) == 0 and card.coverage(2 * most - 1, 2 * most - 1) == 0
-  expect card.solid_in_row(most).size() == 1
+  expect card.solid_columns(Span { start: most, end: most + 1 }).size() == 1
 }

@@ -47,11 +47,3 @@ internal inline fn Color.opaque_pixels(self) -> Wide {
   for k in 0..row_pixels { row.store_le32(4 * k, pixel) }
   vectors.widen(row)
 }
-
-// Sets a run of pixels to those of `source` with the color laid over them.
-pub simd fn tint(source: [u8], color: Color, edit out: [u8]) {
-  require out.size == source.size
-
-  pixel = color.opaque()
-  for i in 0..out.size { out[i] = mix(source[i], pixel[i % 4], color.alpha) }
-}

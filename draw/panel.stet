@@ -1,7 +1,7 @@
 // Frosts the pixels beneath a card.
 
-import ../blur/plane { Layout }
-import ../blur/vectors { Wide, row_pixels }
+import ../blur/plane { Layout, Spot }
+import ../blur/vectors { Tile, row_pixels }
 import ./bands
 import ./card { Card, Span }
 import ./masks
@@ -41,17 +41,30 @@ fn draw_band(edit band: [u8], stride: Size, columns: Span, rows: Span, card: Car
     return
   }
 
-  layout = Layout { width: columns.size(), height: rows.size(), stride }
-  half = plane.start<4>(band[4 * columns.start..], layout, frost.softness)
-  half.finish(edit band, stride, (i, blurred, edit row) => {
-    draw_row(
-      edit row[4 * columns.start..4 * columns.end],
-      blurred,
-      columns,
-      rows.start + i,
-      card,
-      frost.tint,
-    )
+  layout = Layout { left: columns.start, width: columns.size(), height: rows.size(), stride }
+  plane.blur(
+    edit band,
+    layout,
+    frost.softness,
+    blurred => paint.mix_pixels(blurred, frost.tint.opaque_pixels(), [u16(frost.tint.alpha); 32]),
+    (glass, spot, edit part) => lay_tile(glass, spot, edit part, stride, rows.start, card),
+  )
+}
+
+// Lays a tile of glass over its rows, as far as the card covers them. The spot counts from row
+// `top`.
+inline fn lay_tile(glass: Tile, spot: Spot, edit band: [u8], stride: Size, top: Size, card: Card) {
+  columns = Span { start: spot.x, end: spot.x + spot.width }
+  rows = Span { start: top + spot.y, end: top + spot.y + spot.height }
+  if spot.width == row_pixels and card.solid_columns(rows).holds(columns) {
+    plane.copy_tile(glass, spot, edit band, stride)
+    return
+  }
+
+  var mask = masks.blank()
+  masks.fill(edit mask, card, columns, rows)
+  vectors.change_rows(edit band, 4 * spot.x, stride, spot.height, (i, row) => {
+    vectors.narrow(paint.mix_pixels(vectors.widen(row), vectors.widen(glass[i]), mask[i]))
   })
 }
 
@@ -80,28 +93,6 @@ simd fn paint_rows(
         under = vectors.widen(row)
         vectors.narrow(paint.mix_pixels(under, paint.mix_pixels(under, ink, alphas), mask[i]))
       })
-    }
-  }
-}
-
-// `row` and `blurred` both hold the given columns of row y.
-fn draw_row(edit row: [u8], blurred: [u8], columns: Span, y: Int, card: Card, tint: Color) {
-  tested claim every i in 0..row.size {
-    card.touches(columns.start + i / 4, y) or row[i] == (old row)[i]
-  }
-
-  solid = card.solid_in_row(y).inside(columns)
-  (from, to) = (4 * (solid.start - columns.start), 4 * (solid.end - columns.start))
-  paint.tint(blurred[from..to], tint, edit row[from..to])
-
-  for edge in columns.around(solid) {
-    for x in edge.start..edge.end {
-      coverage = card.coverage(x, y)
-      if coverage == 0 { continue }
-      for channel, tint_byte in tint.opaque() {
-        at = 4 * (x - columns.start) + channel
-        row[at] = paint.mix(row[at], paint.mix(blurred[at], tint_byte, tint.alpha), coverage)
-      }
     }
   }
 }
