@@ -3,9 +3,9 @@
 // are transposed back. Strips run on all cores, and then bands do.
 
 import hint
-import ./slider { History, Slider }
+import ./slider { History, Slider, Unpacked }
 import ./transpose
-import ./vectors { Row, Tile, Wide, lanes, row_pixels }
+import ./vectors { Row, Tile, lanes, row_pixels }
 
 // The picture is `width` pixels of each row, from column `left` on. A row has `stride` bytes.
 pub data Layout { left: Size, width: Size, height: Size, stride: Size }
@@ -16,12 +16,12 @@ pub data Spot { x: Size, y: Size, width: Size, height: Size }
   where width <= row_pixels and height <= row_pixels
 
 // Blurs the picture, and passes each run of blurred pixels through `recolor`. Then `put` gets each
-// tile of them, along with the whole of the rows that it belongs in.
+// tile of them, still transposed, along with the whole of the rows that it belongs in.
 pub fn blur(
   edit pixels: [u8],
   layout: Layout,
   softness: u8,
-  recolor: pure fn(Wide) -> Wide,
+  recolor: pure fn(Unpacked) -> Unpacked,
   put: pure fn(Tile, Spot, edit [u8]),
 ) {
   require pixels.size == layout.height * layout.stride
@@ -36,18 +36,28 @@ pub fn blur(
   })
 }
 
-// Writes a tile's pixels over those in its rows.
-pub inline fn copy_tile(tile: Tile, spot: Spot, edit band: [u8], stride: Size) {
-  if spot.width == row_pixels {
-    for i, row in tile[..spot.height] {
-      vectors.store(edit band, 4 * spot.x + i * stride, vectors.load(row, 0))
-    }
+// Writes a transposed tile's pixels over those in its rows.
+pub inline fn copy_tile(turned: Tile, spot: Spot, edit band: [u8], stride: Size) {
+  if spot.width == row_pixels and spot.height == row_pixels {
+    edit rows = band[4 * spot.x..][..(row_pixels - 1) * stride + lanes]
+    transpose.colors(turned, (i, row) => vectors.store(edit rows, i * stride, row))
   } else {
-    size = 4 * spot.width
-    for i, row in tile[..spot.height] {
-      band[4 * spot.x + i * stride..][..size].copy_from(row[..size])
-    }
+    copy_partial_tile(turned, spot, edit band, stride)
   }
+}
+
+simd fn copy_partial_tile(turned: Tile, spot: Spot, edit band: [u8], stride: Size) {
+  hint.no_inline()
+  tile = transpose.tile(turned)
+  size = u8(4 * spot.width)
+  vectors.change_rows(edit band, 4 * spot.x, stride, spot.height, (i, under) => {
+    var row = vectors.load(tile[i], 0)
+    for k in 0..lanes {
+      row[k] = if u8(k) < size { row[k] } else { under[k] }
+    }
+
+    row
+  })
 }
 
 // Blurs down the 16 columns that `pixels` starts with, and adds their transposed tiles to `turned`.
@@ -57,8 +67,9 @@ simd fn blur_strip(pixels: [u8], layout: Layout, softness: u8, edit turned: List
   var history = History(softness), tile = vectors.blank_tile()
   var sums = Slider.after_mirror(softness, edit history, () => reader.next())
   for y in 0..layout.height by row_pixels {
-    for edit row in tile[..min(row_pixels, layout.height - y)] {
-      vectors.store(edit row, 0, vectors.narrow(sums.slide(edit history, reader.next())))
+    for i, edit row in tile[..min(row_pixels, layout.height - y)] {
+      turned.prefetch(y + i + 8)
+      vectors.store(edit row, 0, slider.pack(sums.slide(edit history, reader.next())))
     }
 
     transpose.colors(tile, (_, column) => turned.push(column))
@@ -66,12 +77,13 @@ simd fn blur_strip(pixels: [u8], layout: Layout, softness: u8, edit turned: List
 }
 
 // Reads a strip's rows from the top down. At either end it turns back, as a mirror would show them.
-type RowReader { pixels: [u8], at: Int, step: Int }
+type RowReader { pixels: [u8], at: Int, step: Int where -(1 << 56) <= it <= 1 << 56 }
 
-inline fn RowReader.next(edit self) -> Wide {
+inline fn RowReader.next(edit self) -> Row {
   var row = [u8(0); lanes]
   if 0 <= @at <= @pixels.size - lanes {
-    @pixels.prefetch(@at + 2 * lanes - 1)  // The next strip will want this.
+    @pixels.prefetch(@at + 8 * @step)
+    @pixels.prefetch(@at + 8 * @step + lanes - 1)
     for k in 0..lanes { row[k] = @pixels[@at + k] }
   } else {
     hint.cold_path()
@@ -86,7 +98,7 @@ inline fn RowReader.next(edit self) -> Wide {
   }
 
   @at += @step
-  vectors.widen(row)
+  row
 }
 
 // Blurs along the rows of `band`, which start at row `top`.
@@ -96,12 +108,12 @@ simd fn blur_band(
   layout: Layout,
   softness: u8,
   edit band: [u8],
-  recolor: pure fn(Wide) -> Wide,
+  recolor: pure fn(Unpacked) -> Unpacked,
   put: pure fn(Tile, Spot, edit [u8]),
 ) {
   height = min(row_pixels, layout.height - top)
   var reader = ColumnReader { strips, top, width: layout.width, tile: [], next_tile: [] }
-  var history = History(softness), tile = vectors.blank_tile(), upright = vectors.blank_tile()
+  var history = History(softness), tile = vectors.blank_tile()
   var sums = Slider.after_mirror(softness, edit history, () => reader.next())
   for x in 0..layout.width by row_pixels {
     spot = Spot { x: layout.left + x, y: top, width: min(row_pixels, layout.width - x), height }
@@ -110,11 +122,10 @@ simd fn blur_band(
       band.prefetch(wanted_soon)
       wanted_soon += layout.stride
       blurred = sums.slide(edit history, reader.next())
-      vectors.store(edit column, 0, vectors.narrow(recolor(blurred)))
+      vectors.store(edit column, 0, slider.pack(recolor(blurred)))
     }
 
-    transpose.colors(tile, (i, row) => vectors.store(edit upright[i], 0, row))
-    put(upright, spot, edit band)
+    put(tile, spot, edit band)
   }
 }
 
@@ -131,13 +142,13 @@ type ColumnReader {
   step: Int where -1 <= it <= 1 = 1,
 }
 
-inline fn ColumnReader.next(edit self) -> Wide {
+inline fn ColumnReader.next(edit self) -> Row {
   if not 0 <= @at < @tile.size { @change_tile() }
 
   @next_tile.prefetch(@at)
   column = vectors.load(@tile[@at], 0)
   @at += @step
-  vectors.widen(column)
+  column
 }
 
 inline fn ColumnReader.change_tile(edit self) {

@@ -1,6 +1,5 @@
 import random
 import /tests/plain
-import ./vectors { Row }
 
 // Blurs each column of a picture that has a mirror above and below it.
 fn blurred(picture: [Row], softness: u8) -> List<Row> {
@@ -8,12 +7,12 @@ fn blurred(picture: [Row], softness: u8) -> List<Row> {
   var history = History(softness), taken = 0
   var slider = Slider.after_mirror(softness, edit history, () => {
     taken += 1
-    vectors.widen(period[(taken - 1) % period.size])
+    period[(taken - 1) % period.size]
   })
 
   expect taken == lag(softness)
   List.filled_by(picture.size, y => {
-    vectors.narrow(slider.slide(edit history, vectors.widen(period[(taken + y) % period.size])))
+    pack(slider.slide(edit history, period[(taken + y) % period.size]))
   })
 }
 

@@ -5,10 +5,10 @@ import ./vectors { Row, Tile, lanes }
 pub const block_side = 16
 
 // Calls `put` with the number and the pixels of each of a tile's columns.
-pub inline fn colors(tile: Tile, put: fn(Int, Row)) {
+pub inline fn colors(rows: Tile, put: fn(Int, Row)) {
   var block = [[u32(0); 16]; 16], turned = [[u32(0); 16]; 16]
   for i in 0..16 {
-    for k in 0..16 { block[i][k] = tile[i].load_le32(4 * k) }
+    for k in 0..16 { block[i][k] = rows[i].load_le32(4 * k) }
   }
 
   for i in 0..16 {
@@ -20,6 +20,12 @@ pub inline fn colors(tile: Tile, put: fn(Int, Row)) {
     for k in 0..16 { column.store_le32(4 * k, turned[i][k]) }
     put(i, column)
   }
+}
+
+pub inline fn tile(rows: Tile) -> Tile {
+  var columns = vectors.blank_tile()
+  colors(rows, (i, column) => vectors.store(edit columns[i], 0, column))
+  columns
 }
 
 // Writes a strip's first columns of bytes as the rows of `out`. Both have a whole number of blocks.

@@ -30,6 +30,15 @@ pub inline fn filled(value: u16) -> Wide {
   wide
 }
 
+pub inline fn copied(wide: Wide) -> Wide {
+  var out = filled(0)
+  for half in 0..2 {
+    for k in 0..32 { out[half][k] = wide[half][k] }
+  }
+
+  out
+}
+
 pub inline fn widen(row: Row) -> Wide {
   var wide = [[u16(0); 32]; 2]
   for k in 0..32 { wide[0][k] = row.load_le16(2 * k) & 0xff }

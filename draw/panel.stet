@@ -1,7 +1,10 @@
 // Frosts the pixels beneath a card.
 
+import hint
 import ../blur/plane { Layout, Spot }
-import ../blur/vectors { Tile, row_pixels }
+import ../blur/slider { Unpacked }
+import ../blur/transpose
+import ../blur/vectors { Half, Tile, row_pixels }
 import ./bands
 import ./card { Card, Span }
 import ./masks
@@ -42,28 +45,53 @@ fn draw_band(edit band: [u8], stride: Size, columns: Span, rows: Span, card: Car
   }
 
   layout = Layout { left: columns.start, width: columns.size(), height: rows.size(), stride }
+  var ink = [u16(0); 32]
+  for k, edit lane in ink { lane = frost.tint.opaque()[k % 4] }
   plane.blur(
     edit band,
     layout,
     frost.softness,
-    blurred => paint.mix_pixels(blurred, frost.tint.opaque_pixels(), [u16(frost.tint.alpha); 32]),
+    blurred => tinted(blurred, ink, frost.tint.alpha),
     (glass, spot, edit part) => lay_tile(glass, spot, edit part, stride, rows.start, card),
   )
 }
 
-// Lays a tile of glass over its rows, as far as the card covers them. The spot counts from row
-// `top`.
-inline fn lay_tile(glass: Tile, spot: Spot, edit band: [u8], stride: Size, top: Size, card: Card) {
-  columns = Span { start: spot.x, end: spot.x + spot.width }
-  rows = Span { start: top + spot.y, end: top + spot.y + spot.height }
-  if spot.width == row_pixels and card.solid_columns(rows).holds(columns) {
-    plane.copy_tile(glass, spot, edit band, stride)
-    return
+inline fn tinted(blurred: Unpacked, ink: Half, alpha: u8) -> Unpacked {
+  var glass = vectors.filled(0)
+  for half in 0..2 {
+    for k in 0..32 {
+      glass[half][k] = paint.mix_lane(blurred[half][k], ink[k], alpha)
+    }
   }
 
+  glass
+}
+
+// Lays a transposed tile of glass over its rows, as far as the card covers them. The spot counts
+// from row `top`.
+inline fn lay_tile(turned: Tile, spot: Spot, edit band: [u8], stride: Size, top: Size, card: Card) {
+  columns = Span { start: spot.x, end: spot.x + spot.width }
+  rows = Span { start: top + spot.y, end: top + spot.y + spot.height }
+  if card.solid_columns(rows).holds(columns) {
+    plane.copy_tile(turned, spot, edit band, stride)
+  } else {
+    lay_corner_tile(turned, columns, rows, edit band, stride, card)
+  }
+}
+
+simd fn lay_corner_tile(
+  turned: Tile,
+  columns: Span,
+  rows: Span,
+  edit band: [u8],
+  stride: Size,
+  card: Card,
+) {
+  hint.no_inline()
+  glass = transpose.tile(turned)
   var mask = masks.blank()
   masks.fill(edit mask, card, columns, rows)
-  vectors.change_rows(edit band, 4 * spot.x, stride, spot.height, (i, row) => {
+  vectors.change_rows(edit band, 4 * columns.start, stride, rows.size(), (i, row) => {
     vectors.narrow(paint.mix_pixels(vectors.widen(row), vectors.widen(glass[i]), mask[i]))
   })
 }

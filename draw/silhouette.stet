@@ -162,7 +162,7 @@ simd fn blur_strip(
       vectors.store(edit row, 0, vectors.load(patch.bytes, at))
     }
 
-    means = vectors.narrow(sums.slide(edit history, vectors.widen(row)))
+    means = slider.pack(sums.slide(edit history, row))
     if y - lag >= wanted.start {
       vectors.store(edit blurred[y - lag - wanted.start], 0, means)
     }
