@@ -1,11 +1,14 @@
 // Blurs a rectangle of pixels in both directions. The slider goes down strips of 16 columns, which
 // are transposed a tile at a time. It then goes along each band of 16 rows of those tiles, which
 // are transposed back. Strips run on all cores, and then bands do.
+//
+// A large picture is done in slabs of rows, so that there's never a whole transposed copy of it.
 
 import hint
 import ./slider { History, Slider, Unpacked }
+import ./strip { ColumnReader, Strip }
 import ./transpose
-import ./vectors { Row, Tile, lanes, row_pixels }
+import ./vectors { Tile, lanes, row_pixels }
 
 // The picture is `width` pixels of each row, from column `left` on. A row has `stride` bytes.
 pub data Layout { left: Size, width: Size, height: Size, stride: Size }
@@ -23,17 +26,44 @@ pub fn blur(
   softness: u8,
   recolor: pure fn(Unpacked) -> Unpacked,
   put: pure fn(Tile, Spot, edit [u8]),
+  slab_bytes: Size = 8 << 20,
 ) {
-  require pixels.size == layout.height * layout.stride
+  require pixels.size == layout.height * layout.stride, slab_bytes > 0
 
-  var strips = List.filled(layout.width.ceil_div(row_pixels), List<Row>())
-  strips.parallel_each((i, edit strip) => {
-    blur_strip(pixels[4 * layout.left + i * lanes..], layout, softness, edit strip)
-  })
+  // Strips start at multiples of 16 pixels, which in most images are the starts of cache lines.
+  first_strip = layout.left / row_pixels
+  strip_count = (layout.left + layout.width).ceil_div(row_pixels) - first_strip
+  var strips = List.filled_by(strip_count, _ => Strip())
+  bounds = slab_bounds(layout, softness, slab_bytes)
+  for slab in 1..bounds.size {
+    (top, bottom) = (bounds[slab - 1], bounds[slab])
+    strips.parallel_each((i, edit each_strip) => {
+      each_strip.blur_slab(
+        pixels[(first_strip + i) * lanes..],
+        layout.stride,
+        softness,
+        bottom - top,
+      )
+      if bottom == layout.height { each_strip.finish() }
+    })
 
-  pixels.parallel_chunks(row_pixels * layout.stride, (at, edit band) => {
-    blur_band(strips, at / layout.stride, layout, softness, edit band, recolor, put)
-  })
+    edit slab_pixels = pixels[top * layout.stride..bottom * layout.stride]
+    slab_pixels.parallel_chunks(row_pixels * layout.stride, (at, edit band) => {
+      blur_band(strips, top, at / layout.stride, layout, softness, edit band, recolor, put)
+    })
+  }
+}
+
+// Returns the rows at which slabs start, and then the height. The first slab is the largest, so
+// that the strips' lists never grow.
+//
+// The mirror below the picture shows its last `lag` rows, which therefore have to be in the last
+// slab, or they'd be overwritten first.
+fn slab_bounds(layout: Layout, softness: u8, slab_bytes: Size) -> List<Size> {
+  bands = layout.height.ceil_div(row_pixels)
+  most = bands / (slider.lag(softness).ceil_div(row_pixels) + 1)
+  count = max(1, min((4 * layout.width * layout.height).ceil_div(slab_bytes), most))
+  List.filled_by(count + 1, i => min((i * bands).ceil_div(count) * row_pixels, layout.height))
 }
 
 // Writes a transposed tile's pixels over those in its rows.
@@ -60,50 +90,10 @@ simd fn copy_partial_tile(turned: Tile, spot: Spot, edit band: [u8], stride: Siz
   })
 }
 
-// Blurs down the 16 columns that `pixels` starts with, and adds their transposed tiles to `turned`.
-simd fn blur_strip(pixels: [u8], layout: Layout, softness: u8, edit turned: List<Row>) {
-  turned.reserve_exact(layout.height.round_up(row_pixels))
-  var reader = RowReader { pixels, at: 0, step: layout.stride }
-  var history = History(softness), tile = vectors.blank_tile()
-  var sums = Slider.after_mirror(softness, edit history, () => reader.next())
-  for y in 0..layout.height by row_pixels {
-    for i, edit row in tile[..min(row_pixels, layout.height - y)] {
-      turned.prefetch(y + i + 8)
-      vectors.store(edit row, 0, slider.pack(sums.slide(edit history, reader.next())))
-    }
-
-    transpose.colors(tile, (_, column) => turned.push(column))
-  }
-}
-
-// Reads a strip's rows from the top down. At either end it turns back, as a mirror would show them.
-type RowReader { pixels: [u8], at: Int, step: Int where -(1 << 56) <= it <= 1 << 56 }
-
-inline fn RowReader.next(edit self) -> Row {
-  var row = [u8(0); lanes]
-  if 0 <= @at <= @pixels.size - lanes {
-    @pixels.prefetch(@at + 8 * @step)
-    @pixels.prefetch(@at + 8 * @step + lanes - 1)
-    for k in 0..lanes { row[k] = @pixels[@at + k] }
-  } else {
-    hint.cold_path()
-    if not 0 <= @at < @pixels.size {
-      @step = -@step
-      @at += @step
-    }
-
-    var padded = [u8(0); lanes]
-    for k, byte in @pixels[@at..].first_items(lanes) { padded[k] = byte }
-    for k in 0..lanes { row[k] = padded[k] }
-  }
-
-  @at += @step
-  row
-}
-
-// Blurs along the rows of `band`, which start at row `top`.
+// Blurs along the rows of `band`, which start at row `top` of their slab.
 simd fn blur_band(
-  strips: [List<Row>],
+  strips: [Strip],
+  slab_top: Size,
   top: Size,
   layout: Layout,
   softness: u8,
@@ -111,12 +101,19 @@ simd fn blur_band(
   recolor: pure fn(Unpacked) -> Unpacked,
   put: pure fn(Tile, Spot, edit [u8]),
 ) {
-  height = min(row_pixels, layout.height - top)
-  var reader = ColumnReader { strips, top, width: layout.width, tile: [], next_tile: [] }
+  height = min(row_pixels, layout.height - slab_top - top)
+  start = layout.left % row_pixels
+  var reader = ColumnReader(strips, top, start, start + layout.width)
   var history = History(softness), tile = vectors.blank_tile()
   var sums = Slider.after_mirror(softness, edit history, () => reader.next())
   for x in 0..layout.width by row_pixels {
-    spot = Spot { x: layout.left + x, y: top, width: min(row_pixels, layout.width - x), height }
+    spot = Spot {
+      x: layout.left + x,
+      y: slab_top + top,
+      width: min(row_pixels, layout.width - x),
+      height,
+    }
+
     var wanted_soon = 4 * spot.x + 2 * lanes - 1
     for edit column in tile[..spot.width] {
       band.prefetch(wanted_soon)
@@ -127,40 +124,4 @@ simd fn blur_band(
 
     put(tile, spot, edit band)
   }
-}
-
-// Reads a band's columns from left to right, and turns back at either end too. The next is number
-// `at` of the tile that starts at column `left`.
-type ColumnReader {
-  strips: [List<Row>],
-  top: Size,
-  width: Size,
-  tile: [Row],
-  next_tile: [Row],
-  left: Size = 0,
-  at: Int = 0,
-  step: Int where -1 <= it <= 1 = 1,
-}
-
-inline fn ColumnReader.next(edit self) -> Row {
-  if not 0 <= @at < @tile.size { @change_tile() }
-
-  @next_tile.prefetch(@at)
-  column = vectors.load(@tile[@at], 0)
-  @at += @step
-  column
-}
-
-inline fn ColumnReader.change_tile(edit self) {
-  var x = @left + @at
-  if not 0 <= x < @width {
-    @step = -@step
-    x += @step
-  }
-
-  number = x / row_pixels
-  @left = number * row_pixels
-  @at = x - @left
-  @tile = @strips[number][@top..@top + min(row_pixels, @width - @left)]
-  @next_tile = @strips[min(number + 1, @strips.size - 1)][@top..]
 }

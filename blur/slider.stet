@@ -21,6 +21,9 @@ pub fn History.new(softness: u8) -> History {
   }
 }
 
+// Moves the rows out, and leaves none.
+pub fn History.take(edit self) -> History { History { first: @first.take(), later: @later.take() } }
+
 // The running sums, and where each ring's oldest slot starts. This is kept apart from the history,
 // so that it can stay in registers.
 pub type Slider {
