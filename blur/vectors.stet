@@ -91,7 +91,7 @@ pub inline fn change_rows(
 
   var i = 0, at: Int = first
   while i < count and at <= bytes.size - lanes {
-    bytes.prefetch(at + 3 * lanes)  // The processor doesn't follow so many rows by itself.
+    bytes.prefetch(at + 2 * lanes)  // The processor doesn't follow so many rows by itself.
     store(edit bytes, at, change(i, load(bytes, at)))
     i += 1
     at += stride

@@ -64,19 +64,32 @@ internal simd fn fill(edit mask: Mask, card: Card, columns: Span, rows: Span) {
   }
 }
 
-// Coverage only falls from a row's middle outward, so three pixels settle most rows of a tile.
+// Coverage only falls from the card's middle outward. So two pixels settle most tiles, and in the
+// rest, most rows.
 fn fill_without_table(edit mask: Mask, card: Card, columns: Span, rows: Span) {
   hint.no_inline()
-  middle = card.x + card.width / 2
-  innermost = middle.clamp(columns.start, columns.end - 1)
+  (inner_x, outer_x) = innermost_and_outermost(columns, card.columns())
+  (inner_y, outer_y) = innermost_and_outermost(rows, card.rows())
+  most = card.coverage(inner_x, inner_y)
+  if most == card.coverage(outer_x, outer_y) {
+    mask.fill(vectors.first_pixels(columns.size(), most))
+    return
+  }
+
   for i, edit coverages in mask[..rows.size()] {
     y = rows.start + i
-    most = card.coverage(innermost, y)
-    coverages = vectors.first_pixels(columns.size(), most)
-    if most > 0 and min(card.coverage(columns.start, y), card.coverage(columns.end - 1, y)) < most {
-      for k in 0..columns.size() {
-        coverages.chunk(k, 2).fill(card.coverage(columns.start + k, y))
-      }
+    most_in_row = card.coverage(inner_x, y)
+    coverages = vectors.first_pixels(columns.size(), most_in_row)
+    if most_in_row == card.coverage(outer_x, y) { continue }
+    for k in 0..columns.size() {
+      coverage = card.coverage(columns.start + k, y)
+      (coverages[2 * k], coverages[2 * k + 1]) = (coverage, coverage)
     }
   }
+}
+
+// Returns the columns or rows of a tile that are nearest to and farthest from a side's middle.
+fn innermost_and_outermost(tile: Span, side: Span) -> (Int, Int) {
+  innermost = (side.start + side.size() / 2).clamp(tile.start, tile.end - 1)
+  (innermost, if tile.start - side.start < side.end - tile.end { tile.start } else { tile.end - 1 })
 }

@@ -11,7 +11,7 @@ import ./card { Card, Place, Span }
 import ./masks
 
 // With fewer bytes than this to blur, one core is done before the others have started.
-const least_shared_bytes = 32_768
+const least_shared_bytes = 16_384
 
 // How columns or rows are folded. `side` is the card's, and those from `level` on are all alike.
 internal data Fold { side: Span, level: Place }
