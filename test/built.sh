@@ -6,5 +6,11 @@ trap 'rm -rf "$work"' EXIT
 
 stet build tests/built.stet -o "$work/wide"
 stet build tests/built.stet --no-avx512 -o "$work/narrow"
-"$work/wide"
-"$work/narrow"
+
+# The plain version uses one core, so the two can run side by side.
+"$work/wide" &
+wide=$!
+status=0
+"$work/narrow" || status=$?
+wait "$wide"
+exit "$status"

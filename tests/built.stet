@@ -22,6 +22,25 @@ fn main() {
     compare(noise(width, height, edit rng), card, u8(softness), any_color(edit rng))
   }
 
+  // Corners on both sides of the largest that has a table, and cards that are painted unblurred.
+  for _ in 0..24 {
+    (width, height) = (rng.between(200, 420), rng.between(200, 420))
+    card = Card {
+      x: rng.between(-150, 100),
+      y: rng.between(-150, 100),
+      width: rng.between(260, 400),
+      height: rng.between(260, 400),
+      corner_radius: rng.between(100, 160),
+    }
+
+    softness = if rng.chance(0.3) { 0 } else { rng.below(20) }
+    compare(noise(width, height, edit rng), card, u8(softness), any_color(edit rng))
+  }
+
+  // This is large enough to be blurred in slabs.
+  tall = Card { x: 3, y: 5, width: 1090, height: 1980, corner_radius: 70 }
+  compare(noise(1101, 1999, edit rng), tall, 6, any_color(edit rng))
+
   screen = noise(1920, 1080, edit rng)
   for card in [
     Card { x: 101, y: 67, width: 1703, height: 931, corner_radius: 48 },
