@@ -98,6 +98,10 @@ pub fn Card.coverage(self, x: Int, y: Int) -> u8 {
 
 // Returns columns that the card covers completely in all of the given rows.
 internal fn Card.solid_columns(self, rows: Span) -> Span {
+  claim every y in rows.start..rows.end {
+    every x in result.start..result.end { @touches(x, y) }
+  }
+
   if @straight_rows().holds(rows) { return @columns() }
   if @rows().holds(rows) { return @straight_columns() }
   Span { start: 0, end: 0 }

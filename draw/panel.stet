@@ -26,7 +26,8 @@ pub fn draw(edit pixels: [u8], width: Size, height: Size, card: Card, frost: Fro
 
 // `band` holds the whole of the given rows, each of `stride` bytes.
 fn draw_band(edit band: [u8], stride: Size, columns: Span, rows: Span, card: Card, frost: Frost) {
-  require stride > 0
+  require stride > 0, band.size == rows.size() * stride
+  require 0 <= columns.start, 4 * columns.end <= stride
   tested claim is_kept_outside(card, old band, band, stride, rows.start)
 
   // An opaque tint hides the blur.
