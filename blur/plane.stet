@@ -4,7 +4,6 @@
 //
 // A large picture is done in slabs of rows, so that there's never a whole transposed copy of it.
 
-import hint
 import ./slider { History, Slider, Unpacked }
 import ./strip { ColumnReader, Strip }
 import ./transpose
@@ -77,7 +76,6 @@ pub inline fn copy_tile(turned: Tile, spot: Spot, edit band: [u8], stride: Size)
 }
 
 simd fn copy_partial_tile(turned: Tile, spot: Spot, edit band: [u8], stride: Size) {
-  hint.no_inline()
   tile = transpose.tile(turned)
   size = u8(4 * spot.width)
   vectors.change_rows(edit band, 4 * spot.x, stride, spot.height, (i, under) => {

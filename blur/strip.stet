@@ -1,7 +1,6 @@
 // Blurs down a strip of a picture, a slab at a time, and keeps the result transposed, to be read a
 // column at a time.
 
-import hint
 import ./slider { History, Slider }
 import ./transpose
 import ./vectors { Row, lanes, row_pixels }
@@ -64,7 +63,6 @@ inline fn RowReader.next(edit self) -> Row {
     @pixels.prefetch(@at + rows_ahead * @step + lanes - 1)
     for k in 0..lanes { row[k] = @pixels[@at + k] }
   } else {
-    hint.cold_path()
     if not 0 <= @at < @pixels.size {
       @step = -@step
       @at += @step

@@ -3,8 +3,6 @@
 // Everything here is copied a lane at a time. That becomes one vector instruction, whereas
 // assigning a whole array would keep it in memory, and out of registers.
 
-import hint
-
 // A row is one cache line: 64 bytes, or 16 pixels.
 pub const lanes = 64
 pub const row_pixels = 16
@@ -98,7 +96,6 @@ pub inline fn change_rows(
   }
 
   while i < count {
-    hint.cold_path()
     var padded = copy bytes[at..]
     padded.grow_to(lanes, 0)
     store(edit padded, 0, change(i, load(padded, 0)))

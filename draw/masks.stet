@@ -3,7 +3,6 @@
 // A pixel's distance from the center of a corner's arc doesn't depend on the radius, so one table
 // of distances serves every card, and a coverage is one subtraction away.
 
-import hint
 import ../blur/vectors { Half, row_pixels }
 import ./card { Card, Span }
 
@@ -67,7 +66,6 @@ internal simd fn fill(edit mask: Mask, card: Card, columns: Span, rows: Span) {
 // Coverage only falls from the card's middle outward. So two pixels settle most tiles, and in the
 // rest, most rows.
 fn fill_without_table(edit mask: Mask, card: Card, columns: Span, rows: Span) {
-  hint.no_inline()
   (inner_x, outer_x) = innermost_and_outermost(columns, card.columns())
   (inner_y, outer_y) = innermost_and_outermost(rows, card.rows())
   most = card.coverage(inner_x, inner_y)

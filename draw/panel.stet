@@ -1,6 +1,5 @@
 // Frosts the pixels beneath a card.
 
-import hint
 import ../blur/plane { Layout, Spot }
 import ../blur/slider { Unpacked }
 import ../blur/transpose
@@ -88,7 +87,6 @@ simd fn lay_corner_tile(
   stride: Size,
   card: Card,
 ) {
-  hint.no_inline()
   glass = transpose.tile(turned)
   var mask = masks.blank()
   masks.fill(edit mask, card, columns, rows)
