@@ -40,15 +40,25 @@ shadow in its corners is blurred into the glass.
     stet build demo/main.stet -o tmp/demo
     tmp/demo tmp/screens
 
-This renders 36 made-up screens of 1920 x 1080, and saves the first three as BMP files. On a 2.7 GHz
-Xeon the 36 take about a second on four cores, and about two on one. Blurring one whole screen takes
-about 3 ms or 10 ms, at any softness.
+This renders 36 made-up screens of 1920 x 1080, and saves the first three as BMP files. On a shared
+Xeon with AVX-512, the 36 take about 0.3 s on four cores, and 0.8 s on one.
+
+## The benchmark
+
+    stet build bench/main.stet -o tmp/bench
+    tmp/bench screens
+    tmp/bench odd
+
+`screens` draws 300 of a toolkit's screens, each with about 200 panels and shadows, and a tenth of
+them at 3840 x 2160. On the same machine, drawing them takes about 2.8 s on four cores, 7 s on one,
+and 4 s on four without AVX-512. Memory peaks at about 104 MB, of which the caller's own wallpapers
+and screen are 75 MB. `odd` times tiny and unusual calls.
 
 ## The exact rules
 
 - **Softness** runs from 0 to 255. Like a CSS box-shadow's blur radius, it's about twice the standard
   deviation in pixels. An odd softness s gives boxes of widths s, s and s, and an even one gives
-  s - 1, s + 1 and s + 1. The exceptions are 0, which doesn't blur, and 1, which gives 1, 1 and 3.
+  s - 1, s + 1 and s + 1. The exceptions are 0, which doesn't blur, and 1, which gives 3, 1 and 1.
 - **Rounding.** The three boxes run down the columns, and then along the rows. Each box's mean is
   rounded to the nearest byte, and so is each mix of two colors.
 - **Borders** are mirrors, which repeat the edge pixel: `c b a | a b c`. For a panel, they're the
@@ -60,23 +70,32 @@ about 3 ms or 10 ms, at any softness.
 
 ## How it works
 
-blur/strip.stet slides down 64 columns of bytes at once, each with a 16-bit running sum in its own
-vector lane. blur/plane.stet runs that over a picture's strips, on all cores, and writes them out
-transposed, so a second run does the rows. draw/ has the card's shape and the two effects.
+- blur/slider.stet slides all three boxes down 64 columns of bytes at once, each with 16-bit running
+  sums in its own vector lanes.
+- blur/plane.stet runs that down a picture's strips, transposes them, and runs it along the rows, on
+  all cores. A tall picture of over 8 MiB goes in slabs, so that it isn't copied whole.
+- draw/silhouette.stet blurs just one corner of a card, since the rest of a shadow repeats it.
+- draw/masks.stet gets the corners' coverage from one table of distances, up to a radius of 128.
+- draw/panel.stet and draw/shadow.stet draw in tiles of 16 x 16. They skip the blur under an opaque
+  tint, and the fringe of a shadow that's too faint to change a pixel.
 
 ## What's proved, and what's tested
 
 Proved:
-- Frosting changes no pixel outside the card's rectangle, nor one whose center is half a pixel or
-  more outside a corner's arc.
 - The multiply and shift that stand in for division give the rounded mean, for every box and every
   sum. That the running sums are right is only tested.
-- A mix of two bytes lies between them, and is exactly one of them at a weight of 0 or 255.
+- A mix of two bytes is their weighted mean, rounded to the nearest. So it lies between them, and is
+  exactly one of them at a weight of 0 or 255.
+- `card.coverage` is 0 outside the card's rectangle, and where a pixel's center is half a pixel or
+  more outside a corner's arc. That the effects' table gives the same coverage is only tested.
 
 Only tested:
+- Frosting changes none of those pixels outside the card. That was proved before the package was
+  tuned. Its three claims, in frost.stet and draw/panel.stet, are now marked `tested`.
 - Every pixel of a blur, a panel and a shadow matches tests/plain.stet, which adds up each window
   afresh. That's tried on generated images and cards, and in optimized builds at every softness and
   on whole screens, with AVX-512 allowed and without.
+- The benchmark's screens have the same checksum as they did before tuning.
 - Blurring a flat color leaves it unchanged. That's tried for every byte value at every softness.
 - No card makes a call panic, and a blurred edge is close to a Gaussian's.
 
