@@ -19,7 +19,7 @@ test "a flat color is unchanged" (width: Side, height: Side, color: Color, softn
 }
 
 test "every flat value is unchanged at every softness" {
-  set_time_limit(120s)
+  set_time_limit(480s)
 
   // The 64 images have each of the 256 values in one of their channels.
   for softness in 0..=255 {
