@@ -99,8 +99,11 @@ pub fn Card.coverage(self, x: Int, y: Int) -> u8 {
 // Returns columns that the card covers completely in all of the given rows.
 internal fn Card.solid_columns(self, rows: Span) -> Span {
   claim every y in rows.start..rows.end {
-    every x in result.start..result.end { @touches(x, y) }
+    every x in result.start..result.end { @touches(x, y) and @coverage(x, y) == 255 }
   }
+
+  // Only the corners are left out.
+  claim if @rows().holds(rows) { result.holds(@straight_columns()) }
 
   if @straight_rows().holds(rows) { return @columns() }
   if @rows().holds(rows) { return @straight_columns() }
