@@ -32,6 +32,16 @@ test "every flat value is unchanged at every softness" {
   }
 }
 
+test "every flat value is unchanged across several strips and bands" {
+  softness = each(1, 8, 31)
+  for n in 0..64 {
+    pixels = List.filled_by(4 * 35 * 34, i => u8(4 * n + i % 4))
+    var image = Image { width: 35, height: 34, pixels }
+    image.blur(u8(softness))
+    expect image.pixels == pixels
+  }
+}
+
 test "a softness of 0 changes nothing" {
   var image = samples.noise(19, 21)
   image.blur(0)

@@ -49,7 +49,26 @@ fn main() {
     compare(screen, card, u8(rng.between(10, 30)), any_color(edit rng))
   }
 
+  check_flat_colors()
   Console.print("every pixel matches")
+}
+
+// The 64 colors have each of the 256 values in one of their channels.
+fn check_flat_colors() {
+  for n in 0..64 {
+    pixel = [0, 1, 2, 3].map(channel => u8(4 * n + channel))
+    for softness in 0..=255 { check_flat(pixel, 35, 34, u8(softness)) }
+
+    // This takes three slabs.
+    check_flat(pixel, 2101, 2003, u8(4 * n + n % 4))
+  }
+}
+
+fn check_flat(pixel: [u8], width: Size, height: Size, softness: u8) {
+  pixels = List.filled_by(4 * width * height, i => pixel[i % 4])
+  var image = Image { width, height, pixels }
+  image.blur(softness)
+  if image.pixels != pixels { fail Mismatch { effect: "flat", width, height, softness } }
 }
 
 fn compare(image: Image, card: Card, softness: u8, color: Color) {
