@@ -1,6 +1,7 @@
 // A card's shape, which is a rectangle with rounded corners.
 
 import ../blur/vectors { row_pixels }
+import ./arc
 
 // These have 32 bits so that the square of a distance fits in an Int.
 pub type Offset = Int where -(1 << 31) <= it < 1 << 31
@@ -54,7 +55,7 @@ internal fn Card.columns(self) -> Span { Span { start: @x, end: @x + @width } }
 
 internal fn Card.rows(self) -> Span { Span { start: @y, end: @y + @height } }
 
-internal fn Card.radius(self) -> Length { min(@corner_radius, min(@width, @height) / 2) }
+internal fn Card.radius(self) -> arc.Depth { min(@corner_radius, min(@width, @height) / 2) }
 
 // Returns the columns between the corners.
 internal fn Card.straight_columns(self) -> Span {
@@ -76,30 +77,74 @@ pub spec fn Card.touches(self, x: Int, y: Int) -> Bool {
     and across * across + down * down < (2 * radius + 1) * (2 * radius + 1)
 }
 
+// How many columns or rows beyond the straight part of a side a pixel is, or 0 if it's in that.
+internal spec fn depth(at: Int, start: Int, size: Int, radius: Int) -> Int {
+  max(0, max(start + radius - at, at + 1 - (start + size - radius)))
+}
+
+// What `coverage` returns, for a pixel at any distance.
+pub spec fn Card.plain_coverage(self, x: Int, y: Int) -> u8 {
+  opaque
+
+  radius = @radius()
+  arc.plain_coverage(radius, depth(x, @x, @width, radius), depth(y, @y, @height, radius))
+}
+
 // Returns how much of a pixel the card covers, from 0 for none to 255 for all. In a corner, that
 // falls evenly as the pixel's center goes from half a pixel inside the arc to half a pixel outside.
 pub fn Card.coverage(self, x: Int, y: Int) -> u8 {
+  claim result == @plain_coverage(x, y)
   claim @touches(x, y) or result == 0
 
+  proof covers_only_what_it_touches(self, x, y)
   if not @columns().has(x) or not @rows().has(y) { return 0 }
 
-  across = half_pixels_into_corner(x, @columns(), @radius())
-  down = half_pixels_into_corner(y, @rows(), @radius())
-  if across == 0 or down == 0 { return 255 }
+  proof unfold @plain_coverage(x, y)
+  arc.coverage(@radius(), @straight_columns().distance_to(x), @straight_rows().distance_to(y))
+}
 
-  // Most of the pixels that get this far are well outside the arc, and need no square root.
-  squared = across * across + down * down
-  outer = 2 * @radius() + 1
-  if squared >= outer * outer { return 0 }
+pub proof fn covers_only_what_it_touches(card: Card, x: Int, y: Int) {
+  claim card.touches(x, y) or card.plain_coverage(x, y) == 0
 
-  distance = F64(squared).sqrt() / 2.0
-  u8((255.0 * (F64(@radius()) + 0.5 - distance)).round().to_int_clamped(0, 255))
+  radius = card.radius()
+  column = depth(x, card.x, card.width, radius)
+  row = depth(y, card.y, card.height, radius)
+  unfold card.plain_coverage(x, y)
+  arc.bound_reach(column, row)
+  if column > 0 and row > 0 { arc.compare_reach(column, row, radius + 1) }
+
+  across = max(0, (2 * (x - card.x) + 1 - card.width).abs() - (card.width - 2 * radius))
+  down = max(0, (2 * (y - card.y) + 1 - card.height).abs() - (card.height - 2 * radius))
+  prove across == max(0, 2 * column - 1) and down == max(0, 2 * row - 1)
+  product_grows(across, across, 2 * radius, 2 * radius)
+  product_grows(down, down, 2 * radius, 2 * radius)
+}
+
+// Whether a column or row is at least as near to a side's middle as another is.
+internal spec fn Span.is_nearer(self, inner: Int, outer: Int) -> Bool {
+  (2 * inner + 1 - @start - @end).abs() <= (2 * outer + 1 - @start - @end).abs()
+}
+
+// Coverage never falls on the way in to the middle. So it's also the same in a mirror image.
+internal proof fn coverage_grows_inward(card: Card, x: Int, y: Int, inner_x: Int, inner_y: Int) {
+  claim if card.columns().is_nearer(inner_x, x) and card.rows().is_nearer(inner_y, y) {
+    card.plain_coverage(x, y) <= card.plain_coverage(inner_x, inner_y)
+  } by {
+    unfold card.plain_coverage(x, y)
+    unfold card.plain_coverage(inner_x, inner_y)
+    arc.reach_grows_outward(
+      depth(inner_x, card.x, card.width, card.radius()),
+      depth(inner_y, card.y, card.height, card.radius()),
+      depth(x, card.x, card.width, card.radius()),
+      depth(y, card.y, card.height, card.radius()),
+    )
+  }
 }
 
 // Returns columns that the card covers completely in all of the given rows.
 internal fn Card.solid_columns(self, rows: Span) -> Span {
   claim every y in rows.start..rows.end {
-    every x in result.start..result.end { @touches(x, y) and @coverage(x, y) == 255 }
+    every x in result.start..result.end { @plain_coverage(x, y) == 255 }
   }
 
   // Only the corners are left out.
@@ -108,10 +153,4 @@ internal fn Card.solid_columns(self, rows: Span) -> Span {
   if @straight_rows().holds(rows) { return @columns() }
   if @rows().holds(rows) { return @straight_columns() }
   Span { start: 0, end: 0 }
-}
-
-// Returns how far a pixel's center lies beyond the straight part of a side, or 0 if it doesn't.
-fn half_pixels_into_corner(at: Int, side: Span, radius: Length) -> Int {
-  center = 2 * at + 1
-  max(0, max(2 * (side.start + radius) - center, center - 2 * (side.end - radius)))
 }

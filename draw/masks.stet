@@ -4,6 +4,7 @@
 // of distances serves every card, and a coverage is one subtraction away.
 
 import ../blur/vectors { Half, row_pixels }
+import ./arc
 import ./card { Card, Span }
 
 // Each pixel has two lanes, as it does in a half of a wide row.
@@ -23,18 +24,8 @@ const distances: List<[u16; line_size]> = List.filled_by(corner_size, row => dis
 fn distances_in(row: Size) -> [u16; line_size] {
   straight = Span { start: corner_size, end: corner_size + row_pixels }
   var line = [u16(0); line_size]
-  for i, edit item in line { item = distance(straight.distance_to(i), row) }
+  for i, edit item in line { item = u16(arc.reach(straight.distance_to(i), row)) }
   line
-}
-
-// Returns how far a pixel reaches from an arc's center, in 255ths: the distance to its center, and
-// half a pixel more. It's the given number of columns and rows beyond the straight ones.
-fn distance(column: Size, row: Size) -> u16 {
-  if column == 0 and row == 0 { return 0 }
-
-  (across, down) = (max(F64(column) - 0.5, 0.0), max(F64(row) - 0.5, 0.0))
-  scaled = 255.0 * ((across * across + down * down).sqrt() + 0.5)
-  u16(scaled.round().to_int() else panic("a distance is finite"))
 }
 
 pub inline fn blank() -> Mask { [[u16(0); 32]; row_pixels] }

@@ -63,15 +63,22 @@ fn channels(color: Color) -> [u8; 4] { [color.red, color.green, color.blue, 255]
 pub fn coverage(card: Card, x: Int, y: Int) -> u8 {
   if x < card.x or x >= card.x + card.width or y < card.y or y >= card.y + card.height { return 0 }
 
-  // Find the nearest point of the rectangle that joins the centers of the corners' arcs.
-  radius = min(card.corner_radius, min(card.width / 2, card.height / 2))
-  (center_x, center_y) = (F64(x) + 0.5, F64(y) + 0.5)
-  dx = center_x - center_x.clamp(F64(card.x + radius), F64(card.x + card.width - radius))
-  dy = center_y - center_y.clamp(F64(card.y + radius), F64(card.y + card.height - radius))
-  if dx == 0.0 or dy == 0.0 { return 255 }
+  // Find the nearest point of the rectangle that joins the centers of the corners' arcs. Lengths
+  // are in half pixels.
+  radius = 2 * min(card.corner_radius, min(card.width / 2, card.height / 2))
+  (center_x, center_y) = (2 * (x - card.x) + 1, 2 * (y - card.y) + 1)
+  dx = i128(center_x - center_x.clamp(radius, 2 * card.width - radius))
+  dy = i128(center_y - center_y.clamp(radius, 2 * card.height - radius))
+  if dx == 0 or dy == 0 { return 255 }
+  if dx * dx + dy * dy >= (radius + 1) * (radius + 1) { return 0 }
 
-  share = (F64(radius) + 0.5 - (dx * dx + dy * dy).sqrt()).clamp(0.0, 1.0)
-  u8((255.0 * share).round().to_int() else panic("a share is between 0 and 1"))
+  // Round 255 * (radius + 1 - distance) / 2 to the nearest, by comparing squares.
+  for share in reverse 1..=255 {
+    limit = i128(255 * (radius + 1) - (2 * share - 1))
+    if 255 * 255 * (dx * dx + dy * dy) <= limit * limit { return u8(share) }
+  }
+
+  0
 }
 
 pub fn frosted(image: Image, card: Card, frost: Frost) -> List<u8> {

@@ -1,0 +1,132 @@
+// How far a pixel is from the center of a corner's arc. This is worked out in whole numbers, so
+// that it's exact however large the corner is.
+//
+// A pixel is named by how many columns and rows it lies beyond the card's straight ones.
+
+// No corner is larger than this, so the square of a distance fits in an Int.
+pub type Depth = Int where 0 <= it < 1 << 30
+
+// The square root, rounded down.
+spec fn root(n: Int) -> Int {
+  opaque
+
+  claim result >= 0
+  claim if n >= 0 { result * result <= n < (result + 1) * (result + 1) }
+
+  if n <= 0 { return 0 }
+  below = root(n - 1)
+  if (below + 1) * (below + 1) <= n { below + 1 } else { below }
+}
+
+// The square of the distance to the center of a pixel in a corner, in half pixels.
+pub spec fn squared_distance(column: Int, row: Int) -> Int {
+  (2 * column - 1) * (2 * column - 1) + (2 * row - 1) * (2 * row - 1)
+}
+
+// How far a pixel reaches, to the nearest 255th: the distance to its center, and half a pixel more.
+pub spec fn plain_reach(column: Int, row: Int) -> Int {
+  opaque
+
+  if column <= 0 or row <= 0 { return 255 * max(column, row) }
+  (root(255 * 255 * squared_distance(column, row)) + 256) / 2
+}
+
+pub fn reach(column: Depth, row: Depth) -> Int {
+  claim result == plain_reach(column, row)
+
+  if column == 0 or row == 0 { return 255 * max(column, row) }
+  (across, down) = (2 * column - 1, 2 * row - 1)
+  (scaled_root(across * across + down * down) + 256) / 2
+}
+
+// Returns 255 times the square root, rounded down.
+fn scaled_root(n: Int) -> Int {
+  require n > 0
+  claim result == root(255 * 255 * n), result < 1 << 40
+
+  whole = n.isqrt()
+  rest = n - whole * whole
+
+  // A step of Newton's method never gives too little.
+  var part = 255 * rest / (2 * whole)
+  while part * (510 * whole + part) > 255 * 255 * rest {
+    invariant 0 <= part <= 255
+    invariant (part + 1) * (510 * whole + part + 1) > 255 * 255 * rest
+
+    part -= 1
+  }
+
+  proof compare_root(255 * 255 * n, 255 * whole + part)
+  proof compare_root(255 * 255 * n, 255 * whole + part + 1)
+  255 * whole + part
+}
+
+// How much of a pixel is inside an arc, from 0 for none to 255 for all.
+pub spec fn plain_coverage(radius: Int, column: Int, row: Int) -> u8 {
+  u8(max(0, min(255 * (radius + 1) - plain_reach(column, row), 255)))
+}
+
+pub fn coverage(radius: Depth, column: Depth, row: Depth) -> u8 {
+  require column <= radius, row <= radius
+  claim result == plain_coverage(radius, column, row)
+
+  if column == 0 or row == 0 { return 255 }
+
+  // Most pixels are well inside or outside the arc, and need no square root.
+  proof compare_reach(column, row, radius)
+  proof compare_reach(column, row, radius + 1)
+  (across, down) = (2 * column - 1, 2 * row - 1)
+  squared = across * across + down * down
+  if squared >= (2 * radius + 1) * (2 * radius + 1) { return 0 }
+  if squared <= (2 * radius - 1) * (2 * radius - 1) { return 255 }
+  u8(255 * (radius + 1) - reach(column, row))
+}
+
+proof fn compare_root(n: Int, side: Int) {
+  require n >= 0, side >= 0
+  claim (side <= root(n)) == (side * side <= n)
+
+  product_grows(side, side, root(n), root(n))
+  product_grows(root(n) + 1, root(n) + 1, side, side)
+}
+
+// A reach can be compared with a whole number of pixels without taking the root.
+pub proof fn compare_reach(column: Int, row: Int, pixels: Int) {
+  require column > 0, row > 0, pixels > 0
+
+  spec limit = (2 * pixels - 1) * (2 * pixels - 1)
+
+  claim if squared_distance(column, row) >= limit { plain_reach(column, row) >= 255 * pixels }
+  claim if squared_distance(column, row) <= limit { plain_reach(column, row) <= 255 * pixels }
+
+  unfold plain_reach(column, row)
+  compare_root(255 * 255 * squared_distance(column, row), 255 * (2 * pixels - 1))
+  compare_root(255 * 255 * squared_distance(column, row), 255 * (2 * pixels - 1) + 1)
+}
+
+// A pixel reaches at least as far as its column or its row, and no farther than both together.
+pub proof fn bound_reach(column: Int, row: Int) {
+  require column >= 0, row >= 0
+  claim 255 * max(column, row) <= plain_reach(column, row) <= 255 * (column + row)
+
+  if column > 0 and row > 0 {
+    compare_reach(column, row, column)
+    compare_reach(column, row, row)
+    compare_reach(column, row, column + row)
+  }
+}
+
+pub proof fn reach_grows_outward(column: Int, row: Int, outer_column: Int, outer_row: Int) {
+  require 0 <= column <= outer_column, 0 <= row <= outer_row
+  claim plain_reach(column, row) <= plain_reach(outer_column, outer_row)
+
+  bound_reach(outer_column, outer_row)
+  unfold plain_reach(column, row)
+  unfold plain_reach(outer_column, outer_row)
+  if column > 0 and row > 0 {
+    product_grows(2 * column - 1, 2 * column - 1, 2 * outer_column - 1, 2 * outer_column - 1)
+    product_grows(2 * row - 1, 2 * row - 1, 2 * outer_row - 1, 2 * outer_row - 1)
+    inner = root(255 * 255 * squared_distance(column, row))
+    compare_root(255 * 255 * squared_distance(outer_column, outer_row), inner)
+  }
+}
