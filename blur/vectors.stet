@@ -53,6 +53,10 @@ pub inline fn narrow(wide: Wide) -> Row {
 
 // Returns `value` in the lanes of the first `count` pixels, and 0 in the rest.
 pub inline fn first_pixels(count: Int, value: u16) -> Half {
+  claim every k in 0..32 {
+    result[k] == if k < 2 * count { value } else { 0 }
+  }
+
   lane_count = u16(2 * count)
   var half = [u16(0); 32]
   for k in 0..32 {

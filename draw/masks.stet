@@ -5,7 +5,7 @@
 
 import ../blur/vectors { Half, row_pixels }
 import ./arc
-import ./card { Card, Span }
+import ./card { Card, Span, coverage_grows_inward, depth }
 
 // Each pixel has two lanes, as it does in a half of a wide row.
 pub type Mask = [Half; row_pixels]
@@ -19,13 +19,36 @@ const corner_size = largest_tabled_radius + row_pixels
 const line_size = 2 * corner_size + row_pixels
 
 // Line 0 is for the rows between the corners, and line n for the nth row beyond those.
-const distances: List<[u16; line_size]> = List.filled_by(corner_size, row => distances_in(row))
+type Distances { lines: List<[u16; line_size]> } where lines.size == corner_size
+  claim every row in 0..@lines.size { is_line(@lines[row], row) }
+
+const distances: Distances = Distances()
+
+fn Distances.new() -> Distances {
+  Distances { lines: List.filled_by(corner_size, row => distances_in(row)) }
+}
 
 fn distances_in(row: Size) -> [u16; line_size] {
+  claim is_line(result, row)
+
   straight = Span { start: corner_size, end: corner_size + row_pixels }
   var line = [u16(0); line_size]
   for i, edit item in line { item = u16(arc.reach(straight.distance_to(i), row)) }
   line
+}
+
+spec fn is_line(line: [u16; line_size], row: Int) -> Bool {
+  every i in 0..line_size {
+    line[i] == arc.plain_reach(depth(i, 0, line_size, corner_size), row)
+  }
+}
+
+// Whether the lanes have the card's coverage of some columns of row `y`, and then zeros.
+internal spec fn is_mask_row(coverages: Half, card: Card, columns: Span, y: Int) -> Bool {
+  every k in 0..32 {
+    coverages[k]
+      == if k / 2 < columns.size() { card.plain_coverage(columns.start + k / 2, y) } else { 0 }
+  }
 }
 
 pub inline fn blank() -> Mask { [[u16(0); 32]; row_pixels] }
@@ -33,6 +56,7 @@ pub inline fn blank() -> Mask { [[u16(0); 32]; row_pixels] }
 // Writes the coverage of a tile that meets the card's rectangle. Columns past the tile's get 0.
 internal simd fn fill(edit mask: Mask, card: Card, columns: Span, rows: Span) {
   require columns.size() <= row_pixels, rows.size() <= row_pixels
+  claim every i in 0..rows.size() { is_mask_row(mask[i], card, columns, rows.start + i) }
 
   if card.radius() > largest_tabled_radius {
     fill_without_table(edit mask, card, columns, rows)
@@ -44,12 +68,34 @@ internal simd fn fill(edit mask: Mask, card: Card, columns: Span, rows: Span) {
   right = corner_size + max(0, columns.start + row_pixels - card.straight_columns().end)
   limits = vectors.first_pixels(columns.size(), u16(255 * (card.radius() + 1)))
   for i, edit coverages in mask[..rows.size()] {
-    line = distances[straight_rows.distance_to(rows.start + i)]
+    invariant every done in 0..i { is_mask_row(mask[done], card, columns, rows.start + done) }
+
+    line = distances.lines[straight_rows.distance_to(rows.start + i)]
     (from_left, from_right) = (line[left..left + row_pixels], line[right..right + row_pixels])
     var reaches = [u16(0); row_pixels]
     for k in 0..row_pixels { reaches[k] = max(from_left[k], from_right[k]) }
+    spec row = straight_rows.distance_to(rows.start + i)
+    prove is_line(line, row)
+    prove every k in 0..row_pixels {
+      reaches[k]
+        == arc.plain_reach(depth(columns.start + k, card.x, card.width, card.radius()), row)
+    } by {
+      arc.reach_grows_outward(
+        0,
+        row,
+        depth(columns.start + k, card.x, card.width, card.radius()),
+        row,
+      )
+    }
+
     for k in 0..32 {
       coverages[k] = min(limits[k].saturating_sub(reaches[k / 2]), 255)
+    }
+
+    prove every k in 0..2 * columns.size() {
+      coverages[k] == card.plain_coverage(columns.start + k / 2, rows.start + i)
+    } by {
+      unfold card.plain_coverage(columns.start + k / 2, rows.start + i)
     }
   }
 }
@@ -57,20 +103,46 @@ internal simd fn fill(edit mask: Mask, card: Card, columns: Span, rows: Span) {
 // Coverage only falls from the card's middle outward. So two pixels settle most tiles, and in the
 // rest, most rows.
 fn fill_without_table(edit mask: Mask, card: Card, columns: Span, rows: Span) {
+  require columns.size() <= row_pixels, rows.size() <= row_pixels
+  claim every i in 0..rows.size() { is_mask_row(mask[i], card, columns, rows.start + i) }
+
   (inner_x, outer_x) = innermost_and_outermost(columns, card.columns())
   (inner_y, outer_y) = innermost_and_outermost(rows, card.rows())
   most = card.coverage(inner_x, inner_y)
   if most == card.coverage(outer_x, outer_y) {
+    prove every y in rows.start..rows.end {
+      every x in columns.start..columns.end { card.plain_coverage(x, y) == most }
+    } by {
+      coverage_grows_inward(card, x, y, inner_x, inner_y)
+      coverage_grows_inward(card, outer_x, outer_y, x, y)
+    }
+
     mask.fill(vectors.first_pixels(columns.size(), most))
     return
   }
 
   for i, edit coverages in mask[..rows.size()] {
+    invariant every done in 0..i { is_mask_row(mask[done], card, columns, rows.start + done) }
+
     y = rows.start + i
     most_in_row = card.coverage(inner_x, y)
     coverages = vectors.first_pixels(columns.size(), most_in_row)
-    if most_in_row == card.coverage(outer_x, y) { continue }
+    if most_in_row == card.coverage(outer_x, y) {
+      prove every x in columns.start..columns.end { card.plain_coverage(x, y) == most_in_row } by {
+        coverage_grows_inward(card, x, y, inner_x, y)
+        coverage_grows_inward(card, outer_x, y, x, y)
+      }
+
+      continue
+    }
+
     for k in 0..columns.size() {
+      invariant every lane in 0..2 * k {
+        coverages[lane] == card.plain_coverage(columns.start + lane / 2, y)
+      }
+
+      invariant every lane in 2 * columns.size()..32 { coverages[lane] == 0 }
+
       coverage = card.coverage(columns.start + k, y)
       (coverages[2 * k], coverages[2 * k + 1]) = (coverage, coverage)
     }
@@ -79,6 +151,10 @@ fn fill_without_table(edit mask: Mask, card: Card, columns: Span, rows: Span) {
 
 // Returns the columns or rows of a tile that are nearest to and farthest from a side's middle.
 fn innermost_and_outermost(tile: Span, side: Span) -> (Int, Int) {
+  claim every at in tile.start..tile.end {
+    side.is_nearer(result.0, at) and side.is_nearer(at, result.1)
+  }
+
   innermost = (side.start + side.size() / 2).clamp(tile.start, tile.end - 1)
   (innermost, if tile.start - side.start < side.end - tile.end { tile.start } else { tile.end - 1 })
 }
