@@ -6,6 +6,7 @@
 pub module
 
 import ./blur/plane { Layout }
+import ./blur/sites
 import ./draw/card as cards
 import ./draw/paint
 import ./draw/panel
@@ -40,13 +41,7 @@ pub fn Image.blur(edit self, softness: u8) {
   if @width == 0 or @height == 0 or softness == 0 { return }
 
   layout = Layout { left: 0, width: @width, height: @height, stride: 4 * @width }
-  plane.blur(
-    edit @pixels,
-    layout,
-    softness,
-    blurred => blurred,
-    (tile, spot, edit band) => { plane.copy_tile(tile, spot, edit band, layout.stride) },
-  )
+  plane.blur(edit @pixels, layout, softness, plane.Overwrite {})
 }
 
 // Blurs what's beneath the card, and lays the tint over it. The blur reads only the part of the
@@ -54,11 +49,17 @@ pub fn Image.blur(edit self, softness: u8) {
 pub fn Image.frost_panel(edit self, card: Card, frost: Frost) {
   // No pixel outside the card changes.
   claim @width == old @width and @height == old @height
-  tested claim every y in 0..@height {
+  claim every y in 0..@height {
     every x in 0..@width { card.touches(x, y) or @pixel(x, y) == (old self).pixel(x, y) }
   }
 
   panel.draw(edit @pixels, @width, @height, card, frost)
+  prove every y in 0..@height {
+    every x in 0..@width { card.touches(x, y) or @pixel(x, y) == (old self).pixel(x, y) }
+  } by {
+    cards.covers_only_what_it_touches(card, x, y)
+    sites.locate_pixel(x, y, @width, @height)
+  }
 }
 
 // Draws the card's blurred silhouette in the shadow's color. What the card itself covers is left

@@ -4,10 +4,11 @@
 //
 // A large picture is done in slabs of rows, so that there's never a whole transposed copy of it.
 
+import ./sites { Site, site_of }
 import ./slider { History, Slider, Unpacked }
 import ./strip { ColumnReader, Strip }
 import ./transpose
-import ./vectors { Tile, lanes, row_pixels }
+import ./vectors { Lane, Row, RowChange, RowNumber, Tile, lanes, row_pixels }
 
 // The picture is `width` pixels of each row, from column `left` on. A row has `stride` bytes.
 pub data Layout { left: Size, width: Size, height: Size, stride: Size }
@@ -17,17 +18,68 @@ pub data Layout { left: Size, width: Size, height: Size, stride: Size }
 pub data Spot { x: Size, y: Size, width: Size, height: Size }
   where width <= row_pixels and height <= row_pixels
 
-// Blurs the picture, and passes each run of blurred pixels through `recolor`. Then `put` gets each
-// tile of them, still transposed, along with the whole of the rows that it belongs in.
-pub fn blur(
+pub spec fn Spot.fits(self, stride: Int) -> Bool { @width > 0 and 4 * (@x + @width) <= stride }
+
+pub spec fn Spot.has(self, site: Site) -> Bool {
+  @x <= site.x < @x + @width and @y <= site.y < @y + @height and 0 <= site.channel < 4
+}
+
+// The byte that a transposed tile has for a site.
+pub spec fn Spot.byte(self, turned: Tile, site: Site) -> u8 {
+  if @has(site) { turned[site.x - @x][4 * (site.y - @y) + site.channel] } else { 0 }
+}
+
+// What's done with the blurred pixels.
+pub trait Finish {
+  // Whether a pixel is left as it was.
+  spec spares(self, site: Site) -> Bool
+
+  // Changes a run of blurred pixels.
+  recolor(self, blurred: Unpacked) -> Unpacked uses nothing
+
+  // Takes a tile of those, still transposed, along with the whole of the rows that it belongs in.
+  put(self, turned: Tile, spot: Spot, edit band: [u8], stride: Size) uses nothing
+    proved require spot.fits(stride)
+}
+
+// Whether no byte has changed that the finish spares. The bytes start at row `top`.
+pub spec fn keeps_spared<F: Finish>(
+  finish: F,
+  before: [u8],
+  after: [u8],
+  stride: Int,
+  top: Int,
+) -> Bool {
+  before.size == after.size and every j in 0..after.size {
+    after[j] == before[j] or not finish.spares(site_of(j, stride, top))
+  }
+}
+
+// Puts the blurred pixels in place of the picture's.
+pub data Overwrite {}
+
+pub Overwrite is Finish {
+  spec fn spares(self, _site: Site) -> Bool { false }
+
+  inline fn recolor(self, blurred: Unpacked) -> Unpacked { blurred }
+
+  inline fn put(self, turned: Tile, spot: Spot, edit band: [u8], stride: Size) {
+    proved require spot.fits(stride)
+
+    copy_tile(turned, spot, edit band, stride)
+  }
+}
+
+// Blurs the picture, and hands it to `finish` a tile at a time.
+pub fn blur<F: Finish>(
   edit pixels: [u8],
   layout: Layout,
   softness: u8,
-  recolor: pure fn(Unpacked) -> Unpacked,
-  put: pure fn(Tile, Spot, edit [u8]),
+  finish: F,
   slab_bytes: Size = 8 << 20,
 ) {
   require pixels.size == layout.height * layout.stride, slab_bytes > 0
+  claim keeps_spared(finish, old pixels, pixels, layout.stride, 0)
 
   // Strips start at multiples of 16 pixels, which in most images are the starts of cache lines.
   first_strip = layout.left / row_pixels
@@ -35,6 +87,8 @@ pub fn blur(
   var strips = List.filled_by(strip_count, _ => Strip())
   bounds = slab_bounds(layout, softness, slab_bytes)
   for slab in 1..bounds.size {
+    invariant keeps_spared(finish, old pixels, pixels, layout.stride, 0)
+
     (top, bottom) = (bounds[slab - 1], bounds[slab])
     strips.parallel_each((i, edit each_strip) => {
       each_strip.blur_slab(
@@ -46,11 +100,36 @@ pub fn blur(
       if bottom == layout.height { each_strip.finish() }
     })
 
-    edit slab_pixels = pixels[top * layout.stride..bottom * layout.stride]
-    slab_pixels.parallel_chunks(row_pixels * layout.stride, (at, edit band) => {
-      blur_band(strips, top, at / layout.stride, layout, softness, edit band, recolor, put)
-    })
+    blur_bands(
+      strips,
+      top,
+      layout,
+      softness,
+      edit pixels[top * layout.stride..bottom * layout.stride],
+      finish,
+    )
+    proof sites.locate_band(top, (bottom - top) * layout.stride, layout.stride)
   }
+}
+
+// Blurs along the rows of a slab that starts at row `top`.
+fn blur_bands<F: Finish>(
+  strips: [Strip],
+  top: Size,
+  layout: Layout,
+  softness: u8,
+  edit slab: [u8],
+  finish: F,
+) {
+  claim keeps_spared(finish, old slab, slab, layout.stride, top)
+
+  slab.parallel_chunks(row_pixels * layout.stride, (at, edit band) => {
+    invariant keeps_spared(finish, old slab, slab, layout.stride, top)
+
+    prove at / layout.stride * layout.stride == at
+    proof sites.locate_band(at / layout.stride, band.size, layout.stride)
+    blur_band(strips, top, at / layout.stride, layout, softness, edit band, finish)
+  })
 }
 
 // Returns the rows at which slabs start, and then the height. The first slab is the largest, so
@@ -65,46 +144,110 @@ fn slab_bounds(layout: Layout, softness: u8, slab_bytes: Size) -> List<Size> {
   List.filled_by(count + 1, i => min((i * bands).ceil_div(count) * row_pixels, layout.height))
 }
 
-// Writes a transposed tile's pixels over those in its rows.
+// Whether a transposed tile's pixels, and no others, have been written over those in its rows.
+pub spec fn is_copied(turned: Tile, spot: Spot, before: [u8], after: [u8], stride: Int) -> Bool {
+  before.size == after.size and every j in 0..after.size {
+    site = site_of(j, stride, spot.y)
+    after[j] == if spot.has(site) { spot.byte(turned, site) } else { before[j] }
+  }
+}
+
 pub inline fn copy_tile(turned: Tile, spot: Spot, edit band: [u8], stride: Size) {
+  proved require spot.fits(stride)
+  claim is_copied(turned, spot, old band, band, stride)
+
   if spot.width == row_pixels and spot.height == row_pixels {
-    edit rows = band[4 * spot.x..][..(row_pixels - 1) * stride + lanes]
-    transpose.colors(turned, (i, row) => vectors.store(edit rows, i * stride, row))
+    copy_whole_tile(turned, edit band[4 * spot.x..][..(row_pixels - 1) * stride + lanes], stride)
+    prove every j in 0..band.size {
+      site = site_of(j, stride, spot.y)
+      band[j] == if spot.has(site) { spot.byte(turned, site) } else { (old band)[j] }
+    } by {
+      sites.locate_from(4 * spot.x, j, stride)
+      sites.locate(j, stride, row_pixels - 1)
+    }
   } else {
     copy_partial_tile(turned, spot, edit band, stride)
   }
 }
 
-simd fn copy_partial_tile(turned: Tile, spot: Spot, edit band: [u8], stride: Size) {
-  tile = transpose.tile(turned)
-  size = u8(4 * spot.width)
-  vectors.change_rows(edit band, 4 * spot.x, stride, spot.height, (i, under) => {
-    var row = vectors.load(tile[i], 0)
-    for k in 0..lanes {
-      row[k] = if u8(k) < size { row[k] } else { under[k] }
-    }
+// `rows` runs from the tile's first byte to its last.
+inline fn copy_whole_tile(turned: Tile, edit rows: [u8], stride: Size) {
+  require rows.size == (row_pixels - 1) * stride + lanes
+  proved require stride >= lanes
+  claim has_first_rows(turned, old rows, rows, stride, row_pixels)
 
-    row
+  words = transpose.colors(turned)
+  for i in 0..row_pixels {
+    invariant has_first_rows(turned, old rows, rows, stride, i)
+
+    vectors.store(edit rows, i * stride, transpose.row(words[i]))
+    prove every j in 0..rows.size {
+      (y, k) = (sites.row_of(j, stride), sites.offset_of(j, stride))
+      rows[j] == if y <= i and k < lanes { turned[k / 4][4 * y + k % 4] } else { (old rows)[j] }
+    } by {
+      sites.locate(j, stride, i)
+    }
+  }
+}
+
+spec fn has_first_rows(turned: Tile, before: [u8], after: [u8], stride: Int, count: Int) -> Bool {
+  before.size == after.size and count <= row_pixels and every j in 0..after.size {
+    (y, k) = (sites.row_of(j, stride), sites.offset_of(j, stride))
+    after[j] == if y < count and k < lanes { turned[k / 4][4 * y + k % 4] } else { before[j] }
+  }
+}
+
+simd fn copy_partial_tile(turned: Tile, spot: Spot, edit band: [u8], stride: Size) {
+  proved require spot.fits(stride)
+  claim is_copied(turned, spot, old band, band, stride)
+
+  tile = transpose.tile(turned)
+  vectors.change_rows(edit band, 4 * spot.x, stride, spot.height, Paste {
+    tile,
+    size: u8(4 * spot.width),
   })
 }
 
+// Replaces the first `size` bytes of each row with the tile's.
+type Paste { tile: read Tile, size: u8 }
+
+Paste is RowChange {
+  spec fn byte(self, i: RowNumber, k: Lane, under: u8) -> u8 {
+    if k < @size { @tile[i][k] } else { under }
+  }
+
+  spec fn has_row(self, _i: RowNumber) -> Bool { true }
+
+  inline fn row(self, i: RowNumber, under: Row) -> Row {
+    var row = vectors.load(@tile[i], 0)
+    for k in 0..lanes {
+      row[k] = if u8(k) < @size { row[k] } else { under[k] }
+    }
+
+    row
+  }
+}
+
 // Blurs along the rows of `band`, which start at row `top` of their slab.
-simd fn blur_band(
+simd fn blur_band<F: Finish>(
   strips: [Strip],
   slab_top: Size,
   top: Size,
   layout: Layout,
   softness: u8,
   edit band: [u8],
-  recolor: pure fn(Unpacked) -> Unpacked,
-  put: pure fn(Tile, Spot, edit [u8]),
+  finish: F,
 ) {
+  claim keeps_spared(finish, old band, band, layout.stride, slab_top + top)
+
   height = min(row_pixels, layout.height - slab_top - top)
   start = layout.left % row_pixels
   var reader = ColumnReader(strips, top, start, start + layout.width)
   var history = History(softness), tile = vectors.blank_tile()
   var sums = Slider.after_mirror(softness, edit history, () => reader.next())
   for x in 0..layout.width by row_pixels {
+    invariant keeps_spared(finish, old band, band, layout.stride, slab_top + top)
+
     spot = Spot {
       x: layout.left + x,
       y: slab_top + top,
@@ -117,9 +260,9 @@ simd fn blur_band(
       band.prefetch(wanted_soon)
       wanted_soon += layout.stride
       blurred = sums.slide(edit history, reader.next())
-      vectors.store(edit column, 0, slider.pack(recolor(blurred)))
+      vectors.store(edit column, 0, slider.pack(finish.recolor(blurred)))
     }
 
-    put(tile, spot, edit band)
+    finish.put(tile, spot, edit band, layout.stride)
   }
 }

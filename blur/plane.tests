@@ -21,15 +21,7 @@ fn expect_plain(
     expected.chunk(y, layout.stride)[from..to].copy_from(soft.chunk(y, 4 * width))
   }
 
-  blur(
-    edit pixels,
-    layout,
-    softness,
-    blurred => blurred,
-    (tile, spot, edit band) => copy_tile(tile, spot, edit band, layout.stride),
-    slab_bytes,
-  )
-
+  blur(edit pixels, layout, softness, Overwrite {}, slab_bytes)
   expect pixels == expected
 }
 

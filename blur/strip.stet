@@ -46,7 +46,8 @@ simd fn Progress.advance(edit self, pixels: [u8], height: Size, edit tiles: List
       vectors.store(edit row, 0, slider.pack(sums.slide(edit history, reader.next())))
     }
 
-    transpose.colors(tile, (_, column) => turned.push(column))
+    columns = transpose.colors(tile)
+    for x in 0..row_pixels { turned.push(transpose.row(columns[x])) }
   }
 
   self = Progress { slider: sums.copied(), history, at: reader.at, step: reader.step }

@@ -1,19 +1,20 @@
 // Frosts the pixels beneath a card.
 
-import ../blur/plane { Layout, Spot }
+import ../blur/plane { Finish, Layout, Spot }
+import ../blur/sites { Site, site_of }
 import ../blur/slider { Unpacked }
 import ../blur/transpose
-import ../blur/vectors { Half, Tile, row_pixels }
+import ../blur/vectors { Half, Lane, Row, RowChange, RowNumber, Tile, Wide, lanes, row_pixels }
 import ./bands
 import ./card { Card, Span }
-import ./masks
-import ./paint { Color }
+import ./masks { Mask }
+import ./paint { Color, mixed }
 
 pub data Frost { softness: u8, tint: Color }
 
 pub fn draw(edit pixels: [u8], width: Size, height: Size, card: Card, frost: Frost) {
   require pixels.size == 4 * width * height
-  tested claim is_kept_outside(card, old pixels, pixels, 4 * width, 0)
+  claim is_kept_outside(card, old pixels, pixels, 4 * width, 0)
 
   columns = card.columns().inside(Span { start: 0, end: width })
   rows = card.rows().inside(Span { start: 0, end: height })
@@ -21,13 +22,14 @@ pub fn draw(edit pixels: [u8], width: Size, height: Size, card: Card, frost: Fro
 
   stride = 4 * width
   draw_band(edit pixels[rows.start * stride..rows.end * stride], stride, columns, rows, card, frost)
+  proof sites.locate_band(rows.start, rows.size() * stride, stride)
 }
 
 // `band` holds the whole of the given rows, each of `stride` bytes.
 fn draw_band(edit band: [u8], stride: Size, columns: Span, rows: Span, card: Card, frost: Frost) {
   require stride > 0, band.size == rows.size() * stride
   require 0 <= columns.start, 4 * columns.end <= stride
-  tested claim is_kept_outside(card, old band, band, stride, rows.start)
+  claim is_kept_outside(card, old band, band, stride, rows.start)
 
   // An opaque tint hides the blur.
   if frost.softness == 0 or frost.tint.alpha == 255 {
@@ -37,6 +39,9 @@ fn draw_band(edit band: [u8], stride: Size, columns: Span, rows: Span, card: Car
       rows,
       columns.size() * rows.size(),
       (some_rows, edit part) => {
+        invariant is_kept_outside(card, old band, band, stride, rows.start)
+
+        proof sites.locate_band(some_rows.start - rows.start, part.size, stride)
         paint_rows(edit part, stride, columns, some_rows, card, frost.tint)
       },
     )
@@ -47,13 +52,23 @@ fn draw_band(edit band: [u8], stride: Size, columns: Span, rows: Span, card: Car
   layout = Layout { left: columns.start, width: columns.size(), height: rows.size(), stride }
   var ink = [u16(0); 32]
   for k, edit lane in ink { lane = frost.tint.opaque()[k % 4] }
-  plane.blur(
-    edit band,
-    layout,
-    frost.softness,
-    blurred => tinted(blurred, ink, frost.tint.alpha),
-    (glass, spot, edit part) => lay_tile(glass, spot, edit part, stride, rows.start, card),
-  )
+  glass = Glass { card, top: rows.start, ink, alpha: frost.tint.alpha }
+  plane.blur(edit band, layout, frost.softness, glass)
+}
+
+// Tints blurred pixels, and lays them where the card is. The picture starts at row `top`.
+type Glass { card: Card, top: Size, ink: Half, alpha: u8 }
+
+Glass is Finish {
+  spec fn spares(self, site: Site) -> Bool { @card.plain_coverage(site.x, @top + site.y) == 0 }
+
+  inline fn recolor(self, blurred: Unpacked) -> Unpacked { tinted(blurred, @ink, @alpha) }
+
+  inline fn put(self, turned: Tile, spot: Spot, edit band: [u8], stride: Size) {
+    proved require spot.fits(stride)
+
+    lay_tile(turned, spot, edit band, stride, @top, @card)
+  }
 }
 
 inline fn tinted(blurred: Unpacked, ink: Half, alpha: u8) -> Unpacked {
@@ -70,29 +85,75 @@ inline fn tinted(blurred: Unpacked, ink: Half, alpha: u8) -> Unpacked {
 // Lays a transposed tile of glass over its rows, as far as the card covers them. The spot counts
 // from row `top`.
 inline fn lay_tile(turned: Tile, spot: Spot, edit band: [u8], stride: Size, top: Size, card: Card) {
-  columns = Span { start: spot.x, end: spot.x + spot.width }
-  rows = Span { start: top + spot.y, end: top + spot.y + spot.height }
+  proved require spot.fits(stride)
+  claim is_laid(turned, spot, old band, band, stride, top, card)
+
+  (columns, rows) = spans(spot, top)
   if card.solid_columns(rows).holds(columns) {
     plane.copy_tile(turned, spot, edit band, stride)
   } else {
-    lay_corner_tile(turned, columns, rows, edit band, stride, card)
+    lay_corner_tile(turned, spot, edit band, stride, top, card)
   }
 }
 
 simd fn lay_corner_tile(
   turned: Tile,
-  columns: Span,
-  rows: Span,
+  spot: Spot,
   edit band: [u8],
   stride: Size,
+  top: Size,
   card: Card,
 ) {
+  proved require spot.fits(stride)
+  claim is_laid(turned, spot, old band, band, stride, top, card)
+
   glass = transpose.tile(turned)
+  (columns, rows) = spans(spot, top)
   var mask = masks.blank()
   masks.fill(edit mask, card, columns, rows)
-  vectors.change_rows(edit band, 4 * columns.start, stride, rows.size(), (i, row) => {
-    vectors.narrow(paint.mix_pixels(vectors.widen(row), vectors.widen(glass[i]), mask[i]))
-  })
+  vectors.change_rows(edit band, 4 * spot.x, stride, spot.height, MaskedGlass { glass, mask })
+}
+
+type MaskedGlass { glass: read Tile, mask: read Mask }
+
+MaskedGlass is RowChange {
+  spec fn byte(self, i: RowNumber, k: Lane, under: u8) -> u8 {
+    mixed(under, @glass[i][k], @mask[i][k / 2])
+  }
+
+  spec fn has_row(self, i: RowNumber) -> Bool { paint.are_weights(@mask[i]) }
+
+  inline fn row(self, i: RowNumber, under: Row) -> Row {
+    paint.lay(under, vectors.widen(@glass[i]), @mask[i])
+  }
+}
+
+// Returns a spot's columns and rows in the image.
+inline fn spans(spot: Spot, top: Size) -> (Span, Span) {
+  (
+    Span { start: spot.x, end: spot.x + spot.width },
+    Span { start: top + spot.y, end: top + spot.y + spot.height },
+  )
+}
+
+spec fn is_laid(
+  turned: Tile,
+  spot: Spot,
+  before: [u8],
+  after: [u8],
+  stride: Int,
+  top: Int,
+  card: Card,
+) -> Bool {
+  before.size == after.size and every j in 0..after.size {
+    site = site_of(j, stride, spot.y)
+    after[j]
+      == if spot.has(site) {
+        mixed(before[j], spot.byte(turned, site), card.plain_coverage(site.x, top + site.y))
+      } else {
+        before[j]
+      }
+  }
 }
 
 // Tints the card without blurring. `band` holds the whole of the given rows, which are at most 16.
@@ -104,29 +165,60 @@ simd fn paint_rows(
   card: Card,
   tint: Color,
 ) {
+  proved require 0 <= columns.start, 4 * columns.end <= stride, rows.size() <= row_pixels
+  claim is_kept_outside(card, old band, band, stride, rows.start)
+
   ink = tint.opaque_pixels()
   alphas = [u16(tint.alpha); 32]
   solid = card.solid_columns(rows)
   var mask = masks.blank()
   for x in columns.start..columns.end by row_pixels {
+    invariant is_kept_outside(card, old band, band, stride, rows.start)
+
     tile = columns.tile_from(x)
     if tile.size() == row_pixels and solid.holds(tile) {
-      vectors.change_rows(edit band, 4 * x, stride, rows.size(), (_, row) => {
-        vectors.narrow(paint.mix_pixels(vectors.widen(row), ink, alphas))
-      })
+      vectors.change_rows(edit band, 4 * x, stride, rows.size(), Tint { ink, alphas })
     } else {
       masks.fill(edit mask, card, tile, rows)
-      vectors.change_rows(edit band, 4 * x, stride, rows.size(), (i, row) => {
-        under = vectors.widen(row)
-        vectors.narrow(paint.mix_pixels(under, paint.mix_pixels(under, ink, alphas), mask[i]))
-      })
+      vectors.change_rows(edit band, 4 * x, stride, rows.size(), MaskedTint { ink, alphas, mask })
     }
+  }
+}
+
+type Tint { ink: read Wide, alphas: read Half }
+
+Tint is RowChange {
+  spec fn byte(self, _i: RowNumber, k: Lane, under: u8) -> u8 {
+    mixed(under, @ink[k % 2][k / 2], @alphas[k / 2])
+  }
+
+  spec fn has_row(self, _i: RowNumber) -> Bool {
+    vectors.holds_bytes(@ink) and paint.are_weights(@alphas)
+  }
+
+  inline fn row(self, _i: RowNumber, under: Row) -> Row { paint.lay(under, @ink, @alphas) }
+}
+
+type MaskedTint { ink: read Wide, alphas: read Half, mask: read Mask }
+
+MaskedTint is RowChange {
+  spec fn byte(self, i: RowNumber, k: Lane, under: u8) -> u8 {
+    mixed(under, mixed(under, @ink[k % 2][k / 2], @alphas[k / 2]), @mask[i][k / 2])
+  }
+
+  spec fn has_row(self, i: RowNumber) -> Bool {
+    vectors.holds_bytes(@ink) and paint.are_weights(@alphas) and paint.are_weights(@mask[i])
+  }
+
+  inline fn row(self, i: RowNumber, under: Row) -> Row {
+    paint.lay(under, paint.mix_pixels(vectors.widen(under), @ink, @alphas), @mask[i])
   }
 }
 
 // Whether each byte that differs belongs to a pixel of the card. The bytes start at row `top`.
 spec fn is_kept_outside(card: Card, before: [u8], after: [u8], stride: Int, top: Int) -> Bool {
-  before.size == after.size and every i in 0..after.size {
-    after[i] == before[i] or (stride > 0 and card.touches(i % stride / 4, top + i / stride))
+  before.size == after.size and every j in 0..after.size {
+    site = site_of(j, stride, top)
+    after[j] == before[j] or card.plain_coverage(site.x, site.y) > 0
   }
 }

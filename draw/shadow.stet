@@ -1,11 +1,11 @@
 // Draws a card's shadow around it.
 
 import ../blur/boxes
-import ../blur/vectors { Half, lanes, row_pixels }
+import ../blur/vectors { Half, Lane, Row, RowChange, RowNumber, Wide, lanes, row_pixels }
 import ./bands
 import ./card { Card, Offset, Span }
-import ./masks
-import ./paint { Color }
+import ./masks { Mask }
+import ./paint { Color, mixed }
 import ./silhouette { Silhouette }
 
 // Positive offsets move the shadow right and down.
@@ -59,6 +59,7 @@ simd fn shade_rows(
   silhouette: Silhouette,
 ) {
   require rows.size() <= row_pixels
+  proved require 0 <= columns.start, 4 * columns.end <= stride
 
   corner = silhouette.corner
   var row_starts = [0; row_pixels], mask = masks.blank()
@@ -75,22 +76,75 @@ simd fn shade_rows(
       strengths = corner.bytes[folded - corner.columns.start..]
       order = lane_order(is_reversed: folded != x - shadow.offset_x)
       alphas = vectors.first_pixels(tile.size(), shadow.color.alpha)
+      shade = Shade { strengths, row_starts, order, ink, alphas }
       if tile.meets(card.columns()) and rows.meets(card.rows()) {
         masks.fill(edit mask, card, tile, rows)
-        vectors.change_rows(edit band, 4 * x, stride, rows.size(), (i, row) => {
-          var weights = spread(strengths, row_starts[i], order)
-          for k in 0..32 { weights[k] = paint.mix_lane(weights[k], 0, mask[i][k]) }
-          for k in 0..32 { weights[k] = paint.mix_lane(0, alphas[k], weights[k]) }
-          vectors.narrow(paint.mix_pixels(vectors.widen(row), ink, weights))
-        })
+        vectors.change_rows(edit band, 4 * x, stride, rows.size(), MaskedShade { shade, mask })
       } else {
-        vectors.change_rows(edit band, 4 * x, stride, rows.size(), (i, row) => {
-          var weights = spread(strengths, row_starts[i], order)
-          for k in 0..32 { weights[k] = paint.mix_lane(0, alphas[k], weights[k]) }
-          vectors.narrow(paint.mix_pixels(vectors.widen(row), ink, weights))
-        })
+        vectors.change_rows(edit band, 4 * x, stride, rows.size(), shade)
       }
     }
+  }
+}
+
+type RowStarts = [Int; row_pixels]
+
+// Shades a tile. Each row's 16 strengths start at its item of `row_starts`.
+type Shade {
+  strengths: [u8],
+  row_starts: read RowStarts,
+  order: read Row,
+  ink: read Wide,
+  alphas: read Half,
+}
+
+spec fn Shade.strength(self, i: RowNumber, k: Lane) -> u8 {
+  @strengths.get(@row_starts[i] + @order[k / 2 * 2] % 16) else 0
+}
+
+spec fn Shade.shaded(self, k: Lane, under: u8, strength: u8) -> u8 {
+  mixed(under, @ink[k % 2][k / 2], mixed(0, @alphas[k / 2], strength))
+}
+
+inline fn Shade.lay(self, under: Row, strengths: Half) -> Row {
+  claim if vectors.holds_bytes(@ink)
+      and paint.are_weights(@alphas)
+      and paint.are_weights(strengths) {
+    every k in 0..lanes { result[k] == @shaded(k, under[k], u8(strengths[k / 2])) }
+  }
+
+  var weights = [u16(0); 32]
+  for k in 0..32 { weights[k] = paint.mix_lane(0, @alphas[k], strengths[k]) }
+  paint.lay(under, @ink, weights)
+}
+
+Shade is RowChange {
+  spec fn byte(self, i: RowNumber, k: Lane, under: u8) -> u8 { @shaded(k, under, @strength(i, k)) }
+
+  spec fn has_row(self, _i: RowNumber) -> Bool {
+    vectors.holds_bytes(@ink) and paint.are_weights(@alphas)
+  }
+
+  inline fn row(self, i: RowNumber, under: Row) -> Row {
+    @lay(under, spread(@strengths, @row_starts[i], @order))
+  }
+}
+
+// Shades a tile as far as the card doesn't cover it.
+type MaskedShade { shade: read Shade, mask: read Mask }
+
+MaskedShade is RowChange {
+  spec fn byte(self, i: RowNumber, k: Lane, under: u8) -> u8 {
+    @shade.shaded(k, under, mixed(@shade.strength(i, k), 0, @mask[i][k / 2]))
+  }
+
+  spec fn has_row(self, i: RowNumber) -> Bool { @shade.has_row(i) and paint.are_weights(@mask[i]) }
+
+  inline fn row(self, i: RowNumber, under: Row) -> Row {
+    strengths = spread(@shade.strengths, @shade.row_starts[i], @shade.order)
+    var uncovered = [u16(0); 32]
+    for k in 0..32 { uncovered[k] = paint.mix_lane(strengths[k], 0, @mask[i][k]) }
+    @shade.lay(under, uncovered)
   }
 }
 
@@ -105,6 +159,7 @@ inline fn lane_order(is_reversed: Bool) -> [u8; lanes] {
 // Returns the 16 strengths from `at` on, with each in its pixel's two lanes.
 inline fn spread(strengths: [u8], at: Int, order: [u8; lanes]) -> Half {
   require 0 <= at <= strengths.size - row_pixels
+  claim every k in 0..32 { result[k] == strengths[at + order[2 * k] % 16] }
 
   var run = [u8(0); row_pixels], bytes = [u8(0); lanes], half = [u16(0); 32]
   for k in 0..row_pixels { run[k] = strengths[at + k] }

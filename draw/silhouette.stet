@@ -79,6 +79,8 @@ internal fn Silhouette.new(
 // Narrows some of the wanted columns to those with more than a `faint` strength in the given rows.
 // Like the card's coverage, strength never falls on the way in from an edge to the middle.
 internal fn Silhouette.strong_columns(self, columns: Span, rows: Span, faint: u8) -> Span {
+  claim columns.holds(result)
+
   folded = @across.all_folded(columns, 1)
   at = @corner.index(folded.start, @down.all_folded(rows, 1).end - 1)
   first =

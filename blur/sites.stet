@@ -1,0 +1,86 @@
+// Words for claims about rows of pixels that are stored one after another, `stride` bytes apart.
+
+// A byte's pixel, and its channel in that.
+pub spec data Site { x: Int, y: Int, channel: Int }
+
+// How far into its row a byte is.
+pub spec fn offset_of(at: Int, stride: Int) -> Int {
+  opaque
+
+  claim 0 <= result and (stride <= 0 or result < stride)
+
+  if stride > 0 and at >= 0 { at % stride } else { 0 }
+}
+
+pub spec fn row_of(at: Int, stride: Int) -> Int {
+  opaque
+
+  claim result >= 0
+
+  if stride > 0 and at >= 0 { at / stride } else { 0 }
+}
+
+// Where a byte is, in rows that start at row `top`.
+pub spec fn site_of(at: Int, stride: Int, top: Int) -> Site {
+  offset = offset_of(at, stride)
+  Site { x: offset / 4, y: top + row_of(at, stride), channel: offset % 4 }
+}
+
+// Row `y` has just the `stride` bytes from `y * stride` on.
+pub proof fn locate(at: Int, stride: Int, y: Int) {
+  require at >= 0, stride > 0
+  claim (row_of(at, stride) < y) == (at < y * stride)
+  claim (row_of(at, stride) <= y) == (at < y * stride + stride)
+  claim if row_of(at, stride) == y { offset_of(at, stride) == at - y * stride }
+
+  unfold row_of(at, stride)
+  unfold offset_of(at, stride)
+  if at / stride < y { mul_monotonic(at / stride + 1, y, stride) }
+  if at / stride > y { mul_monotonic(y + 1, at / stride, stride) }
+}
+
+// A byte has the same site in a band as in the whole. The band has `size` bytes from row `top` on.
+pub proof fn locate_band(top: Int, size: Int, stride: Int) {
+  require top >= 0, stride > 0
+  claim every at in top * stride..top * stride + size {
+    row_of(at, stride) == top + row_of(at - top * stride, stride)
+      and offset_of(at, stride) == offset_of(at - top * stride, stride)
+  } by {
+    locate(at, stride, row_of(at, stride))
+    locate(at - top * stride, stride, row_of(at, stride) - top)
+  }
+}
+
+// A byte is in the same row if it's counted from `left` bytes in, unless it's to the left of that.
+pub proof fn locate_from(left: Int, at: Int, stride: Int) {
+  require at >= 0, 0 <= left < stride
+  claim if at < left {
+    offset_of(at, stride) == at
+  } else if offset_of(at, stride) >= left {
+    row_of(at - left, stride) == row_of(at, stride)
+      and offset_of(at - left, stride) == offset_of(at, stride) - left
+  } else {
+    offset_of(at - left, stride) == offset_of(at, stride) - left + stride
+  }
+
+  locate(at, stride, 0)
+  locate(at, stride, row_of(at, stride))
+  if at >= left {
+    locate(at - left, stride, row_of(at, stride))
+    locate(at - left, stride, row_of(at, stride) - 1)
+  }
+}
+
+// Finds a pixel's four bytes in an image.
+pub proof fn locate_pixel(x: Int, y: Int, width: Int, height: Int) {
+  require 0 <= x < width, 0 <= y < height
+
+  spec first = 4 * (y * width + x)
+
+  claim 0 <= first and first + 4 <= 4 * width * height
+  claim every at in first..first + 4 {
+    row_of(at, 4 * width) == y and offset_of(at, 4 * width) == 4 * x + at - first
+  } by {
+    locate(at, 4 * width, y)
+  }
+}
