@@ -51,19 +51,28 @@ pub fn Image.frost_panel(edit self, card: Card, frost: Frost) {
   claim @width == old @width and @height == old @height
   claim every y in 0..@height {
     every x in 0..@width { card.touches(x, y) or @pixel(x, y) == (old self).pixel(x, y) }
-  }
-
-  panel.draw(edit @pixels, @width, @height, card, frost)
-  prove every y in 0..@height {
-    every x in 0..@width { card.touches(x, y) or @pixel(x, y) == (old self).pixel(x, y) }
   } by {
     cards.covers_only_what_it_touches(card, x, y)
     sites.locate_pixel(x, y, @width, @height)
   }
+
+  panel.draw(edit @pixels, @width, @height, card, frost)
 }
 
 // Draws the card's blurred silhouette in the shadow's color. What the card itself covers is left
 // alone, so that the shadow doesn't show through a frosted card.
 pub fn Image.cast_shadow(edit self, card: Card, shadow: Shadow) {
+  // No pixel changes that the card covers fully, or that's beyond the shadow's reach.
+  claim @width == old @width and @height == old @height
+  claim every y in 0..@height {
+    every x in 0..@width {
+      if card.coverage(x, y) == 255 or not shadow.reaches(card, x, y) {
+        @pixel(x, y) == (old self).pixel(x, y)
+      }
+    }
+  } by {
+    sites.locate_pixel(x, y, @width, @height)
+  }
+
   shadows.draw(edit @pixels, @width, @height, card, shadow)
 }

@@ -86,8 +86,11 @@ internal spec fn depth(at: Int, start: Int, size: Int, radius: Int) -> Int {
 pub spec fn Card.plain_coverage(self, x: Int, y: Int) -> u8 {
   opaque
 
-  radius = @radius()
-  arc.plain_coverage(radius, depth(x, @x, @width, radius), depth(y, @y, @height, radius))
+  claim result == 0 or (@x <= x < @x + @width and @y <= y < @y + @height)
+
+  (column, row) = (depth(x, @x, @width, @radius()), depth(y, @y, @height, @radius()))
+  proof arc.bound_reach(column, row)
+  arc.plain_coverage(@radius(), column, row)
 }
 
 // Returns how much of a pixel the card covers, from 0 for none to 255 for all. In a corner, that

@@ -1,6 +1,7 @@
 // Draws a card's shadow around it.
 
 import ../blur/boxes
+import ../blur/sites { site_of }
 import ../blur/vectors { Half, Lane, Row, RowChange, RowNumber, Wide, lanes, row_pixels }
 import ./bands
 import ./card { Card, Offset, Span }
@@ -11,8 +12,40 @@ import ./silhouette { Silhouette }
 // Positive offsets move the shadow right and down.
 pub data Shadow { softness: u8, color: Color, offset_x: Offset = 0, offset_y: Offset = 0 }
 
+// Whether a pixel is within the blur's reach of the card's rectangle, once that has been moved.
+pub spec fn Shadow.reaches(self, card: Card, x: Int, y: Int) -> Bool {
+  reach = boxes.reach(@softness)
+  card.x - reach <= x - @offset_x < card.x + card.width + reach
+    and card.y - reach <= y - @offset_y < card.y + card.height + reach
+}
+
+// Up to this strength, a pixel's weight rounds to 0. That's about a fifth of the blur's reach.
+fn Shadow.faint(self) -> u8 {
+  require @color.alpha > 0
+
+  127 / @color.alpha
+}
+
+// Whether each byte that differs is in the shadow's reach, and not hidden by the card. The bytes
+// start at row `top`.
+spec fn is_only_around(
+  card: Card,
+  shadow: Shadow,
+  before: [u8],
+  after: [u8],
+  stride: Int,
+  top: Int,
+) -> Bool {
+  before.size == after.size and every j in 0..after.size {
+    site = site_of(j, stride, top)
+    after[j] == before[j]
+      or (shadow.reaches(card, site.x, site.y) and card.plain_coverage(site.x, site.y) < 255)
+  }
+}
+
 pub fn draw(edit pixels: [u8], width: Size, height: Size, card: Card, shadow: Shadow) {
   require pixels.size == 4 * width * height
+  claim is_only_around(card, shadow, old pixels, pixels, 4 * width, 0)
 
   if card.width == 0 or card.height == 0 or shadow.color.alpha == 0 { return }
 
@@ -23,28 +56,70 @@ pub fn draw(edit pixels: [u8], width: Size, height: Size, card: Card, shadow: Sh
   rows = card.rows().grown(reach).inside(Span { start: 0, end: height }.moved(-shadow.offset_y))
   if columns.size() == 0 or rows.size() == 0 { return }
 
-  // Up to this strength, a pixel's weight rounds to 0. That's about a fifth of the blur's reach.
-  faint = 127 / shadow.color.alpha
   silhouette = Silhouette(card, shadow.softness, columns, rows)
-  shaded_rows = silhouette.strong_rows(columns, rows, faint).moved(shadow.offset_y)
+  shaded_rows = silhouette.strong_rows(columns, rows, shadow.faint()).moved(shadow.offset_y)
 
-  hidden = card.columns().inside(columns.moved(shadow.offset_x)).size()
-    * card.rows().inside(shaded_rows).size()
-  pixel_count = columns.size() * shaded_rows.size() - hidden
   stride = 4 * width
-  edit band = pixels[shaded_rows.start * stride..shaded_rows.end * stride]
-  bands.share_out(edit band, stride, shaded_rows, pixel_count, (some_rows, edit part) => {
-    strong = silhouette.strong_columns(columns, some_rows.moved(-shadow.offset_y), faint)
-    shade_rows(
-      edit part,
-      stride,
-      strong.moved(shadow.offset_x),
-      some_rows,
-      card,
-      shadow,
-      silhouette,
-    )
-  })
+  shade_band(
+    edit pixels[shaded_rows.start * stride..shaded_rows.end * stride],
+    stride,
+    columns.moved(shadow.offset_x),
+    shaded_rows,
+    card,
+    shadow,
+    silhouette,
+  )
+  proof sites.locate_band(shaded_rows.start, shaded_rows.size() * stride, stride)
+}
+
+spec fn is_in_reach(card: Card, shadow: Shadow, columns: Span, rows: Span) -> Bool {
+  columns.size() == 0
+    or rows.size() == 0
+    or (shadow.reaches(card, columns.start, rows.start)
+      and shadow.reaches(card, columns.end - 1, rows.end - 1))
+}
+
+// `band` holds the whole of the given rows, each of `stride` bytes.
+fn shade_band(
+  edit band: [u8],
+  stride: Size,
+  columns: Span,
+  rows: Span,
+  card: Card,
+  shadow: Shadow,
+  silhouette: Silhouette,
+) {
+  require stride > 0, band.size == rows.size() * stride
+  proved require 0 <= columns.start, 4 * columns.end <= stride
+  proved require is_in_reach(card, shadow, columns, rows)
+  claim is_only_around(card, shadow, old band, band, stride, rows.start)
+
+  hidden = card.columns().inside(columns).size() * card.rows().inside(rows).size()
+  bands.share_out(
+    edit band,
+    stride,
+    rows,
+    columns.size() * rows.size() - hidden,
+    (some_rows, edit part) => {
+      invariant is_only_around(card, shadow, old band, band, stride, rows.start)
+
+      strong = silhouette.strong_columns(
+        columns.moved(-shadow.offset_x),
+        some_rows.moved(-shadow.offset_y),
+        shadow.faint(),
+      )
+      proof sites.locate_band(some_rows.start - rows.start, part.size, stride)
+      shade_rows(
+        edit part,
+        stride,
+        strong.moved(shadow.offset_x),
+        some_rows,
+        card,
+        shadow,
+        silhouette,
+      )
+    },
+  )
 }
 
 // `band` holds the whole of the given rows, which are at most 16. The card hides what it covers, so
@@ -60,6 +135,8 @@ simd fn shade_rows(
 ) {
   require rows.size() <= row_pixels
   proved require 0 <= columns.start, 4 * columns.end <= stride
+  proved require is_in_reach(card, shadow, columns, rows)
+  claim is_only_around(card, shadow, old band, band, stride, rows.start)
 
   corner = silhouette.corner
   var row_starts = [0; row_pixels], mask = masks.blank()
@@ -70,7 +147,11 @@ simd fn shade_rows(
 
   ink = shadow.color.opaque_pixels()
   for side in columns.around(card.solid_columns(rows).inside(columns)) {
+    invariant is_only_around(card, shadow, old band, band, stride, rows.start)
+
     for x in side.start..side.end by row_pixels {
+      invariant is_only_around(card, shadow, old band, band, stride, rows.start)
+
       tile = side.tile_from(x)
       folded = silhouette.across.folded(x - shadow.offset_x, row_pixels)
       strengths = corner.bytes[folded - corner.columns.start..]
