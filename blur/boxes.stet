@@ -4,12 +4,34 @@
 // 16-bit lane.
 pub type Radius = Int where 0 <= it <= 127
 
+// The radius of box 0, 1 or 2, from the widths that README.md gives.
+pub spec fn radius_of(softness: u8, box: Int) -> Radius {
+  opaque
+
+  width = match softness {
+    0 => 1
+    1 => if box == 0 { 3 } else { 1 }
+    else => if softness % 2 == 1 {
+      Int(softness)
+    } else if box == 0 {
+      Int(softness) - 1
+    } else {
+      Int(softness) + 1
+    }
+  }
+
+  width / 2
+}
+
 // Returns the radii of the three boxes, in the order that they're applied. The last two are equal.
 //
 // Three boxes of width w have a standard deviation of about w / 2, so each is about `softness`
 // wide. A box has to be odd to have a center, so an even softness mixes its two odd neighbors.
 pub fn radii(softness: u8) -> [Radius; 3] {
   claim result[1] == result[2]
+  claim result[0] == radius_of(softness, 0),
+    result[1] == radius_of(softness, 1),
+    result[2] == radius_of(softness, 2)
 
   half = Int(softness) / 2
   match softness {
@@ -21,6 +43,8 @@ pub fn radii(softness: u8) -> [Radius; 3] {
 
 // Returns how many pixels a blur carries a color in each direction.
 pub fn reach(softness: u8) -> Size {
+  claim result == radius_of(softness, 0) + radius_of(softness, 1) + radius_of(softness, 2)
+
   [first, second, third] = radii(softness)
   first + second + third
 }

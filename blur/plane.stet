@@ -64,8 +64,6 @@ pub Overwrite is Finish {
   inline fn recolor(self, blurred: Unpacked) -> Unpacked { blurred }
 
   inline fn put(self, turned: Tile, spot: Spot, edit band: [u8], stride: Size) {
-    proved require spot.fits(stride)
-
     copy_tile(turned, spot, edit band, stride)
   }
 }

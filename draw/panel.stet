@@ -65,8 +65,6 @@ Glass is Finish {
   inline fn recolor(self, blurred: Unpacked) -> Unpacked { tinted(blurred, @ink, @alpha) }
 
   inline fn put(self, turned: Tile, spot: Spot, edit band: [u8], stride: Size) {
-    proved require spot.fits(stride)
-
     lay_tile(turned, spot, edit band, stride, @top, @card)
   }
 }

@@ -1,0 +1,172 @@
+// The plain version of a blur in one direction, for claims to compare with. It adds up each window
+// afresh, with no limit on a sum.
+
+import ./boxes { radius_of }
+
+// A byte at every position, going on forever in both directions.
+pub spec type Line =
+  | mirrored(List<u8>)     // The bytes from position 0 on, with a mirror at each end.
+  | padded(List<u8>, Int)  // The bytes from the given position on, with zeros around them.
+  | boxed(Line, Int)       // Another line, after a box of the given radius.
+
+pub spec fn Line.at(self, position: Int) -> u8 {
+  opaque
+
+  match self {
+    :mirrored(bytes) => bytes.get(reflected(position, bytes.size)) else 0
+    :padded(bytes, start) => bytes.get(position - start) else 0
+    :boxed(line, radius) =>
+      mean(range_list(position - radius, position + radius + 1).sum(i => line.at(i)), radius)
+  }
+}
+
+// The line after the first `count` of a blur's three boxes.
+pub spec fn Line.after_boxes(self, softness: u8, count: Int) -> Line {
+  once = Line.boxed(self, radius_of(softness, 0))
+  twice = Line.boxed(once, radius_of(softness, 1))
+  match count {
+    0 => self
+    1 => once
+    2 => twice
+    else => Line.boxed(twice, radius_of(softness, 2))
+  }
+}
+
+pub spec fn Line.blurred(self, softness: u8) -> Line { @after_boxes(softness, 3) }
+
+// The index that a position shows, where `size` items have a mirror at each end.
+pub spec fn reflected(position: Int, size: Int) -> Int {
+  opaque
+
+  claim if size > 0 { 0 <= result < size }
+  claim if 0 <= position < size { result == position }
+  claim if size <= position < 2 * size { result == 2 * size - 1 - position }
+
+  if size <= 0 { return 0 }
+  turn = position.floor_mod(2 * size)
+  if turn < size { turn } else { 2 * size - 1 - turn }
+}
+
+// A box's mean, rounded to the nearest. A sum that no box could have gives 0.
+pub spec fn mean(sum: Int, radius: Int) -> u8 {
+  opaque
+
+  if radius < 0 or not 0 <= sum <= 255 * (2 * radius + 1) { return 0 }
+  u8((sum + radius) / (2 * radius + 1))
+}
+
+// The sum from one position up to but not including another.
+pub spec fn Line.sum(self, from: Int, to: Int) -> Int {
+  opaque
+
+  decreases to - from
+  claim 0 <= result <= 255 * max(to - from, 0)
+
+  if to <= from { 0 } else { @sum(from, to - 1) + @at(to - 1) }
+}
+
+pub proof fn add_last(line: Line, from: Int, to: Int) {
+  claim if from <= to { line.sum(from, to + 1) == line.sum(from, to) + line.at(to) }
+
+  unfold line.sum(from, to + 1)
+}
+
+pub proof fn add_first(line: Line, from: Int, to: Int) {
+  decreases to - from
+  claim if from <= to {
+    line.sum(from - 1, to) == line.at(from - 1) + line.sum(from, to)
+  }
+
+  unfold line.sum(from - 1, to)
+  unfold line.sum(from, to)
+  if from < to { add_first(line, from, to - 1) }
+}
+
+proof fn sum_is_plain(line: Line, from: Int, to: Int) {
+  require from <= to
+  decreases to - from
+  claim line.sum(from, to) == range_list(from, to).sum(i => line.at(i))
+
+  unfold line.sum(from, to)
+  if from < to { sum_is_plain(line, from, to - 1) }
+}
+
+pub proof fn box_is_mean(line: Line, radius: Int, center: Int) {
+  require radius >= 0
+  claim Line.boxed(line, radius).at(center)
+    == mean(line.sum(center - radius, center + radius + 1), radius)
+
+  unfold Line.boxed(line, radius).at(center)
+  sum_is_plain(line, center - radius, center + radius + 1)
+}
+
+// Whether positions that add up to `axis` have the same byte, within some distance of `center`.
+pub spec fn Line.is_symmetric(self, axis: Int, center: Int, distance: Int) -> Bool {
+  every i in center - distance..=center + distance { @at(i) == @at(axis - i) }
+}
+
+proof fn reverse_sum(line: Line, axis: Int, from: Int, to: Int) {
+  require every i in from..to { line.at(i) == line.at(axis - i) }
+  decreases to - from
+  claim line.sum(from, to) == line.sum(axis - to + 1, axis - from + 1)
+
+  if from < to {
+    reverse_sum(line, axis, from, to - 1)
+    add_last(line, from, to - 1)
+    add_first(line, axis - to + 2, axis - from + 1)
+  }
+}
+
+pub proof fn box_keeps_symmetry(line: Line, radius: Int, axis: Int, center: Int, distance: Int) {
+  require radius >= 0, line.is_symmetric(axis, center, distance + radius)
+
+  spec boxed = Line.boxed(line, radius)
+
+  claim every i in center - distance..=center + distance { boxed.at(i) == boxed.at(axis - i) } by {
+    reverse_sum(line, axis, i - radius, i + radius + 1)
+    box_is_mean(line, radius, i)
+    box_is_mean(line, radius, axis - i)
+  }
+}
+
+proof fn reflect(position: Int, size: Int) {
+  claim reflected(position, size) == reflected(-1 - position, size)
+
+  unfold reflected(position, size)
+  unfold reflected(-1 - position, size)
+  if size > 0 {
+    remainder_is_unique(-1 - position, 2 * size, -1 - position.floor_div(2 * size))
+  }
+}
+
+pub proof fn remainder_is_unique(n: Int, divisor: Int, quotient: Int) {
+  require divisor > 0
+  claim if 0 <= n - quotient * divisor < divisor { n.floor_mod(divisor) == n - quotient * divisor }
+
+  if n.floor_div(divisor) < quotient { mul_monotonic(n.floor_div(divisor) + 1, quotient, divisor) }
+  if n.floor_div(divisor) > quotient { mul_monotonic(quotient + 1, n.floor_div(divisor), divisor) }
+}
+
+// Each box turns a mirrored line into a mirrored line.
+pub proof fn boxes_keep_the_mirror(line: Line, softness: u8, count: Int, position: Int) {
+  require line is :mirrored(_), 0 <= count < 3
+  claim line.after_boxes(softness, count).at(position)
+    == line.after_boxes(softness, count).at(-1 - position)
+
+  (first, second) = (radius_of(softness, 0), radius_of(softness, 1))
+  prove every i in position - first - second..=position + first + second {
+    line.at(i) == line.at(-1 - i)
+  } by {
+    unfold line.at(i)
+    unfold line.at(-1 - i)
+    if line is :mirrored(bytes) { reflect(i, bytes.size) }
+  }
+
+  box_keeps_symmetry(line, first, -1, position, second)
+  box_keeps_symmetry(Line.boxed(line, first), second, -1, position, 0)
+  (once, twice) = (Line.boxed(line, first), Line.boxed(Line.boxed(line, first), second))
+  prove line.at(position) == line.at(-1 - position)
+  prove once.at(position) == once.at(-1 - position)
+  prove twice.at(position) == twice.at(-1 - position)
+  cases count
+}
