@@ -170,3 +170,63 @@ pub proof fn boxes_keep_the_mirror(line: Line, softness: u8, count: Int, positio
   prove twice.at(position) == twice.at(-1 - position)
   cases count
 }
+
+// Where a reader is that turns back at either end of some items. It may be a step outside them.
+pub spec data Walk { at: Int, step: Int }
+
+// The walk that has read everything before a position.
+pub spec fn Walk.before(position: Int, size: Int) -> Walk {
+  opaque
+
+  claim result.step == 1 or result.step == -1
+  claim size <= 0 or -1 <= result.at <= size
+  claim if position == 0 { result.at == 0 and result.step == 1 }
+
+  if position == 0 or size <= 0 { return Walk { at: 0, step: 1 } }
+  step = if (position - 1).floor_mod(2 * size) < size { 1 } else { -1 }
+  Walk { at: reflected(position - 1, size) + step, step }
+}
+
+// Turning back at the ends visits the items in the order that the mirrors show them.
+pub proof fn walk_on(position: Int, size: Int) {
+  require position >= 0, size > 0
+
+  spec walk = Walk.before(position, size)
+  spec next = Walk.before(position + 1, size)
+
+  claim next.at == reflected(position, size) + next.step
+  claim if 0 <= walk.at < size {
+    next.step == walk.step and reflected(position, size) == walk.at
+  } else {
+    next.step == -walk.step and reflected(position, size) == walk.at + next.step
+  }
+
+  unfold Walk.before(position, size)
+  unfold Walk.before(position + 1, size)
+  unfold reflected(position, size)
+  unfold reflected(position - 1, size)
+  remainder_is_unique(position, 2 * size, (position - 1).floor_div(2 * size))
+  remainder_is_unique(position, 2 * size, (position - 1).floor_div(2 * size) + 1)
+}
+
+pub spec fn Line.is_flat(self, value: u8, from: Int, to: Int) -> Bool {
+  every i in from..to { @at(i) == value }
+}
+
+pub proof fn flat_sum(line: Line, value: u8, from: Int, to: Int) {
+  require from <= to, line.is_flat(value, from, to)
+  decreases to - from
+  claim line.sum(from, to) == value * (to - from)
+
+  unfold line.sum(from, to)
+  if from < to { flat_sum(line, value, from, to - 1) }
+}
+
+pub proof fn box_keeps_flat(line: Line, radius: Int, value: u8, from: Int, to: Int) {
+  require radius >= 0, line.is_flat(value, from - radius, to + radius)
+  claim every i in from..to { Line.boxed(line, radius).at(i) == value } by {
+    flat_sum(line, value, i - radius, i + radius + 1)
+    box_is_mean(line, radius, i)
+    unfold mean(value * (2 * radius + 1), radius)
+  }
+}

@@ -5,8 +5,8 @@
 // A large picture is done in slabs of rows, so that there's never a whole transposed copy of it.
 
 import ./sites { Site, site_of }
-import ./slider { History, Slider, Unpacked }
-import ./strip { ColumnReader, Strip }
+import ./slider { History, Slider, Source, Track, Unpacked }
+import ./strip { ColumnReader, Slab, Strip }
 import ./transpose
 import ./vectors { Lane, Row, RowChange, RowNumber, Tile, lanes, row_pixels }
 
@@ -79,25 +79,25 @@ pub fn blur<F: Finish>(
   require pixels.size == layout.height * layout.stride, slab_bytes > 0
   claim keeps_spared(finish, old pixels, pixels, layout.stride, 0)
 
-  // Strips start at multiples of 16 pixels, which in most images are the starts of cache lines.
-  first_strip = layout.left / row_pixels
-  strip_count = (layout.left + layout.width).ceil_div(row_pixels) - first_strip
-  var strips = List.filled_by(strip_count, _ => Strip())
-  bounds = slab_bounds(layout, softness, slab_bytes)
-  for slab in 1..bounds.size {
+  picture: ProofOnly<Picture> = proof_only(Picture { pixels, layout, softness })
+  var strips = List.filled_by(layout.strip_count(), _ => Strip())
+  rows = slab_rows(layout, softness, slab_bytes)
+  var top: Size = 0
+  while top < layout.height {
     invariant keeps_spared(finish, old pixels, pixels, layout.stride, 0)
+    invariant top <= layout.height
+    invariant top == layout.height or picture.is_ready(top, strips)
+    invariant every j in top * layout.stride..pixels.size { pixels[j] == (old pixels)[j] }
 
-    (top, bottom) = (bounds[slab - 1], bounds[slab])
-    strips.parallel_each((i, edit each_strip) => {
-      each_strip.blur_slab(
-        pixels[(first_strip + i) * lanes..],
-        layout.stride,
-        softness,
-        bottom - top,
-      )
-      if bottom == layout.height { each_strip.finish() }
-    })
+    // The mirror below the picture shows its last `lag` rows, which therefore have to be in the
+    // last slab, or they'd be overwritten first.
+    bottom = if top + rows + slider.lag(softness) <= layout.height {
+      top + rows
+    } else {
+      layout.height
+    }
 
+    blur_strips(edit strips, top, bottom, layout, softness, pixels, picture)
     blur_bands(
       strips,
       top,
@@ -105,9 +105,116 @@ pub fn blur<F: Finish>(
       softness,
       edit pixels[top * layout.stride..bottom * layout.stride],
       finish,
+      proof_only(Rows { picture, top, bottom }),
     )
     proof sites.locate_band(top, (bottom - top) * layout.stride, layout.stride)
+    top = bottom
   }
+}
+
+// Strips start at multiples of 16 pixels, which in most images are the starts of cache lines.
+fn Layout.first_strip(self) -> Size { @left / row_pixels }
+
+fn Layout.strip_count(self) -> Size { (@left + @width).ceil_div(row_pixels) - @first_strip() }
+
+// The pixels as they were before the blur.
+pub spec data Picture { pixels: List<u8>, layout: Layout, softness: u8 }
+
+// One of its slabs.
+spec data Rows { picture: Picture, top: Int, bottom: Int }
+
+spec fn Picture.strip_pixels(self, number: Int) -> List<u8> {
+  opaque
+
+  @pixels[((@layout.first_strip() + number) * lanes).clamp(0, @pixels.size)..]
+}
+
+spec fn Picture.slab(self, number: Int, top: Int) -> Slab {
+  Slab {
+    pixels: @strip_pixels(number),
+    stride: @layout.stride,
+    height: @layout.height,
+    softness: @softness,
+    top,
+  }
+}
+
+fn slab_of(picture: ProofOnly<Picture>, number: Int, top: Int) -> ProofOnly<Slab> {
+  claim result == picture.slab(number, top)
+
+  proof_only(picture.slab(number, top))
+}
+
+// Whether a slab can start at row `top`, and the strips have got that far.
+spec fn Picture.is_ready(self, top: Int, strips: [Strip]) -> Bool {
+  (top == 0 or top + slider.lag(@softness) <= @layout.height)
+    and strips.size == @layout.strip_count()
+    and every i in 0..strips.size { strips[i].is_at(@slab(i, top)) }
+}
+
+// Whether a strip has the slab's tiles, blurred down their columns.
+spec fn Rows.are_in(self, turned: [Row], number: Int) -> Bool {
+  opaque
+
+  claim if result {
+    turned.size == (@bottom - @top + row_pixels - 1) / row_pixels * row_pixels
+  }
+
+  turned.size == (@bottom - @top + row_pixels - 1) / row_pixels * row_pixels
+    and strip.are_tiles(turned, @picture.slab(number, @top).track(), @bottom - @top)
+}
+
+spec fn Rows.are_turned(self, strips: [Strip], layout: Layout, softness: u8, top: Int) -> Bool {
+  @picture.layout == layout
+    and @picture.softness == softness
+    and @top == top
+    and @top < @bottom <= layout.height
+    and (@bottom == layout.height or (@bottom - @top) % row_pixels == 0)
+    and strips.size == layout.strip_count()
+    and every i in 0..strips.size { @are_in(strips[i].turned, i) }
+}
+
+// Blurs down the columns of the slab from row `top` to `bottom`.
+fn blur_strips(
+  edit strips: [Strip],
+  top: Size,
+  bottom: Size,
+  layout: Layout,
+  softness: u8,
+  pixels: [u8],
+  picture: ProofOnly<Picture>,
+) {
+  spec rows = Rows { picture, top, bottom }
+
+  proved require picture.layout == layout,
+    picture.softness == softness,
+    picture.is_ready(top, strips)
+  proved require top < bottom <= layout.height
+  proved require pixels.size == picture.pixels.size, pixels.size == layout.height * layout.stride
+  proved require every j in top * layout.stride..pixels.size { pixels[j] == picture.pixels[j] }
+  claim every i in 0..strips.size { rows.are_in(strips[i].turned, i) }
+  claim bottom == layout.height
+    or every i in 0..strips.size { strips[i].is_at(picture.slab(i, bottom)) }
+
+  strips.parallel_each((number, edit each_strip) => {
+    invariant every i in 0..number { rows.are_in(strips[i].turned, i) }
+    invariant bottom == layout.height
+      or every i in 0..number { strips[i].is_at(picture.slab(i, bottom)) }
+    invariant every i in number..strips.size { strips[i].is_at(picture.slab(i, top)) }
+
+    own_pixels = pixels[(layout.first_strip() + number) * lanes..]
+    slab = slab_of(picture, number, top)
+    prove slab.is_intact_in(own_pixels) by {
+      unfold picture.strip_pixels(number)
+      unfold slab.is_intact_in(own_pixels)
+    }
+
+    each_strip.blur_slab(own_pixels, layout.stride, softness, bottom - top, slab)
+    if bottom == layout.height { each_strip.finish() }
+    prove rows.are_in(each_strip.turned, number) by {
+      unfold rows.are_in(each_strip.turned, number)
+    }
+  })
 }
 
 // Blurs along the rows of a slab that starts at row `top`.
@@ -118,28 +225,31 @@ fn blur_bands<F: Finish>(
   softness: u8,
   edit slab: [u8],
   finish: F,
+  rows: ProofOnly<Rows>,
 ) {
+  proved require rows.are_turned(strips, layout, softness, top),
+    slab.size == (rows.bottom - top) * layout.stride
   claim keeps_spared(finish, old slab, slab, layout.stride, top)
 
   slab.parallel_chunks(row_pixels * layout.stride, (at, edit band) => {
     invariant keeps_spared(finish, old slab, slab, layout.stride, top)
 
-    prove at / layout.stride * layout.stride == at
+    proof sites.locate_chunk(at, band.size, rows.bottom - top, layout.stride)
     proof sites.locate_band(at / layout.stride, band.size, layout.stride)
-    blur_band(strips, top, at / layout.stride, layout, softness, edit band, finish)
+    blur_band(strips, top, at / layout.stride, layout, softness, edit band, finish, rows)
   })
 }
 
-// Returns the rows at which slabs start, and then the height. The first slab is the largest, so
-// that the strips' lists never grow.
-//
-// The mirror below the picture shows its last `lag` rows, which therefore have to be in the last
-// slab, or they'd be overwritten first.
-fn slab_bounds(layout: Layout, softness: u8, slab_bytes: Size) -> List<Size> {
+// Returns how many rows a slab has. The slabs are about equal, and the last is seldom the largest,
+// so that the strips' lists seldom grow.
+fn slab_rows(layout: Layout, softness: u8, slab_bytes: Size) -> Size {
+  require slab_bytes > 0
+  claim result > 0, result % row_pixels == 0
+
   bands = layout.height.ceil_div(row_pixels)
   most = bands / (slider.lag(softness).ceil_div(row_pixels) + 1)
   count = max(1, min((4 * layout.width * layout.height).ceil_div(slab_bytes), most))
-  List.filled_by(count + 1, i => min((i * bands).ceil_div(count) * row_pixels, layout.height))
+  bands.ceil_div(count) * row_pixels
 }
 
 // Whether a transposed tile's pixels, and no others, have been written over those in its rows.
@@ -235,16 +345,23 @@ simd fn blur_band<F: Finish>(
   softness: u8,
   edit band: [u8],
   finish: F,
+  rows: ProofOnly<Rows>,
 ) {
+  proved require rows.are_turned(strips, layout, softness, slab_top)
+  proved require top % row_pixels == 0, slab_top + top < rows.bottom
+  proved require band.size == min(row_pixels, layout.height - slab_top - top) * layout.stride
   claim keeps_spared(finish, old band, band, layout.stride, slab_top + top)
 
   height = min(row_pixels, layout.height - slab_top - top)
   start = layout.left % row_pixels
+  spec lines = strip.row_lines(strips, top, start, start + layout.width)
   var reader = ColumnReader(strips, top, start, start + layout.width)
   var history = History(softness), tile = vectors.blank_tile()
-  var sums = Slider.after_mirror(softness, edit history, () => reader.next())
-  for x in 0..layout.width by row_pixels {
-    invariant keeps_spared(finish, old band, band, layout.stride, slab_top + top)
+  var sums = Slider.after_mirror(softness, edit history, edit reader)
+  var x: Size = 0
+  while x < layout.width {
+    invariant x <= layout.width, keeps_spared(finish, old band, band, layout.stride, slab_top + top)
+    invariant is_sliding(sums, history, reader, Track { lines, softness, position: x })
 
     spot = Spot {
       x: layout.left + x,
@@ -254,13 +371,22 @@ simd fn blur_band<F: Finish>(
     }
 
     var wanted_soon = 4 * spot.x + 2 * lanes - 1
-    for edit column in tile[..spot.width] {
+    for i in 0..spot.width {
+      invariant is_sliding(sums, history, reader, Track { lines, softness, position: x + i })
+
       band.prefetch(wanted_soon)
       wanted_soon += layout.stride
       blurred = sums.slide(edit history, reader.next())
-      vectors.store(edit column, 0, slider.pack(finish.recolor(blurred)))
+      vectors.store(edit tile[i], 0, slider.pack(finish.recolor(blurred)))
     }
 
     finish.put(tile, spot, edit band, layout.stride)
+    x += spot.width
   }
+}
+
+spec fn is_sliding(sums: Slider, history: History, reader: ColumnReader, track: Track) -> Bool {
+  sums.is_in_step(history)
+    and sums.track == track
+    and slider.is_at(reader, track.lines, track.position + slider.lag(track.softness))
 }

@@ -84,3 +84,19 @@ pub proof fn locate_pixel(x: Int, y: Int, width: Int, height: Int) {
     locate(at, 4 * width, y)
   }
 }
+
+// Cutting `height` rows into chunks of 16 rows' bytes gives whole bands.
+pub proof fn locate_chunk(at: Int, size: Int, height: Int, stride: Int) {
+  require stride > 0, 0 <= at < height * stride, at % (16 * stride) == 0
+  require size == min(16 * stride, height * stride - at)
+
+  spec top = at / stride
+
+  claim top * stride == at, top % 16 == 0, 0 <= top < height, size == min(16, height - top) * stride
+
+  number = at / (16 * stride)
+  prove at == 16 * number * stride
+  locate(at, stride, 16 * number)
+  locate(at, stride, height)
+  unfold row_of(at, stride)
+}

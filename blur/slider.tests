@@ -1,19 +1,27 @@
 import random
 import /tests/plain
 
+// Goes round and round some rows.
+type Cycle { rows: List<Row>, taken: Size = 0 }
+
+Cycle is Source {
+  spec fn is_ready(self) -> Bool { false }
+  spec fn lines(self) -> Lines { Lines { each: [] } }
+  spec fn position(self) -> Int { @taken }
+  spec fn is_same(self, other: Cycle) -> Bool { @rows == other.rows }
+
+  fn next(edit self) -> Row {
+    @taken += 1
+    @rows[(@taken - 1) % @rows.size]
+  }
+}
+
 // Blurs each column of a picture that has a mirror above and below it.
 fn blurred(picture: [Row], softness: u8) -> List<Row> {
-  period = picture + picture.reversed()
-  var history = History(softness), taken = 0
-  var slider = Slider.after_mirror(softness, edit history, () => {
-    taken += 1
-    period[(taken - 1) % period.size]
-  })
-
-  expect taken == lag(softness)
-  List.filled_by(picture.size, y => {
-    pack(slider.slide(edit history, period[(taken + y) % period.size]))
-  })
+  var history = History(softness), source = Cycle { rows: picture + picture.reversed() }
+  var slider = Slider.after_mirror(softness, edit history, edit source)
+  expect source.taken == lag(softness)
+  List.filled_by(picture.size, _ => pack(slider.slide(edit history, source.next())))
 }
 
 fn expect_plain_lanes(picture: [Row], softness: u8) {

@@ -1,9 +1,11 @@
 // Blurs down a strip of a picture, a slab at a time, and keeps the result transposed, to be read a
 // column at a time.
 
-import ./slider { History, Slider }
+import ./lines { Line, Walk, reflected }
+import ./slider { History, Slider, Source, Track }
 import ./transpose
-import ./vectors { Row, lanes, row_pixels }
+import ./vectors { Row, Tile, lanes, row_pixels }
+import ./windows { Lines }
 
 // The processor doesn't foresee the jump from one row to the next, so this many are prefetched.
 const rows_ahead = 8
@@ -12,52 +14,245 @@ const rows_ahead = 8
 type Step = Int where -(1 << 56) <= it <= 1 << 56
 
 // Sixteen columns of the picture. `turned` has their transposed tiles in the current slab.
-pub type Strip { turned: List<Row>, progress: Progress? }
+pub type Strip { pub readonly turned: List<Row>, progress: Progress? }
 
 pub fn Strip.new() -> Strip { Strip { turned: [], progress: none } }
 
 // How far a blur has got down a strip. `at` and `step` are its reader's.
 type Progress { slider: Slider, history: History, at: Int, step: Step }
 
+// Where a slab starts in a strip. `pixels` are as they were before any slab was overwritten.
+pub spec data Slab { pixels: List<u8>, stride: Int, height: Int, softness: u8, top: Int }
+
+// The column of bytes that starts at byte `k`, with zeros past the end.
+pub spec fn column_line(pixels: [u8], stride: Int, height: Int, k: Int) -> Line {
+  opaque
+
+  claim result is :mirrored(_)
+
+  Line.mirrored(range_list(0, height).map(y => pixels.get(y * stride + k) else 0))
+}
+
+pub spec fn column_lines(pixels: [u8], stride: Int, height: Int) -> Lines {
+  opaque
+
+  claim every k in 0..lanes { result.lane(k) == column_line(pixels, stride, height, k) } by {
+    unfold result.lane(k)
+  }
+
+  Lines { each: range_list(0, lanes).map(k => column_line(pixels, stride, height, k)) }
+}
+
+pub spec fn Slab.track(self) -> Track {
+  Track { lines: column_lines(@pixels, @stride, @height), softness: @softness, position: @top }
+}
+
+// Whether the rows that are still to be read, even in the mirror, are as they were.
+pub spec fn Slab.is_intact_in(self, pixels: [u8]) -> Bool {
+  opaque
+
+  claim if result { @stride > 0 and @height > 0 and @top >= 0 }
+
+  @stride > 0
+    and @height > 0
+    and @top >= 0
+    and (@top == 0 or @top + slider.lag(@softness) <= @height)
+    and pixels.size == @pixels.size
+    and (@height - 1) * @stride < pixels.size <= @height * @stride
+    and every j in @top * @stride..pixels.size { pixels[j] == @pixels[j] }
+}
+
+spec fn Progress.is_at(self, slab: Slab) -> Bool {
+  walk = Walk.before(slab.top + slider.lag(slab.softness), slab.height)
+  @slider.is_in_step(@history)
+    and @slider.track == slab.track()
+    and @at == walk.at * slab.stride
+    and @step == walk.step * slab.stride
+}
+
+pub spec fn Strip.is_at(self, slab: Slab) -> Bool {
+  opaque
+
+  claim if @progress is none and slab.top == 0 { result }
+
+  if @progress is some(progress) { progress.is_at(slab) } else { slab.top == 0 }
+}
+
+// Whether these are the transposed tiles of `height` blurred rows, from the track's position on.
+pub spec fn are_tiles(turned: [Row], track: Track, height: Int) -> Bool {
+  every n in 0..turned.size { is_tile_column(turned[n], track, height, n) }
+}
+
+pub spec fn is_tile_column(column: Row, track: Track, height: Int, n: Int) -> Bool {
+  opaque
+
+  every k in 0..lanes {
+    y = n / row_pixels * row_pixels + k / 4
+    y >= height
+      or column[k] == track.lines.after_boxes(track.softness, 3, 4 * (n % row_pixels) + k % 4)
+        .at(track.position + y)
+  }
+}
+
 // Blurs the next `height` rows of the strip that `pixels` starts with.
-pub fn Strip.blur_slab(edit self, pixels: [u8], stride: Size, softness: u8, height: Size) {
-  if @progress is none { @progress = Progress.new(pixels, stride, softness) }
-  if edit @progress is some(progress) { progress.advance(pixels, height, edit @turned) }
+pub fn Strip.blur_slab(
+  edit self,
+  pixels: [u8],
+  stride: Size,
+  softness: u8,
+  height: Size,
+  slab: ProofOnly<Slab>,
+) {
+  proved require slab.stride == stride, slab.softness == softness, slab.top + height <= slab.height
+  proved require slab.is_intact_in(pixels), @is_at(slab)
+  claim @is_at(Slab { ..slab, top: slab.top + height })
+  claim @turned.size == height.round_up(row_pixels), are_tiles(@turned, slab.track(), height)
+
+  proof unfold @is_at(slab)
+  if @progress is none { @progress = Progress.new(pixels, stride, softness, slab) }
+  if edit @progress is some(progress) { progress.advance(pixels, height, edit @turned, slab) }
+  proof unfold @is_at(Slab { ..slab, top: slab.top + height })
 }
 
 // Frees the history, so that the next strip can have the same memory while it's in the cache.
 pub fn Strip.finish(edit self) { @progress = none }
 
-simd fn Progress.new(pixels: [u8], stride: Size, softness: u8) -> Progress {
-  var reader = RowReader { pixels, at: 0, step: stride }, history = History(softness)
-  sums = Slider.after_mirror(softness, edit history, () => reader.next())
+simd fn Progress.new(pixels: [u8], stride: Size, softness: u8, slab: ProofOnly<Slab>) -> Progress {
+  proved require slab.stride == stride,
+    slab.softness == softness,
+    slab.top == 0,
+    slab.is_intact_in(pixels)
+  claim result.is_at(slab)
+
+  var reader = RowReader { pixels, at: 0, step: stride, slab, taken: proof_only(Count { rows: 0 }) }
+  var history = History(softness)
+  sums = Slider.after_mirror(softness, edit history, edit reader)
   Progress { slider: sums.copied(), history, at: reader.at, step: reader.step }
 }
 
 // This works on local variables, which can stay in registers, and then puts them back.
-simd fn Progress.advance(edit self, pixels: [u8], height: Size, edit tiles: List<Row>) {
-  var reader = RowReader { pixels, at: @at, step: @step }, sums = @slider.copied()
+simd fn Progress.advance(
+  edit self,
+  pixels: [u8],
+  height: Size,
+  edit tiles: List<Row>,
+  slab: ProofOnly<Slab>,
+) {
+  proved require slab.top + height <= slab.height, slab.is_intact_in(pixels), @is_at(slab)
+  claim @is_at(Slab { ..slab, top: slab.top + height })
+  claim tiles.size == height.round_up(row_pixels), are_tiles(tiles, slab.track(), height)
+
+  var reader = RowReader {
+    pixels,
+    at: @at,
+    step: @step,
+    slab,
+    taken: proof_only(Count { rows: slab.top + slider.lag(slab.softness) }),
+  }
+
+  var sums = @slider.copied()
   var history = @history.take(), turned = tiles.take(), tile = vectors.blank_tile()
   turned.clear()
   turned.reserve_exact(height.round_up(row_pixels))
-  for y in 0..height by row_pixels {
-    for i, edit row in tile[..min(row_pixels, height - y)] {
+  for number in 0..height.ceil_div(row_pixels) {
+    invariant reader.feeds(sums, history), reader.slab == slab
+    invariant sums.track == slab.track().moved(min(number * row_pixels, height))
+    invariant turned.size == number * row_pixels, are_tiles(turned, slab.track(), height)
+
+    y = number * row_pixels
+    for i in 0..min(row_pixels, height - y) {
+      invariant reader.feeds(sums, history), reader.slab == slab
+      invariant sums.track == slab.track().moved(y + i)
+      invariant has_rows(tile, slab.track().moved(y), i)
+
       turned.prefetch(y + i + rows_ahead)
-      vectors.store(edit row, 0, slider.pack(sums.slide(edit history, reader.next())))
+      vectors.store(edit tile[i], 0, reader.next_blurred(edit sums, edit history))
     }
 
-    columns = transpose.colors(tile)
-    for x in 0..row_pixels { turned.push(transpose.row(columns[x])) }
+    push_columns(edit turned, tile)
+    prove every n in y..turned.size { is_tile_column(turned[n], slab.track(), height, n) } by {
+      unfold is_tile_column(turned[n], slab.track(), height, n)
+      prove transpose.is_column(turned[n], tile, n - y)
+    }
   }
 
   self = Progress { slider: sums.copied(), history, at: reader.at, step: reader.step }
   tiles = turned
 }
 
-// Reads a strip's rows from the top down. At either end it turns back, as a mirror would show them.
-type RowReader { pixels: [u8], at: Int, step: Step }
+// Whether a tile starts with `count` blurred rows, from the track's position on.
+spec fn has_rows(tile: Tile, track: Track, count: Int) -> Bool {
+  count <= row_pixels and every i in 0..count {
+    track.lines.give(track.softness, 3, track.position + i, tile[i])
+  }
+}
 
-inline fn RowReader.next(edit self) -> Row {
+inline fn push_columns(edit turned: List<Row>, tile: Tile) {
+  spec first = old turned.size
+
+  claim turned.size == first + row_pixels
+  claim every n in 0..first { turned[n] == (old turned)[n] }
+  claim every n in first..turned.size { transpose.is_column(turned[n], tile, n - first) }
+
+  columns = transpose.colors(tile)
+  for x in 0..row_pixels {
+    invariant turned.size == first + x
+    invariant every n in 0..first { turned[n] == (old turned)[n] }
+    invariant every n in first..turned.size { transpose.is_column(turned[n], tile, n - first) }
+
+    turned.push(transpose.row(columns[x]))
+  }
+}
+
+spec data Count { rows: Int }
+
+// Reads a strip's rows from the top down. At either end it turns back, as a mirror would show them.
+type RowReader { pixels: [u8], at: Int, step: Step, slab: ProofOnly<Slab>, taken: ProofOnly<Count> }
+
+spec fn RowReader.is_walking(self) -> Bool {
+  walk = Walk.before(@taken.rows, @slab.height)
+  @slab.is_intact_in(@pixels)
+    and @taken.rows >= @slab.top
+    and @at == walk.at * @slab.stride
+    and @step == walk.step * @slab.stride
+}
+
+// Whether the reader has the row that a slider needs next.
+spec fn RowReader.feeds(self, sums: Slider, history: History) -> Bool {
+  @is_walking()
+    and sums.is_in_step(history)
+    and sums.track == Track { ..@slab.track(), position: @taken.rows - slider.lag(@slab.softness) }
+}
+
+inline fn RowReader.next_blurred(edit self, edit sums: Slider, edit history: History) -> Row {
+  spec track = old sums.track
+
+  proved require @feeds(sums, history), track.position < @slab.height
+  claim @feeds(sums, history), @slab == old @slab, sums.track == track.moved(1)
+  claim track.lines.give(track.softness, 3, track.position, result)
+
+  slider.pack(sums.slide(edit history, @next_row()))
+}
+
+RowReader is Source {
+  spec fn is_ready(self) -> Bool { @is_walking() and @slab.top == 0 }
+  spec fn lines(self) -> Lines { @slab.track().lines }
+  spec fn position(self) -> Int { @taken.rows }
+  spec fn is_same(self, other: RowReader) -> Bool { @slab == other.slab }
+
+  inline fn next(edit self) -> Row { @next_row() }
+}
+
+inline fn RowReader.next_row(edit self) -> Row {
+  spec slab = old @slab
+  spec position = old @taken.rows
+  spec y = reflected(position, slab.height)
+
+  proved require @is_walking(), slab.top == 0 or position < slab.height + slider.lag(slab.softness)
+  claim @is_walking(), @slab == slab, @taken.rows == position + 1
+  claim every k in 0..lanes { result[k] == slab.track().lines.lane(k).at(position) }
+
+  proof find_row(slab, @pixels, position)
   var row = [u8(0); lanes]
   if 0 <= @at <= @pixels.size - lanes {
     @pixels.prefetch(@at + rows_ahead * @step)
@@ -80,8 +275,46 @@ inline fn RowReader.next(edit self) -> Row {
     for k in 0..lanes { row[k] = padded[k] }
   }
 
+  prove @at == y * slab.stride
+  prove every k in 0..lanes { row[k] == (@pixels.get(@at + k) else 0) }
   @at += @step
+  @taken = proof_only(Count { rows: position + 1 })
   row
+}
+
+// Says what `lines.walk_on` does in bytes, and that the row there hasn't been overwritten.
+proof fn find_row(slab: Slab, pixels: [u8], position: Int) {
+  require slab.is_intact_in(pixels), position >= slab.top
+  require slab.top == 0 or position < slab.height + slider.lag(slab.softness)
+
+  spec at = Walk.before(position, slab.height).at * slab.stride
+  spec step = Walk.before(position, slab.height).step * slab.stride
+  spec next = Walk.before(position + 1, slab.height)
+  spec start = reflected(position, slab.height) * slab.stride
+
+  claim 0 <= start < pixels.size, next.at * slab.stride == start + next.step * slab.stride
+  claim if 0 <= at < pixels.size {
+    start == at and next.step * slab.stride == step
+  } else {
+    start == at - step and next.step * slab.stride == -step
+  }
+
+  claim every k in 0..lanes {
+    (pixels.get(start + k) else 0) == slab.track().lines.lane(k).at(position)
+  }
+
+  unfold slab.is_intact_in(pixels)
+  lines.walk_on(position, slab.height)
+  y = reflected(position, slab.height)
+  mul_monotonic(slab.top, y, slab.stride)
+  mul_monotonic(y, slab.height - 1, slab.stride)
+  prove every k in 0..lanes {
+    (pixels.get(start + k) else 0)
+      == column_line(slab.pixels, slab.stride, slab.height, k).at(position)
+  } by {
+    unfold column_line(slab.pixels, slab.stride, slab.height, k)
+    unfold column_line(slab.pixels, slab.stride, slab.height, k).at(position)
+  }
 }
 
 // Reads the columns from `start` to `end` of the 16 rows that are `top` rows into the strips' slab,
@@ -97,19 +330,94 @@ pub type ColumnReader {
   next_run: [Row],
   at: Int = 0,
   step: Int where -1 <= it <= 1 = 1,
+  taken: ProofOnly<Count> = proof_only(Count { rows: 0 }),
+}
+
+// The 16 pixels of column `x` that start `top` rows into the strips' slab.
+pub spec fn column_of(strips: [Strip], top: Int, x: Int) -> Row {
+  opaque
+
+  each_strip = strips.get(x / row_pixels) else return [0; lanes]
+  each_strip.turned.get(top + x % row_pixels) else [0; lanes]
+}
+
+// Byte `k` of each of those, from column `start` to `end`.
+pub spec fn row_line(strips: [Strip], top: Int, start: Int, end: Int, k: Int) -> Line {
+  opaque
+
+  claim result is :mirrored(_)
+
+  Line.mirrored(
+    range_list(0, end - start).map(i => column_of(strips, top, start + i).get(k) else 0)
+  )
+}
+
+pub spec fn row_lines(strips: [Strip], top: Int, start: Int, end: Int) -> Lines {
+  opaque
+
+  claim every k in 0..lanes { result.lane(k) == row_line(strips, top, start, end, k) } by {
+    unfold result.lane(k)
+  }
+
+  Lines { each: range_list(0, lanes).map(k => row_line(strips, top, start, end, k)) }
+}
+
+pub spec fn have_band(strips: [Strip], top: Int, end: Int) -> Bool {
+  end <= strips.size * row_pixels
+    and every i in 0..strips.size { top + row_pixels <= strips[i].turned.size }
 }
 
 pub inline fn ColumnReader.new(strips: [Strip], top: Size, start: Size, end: Size) -> ColumnReader {
+  proved require start < end, have_band(strips, top, end)
+  claim slider.is_at(result, row_lines(strips, top, start, end), 0) by {
+    unfold result.is_walking()
+  }
+
   ColumnReader { strips, top, start, end, left: start, run: [], next_run: [] }
 }
 
-pub inline fn ColumnReader.next(edit self) -> Row {
-  if not 0 <= @at < @run.size { @change_run() }
+spec fn ColumnReader.has_run(self) -> Bool {
+  @start < @end
+    and have_band(@strips, @top, @end)
+    and @start <= @left
+    and @left + @run.size <= @end
+    and every i in 0..@run.size { @run[i] == column_of(@strips, @top, @left + i) }
+}
 
-  @next_run.prefetch(@at)
-  column = vectors.load(@run[@at], 0)
-  @at += @step
-  column
+spec fn ColumnReader.is_walking(self) -> Bool {
+  opaque
+
+  walk = Walk.before(@taken.rows, @end - @start)
+  @has_run() and @taken.rows >= 0 and @left + @at == @start + walk.at and @step == walk.step
+}
+
+pub ColumnReader is Source {
+  spec fn is_ready(self) -> Bool { @is_walking() }
+  spec fn lines(self) -> Lines { row_lines(@strips, @top, @start, @end) }
+  spec fn position(self) -> Int { @taken.rows }
+  spec fn is_same(self, other: ColumnReader) -> Bool { @lines() == other.lines() }
+
+  inline fn next(edit self) -> Row {
+    spec position = @taken.rows
+    proof unfold @is_walking()
+    proof lines.walk_on(position, @end - @start)
+    if not 0 <= @at < @run.size { @change_run() }
+
+    @next_run.prefetch(@at)
+    column = vectors.load(@run[@at], 0)
+    prove @run[@at] == column_of(@strips, @top, @start + reflected(position, @end - @start))
+    prove every k in 0..lanes {
+      column[k] == row_line(@strips, @top, @start, @end, k).at(position)
+    } by {
+      unfold row_line(@strips, @top, @start, @end, k)
+      unfold row_line(@strips, @top, @start, @end, k).at(position)
+    }
+
+    @at += @step
+    @taken = proof_only(Count { rows: position + 1 })
+    proof unfold @is_walking()
+    column
+  }
 }
 
 inline fn ColumnReader.change_run(edit self) {
@@ -119,10 +427,28 @@ inline fn ColumnReader.change_run(edit self) {
     x += @step
   }
 
+  @move_to(x)
+}
+
+inline fn ColumnReader.move_to(edit self, x: Int) {
+  proved require @has_run(), @start <= x < @end
+  claim identical(self, ColumnReader {
+    ..old self,
+    left: @left,
+    at: @at,
+    run: @run,
+    next_run: @next_run,
+  })
+
+  claim @has_run(), @left + @at == x, 0 <= @at < @run.size
+
   number = x / row_pixels
   first = number * row_pixels
   @left = max(first, @start)
   @at = x - @left
   @run = @strips[number].turned[@top + @left - first..@top + min(row_pixels, @end - first)]
   @next_run = @strips[min(number + 1, @strips.size - 1)].turned[@top..]
+  prove every i in 0..@run.size { @run[i] == column_of(@strips, @top, @left + i) } by {
+    unfold column_of(@strips, @top, @left + i)
+  }
 }

@@ -134,6 +134,59 @@ pub spec fn is_exchanged(before: Contents, after: Contents, slot: Int, row: Row)
     }
 }
 
+// Whether a box has had no rows yet.
+pub spec fn Contents.is_empty(self, radius: boxes.Radius) -> Bool {
+  opaque
+
+  @ring.size == (2 * radius + 1) * lanes
+    and (every at in 0..@ring.size { @ring[at] == 0 })
+    and every k in 0..lanes { lane_of(@sums, k) == divider_of(radius).bias }
+}
+
+// An empty box has any window that's all zeros.
+pub proof fn start(window: Window, contents: Contents) {
+  require contents.is_empty(window.radius()), 0 <= window.oldest <= window.width()
+  require window.center - window.radius()
+    <= window.from
+    <= window.to
+    <= window.center + window.radius() + 1
+  require every k in 0..lanes { window.input(k).is_flat(0, window.from, window.to) }
+  claim contents.has(window)
+
+  unfold contents.is_empty(window.radius())
+  prove every k in 0..lanes { window.input(k).sum(window.from, window.to) == 0 } by {
+    lines.flat_sum(window.input(k), 0, window.from, window.to)
+  }
+
+  unfold window.is_in(contents.sums, contents.ring)
+}
+
+// Whether every line has only zeros before a position.
+pub spec fn Lines.start_at(self, position: Int) -> Bool {
+  every k in 0..lanes { @lane(k) is :padded(_, first) and first == position }
+}
+
+// A box's input is zero too, until the earlier boxes reach the start.
+pub proof fn zeros_pass(all: Lines, softness: u8, first: Int, from: Int) {
+  require all.start_at(first)
+
+  spec second = first - radius_of(softness, 0)
+  spec third = second - radius_of(softness, 1)
+
+  claim every k in 0..lanes {
+    all.after_boxes(softness, 0, k).is_flat(0, from, first)
+      and all.after_boxes(softness, 1, k).is_flat(0, from, second)
+      and all.after_boxes(softness, 2, k).is_flat(0, from, third)
+  } by {
+    (near, far) = (radius_of(softness, 1), radius_of(softness, 0) + radius_of(softness, 1))
+    prove every i in from - far..first { all.lane(k).at(i) == 0 } by { unfold all.lane(k).at(i) }
+    next_box(all, softness, 0, k)
+    next_box(all, softness, 1, k)
+    lines.box_keeps_flat(all.lane(k), radius_of(softness, 0), 0, from - near, second)
+    lines.box_keeps_flat(all.after_boxes(softness, 1, k), near, 0, from, third)
+  }
+}
+
 // A filling window grows by a row at either end.
 pub proof fn grow(window: Window, before: Contents, after: Contents, slot: Int, row: Row) {
   spec position = window.position_in(slot)

@@ -4,9 +4,11 @@
 // So only the top left corner is ever blurred, and every other pixel is *folded* onto that.
 
 import ../blur/boxes
-import ../blur/slider { History, Slider }
+import ../blur/lines { Line }
+import ../blur/slider { History, Slider, Track }
 import ../blur/transpose { block_side }
-import ../blur/vectors { lanes, row_pixels }
+import ../blur/vectors { Row, lanes, row_pixels }
+import ../blur/windows { Lines }
 import ./card { Card, Place, Span }
 import ./masks
 
@@ -155,13 +157,21 @@ simd fn blur_strip(
   stride: Size,
 ) {
   lag = slider.lag(softness)
+  (first, end) = (max(wanted.start - lag, fold.side.start), wanted.end + lag)
+  spec lines = patch.lines(fold, left, first, end)
   var blurred = List.filled(wanted.size().round_up(block_side), [u8(0); lanes])
-  var history = History(softness), sums = Slider(softness)
-  for y in max(wanted.start - lag, fold.side.start)..wanted.end + lag {
-    var row = [u8(0); lanes]
-    if y < fold.side.end {
-      at = (fold.folded(y, 1) - patch.rows.start) * patch.stride + left
-      vectors.store(edit row, 0, vectors.load(patch.bytes, at))
+  var history = History(softness)
+  var sums = Slider.after_zeros(
+    softness,
+    history,
+    proof_only(Track { lines, softness, position: first - lag }),
+  )
+  for y in first..end {
+    invariant sums.is_in_step(history), sums.track == Track { lines, softness, position: y - lag }
+
+    row = patch.row(fold, left, y)
+    prove every k in 0..lanes { row[k] == patch.line(fold, left + k, first, end).at(y) } by {
+      read_line(patch, fold, left + k, first, end, y)
     }
 
     means = slider.pack(sums.slide(edit history, row))
@@ -171,4 +181,59 @@ simd fn blur_strip(
   }
 
   transpose.bytes(blurred, edit band, stride)
+}
+
+// Returns the 64 bytes from `left` on, of a row that's at or below the fold's start.
+inline fn Patch.row(self, fold: Fold, left: Size, y: Int) -> Row {
+  claim every k in 0..lanes { result[k] == @unfolded(fold, left + k, y) } by {
+    unfold @unfolded(fold, left + k, y)
+  }
+
+  var row = [u8(0); lanes]
+  if y < fold.side.end {
+    at = (fold.folded(y, 1) - @rows.start) * @stride + left
+    vectors.store(edit row, 0, vectors.load(@bytes, at))
+  }
+
+  row
+}
+
+// Where one column or row goes.
+internal spec fn Fold.place(self, at: Int) -> Int {
+  min(min(at, @side.start + @side.end - 1 - at), @level)
+}
+
+spec fn Patch.unfolded(self, fold: Fold, offset: Int, y: Int) -> u8 {
+  opaque
+
+  if y >= fold.side.end { return 0 }
+  @bytes.get((fold.place(y) - @rows.start) * @stride + offset) else 0
+}
+
+// One column of the unfolded rows from `first` to `end`.
+spec fn Patch.line(self, fold: Fold, offset: Int, first: Int, end: Int) -> Line {
+  opaque
+
+  claim result is :padded(_, start) and start == first
+
+  Line.padded(range_list(first, end).map(y => @unfolded(fold, offset, y)), first)
+}
+
+spec fn Patch.lines(self, fold: Fold, left: Int, first: Int, end: Int) -> Lines {
+  opaque
+
+  claim every k in 0..lanes { result.lane(k) == @line(fold, left + k, first, end) } by {
+    unfold result.lane(k)
+  }
+
+  Lines { each: range_list(0, lanes).map(k => @line(fold, left + k, first, end)) }
+}
+
+proof fn read_line(patch: Patch, fold: Fold, offset: Int, first: Int, end: Int, y: Int) {
+  spec line = patch.line(fold, offset, first, end)
+
+  claim line.at(y) == if first <= y < end { patch.unfolded(fold, offset, y) } else { 0 }
+
+  unfold patch.line(fold, offset, first, end)
+  unfold line.at(y)
 }
