@@ -5,8 +5,8 @@
 
 pub module
 
-import ./blur/plane { Layout }
-import ./blur/sites
+import ./blur/plane { Layout, Picture }
+import ./blur/sites { Site }
 import ./draw/card as cards
 import ./draw/paint
 import ./draw/panel
@@ -36,8 +36,36 @@ pub fn Image.pixel(self, x: Size, y: Size) -> [u8; 4] {
   [@pixels[at], @pixels[at + 1], @pixels[at + 2], @pixels[at + 3]]
 }
 
+// A byte of the plain version's blur, which adds up each window afresh.
+pub spec fn Image.plainly_blurred(self, softness: u8, x: Int, y: Int, channel: Int) -> u8 {
+  require 0 <= x < @width, 0 <= y < @height
+
+  layout = Layout { left: 0, width: @width, height: @height, stride: 4 * @width }
+  Picture { pixels: @pixels, layout, softness }.blurred(Site { x, y, channel })
+}
+
 // Blurs the whole image, as if there were a mirror along each border.
 pub fn Image.blur(edit self, softness: u8) {
+  // Every pixel matches the plain version.
+  claim @width == old @width and @height == old @height
+  claim every y in 0..@height {
+    every x in 0..@width {
+      every channel in 0..4 {
+        @pixel(x, y)[channel] == (old self).plainly_blurred(softness, x, y, channel)
+      }
+    }
+  } by {
+    sites.locate_pixel(x, y, @width, @height)
+    plane.sharp_is_unchanged(
+      Picture {
+        pixels: old @pixels,
+        layout: Layout { left: 0, width: @width, height: @height, stride: 4 * @width },
+        softness,
+      },
+      Site { x, y, channel },
+    )
+  }
+
   if @width == 0 or @height == 0 or softness == 0 { return }
 
   layout = Layout { left: 0, width: @width, height: @height, stride: 4 * @width }

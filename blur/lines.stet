@@ -230,3 +230,38 @@ pub proof fn box_keeps_flat(line: Line, radius: Int, value: u8, from: Int, to: I
     unfold mean(value * (2 * radius + 1), radius)
   }
 }
+
+pub proof fn sharp_is_unchanged(line: Line, position: Int) {
+  claim line.blurred(0).at(position) == line.at(position)
+
+  unfold radius_of(0, 0)
+  unfold radius_of(0, 1)
+  unfold radius_of(0, 2)
+  blur_keeps_flat(line, 0, line.at(position), position)
+}
+
+pub spec fn reach_of(softness: u8) -> Int {
+  radius_of(softness, 0) + radius_of(softness, 1) + radius_of(softness, 2)
+}
+
+pub proof fn blur_keeps_flat(line: Line, softness: u8, value: u8, position: Int) {
+  require line.is_flat(value, position - reach_of(softness), position + reach_of(softness) + 1)
+  claim line.blurred(softness).at(position) == value
+
+  (second, third) = (radius_of(softness, 1), radius_of(softness, 2))
+  box_keeps_flat(
+    line,
+    radius_of(softness, 0),
+    value,
+    position - second - third,
+    position + second + third + 1,
+  )
+  box_keeps_flat(
+    line.after_boxes(softness, 1),
+    second,
+    value,
+    position - third,
+    position + third + 1,
+  )
+  box_keeps_flat(line.after_boxes(softness, 2), third, value, position, position + 1)
+}

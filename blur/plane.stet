@@ -4,11 +4,13 @@
 //
 // A large picture is done in slabs of rows, so that there's never a whole transposed copy of it.
 
+import ./lines { Line }
 import ./sites { Site, site_of }
 import ./slider { History, Slider, Source, Track, Unpacked }
 import ./strip { ColumnReader, Slab, Strip }
 import ./transpose
 import ./vectors { Lane, Row, RowChange, RowNumber, Tile, lanes, row_pixels }
+import ./windows { lane_of }
 
 // The picture is `width` pixels of each row, from column `left` on. A row has `stride` bytes.
 pub data Layout { left: Size, width: Size, height: Size, stride: Size }
@@ -31,35 +33,38 @@ pub spec fn Spot.byte(self, turned: Tile, site: Site) -> u8 {
 
 // What's done with the blurred pixels.
 pub trait Finish {
-  // Whether a pixel is left as it was.
-  spec spares(self, site: Site) -> Bool
+  // What `recolor` does to a byte.
+  spec recolored(self, channel: Int, blurred: u8) -> u8
+
+  // What `put` makes of a byte, given the tile's.
+  spec laid(self, site: Site, under: u8, over: u8) -> u8
 
   // Changes a run of blurred pixels.
   recolor(self, blurred: Unpacked) -> Unpacked uses nothing
+    claim every k in 0..lanes {
+      lane_of(blurred, k) > 255 or lane_of(result, k) == @recolored(k % 4, u8(lane_of(blurred, k)))
+    }
 
   // Takes a tile of those, still transposed, along with the whole of the rows that it belongs in.
   put(self, turned: Tile, spot: Spot, edit band: [u8], stride: Size) uses nothing
     proved require spot.fits(stride)
-}
-
-// Whether no byte has changed that the finish spares. The bytes start at row `top`.
-pub spec fn keeps_spared<F: Finish>(
-  finish: F,
-  before: [u8],
-  after: [u8],
-  stride: Int,
-  top: Int,
-) -> Bool {
-  before.size == after.size and every j in 0..after.size {
-    after[j] == before[j] or not finish.spares(site_of(j, stride, top))
-  }
+    claim every j in 0..band.size {
+      site = site_of(j, stride, spot.y)
+      band[j]
+        == if spot.has(site) {
+          @laid(site, (old band)[j], spot.byte(turned, site))
+        } else {
+          (old band)[j]
+        }
+    }
 }
 
 // Puts the blurred pixels in place of the picture's.
 pub data Overwrite {}
 
 pub Overwrite is Finish {
-  spec fn spares(self, _site: Site) -> Bool { false }
+  spec fn recolored(self, _channel: Int, blurred: u8) -> u8 { blurred }
+  spec fn laid(self, _site: Site, _under: u8, over: u8) -> u8 { over }
 
   inline fn recolor(self, blurred: Unpacked) -> Unpacked { blurred }
 
@@ -77,17 +82,22 @@ pub fn blur<F: Finish>(
   slab_bytes: Size = 8 << 20,
 ) {
   require pixels.size == layout.height * layout.stride, slab_bytes > 0
-  claim keeps_spared(finish, old pixels, pixels, layout.stride, 0)
+  claim Picture { pixels: old pixels, layout, softness }.is_finished(
+    finish,
+    old pixels,
+    pixels,
+    0,
+    pixels.size,
+  )
 
   picture: ProofOnly<Picture> = proof_only(Picture { pixels, layout, softness })
   var strips = List.filled_by(layout.strip_count(), _ => Strip())
   rows = slab_rows(layout, softness, slab_bytes)
   var top: Size = 0
   while top < layout.height {
-    invariant keeps_spared(finish, old pixels, pixels, layout.stride, 0)
     invariant top <= layout.height
     invariant top == layout.height or picture.is_ready(top, strips)
-    invariant every j in top * layout.stride..pixels.size { pixels[j] == (old pixels)[j] }
+    invariant picture.is_finished(finish, old pixels, pixels, 0, top * layout.stride)
 
     // The mirror below the picture shows its last `lag` rows, which therefore have to be in the
     // last slab, or they'd be overwritten first.
@@ -119,6 +129,57 @@ fn Layout.strip_count(self) -> Size { (@left + @width).ceil_div(row_pixels) - @f
 
 // The pixels as they were before the blur.
 pub spec data Picture { pixels: List<u8>, layout: Layout, softness: u8 }
+
+// One channel of a column.
+pub spec fn Picture.column(self, x: Int, channel: Int) -> Line {
+  strip.column_line(@pixels, @layout.stride, @layout.height, 4 * x + channel)
+}
+
+// A byte after the blur down the columns.
+pub spec fn Picture.half_blurred(self, x: Int, y: Int, channel: Int) -> u8 {
+  opaque
+
+  @column(x, channel).blurred(@softness).at(y)
+}
+
+// One channel of a row of those.
+pub spec fn Picture.row(self, y: Int, channel: Int) -> Line {
+  opaque
+
+  Line.mirrored(range_list(0, @layout.width).map(i => @half_blurred(@layout.left + i, y, channel)))
+}
+
+// The plain version: a byte after the blur down the columns, and then along the rows.
+pub spec fn Picture.blurred(self, site: Site) -> u8 {
+  opaque
+
+  @row(site.y, site.channel).blurred(@softness).at(site.x - @layout.left)
+}
+
+// What a byte becomes, once the first `width` columns are finished.
+pub spec fn Picture.finished<F: Finish>(self, finish: F, width: Int, site: Site, under: u8) -> u8 {
+  if not @layout.left <= site.x < @layout.left + width { return under }
+  finish.laid(site, under, finish.recolored(site.channel, @blurred(site)))
+}
+
+// Whether the first `size` bytes are finished, and the rest untouched. They start at row `top`.
+pub spec fn Picture.is_finished<F: Finish>(
+  self,
+  finish: F,
+  before: [u8],
+  after: [u8],
+  top: Int,
+  size: Int,
+) -> Bool {
+  before.size == after.size and every j in 0..after.size {
+    after[j]
+      == if j < size {
+        @finished(finish, @layout.width, site_of(j, @layout.stride, top), before[j])
+      } else {
+        before[j]
+      }
+  }
+}
 
 // One of its slabs.
 spec data Rows { picture: Picture, top: Int, bottom: Int }
@@ -229,10 +290,10 @@ fn blur_bands<F: Finish>(
 ) {
   proved require rows.are_turned(strips, layout, softness, top),
     slab.size == (rows.bottom - top) * layout.stride
-  claim keeps_spared(finish, old slab, slab, layout.stride, top)
+  claim rows.picture.is_finished(finish, old slab, slab, top, slab.size)
 
   slab.parallel_chunks(row_pixels * layout.stride, (at, edit band) => {
-    invariant keeps_spared(finish, old slab, slab, layout.stride, top)
+    invariant rows.picture.is_finished(finish, old slab, slab, top, at)
 
     proof sites.locate_chunk(at, band.size, rows.bottom - top, layout.stride)
     proof sites.locate_band(at / layout.stride, band.size, layout.stride)
@@ -350,18 +411,27 @@ simd fn blur_band<F: Finish>(
   proved require rows.are_turned(strips, layout, softness, slab_top)
   proved require top % row_pixels == 0, slab_top + top < rows.bottom
   proved require band.size == min(row_pixels, layout.height - slab_top - top) * layout.stride
-  claim keeps_spared(finish, old band, band, layout.stride, slab_top + top)
+  claim rows.picture.is_finished(finish, old band, band, slab_top + top, band.size)
 
   height = min(row_pixels, layout.height - slab_top - top)
   start = layout.left % row_pixels
-  spec lines = strip.row_lines(strips, top, start, start + layout.width)
+  spec band_lines = strip.row_lines(strips, top, start, start + layout.width)
   var reader = ColumnReader(strips, top, start, start + layout.width)
   var history = History(softness), tile = vectors.blank_tile()
   var sums = Slider.after_mirror(softness, edit history, edit reader)
   var x: Size = 0
   while x < layout.width {
-    invariant x <= layout.width, keeps_spared(finish, old band, band, layout.stride, slab_top + top)
-    invariant is_sliding(sums, history, reader, Track { lines, softness, position: x })
+    invariant x <= layout.width
+    invariant every j in 0..band.size {
+      band[j] == rows.picture.finished(
+        finish,
+        x,
+        site_of(j, layout.stride, slab_top + top),
+        (old band)[j],
+      )
+    }
+
+    invariant is_sliding(sums, history, reader, Track { lines: band_lines, softness, position: x })
 
     spot = Spot {
       x: layout.left + x,
@@ -372,12 +442,28 @@ simd fn blur_band<F: Finish>(
 
     var wanted_soon = 4 * spot.x + 2 * lanes - 1
     for i in 0..spot.width {
-      invariant is_sliding(sums, history, reader, Track { lines, softness, position: x + i })
+      invariant is_sliding(sums, history, reader, Track {
+        lines: band_lines,
+        softness,
+        position: x + i,
+      })
+
+      invariant every done in 0..i {
+        rows.picture.is_column(finish, tile[done], spot.x + done, spot.y)
+      }
 
       band.prefetch(wanted_soon)
       wanted_soon += layout.stride
       blurred = sums.slide(edit history, reader.next())
+      proof band_has_rows(rows, strips, top, x + i)
       vectors.store(edit tile[i], 0, slider.pack(finish.recolor(blurred)))
+    }
+
+    prove every j in 0..band.size {
+      site = site_of(j, layout.stride, spot.y)
+      if spot.has(site) {
+        spot.byte(tile, site) == finish.recolored(site.channel, rows.picture.blurred(site))
+      }
     }
 
     finish.put(tile, spot, edit band, layout.stride)
@@ -389,4 +475,135 @@ spec fn is_sliding(sums: Slider, history: History, reader: ColumnReader, track: 
   sums.is_in_step(history)
     and sums.track == track
     and slider.is_at(reader, track.lines, track.position + slider.lag(track.softness))
+}
+
+// Whether a row has the 16 blurred and recolored pixels of column `x`, from row `top` down.
+spec fn Picture.is_column<F: Finish>(self, finish: F, column: Row, x: Int, top: Int) -> Bool {
+  every k in 0..lanes {
+    top + k / 4 >= @layout.height
+      or column[k] == finish.recolored(k % 4, @blurred(Site { x, y: top + k / 4, channel: k % 4 }))
+  }
+}
+
+// A strip's lane is one of the picture's columns.
+proof fn strip_has_column(picture: Picture, number: Int, k: Int) {
+  require number >= 0, k >= 0
+
+  spec layout = picture.layout
+  spec offset = (layout.first_strip() + number) * lanes + k
+
+  claim strip.column_line(picture.strip_pixels(number), layout.stride, layout.height, k)
+    == strip.column_line(picture.pixels, layout.stride, layout.height, offset)
+
+  unfold picture.strip_pixels(number)
+  unfold strip.column_line(picture.strip_pixels(number), layout.stride, layout.height, k)
+  unfold strip.column_line(picture.pixels, layout.stride, layout.height, offset)
+}
+
+// The strips have each byte of the slab, blurred down its column.
+proof fn strips_have_byte(rows: Rows, strips: [Strip], top: Int, i: Int, k: Lane) {
+  spec picture = rows.picture
+  spec layout = picture.layout
+  spec x = layout.left % row_pixels + i
+
+  require rows.are_turned(strips, layout, picture.softness, rows.top)
+  require top >= 0,
+    top % row_pixels == 0,
+    rows.top + top + k / 4 < rows.bottom,
+    0 <= i < layout.width
+
+  claim strip.column_of(strips, top, x)[k]
+    == picture.half_blurred(layout.left + i, rows.top + top + k / 4, k % 4)
+
+  (number, n) = (x / row_pixels, top + x % row_pixels)
+  lane = 4 * (x % row_pixels) + k % 4
+  track = picture.slab(number, rows.top).track()
+  unfold rows.are_in(strips[number].turned, number)
+  unfold strip.column_of(strips, top, x)
+  unfold strip.is_tile_column(strips[number].turned[n], track, rows.bottom - rows.top, n)
+  prove strip.column_of(strips, top, x)[k]
+    == track.lines.after_boxes(picture.softness, 3, lane).at(rows.top + top + k / 4)
+  strip_has_column(picture, number, lane)
+  prove track.lines.lane(lane) == picture.column(layout.left + i, k % 4)
+  unfold track.lines.after_boxes(picture.softness, 3, lane)
+  unfold picture.half_blurred(layout.left + i, rows.top + top + k / 4, k % 4)
+}
+
+// So each lane of a band is one of the picture's rows, unless it's below the last.
+proof fn band_has_row(rows: Rows, strips: [Strip], top: Int, k: Lane) {
+  spec layout = rows.picture.layout
+  spec start = layout.left % row_pixels
+  spec y = rows.top + top + k / 4
+
+  require rows.are_turned(strips, layout, rows.picture.softness, rows.top)
+  require top >= 0, top % row_pixels == 0, y < rows.bottom
+
+  claim strip.row_line(strips, top, start, start + layout.width, k) == rows.picture.row(y, k % 4)
+
+  prove every i in 0..layout.width {
+    strip.column_of(strips, top, start + i)[k]
+      == rows.picture.half_blurred(layout.left + i, y, k % 4)
+  } by {
+    strips_have_byte(rows, strips, top, i, k)
+  }
+
+  unfold strip.row_line(strips, top, start, start + layout.width, k)
+  unfold rows.picture.row(y, k % 4)
+}
+
+proof fn band_has_rows(rows: Rows, strips: [Strip], top: Int, i: Int) {
+  spec picture = rows.picture
+  spec start = picture.layout.left % row_pixels
+  spec band = strip.row_lines(strips, top, start, start + picture.layout.width)
+
+  require rows.are_turned(strips, picture.layout, picture.softness, rows.top),
+    top >= 0,
+    top % row_pixels == 0
+
+  claim every k in 0..lanes {
+    site = Site { x: picture.layout.left + i, y: rows.top + top + k / 4, channel: k % 4 }
+    site.y >= rows.bottom or band.after_boxes(picture.softness, 3, k).at(i) == picture.blurred(site)
+  } by {
+    band_has_row(rows, strips, top, k)
+    unfold band.after_boxes(picture.softness, 3, k)
+    unfold picture.blurred(Site {
+      x: picture.layout.left + i,
+      y: rows.top + top + k / 4,
+      channel: k % 4,
+    })
+  }
+}
+
+pub spec fn Picture.has(self, site: Site) -> Bool {
+  @layout.left <= site.x < @layout.left + @layout.width and 0 <= site.y < @layout.height
+}
+
+pub spec fn Picture.byte(self, site: Site) -> u8 {
+  @pixels.get(site.y * @layout.stride + 4 * site.x + site.channel) else 0
+}
+
+// With a softness of 0, the plain version changes nothing.
+pub proof fn sharp_is_unchanged(picture: Picture, site: Site) {
+  claim if picture.softness == 0 and picture.has(site) {
+    picture.blurred(site) == picture.byte(site)
+  } by {
+    (row, column) = (picture.row(site.y, site.channel), picture.column(site.x, site.channel))
+    unfold picture.blurred(site)
+    lines.sharp_is_unchanged(row, site.x - picture.layout.left)
+    prove row.at(site.x - picture.layout.left)
+        == picture.half_blurred(site.x, site.y, site.channel) by {
+      unfold picture.row(site.y, site.channel)
+      unfold row.at(site.x - picture.layout.left)
+    }
+
+    unfold picture.half_blurred(site.x, site.y, site.channel)
+    lines.sharp_is_unchanged(column, site.y)
+    unfold strip.column_line(
+      picture.pixels,
+      picture.layout.stride,
+      picture.layout.height,
+      4 * site.x + site.channel,
+    )
+    unfold column.at(site.y)
+  }
 }

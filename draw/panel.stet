@@ -5,6 +5,7 @@ import ../blur/sites { Site, site_of }
 import ../blur/slider { Unpacked }
 import ../blur/transpose
 import ../blur/vectors { Half, Lane, Row, RowChange, RowNumber, Tile, Wide, lanes, row_pixels }
+import ../blur/windows { lane_of }
 import ./bands
 import ./card { Card, Span }
 import ./masks { Mask }
@@ -50,19 +51,31 @@ fn draw_band(edit band: [u8], stride: Size, columns: Span, rows: Span, card: Car
   }
 
   layout = Layout { left: columns.start, width: columns.size(), height: rows.size(), stride }
-  var ink = [u16(0); 32]
-  for k, edit lane in ink { lane = frost.tint.opaque()[k % 4] }
-  glass = Glass { card, top: rows.start, ink, alpha: frost.tint.alpha }
-  plane.blur(edit band, layout, frost.softness, glass)
+  plane.blur(edit band, layout, frost.softness, Glass(card, rows.start, frost.tint))
 }
 
 // Tints blurred pixels, and lays them where the card is. The picture starts at row `top`.
-type Glass { card: Card, top: Size, ink: Half, alpha: u8 }
+type Glass { card: Card, top: Size, tint: Color, ink: Half }
+  claim every k in 0..32 { @ink[k] == @tint.channel(k % 4) }
+
+inline fn Glass.new(card: Card, top: Size, tint: Color) -> Glass {
+  claim result.card == card, result.top == top, result.tint == tint
+
+  var ink = [u16(0); 32]
+  for k, edit lane in ink { lane = tint.opaque()[k % 4] }
+  Glass { card, top, tint, ink }
+}
 
 Glass is Finish {
-  spec fn spares(self, site: Site) -> Bool { @card.plain_coverage(site.x, @top + site.y) == 0 }
+  spec fn recolored(self, channel: Int, blurred: u8) -> u8 {
+    mixed(blurred, @tint.channel(channel), @tint.alpha)
+  }
 
-  inline fn recolor(self, blurred: Unpacked) -> Unpacked { tinted(blurred, @ink, @alpha) }
+  spec fn laid(self, site: Site, under: u8, over: u8) -> u8 {
+    mixed(under, over, @card.plain_coverage(site.x, @top + site.y))
+  }
+
+  inline fn recolor(self, blurred: Unpacked) -> Unpacked { tinted(blurred, @ink, @tint.alpha) }
 
   inline fn put(self, turned: Tile, spot: Spot, edit band: [u8], stride: Size) {
     lay_tile(turned, spot, edit band, stride, @top, @card)
@@ -70,6 +83,16 @@ Glass is Finish {
 }
 
 inline fn tinted(blurred: Unpacked, ink: Half, alpha: u8) -> Unpacked {
+  claim every k in 0..lanes {
+    lane = ink[k / 16 * 8 + k % 8]
+    lane_of(blurred, k) > 255
+      or lane > 255
+      or lane_of(result, k) == mixed(lane_of(blurred, k), lane, alpha)
+  } by {
+    unfold lane_of(blurred, k)
+    unfold lane_of(result, k)
+  }
+
   var glass = vectors.filled(0)
   for half in 0..2 {
     for k in 0..32 {
