@@ -36,12 +36,26 @@ pub fn Image.pixel(self, x: Size, y: Size) -> [u8; 4] {
   [@pixels[at], @pixels[at + 1], @pixels[at + 2], @pixels[at + 3]]
 }
 
+spec fn Image.picture(self, softness: u8) -> Picture {
+  require @width > 0, @height > 0
+
+  Picture {
+    pixels: @pixels,
+    layout: Layout { left: 0, width: @width, height: @height, stride: 4 * @width },
+    softness,
+  }
+}
+
 // A byte of the plain version's blur, which adds up each window afresh.
 pub spec fn Image.plainly_blurred(self, softness: u8, x: Int, y: Int, channel: Int) -> u8 {
   require 0 <= x < @width, 0 <= y < @height
 
-  layout = Layout { left: 0, width: @width, height: @height, stride: 4 * @width }
-  Picture { pixels: @pixels, layout, softness }.blurred(Site { x, y, channel })
+  @picture(softness).blurred(Site { x, y, channel })
+}
+
+// Whether every pixel is the same as the first.
+pub spec fn Image.is_flat(self) -> Bool {
+  every j in 0..@pixels.size { @pixels[j] == @pixels[j % 4] }
 }
 
 // Blurs the whole image, as if there were a mirror along each border.
@@ -56,20 +70,44 @@ pub fn Image.blur(edit self, softness: u8) {
     }
   } by {
     sites.locate_pixel(x, y, @width, @height)
-    plane.sharp_is_unchanged(
-      Picture {
-        pixels: old @pixels,
-        layout: Layout { left: 0, width: @width, height: @height, stride: 4 * @width },
-        softness,
-      },
-      Site { x, y, channel },
-    )
+    plane.sharp_is_unchanged((old self).picture(softness), Site { x, y, channel })
+    unfold (old self).picture(softness).byte(Site { x, y, channel })
   }
+
+  // One flat color is unchanged.
+  claim if (old self).is_flat() { @pixels == old @pixels }
 
   if @width == 0 or @height == 0 or softness == 0 { return }
 
   layout = Layout { left: 0, width: @width, height: @height, stride: 4 * @width }
   plane.blur(edit @pixels, layout, softness, plane.Overwrite {})
+  proof if (old self).is_flat() {
+    prove every j in 0..@pixels.size { @pixels[j] == (old @pixels)[j] } by {
+      flat_is_unchanged(old self, softness, j)
+    }
+  }
+}
+
+proof fn flat_is_unchanged(image: Image, softness: u8, at: Int) {
+  require image.width > 0, image.height > 0, image.is_flat(), 0 <= at < image.pixels.size
+
+  spec site = sites.site_of(at, 4 * image.width, 0)
+  spec picture = image.picture(softness)
+
+  claim picture.blurred(site) == image.pixels[at]
+
+  sites.locate(at, 4 * image.width, site.y)
+  prove site.channel == at % 4
+  prove every x in 0..image.width {
+    every y in 0..image.height {
+      picture.byte(Site { x, y, channel: site.channel }) == image.pixels[at]
+    }
+  } by {
+    sites.locate_pixel(x, y, image.width, image.height)
+    unfold picture.byte(Site { x, y, channel: site.channel })
+  }
+
+  plane.flat_is_unchanged(picture, site, image.pixels[at])
 }
 
 // Blurs what's beneath the card, and lays the tint over it. The blur reads only the part of the

@@ -265,3 +265,18 @@ pub proof fn blur_keeps_flat(line: Line, softness: u8, value: u8, position: Int)
   )
   box_keeps_flat(line.after_boxes(softness, 2), third, value, position, position + 1)
 }
+
+pub proof fn mirror_keeps_flat(line: Line, softness: u8, value: u8, position: Int) {
+  require line is :mirrored(bytes)
+    and bytes.size > 0
+    and every i in 0..bytes.size { bytes[i] == value }
+  claim line.blurred(softness).at(position) == value
+
+  prove every i in position - reach_of(softness)..=position + reach_of(softness) {
+    line.at(i) == value
+  } by {
+    unfold line.at(i)
+  }
+
+  blur_keeps_flat(line, softness, value, position)
+}

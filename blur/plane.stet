@@ -132,7 +132,9 @@ pub spec data Picture { pixels: List<u8>, layout: Layout, softness: u8 }
 
 // One channel of a column.
 pub spec fn Picture.column(self, x: Int, channel: Int) -> Line {
-  strip.column_line(@pixels, @layout.stride, @layout.height, 4 * x + channel)
+  opaque
+
+  Line.mirrored(range_list(0, @layout.height).map(y => @byte(Site { x, y, channel })))
 }
 
 // A byte after the blur down the columns.
@@ -490,14 +492,20 @@ proof fn strip_has_column(picture: Picture, number: Int, k: Int) {
   require number >= 0, k >= 0
 
   spec layout = picture.layout
-  spec offset = (layout.first_strip() + number) * lanes + k
+  spec x = (layout.first_strip() + number) * row_pixels + k / 4
+  spec pixels = picture.strip_pixels(number)
 
-  claim strip.column_line(picture.strip_pixels(number), layout.stride, layout.height, k)
-    == strip.column_line(picture.pixels, layout.stride, layout.height, offset)
+  claim strip.column_line(pixels, layout.stride, layout.height, k) == picture.column(x, k % 4)
 
   unfold picture.strip_pixels(number)
-  unfold strip.column_line(picture.strip_pixels(number), layout.stride, layout.height, k)
-  unfold strip.column_line(picture.pixels, layout.stride, layout.height, offset)
+  prove every y in 0..layout.height {
+    (pixels.get(y * layout.stride + k) else 0) == picture.byte(Site { x, y, channel: k % 4 })
+  } by {
+    unfold picture.byte(Site { x, y, channel: k % 4 })
+  }
+
+  unfold strip.column_line(pixels, layout.stride, layout.height, k)
+  unfold picture.column(x, k % 4)
 }
 
 // The strips have each byte of the slab, blurred down its column.
@@ -579,6 +587,8 @@ pub spec fn Picture.has(self, site: Site) -> Bool {
 }
 
 pub spec fn Picture.byte(self, site: Site) -> u8 {
+  opaque
+
   @pixels.get(site.y * @layout.stride + 4 * site.x + site.channel) else 0
 }
 
@@ -598,12 +608,35 @@ pub proof fn sharp_is_unchanged(picture: Picture, site: Site) {
 
     unfold picture.half_blurred(site.x, site.y, site.channel)
     lines.sharp_is_unchanged(column, site.y)
-    unfold strip.column_line(
-      picture.pixels,
-      picture.layout.stride,
-      picture.layout.height,
-      4 * site.x + site.channel,
-    )
+    unfold picture.column(site.x, site.channel)
     unfold column.at(site.y)
   }
+}
+
+// If one channel is the same all over the picture, the plain version leaves it so.
+pub proof fn flat_is_unchanged(picture: Picture, site: Site, value: u8) {
+  spec layout = picture.layout
+
+  require every x in layout.left..layout.left + layout.width {
+    every y in 0..layout.height { picture.byte(Site { x, y, channel: site.channel }) == value }
+  }
+
+  claim picture.blurred(site) == value
+
+  prove every x in layout.left..layout.left + layout.width {
+    picture.half_blurred(x, site.y, site.channel) == value
+  } by {
+    unfold picture.half_blurred(x, site.y, site.channel)
+    unfold picture.column(x, site.channel)
+    lines.mirror_keeps_flat(picture.column(x, site.channel), picture.softness, value, site.y)
+  }
+
+  unfold picture.blurred(site)
+  unfold picture.row(site.y, site.channel)
+  lines.mirror_keeps_flat(
+    picture.row(site.y, site.channel),
+    picture.softness,
+    value,
+    site.x - layout.left,
+  )
 }
