@@ -122,6 +122,19 @@ pub fn Image.frost_panel(edit self, card: Card, frost: Frost) {
     sites.locate_pixel(x, y, @width, @height)
   }
 
+  // Every pixel matches the plain version.
+  claim every y in 0..@height {
+    every x in 0..@width {
+      every channel in 0..4 {
+        (site, under) = (Site { x, y, channel }, (old self).pixel(x, y)[channel])
+        blurred = panel.blurred_beneath(old @pixels, @width, @height, card, frost.softness, site)
+        @pixel(x, y)[channel] == panel.frosted(card, frost.tint, site, under, blurred)
+      }
+    }
+  } by {
+    sites.locate_pixel(x, y, @width, @height)
+  }
+
   panel.draw(edit @pixels, @width, @height, card, frost)
 }
 

@@ -100,3 +100,17 @@ pub proof fn locate_chunk(at: Int, size: Int, height: Int, stride: Int) {
   locate(at, stride, height)
   unfold row_of(at, stride)
 }
+
+pub proof fn locate_all(height: Int, stride: Int) {
+  require stride > 0
+  claim every at in 0..height * stride { row_of(at, stride) < height } by {
+    locate(at, stride, height)
+  }
+}
+
+pub proof fn locate_in_image(at: Int, width: Size, height: Size) {
+  require 0 <= at < 4 * width * height
+  claim width > 0, row_of(at, 4 * width) < height
+
+  locate(at, 4 * width, height)
+}

@@ -1,6 +1,6 @@
 // Frosts the pixels beneath a card.
 
-import ../blur/plane { Finish, Layout, Spot }
+import ../blur/plane { Finish, Layout, Picture, Spot }
 import ../blur/sites { Site, site_of }
 import ../blur/slider { Unpacked }
 import ../blur/transpose
@@ -13,9 +13,59 @@ import ./paint { Color, mixed }
 
 pub data Frost { softness: u8, tint: Color }
 
+// What frost makes of a byte, given the blurred one.
+pub spec fn frosted(card: Card, tint: Color, site: Site, under: u8, blurred: u8) -> u8 {
+  mixed(
+    under,
+    mixed(blurred, tint.channel(site.channel), tint.alpha),
+    card.plain_coverage(site.x, site.y),
+  )
+}
+
+// A byte of the plain blur of the card's rectangle, as far as that's in the image.
+pub spec fn blurred_beneath(
+  pixels: [u8],
+  width: Size,
+  height: Size,
+  card: Card,
+  softness: u8,
+  site: Site,
+) -> u8 {
+  require pixels.size == 4 * width * height
+
+  columns = card.columns().inside(Span { start: 0, end: width })
+  rows = card.rows().inside(Span { start: 0, end: height })
+  if columns.size() == 0 or rows.size() == 0 or 4 * width > 1 << 56 { return 0 }
+
+  stride = 4 * width
+  beneath(pixels[rows.start * stride..rows.end * stride], stride, columns, rows, softness)
+    .blurred(Site { ..site, y: site.y - rows.start })
+}
+
+spec fn beneath(band: [u8], stride: Size, columns: Span, rows: Span, softness: u8) -> Picture {
+  require 0 <= columns.start < columns.end,
+    4 * columns.end <= stride,
+    0 <= rows.start < rows.end <= 1 << 56
+
+  Picture {
+    pixels: band,
+    layout: Layout { left: columns.start, width: columns.size(), height: rows.size(), stride },
+    softness,
+  }
+}
+
 pub fn draw(edit pixels: [u8], width: Size, height: Size, card: Card, frost: Frost) {
   require pixels.size == 4 * width * height
-  claim is_kept_outside(card, old pixels, pixels, 4 * width, 0)
+  claim every j in 0..pixels.size {
+    site = site_of(j, 4 * width, 0)
+    blurred = blurred_beneath(old pixels, width, height, card, frost.softness, site)
+    pixels[j] == frosted(card, frost.tint, site, (old pixels)[j], blurred)
+  } by {
+    rows = card.rows().inside(Span { start: 0, end: height })
+    sites.locate_in_image(j, width, height)
+    sites.locate(j, 4 * width, rows.start)
+    sites.locate(j, 4 * width, rows.end)
+  }
 
   columns = card.columns().inside(Span { start: 0, end: width })
   rows = card.rows().inside(Span { start: 0, end: height })
@@ -28,25 +78,30 @@ pub fn draw(edit pixels: [u8], width: Size, height: Size, card: Card, frost: Fro
 
 // `band` holds the whole of the given rows, each of `stride` bytes.
 fn draw_band(edit band: [u8], stride: Size, columns: Span, rows: Span, card: Card, frost: Frost) {
-  require stride > 0, band.size == rows.size() * stride
-  require 0 <= columns.start, 4 * columns.end <= stride
-  claim is_kept_outside(card, old band, band, stride, rows.start)
+  require band.size == rows.size() * stride, 0 <= rows.start < rows.end <= 1 << 56
+  require 0 <= columns.start < columns.end, 4 * columns.end <= stride
+
+  spec picture = beneath(old band, stride, columns, rows, frost.softness)
+
+  claim every j in 0..band.size {
+    (site, under) = (site_of(j, stride, rows.start), (old band)[j])
+    blurred = picture.blurred(site_of(j, stride, 0))
+    band[j]
+      == if columns.start <= site.x < columns.end {
+        frosted(card, frost.tint, site, under, blurred)
+      } else {
+        under
+      }
+  } by {
+    plane.sharp_is_unchanged(picture, site_of(j, stride, 0))
+    unfold picture.byte(site_of(j, stride, 0))
+    sites.locate(j, stride, sites.row_of(j, stride))
+    sites.locate(j, stride, rows.size())
+  }
 
   // An opaque tint hides the blur.
   if frost.softness == 0 or frost.tint.alpha == 255 {
-    bands.share_out(
-      edit band,
-      stride,
-      rows,
-      columns.size() * rows.size(),
-      (some_rows, edit part) => {
-        invariant is_kept_outside(card, old band, band, stride, rows.start)
-
-        proof sites.locate_band(some_rows.start - rows.start, part.size, stride)
-        paint_rows(edit part, stride, columns, some_rows, card, frost.tint)
-      },
-    )
-
+    paint_band(edit band, stride, columns, rows, card, frost.tint)
     return
   }
 
@@ -177,7 +232,41 @@ spec fn is_laid(
   }
 }
 
-// Tints the card without blurring. `band` holds the whole of the given rows, which are at most 16.
+// What a byte becomes if the card is tinted from column `left` to `right`, without blurring.
+spec fn painted(card: Card, tint: Color, left: Int, right: Int, site: Site, under: u8) -> u8 {
+  if left <= site.x < right { frosted(card, tint, site, under, under) } else { under }
+}
+
+// Tints the card without blurring. `band` holds the whole of the given rows.
+fn paint_band(edit band: [u8], stride: Size, columns: Span, rows: Span, card: Card, tint: Color) {
+  proved require 0 <= columns.start < columns.end,
+    4 * columns.end <= stride,
+    band.size == rows.size() * stride
+  claim every j in 0..band.size {
+    band[j] == painted(
+      card,
+      tint,
+      columns.start,
+      columns.end,
+      site_of(j, stride, rows.start),
+      (old band)[j],
+    )
+  }
+
+  bands.share_out(edit band, row_pixels * stride, columns.size() * rows.size(), (at, edit part) => {
+    invariant every j in 0..band.size {
+      (site, under) = (site_of(j, stride, rows.start), (old band)[j])
+      band[j]
+        == if j < at { painted(card, tint, columns.start, columns.end, site, under) } else { under }
+    }
+
+    proof sites.locate_chunk(at, part.size, rows.size(), stride)
+    proof sites.locate_band(at / stride, part.size, stride)
+    paint_rows(edit part, stride, columns, rows.tile_from(rows.start + at / stride), card, tint)
+  })
+}
+
+// Does that for at most 16 rows.
 simd fn paint_rows(
   edit band: [u8],
   stride: Size,
@@ -187,14 +276,30 @@ simd fn paint_rows(
   tint: Color,
 ) {
   proved require 0 <= columns.start, 4 * columns.end <= stride, rows.size() <= row_pixels
-  claim is_kept_outside(card, old band, band, stride, rows.start)
+  proved require stride > 0, band.size == rows.size() * stride
+  claim every j in 0..band.size {
+    band[j] == painted(
+      card,
+      tint,
+      columns.start,
+      columns.end,
+      site_of(j, stride, rows.start),
+      (old band)[j],
+    )
+  }
 
   ink = tint.opaque_pixels()
   alphas = [u16(tint.alpha); 32]
   solid = card.solid_columns(rows)
   var mask = masks.blank()
-  for x in columns.start..columns.end by row_pixels {
-    invariant is_kept_outside(card, old band, band, stride, rows.start)
+  proof sites.locate_all(rows.size(), stride)
+  var x = columns.start
+  while x < columns.end {
+    invariant columns.start <= x <= columns.end
+    invariant every j in 0..band.size {
+      band[j]
+        == painted(card, tint, columns.start, x, site_of(j, stride, rows.start), (old band)[j])
+    }
 
     tile = columns.tile_from(x)
     if tile.size() == row_pixels and solid.holds(tile) {
@@ -203,6 +308,8 @@ simd fn paint_rows(
       masks.fill(edit mask, card, tile, rows)
       vectors.change_rows(edit band, 4 * x, stride, rows.size(), MaskedTint { ink, alphas, mask })
     }
+
+    x = tile.end
   }
 }
 
@@ -233,13 +340,5 @@ MaskedTint is RowChange {
 
   inline fn row(self, i: RowNumber, under: Row) -> Row {
     paint.lay(under, paint.mix_pixels(vectors.widen(under), @ink, @alphas), @mask[i])
-  }
-}
-
-// Whether each byte that differs belongs to a pixel of the card. The bytes start at row `top`.
-spec fn is_kept_outside(card: Card, before: [u8], after: [u8], stride: Int, top: Int) -> Bool {
-  before.size == after.size and every j in 0..after.size {
-    site = site_of(j, stride, top)
-    after[j] == before[j] or card.plain_coverage(site.x, site.y) > 0
   }
 }

@@ -97,12 +97,13 @@ fn shade_band(
   hidden = card.columns().inside(columns).size() * card.rows().inside(rows).size()
   bands.share_out(
     edit band,
-    stride,
-    rows,
+    row_pixels * stride,
     columns.size() * rows.size() - hidden,
-    (some_rows, edit part) => {
+    (at, edit part) => {
       invariant is_only_around(card, shadow, old band, band, stride, rows.start)
 
+      proof sites.locate_chunk(at, part.size, rows.size(), stride)
+      some_rows = rows.tile_from(rows.start + at / stride)
       strong = silhouette.strong_columns(
         columns.moved(-shadow.offset_x),
         some_rows.moved(-shadow.offset_y),
