@@ -105,7 +105,7 @@ pub spec fn Line.is_symmetric(self, axis: Int, center: Int, distance: Int) -> Bo
   every i in center - distance..=center + distance { @at(i) == @at(axis - i) }
 }
 
-proof fn reverse_sum(line: Line, axis: Int, from: Int, to: Int) {
+pub proof fn reverse_sum(line: Line, axis: Int, from: Int, to: Int) {
   require every i in from..to { line.at(i) == line.at(axis - i) }
   decreases to - from
   claim line.sum(from, to) == line.sum(axis - to + 1, axis - from + 1)
