@@ -297,7 +297,7 @@ fn blur_bands<F: Finish>(
   slab.parallel_chunks(row_pixels * layout.stride, (at, edit band) => {
     invariant rows.picture.is_finished(finish, old slab, slab, top, at)
 
-    proof sites.locate_chunk(at, band.size, rows.bottom - top, layout.stride)
+    proof sites.locate_chunk(at, band.size, row_pixels, rows.bottom - top, layout.stride)
     proof sites.locate_band(at / layout.stride, band.size, layout.stride)
     blur_band(strips, top, at / layout.stride, layout, softness, edit band, finish, rows)
   })

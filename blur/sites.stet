@@ -85,20 +85,60 @@ pub proof fn locate_pixel(x: Int, y: Int, width: Int, height: Int) {
   }
 }
 
-// Cutting `height` rows into chunks of 16 rows' bytes gives whole bands.
-pub proof fn locate_chunk(at: Int, size: Int, height: Int, stride: Int) {
-  require stride > 0, 0 <= at < height * stride, at % (16 * stride) == 0
-  require size == min(16 * stride, height * stride - at)
+// Cutting `height` rows into chunks of `count` rows' bytes gives whole bands.
+pub proof fn locate_chunk(at: Int, size: Int, count: Int, height: Int, stride: Int) {
+  require count > 0, stride > 0, 0 <= at < height * stride, at % (count * stride) == 0
+  require size == min(count * stride, height * stride - at)
 
   spec top = at / stride
 
-  claim top * stride == at, top % 16 == 0, 0 <= top < height, size == min(16, height - top) * stride
+  claim top * stride == at,
+    top % count == 0,
+    0 <= top < height,
+    size == min(count, height - top) * stride
 
-  number = at / (16 * stride)
-  prove at == 16 * number * stride
-  locate(at, stride, 16 * number)
+  first = count * (at / (count * stride))
+  prove at == first * stride
+  locate(at, stride, first)
   locate(at, stride, height)
   unfold row_of(at, stride)
+  prove top == first
+}
+
+// Does `locate_from` for a slice that starts in row `top`.
+pub proof fn locate_from_corner(top: Int, left: Int, at: Int, stride: Int) {
+  require at >= 0, top >= 0, 0 <= left < stride
+
+  spec rest = at - (top * stride + left)
+
+  claim if rest < 0 {
+    row_of(at, stride) < top or offset_of(at, stride) < left
+  } else if offset_of(at, stride) >= left {
+    row_of(rest, stride) == row_of(at, stride) - top
+      and offset_of(rest, stride) == offset_of(at, stride) - left
+  } else {
+    offset_of(rest, stride) == offset_of(at, stride) - left + stride
+  }
+
+  locate(at, stride, top)
+  if at >= top * stride {
+    locate_band(top, at + 1, stride)
+    locate_from(left, at - top * stride, stride)
+  }
+}
+
+pub proof fn locate_byte(offset: Int, y: Int, height: Int, stride: Int) {
+  require 0 <= offset < stride, 0 <= y < height
+
+  spec at = y * stride + offset
+
+  claim 0 <= y * stride,
+    y * stride + stride <= height * stride,
+    row_of(at, stride) == y,
+    offset_of(at, stride) == offset
+
+  mul_monotonic(y + 1, height, stride)
+  locate(at, stride, y)
 }
 
 pub proof fn locate_all(height: Int, stride: Int) {

@@ -1,5 +1,6 @@
 // Turns a strip's columns into rows, a square block at a time, in vector registers.
 
+import ./sites { offset_of, row_of }
 import ./vectors { Row, Tile, lanes }
 
 pub const block_side = 16
@@ -78,17 +79,78 @@ pub inline fn tile(rows: Tile) -> Tile {
 }
 
 // Writes a strip's first columns of bytes as the rows of `out`. Both have a whole number of blocks.
-pub simd fn bytes(rows: [Row], edit out: [u8], stride: Size) {
-  quarters = out.size / (block_side * stride)
-  for y in 0..rows.size by 16 {
-    for quarter in 0..quarters {
-      byte_block(rows[y..y + 16], 16 * quarter, edit out[16 * quarter * stride + y..], stride)
+pub simd fn bytes(rows: [Row], edit out: [u8], column_count: Size, stride: Size) {
+  proved require 0 < rows.size <= stride,
+    rows.size % block_side == 0,
+    out.size == column_count * stride
+  proved require column_count <= lanes, column_count % block_side == 0
+  claim every j in 0..out.size {
+    row_of(j, stride) < column_count and is_turned(rows, out, stride, j)
+  }
+
+  proof sites.locate_all(column_count, stride)
+  for quarter in 0..column_count / block_side {
+    invariant every j in 0..out.size {
+      row_of(j, stride) >= 16 * quarter or is_turned(rows, out, stride, j)
+    }
+
+    x = 16 * quarter
+    for block in 0..rows.size / block_side {
+      invariant every j in 0..out.size {
+        row_of(j, stride) >= (if offset_of(j, stride) < 16 * block { x + 16 } else { x })
+          or is_turned(rows, out, stride, j)
+      }
+
+      y = 16 * block
+      proof mul_monotonic(x + 16, column_count, stride)
+      byte_block(rows[y..y + 16], x, edit out[x * stride + y..], stride)
+      prove every j in 0..out.size {
+        row_of(j, stride) >= (if offset_of(j, stride) < y + 16 { x + 16 } else { x })
+          or is_turned(rows, out, stride, j)
+      } by {
+        sites.locate_from_corner(x, y, j, stride)
+      }
     }
   }
 }
 
+pub spec fn is_turned(rows: [Row], out: [u8], stride: Int, j: Int) -> Bool {
+  (x, y) = (row_of(j, stride), offset_of(j, stride))
+  0 <= j < out.size and x < lanes and (y >= rows.size or out[j] == rows[y][x])
+}
+
+type Block = [[u8; 16]; 16]
+
 inline fn byte_block(rows: [Row], at: Size, edit out: [u8], stride: Size) {
   require rows.size == 16, at <= lanes - 16, 15 * stride + 16 <= out.size
+  proved require stride >= 16
+  claim every j in 0..out.size {
+    (x, y) = (row_of(j, stride), offset_of(j, stride))
+    out[j] == if x < 16 and y < 16 { rows[y][at + x] } else { (old out)[j] }
+  }
+
+  turned = turned_block(rows, at)
+  for i in 0..16 {
+    invariant every j in 0..out.size {
+      (x, y) = (row_of(j, stride), offset_of(j, stride))
+      out[j] == if x < i and y < 16 { turned[x][y] } else { (old out)[j] }
+    }
+
+    store_run(edit out, i * stride, turned[i])
+    prove every j in 0..out.size {
+      (x, y) = (row_of(j, stride), offset_of(j, stride))
+      out[j] == if x <= i and y < 16 { turned[x][y] } else { (old out)[j] }
+    } by {
+      sites.locate(j, stride, i)
+    }
+  }
+}
+
+inline fn turned_block(rows: [Row], at: Size) -> Block {
+  require rows.size == 16, at <= lanes - 16
+  claim every x in 0..16 {
+    every y in 0..16 { result[x][y] == rows[y][at + x] }
+  }
 
   var block = [[u8(0); 16]; 16], turned = [[u8(0); 16]; 16]
   for i in 0..16 {
@@ -99,7 +161,14 @@ inline fn byte_block(rows: [Row], at: Size, edit out: [u8], stride: Size) {
     for k in 0..16 { turned[i][k] = block[k][i] }
   }
 
-  for i in 0..16 {
-    for k in 0..16 { out[i * stride + k] = turned[i][k] }
+  turned
+}
+
+pub inline fn store_run(edit out: [u8], at: Int, run: [u8; 16]) {
+  require 0 <= at <= out.size - 16
+  claim every j in 0..out.size {
+    out[j] == if at <= j < at + 16 { run[j - at] } else { (old out)[j] }
   }
+
+  for k in 0..16 { out[at + k] = run[k] }
 }

@@ -18,13 +18,5 @@ internal inline fn share_out(
     return
   }
 
-  var at = 0
-  spec var count = 0
-  while at < bytes.size {
-    invariant at >= 0, at == count * band_size
-
-    draw(at, edit bytes[at..min(at + band_size, bytes.size)])
-    at += band_size
-    spec count += 1
-  }
+  for at in 0..bytes.size by band_size { draw(at, edit bytes[at..min(at + band_size, bytes.size)]) }
 }

@@ -260,7 +260,7 @@ fn paint_band(edit band: [u8], stride: Size, columns: Span, rows: Span, card: Ca
         == if j < at { painted(card, tint, columns.start, columns.end, site, under) } else { under }
     }
 
-    proof sites.locate_chunk(at, part.size, rows.size(), stride)
+    proof sites.locate_chunk(at, part.size, row_pixels, rows.size(), stride)
     proof sites.locate_band(at / stride, part.size, stride)
     paint_rows(edit part, stride, columns, rows.tile_from(rows.start + at / stride), card, tint)
   })

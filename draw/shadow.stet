@@ -102,7 +102,7 @@ fn shade_band(
     (at, edit part) => {
       invariant is_only_around(card, shadow, old band, band, stride, rows.start)
 
-      proof sites.locate_chunk(at, part.size, rows.size(), stride)
+      proof sites.locate_chunk(at, part.size, row_pixels, rows.size(), stride)
       some_rows = rows.tile_from(rows.start + at / stride)
       strong = silhouette.strong_columns(
         columns.moved(-shadow.offset_x),

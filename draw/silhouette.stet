@@ -4,16 +4,17 @@
 // So only the top left corner is ever blurred, and every other pixel is *folded* onto that.
 
 import ../blur/boxes
-import ../blur/lines { Line }
+import ../blur/hills
+import ../blur/lines { Line, reach_of }
+import ../blur/sites { offset_of, row_of }
 import ../blur/slider { History, Slider, Track }
 import ../blur/transpose { block_side }
-import ../blur/vectors { Row, lanes, row_pixels }
+import ../blur/vectors { Half, Row, lanes, row_pixels }
 import ../blur/windows { Lines }
+import ./bands
 import ./card { Card, Place, Span }
-import ./masks
-
-// With fewer bytes than this to blur, one core is done before the others have started.
-const least_shared_bytes = 16_384
+import ./masks { Mask }
+import ./strength { half_blurred, strength_at }
 
 // How columns or rows are folded. `side` is the card's, and those from `level` on are all alike.
 internal data Fold { side: Span, level: Place }
@@ -23,13 +24,30 @@ internal fn Fold.mirrored(self, start: Int, size: Int) -> Int {
   @side.start + @side.end - start - size
 }
 
-// Returns where a run starts once it's folded.
+// Where a run starts once it's folded.
+internal spec fn Fold.run_place(self, start: Int, size: Int) -> Int {
+  opaque
+
+  claim result == min(min(start, @side.start + @side.end - start - size), @level)
+
+  min(min(start, @side.start + @side.end - start - size), @level)
+}
+
+internal spec fn Fold.place(self, at: Int) -> Int { @run_place(at, 1) }
+
 internal fn Fold.folded(self, start: Int, size: Int) -> Int {
+  claim result == @run_place(start, size)
+
   min(min(start, @mirrored(start, size)), @level)
 }
 
 // Returns what's covered by folding each run of `size` that starts in a span, which isn't empty.
 internal fn Fold.all_folded(self, starts: Span, size: Int) -> Span {
+  require starts.size() > 0, 0 < size <= row_pixels
+  claim @folds_into(starts.start, starts.end, size, result) by {
+    unfold @folds_into(starts.start, starts.end, size, result)
+  }
+
   last = starts.end - 1
   innermost = (@mirrored(0, size) >> 1).clamp(starts.start, last)
   Span {
@@ -42,6 +60,8 @@ internal fn Fold.all_folded(self, starts: Span, size: Int) -> Span {
 internal data Patch { bytes: List<u8>, stride: Size, columns: Span, rows: Span }
 
 fn Patch.new(columns: Span, rows: Span) -> Patch {
+  claim result.spans(columns, rows)
+
   stride = columns.size().round_up(lanes)
   Patch { bytes: List.filled(rows.size().round_up(block_side) * stride, 0), stride, columns, rows }
 }
@@ -50,7 +70,87 @@ internal fn Patch.index(self, x: Int, y: Int) -> Int {
   (y - @rows.start) * @stride + (x - @columns.start)
 }
 
+internal spec fn Patch.spans(self, columns: Span, rows: Span) -> Bool {
+  @columns == columns
+    and @rows == rows
+    and @stride == (columns.size() + lanes - 1) / lanes * lanes
+    and @bytes.size == @padded_height() * @stride
+}
+
+spec fn Patch.padded_height(self) -> Int {
+  (@rows.size() + block_side - 1) / block_side * block_side
+}
+
+internal spec fn Patch.byte(self, x: Int, y: Int) -> u8 {
+  opaque
+
+  @bytes.get((y - @rows.start) * @stride + (x - @columns.start)) else 0
+}
+
+internal proof fn find_byte(patch: Patch, x: Int, y: Int) {
+  require patch.spans(patch.columns, patch.rows)
+  require patch.columns.start <= x < patch.columns.end, patch.rows.start <= y < patch.rows.end
+
+  spec first = (y - patch.rows.start) * patch.stride
+  spec at = first + (x - patch.columns.start)
+
+  claim 0 <= first, first + patch.stride <= patch.bytes.size, patch.byte(x, y) == patch.bytes[at]
+  claim row_of(at, patch.stride) == y - patch.rows.start,
+    offset_of(at, patch.stride) == x - patch.columns.start
+
+  unfold patch.byte(x, y)
+  sites.locate_byte(
+    x - patch.columns.start,
+    y - patch.rows.start,
+    patch.padded_height(),
+    patch.stride,
+  )
+}
+
 internal data Silhouette { corner: Patch, across: Fold, down: Fold }
+
+// Folds a side whose columns or rows are all alike from `margin` in.
+fn Fold.new(side: Span, margin: Int) -> Fold { Fold { side, level: side.start + margin } }
+
+// Whether the corner has the plain strengths, for every tile that starts in the given columns and
+// rows.
+internal spec fn Silhouette.is_plain(
+  self,
+  card: Card,
+  softness: u8,
+  columns: Span,
+  rows: Span,
+) -> Bool {
+  margin = card.radius() + reach_of(softness)
+  @across.side == card.columns()
+    and @across.level == card.x + margin
+    and @down.side == card.rows()
+    and @down.level == card.y + margin
+    and @corner.spans(@corner.columns, @corner.rows)
+    and @across.folds_into(columns.start, columns.end, row_pixels, @corner.columns)
+    and @down.folds_into(rows.start, rows.end, 1, @corner.rows)
+    and @corner.has_strengths(card, softness)
+}
+
+// Whether each run that starts in `from..to` lands inside `target`.
+internal spec fn Fold.folds_into(self, from: Int, to: Int, size: Int, target: Span) -> Bool {
+  opaque
+
+  every at in from..to { target.start <= @run_place(at, size) <= target.end - size }
+}
+
+internal proof fn fold_one(fold: Fold, starts: Span, size: Int, target: Span, at: Int) {
+  require fold.folds_into(starts.start, starts.end, size, target), starts.start <= at < starts.end
+  claim target.start <= fold.run_place(at, size) <= target.end - size
+
+  unfold fold.folds_into(starts.start, starts.end, size, target)
+}
+
+internal spec fn Patch.has_strengths(self, card: Card, softness: u8) -> Bool {
+  every x in @columns.start..@columns.end {
+    every y in @rows.start..@rows.end { @byte(x, y) == strength_at(card, softness, x, y) }
+  }
+}
 
 // Works out the strengths for every tile that starts in the wanted columns, in the wanted rows.
 // Those have to be within the blur's reach of the card, which mustn't be empty.
@@ -60,22 +160,122 @@ internal fn Silhouette.new(
   wanted_columns: Span,
   wanted_rows: Span,
 ) -> Silhouette {
-  (reach, lag) = (boxes.reach(softness), slider.lag(softness))
-  sharp_across = Fold { side: card.columns(), level: card.straight_columns().start }
-  sharp_down = Fold { side: card.rows(), level: card.straight_rows().start }
-  across = Fold { ..sharp_across, level: sharp_across.level + reach }
-  down = Fold { ..sharp_down, level: sharp_down.level + reach }
+  proved require is_in_reach(wanted_columns, card.columns(), softness),
+    is_in_reach(wanted_rows, card.rows(), softness)
+  claim result.is_plain(card, softness, wanted_columns, wanted_rows)
 
+  margin = card.radius() + boxes.reach(softness)
+  (across, down) = (Fold(card.columns(), margin), Fold(card.rows(), margin))
   columns = across.all_folded(wanted_columns, row_pixels)
   rows = down.all_folded(wanted_rows, 1)
-  sharp = coverages(
-    card,
-    sharp_across.all_folded(columns.grown(lag).inside(card.columns()), 1),
-    sharp_down.all_folded(rows.grown(lag).inside(card.rows()), 1),
-  )
+  Silhouette { corner: strengths(card, softness, columns, rows), across, down }
+}
 
-  turned = blur_and_turn(sharp, sharp_down, rows, softness)
-  Silhouette { corner: blur_and_turn(turned, sharp_across, columns, softness), across, down }
+// Whether neither span is empty, and the first is within the blur's reach of the second.
+internal spec fn is_in_reach(span: Span, side: Span, softness: u8) -> Bool {
+  side.start < side.end
+    and side.start - reach_of(softness) <= span.start < span.end <= side.end + reach_of(softness)
+}
+
+// Whether neither span is empty, and the blur reaches some of the first from the second.
+spec fn is_near(span: Span, side: Span, softness: u8) -> Bool {
+  (first, end) = (side.start - reach_of(softness), side.end + reach_of(softness))
+  side.start < side.end
+    and first - row_pixels <= span.start < span.end <= end + row_pixels
+    and span.start < end
+    and first < span.end
+}
+
+fn strengths(card: Card, softness: u8, columns: Span, rows: Span) -> Patch {
+  proved require is_near(columns, card.columns(), softness), is_near(rows, card.rows(), softness)
+  claim result.spans(columns, rows), result.has_strengths(card, softness)
+
+  across = Fold(card.columns(), card.radius())
+  turned = half_strengths(card, softness, across.sources(columns, softness), rows)
+  corner = blur_and_turn(turned, across, columns, softness)
+  prove every x in columns.start..columns.end {
+    every y in rows.start..rows.end { corner.byte(x, y) == strength_at(card, softness, x, y) }
+  } by {
+    line = strength.row(card, softness, y)
+    prove every i in x - reach_of(softness)..=x + reach_of(softness) {
+      line.at(i) == turned.unfolded(across, y, i)
+    } by {
+      strength.read_row(card, softness, i, y)
+      find_source(turned, across, columns, softness, y, i)
+      strength.half_blur_repeats_across(card, softness, i, across.place(i), y)
+    }
+
+    blur_of_patch(turned, across, columns, softness, y, x, line)
+    unfold strength_at(card, softness, x, y)
+  }
+
+  corner
+}
+
+// Returns some of the card's own columns, blurred down and transposed.
+fn half_strengths(card: Card, softness: u8, columns: Span, rows: Span) -> Patch {
+  proved require card.columns().holds(columns),
+    columns.size() > 0,
+    is_near(rows, card.rows(), softness)
+  claim result.spans(rows, columns)
+  claim every x in columns.start..columns.end {
+    every y in rows.start..rows.end { result.byte(y, x) == half_blurred(card, softness, x, y) }
+  }
+
+  down = Fold(card.rows(), card.radius())
+  sharp = coverages(card, columns, down.sources(rows, softness))
+  turned = blur_and_turn(sharp, down, rows, softness)
+  prove every x in columns.start..columns.end {
+    every y in rows.start..rows.end { turned.byte(y, x) == half_blurred(card, softness, x, y) }
+  } by {
+    line = strength.column(card, x)
+    prove every i in y - reach_of(softness)..=y + reach_of(softness) {
+      line.at(i) == sharp.unfolded(down, x, i)
+    } by {
+      strength.read_column(card, x, i)
+      find_source(sharp, down, rows, softness, x, i)
+      strength.coverage_repeats(card, x, i, x, down.place(i))
+    }
+
+    blur_of_patch(sharp, down, rows, softness, x, y, line)
+    unfold half_blurred(card, softness, x, y)
+  }
+
+  turned
+}
+
+// Returns the folded columns or rows that a blur of the wanted ones reads.
+fn Fold.sources(self, wanted: Span, softness: u8) -> Span {
+  proved require is_near(wanted, @side, softness), @level >= @side.start
+  claim @side.holds(result), result.size() > 0, @has_sources(wanted, softness, result)
+
+  @all_folded(wanted.grown(slider.lag(softness)).inside(@side), 1)
+}
+
+spec fn Fold.has_sources(self, wanted: Span, softness: u8, sources: Span) -> Bool {
+  lag = slider.lag(softness)
+  @folds_into(max(wanted.start - lag, @side.start), min(wanted.end + lag, @side.end), 1, sources)
+}
+
+proof fn find_source(patch: Patch, fold: Fold, wanted: Span, softness: u8, x: Int, y: Int) {
+  spec lag = slider.lag(softness)
+
+  require fold.has_sources(wanted, softness, patch.rows), wanted.start - lag <= y < wanted.end + lag
+
+  claim if fold.side.start <= y < fold.side.end {
+    patch.rows.start <= fold.place(y) < patch.rows.end
+      and patch.unfolded(fold, x, y) == patch.byte(x, fold.place(y))
+  } else {
+    patch.unfolded(fold, x, y) == 0
+  }
+
+  unfold patch.unfolded(fold, x, y)
+  unfold fold.folds_into(
+    max(wanted.start - lag, fold.side.start),
+    min(wanted.end + lag, fold.side.end),
+    1,
+    patch.rows,
+  )
 }
 
 // Narrows some of the wanted columns to those with more than a `faint` strength in the given rows.
@@ -104,46 +304,161 @@ internal fn Silhouette.strong_rows(self, columns: Span, rows: Span, faint: u8) -
 
 // Returns the card's coverage of some of its own columns and rows.
 simd fn coverages(card: Card, columns: Span, rows: Span) -> Patch {
-  var patch = Patch(columns, rows), mask = masks.blank()
-  for y in rows.start..rows.end by row_pixels {
+  proved require card.columns().holds(columns), card.rows().holds(rows), columns.size() > 0
+  claim result.spans(columns, rows)
+  claim every x in columns.start..columns.end {
+    every y in rows.start..rows.end { result.byte(x, y) == card.plain_coverage(x, y) }
+  } by {
+    find_byte(result, x, y)
+  }
+
+  var patch = Patch(columns, rows), mask = masks.blank(), y = rows.start
+  while y < rows.end {
+    invariant patch.spans(columns, rows),
+      rows.start <= y <= rows.end,
+      patch.is_covered(card, y, y, 0)
+
     tile_rows = rows.tile_from(y)
-    for x in columns.start..columns.end by row_pixels {
-      masks.fill(edit mask, card, columns.tile_from(x), tile_rows)
-      for i, doubled in mask[..tile_rows.size()] {
-        at = patch.index(x, y + i)
-        edit run = patch.bytes[at..at + row_pixels]
-        for k in 0..row_pixels { run[k] = doubled[2 * k].le_bytes()[0] }
-      }
+    var x = columns.start
+    while x < columns.end {
+      invariant patch.spans(columns, rows), patch.is_covered(card, y, tile_rows.end, x)
+      invariant columns.start <= x <= columns.end,
+        x == columns.end or (x - columns.start) % row_pixels == 0
+
+      tile = columns.tile_from(x)
+      masks.fill(edit mask, card, tile, tile_rows)
+      patch.put_mask(mask, x, tile_rows)
+      x = tile.end
     }
+
+    y = tile_rows.end
   }
 
   patch
 }
 
+// Whether the coverage is there for the rows above `top`, and those above `bottom` up to column
+// `right`.
+spec fn Patch.is_covered(self, card: Card, top: Int, bottom: Int, right: Int) -> Bool {
+  every j in 0..@bytes.size {
+    (x, y) = (@columns.start + offset_of(j, @stride), @rows.start + row_of(j, @stride))
+    if x < @columns.end and (y < top or (y < bottom and x < right)) {
+      @bytes[j] == card.plain_coverage(x, y)
+    }
+  }
+}
+
+// Writes a mask's 16 columns from `x` on.
+inline fn Patch.put_mask(edit self, mask: Mask, x: Int, rows: Span) {
+  spec left = x - old @columns.start
+  spec top = rows.start - old @rows.start
+
+  proved require @spans(@columns, @rows),
+    @rows.holds(rows),
+    rows.size() <= row_pixels,
+    0 <= left <= @stride - row_pixels
+  claim @spans(old @columns, old @rows)
+  claim every j in 0..@bytes.size {
+    @bytes[j] == masked(
+      mask,
+      rows.size(),
+      row_of(j, @stride) - top,
+      offset_of(j, @stride) - left,
+      (old @bytes)[j],
+    )
+  }
+
+  for i in 0..rows.size() {
+    invariant every j in 0..@bytes.size {
+      @bytes[j]
+        == masked(mask, i, row_of(j, @stride) - top, offset_of(j, @stride) - left, (old @bytes)[j])
+    }
+
+    proof sites.locate_byte(left, top + i, @padded_height(), @stride)
+    at = @index(x, rows.start + i)
+    transpose.store_run(edit @bytes, at, undoubled(mask[i]))
+    prove every j in 0..@bytes.size {
+      @bytes[j] == masked(
+        mask,
+        i + 1,
+        row_of(j, @stride) - top,
+        offset_of(j, @stride) - left,
+        (old @bytes)[j],
+      )
+    } by {
+      sites.locate(j, @stride, top + i)
+    }
+  }
+}
+
+// Pixel `k` of row `i` of a mask that has `count` rows, or else `under`.
+spec fn masked(mask: Mask, count: Int, i: Int, k: Int, under: u8) -> u8 {
+  if 0 <= i < min(count, row_pixels) and 0 <= k < row_pixels {
+    u8(mask[i][2 * k] % 256)
+  } else {
+    under
+  }
+}
+
+inline fn undoubled(doubled: Half) -> [u8; row_pixels] {
+  claim every k in 0..row_pixels { result[k] == doubled[2 * k] % 256 }
+
+  var run = [u8(0); row_pixels]
+  for k in 0..row_pixels { run[k] = doubled[2 * k].le_bytes()[0] }
+  run
+}
+
 // Blurs down the columns of a patch whose rows are folded, and returns the wanted rows transposed.
 // So running this twice blurs both ways, and turns the picture upright again.
 fn blur_and_turn(patch: Patch, fold: Fold, wanted: Span, softness: u8) -> Patch {
+  proved require patch.spans(patch.columns, patch.rows),
+    fold.has_sources(wanted, softness, patch.rows),
+    wanted.size() > 0
+  claim result.spans(wanted, patch.columns)
+  claim every x in patch.columns.start..patch.columns.end {
+    every y in wanted.start..wanted.end {
+      result.byte(y, x) == patch.blurred(fold, wanted, softness, x, y)
+    }
+  } by {
+    find_byte(result, y, x)
+  }
+
   var turned = Patch(wanted, patch.columns)
   stride = turned.stride
-  if turned.bytes.size < least_shared_bytes {
-    for strip in 0..patch.stride / lanes {
-      blur_strip(
-        patch,
-        strip * lanes,
+  spec height = turned.padded_height()
+  size = turned.bytes.size
+  bands.share_out(edit turned.bytes, lanes * stride, size, (at, edit band) => {
+    invariant every j in 0..min(at, turned.bytes.size) {
+      patch.is_blurred(
         fold,
         wanted,
         softness,
-        edit turned.bytes.chunk_up_to(strip, lanes * stride),
-        stride,
+        row_of(j, stride),
+        offset_of(j, stride),
+        turned.bytes[j],
       )
     }
-  } else {
-    turned.bytes.parallel_chunks(lanes * stride, (at, edit band) => {
-      blur_strip(patch, at / stride, fold, wanted, softness, edit band, stride)
-    })
-  }
+
+    proof sites.locate_chunk(at, band.size, lanes, height, stride)
+    proof sites.locate_band(at / stride, band.size, stride)
+    blur_strip(patch, at / stride, fold, wanted, softness, edit band, stride)
+  })
 
   turned
+}
+
+// Whether a byte is the right one for column `k` of the patch, in wanted row `i`, if there is one.
+spec fn Patch.is_blurred(
+  self,
+  fold: Fold,
+  wanted: Span,
+  softness: u8,
+  k: Int,
+  i: Int,
+  byte: u8,
+) -> Bool {
+  i >= wanted.size()
+    or byte == @blurred(fold, wanted, softness, @columns.start + k, wanted.start + i)
 }
 
 // Blurs the 64 columns from byte `left` on, and writes them as the rows of `band`.
@@ -156,41 +471,112 @@ simd fn blur_strip(
   edit band: [u8],
   stride: Size,
 ) {
+  proved require patch.spans(patch.columns, patch.rows),
+    fold.has_sources(wanted, softness, patch.rows)
+  proved require 0 < wanted.size() <= stride,
+    stride % lanes == 0,
+    left % lanes == 0,
+    left < patch.columns.size()
+  proved require band.size
+    == min(lanes, (patch.columns.size() + block_side - 1) / block_side * block_side - left) * stride
+  claim every j in 0..band.size {
+    patch.is_blurred(
+      fold,
+      wanted,
+      softness,
+      left + row_of(j, stride),
+      offset_of(j, stride),
+      band[j],
+    )
+  }
+
+  column_count = min(lanes, patch.columns.size().round_up(block_side) - left)
+  transpose.bytes(
+    blurred_rows(patch, left, fold, wanted, softness),
+    edit band,
+    column_count,
+    stride,
+  )
+}
+
+inline fn blurred_rows(
+  patch: Patch,
+  left: Size,
+  fold: Fold,
+  wanted: Span,
+  softness: u8,
+) -> List<Row> {
+  proved require patch.spans(patch.columns, patch.rows),
+    fold.has_sources(wanted, softness, patch.rows),
+    left + lanes <= patch.stride
+  claim result.size == (wanted.size() + block_side - 1) / block_side * block_side
+  claim every i in 0..result.size {
+    every k in 0..lanes {
+      patch.is_blurred(fold, wanted, softness, left + k, i, result[i][k])
+    }
+  }
+
   lag = slider.lag(softness)
   (first, end) = (max(wanted.start - lag, fold.side.start), wanted.end + lag)
-  spec lines = patch.lines(fold, left, first, end)
+  spec x = patch.columns.start + left
+  spec columns = patch.lines(fold, x, first, end)
   var blurred = List.filled(wanted.size().round_up(block_side), [u8(0); lanes])
   var history = History(softness)
   var sums = Slider.after_zeros(
     softness,
     history,
-    proof_only(Track { lines, softness, position: first - lag }),
+    proof_only(Track { lines: columns, softness, position: first - lag }),
   )
-  for y in first..end {
-    invariant sums.is_in_step(history), sums.track == Track { lines, softness, position: y - lag }
+  prove every y in wanted.start..first - lag {
+    every k in 0..lanes { patch.blurred(fold, wanted, softness, x + k, y) == 0 }
+  } by {
+    zero_before_side(patch, fold, wanted, softness, x + k, y)
+  }
 
+  for y in first..end {
+    invariant sums.is_in_step(history),
+      sums.track == Track { lines: columns, softness, position: y - lag }
+    invariant every i in 0..blurred.size {
+      every k in 0..lanes {
+        wanted.start + i >= y - lag
+          or patch.is_blurred(fold, wanted, softness, left + k, i, blurred[i][k])
+      }
+    }
+
+    proof find_source(patch, fold, wanted, softness, x, y)
     row = patch.row(fold, left, y)
-    prove every k in 0..lanes { row[k] == patch.line(fold, left + k, first, end).at(y) } by {
-      read_line(patch, fold, left + k, first, end, y)
+    prove every k in 0..lanes { row[k] == patch.line(fold, x + k, first, end).at(y) } by {
+      read_line(patch, fold, x + k, first, end, y)
     }
 
     means = slider.pack(sums.slide(edit history, row))
+    prove every k in 0..lanes {
+      means[k] == patch.blurred(fold, wanted, softness, x + k, y - lag)
+    } by {
+      unfold columns.after_boxes(softness, 3, k)
+      unfold patch.blurred(fold, wanted, softness, x + k, y - lag)
+    }
+
     if y - lag >= wanted.start {
       vectors.store(edit blurred[y - lag - wanted.start], 0, means)
     }
   }
 
-  transpose.bytes(blurred, edit band, stride)
+  blurred
 }
 
 // Returns the 64 bytes from `left` on, of a row that's at or below the fold's start.
 inline fn Patch.row(self, fold: Fold, left: Size, y: Int) -> Row {
-  claim every k in 0..lanes { result[k] == @unfolded(fold, left + k, y) } by {
-    unfold @unfolded(fold, left + k, y)
+  proved require @spans(@columns, @rows), left + lanes <= @stride, y >= fold.side.start
+  proved require y >= fold.side.end or @rows.start <= fold.place(y) < @rows.end
+  claim every k in 0..lanes { result[k] == @unfolded(fold, @columns.start + left + k, y) } by {
+    unfold @unfolded(fold, @columns.start + left + k, y)
+    unfold @byte(@columns.start + left + k, fold.place(y))
   }
 
   var row = [u8(0); lanes]
   if y < fold.side.end {
+    proof sites.locate_byte(left, fold.place(y) - @rows.start, @padded_height(), @stride)
     at = (fold.folded(y, 1) - @rows.start) * @stride + left
     vectors.store(edit row, 0, vectors.load(@bytes, at))
   }
@@ -198,42 +584,90 @@ inline fn Patch.row(self, fold: Fold, left: Size, y: Int) -> Row {
   row
 }
 
-// Where one column or row goes.
-internal spec fn Fold.place(self, at: Int) -> Int {
-  min(min(at, @side.start + @side.end - 1 - at), @level)
-}
-
-spec fn Patch.unfolded(self, fold: Fold, offset: Int, y: Int) -> u8 {
+// The byte that any row has once it's folded, with zeros beyond the fold's side.
+spec fn Patch.unfolded(self, fold: Fold, x: Int, y: Int) -> u8 {
   opaque
 
-  if y >= fold.side.end { return 0 }
-  @bytes.get((fold.place(y) - @rows.start) * @stride + offset) else 0
+  if fold.side.start <= y < fold.side.end { @byte(x, fold.place(y)) } else { 0 }
 }
 
 // One column of the unfolded rows from `first` to `end`.
-spec fn Patch.line(self, fold: Fold, offset: Int, first: Int, end: Int) -> Line {
+spec fn Patch.line(self, fold: Fold, x: Int, first: Int, end: Int) -> Line {
   opaque
 
   claim result is :padded(_, start) and start == first
 
-  Line.padded(range_list(first, end).map(y => @unfolded(fold, offset, y)), first)
+  Line.padded(range_list(first, end).map(y => @unfolded(fold, x, y)), first)
 }
 
-spec fn Patch.lines(self, fold: Fold, left: Int, first: Int, end: Int) -> Lines {
+spec fn Patch.lines(self, fold: Fold, x: Int, first: Int, end: Int) -> Lines {
   opaque
 
-  claim every k in 0..lanes { result.lane(k) == @line(fold, left + k, first, end) } by {
+  claim every k in 0..lanes { result.lane(k) == @line(fold, x + k, first, end) } by {
     unfold result.lane(k)
   }
 
-  Lines { each: range_list(0, lanes).map(k => @line(fold, left + k, first, end)) }
+  Lines { each: range_list(0, lanes).map(k => @line(fold, x + k, first, end)) }
 }
 
-proof fn read_line(patch: Patch, fold: Fold, offset: Int, first: Int, end: Int, y: Int) {
-  spec line = patch.line(fold, offset, first, end)
+proof fn read_line(patch: Patch, fold: Fold, x: Int, first: Int, end: Int, y: Int) {
+  spec line = patch.line(fold, x, first, end)
 
-  claim line.at(y) == if first <= y < end { patch.unfolded(fold, offset, y) } else { 0 }
+  claim line.at(y) == if first <= y < end { patch.unfolded(fold, x, y) } else { 0 }
 
-  unfold patch.line(fold, offset, first, end)
+  unfold patch.line(fold, x, first, end)
   unfold line.at(y)
+}
+
+// The plain blur of as much of a column as is read for the wanted rows.
+spec fn Patch.blurred(self, fold: Fold, wanted: Span, softness: u8, x: Int, y: Int) -> u8 {
+  opaque
+
+  lag = slider.lag(softness)
+  @line(fold, x, max(wanted.start - lag, fold.side.start), wanted.end + lag).blurred(softness).at(y)
+}
+
+// That's the blur of any line that has the same bytes nearby.
+proof fn blur_of_patch(
+  patch: Patch,
+  fold: Fold,
+  wanted: Span,
+  softness: u8,
+  x: Int,
+  y: Int,
+  line: Line,
+) {
+  require wanted.start <= y < wanted.end
+  require every i in y - reach_of(softness)..=y + reach_of(softness) {
+    line.at(i) == patch.unfolded(fold, x, i)
+  }
+
+  claim patch.blurred(fold, wanted, softness, x, y) == line.blurred(softness).at(y)
+
+  lag = slider.lag(softness)
+  (first, end) = (max(wanted.start - lag, fold.side.start), wanted.end + lag)
+  prove every i in y - reach_of(softness)..=y + reach_of(softness) {
+    line.at(i) == patch.line(fold, x, first, end).at(i)
+  } by {
+    read_line(patch, fold, x, first, end, i)
+  }
+
+  hills.blur_is_local(line, patch.line(fold, x, first, end), softness, y)
+  unfold patch.blurred(fold, wanted, softness, x, y)
+}
+
+proof fn zero_before_side(patch: Patch, fold: Fold, wanted: Span, softness: u8, x: Int, y: Int) {
+  require y + reach_of(softness) < fold.side.start
+  claim patch.blurred(fold, wanted, softness, x, y) == 0
+
+  lag = slider.lag(softness)
+  (first, end) = (max(wanted.start - lag, fold.side.start), wanted.end + lag)
+  prove every i in y - reach_of(softness)..=y + reach_of(softness) {
+    patch.line(fold, x, first, end).at(i) == 0
+  } by {
+    read_line(patch, fold, x, first, end, i)
+  }
+
+  lines.blur_keeps_flat(patch.line(fold, x, first, end), softness, 0, y)
+  unfold patch.blurred(fold, wanted, softness, x, y)
 }
