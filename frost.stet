@@ -151,6 +151,24 @@ pub fn Image.cast_shadow(edit self, card: Card, shadow: Shadow) {
     }
   } by {
     sites.locate_pixel(x, y, @width, @height)
+    prove every channel in 0..4 {
+      @pixel(x, y)[channel] == (old self).pixel(x, y)[channel]
+        or (card.plain_coverage(x, y) < 255 and shadow.reaches(card, x, y))
+    } by {
+      shadows.when_unshaded(shadow, card, Site { x, y, channel }, (old self).pixel(x, y)[channel])
+    }
+  }
+
+  // Every pixel matches the plain version.
+  claim every y in 0..@height {
+    every x in 0..@width {
+      every channel in 0..4 {
+        @pixel(x, y)[channel]
+          == shadows.shaded(shadow, card, Site { x, y, channel }, (old self).pixel(x, y)[channel])
+      }
+    }
+  } by {
+    sites.locate_pixel(x, y, @width, @height)
   }
 
   shadows.draw(edit @pixels, @width, @height, card, shadow)

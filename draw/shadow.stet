@@ -1,13 +1,14 @@
 // Draws a card's shadow around it.
 
 import ../blur/boxes
-import ../blur/sites { site_of }
+import ../blur/sites { Site, site_of }
 import ../blur/vectors { Half, Lane, Row, RowChange, RowNumber, Wide, lanes, row_pixels }
 import ./bands
 import ./card { Card, Offset, Span }
 import ./masks { Mask }
 import ./paint { Color, mixed }
-import ./silhouette { Silhouette }
+import ./silhouette { Silhouette, find_run }
+import ./strength { strength_at, strength_ends }
 
 // Positive offsets move the shadow right and down.
 pub data Shadow { softness: u8, color: Color, offset_x: Offset = 0, offset_y: Offset = 0 }
@@ -26,26 +27,56 @@ fn Shadow.faint(self) -> u8 {
   127 / @color.alpha
 }
 
-// Whether each byte that differs is in the shadow's reach, and not hidden by the card. The bytes
-// start at row `top`.
-spec fn is_only_around(
-  card: Card,
-  shadow: Shadow,
-  before: [u8],
-  after: [u8],
-  stride: Int,
-  top: Int,
-) -> Bool {
-  before.size == after.size and every j in 0..after.size {
-    site = site_of(j, stride, top)
-    after[j] == before[j]
-      or (shadow.reaches(card, site.x, site.y) and card.plain_coverage(site.x, site.y) < 255)
+// The plain version: what a shadow makes of a byte.
+pub spec fn shaded(shadow: Shadow, card: Card, site: Site, under: u8) -> u8 {
+  opaque
+
+  blurred = strength_at(card, shadow.softness, site.x - shadow.offset_x, site.y - shadow.offset_y)
+  uncovered = mixed(blurred, 0, card.plain_coverage(site.x, site.y))
+  mixed(under, shadow.color.channel(site.channel), mixed(0, shadow.color.alpha, uncovered))
+}
+
+// A byte is unchanged if the card hides it, or the shadow doesn't reach it or is too faint there.
+pub proof fn when_unshaded(shadow: Shadow, card: Card, site: Site, under: u8) {
+  spec blurred =
+    strength_at(card, shadow.softness, site.x - shadow.offset_x, site.y - shadow.offset_y)
+  spec is_unreached =
+    card.width == 0 or card.height == 0 or not shadow.reaches(card, site.x, site.y)
+  spec is_faint = shadow.color.alpha == 0 or blurred <= shadow.faint()
+
+  claim if card.plain_coverage(site.x, site.y) == 255 or is_unreached or is_faint {
+    shaded(shadow, card, site, under) == under
   }
+
+  if is_unreached {
+    strength_ends(card, shadow.softness, site.x - shadow.offset_x, site.y - shadow.offset_y)
+  }
+
+  if is_faint {
+    faint_has_no_weight(blurred, card.plain_coverage(site.x, site.y), shadow.color.alpha)
+  }
+
+  unfold shaded(shadow, card, site, under)
+}
+
+proof fn faint_has_no_weight(blurred: u8, coverage: u8, alpha: u8) {
+  require alpha == 0 or blurred <= 127 / alpha
+  claim mixed(0, alpha, mixed(blurred, 0, coverage)) == 0
+
+  uncovered = mixed(blurred, 0, coverage)
+  prove uncovered <= blurred by { unfold mixed(blurred, 0, coverage) }
+  if alpha > 0 { mul_monotonic(uncovered, 127 / alpha, alpha) }
+  unfold mixed(0, alpha, uncovered)
 }
 
 pub fn draw(edit pixels: [u8], width: Size, height: Size, card: Card, shadow: Shadow) {
   require pixels.size == 4 * width * height
-  claim is_only_around(card, shadow, old pixels, pixels, 4 * width, 0)
+  claim every j in 0..pixels.size {
+    pixels[j] == shaded(shadow, card, site_of(j, 4 * width, 0), (old pixels)[j])
+  } by {
+    sites.locate_in_image(j, width, height)
+    when_unshaded(shadow, card, site_of(j, 4 * width, 0), (old pixels)[j])
+  }
 
   if card.width == 0 or card.height == 0 or shadow.color.alpha == 0 { return }
 
@@ -57,115 +88,288 @@ pub fn draw(edit pixels: [u8], width: Size, height: Size, card: Card, shadow: Sh
   if columns.size() == 0 or rows.size() == 0 { return }
 
   silhouette = Silhouette(card, shadow.softness, columns, rows)
-  shaded_rows = silhouette.strong_rows(columns, rows, shadow.faint()).moved(shadow.offset_y)
-
-  stride = 4 * width
-  shade_band(
-    edit pixels[shaded_rows.start * stride..shaded_rows.end * stride],
-    stride,
-    columns.moved(shadow.offset_x),
-    shaded_rows,
-    card,
-    shadow,
-    silhouette,
-  )
-  proof sites.locate_band(shaded_rows.start, shaded_rows.size() * stride, stride)
+  Caster { card, shadow, silhouette, stride: 4 * width }.shade_image(edit pixels, height)
 }
 
-spec fn is_in_reach(card: Card, shadow: Shadow, columns: Span, rows: Span) -> Bool {
-  columns.size() == 0
-    or rows.size() == 0
-    or (shadow.reaches(card, columns.start, rows.start)
-      and shadow.reaches(card, columns.end - 1, rows.end - 1))
+// A shadow that's ready to be drawn on rows of `stride` bytes.
+type Caster { card: Card, shadow: Shadow, silhouette: Silhouette, stride: Size }
+
+spec fn Caster.is_ready(self) -> Bool {
+  @silhouette.is_plain()
+    and @silhouette.shape.card == @card
+    and @silhouette.shape.softness == @shadow.softness
+    and @shadow.color.alpha > 0
+    and 0 <= @silhouette.columns.start + @shadow.offset_x
+    and 4 * (@silhouette.columns.end + @shadow.offset_x) <= @stride
 }
 
-// `band` holds the whole of the given rows, each of `stride` bytes.
-fn shade_band(
-  edit band: [u8],
-  stride: Size,
-  columns: Span,
-  rows: Span,
-  card: Card,
-  shadow: Shadow,
-  silhouette: Silhouette,
-) {
-  require stride > 0, band.size == rows.size() * stride
-  proved require 0 <= columns.start, 4 * columns.end <= stride
-  proved require is_in_reach(card, shadow, columns, rows)
-  claim is_only_around(card, shadow, old band, band, stride, rows.start)
+// Returns the image's columns that the silhouette was worked out for.
+fn Caster.columns(self) -> Span { @silhouette.columns.moved(@shadow.offset_x) }
 
-  hidden = card.columns().inside(columns).size() * card.rows().inside(rows).size()
-  bands.share_out(
-    edit band,
-    row_pixels * stride,
-    columns.size() * rows.size() - hidden,
-    (at, edit part) => {
-      invariant is_only_around(card, shadow, old band, band, stride, rows.start)
-
-      proof sites.locate_chunk(at, part.size, row_pixels, rows.size(), stride)
-      some_rows = rows.tile_from(rows.start + at / stride)
-      strong = silhouette.strong_columns(
-        columns.moved(-shadow.offset_x),
-        some_rows.moved(-shadow.offset_y),
-        shadow.faint(),
-      )
-      proof sites.locate_band(some_rows.start - rows.start, part.size, stride)
-      shade_rows(
-        edit part,
-        stride,
-        strong.moved(shadow.offset_x),
-        some_rows,
-        card,
-        shadow,
-        silhouette,
-      )
-    },
-  )
+spec fn Caster.has_columns(self, columns: Span) -> Bool {
+  @silhouette.columns.start <= columns.start - @shadow.offset_x
+    and columns.end - @shadow.offset_x <= @silhouette.columns.end
 }
 
-// `band` holds the whole of the given rows, which are at most 16. The card hides what it covers, so
-// this skips its solid part, and weakens the shadow along its edge.
-simd fn shade_rows(
-  edit band: [u8],
-  stride: Size,
-  columns: Span,
-  rows: Span,
-  card: Card,
-  shadow: Shadow,
-  silhouette: Silhouette,
-) {
-  require rows.size() <= row_pixels
-  proved require 0 <= columns.start, 4 * columns.end <= stride
-  proved require is_in_reach(card, shadow, columns, rows)
-  claim is_only_around(card, shadow, old band, band, stride, rows.start)
+// Whether `band` holds the whole of the given rows, and the silhouette has those.
+spec fn Caster.has_band(self, band: [u8], rows: Span) -> Bool {
+  band.size == rows.size() * @stride
+    and @silhouette.rows.start <= rows.start - @shadow.offset_y
+    and rows.end - @shadow.offset_y <= @silhouette.rows.end
+}
 
-  corner = silhouette.corner
-  var row_starts = [0; row_pixels], mask = masks.blank()
-  for i in 0..rows.size() {
-    y = silhouette.down.folded(rows.start + i - shadow.offset_y, 1)
-    row_starts[i] = corner.index(corner.columns.start, y)
+// Whether the first `size` bytes are shaded from column `left` to `right`, and the rest untouched.
+// They start at row `top`.
+spec fn Caster.has_shaded(
+  self,
+  before: [u8],
+  after: [u8],
+  size: Int,
+  top: Int,
+  left: Int,
+  right: Int,
+) -> Bool {
+  before.size == after.size and every j in 0..after.size {
+    site = site_of(j, @stride, top)
+    after[j]
+      == if j < size and left <= site.x < right {
+        shaded(@shadow, @card, site, before[j])
+      } else {
+        before[j]
+      }
+  }
+}
+
+fn Caster.shade_image(self, edit pixels: [u8], _height: Size) {
+  spec rows = @silhouette.rows
+
+  proved require @is_ready(), pixels.size == _height * @stride
+  proved require 0 <= rows.start + @shadow.offset_y, rows.end + @shadow.offset_y <= _height
+  claim every j in 0..pixels.size {
+    pixels[j] == @shaded_if_wanted(site_of(j, @stride, 0), (old pixels)[j])
   }
 
-  ink = shadow.color.opaque_pixels()
-  for side in columns.around(card.solid_columns(rows).inside(columns)) {
-    invariant is_only_around(card, shadow, old band, band, stride, rows.start)
+  strong = @silhouette.strong_rows(@shadow.faint()).moved(@shadow.offset_y)
+  @shade_band(edit pixels[strong.start * @stride..strong.end * @stride], strong)
+  proof sites.locate_band(strong.start, strong.size() * @stride, @stride)
+  prove every j in 0..pixels.size {
+    pixels[j] == @shaded_if_wanted(site_of(j, @stride, 0), (old pixels)[j])
+  } by {
+    sites.locate(j, @stride, strong.start)
+    sites.locate(j, @stride, strong.end)
+    when_unshaded(@shadow, @card, site_of(j, @stride, 0), (old pixels)[j])
+  }
+}
 
-    for x in side.start..side.end by row_pixels {
-      invariant is_only_around(card, shadow, old band, band, stride, rows.start)
+spec fn Caster.shaded_if_wanted(self, site: Site, under: u8) -> u8 {
+  is_wanted = @silhouette.columns.start <= site.x - @shadow.offset_x < @silhouette.columns.end
+    and @silhouette.rows.start <= site.y - @shadow.offset_y < @silhouette.rows.end
+  if is_wanted { shaded(@shadow, @card, site, under) } else { under }
+}
 
-      tile = side.tile_from(x)
-      folded = silhouette.across.folded(x - shadow.offset_x, row_pixels)
-      strengths = corner.bytes[folded - corner.columns.start..]
-      order = lane_order(is_reversed: folded != x - shadow.offset_x)
-      alphas = vectors.first_pixels(tile.size(), shadow.color.alpha)
-      shade = Shade { strengths, row_starts, order, ink, alphas }
-      if tile.meets(card.columns()) and rows.meets(card.rows()) {
-        masks.fill(edit mask, card, tile, rows)
-        vectors.change_rows(edit band, 4 * x, stride, rows.size(), MaskedShade { shade, mask })
+fn Caster.shade_band(self, edit band: [u8], rows: Span) {
+  spec left = @silhouette.columns.start + @shadow.offset_x
+  spec right = @silhouette.columns.end + @shadow.offset_x
+
+  proved require @is_ready(), @has_band(band, rows)
+  claim @has_shaded(old band, band, band.size, rows.start, left, right)
+
+  hidden = @card.columns().inside(@columns()).size() * @card.rows().inside(rows).size()
+  pixel_count = @columns().size() * rows.size() - hidden
+  bands.share_out(edit band, row_pixels * @stride, pixel_count, (at, edit part) => {
+    invariant @has_shaded(old band, band, at, rows.start, left, right)
+
+    proof sites.locate_chunk(at, part.size, row_pixels, rows.size(), @stride)
+    proof sites.locate_band(at / @stride, part.size, @stride)
+    @shade_strong_part(edit part, rows.tile_from(rows.start + at / @stride))
+  })
+}
+
+// Shades at most 16 rows, and skips the fringe that's too faint to change a pixel.
+fn Caster.shade_strong_part(self, edit band: [u8], rows: Span) {
+  spec left = @silhouette.columns.start + @shadow.offset_x
+  spec right = @silhouette.columns.end + @shadow.offset_x
+
+  proved require @is_ready(), @has_band(band, rows), 0 < rows.size() <= row_pixels
+  claim every j in 0..band.size {
+    (site, under) = (site_of(j, @stride, rows.start), (old band)[j])
+    band[j] == if left <= site.x < right { shaded(@shadow, @card, site, under) } else { under }
+  } by {
+    when_unshaded(@shadow, @card, site_of(j, @stride, rows.start), (old band)[j])
+  }
+
+  strong = @silhouette.strong_columns(rows.moved(-@shadow.offset_y), @shadow.faint())
+  @shade_rows(edit band, strong.moved(@shadow.offset_x), rows)
+}
+
+// The card hides what it covers, so this skips its solid part.
+simd fn Caster.shade_rows(self, edit band: [u8], columns: Span, rows: Span) {
+  require rows.size() <= row_pixels
+  proved require @is_ready(), @has_band(band, rows), @has_columns(columns), rows.size() > 0
+  claim every j in 0..band.size {
+    (site, under) = (site_of(j, @stride, rows.start), (old band)[j])
+    band[j]
+      == if columns.start <= site.x < columns.end {
+        shaded(@shadow, @card, site, under)
       } else {
-        vectors.change_rows(edit band, 4 * x, stride, rows.size(), shade)
+        under
       }
+  } by {
+    when_unshaded(@shadow, @card, site_of(j, @stride, rows.start), (old band)[j])
+  }
+
+  var mask = masks.blank()
+  row_starts = @row_starts(rows)
+  [left, right] = columns.around(@card.solid_columns(rows).inside(columns))
+  @shade_side(edit band, left, rows, row_starts, edit mask)
+  @shade_side(edit band, right, rows, row_starts, edit mask)
+}
+
+spec fn Caster.are_row_starts(self, starts: RowStarts, rows: Span) -> Bool {
+  0 < rows.size() <= row_pixels and every i in 0..rows.size() {
+    starts[i] == @silhouette.row_start(rows.start + i - @shadow.offset_y)
+  }
+}
+
+inline fn Caster.row_starts(self, rows: Span) -> RowStarts {
+  proved require @is_ready(), 0 < rows.size() <= row_pixels
+  proved require @silhouette.rows.start <= rows.start - @shadow.offset_y,
+    rows.end - @shadow.offset_y <= @silhouette.rows.end
+  claim @are_row_starts(result, rows)
+
+  corner = @silhouette.corner
+  var starts = [0; row_pixels]
+  for i in 0..rows.size() {
+    invariant every done in 0..i {
+      starts[done] == @silhouette.row_start(rows.start + done - @shadow.offset_y)
     }
+
+    y = rows.start + i - @shadow.offset_y
+    proof find_run(@silhouette, @silhouette.columns.start, y, 0)
+    proof unfold @silhouette.row_start(y)
+    starts[i] = corner.index(corner.columns.start, @silhouette.down.folded(y, 1))
+  }
+
+  starts
+}
+
+// `mask` is only scratch space.
+inline fn Caster.shade_side(
+  self,
+  edit band: [u8],
+  side: Span,
+  rows: Span,
+  row_starts: RowStarts,
+  edit mask: Mask,
+) {
+  proved require @is_ready(),
+    @has_band(band, rows),
+    @has_columns(side),
+    @are_row_starts(row_starts, rows)
+  claim @has_shaded(old band, band, band.size, rows.start, side.start, side.end)
+
+  ink = @shadow.color.opaque_pixels()
+  var x = side.start
+  while x < side.end {
+    invariant side.start <= x <= side.end,
+      @has_shaded(old band, band, band.size, rows.start, side.start, x)
+
+    tile = side.tile_from(x)
+    @shade_tile(edit band, tile, rows, row_starts, ink, edit mask)
+    x = tile.end
+  }
+}
+
+inline fn Caster.shade_tile(
+  self,
+  edit band: [u8],
+  tile: Span,
+  rows: Span,
+  row_starts: RowStarts,
+  ink: Wide,
+  edit mask: Mask,
+) {
+  proved require @is_ready(),
+    @has_band(band, rows),
+    @has_columns(tile),
+    @are_row_starts(row_starts, rows)
+  proved require 0 < tile.size() <= row_pixels
+  proved require every half in 0..2 {
+    every k in 0..32 { ink[half][k] == @shadow.color.channel((2 * k + half) % 4) }
+  }
+
+  claim @has_shaded(old band, band, band.size, rows.start, tile.start, tile.end)
+
+  corner = @silhouette.corner
+  x = tile.start - @shadow.offset_x
+  proof find_run(@silhouette, x, rows.start - @shadow.offset_y, 0)
+  folded = @silhouette.across.folded(x, row_pixels)
+  strengths = corner.bytes[folded - corner.columns.start..]
+  order = lane_order(is_reversed: folded != x)
+  alphas = vectors.first_pixels(tile.size(), @shadow.color.alpha)
+  shade = Shade { strengths, row_starts, order, ink, alphas }
+  prove every i in 0..rows.size() { shade.has_row(i) } by {
+    find_run(@silhouette, x, rows.start + i - @shadow.offset_y, 0)
+  }
+
+  prove every i in 0..rows.size() {
+    every k in 0..lanes {
+      shade.strength(i, k) == @silhouette.strength(x + k / 4, rows.start + i - @shadow.offset_y)
+    }
+  } by {
+    find_run(@silhouette, x, rows.start + i - @shadow.offset_y, k / 4)
+    unfold shade.strength(i, k)
+  }
+
+  shade.lay_tile(edit band, @stride, tile, rows, @card, proof_only(@shadow), edit mask)
+}
+
+// Weakens the shade where the card covers part of the tile.
+inline fn Shade.lay_tile(
+  self,
+  edit band: [u8],
+  stride: Size,
+  tile: Span,
+  rows: Span,
+  card: Card,
+  shadow: ProofOnly<Shadow>,
+  edit mask: Mask,
+) {
+  proved require 0 < tile.size() <= row_pixels, 0 <= tile.start, 4 * tile.end <= stride
+  proved require 0 < rows.size() <= row_pixels, band.size == rows.size() * stride
+  proved require every i in 0..rows.size() { @has_row(i) }
+  proved require every half in 0..2 {
+    every k in 0..32 { @ink[half][k] == shadow.color.channel((2 * k + half) % 4) }
+  }
+
+  proved require every k in 0..32 {
+    @alphas[k] == if k < 2 * tile.size() { shadow.color.alpha } else { 0 }
+  }
+
+  proved require every i in 0..rows.size() {
+    every k in 0..lanes {
+      (x, y) = (tile.start + k / 4 - shadow.offset_x, rows.start + i - shadow.offset_y)
+      @strength(i, k) == strength_at(card, shadow.softness, x, y)
+    }
+  }
+
+  claim every j in 0..band.size {
+    (site, under) = (site_of(j, stride, rows.start), (old band)[j])
+    band[j]
+      == if tile.start <= site.x < tile.end { shaded(shadow, card, site, under) } else { under }
+  } by {
+    unfold shaded(shadow, card, site_of(j, stride, rows.start), (old band)[j])
+  }
+
+  proof sites.locate_all(rows.size(), stride)
+  if tile.meets(card.columns()) and rows.meets(card.rows()) {
+    masks.fill(edit mask, card, tile, rows)
+    vectors.change_rows(edit band, 4 * tile.start, stride, rows.size(), MaskedShade {
+      shade: self,
+      mask,
+    })
+  } else {
+    vectors.change_rows(edit band, 4 * tile.start, stride, rows.size(), self)
   }
 }
 
@@ -181,6 +385,8 @@ type Shade {
 }
 
 spec fn Shade.strength(self, i: RowNumber, k: Lane) -> u8 {
+  opaque
+
   @strengths.get(@row_starts[i] + @order[k / 2 * 2] % 16) else 0
 }
 
@@ -203,8 +409,10 @@ inline fn Shade.lay(self, under: Row, strengths: Half) -> Row {
 Shade is RowChange {
   spec fn byte(self, i: RowNumber, k: Lane, under: u8) -> u8 { @shaded(k, under, @strength(i, k)) }
 
-  spec fn has_row(self, _i: RowNumber) -> Bool {
-    vectors.holds_bytes(@ink) and paint.are_weights(@alphas)
+  spec fn has_row(self, i: RowNumber) -> Bool {
+    0 <= @row_starts[i] <= @strengths.size - row_pixels
+      and vectors.holds_bytes(@ink)
+      and paint.are_weights(@alphas)
   }
 
   inline fn row(self, i: RowNumber, under: Row) -> Row {

@@ -41,6 +41,24 @@ internal fn Fold.folded(self, start: Int, size: Int) -> Int {
   min(min(start, @mirrored(start, size)), @level)
 }
 
+// Returns the start of the run that's nearest to the middle.
+fn Fold.innermost(self, starts: Span, size: Int) -> Int {
+  require starts.size() > 0, 0 < size <= row_pixels
+
+  (@mirrored(0, size) >> 1).clamp(starts.start, starts.end - 1)
+}
+
+// Whether a column or row stays where it is when it's folded.
+spec fn Fold.is_folded(self, at: Int) -> Bool { at <= @level and 2 * at < @side.start + @side.end }
+
+// Whether some run lands at each end of `target`.
+internal spec fn Fold.is_tight(self, starts: Span, size: Int, target: Span) -> Bool {
+  require starts.size() > 0, 0 < size <= row_pixels
+
+  target.start == min(@run_place(starts.start, size), @run_place(starts.end - 1, size))
+    and target.end == @run_place(@innermost(starts, size), size) + size
+}
+
 // Returns what's covered by folding each run of `size` that starts in a span, which isn't empty.
 internal fn Fold.all_folded(self, starts: Span, size: Int) -> Span {
   require starts.size() > 0, 0 < size <= row_pixels
@@ -48,11 +66,12 @@ internal fn Fold.all_folded(self, starts: Span, size: Int) -> Span {
     unfold @folds_into(starts.start, starts.end, size, result)
   }
 
+  claim @is_tight(starts, size, result), result.size() >= size
+
   last = starts.end - 1
-  innermost = (@mirrored(0, size) >> 1).clamp(starts.start, last)
   Span {
     start: min(@folded(starts.start, size), @folded(last, size)),
-    end: @folded(innermost, size) + size,
+    end: @folded(@innermost(starts, size), size) + size,
   }
 }
 
@@ -87,6 +106,14 @@ internal spec fn Patch.byte(self, x: Int, y: Int) -> u8 {
   @bytes.get((y - @rows.start) * @stride + (x - @columns.start)) else 0
 }
 
+fn Patch.get(self, x: Int, y: Int) -> u8 {
+  proved require @spans(@columns, @rows), @columns.has(x), @rows.has(y)
+  claim result == @byte(x, y)
+
+  proof find_byte(self, x, y)
+  @bytes[@index(x, y)]
+}
+
 internal proof fn find_byte(patch: Patch, x: Int, y: Int) {
   require patch.spans(patch.columns, patch.rows)
   require patch.columns.start <= x < patch.columns.end, patch.rows.start <= y < patch.rows.end
@@ -107,28 +134,38 @@ internal proof fn find_byte(patch: Patch, x: Int, y: Int) {
   )
 }
 
-internal data Silhouette { corner: Patch, across: Fold, down: Fold }
+// `columns` and `rows` are the wanted ones.
+internal data Silhouette {
+  columns: Span,
+  rows: Span,
+  corner: Patch,
+  across: Fold,
+  down: Fold,
+  shape: ProofOnly<Shape>,
+}
+
+internal spec data Shape { card: Card, softness: u8 }
+
+internal spec fn Silhouette.strength(self, x: Int, y: Int) -> u8 {
+  strength_at(@shape.card, @shape.softness, x, y)
+}
 
 // Folds a side whose columns or rows are all alike from `margin` in.
 fn Fold.new(side: Span, margin: Int) -> Fold { Fold { side, level: side.start + margin } }
 
-// Whether the corner has the plain strengths, for every tile that starts in the given columns and
-// rows.
-internal spec fn Silhouette.is_plain(
-  self,
-  card: Card,
-  softness: u8,
-  columns: Span,
-  rows: Span,
-) -> Bool {
+// Whether the corner has the plain strengths, for every tile that starts at a wanted pixel.
+internal spec fn Silhouette.is_plain(self) -> Bool {
+  (card, softness) = (@shape.card, @shape.softness)
   margin = card.radius() + reach_of(softness)
-  @across.side == card.columns()
+  is_in_reach(@columns, card.columns(), softness)
+    and is_in_reach(@rows, card.rows(), softness)
+    and @across.side == card.columns()
     and @across.level == card.x + margin
     and @down.side == card.rows()
     and @down.level == card.y + margin
     and @corner.spans(@corner.columns, @corner.rows)
-    and @across.folds_into(columns.start, columns.end, row_pixels, @corner.columns)
-    and @down.folds_into(rows.start, rows.end, 1, @corner.rows)
+    and @across.folds_into(@columns.start, @columns.end, row_pixels, @corner.columns)
+    and @down.folds_into(@rows.start, @rows.end, 1, @corner.rows)
     and @corner.has_strengths(card, softness)
 }
 
@@ -162,13 +199,21 @@ internal fn Silhouette.new(
 ) -> Silhouette {
   proved require is_in_reach(wanted_columns, card.columns(), softness),
     is_in_reach(wanted_rows, card.rows(), softness)
-  claim result.is_plain(card, softness, wanted_columns, wanted_rows)
+  claim result.is_plain(), result.shape == Shape { card, softness }
+  claim result.columns == wanted_columns, result.rows == wanted_rows
 
   margin = card.radius() + boxes.reach(softness)
   (across, down) = (Fold(card.columns(), margin), Fold(card.rows(), margin))
   columns = across.all_folded(wanted_columns, row_pixels)
   rows = down.all_folded(wanted_rows, 1)
-  Silhouette { corner: strengths(card, softness, columns, rows), across, down }
+  Silhouette {
+    columns: wanted_columns,
+    rows: wanted_rows,
+    corner: strengths(card, softness, columns, rows),
+    across,
+    down,
+    shape: proof_only(Shape { card, softness }),
+  }
 }
 
 // Whether neither span is empty, and the first is within the blur's reach of the second.
@@ -278,28 +323,144 @@ proof fn find_source(patch: Patch, fold: Fold, wanted: Span, softness: u8, x: In
   )
 }
 
-// Narrows some of the wanted columns to those with more than a `faint` strength in the given rows.
-// Like the card's coverage, strength never falls on the way in from an edge to the middle.
-internal fn Silhouette.strong_columns(self, columns: Span, rows: Span, faint: u8) -> Span {
-  claim columns.holds(result)
+// Narrows the wanted columns to those with more than a `faint` strength in some of the wanted rows.
+// Strength never falls on the way in to the middle, so only the innermost row has to be searched.
+internal fn Silhouette.strong_columns(self, rows: Span, faint: u8) -> Span {
+  proved require @is_plain(), @rows.holds(rows), rows.size() > 0
+  claim @columns.holds(result)
+  claim every x in @columns.start..@columns.end {
+    every y in rows.start..rows.end { result.start <= x < result.end or @strength(x, y) <= faint }
+  }
 
-  folded = @across.all_folded(columns, 1)
-  at = @corner.index(folded.start, @down.all_folded(rows, 1).end - 1)
+  (folded, folded_rows) = (@across.all_folded(@columns, 1), @down.all_folded(rows, 1))
+  innermost = folded_rows.end - 1
+  proof folds_are_in_corner(self, rows, folded, folded_rows)
+  proof find_byte(@corner, folded.start, innermost)
+  at = @corner.index(folded.start, innermost)
   first =
     folded.start + @corner.bytes[at..at + folded.size()].partition_point(byte => byte <= faint)
-  Span { start: first, end: max(first, @across.mirrored(first, 0)) }.inside(columns)
+  prove if first > folded.start { @strength(first - 1, innermost) <= faint } by {
+    find_byte(@corner, first - 1, innermost)
+  }
+
+  prove every x in @columns.start..@columns.end {
+    every y in rows.start..rows.end {
+      if min(x, @across.mirrored(x, 1)) < first { @strength(x, y) <= faint }
+    }
+  } by {
+    fold_one(@across, @columns, 1, folded, x)
+    fold_one(@down, rows, 1, folded_rows, y)
+    is_weaker(self, x, y, first - 1, innermost)
+  }
+
+  Span { start: first, end: max(first, @across.mirrored(first, 0)) }.inside(@columns)
 }
 
-// Does the same for rows.
-internal fn Silhouette.strong_rows(self, columns: Span, rows: Span, faint: u8) -> Span {
-  folded = @down.all_folded(rows, 1)
-  innermost = @across.all_folded(columns, 1).end - 1
+// Does the same for rows, in all of the wanted columns.
+internal fn Silhouette.strong_rows(self, faint: u8) -> Span {
+  proved require @is_plain()
+  claim @rows.holds(result)
+  claim every x in @columns.start..@columns.end {
+    every y in @rows.start..@rows.end { result.start <= y < result.end or @strength(x, y) <= faint }
+  }
+
+  (folded_columns, folded) = (@across.all_folded(@columns, 1), @down.all_folded(@rows, 1))
+  innermost = folded_columns.end - 1
+  proof folds_are_in_corner(self, @rows, folded_columns, folded)
   var first = folded.start
-  while first < folded.end and @corner.bytes[@corner.index(innermost, first)] <= faint {
+  while first < folded.end and @corner.get(innermost, first) <= faint {
+    invariant folded.start <= first <= folded.end
+    invariant first == folded.start or @strength(innermost, first - 1) <= faint
+
     first += 1
   }
 
-  Span { start: first, end: max(first, @down.mirrored(first, 0)) }.inside(rows)
+  prove every x in @columns.start..@columns.end {
+    every y in @rows.start..@rows.end {
+      if min(y, @down.mirrored(y, 1)) < first { @strength(x, y) <= faint }
+    }
+  } by {
+    fold_one(@across, @columns, 1, folded_columns, x)
+    fold_one(@down, @rows, 1, folded, y)
+    is_weaker(self, x, y, innermost, first - 1)
+  }
+
+  Span { start: first, end: max(first, @down.mirrored(first, 0)) }.inside(@rows)
+}
+
+proof fn folds_are_in_corner(
+  silhouette: Silhouette,
+  rows: Span,
+  folded_columns: Span,
+  folded_rows: Span,
+) {
+  require silhouette.is_plain(), silhouette.rows.holds(rows), rows.size() > 0
+  require silhouette.across.is_tight(silhouette.columns, 1, folded_columns),
+    silhouette.down.is_tight(rows, 1, folded_rows)
+  claim silhouette.corner.columns.holds(folded_columns), silhouette.corner.rows.holds(folded_rows)
+  claim silhouette.across.is_folded(folded_columns.end - 1),
+    silhouette.down.is_folded(folded_rows.end - 1)
+
+  (across, down, corner) = (silhouette.across, silhouette.down, silhouette.corner)
+  columns = silhouette.columns
+  fold_one(across, columns, row_pixels, corner.columns, columns.start)
+  fold_one(across, columns, row_pixels, corner.columns, columns.end - 1)
+  fold_one(across, columns, row_pixels, corner.columns, across.innermost(columns, 1))
+  fold_one(down, silhouette.rows, 1, corner.rows, rows.start)
+  fold_one(down, silhouette.rows, 1, corner.rows, rows.end - 1)
+  fold_one(down, silhouette.rows, 1, corner.rows, down.innermost(rows, 1))
+}
+
+// A pixel is no stronger than one in the corner that's at least as far in.
+proof fn is_weaker(silhouette: Silhouette, x: Int, y: Int, inner_x: Int, inner_y: Int) {
+  require silhouette.is_plain()
+  require silhouette.across.place(x) <= inner_x, silhouette.across.is_folded(inner_x)
+  require silhouette.down.place(y) <= inner_y, silhouette.down.is_folded(inner_y)
+  claim silhouette.strength(x, y) <= silhouette.strength(inner_x, inner_y)
+
+  (card, softness) = (silhouette.shape.card, silhouette.shape.softness)
+  (folded_x, folded_y) = (silhouette.across.place(x), silhouette.down.place(y))
+  strength.strength_repeats(card, softness, x, y, folded_x, folded_y)
+  strength.strength_grows_inward(card, softness, folded_x, folded_y, inner_x, inner_y)
+}
+
+// The 16 strengths from a wanted pixel on are side by side in the corner, and reversed if they were
+// folded.
+internal proof fn find_run(silhouette: Silhouette, x: Int, y: Int, k: Int) {
+  require silhouette.is_plain(), 0 <= k < row_pixels
+  require silhouette.columns.start <= x < silhouette.columns.end,
+    silhouette.rows.start <= y < silhouette.rows.end
+
+  spec corner = silhouette.corner
+  spec folded = silhouette.across.run_place(x, row_pixels)
+  spec left = folded - corner.columns.start
+  spec step = if folded == x { k } else { row_pixels - 1 - k }
+
+  claim left >= 0,
+    silhouette.row_start(y) >= 0,
+    silhouette.row_start(y) + left + row_pixels <= corner.bytes.size
+  claim corner.bytes[silhouette.row_start(y) + left + step] == silhouette.strength(x + k, y)
+
+  folded_y = silhouette.down.place(y)
+  fold_one(silhouette.across, silhouette.columns, row_pixels, corner.columns, x)
+  fold_one(silhouette.down, silhouette.rows, 1, corner.rows, y)
+  find_byte(corner, folded + step, folded_y)
+  unfold silhouette.row_start(y)
+  strength.strength_repeats(
+    silhouette.shape.card,
+    silhouette.shape.softness,
+    x + k,
+    y,
+    folded + step,
+    folded_y,
+  )
+}
+
+// Where a row starts in the corner's bytes, once it's folded.
+internal spec fn Silhouette.row_start(self, y: Int) -> Int {
+  opaque
+
+  (@down.place(y) - @corner.rows.start) * @corner.stride
 }
 
 // Returns the card's coverage of some of its own columns and rows.
