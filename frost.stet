@@ -60,6 +60,9 @@ pub spec fn Image.is_flat(self) -> Bool {
 
 // Blurs the whole image, as if there were a mirror along each border.
 pub fn Image.blur(edit self, softness: u8) {
+  claim never panics
+  claim terminates
+
   // Every pixel matches the plain version.
   claim @width == old @width and @height == old @height
   claim every y in 0..@height {

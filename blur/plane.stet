@@ -20,7 +20,10 @@ pub data Layout { left: Size, width: Size, height: Size, stride: Size }
 pub data Spot { x: Size, y: Size, width: Size, height: Size }
   where width <= row_pixels and height <= row_pixels
 
-pub spec fn Spot.fits(self, stride: Int) -> Bool { @width > 0 and 4 * (@x + @width) <= stride }
+// Whether the spot has some pixels, and its rows make up a band of `size` bytes.
+pub spec fn Spot.fits(self, size: Int, stride: Int) -> Bool {
+  @width > 0 and @height > 0 and 4 * (@x + @width) <= stride and size == @height * stride
+}
 
 pub spec fn Spot.has(self, site: Site) -> Bool {
   @x <= site.x < @x + @width and @y <= site.y < @y + @height and 0 <= site.channel < 4
@@ -47,7 +50,7 @@ pub trait Finish {
 
   // Takes a tile of those, still transposed, along with the whole of the rows that it belongs in.
   put(self, turned: Tile, spot: Spot, edit band: [u8], stride: Size) uses nothing
-    proved require spot.fits(stride)
+    proved require spot.fits(band.size, stride)
     claim every j in 0..band.size {
       site = site_of(j, stride, spot.y)
       band[j]
@@ -324,7 +327,7 @@ pub spec fn is_copied(turned: Tile, spot: Spot, before: [u8], after: [u8], strid
 }
 
 pub inline fn copy_tile(turned: Tile, spot: Spot, edit band: [u8], stride: Size) {
-  proved require spot.fits(stride)
+  proved require spot.fits(band.size, stride)
   claim is_copied(turned, spot, old band, band, stride)
 
   if spot.width == row_pixels and spot.height == row_pixels {
@@ -369,7 +372,7 @@ spec fn has_first_rows(turned: Tile, before: [u8], after: [u8], stride: Int, cou
 }
 
 simd fn copy_partial_tile(turned: Tile, spot: Spot, edit band: [u8], stride: Size) {
-  proved require spot.fits(stride)
+  proved require spot.fits(band.size, stride)
   claim is_copied(turned, spot, old band, band, stride)
 
   tile = transpose.tile(turned)
@@ -444,6 +447,7 @@ simd fn blur_band<F: Finish>(
 
     var wanted_soon = 4 * spot.x + 2 * lanes - 1
     for i in 0..spot.width {
+      invariant wanted_soon == 4 * spot.x + 2 * lanes - 1 + i * layout.stride
       invariant is_sliding(sums, history, reader, Track {
         lines: band_lines,
         softness,

@@ -140,6 +140,7 @@ pub inline fn change_rows<C: RowChange>(
   change: C,
 ) {
   require count <= row_pixels
+  proved require bytes.size == count * stride
 
   // The change has to keep the bytes by which a row overhangs the picture's right side.
   proved require stays_in_rows(change, first, stride, count)

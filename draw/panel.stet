@@ -161,7 +161,7 @@ inline fn tinted(blurred: Unpacked, ink: Half, alpha: u8) -> Unpacked {
 // Lays a transposed tile of glass over its rows, as far as the card covers them. The spot counts
 // from row `top`.
 inline fn lay_tile(turned: Tile, spot: Spot, edit band: [u8], stride: Size, top: Size, card: Card) {
-  proved require spot.fits(stride)
+  proved require spot.fits(band.size, stride)
   claim is_laid(turned, spot, old band, band, stride, top, card)
 
   (columns, rows) = spans(spot, top)
@@ -180,7 +180,7 @@ simd fn lay_corner_tile(
   top: Size,
   card: Card,
 ) {
-  proved require spot.fits(stride)
+  proved require spot.fits(band.size, stride)
   claim is_laid(turned, spot, old band, band, stride, top, card)
 
   glass = transpose.tile(turned)
