@@ -116,6 +116,9 @@ proof fn flat_is_unchanged(image: Image, softness: u8, at: Int) {
 // Blurs what's beneath the card, and lays the tint over it. The blur reads only the part of the
 // card's rectangle that's in the image, as if there were a mirror along each side of that.
 pub fn Image.frost_panel(edit self, card: Card, frost: Frost) {
+  claim never panics
+  claim terminates
+
   // No pixel outside the card changes.
   claim @width == old @width and @height == old @height
   claim every y in 0..@height {

@@ -42,6 +42,9 @@ pub trait Finish {
   // What `put` makes of a byte, given the tile's.
   spec laid(self, site: Site, under: u8, over: u8) -> u8
 
+  // Whether `put` may be given a tile that starts at a pixel.
+  spec accepts(self, x: Int, y: Int) -> Bool
+
   // Changes a run of blurred pixels.
   recolor(self, blurred: Unpacked) -> Unpacked uses nothing
     claim every k in 0..lanes {
@@ -50,7 +53,7 @@ pub trait Finish {
 
   // Takes a tile of those, still transposed, along with the whole of the rows that it belongs in.
   put(self, turned: Tile, spot: Spot, edit band: [u8], stride: Size) uses nothing
-    proved require spot.fits(band.size, stride)
+    proved require spot.fits(band.size, stride), @accepts(spot.x, spot.y)
     claim every j in 0..band.size {
       site = site_of(j, stride, spot.y)
       band[j]
@@ -62,12 +65,19 @@ pub trait Finish {
     }
 }
 
+pub spec fn Layout.suits<F: Finish>(self, finish: F) -> Bool {
+  every x in @left..@left + @width {
+    every y in 0..@height { finish.accepts(x, y) }
+  }
+}
+
 // Puts the blurred pixels in place of the picture's.
 pub data Overwrite {}
 
 pub Overwrite is Finish {
   spec fn recolored(self, _channel: Int, blurred: u8) -> u8 { blurred }
   spec fn laid(self, _site: Site, _under: u8, over: u8) -> u8 { over }
+  spec fn accepts(self, _x: Int, _y: Int) -> Bool { true }
 
   inline fn recolor(self, blurred: Unpacked) -> Unpacked { blurred }
 
@@ -85,6 +95,7 @@ pub fn blur<F: Finish>(
   slab_bytes: Size = 8 << 20,
 ) {
   require pixels.size == layout.height * layout.stride, slab_bytes > 0
+  proved require layout.suits(finish)
   claim Picture { pixels: old pixels, layout, softness }.is_finished(
     finish,
     old pixels,
@@ -293,6 +304,7 @@ fn blur_bands<F: Finish>(
   finish: F,
   rows: ProofOnly<Rows>,
 ) {
+  proved require layout.suits(finish)
   proved require rows.are_turned(strips, layout, softness, top),
     slab.size == (rows.bottom - top) * layout.stride
   claim rows.picture.is_finished(finish, old slab, slab, top, slab.size)
@@ -413,7 +425,7 @@ simd fn blur_band<F: Finish>(
   finish: F,
   rows: ProofOnly<Rows>,
 ) {
-  proved require rows.are_turned(strips, layout, softness, slab_top)
+  proved require layout.suits(finish), rows.are_turned(strips, layout, softness, slab_top)
   proved require top % row_pixels == 0, slab_top + top < rows.bottom
   proved require band.size == min(row_pixels, layout.height - slab_top - top) * layout.stride
   claim rows.picture.is_finished(finish, old band, band, slab_top + top, band.size)

@@ -84,6 +84,7 @@ pub inline fn narrow(wide: Wide) -> Row {
 
 // Returns `value` in the lanes of the first `count` pixels, and 0 in the rest.
 pub inline fn first_pixels(count: Int, value: u16) -> Half {
+  proved require 0 <= count <= row_pixels
   claim every k in 0..32 {
     result[k] == if k < 2 * count { value } else { 0 }
   }

@@ -66,6 +66,11 @@ internal fn Card.straight_rows(self) -> Span {
   Span { start: @y + @radius(), end: @y + @height - @radius() }
 }
 
+// Whether a pixel is in the card's rectangle.
+internal spec fn Card.encloses(self, x: Int, y: Int) -> Bool {
+  @x <= x < @x + @width and @y <= y < @y + @height
+}
+
 // Whether a pixel is in the card's rectangle, with its center less than half a pixel outside any
 // corner's arc. Lengths here are in half pixels.
 pub spec fn Card.touches(self, x: Int, y: Int) -> Bool {
@@ -96,6 +101,8 @@ pub spec fn Card.plain_coverage(self, x: Int, y: Int) -> u8 {
 // Returns how much of a pixel the card covers, from 0 for none to 255 for all. In a corner, that
 // falls evenly as the pixel's center goes from half a pixel inside the arc to half a pixel outside.
 pub fn Card.coverage(self, x: Int, y: Int) -> u8 {
+  claim never panics
+  claim terminates
   claim result == @plain_coverage(x, y)
   claim @touches(x, y) or result == 0
 

@@ -56,6 +56,10 @@ pub inline fn blank() -> Mask { [[u16(0); 32]; row_pixels] }
 // Writes the coverage of a tile that meets the card's rectangle. Columns past the tile's get 0.
 internal simd fn fill(edit mask: Mask, card: Card, columns: Span, rows: Span) {
   require columns.size() <= row_pixels, rows.size() <= row_pixels
+  proved require columns.size() > 0, rows.size() > 0
+  proved require columns.meets(card.columns()), rows.meets(card.rows())
+  claim never panics
+  claim terminates
   claim every i in 0..rows.size() { is_mask_row(mask[i], card, columns, rows.start + i) }
 
   if card.radius() > largest_tabled_radius {
@@ -104,6 +108,7 @@ internal simd fn fill(edit mask: Mask, card: Card, columns: Span, rows: Span) {
 // rest, most rows.
 fn fill_without_table(edit mask: Mask, card: Card, columns: Span, rows: Span) {
   require columns.size() <= row_pixels, rows.size() <= row_pixels
+  proved require columns.size() > 0, rows.size() > 0
   claim every i in 0..rows.size() { is_mask_row(mask[i], card, columns, rows.start + i) }
 
   (inner_x, outer_x) = innermost_and_outermost(columns, card.columns())
@@ -151,6 +156,7 @@ fn fill_without_table(edit mask: Mask, card: Card, columns: Span, rows: Span) {
 
 // Returns the columns or rows of a tile that are nearest to and farthest from a side's middle.
 fn innermost_and_outermost(tile: Span, side: Span) -> (Int, Int) {
+  proved require tile.size() > 0
   claim every at in tile.start..tile.end {
     side.is_nearer(result.0, at) and side.is_nearer(at, result.1)
   }

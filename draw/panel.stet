@@ -80,6 +80,7 @@ pub fn draw(edit pixels: [u8], width: Size, height: Size, card: Card, frost: Fro
 fn draw_band(edit band: [u8], stride: Size, columns: Span, rows: Span, card: Card, frost: Frost) {
   require band.size == rows.size() * stride, 0 <= rows.start < rows.end <= 1 << 56
   require 0 <= columns.start < columns.end, 4 * columns.end <= stride
+  proved require card.columns().holds(columns), card.rows().holds(rows)
 
   spec picture = beneath(old band, stride, columns, rows, frost.softness)
 
@@ -130,6 +131,8 @@ Glass is Finish {
     mixed(under, over, @card.plain_coverage(site.x, @top + site.y))
   }
 
+  spec fn accepts(self, x: Int, y: Int) -> Bool { @card.encloses(x, @top + y) }
+
   inline fn recolor(self, blurred: Unpacked) -> Unpacked { tinted(blurred, @ink, @tint.alpha) }
 
   inline fn put(self, turned: Tile, spot: Spot, edit band: [u8], stride: Size) {
@@ -161,7 +164,7 @@ inline fn tinted(blurred: Unpacked, ink: Half, alpha: u8) -> Unpacked {
 // Lays a transposed tile of glass over its rows, as far as the card covers them. The spot counts
 // from row `top`.
 inline fn lay_tile(turned: Tile, spot: Spot, edit band: [u8], stride: Size, top: Size, card: Card) {
-  proved require spot.fits(band.size, stride)
+  proved require spot.fits(band.size, stride), card.encloses(spot.x, top + spot.y)
   claim is_laid(turned, spot, old band, band, stride, top, card)
 
   (columns, rows) = spans(spot, top)
@@ -180,7 +183,7 @@ simd fn lay_corner_tile(
   top: Size,
   card: Card,
 ) {
-  proved require spot.fits(band.size, stride)
+  proved require spot.fits(band.size, stride), card.encloses(spot.x, top + spot.y)
   claim is_laid(turned, spot, old band, band, stride, top, card)
 
   glass = transpose.tile(turned)
@@ -242,6 +245,9 @@ fn paint_band(edit band: [u8], stride: Size, columns: Span, rows: Span, card: Ca
   proved require 0 <= columns.start < columns.end,
     4 * columns.end <= stride,
     band.size == rows.size() * stride
+  proved require card.columns().holds(columns), card.rows().holds(rows), rows.size() > 0
+  claim never panics
+  claim terminates
   claim every j in 0..band.size {
     band[j] == painted(
       card,
@@ -275,8 +281,11 @@ simd fn paint_rows(
   card: Card,
   tint: Color,
 ) {
-  proved require 0 <= columns.start, 4 * columns.end <= stride, rows.size() <= row_pixels
+  proved require 0 <= columns.start, 4 * columns.end <= stride, 0 < rows.size() <= row_pixels
   proved require stride > 0, band.size == rows.size() * stride
+  proved require card.columns().holds(columns), card.rows().holds(rows)
+  claim never panics
+  claim terminates
   claim every j in 0..band.size {
     band[j] == painted(
       card,
