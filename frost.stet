@@ -147,6 +147,9 @@ pub fn Image.frost_panel(edit self, card: Card, frost: Frost) {
 // Draws the card's blurred silhouette in the shadow's color. What the card itself covers is left
 // alone, so that the shadow doesn't show through a frosted card.
 pub fn Image.cast_shadow(edit self, card: Card, shadow: Shadow) {
+  claim never panics
+  claim terminates
+
   // No pixel changes that the card covers fully, or that's beyond the shadow's reach.
   claim @width == old @width and @height == old @height
   claim every y in 0..@height {

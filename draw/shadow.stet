@@ -172,6 +172,9 @@ fn Caster.shade_band(self, edit band: [u8], rows: Span) {
   spec right = @silhouette.columns.end + @shadow.offset_x
 
   proved require @is_ready(), @has_band(band, rows)
+  proved require @stride <= 1 << 48  // A row fits in a list, even if this band has none.
+  claim never panics
+  claim terminates
   claim @has_shaded(old band, band, band.size, rows.start, left, right)
 
   hidden = @card.columns().inside(@columns()).size() * @card.rows().inside(rows).size()

@@ -20,7 +20,7 @@ import ./strength { half_blurred, strength_at }
 internal data Fold { side: Span, level: Place }
 
 // Returns where a run of `size` columns or rows starts in the mirror image.
-internal fn Fold.mirrored(self, start: Int, size: Int) -> Int {
+internal fn Fold.mirrored(self, start: Place, size: Size) -> Int {
   @side.start + @side.end - start - size
 }
 
@@ -35,7 +35,7 @@ internal spec fn Fold.run_place(self, start: Int, size: Int) -> Int {
 
 internal spec fn Fold.place(self, at: Int) -> Int { @run_place(at, 1) }
 
-internal fn Fold.folded(self, start: Int, size: Int) -> Int {
+internal fn Fold.folded(self, start: Place, size: Size) -> Int {
   claim result == @run_place(start, size)
 
   min(min(start, @mirrored(start, size)), @level)
@@ -78,7 +78,13 @@ internal fn Fold.all_folded(self, starts: Span, size: Int) -> Span {
 // A byte for each of the columns in each of the rows, padded to whole vectors and blocks.
 internal data Patch { bytes: List<u8>, stride: Size, columns: Span, rows: Span }
 
+// The longest side of a card, with room at each end for the softest blur's reach and a tile.
+const longest_side = (1 << 31) + 2 * (3 * 127 + row_pixels)
+
 fn Patch.new(columns: Span, rows: Span) -> Patch {
+  proved require columns.size() <= longest_side, rows.size() <= longest_side
+  claim never panics
+  claim terminates
   claim result.spans(columns, rows)
 
   stride = columns.size().round_up(lanes)
@@ -575,6 +581,9 @@ fn blur_and_turn(patch: Patch, fold: Fold, wanted: Span, softness: u8) -> Patch 
   proved require patch.spans(patch.columns, patch.rows),
     fold.has_sources(wanted, softness, patch.rows),
     wanted.size() > 0
+  proved require patch.columns.size() <= longest_side, wanted.size() <= longest_side
+  claim never panics
+  claim terminates
   claim result.spans(wanted, patch.columns)
   claim every x in patch.columns.start..patch.columns.end {
     every y in wanted.start..wanted.end {
