@@ -25,6 +25,8 @@ pub data Image { width: Size, height: Size, pixels: List<u8> }
   where pixels.size == 4 * width * height
 
 pub fn Image.filled(width: Size, height: Size, color: Color) -> Image {
+  claim result.width == width, result.height == height, result.is_flat()
+
   pixel = color.opaque().map(channel => paint.mix(0, channel, color.alpha))
   Image { width, height, pixels: List.filled_by(4 * width * height, i => pixel[i % 4]) }
 }
