@@ -5,6 +5,7 @@ import /tests/plain
 type Cycle { rows: List<Row>, taken: Size = 0 }
 
 Cycle is Source {
+  // The trait asks for these four, but only proofs use them.
   spec fn is_ready(self) -> Bool { false }
   spec fn lines(self) -> Lines { Lines { each: [] } }
   spec fn position(self) -> Int { @taken }
