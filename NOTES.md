@@ -10,8 +10,9 @@
 1. Every pixel matches a plain version that adds up each window afresh and rounds the same way.
 2. Blurring an image of one flat color leaves it unchanged, right up to the borders.
 3. Frosting a panel never alters a pixel outside it, even in its rounded corners.
-4. A card may be empty or huge, and lie partly or wholly off the screen, without a crash.
-5. A few dozen screens of about two million pixels render in seconds.
+4. A shadow never alters a pixel that its card covers fully, or one beyond its blur's reach.
+5. A card may be empty or huge, and lie partly or wholly off the screen, without a crash.
+6. A few dozen screens of about two million pixels render in seconds.
 
 ## Other rules
 - A corner radius beyond half of a card's shorter side counts as that half, rounded down.

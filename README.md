@@ -59,6 +59,8 @@ and screen are 75 MB. `odd` times tiny and unusual calls.
 - **Softness** runs from 0 to 255. Like a CSS box-shadow's blur radius, it's about twice the standard
   deviation in pixels. An odd softness s gives boxes of widths s, s and s, and an even one gives
   s - 1, s + 1 and s + 1. The exceptions are 0, which doesn't blur, and 1, which gives 3, 1 and 1.
+- **Reach.** Each box carries a color half of its width, rounded down. So a blur reaches about 1.5
+  times its softness in each direction, and at most 381 pixels.
 - **Rounding.** The three boxes run down the columns, and then along the rows. Each box's mean is
   rounded to the nearest byte, and so is each mix of two colors.
 - **Borders** are mirrors, which repeat the edge pixel: `c b a | a b c`. For a panel, they're the
@@ -79,25 +81,53 @@ and screen are 75 MB. `odd` times tiny and unusual calls.
 - draw/panel.stet and draw/shadow.stet draw in tiles of 16 x 16. They skip the blur under an opaque
   tint, and the fringe of a shadow that's too faint to change a pixel.
 
+Most of the source is proofs. `stet doc FILE --code` prints a file without them.
+
 ## What's proved, and what's tested
 
-Proved:
-- The multiply and shift that stand in for division give the rounded mean, for every box and every
-  sum. That the running sums are right is only tested.
-- A mix of two bytes is their weighted mean, rounded to the nearest. So it lies between them, and is
-  exactly one of them at a weight of 0 or 255.
-- `card.coverage` is 0 outside the card's rectangle, and where a pixel's center is half a pixel or
-  more outside a corner's arc. That the effects' table gives the same coverage is only tested.
+Proved, for every image, card, color and softness. These claims are on the calls themselves, in
+frost.stet:
+- Every pixel of a blur, a frosted panel and a shadow matches a plain version that adds up each
+  window afresh, with no limit on a sum.
+- `blur` leaves an image of one flat color unchanged, right up to the borders.
+- Frosting changes no pixel outside its card. That's any pixel outside the rectangle, or whose center
+  is half a pixel or more outside a corner's arc.
+- A shadow changes no pixel that its card covers fully, and none beyond the blur's reach of the card's
+  rectangle, once the offsets have moved that.
+- `blur`, `frost_panel` and `cast_shadow` always end, and never panic.
+
+The shortcuts that those rest on are proved too:
+
+| What | Where |
+|-|-|
+| Each running sum is its window's sum plus a fixed bias for rounding, so none wraps | `Slider.is_in_step` in blur/slider.stet |
+| The multiply and shift give the mean, rounded to the nearest | `means_are_exact` in blur/boxes.stet |
+| A mix of two bytes is their weighted mean, rounded to the nearest | `mix_lane` in draw/paint.stet |
+| The columns that are drawn without a mask, or that a shadow skips, are fully covered | `Card.solid_columns` in draw/card.stet |
+| A tile's mask is the card's coverage, whether it comes from the table or from two pixels | `fill` in draw/masks.stet |
+| Coverage never falls toward a card's middle | `coverage_grows_inward` in draw/card.stet |
+| Nor does a shadow's strength, so its faint fringe can be skipped | `strength_grows_inward` in draw/strength.stet |
+| The rest of a shadow repeats its top left corner | `strength_repeats` in draw/strength.stet |
+
+Where the proofs stop:
+- Their plain version is a definition, which could itself be wrong. It's `Line.at` in blur/lines.stet,
+  `Picture.blurred` in blur/plane.stet, `Card.plain_coverage` in draw/card.stet, `frosted` in
+  draw/panel.stet and `shaded` in draw/shadow.stet. It shares with the real code the few lines that
+  limit a corner's radius and clip a card to the image.
+- They're about the source, and not the vector instructions or threads that it's compiled to.
+- They say nothing about time, or about running out of memory.
 
 Only tested:
-- Frosting changes none of those pixels outside the card. That was proved before the package was
-  tuned. Its three claims, in frost.stet and draw/panel.stet, are now marked `tested`.
-- Every pixel of a blur, a panel and a shadow matches tests/plain.stet, which adds up each window
-  afresh. That's tried on generated images and cards, and in optimized builds at every softness and
-  on whole screens, with AVX-512 allowed and without.
+- That the results follow "The exact rules" above. tests/plain.stet is a second plain version, written
+  from those, which shares no code with the package or its proofs. Every pixel is compared with it on
+  generated images and cards, and in optimized builds at every softness and on whole screens, with
+  AVX-512 allowed and without. Those builds also blur every flat value across several strips, bands
+  and slabs.
+- A blurred edge is close to a Gaussian's.
+- Clear frost leaves a flat color unchanged, and panels and shadows keep pixels premultiplied.
+- The demo's 36 screens take under 10 s on one core, and the three that it saves are the same on many.
 - The benchmark's screens have the same checksum as they did before tuning.
-- Blurring a flat color leaves it unchanged. That's tried for every byte value at every softness.
-- No card makes a call panic, and a blurred edge is close to a Gaussian's.
 
 Checked at run time, with a panic: an image has 4 * width * height bytes, a card's numbers and a
-shadow's offsets fit in signed 32 bits, and `pixel` is given a place in the image.
+shadow's offsets fit in signed 32 bits, no size or radius is negative, and `pixel` is given a place in
+the image.
