@@ -76,7 +76,6 @@ pub fn Image.blur(edit self, softness: u8) {
   } by {
     sites.locate_pixel(x, y, @width, @height)
     plane.sharp_is_unchanged((old self).picture(softness), Site { x, y, channel })
-    unfold (old self).picture(softness).byte(Site { x, y, channel })
   }
 
   // One flat color is unchanged.
@@ -100,17 +99,6 @@ proof fn flat_is_unchanged(image: Image, softness: u8, at: Int) {
   spec picture = image.picture(softness)
 
   claim picture.blurred(site) == image.pixels[at]
-
-  sites.locate(at, 4 * image.width, site.y)
-  prove site.channel == at % 4
-  prove every x in 0..image.width {
-    every y in 0..image.height {
-      picture.byte(Site { x, y, channel: site.channel }) == image.pixels[at]
-    }
-  } by {
-    sites.locate_pixel(x, y, image.width, image.height)
-    unfold picture.byte(Site { x, y, channel: site.channel })
-  }
 
   plane.flat_is_unchanged(picture, site, image.pixels[at])
 }

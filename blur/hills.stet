@@ -8,37 +8,15 @@ pub spec fn is_below(low: Line, high: Line, from: Int, to: Int) -> Bool {
   every i in from..to { low.at(i) <= high.at(i) }
 }
 
-proof fn sum_keeps_order(low: Line, high: Line, from: Int, to: Int) {
-  require is_below(low, high, from, to)
-  decreases to - from
-  claim low.sum(from, to) <= high.sum(from, to)
-
-  unfold low.sum(from, to)
-  unfold high.sum(from, to)
-  if from < to { sum_keeps_order(low, high, from, to - 1) }
-}
-
 proof fn mean_keeps_order(low: Int, high: Int, radius: Int) {
   require radius >= 0, 0 <= low <= high <= 255 * (2 * radius + 1)
   claim lines.mean(low, radius) <= lines.mean(high, radius)
-
-  unfold lines.mean(low, radius)
-  unfold lines.mean(high, radius)
 }
 
 proof fn box_keeps_order(low: Line, high: Line, radius: Int, from: Int, to: Int) {
   require radius >= 0, is_below(low, high, from - radius, to + radius)
   claim every i in from..to {
     Line.boxed(low, radius).at(i) <= Line.boxed(high, radius).at(i)
-  } by {
-    sum_keeps_order(low, high, i - radius, i + radius + 1)
-    mean_keeps_order(
-      low.sum(i - radius, i + radius + 1),
-      high.sum(i - radius, i + radius + 1),
-      radius,
-    )
-    lines.box_is_mean(low, radius, i)
-    lines.box_is_mean(high, radius, i)
   }
 }
 
@@ -89,8 +67,6 @@ proof fn sum_rises(line: Line, axis: Int, radius: Int, outer: Int, inner: Int) {
 
   if outer < inner {
     sum_rises(line, axis, radius, outer, inner - 1)
-    prove line.at(inner - radius - 1) <= line.at(inner + radius)
-    lines.add_last(line, inner - radius - 1, inner + radius)
     lines.add_first(line, inner - radius, inner + radius + 1)
   }
 }

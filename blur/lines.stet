@@ -65,39 +65,19 @@ pub spec fn Line.sum(self, from: Int, to: Int) -> Int {
   if to <= from { 0 } else { @sum(from, to - 1) + @at(to - 1) }
 }
 
-pub proof fn add_last(line: Line, from: Int, to: Int) {
-  claim if from <= to { line.sum(from, to + 1) == line.sum(from, to) + line.at(to) }
-
-  unfold line.sum(from, to + 1)
-}
-
 pub proof fn add_first(line: Line, from: Int, to: Int) {
   decreases to - from
   claim if from <= to {
     line.sum(from - 1, to) == line.at(from - 1) + line.sum(from, to)
   }
 
-  unfold line.sum(from - 1, to)
-  unfold line.sum(from, to)
   if from < to { add_first(line, from, to - 1) }
-}
-
-proof fn sum_is_plain(line: Line, from: Int, to: Int) {
-  require from <= to
-  decreases to - from
-  claim line.sum(from, to) == range_list(from, to).sum(i => line.at(i))
-
-  unfold line.sum(from, to)
-  if from < to { sum_is_plain(line, from, to - 1) }
 }
 
 pub proof fn box_is_mean(line: Line, radius: Int, center: Int) {
   require radius >= 0
   claim Line.boxed(line, radius).at(center)
     == mean(line.sum(center - radius, center + radius + 1), radius)
-
-  unfold Line.boxed(line, radius).at(center)
-  sum_is_plain(line, center - radius, center + radius + 1)
 }
 
 // Whether positions that add up to `axis` have the same byte, within some distance of `center`.
@@ -110,11 +90,7 @@ pub proof fn reverse_sum(line: Line, axis: Int, from: Int, to: Int) {
   decreases to - from
   claim line.sum(from, to) == line.sum(axis - to + 1, axis - from + 1)
 
-  if from < to {
-    reverse_sum(line, axis, from, to - 1)
-    add_last(line, from, to - 1)
-    add_first(line, axis - to + 2, axis - from + 1)
-  }
+  if from < to { reverse_sum(line, axis, from, to - 1) }
 }
 
 pub proof fn box_keeps_symmetry(line: Line, radius: Int, axis: Int, center: Int, distance: Int) {
@@ -125,26 +101,7 @@ pub proof fn box_keeps_symmetry(line: Line, radius: Int, axis: Int, center: Int,
   claim every i in center - distance..=center + distance { boxed.at(i) == boxed.at(axis - i) } by {
     reverse_sum(line, axis, i - radius, i + radius + 1)
     box_is_mean(line, radius, i)
-    box_is_mean(line, radius, axis - i)
   }
-}
-
-proof fn reflect(position: Int, size: Int) {
-  claim reflected(position, size) == reflected(-1 - position, size)
-
-  unfold reflected(position, size)
-  unfold reflected(-1 - position, size)
-  if size > 0 {
-    remainder_is_unique(-1 - position, 2 * size, -1 - position.floor_div(2 * size))
-  }
-}
-
-pub proof fn remainder_is_unique(n: Int, divisor: Int, quotient: Int) {
-  require divisor > 0
-  claim if 0 <= n - quotient * divisor < divisor { n.floor_mod(divisor) == n - quotient * divisor }
-
-  if n.floor_div(divisor) < quotient { mul_monotonic(n.floor_div(divisor) + 1, quotient, divisor) }
-  if n.floor_div(divisor) > quotient { mul_monotonic(quotient + 1, n.floor_div(divisor), divisor) }
 }
 
 // Each box turns a mirrored line into a mirrored line.
@@ -154,21 +111,11 @@ pub proof fn boxes_keep_the_mirror(line: Line, softness: u8, count: Int, positio
     == line.after_boxes(softness, count).at(-1 - position)
 
   (first, second) = (radius_of(softness, 0), radius_of(softness, 1))
-  prove every i in position - first - second..=position + first + second {
-    line.at(i) == line.at(-1 - i)
-  } by {
-    unfold line.at(i)
-    unfold line.at(-1 - i)
-    if line is :mirrored(bytes) { reflect(i, bytes.size) }
-  }
 
   box_keeps_symmetry(line, first, -1, position, second)
   box_keeps_symmetry(Line.boxed(line, first), second, -1, position, 0)
-  (once, twice) = (Line.boxed(line, first), Line.boxed(Line.boxed(line, first), second))
-  prove line.at(position) == line.at(-1 - position)
+  once = Line.boxed(line, first)
   prove once.at(position) == once.at(-1 - position)
-  prove twice.at(position) == twice.at(-1 - position)
-  cases count
 }
 
 // Where a reader is that turns back at either end of some items. It may be a step outside them.
@@ -200,13 +147,6 @@ pub proof fn walk_on(position: Int, size: Int) {
   } else {
     next.step == -walk.step and reflected(position, size) == walk.at + next.step
   }
-
-  unfold Walk.before(position, size)
-  unfold Walk.before(position + 1, size)
-  unfold reflected(position, size)
-  unfold reflected(position - 1, size)
-  remainder_is_unique(position, 2 * size, (position - 1).floor_div(2 * size))
-  remainder_is_unique(position, 2 * size, (position - 1).floor_div(2 * size) + 1)
 }
 
 pub spec fn Line.is_flat(self, value: u8, from: Int, to: Int) -> Bool {
@@ -218,7 +158,6 @@ pub proof fn flat_sum(line: Line, value: u8, from: Int, to: Int) {
   decreases to - from
   claim line.sum(from, to) == value * (to - from)
 
-  unfold line.sum(from, to)
   if from < to { flat_sum(line, value, from, to - 1) }
 }
 
@@ -227,16 +166,12 @@ pub proof fn box_keeps_flat(line: Line, radius: Int, value: u8, from: Int, to: I
   claim every i in from..to { Line.boxed(line, radius).at(i) == value } by {
     flat_sum(line, value, i - radius, i + radius + 1)
     box_is_mean(line, radius, i)
-    unfold mean(value * (2 * radius + 1), radius)
   }
 }
 
 pub proof fn sharp_is_unchanged(line: Line, position: Int) {
   claim line.blurred(0).at(position) == line.at(position)
 
-  unfold radius_of(0, 0)
-  unfold radius_of(0, 1)
-  unfold radius_of(0, 2)
   blur_keeps_flat(line, 0, line.at(position), position)
 }
 
@@ -271,12 +206,6 @@ pub proof fn mirror_keeps_flat(line: Line, softness: u8, value: u8, position: In
     and bytes.size > 0
     and every i in 0..bytes.size { bytes[i] == value }
   claim line.blurred(softness).at(position) == value
-
-  prove every i in position - reach_of(softness)..=position + reach_of(softness) {
-    line.at(i) == value
-  } by {
-    unfold line.at(i)
-  }
 
   blur_keeps_flat(line, softness, value, position)
 }

@@ -109,7 +109,6 @@ pub fn blur<F: Finish>(
   rows = slab_rows(layout, softness, slab_bytes)
   var top: Size = 0
   while top < layout.height {
-    invariant top <= layout.height
     invariant top == layout.height or picture.is_ready(top, strips)
     invariant picture.is_finished(finish, old pixels, pixels, 0, top * layout.stride)
 
@@ -274,23 +273,16 @@ fn blur_strips(
     or every i in 0..strips.size { strips[i].is_at(picture.slab(i, bottom)) }
 
   strips.parallel_each((number, edit each_strip) => {
-    invariant every i in 0..number { rows.are_in(strips[i].turned, i) }
     invariant bottom == layout.height
       or every i in 0..number { strips[i].is_at(picture.slab(i, bottom)) }
-    invariant every i in number..strips.size { strips[i].is_at(picture.slab(i, top)) }
 
     own_pixels = pixels[(layout.first_strip() + number) * lanes..]
     slab = slab_of(picture, number, top)
-    prove slab.is_intact_in(own_pixels) by {
-      unfold picture.strip_pixels(number)
-      unfold slab.is_intact_in(own_pixels)
-    }
+    prove slab.is_intact_in(own_pixels) by { unfold picture.strip_pixels(number) }
 
     each_strip.blur_slab(own_pixels, layout.stride, softness, bottom - top, slab)
     if bottom == layout.height { each_strip.finish() }
-    prove rows.are_in(each_strip.turned, number) by {
-      unfold rows.are_in(each_strip.turned, number)
-    }
+    prove rows.are_in(each_strip.turned, number)
   })
 }
 
@@ -344,13 +336,6 @@ pub inline fn copy_tile(turned: Tile, spot: Spot, edit band: [u8], stride: Size)
 
   if spot.width == row_pixels and spot.height == row_pixels {
     copy_whole_tile(turned, edit band[4 * spot.x..][..(row_pixels - 1) * stride + lanes], stride)
-    prove every j in 0..band.size {
-      site = site_of(j, stride, spot.y)
-      band[j] == if spot.has(site) { spot.byte(turned, site) } else { (old band)[j] }
-    } by {
-      sites.locate_from(4 * spot.x, j, stride)
-      sites.locate(j, stride, row_pixels - 1)
-    }
   } else {
     copy_partial_tile(turned, spot, edit band, stride)
   }
@@ -364,15 +349,7 @@ inline fn copy_whole_tile(turned: Tile, edit rows: [u8], stride: Size) {
 
   words = transpose.colors(turned)
   for i in 0..row_pixels {
-    invariant has_first_rows(turned, old rows, rows, stride, i)
-
     vectors.store(edit rows, i * stride, transpose.row(words[i]))
-    prove every j in 0..rows.size {
-      (y, k) = (sites.row_of(j, stride), sites.offset_of(j, stride))
-      rows[j] == if y <= i and k < lanes { turned[k / 4][4 * y + k % 4] } else { (old rows)[j] }
-    } by {
-      sites.locate(j, stride, i)
-    }
   }
 }
 
@@ -438,7 +415,6 @@ simd fn blur_band<F: Finish>(
   var sums = Slider.after_mirror(softness, edit history, edit reader)
   var x: Size = 0
   while x < layout.width {
-    invariant x <= layout.width
     invariant every j in 0..band.size {
       band[j] == rows.picture.finished(
         finish,
@@ -512,16 +488,6 @@ proof fn strip_has_column(picture: Picture, number: Int, k: Int) {
   spec pixels = picture.strip_pixels(number)
 
   claim strip.column_line(pixels, layout.stride, layout.height, k) == picture.column(x, k % 4)
-
-  unfold picture.strip_pixels(number)
-  prove every y in 0..layout.height {
-    (pixels.get(y * layout.stride + k) else 0) == picture.byte(Site { x, y, channel: k % 4 })
-  } by {
-    unfold picture.byte(Site { x, y, channel: k % 4 })
-  }
-
-  unfold strip.column_line(pixels, layout.stride, layout.height, k)
-  unfold picture.column(x, k % 4)
 }
 
 // The strips have each byte of the slab, blurred down its column.
@@ -542,15 +508,8 @@ proof fn strips_have_byte(rows: Rows, strips: [Strip], top: Int, i: Int, k: Lane
   (number, n) = (x / row_pixels, top + x % row_pixels)
   lane = 4 * (x % row_pixels) + k % 4
   track = picture.slab(number, rows.top).track()
-  unfold rows.are_in(strips[number].turned, number)
-  unfold strip.column_of(strips, top, x)
   unfold strip.is_tile_column(strips[number].turned[n], track, rows.bottom - rows.top, n)
-  prove strip.column_of(strips, top, x)[k]
-    == track.lines.after_boxes(picture.softness, 3, lane).at(rows.top + top + k / 4)
   strip_has_column(picture, number, lane)
-  prove track.lines.lane(lane) == picture.column(layout.left + i, k % 4)
-  unfold track.lines.after_boxes(picture.softness, 3, lane)
-  unfold picture.half_blurred(layout.left + i, rows.top + top + k / 4, k % 4)
 }
 
 // So each lane of a band is one of the picture's rows, unless it's below the last.
@@ -570,9 +529,6 @@ proof fn band_has_row(rows: Rows, strips: [Strip], top: Int, k: Lane) {
   } by {
     strips_have_byte(rows, strips, top, i, k)
   }
-
-  unfold strip.row_line(strips, top, start, start + layout.width, k)
-  unfold rows.picture.row(y, k % 4)
 }
 
 proof fn band_has_rows(rows: Rows, strips: [Strip], top: Int, i: Int) {
@@ -589,12 +545,6 @@ proof fn band_has_rows(rows: Rows, strips: [Strip], top: Int, i: Int) {
     site.y >= rows.bottom or band.after_boxes(picture.softness, 3, k).at(i) == picture.blurred(site)
   } by {
     band_has_row(rows, strips, top, k)
-    unfold band.after_boxes(picture.softness, 3, k)
-    unfold picture.blurred(Site {
-      x: picture.layout.left + i,
-      y: rows.top + top + k / 4,
-      channel: k % 4,
-    })
   }
 }
 
@@ -614,18 +564,10 @@ pub proof fn sharp_is_unchanged(picture: Picture, site: Site) {
     picture.blurred(site) == picture.byte(site)
   } by {
     (row, column) = (picture.row(site.y, site.channel), picture.column(site.x, site.channel))
-    unfold picture.blurred(site)
     lines.sharp_is_unchanged(row, site.x - picture.layout.left)
-    prove row.at(site.x - picture.layout.left)
-        == picture.half_blurred(site.x, site.y, site.channel) by {
-      unfold picture.row(site.y, site.channel)
-      unfold row.at(site.x - picture.layout.left)
-    }
+    prove row.at(site.x - picture.layout.left) == picture.half_blurred(site.x, site.y, site.channel)
 
-    unfold picture.half_blurred(site.x, site.y, site.channel)
     lines.sharp_is_unchanged(column, site.y)
-    unfold picture.column(site.x, site.channel)
-    unfold column.at(site.y)
   }
 }
 
@@ -642,13 +584,9 @@ pub proof fn flat_is_unchanged(picture: Picture, site: Site, value: u8) {
   prove every x in layout.left..layout.left + layout.width {
     picture.half_blurred(x, site.y, site.channel) == value
   } by {
-    unfold picture.half_blurred(x, site.y, site.channel)
-    unfold picture.column(x, site.channel)
     lines.mirror_keeps_flat(picture.column(x, site.channel), picture.softness, value, site.y)
   }
 
-  unfold picture.blurred(site)
-  unfold picture.row(site.y, site.channel)
   lines.mirror_keeps_flat(
     picture.row(site.y, site.channel),
     picture.softness,

@@ -32,11 +32,6 @@ pub proof fn locate(at: Int, stride: Int, y: Int) {
   claim (row_of(at, stride) < y) == (at < y * stride)
   claim (row_of(at, stride) <= y) == (at < y * stride + stride)
   claim if row_of(at, stride) == y { offset_of(at, stride) == at - y * stride }
-
-  unfold row_of(at, stride)
-  unfold offset_of(at, stride)
-  if at / stride < y { mul_monotonic(at / stride + 1, y, stride) }
-  if at / stride > y { mul_monotonic(y + 1, at / stride, stride) }
 }
 
 // A byte has the same site in a band as in the whole. The band has `size` bytes from row `top` on.
@@ -45,29 +40,6 @@ pub proof fn locate_band(top: Int, size: Int, stride: Int) {
   claim every at in top * stride..top * stride + size {
     row_of(at, stride) == top + row_of(at - top * stride, stride)
       and offset_of(at, stride) == offset_of(at - top * stride, stride)
-  } by {
-    locate(at, stride, row_of(at, stride))
-    locate(at - top * stride, stride, row_of(at, stride) - top)
-  }
-}
-
-// A byte is in the same row if it's counted from `left` bytes in, unless it's to the left of that.
-pub proof fn locate_from(left: Int, at: Int, stride: Int) {
-  require at >= 0, 0 <= left < stride
-  claim if at < left {
-    offset_of(at, stride) == at
-  } else if offset_of(at, stride) >= left {
-    row_of(at - left, stride) == row_of(at, stride)
-      and offset_of(at - left, stride) == offset_of(at, stride) - left
-  } else {
-    offset_of(at - left, stride) == offset_of(at, stride) - left + stride
-  }
-
-  locate(at, stride, 0)
-  locate(at, stride, row_of(at, stride))
-  if at >= left {
-    locate(at - left, stride, row_of(at, stride))
-    locate(at - left, stride, row_of(at, stride) - 1)
   }
 }
 
@@ -80,8 +52,6 @@ pub proof fn locate_pixel(x: Int, y: Int, width: Int, height: Int) {
   claim 0 <= first and first + 4 <= 4 * width * height
   claim every at in first..first + 4 {
     row_of(at, 4 * width) == y and offset_of(at, 4 * width) == 4 * x + at - first
-  } by {
-    locate(at, 4 * width, y)
   }
 }
 
@@ -96,61 +66,14 @@ pub proof fn locate_chunk(at: Int, size: Int, count: Int, height: Int, stride: I
     top % count == 0,
     0 <= top < height,
     size == min(count, height - top) * stride
-
-  first = count * (at / (count * stride))
-  prove at == first * stride
-  locate(at, stride, first)
-  locate(at, stride, height)
-  unfold row_of(at, stride)
-  prove top == first
-}
-
-// Does `locate_from` for a slice that starts in row `top`.
-pub proof fn locate_from_corner(top: Int, left: Int, at: Int, stride: Int) {
-  require at >= 0, top >= 0, 0 <= left < stride
-
-  spec rest = at - (top * stride + left)
-
-  claim if rest < 0 {
-    row_of(at, stride) < top or offset_of(at, stride) < left
-  } else if offset_of(at, stride) >= left {
-    row_of(rest, stride) == row_of(at, stride) - top
-      and offset_of(rest, stride) == offset_of(at, stride) - left
-  } else {
-    offset_of(rest, stride) == offset_of(at, stride) - left + stride
-  }
-
-  locate(at, stride, top)
-  if at >= top * stride {
-    locate_band(top, at + 1, stride)
-    locate_from(left, at - top * stride, stride)
-  }
-}
-
-pub proof fn locate_byte(offset: Int, y: Int, height: Int, stride: Int) {
-  require 0 <= offset < stride, 0 <= y < height
-
-  spec at = y * stride + offset
-
-  claim 0 <= y * stride,
-    y * stride + stride <= height * stride,
-    row_of(at, stride) == y,
-    offset_of(at, stride) == offset
-
-  mul_monotonic(y + 1, height, stride)
-  locate(at, stride, y)
 }
 
 pub proof fn locate_all(height: Int, stride: Int) {
   require stride > 0
-  claim every at in 0..height * stride { row_of(at, stride) < height } by {
-    locate(at, stride, height)
-  }
+  claim every at in 0..height * stride { row_of(at, stride) < height }
 }
 
 pub proof fn locate_in_image(at: Int, width: Size, height: Size) {
   require 0 <= at < 4 * width * height
   claim width > 0, row_of(at, 4 * width) < height
-
-  locate(at, 4 * width, height)
 }

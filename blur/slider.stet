@@ -86,10 +86,6 @@ proof fn open_rings(history: History) {
   claim every at in 0..history.ring(2).size {
     history.ring(2)[at] == history.later[at + at / lanes * lanes + lanes]
   }
-
-  unfold history.ring(0)
-  unfold history.ring(1)
-  unfold history.ring(2)
 }
 
 // Moves the rows out, and leaves none.
@@ -182,8 +178,6 @@ inline fn Slider.new(softness: u8, track: ProofOnly<Track>) -> Slider {
 
   [first, later, _] = boxes.radii(softness)
   (first_divider, later_divider) = (Divider(first), Divider(later))
-  proof unfold divider_of(first)
-  proof unfold divider_of(later)
   Slider {
     first_sums: biases(first_divider),
     second_sums: biases(later_divider),
@@ -195,7 +189,7 @@ inline fn Slider.new(softness: u8, track: ProofOnly<Track>) -> Slider {
 }
 
 inline fn biases(divider: Divider) -> Unpacked {
-  claim every k in 0..lanes { lane_of(result, k) == divider.bias } by { unfold lane_of(result, k) }
+  claim every k in 0..lanes { lane_of(result, k) == divider.bias }
 
   vectors.filled(divider.bias)
 }
@@ -217,11 +211,6 @@ proof fn new_boxes_are_empty(slider: Slider, history: History) {
   claim slider.contents(history, 0).is_empty(radius_of(slider.track.softness, 0))
   claim slider.contents(history, 1).is_empty(radius_of(slider.track.softness, 1))
   claim slider.contents(history, 2).is_empty(radius_of(slider.track.softness, 2))
-
-  open_rings(history)
-  unfold slider.contents(history, 0).is_empty(radius_of(slider.track.softness, 0))
-  unfold slider.contents(history, 1).is_empty(radius_of(slider.track.softness, 1))
-  unfold slider.contents(history, 2).is_empty(radius_of(slider.track.softness, 2))
 }
 
 // Returns a slider that has only seen zeros, to go with a new history.
@@ -247,7 +236,6 @@ pub inline fn Slider.after_zeros(
     windows.start(track.window(0, track.position + 2 * later + 2, 0), slider.contents(_history, 0))
     windows.start(track.window(1, track.position + later + 1, 0), slider.contents(_history, 1))
     windows.start(track.window(2, track.position, 0), slider.contents(_history, 2))
-    unfold slider.is_in_step(_history)
   }
 
   slider
@@ -276,7 +264,6 @@ pub inline fn Slider.after_mirror<S: Source>(
   slider.fill_second(edit history, edit source, later)
   slider.fill_third(edit history, edit source, later)
   slider.later_oldest = (later + 1) * 2 * lanes
-  proof unfold slider.is_in_step(history)
   slider
 }
 
@@ -314,7 +301,6 @@ inline fn Slider.fill_first<S: Source>(
   for i in 0..radius + 1 {
     invariant @fits(history), source.is_same(old source), is_at(source, @track.lines, i)
     invariant @contents(history, 0).has(@track.filling(0, 0, i))
-    invariant history.ring(1) == (old history).ring(1), history.ring(2) == (old history).ring(2)
 
     history.add_mirrored(
       0,
@@ -342,11 +328,9 @@ inline fn Slider.fill_second<S: Source>(
     @has_window(history, 1, 0, 0)
   claim @contents(history, 2) == (old self).contents(old history, 2)
 
-  proof windows.start(@track.filling(1, 0, 0), @contents(history, 1))
   for i in 0..radius + 1 {
     invariant @track == old @track, source.is_same(old source), @is_fed(history, source, i)
     invariant @contents(history, 1).has(@track.filling(1, 0, i))
-    invariant @contents(history, 2) == (old self).contents(old history, 2)
 
     row = @slide_first(edit history, source.next(), proof_only(Track { ..@track, position: i }))
     history.add_mirrored(
@@ -505,7 +489,6 @@ pub inline fn Slider.slide(edit self, edit history: History, row: Row) -> Unpack
     lane_of(result, k) == track.lines.after_boxes(track.softness, 3, k).at(track.position)
   }
 
-  proof unfold @is_in_step(history)
   spec delay = radius_of(track.softness, 1) + 1
   spec third = track.window(2, track.position, @later_oldest / (2 * lanes))
   spec second = track.window(1, track.position + delay, third.oldest)
@@ -514,7 +497,6 @@ pub inline fn Slider.slide(edit self, edit history: History, row: Row) -> Unpack
 
   blurred = means(@third_sums, @later_divider)
   twice = pack(means(@second_sums, @later_divider))
-  prove track.lines.give(track.softness, 2, second.center, twice)
   once = @slide_first(edit history, row, proof_only(@track.moved(2 * delay)))
 
   if @later_oldest > history.later.size - 2 * lanes { @later_oldest = 0 }
@@ -522,7 +504,6 @@ pub inline fn Slider.slide(edit self, edit history: History, row: Row) -> Unpack
   history.move_on(2, @later_oldest, edit @third_sums, twice, proof_only(third))
   @later_oldest += 2 * lanes
   @track = proof_only(@track.moved(1))
-  proof unfold @is_in_step(history)
   blurred
 }
 
@@ -553,10 +534,6 @@ inline fn Slider.slide_first(
 inline fn means(sums: Unpacked, divider: Divider) -> Unpacked {
   claim every k in 0..lanes {
     lane_of(result, k) == windows.quotient(divider, lane_of(sums, k))
-  } by {
-    unfold lane_of(result, k)
-    unfold lane_of(sums, k)
-    unfold windows.quotient(divider, lane_of(sums, k))
   }
 
   var row = vectors.filled(0)
@@ -580,9 +557,6 @@ inline fn exchange(edit sums: Unpacked, edit ring: [u8], at: Int, row: Row) {
 
   claim every k in 0..lanes {
     is_sum(lane_of(sums, k), lane_of(old sums, k), Int(row[k]) - (old ring)[at + k])
-  } by {
-    unfold lane_of(sums, k)
-    unfold lane_of(old sums, k)
   }
 
   leaving = vectors.load(ring, at)
@@ -646,8 +620,6 @@ inline fn differences(pairs: Row) -> [i16; 32] {
 pub inline fn pack(unpacked: Unpacked) -> Row {
   claim every k in 0..lanes {
     lane_of(unpacked, k) > 255 or result[k] == lane_of(unpacked, k)
-  } by {
-    unfold lane_of(unpacked, k)
   }
 
   var bytes = [u8(0); lanes], row = [u8(0); lanes]

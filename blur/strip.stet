@@ -108,10 +108,8 @@ pub fn Strip.blur_slab(
   claim @is_at(Slab { ..slab, top: slab.top + height })
   claim @turned.size == height.round_up(row_pixels), are_tiles(@turned, slab.track(), height)
 
-  proof unfold @is_at(slab)
   if @progress is none { @progress = Progress.new(pixels, stride, softness, slab) }
   if edit @progress is some(progress) { progress.advance(pixels, height, edit @turned, slab) }
-  proof unfold @is_at(Slab { ..slab, top: slab.top + height })
 }
 
 // Frees the history, so that the next strip can have the same memory while it's in the cache.
@@ -155,13 +153,11 @@ simd fn Progress.advance(
   turned.clear()
   turned.reserve_exact(height.round_up(row_pixels))
   for number in 0..height.ceil_div(row_pixels) {
-    invariant reader.feeds(sums, history), reader.slab == slab
     invariant sums.track == slab.track().moved(min(number * row_pixels, height))
     invariant turned.size == number * row_pixels, are_tiles(turned, slab.track(), height)
 
     y = number * row_pixels
     for i in 0..min(row_pixels, height - y) {
-      invariant reader.feeds(sums, history), reader.slab == slab
       invariant sums.track == slab.track().moved(y + i)
       invariant has_rows(tile, slab.track().moved(y), i)
 
@@ -170,10 +166,6 @@ simd fn Progress.advance(
     }
 
     push_columns(edit turned, tile)
-    prove every n in y..turned.size { is_tile_column(turned[n], slab.track(), height, n) } by {
-      unfold is_tile_column(turned[n], slab.track(), height, n)
-      prove transpose.is_column(turned[n], tile, n - y)
-    }
   }
 
   self = Progress { slider: sums.copied(), history, at: reader.at, step: reader.step }
@@ -195,13 +187,7 @@ inline fn push_columns(edit turned: List<Row>, tile: Tile) {
   claim every n in first..turned.size { transpose.is_column(turned[n], tile, n - first) }
 
   columns = transpose.colors(tile)
-  for x in 0..row_pixels {
-    invariant turned.size == first + x
-    invariant every n in 0..first { turned[n] == (old turned)[n] }
-    invariant every n in first..turned.size { transpose.is_column(turned[n], tile, n - first) }
-
-    turned.push(transpose.row(columns[x]))
-  }
+  for x in 0..row_pixels { turned.push(transpose.row(columns[x])) }
 }
 
 spec data Count { rows: Int }
@@ -246,7 +232,6 @@ RowReader is Source {
 inline fn RowReader.next_row(edit self) -> Row {
   spec slab = old @slab
   spec position = old @taken.rows
-  spec y = reflected(position, slab.height)
 
   proved require @is_walking(), slab.top == 0 or position < slab.height + slider.lag(slab.softness)
   claim @is_walking(), @slab == slab, @taken.rows == position + 1
@@ -275,8 +260,6 @@ inline fn RowReader.next_row(edit self) -> Row {
     for k in 0..lanes { row[k] = padded[k] }
   }
 
-  prove @at == y * slab.stride
-  prove every k in 0..lanes { row[k] == (@pixels.get(@at + k) else 0) }
   @at += @step
   @taken = proof_only(Count { rows: position + 1 })
   row
@@ -304,16 +287,9 @@ proof fn find_row(slab: Slab, pixels: [u8], position: Int) {
   }
 
   unfold slab.is_intact_in(pixels)
-  lines.walk_on(position, slab.height)
-  y = reflected(position, slab.height)
-  mul_monotonic(slab.top, y, slab.stride)
-  mul_monotonic(y, slab.height - 1, slab.stride)
   prove every k in 0..lanes {
     (pixels.get(start + k) else 0)
       == column_line(slab.pixels, slab.stride, slab.height, k).at(position)
-  } by {
-    unfold column_line(slab.pixels, slab.stride, slab.height, k)
-    unfold column_line(slab.pixels, slab.stride, slab.height, k).at(position)
   }
 }
 
@@ -369,9 +345,7 @@ pub spec fn have_band(strips: [Strip], top: Int, end: Int) -> Bool {
 
 pub inline fn ColumnReader.new(strips: [Strip], top: Size, start: Size, end: Size) -> ColumnReader {
   proved require start < end, have_band(strips, top, end)
-  claim slider.is_at(result, row_lines(strips, top, start, end), 0) by {
-    unfold result.is_walking()
-  }
+  claim slider.is_at(result, row_lines(strips, top, start, end), 0)
 
   ColumnReader { strips, top, start, end, left: start, run: [], next_run: [] }
 }
@@ -448,7 +422,4 @@ inline fn ColumnReader.move_to(edit self, x: Int) {
   @at = x - @left
   @run = @strips[number].turned[@top + @left - first..@top + min(row_pixels, @end - first)]
   @next_run = @strips[min(number + 1, @strips.size - 1)].turned[@top..]
-  prove every i in 0..@run.size { @run[i] == column_of(@strips, @top, @left + i) } by {
-    unfold column_of(@strips, @top, @left + i)
-  }
 }

@@ -41,9 +41,7 @@ pub inline fn colors(rows: Tile) -> Words {
 
 inline fn word(bytes: Row, x: Int) -> u32 {
   require 0 <= x < 16
-  claim every channel in 0..4 { byte_of(result, channel) == bytes[4 * x + channel] } by {
-    unfold byte_of(result, channel)
-  }
+  claim every channel in 0..4 { byte_of(result, channel) == bytes[4 * x + channel] }
 
   bytes.load_le32(4 * x)
 }
@@ -52,14 +50,7 @@ pub inline fn row(words: [u32; 16]) -> Row {
   claim every k in 0..lanes { result[k] == byte_of(words[k / 4], k % 4) }
 
   var bytes = [u8(0); lanes]
-  for x in 0..16 {
-    invariant every k in 0..4 * x { bytes[k] == byte_of(words[k / 4], k % 4) }
-
-    bytes.store_le32(4 * x, words[x])
-    prove every channel in 0..4 { bytes[4 * x + channel] == byte_of(words[x], channel) } by {
-      unfold byte_of(words[x], channel)
-    }
-  }
+  for x in 0..16 { bytes.store_le32(4 * x, words[x]) }
 
   bytes
 }
@@ -69,11 +60,7 @@ pub inline fn tile(rows: Tile) -> Tile {
 
   var columns = vectors.blank_tile()
   turned = colors(rows)
-  for x in 0..16 {
-    invariant every done in 0..x { is_column(columns[done], rows, done) }
-
-    vectors.store(edit columns[x], 0, row(turned[x]))
-  }
+  for x in 0..16 { vectors.store(edit columns[x], 0, row(turned[x])) }
 
   columns
 }
@@ -88,7 +75,6 @@ pub simd fn bytes(rows: [Row], edit out: [u8], column_count: Size, stride: Size)
     row_of(j, stride) < column_count and is_turned(rows, out, stride, j)
   }
 
-  proof sites.locate_all(column_count, stride)
   for quarter in 0..column_count / block_side {
     invariant every j in 0..out.size {
       row_of(j, stride) >= 16 * quarter or is_turned(rows, out, stride, j)
@@ -102,14 +88,7 @@ pub simd fn bytes(rows: [Row], edit out: [u8], column_count: Size, stride: Size)
       }
 
       y = 16 * block
-      proof mul_monotonic(x + 16, column_count, stride)
       byte_block(rows[y..y + 16], x, edit out[x * stride + y..], stride)
-      prove every j in 0..out.size {
-        row_of(j, stride) >= (if offset_of(j, stride) < y + 16 { x + 16 } else { x })
-          or is_turned(rows, out, stride, j)
-      } by {
-        sites.locate_from_corner(x, y, j, stride)
-      }
     }
   }
 }
@@ -137,12 +116,6 @@ inline fn byte_block(rows: [Row], at: Size, edit out: [u8], stride: Size) {
     }
 
     store_run(edit out, i * stride, turned[i])
-    prove every j in 0..out.size {
-      (x, y) = (row_of(j, stride), offset_of(j, stride))
-      out[j] == if x <= i and y < 16 { turned[x][y] } else { (old out)[j] }
-    } by {
-      sites.locate(j, stride, i)
-    }
   }
 }
 

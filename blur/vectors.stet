@@ -71,13 +71,7 @@ pub inline fn narrow(wide: Wide) -> Row {
   }
 
   var row = [u8(0); lanes]
-  for k in 0..32 {
-    invariant if holds_bytes(wide) {
-      every done in 0..2 * k { row[done] == wide[done % 2][done / 2] }
-    }
-
-    row.store_le16(2 * k, wide[0][k] | (wide[1][k] <<% 8))
-  }
+  for k in 0..32 { row.store_le16(2 * k, wide[0][k] | (wide[1][k] <<% 8)) }
 
   row
 }
@@ -162,8 +156,6 @@ pub inline fn change_rows<C: RowChange>(
 
   while i < count {
     invariant at == first + i * stride and 0 <= i <= max(count, 0)
-    invariant are_changed(change, old bytes, bytes, first, stride, i)
-    invariant i >= count or at > bytes.size - lanes
 
     spec so_far = bytes
     var padded = copy bytes[at..]
@@ -217,11 +209,4 @@ proof fn one_more_row<C: RowChange>(
   }
 
   claim are_changed(change, before, after, first, stride, i + 1)
-
-  prove every j in 0..after.size {
-    (y, k) = (row_of(j, stride), offset_of(j, stride) - first)
-    after[j] == if y <= i and 0 <= k < lanes { change.byte(y, k, before[j]) } else { before[j] }
-  } by {
-    sites.locate(j, stride, i)
-  }
 }

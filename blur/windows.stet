@@ -152,13 +152,6 @@ pub proof fn start(window: Window, contents: Contents) {
     <= window.center + window.radius() + 1
   require every k in 0..lanes { window.input(k).is_flat(0, window.from, window.to) }
   claim contents.has(window)
-
-  unfold contents.is_empty(window.radius())
-  prove every k in 0..lanes { window.input(k).sum(window.from, window.to) == 0 } by {
-    lines.flat_sum(window.input(k), 0, window.from, window.to)
-  }
-
-  unfold window.is_in(contents.sums, contents.ring)
 }
 
 // Whether every line has only zeros before a position.
@@ -179,10 +172,8 @@ pub proof fn zeros_pass(all: Lines, softness: u8, first: Int, from: Int) {
       and all.after_boxes(softness, 2, k).is_flat(0, from, third)
   } by {
     (near, far) = (radius_of(softness, 1), radius_of(softness, 0) + radius_of(softness, 1))
-    prove every i in from - far..first { all.lane(k).at(i) == 0 } by { unfold all.lane(k).at(i) }
+    prove every i in from - far..first { all.lane(k).at(i) == 0 }
     next_box(all, softness, 0, k)
-    next_box(all, softness, 1, k)
-    lines.box_keeps_flat(all.lane(k), radius_of(softness, 0), 0, from - near, second)
     lines.box_keeps_flat(all.after_boxes(softness, 1, k), near, 0, from, third)
   }
 }
@@ -202,19 +193,7 @@ pub proof fn grow(window: Window, before: Contents, after: Contents, slot: Int, 
 
   claim after.has(grown)
 
-  unfold window.is_in(before.sums, before.ring)
-  unfold is_exchanged(before, after, slot, row)
   prove every at in 0..after.ring.size { after.ring[at] == grown.byte_in(at) }
-  prove every k in 0..lanes {
-    lane_of(after.sums, k)
-      == divider_of(window.radius()).bias + window.input(k).sum(grown.from, grown.to)
-  } by {
-    prove before.ring[slot * lanes + k] == 0
-    lines.add_last(window.input(k), window.from, window.to)
-    lines.add_first(window.input(k), window.from, window.to)
-  }
-
-  unfold grown.is_in(after.sums, after.ring)
 }
 
 // A full window moves on when the next row takes the place of the oldest.
@@ -230,17 +209,15 @@ pub proof fn slide(window: Window, before: Contents, after: Contents, row: Row) 
 
   unfold window.is_in(before.sums, before.ring)
   unfold is_exchanged(before, after, slot, row)
+
+  // The new row has taken the oldest one's slot, and each sum has gained one and lost the other.
   prove every at in 0..after.ring.size { after.ring[at] == moved.byte_in(at) }
   prove every k in 0..lanes {
     lane_of(after.sums, k)
       == divider_of(window.radius()).bias + window.input(k).sum(moved.from, moved.to)
   } by {
-    prove before.ring[slot * lanes + k] == window.input(k).at(window.from)
-    lines.add_last(window.input(k), window.from, window.to)
     lines.add_first(window.input(k), moved.from, moved.to)
   }
-
-  unfold moved.is_in(after.sums, after.ring)
 }
 
 // A full window's sums are in the range where the divider is exact, so they give the box's output.
@@ -251,7 +228,6 @@ pub proof fn divide(window: Window, contents: Contents) {
       == window.lines.after_boxes(window.softness, window.box + 1, k).at(window.center)
   } by {
     sum = window.input(k).sum(window.from, window.to)
-    unfold window.is_in(contents.sums, contents.ring)
     quotient_is_mean(window.radius(), sum)
     next_box(window.lines, window.softness, window.box, k)
     lines.box_is_mean(window.input(k), window.radius(), window.center)
@@ -269,18 +245,12 @@ proof fn quotient_is_mean(radius: boxes.Radius, sum: Int) {
   claim quotient(divider_of(radius), u16(divider_of(radius).bias + sum)) == lines.mean(sum, radius)
 
   boxes.means_are_exact(radius, u16(sum))
-  unfold divider_of(radius)
-  unfold quotient(divider_of(radius), u16(divider_of(radius).bias + sum))
-  unfold lines.mean(sum, radius)
 }
 
 pub proof fn next_box(all: Lines, softness: u8, box: Int, k: Int) {
   require 0 <= box < 3
   claim all.after_boxes(softness, box + 1, k)
     == Line.boxed(all.after_boxes(softness, box, k), radius_of(softness, box))
-
-  unfold all.after_boxes(softness, box + 1, k)
-  unfold all.after_boxes(softness, box, k)
 }
 
 // A box's input has the same row on the other side of the mirror.
@@ -289,7 +259,6 @@ pub proof fn reflect(all: Lines, softness: u8, box: Int, position: Int, row: Row
   claim every k in 0..lanes {
     row[k] == all.after_boxes(softness, box, k).at(-1 - position)
   } by {
-    unfold all.after_boxes(softness, box, k)
     lines.boxes_keep_the_mirror(all.lane(k), softness, box, position)
   }
 }

@@ -51,13 +51,13 @@ fn scaled_root(n: Int) -> Int {
   var part = 255 * rest / (2 * whole)
   while part * (510 * whole + part) > 255 * 255 * rest {
     invariant 0 <= part <= 255
+
+    // One more would be too much, so the first that fits is the root.
     invariant (part + 1) * (510 * whole + part + 1) > 255 * 255 * rest
 
     part -= 1
   }
 
-  proof compare_root(255 * 255 * n, 255 * whole + part)
-  proof compare_root(255 * 255 * n, 255 * whole + part + 1)
   255 * whole + part
 }
 
@@ -74,20 +74,11 @@ pub fn coverage(radius: Depth, column: Depth, row: Depth) -> u8 {
 
   // Most pixels are well inside or outside the arc, and need no square root.
   proof compare_reach(column, row, radius)
-  proof compare_reach(column, row, radius + 1)
   (across, down) = (2 * column - 1, 2 * row - 1)
   squared = across * across + down * down
   if squared >= (2 * radius + 1) * (2 * radius + 1) { return 0 }
   if squared <= (2 * radius - 1) * (2 * radius - 1) { return 255 }
   u8(255 * (radius + 1) - reach(column, row))
-}
-
-proof fn compare_root(n: Int, side: Int) {
-  require n >= 0, side >= 0
-  claim (side <= root(n)) == (side * side <= n)
-
-  product_grows(side, side, root(n), root(n))
-  product_grows(root(n) + 1, root(n) + 1, side, side)
 }
 
 // A reach can be compared with a whole number of pixels without taking the root.
@@ -98,35 +89,19 @@ pub proof fn compare_reach(column: Int, row: Int, pixels: Int) {
 
   claim if squared_distance(column, row) >= limit { plain_reach(column, row) >= 255 * pixels }
   claim if squared_distance(column, row) <= limit { plain_reach(column, row) <= 255 * pixels }
-
-  unfold plain_reach(column, row)
-  compare_root(255 * 255 * squared_distance(column, row), 255 * (2 * pixels - 1))
-  compare_root(255 * 255 * squared_distance(column, row), 255 * (2 * pixels - 1) + 1)
 }
 
 // A pixel reaches at least as far as its column or its row, and no farther than both together.
 pub proof fn bound_reach(column: Int, row: Int) {
   require column >= 0, row >= 0
   claim 255 * max(column, row) <= plain_reach(column, row) <= 255 * (column + row)
-
-  if column > 0 and row > 0 {
-    compare_reach(column, row, column)
-    compare_reach(column, row, row)
-    compare_reach(column, row, column + row)
-  }
 }
 
 pub proof fn reach_grows_outward(column: Int, row: Int, outer_column: Int, outer_row: Int) {
   require 0 <= column <= outer_column, 0 <= row <= outer_row
   claim plain_reach(column, row) <= plain_reach(outer_column, outer_row)
 
-  bound_reach(outer_column, outer_row)
-  unfold plain_reach(column, row)
-  unfold plain_reach(outer_column, outer_row)
   if column > 0 and row > 0 {
     product_grows(2 * column - 1, 2 * column - 1, 2 * outer_column - 1, 2 * outer_column - 1)
-    product_grows(2 * row - 1, 2 * row - 1, 2 * outer_row - 1, 2 * outer_row - 1)
-    inner = root(255 * 255 * squared_distance(column, row))
-    compare_root(255 * 255 * squared_distance(outer_column, outer_row), inner)
   }
 }

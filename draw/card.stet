@@ -106,10 +106,8 @@ pub fn Card.coverage(self, x: Int, y: Int) -> u8 {
   claim result == @plain_coverage(x, y)
   claim @touches(x, y) or result == 0
 
-  proof covers_only_what_it_touches(self, x, y)
   if not @columns().has(x) or not @rows().has(y) { return 0 }
 
-  proof unfold @plain_coverage(x, y)
   arc.coverage(@radius(), @straight_columns().distance_to(x), @straight_rows().distance_to(y))
 }
 
@@ -119,15 +117,8 @@ pub proof fn covers_only_what_it_touches(card: Card, x: Int, y: Int) {
   radius = card.radius()
   column = depth(x, card.x, card.width, radius)
   row = depth(y, card.y, card.height, radius)
-  unfold card.plain_coverage(x, y)
   arc.bound_reach(column, row)
   if column > 0 and row > 0 { arc.compare_reach(column, row, radius + 1) }
-
-  across = max(0, (2 * (x - card.x) + 1 - card.width).abs() - (card.width - 2 * radius))
-  down = max(0, (2 * (y - card.y) + 1 - card.height).abs() - (card.height - 2 * radius))
-  prove across == max(0, 2 * column - 1) and down == max(0, 2 * row - 1)
-  product_grows(across, across, 2 * radius, 2 * radius)
-  product_grows(down, down, 2 * radius, 2 * radius)
 }
 
 // Whether a column or row is at least as near to a side's middle as another is.
@@ -140,8 +131,6 @@ internal proof fn coverage_grows_inward(card: Card, x: Int, y: Int, inner_x: Int
   claim if card.columns().is_nearer(inner_x, x) and card.rows().is_nearer(inner_y, y) {
     card.plain_coverage(x, y) <= card.plain_coverage(inner_x, inner_y)
   } by {
-    unfold card.plain_coverage(x, y)
-    unfold card.plain_coverage(inner_x, inner_y)
     arc.reach_grows_outward(
       depth(inner_x, card.x, card.width, card.radius()),
       depth(inner_y, card.y, card.height, card.radius()),

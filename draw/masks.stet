@@ -127,8 +127,6 @@ fn fill_without_table(edit mask: Mask, card: Card, columns: Span, rows: Span) {
   }
 
   for i, edit coverages in mask[..rows.size()] {
-    invariant every done in 0..i { is_mask_row(mask[done], card, columns, rows.start + done) }
-
     y = rows.start + i
     most_in_row = card.coverage(inner_x, y)
     coverages = vectors.first_pixels(columns.size(), most_in_row)

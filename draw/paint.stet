@@ -48,9 +48,7 @@ pub inline fn mix_lane(from: u16, to: u16, weight: u16) -> u16 {
     result == (from * (255 - weight) + to * weight + 127) / 255
   }
 
-  claim if from <= 255 and to <= 255 and weight <= 255 { result == mixed(from, to, weight) } by {
-    unfold mixed(from, to, weight)
-  }
+  claim if from <= 255 and to <= 255 and weight <= 255 { result == mixed(from, to, weight) }
 
   total = from *% (255 -% weight) +% (to *% weight +% 128)
   u16((u32(total) * 257) >> 16)

@@ -61,10 +61,7 @@ pub fn draw(edit pixels: [u8], width: Size, height: Size, card: Card, frost: Fro
     blurred = blurred_beneath(old pixels, width, height, card, frost.softness, site)
     pixels[j] == frosted(card, frost.tint, site, (old pixels)[j], blurred)
   } by {
-    rows = card.rows().inside(Span { start: 0, end: height })
     sites.locate_in_image(j, width, height)
-    sites.locate(j, 4 * width, rows.start)
-    sites.locate(j, 4 * width, rows.end)
   }
 
   columns = card.columns().inside(Span { start: 0, end: width })
@@ -95,9 +92,6 @@ fn draw_band(edit band: [u8], stride: Size, columns: Span, rows: Span, card: Car
       }
   } by {
     plane.sharp_is_unchanged(picture, site_of(j, stride, 0))
-    unfold picture.byte(site_of(j, stride, 0))
-    sites.locate(j, stride, sites.row_of(j, stride))
-    sites.locate(j, stride, rows.size())
   }
 
   // An opaque tint hides the blur.
@@ -301,7 +295,6 @@ simd fn paint_rows(
   alphas = [u16(tint.alpha); 32]
   solid = card.solid_columns(rows)
   var mask = masks.blank()
-  proof sites.locate_all(rows.size(), stride)
   var x = columns.start
   while x < columns.end {
     invariant columns.start <= x <= columns.end

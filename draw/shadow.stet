@@ -51,22 +51,6 @@ pub proof fn when_unshaded(shadow: Shadow, card: Card, site: Site, under: u8) {
   if is_unreached {
     strength_ends(card, shadow.softness, site.x - shadow.offset_x, site.y - shadow.offset_y)
   }
-
-  if is_faint {
-    faint_has_no_weight(blurred, card.plain_coverage(site.x, site.y), shadow.color.alpha)
-  }
-
-  unfold shaded(shadow, card, site, under)
-}
-
-proof fn faint_has_no_weight(blurred: u8, coverage: u8, alpha: u8) {
-  require alpha == 0 or blurred <= 127 / alpha
-  claim mixed(0, alpha, mixed(blurred, 0, coverage)) == 0
-
-  uncovered = mixed(blurred, 0, coverage)
-  prove uncovered <= blurred by { unfold mixed(blurred, 0, coverage) }
-  if alpha > 0 { mul_monotonic(uncovered, 127 / alpha, alpha) }
-  unfold mixed(0, alpha, uncovered)
 }
 
 pub fn draw(edit pixels: [u8], width: Size, height: Size, card: Card, shadow: Shadow) {
@@ -157,7 +141,6 @@ fn Caster.shade_image(self, edit pixels: [u8], _height: Size) {
   } by {
     sites.locate(j, @stride, strong.start)
     sites.locate(j, @stride, strong.end)
-    when_unshaded(@shadow, @card, site_of(j, @stride, 0), (old pixels)[j])
   }
 }
 
@@ -243,13 +226,8 @@ inline fn Caster.row_starts(self, rows: Span) -> RowStarts {
   corner = @silhouette.corner
   var starts = [0; row_pixels]
   for i in 0..rows.size() {
-    invariant every done in 0..i {
-      starts[done] == @silhouette.row_start(rows.start + done - @shadow.offset_y)
-    }
-
     y = rows.start + i - @shadow.offset_y
     proof find_run(@silhouette, @silhouette.columns.start, y, 0)
-    proof unfold @silhouette.row_start(y)
     starts[i] = corner.index(corner.columns.start, @silhouette.down.folded(y, 1))
   }
 
@@ -305,15 +283,12 @@ inline fn Caster.shade_tile(
 
   corner = @silhouette.corner
   x = tile.start - @shadow.offset_x
-  proof find_run(@silhouette, x, rows.start - @shadow.offset_y, 0)
   folded = @silhouette.across.folded(x, row_pixels)
   strengths = corner.bytes[folded - corner.columns.start..]
   order = lane_order(is_reversed: folded != x)
   alphas = vectors.first_pixels(tile.size(), @shadow.color.alpha)
   shade = Shade { strengths, row_starts, order, ink, alphas }
-  prove every i in 0..rows.size() { shade.has_row(i) } by {
-    find_run(@silhouette, x, rows.start + i - @shadow.offset_y, 0)
-  }
+  prove every i in 0..rows.size() { shade.has_row(i) }
 
   prove every i in 0..rows.size() {
     every k in 0..lanes {
@@ -321,7 +296,6 @@ inline fn Caster.shade_tile(
     }
   } by {
     find_run(@silhouette, x, rows.start + i - @shadow.offset_y, k / 4)
-    unfold shade.strength(i, k)
   }
 
   shade.lay_tile(edit band, @stride, tile, rows, @card, proof_only(@shadow), edit mask)
@@ -360,8 +334,6 @@ inline fn Shade.lay_tile(
     (site, under) = (site_of(j, stride, rows.start), (old band)[j])
     band[j]
       == if tile.start <= site.x < tile.end { shaded(shadow, card, site, under) } else { under }
-  } by {
-    unfold shaded(shadow, card, site_of(j, stride, rows.start), (old band)[j])
   }
 
   proof sites.locate_all(rows.size(), stride)

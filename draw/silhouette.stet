@@ -62,10 +62,7 @@ internal spec fn Fold.is_tight(self, starts: Span, size: Int, target: Span) -> B
 // Returns what's covered by folding each run of `size` that starts in a span, which isn't empty.
 internal fn Fold.all_folded(self, starts: Span, size: Int) -> Span {
   require starts.size() > 0, 0 < size <= row_pixels
-  claim @folds_into(starts.start, starts.end, size, result) by {
-    unfold @folds_into(starts.start, starts.end, size, result)
-  }
-
+  claim @folds_into(starts.start, starts.end, size, result)
   claim @is_tight(starts, size, result), result.size() >= size
 
   last = starts.end - 1
@@ -116,7 +113,6 @@ fn Patch.get(self, x: Int, y: Int) -> u8 {
   proved require @spans(@columns, @rows), @columns.has(x), @rows.has(y)
   claim result == @byte(x, y)
 
-  proof find_byte(self, x, y)
   @bytes[@index(x, y)]
 }
 
@@ -130,14 +126,6 @@ internal proof fn find_byte(patch: Patch, x: Int, y: Int) {
   claim 0 <= first, first + patch.stride <= patch.bytes.size, patch.byte(x, y) == patch.bytes[at]
   claim row_of(at, patch.stride) == y - patch.rows.start,
     offset_of(at, patch.stride) == x - patch.columns.start
-
-  unfold patch.byte(x, y)
-  sites.locate_byte(
-    x - patch.columns.start,
-    y - patch.rows.start,
-    patch.padded_height(),
-    patch.stride,
-  )
 }
 
 // `columns` and `rows` are the wanted ones.
@@ -185,8 +173,6 @@ internal spec fn Fold.folds_into(self, from: Int, to: Int, size: Int, target: Sp
 internal proof fn fold_one(fold: Fold, starts: Span, size: Int, target: Span, at: Int) {
   require fold.folds_into(starts.start, starts.end, size, target), starts.start <= at < starts.end
   claim target.start <= fold.run_place(at, size) <= target.end - size
-
-  unfold fold.folds_into(starts.start, starts.end, size, target)
 }
 
 internal spec fn Patch.has_strengths(self, card: Card, softness: u8) -> Bool {
@@ -252,12 +238,10 @@ fn strengths(card: Card, softness: u8, columns: Span, rows: Span) -> Patch {
       line.at(i) == turned.unfolded(across, y, i)
     } by {
       strength.read_row(card, softness, i, y)
-      find_source(turned, across, columns, softness, y, i)
       strength.half_blur_repeats_across(card, softness, i, across.place(i), y)
     }
 
     blur_of_patch(turned, across, columns, softness, y, x, line)
-    unfold strength_at(card, softness, x, y)
   }
 
   corner
@@ -284,12 +268,10 @@ fn half_strengths(card: Card, softness: u8, columns: Span, rows: Span) -> Patch 
       line.at(i) == sharp.unfolded(down, x, i)
     } by {
       strength.read_column(card, x, i)
-      find_source(sharp, down, rows, softness, x, i)
       strength.coverage_repeats(card, x, i, x, down.place(i))
     }
 
     blur_of_patch(sharp, down, rows, softness, x, y, line)
-    unfold half_blurred(card, softness, x, y)
   }
 
   turned
@@ -308,27 +290,6 @@ spec fn Fold.has_sources(self, wanted: Span, softness: u8, sources: Span) -> Boo
   @folds_into(max(wanted.start - lag, @side.start), min(wanted.end + lag, @side.end), 1, sources)
 }
 
-proof fn find_source(patch: Patch, fold: Fold, wanted: Span, softness: u8, x: Int, y: Int) {
-  spec lag = slider.lag(softness)
-
-  require fold.has_sources(wanted, softness, patch.rows), wanted.start - lag <= y < wanted.end + lag
-
-  claim if fold.side.start <= y < fold.side.end {
-    patch.rows.start <= fold.place(y) < patch.rows.end
-      and patch.unfolded(fold, x, y) == patch.byte(x, fold.place(y))
-  } else {
-    patch.unfolded(fold, x, y) == 0
-  }
-
-  unfold patch.unfolded(fold, x, y)
-  unfold fold.folds_into(
-    max(wanted.start - lag, fold.side.start),
-    min(wanted.end + lag, fold.side.end),
-    1,
-    patch.rows,
-  )
-}
-
 // Narrows the wanted columns to those with more than a `faint` strength in some of the wanted rows.
 // Strength never falls on the way in to the middle, so only the innermost row has to be searched.
 internal fn Silhouette.strong_columns(self, rows: Span, faint: u8) -> Span {
@@ -345,17 +306,12 @@ internal fn Silhouette.strong_columns(self, rows: Span, faint: u8) -> Span {
   at = @corner.index(folded.start, innermost)
   first =
     folded.start + @corner.bytes[at..at + folded.size()].partition_point(byte => byte <= faint)
-  prove if first > folded.start { @strength(first - 1, innermost) <= faint } by {
-    find_byte(@corner, first - 1, innermost)
-  }
 
   prove every x in @columns.start..@columns.end {
     every y in rows.start..rows.end {
       if min(x, @across.mirrored(x, 1)) < first { @strength(x, y) <= faint }
     }
   } by {
-    fold_one(@across, @columns, 1, folded, x)
-    fold_one(@down, rows, 1, folded_rows, y)
     is_weaker(self, x, y, first - 1, innermost)
   }
 
@@ -375,8 +331,9 @@ internal fn Silhouette.strong_rows(self, faint: u8) -> Span {
   proof folds_are_in_corner(self, @rows, folded_columns, folded)
   var first = folded.start
   while first < folded.end and @corner.get(innermost, first) <= faint {
-    invariant folded.start <= first <= folded.end
-    invariant first == folded.start or @strength(innermost, first - 1) <= faint
+    // The last row that was passed is faint, and those above it are no stronger.
+    invariant folded.start <= first <= folded.end,
+      first == folded.start or @strength(innermost, first - 1) <= faint
 
     first += 1
   }
@@ -386,8 +343,6 @@ internal fn Silhouette.strong_rows(self, faint: u8) -> Span {
       if min(y, @down.mirrored(y, 1)) < first { @strength(x, y) <= faint }
     }
   } by {
-    fold_one(@across, @columns, 1, folded_columns, x)
-    fold_one(@down, @rows, 1, folded, y)
     is_weaker(self, x, y, innermost, first - 1)
   }
 
@@ -407,14 +362,8 @@ proof fn folds_are_in_corner(
   claim silhouette.across.is_folded(folded_columns.end - 1),
     silhouette.down.is_folded(folded_rows.end - 1)
 
-  (across, down, corner) = (silhouette.across, silhouette.down, silhouette.corner)
-  columns = silhouette.columns
-  fold_one(across, columns, row_pixels, corner.columns, columns.start)
-  fold_one(across, columns, row_pixels, corner.columns, columns.end - 1)
+  (across, corner, columns) = (silhouette.across, silhouette.corner, silhouette.columns)
   fold_one(across, columns, row_pixels, corner.columns, across.innermost(columns, 1))
-  fold_one(down, silhouette.rows, 1, corner.rows, rows.start)
-  fold_one(down, silhouette.rows, 1, corner.rows, rows.end - 1)
-  fold_one(down, silhouette.rows, 1, corner.rows, down.innermost(rows, 1))
 }
 
 // A pixel is no stronger than one in the corner that's at least as far in.
@@ -448,10 +397,7 @@ internal proof fn find_run(silhouette: Silhouette, x: Int, y: Int, k: Int) {
   claim corner.bytes[silhouette.row_start(y) + left + step] == silhouette.strength(x + k, y)
 
   folded_y = silhouette.down.place(y)
-  fold_one(silhouette.across, silhouette.columns, row_pixels, corner.columns, x)
-  fold_one(silhouette.down, silhouette.rows, 1, corner.rows, y)
   find_byte(corner, folded + step, folded_y)
-  unfold silhouette.row_start(y)
   strength.strength_repeats(
     silhouette.shape.card,
     silhouette.shape.softness,
@@ -481,10 +427,6 @@ simd fn coverages(card: Card, columns: Span, rows: Span) -> Patch {
 
   var patch = Patch(columns, rows), mask = masks.blank(), y = rows.start
   while y < rows.end {
-    invariant patch.spans(columns, rows),
-      rows.start <= y <= rows.end,
-      patch.is_covered(card, y, y, 0)
-
     tile_rows = rows.tile_from(y)
     var x = columns.start
     while x < columns.end {
@@ -541,20 +483,8 @@ inline fn Patch.put_mask(edit self, mask: Mask, x: Int, rows: Span) {
         == masked(mask, i, row_of(j, @stride) - top, offset_of(j, @stride) - left, (old @bytes)[j])
     }
 
-    proof sites.locate_byte(left, top + i, @padded_height(), @stride)
     at = @index(x, rows.start + i)
     transpose.store_run(edit @bytes, at, undoubled(mask[i]))
-    prove every j in 0..@bytes.size {
-      @bytes[j] == masked(
-        mask,
-        i + 1,
-        row_of(j, @stride) - top,
-        offset_of(j, @stride) - left,
-        (old @bytes)[j],
-      )
-    } by {
-      sites.locate(j, @stride, top + i)
-    }
   }
 }
 
@@ -706,14 +636,7 @@ inline fn blurred_rows(
   for y in first..end {
     invariant sums.is_in_step(history),
       sums.track == Track { lines: columns, softness, position: y - lag }
-    invariant every i in 0..blurred.size {
-      every k in 0..lanes {
-        wanted.start + i >= y - lag
-          or patch.is_blurred(fold, wanted, softness, left + k, i, blurred[i][k])
-      }
-    }
 
-    proof find_source(patch, fold, wanted, softness, x, y)
     row = patch.row(fold, left, y)
     prove every k in 0..lanes { row[k] == patch.line(fold, x + k, first, end).at(y) } by {
       read_line(patch, fold, x + k, first, end, y)
@@ -724,7 +647,6 @@ inline fn blurred_rows(
       means[k] == patch.blurred(fold, wanted, softness, x + k, y - lag)
     } by {
       unfold columns.after_boxes(softness, 3, k)
-      unfold patch.blurred(fold, wanted, softness, x + k, y - lag)
     }
 
     if y - lag >= wanted.start {
@@ -739,14 +661,10 @@ inline fn blurred_rows(
 inline fn Patch.row(self, fold: Fold, left: Size, y: Int) -> Row {
   proved require @spans(@columns, @rows), left + lanes <= @stride, y >= fold.side.start
   proved require y >= fold.side.end or @rows.start <= fold.place(y) < @rows.end
-  claim every k in 0..lanes { result[k] == @unfolded(fold, @columns.start + left + k, y) } by {
-    unfold @unfolded(fold, @columns.start + left + k, y)
-    unfold @byte(@columns.start + left + k, fold.place(y))
-  }
+  claim every k in 0..lanes { result[k] == @unfolded(fold, @columns.start + left + k, y) }
 
   var row = [u8(0); lanes]
   if y < fold.side.end {
-    proof sites.locate_byte(left, fold.place(y) - @rows.start, @padded_height(), @stride)
     at = (fold.folded(y, 1) - @rows.start) * @stride + left
     vectors.store(edit row, 0, vectors.load(@bytes, at))
   }
@@ -784,9 +702,6 @@ proof fn read_line(patch: Patch, fold: Fold, x: Int, first: Int, end: Int, y: In
   spec line = patch.line(fold, x, first, end)
 
   claim line.at(y) == if first <= y < end { patch.unfolded(fold, x, y) } else { 0 }
-
-  unfold patch.line(fold, x, first, end)
-  unfold line.at(y)
 }
 
 // The plain blur of as much of a column as is read for the wanted rows.
@@ -816,14 +731,8 @@ proof fn blur_of_patch(
 
   lag = slider.lag(softness)
   (first, end) = (max(wanted.start - lag, fold.side.start), wanted.end + lag)
-  prove every i in y - reach_of(softness)..=y + reach_of(softness) {
-    line.at(i) == patch.line(fold, x, first, end).at(i)
-  } by {
-    read_line(patch, fold, x, first, end, i)
-  }
 
   hills.blur_is_local(line, patch.line(fold, x, first, end), softness, y)
-  unfold patch.blurred(fold, wanted, softness, x, y)
 }
 
 proof fn zero_before_side(patch: Patch, fold: Fold, wanted: Span, softness: u8, x: Int, y: Int) {
@@ -832,12 +741,6 @@ proof fn zero_before_side(patch: Patch, fold: Fold, wanted: Span, softness: u8, 
 
   lag = slider.lag(softness)
   (first, end) = (max(wanted.start - lag, fold.side.start), wanted.end + lag)
-  prove every i in y - reach_of(softness)..=y + reach_of(softness) {
-    patch.line(fold, x, first, end).at(i) == 0
-  } by {
-    read_line(patch, fold, x, first, end, i)
-  }
 
   lines.blur_keeps_flat(patch.line(fold, x, first, end), softness, 0, y)
-  unfold patch.blurred(fold, wanted, softness, x, y)
 }

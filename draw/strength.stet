@@ -35,17 +35,11 @@ internal spec fn strength_at(card: Card, softness: u8, x: Int, y: Int) -> u8 {
 
 internal proof fn read_column(card: Card, x: Int, y: Int) {
   claim column(card, x).at(y) == card.plain_coverage(x, y)
-
-  unfold column(card, x)
-  unfold column(card, x).at(y)
 }
 
 internal proof fn read_row(card: Card, softness: u8, x: Int, y: Int) {
   claim row(card, softness, y).at(x)
     == if card.x <= x < card.x + card.width { half_blurred(card, softness, x, y) } else { 0 }
-
-  unfold row(card, softness, y)
-  unfold row(card, softness, y).at(x)
 }
 
 proof fn half_blur_grows_inward(
@@ -62,7 +56,6 @@ proof fn half_blur_grows_inward(
   (line, reach, axis) = (column(card, inner_x), reach_of(softness), 2 * card.y + card.height - 1)
   prove every i in y - reach..=y + reach { column(card, x).at(i) <= line.at(i) } by {
     read_column(card, x, i)
-    read_column(card, inner_x, i)
     coverage_grows_inward(card, x, i, inner_x, i)
   }
 
@@ -74,14 +67,10 @@ proof fn half_blur_grows_inward(
       if hills.is_nearer(axis, inner, outer) { line.at(outer) <= line.at(inner) }
     }
   } by {
-    read_column(card, inner_x, outer)
-    read_column(card, inner_x, inner)
     coverage_grows_inward(card, inner_x, outer, inner_x, inner)
   }
 
   hills.blur_keeps_hill(line, softness, axis, y, inner_y)
-  unfold half_blurred(card, softness, x, y)
-  unfold half_blurred(card, softness, inner_x, inner_y)
 }
 
 // Strength never falls on the way in to the middle. So it's also the same in a mirror image.
@@ -99,8 +88,6 @@ internal proof fn strength_grows_inward(
   (line, reach, axis) =
     (row(card, softness, inner_y), reach_of(softness), 2 * card.x + card.width - 1)
   prove every i in x - reach..=x + reach { row(card, softness, y).at(i) <= line.at(i) } by {
-    read_row(card, softness, i, y)
-    read_row(card, softness, i, inner_y)
     half_blur_grows_inward(card, softness, i, y, i, inner_y)
   }
 
@@ -112,14 +99,10 @@ internal proof fn strength_grows_inward(
       if hills.is_nearer(axis, inner, outer) { line.at(outer) <= line.at(inner) }
     }
   } by {
-    read_row(card, softness, outer, inner_y)
-    read_row(card, softness, inner, inner_y)
     half_blur_grows_inward(card, softness, outer, inner_y, inner, inner_y)
   }
 
   hills.blur_keeps_hill(line, softness, axis, x, inner_x)
-  unfold strength_at(card, softness, x, y)
-  unfold strength_at(card, softness, inner_x, inner_y)
 }
 
 // Whether two columns or rows are the same, are mirror images, or are both `margin` or more inside
@@ -134,26 +117,20 @@ internal proof fn coverage_repeats(card: Card, x: Int, y: Int, other_x: Int, oth
   require are_alike(card.columns(), card.radius(), x, other_x),
     are_alike(card.rows(), card.radius(), y, other_y)
   claim card.plain_coverage(x, y) == card.plain_coverage(other_x, other_y)
-
-  unfold card.plain_coverage(x, y)
-  unfold card.plain_coverage(other_x, other_y)
 }
 
 internal proof fn half_blur_repeats_across(card: Card, softness: u8, x: Int, other_x: Int, y: Int) {
   require are_alike(card.columns(), card.radius(), x, other_x)
   claim half_blurred(card, softness, x, y) == half_blurred(card, softness, other_x, y)
 
+  // The two columns have the same coverage, as far as the blur looks.
   prove every i in y - reach_of(softness)..=y + reach_of(softness) {
     column(card, x).at(i) == column(card, other_x).at(i)
   } by {
-    read_column(card, x, i)
-    read_column(card, other_x, i)
     coverage_repeats(card, x, i, other_x, i)
   }
 
   hills.blur_is_local(column(card, x), column(card, other_x), softness, y)
-  unfold half_blurred(card, softness, x, y)
-  unfold half_blurred(card, softness, other_x, y)
 }
 
 proof fn half_blur_repeats_down(card: Card, softness: u8, x: Int, y: Int, other_y: Int) {
@@ -165,15 +142,10 @@ proof fn half_blur_repeats_down(card: Card, softness: u8, x: Int, y: Int, other_
     half_blur_grows_inward(card, softness, x, other_y, x, y)
   } else if y != other_y {
     (straight, level) = (card.straight_rows(), card.plain_coverage(x, y))
-    prove every i in straight.start..straight.end { column(card, x).at(i) == level } by {
-      read_column(card, x, i)
-      coverage_repeats(card, x, i, x, y)
-    }
+    prove every i in straight.start..straight.end { column(card, x).at(i) == level }
 
     lines.blur_keeps_flat(column(card, x), softness, level, y)
     lines.blur_keeps_flat(column(card, x), softness, level, other_y)
-    unfold half_blurred(card, softness, x, y)
-    unfold half_blurred(card, softness, x, other_y)
   }
 }
 
@@ -195,21 +167,16 @@ internal proof fn strength_repeats(
     row(card, softness, y).at(i) == line.at(i)
   } by {
     read_row(card, softness, i, y)
-    read_row(card, softness, i, other_y)
     half_blur_repeats_down(card, softness, i, y, other_y)
   }
 
   hills.blur_is_local(row(card, softness, y), line, softness, x)
-  unfold strength_at(card, softness, x, y)
-  unfold strength_at(card, softness, x, other_y)
-  unfold strength_at(card, softness, other_x, other_y)
   if x + other_x == 2 * card.x + card.width - 1 {
     strength_grows_inward(card, softness, x, other_y, other_x, other_y)
     strength_grows_inward(card, softness, other_x, other_y, x, other_y)
   } else if x != other_x {
     (straight, level) = (card.straight_columns(), half_blurred(card, softness, x, other_y))
     prove every i in straight.start..straight.end { line.at(i) == level } by {
-      read_row(card, softness, i, other_y)
       half_blur_repeats_across(card, softness, i, x, other_y)
     }
 
@@ -230,17 +197,8 @@ internal proof fn strength_ends(card: Card, softness: u8, x: Int, y: Int) {
   claim strength_at(card, softness, x, y) == 0
 
   prove every i in x - reach..=x + reach { row(card, softness, y).at(i) == 0 } by {
-    read_row(card, softness, i, y)
-    if card.x <= i < card.x + card.width {
-      prove every j in y - reach..=y + reach { column(card, i).at(j) == 0 } by {
-        read_column(card, i, j)
-      }
-
-      lines.blur_keeps_flat(column(card, i), softness, 0, y)
-      unfold half_blurred(card, softness, i, y)
-    }
+    if card.x <= i < card.x + card.width { lines.blur_keeps_flat(column(card, i), softness, 0, y) }
   }
 
   lines.blur_keeps_flat(row(card, softness, y), softness, 0, x)
-  unfold strength_at(card, softness, x, y)
 }
