@@ -81,7 +81,7 @@ and screen are 75 MB. `odd` times tiny and unusual calls.
 - draw/panel.stet and draw/shadow.stet draw in tiles of 16 x 16. They skip the blur under an opaque
   tint, and the fringe of a shadow that's too faint to change a pixel.
 
-Most of the source is proofs. `stet doc FILE --code` prints a file without them.
+Much of the source is proofs. `stet doc FILE --code` prints a file without them.
 
 ## What's proved, and what's tested
 
@@ -119,7 +119,7 @@ Where the proofs stop:
 
 Only tested:
 - That the results follow "The exact rules" above. tests/plain.stet is a second plain version, written
-  from those, which shares no code with the package or its proofs. Every pixel is compared with it on
+  from those, which shares only its records with the package. Every pixel is compared with it on
   generated images and cards, and in optimized builds at every softness and on whole screens, with
   AVX-512 allowed and without. Those builds also blur every flat value across several strips, bands
   and slabs.
