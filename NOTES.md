@@ -5,6 +5,10 @@
   so it doesn't: it blurs only its own rectangle, as far as that lies in the image.
 - Should a shadow also darken the pixels that its card covers? SPEC.md says "under a card". It
   doesn't, since the shadow would show through a frosted card and turn it gray.
+- Should one call draw a card and its shadow together? As two calls, they let some background through
+  along a corner's smoothed edge: a black card on its own black shadow, over white, has gray pixels
+  there, up to a quarter of white. The second call can't tell the card's share of such a pixel from
+  the background's. One call could, but it would change those pixels, and SPEC.md doesn't say.
 
 ## Rules that must always hold
 1. Every pixel matches a plain version that adds up each window afresh and rounds the same way.

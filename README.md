@@ -68,7 +68,8 @@ and screen are 75 MB. `odd` times tiny and unusual calls.
   looks the same wherever the screen's edge cuts it.
 - **Corners** are smoothed. A pixel's coverage falls evenly from full to none as its center goes
   from half a pixel inside the arc to half a pixel outside. Frost is mixed in by that coverage, and
-  a shadow by the rest.
+  a shadow by the rest. The two mixes let up to a quarter of the background through, which shows as a
+  light rim on the corners of a dark card with a strong shadow.
 
 ## How it works
 
