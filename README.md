@@ -35,6 +35,9 @@ fn main() {
 A card may lie partly or wholly outside the image. Frost a card before you cast its shadow, or the
 shadow in its corners is blurred into the glass.
 
+Your program's first `stet prove` or release takes about three minutes on four cores, since it proves
+some of this package's claims again.
+
 ## The demo
 
     stet build demo/main.stet -o tmp/demo
@@ -53,6 +56,10 @@ Xeon with AVX-512, the 36 take about 0.3 s on four cores, and 0.8 s on one.
 them at 3840 x 2160. On the same machine, drawing them takes about 2.8 s on four cores, 7 s on one,
 and 4 s on four without AVX-512. Memory peaks at about 104 MB, of which the caller's own wallpapers
 and screen are 75 MB. `odd` times tiny and unusual calls.
+
+A very thin image costs far more for each pixel. Blurring one of 1 x 2,000,000, or 2,000,000 x 1, takes
+up to 200 MB. A shadow can need about 2 bytes for each pixel within its reach of the image, if its
+corner is as large as that. On those two images, the softest shadow of a huge circle takes up to 3.4 GB.
 
 ## The exact rules
 
