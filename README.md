@@ -131,7 +131,8 @@ Only tested:
   generated images and cards, and in optimized builds at every softness and on whole screens, with
   AVX-512 allowed and without. Those builds also blur every flat value across several strips, bands
   and slabs.
-- A blurred edge is close to a Gaussian's.
+- A blurred edge is within 2% of white of a Gaussian's, at every softness from 7 up. Narrower boxes
+  are coarser: measured by hand, a softness of 1 is off by 23%, and those from 2 to 6 by up to about 5%.
 - Clear frost leaves a flat color unchanged, and panels and shadows keep pixels premultiplied.
 - The demo's 36 screens take under 10 s on one core, and the three that it saves are the same on many.
 - The benchmark's screens have the same checksum as they did before tuning.

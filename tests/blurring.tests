@@ -48,17 +48,21 @@ test "a softness of 0 changes nothing" {
   expect image == samples.noise(19, 21)
 }
 
-// This doesn't use the plain version, so it would catch a mistake that the two share.
+// This doesn't use the plain version, so it would catch a mistake that the two share. Below a
+// softness of 7, the boxes can be too coarse to come this close.
 test "a sharp edge becomes a Gaussian's slope, to within 2% of white" {
-  softness = each(8, 15, 32, 61)
+  set_time_limit(480s)
+  softness = each(7..=255)
   width = 8 * softness
   pixels = List.filled_by(4 * width, i => if i / 4 < width / 2 { u8(0) } else { u8(255) })
   var image = Image { width, height: 1, pixels }
   image.blur(u8(softness))
 
   bell = List.filled_by(width + 1, i => (-2.0 * (F64(i - width / 2) / F64(softness)).powi(2)).exp())
+  total = bell.sum()
+  var expected = 0.0
   for x in 0..width {
-    expected = 255.0 * bell[..=x].sum() / bell.sum()
+    expected += 255.0 * bell[x] / total
     expect (F64(image.pixel(x, 0)[0]) - expected).abs() < 0.02 * 255.0
   }
 }
