@@ -5,7 +5,7 @@ import frost { Card, Color, Frost, Image, Shadow }
 
 pub fn box_widths(softness: Int) -> [Int; 3] {
   if softness == 0 { return [1, 1, 1] }
-  if softness == 1 { return [1, 1, 3] }
+  if softness == 1 { return [3, 1, 1] }
   if softness % 2 == 1 { return [softness, softness, softness] }
   [softness - 1, softness + 1, softness + 1]
 }
