@@ -103,6 +103,7 @@ frost.stet:
 - A shadow changes no pixel that its card covers fully, and none beyond the blur's reach of the card's
   rectangle, once the offsets have moved that.
 - `blur`, `frost_panel` and `cast_shadow` always end, and never panic.
+- `Image.filled` gives every pixel its color, premultiplied.
 
 The shortcuts that those rest on are proved too:
 

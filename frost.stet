@@ -27,6 +27,11 @@ pub data Image { width: Size, height: Size, pixels: List<u8> }
 pub fn Image.filled(width: Size, height: Size, color: Color) -> Image {
   claim result.width == width, result.height == height, result.is_flat()
 
+  // Each byte is the nearest to its channel's share of the alpha.
+  claim every j in 0..result.pixels.size {
+    -127 <= 255 * result.pixels[j] - color.channel(j % 4) * color.alpha <= 127
+  }
+
   pixel = color.opaque().map(channel => paint.mix(0, channel, color.alpha))
   Image { width, height, pixels: List.filled_by(4 * width * height, i => pixel[i % 4]) }
 }
