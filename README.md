@@ -101,7 +101,8 @@ frost.stet:
 - Frosting changes no pixel outside its card. That's any pixel outside the rectangle, or whose center
   is half a pixel or more outside a corner's arc.
 - A shadow changes no pixel that its card covers fully, and none beyond the blur's reach of the card's
-  rectangle, once the offsets have moved that.
+  rectangle, once the offsets have moved that. A card fully covers each pixel of its rectangle whose
+  center is at least half a pixel inside the corners' arcs.
 - `blur`, `frost_panel` and `cast_shadow` always end, and never panic.
 - `Image.filled` gives every pixel its color, premultiplied.
 

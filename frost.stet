@@ -149,11 +149,12 @@ pub fn Image.cast_shadow(edit self, card: Card, shadow: Shadow) {
   claim @width == old @width and @height == old @height
   claim every y in 0..@height {
     every x in 0..@width {
-      if card.coverage(x, y) == 255 or not shadow.reaches(card, x, y) {
+      if card.surrounds(x, y) or card.coverage(x, y) == 255 or not shadow.reaches(card, x, y) {
         @pixel(x, y) == (old self).pixel(x, y)
       }
     }
   } by {
+    cards.covers_all_that_it_surrounds(card, x, y)
     sites.locate_pixel(x, y, @width, @height)
     prove every channel in 0..4 {
       @pixel(x, y)[channel] == (old self).pixel(x, y)[channel]

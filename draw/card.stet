@@ -82,6 +82,15 @@ pub spec fn Card.touches(self, x: Int, y: Int) -> Bool {
     and across * across + down * down < (2 * radius + 1) * (2 * radius + 1)
 }
 
+// Whether a pixel is in the card's rectangle, with its center at least half a pixel inside any
+// corner's arc. Like `touches`, this shares nothing with the code.
+pub spec fn Card.surrounds(self, x: Int, y: Int) -> Bool {
+  radius = min(@corner_radius, min(@width, @height) / 2)
+  across = max(0, (2 * (x - @x) + 1 - @width).abs() - (@width - 2 * radius))
+  down = max(0, (2 * (y - @y) + 1 - @height).abs() - (@height - 2 * radius))
+  @encloses(x, y) and across * across + down * down <= (2 * radius - 1) * (2 * radius - 1)
+}
+
 // How many columns or rows beyond the straight part of a side a pixel is, or 0 if it's in that.
 internal spec fn depth(at: Int, start: Int, size: Int, radius: Int) -> Int {
   max(0, max(start + radius - at, at + 1 - (start + size - radius)))
@@ -105,6 +114,7 @@ pub fn Card.coverage(self, x: Int, y: Int) -> u8 {
   claim terminates
   claim result == @plain_coverage(x, y)
   claim @touches(x, y) or result == 0
+  claim if @surrounds(x, y) { result == 255 }
 
   if not @columns().has(x) or not @rows().has(y) { return 0 }
 
@@ -119,6 +129,16 @@ pub proof fn covers_only_what_it_touches(card: Card, x: Int, y: Int) {
   row = depth(y, card.y, card.height, radius)
   arc.bound_reach(column, row)
   if column > 0 and row > 0 { arc.compare_reach(column, row, radius + 1) }
+}
+
+pub proof fn covers_all_that_it_surrounds(card: Card, x: Int, y: Int) {
+  claim if card.surrounds(x, y) { card.plain_coverage(x, y) == 255 }
+
+  radius = card.radius()
+  column = depth(x, card.x, card.width, radius)
+  row = depth(y, card.y, card.height, radius)
+  arc.bound_reach(column, row)
+  if column > 0 and row > 0 and radius > 0 { arc.compare_reach(column, row, radius) }
 }
 
 // Whether a column or row is at least as near to a side's middle as another is.
