@@ -105,6 +105,7 @@ frost.stet:
   center is at least half a pixel inside the corners' arcs.
 - `blur`, `frost_panel` and `cast_shadow` always end, and never panic.
 - `Image.filled` gives every pixel its color, premultiplied.
+- A premultiplied image stays so after a blur: no channel is brighter than its pixel's alpha.
 
 The shortcuts that those rest on are proved too:
 

@@ -65,6 +65,15 @@ pub spec fn Image.is_flat(self) -> Bool {
   every j in 0..@pixels.size { @pixels[j] == @pixels[j % 4] }
 }
 
+// Whether no channel is brighter than its pixel's alpha allows.
+pub spec fn Image.is_premultiplied(self) -> Bool {
+  every y in 0..@height {
+    every x in 0..@width {
+      every channel in 0..3 { @pixel(x, y)[channel] <= @pixel(x, y)[3] }
+    }
+  }
+}
+
 // Blurs the whole image, as if there were a mirror along each border.
 pub fn Image.blur(edit self, softness: u8) {
   claim never panics
@@ -86,6 +95,20 @@ pub fn Image.blur(edit self, softness: u8) {
   // One flat color is unchanged.
   claim if (old self).is_flat() { @pixels == old @pixels }
 
+  // A premultiplied image stays so.
+  claim every y in 0..@height {
+    every x in 0..@width {
+      every channel in 0..3 {
+        if (old self).is_premultiplied() { @pixel(x, y)[channel] <= @pixel(x, y)[3] }
+      }
+    }
+  } by {
+    sites.locate_pixel(x, y, @width, @height)
+    if (old self).is_premultiplied() {
+      blur_stays_premultiplied(old self, softness, Site { x, y, channel })
+    }
+  }
+
   if @width == 0 or @height == 0 or softness == 0 { return }
 
   layout = Layout { left: 0, width: @width, height: @height, stride: 4 * @width }
@@ -106,6 +129,25 @@ proof fn flat_is_unchanged(image: Image, softness: u8, at: Int) {
   claim picture.blurred(site) == image.pixels[at]
 
   plane.flat_is_unchanged(picture, site, image.pixels[at])
+}
+
+proof fn blur_stays_premultiplied(image: Image, softness: u8, site: Site) {
+  require image.width > 0, image.height > 0, image.is_premultiplied(), 0 <= site.channel < 3
+
+  spec picture = image.picture(softness)
+
+  claim picture.blurred(site) <= picture.blurred(Site { ..site, channel: 3 })
+
+  prove every x in 0..image.width {
+    every y in 0..image.height {
+      picture.byte(Site { x, y, channel: site.channel }) <= picture.byte(Site { x, y, channel: 3 })
+    }
+  } by {
+    sites.locate_pixel(x, y, image.width, image.height)
+    prove image.pixel(x, y)[site.channel] <= image.pixel(x, y)[3]
+  }
+
+  plane.stays_premultiplied(picture, site)
 }
 
 // Blurs what's beneath the card, and lays the tint over it. The blur reads only the part of the

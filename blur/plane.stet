@@ -4,7 +4,8 @@
 //
 // A large picture is done in slabs of rows, so that there's never a whole transposed copy of it.
 
-import ./lines { Line }
+import ./hills
+import ./lines { Line, reach_of }
 import ./sites { Site, site_of }
 import ./slider { History, Slider, Source, Track, Unpacked }
 import ./strip { ColumnReader, Slab, Strip }
@@ -593,4 +594,30 @@ pub proof fn flat_is_unchanged(picture: Picture, site: Site, value: u8) {
     value,
     site.x - layout.left,
   )
+}
+
+// If one channel is nowhere brighter than the alpha, the plain version leaves it so.
+pub proof fn stays_premultiplied(picture: Picture, site: Site) {
+  spec layout = picture.layout
+
+  require every x in layout.left..layout.left + layout.width {
+    every y in 0..layout.height {
+      picture.byte(Site { x, y, channel: site.channel }) <= picture.byte(Site { x, y, channel: 3 })
+    }
+  }
+
+  claim picture.blurred(site) <= picture.blurred(Site { ..site, channel: 3 })
+
+  (softness, reach) = (picture.softness, reach_of(picture.softness))
+  prove every x in layout.left..layout.left + layout.width {
+    picture.half_blurred(x, site.y, site.channel) <= picture.half_blurred(x, site.y, 3)
+  } by {
+    hills.blur_keeps_order(picture.column(x, site.channel), picture.column(x, 3), softness, site.y)
+  }
+
+  (colors, alphas) = (picture.row(site.y, site.channel), picture.row(site.y, 3))
+  at = site.x - layout.left
+  prove every i in at - reach..=at + reach { colors.at(i) <= alphas.at(i) }
+
+  hills.blur_keeps_order(colors, alphas, softness, at)
 }

@@ -10,6 +10,7 @@ test "a blur matches the plain version" (width: Side, height: Side, softness: u8
   expected = plain.blurred(image.pixels, width, height, 4, softness)
   image.blur(softness)
   expect image.pixels == expected
+  expect samples.is_premultiplied(image)
 }
 
 test "a flat color is unchanged" (width: Side, height: Side, color: Color, softness: u8) {
