@@ -218,5 +218,24 @@ pub fn Image.cast_shadow(edit self, card: Card, shadow: Shadow) {
     sites.locate_pixel(x, y, @width, @height)
   }
 
+  // A premultiplied image stays so.
+  claim every y in 0..@height {
+    every x in 0..@width {
+      every channel in 0..3 {
+        if (old self).is_premultiplied() { @pixel(x, y)[channel] <= @pixel(x, y)[3] }
+      }
+    }
+  } by {
+    sites.locate_pixel(x, y, @width, @height)
+    under = (old self).pixel(x, y)
+    shadows.shade_stays_premultiplied(
+      shadow,
+      card,
+      Site { x, y, channel },
+      under[channel],
+      under[3],
+    )
+  }
+
   shadows.draw(edit @pixels, @width, @height, card, shadow)
 }

@@ -32,6 +32,12 @@ pub spec fn mixed(from: Int, to: Int, weight: Int) -> u8 {
   u8((from * (255 - weight) + to * weight + 127) / 255)
 }
 
+pub proof fn mix_keeps_order(from: u8, to: u8, higher_from: u8, higher_to: u8, weight: u8) {
+  claim if from <= higher_from and to <= higher_to {
+    mixed(from, to, weight) <= mixed(higher_from, higher_to, weight)
+  }
+}
+
 // Goes weight / 255 of the way from one byte to another, and rounds to the nearest.
 pub inline fn mix(from: u8, to: u8, weight: u8) -> u8 {
   claim result == (from * (255 - weight) + to * weight + 127) / 255

@@ -53,6 +53,22 @@ pub proof fn when_unshaded(shadow: Shadow, card: Card, site: Site, under: u8) {
   }
 }
 
+pub proof fn shade_stays_premultiplied(
+  shadow: Shadow,
+  card: Card,
+  site: Site,
+  under: u8,
+  alpha: u8,
+) {
+  claim if under <= alpha {
+    shaded(shadow, card, site, under) <= shaded(shadow, card, Site { ..site, channel: 3 }, alpha)
+  }
+
+  blurred = strength_at(card, shadow.softness, site.x - shadow.offset_x, site.y - shadow.offset_y)
+  weight = mixed(0, shadow.color.alpha, mixed(blurred, 0, card.plain_coverage(site.x, site.y)))
+  paint.mix_keeps_order(under, shadow.color.channel(site.channel), alpha, 255, weight)
+}
+
 pub fn draw(edit pixels: [u8], width: Size, height: Size, card: Card, shadow: Shadow) {
   require pixels.size == 4 * width * height
   claim every j in 0..pixels.size {
