@@ -105,7 +105,7 @@ frost.stet:
   center is at least half a pixel inside the corners' arcs.
 - `blur`, `frost_panel` and `cast_shadow` always end, and never panic.
 - `Image.filled` gives every pixel its color, premultiplied.
-- A premultiplied image stays so after a blur or a shadow: no channel is brighter than its pixel's alpha.
+- Each effect keeps a premultiplied image so: no channel gets brighter than its pixel's alpha.
 
 The shortcuts that those rest on are proved too:
 
@@ -136,7 +136,7 @@ Only tested:
   and slabs.
 - A blurred edge is within 2% of white of a Gaussian's, at every softness from 7 up. Narrower boxes
   are coarser: measured by hand, a softness of 1 is off by 23%, and those from 2 to 6 by up to about 5%.
-- Clear frost leaves a flat color unchanged, and panels keep pixels premultiplied.
+- Clear frost leaves a flat color unchanged.
 - The demo's 36 screens take under 10 s on one core, and the three that it saves are the same on many.
 - The benchmark's screens have the same checksum as they did before tuning.
 

@@ -105,7 +105,8 @@ pub fn Image.blur(edit self, softness: u8) {
   } by {
     sites.locate_pixel(x, y, @width, @height)
     if (old self).is_premultiplied() {
-      blur_stays_premultiplied(old self, softness, Site { x, y, channel })
+      picture_is_premultiplied(old self, softness, channel)
+      plane.stays_premultiplied((old self).picture(softness), Site { x, y, channel })
     }
   }
 
@@ -131,23 +132,21 @@ proof fn flat_is_unchanged(image: Image, softness: u8, at: Int) {
   plane.flat_is_unchanged(picture, site, image.pixels[at])
 }
 
-proof fn blur_stays_premultiplied(image: Image, softness: u8, site: Site) {
-  require image.width > 0, image.height > 0, image.is_premultiplied(), 0 <= site.channel < 3
+proof fn picture_is_premultiplied(image: Image, softness: u8, channel: Int) {
+  require image.width > 0, image.height > 0, image.is_premultiplied(), 0 <= channel < 3
 
   spec picture = image.picture(softness)
 
-  claim picture.blurred(site) <= picture.blurred(Site { ..site, channel: 3 })
+  claim picture.is_premultiplied(channel)
 
   prove every x in 0..image.width {
     every y in 0..image.height {
-      picture.byte(Site { x, y, channel: site.channel }) <= picture.byte(Site { x, y, channel: 3 })
+      picture.byte(Site { x, y, channel }) <= picture.byte(Site { x, y, channel: 3 })
     }
   } by {
     sites.locate_pixel(x, y, image.width, image.height)
-    prove image.pixel(x, y)[site.channel] <= image.pixel(x, y)[3]
+    prove image.pixel(x, y)[channel] <= image.pixel(x, y)[3]
   }
-
-  plane.stays_premultiplied(picture, site)
 }
 
 // Blurs what's beneath the card, and lays the tint over it. The blur reads only the part of the
@@ -176,6 +175,22 @@ pub fn Image.frost_panel(edit self, card: Card, frost: Frost) {
     }
   } by {
     sites.locate_pixel(x, y, @width, @height)
+  }
+
+  // A premultiplied image stays so.
+  claim every y in 0..@height {
+    every x in 0..@width {
+      every channel in 0..3 {
+        if (old self).is_premultiplied() { @pixel(x, y)[channel] <= @pixel(x, y)[3] }
+      }
+    }
+  } by {
+    sites.locate_pixel(x, y, @width, @height)
+    (site, under) = (Site { x, y, channel }, (old self).pixel(x, y))
+    if (old self).is_premultiplied() {
+      picture_is_premultiplied(old self, 0, channel)
+      panel.frost_stays_premultiplied((old self).picture(0), card, frost, site, under)
+    }
   }
 
   panel.draw(edit @pixels, @width, @height, card, frost)

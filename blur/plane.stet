@@ -596,15 +596,19 @@ pub proof fn flat_is_unchanged(picture: Picture, site: Site, value: u8) {
   )
 }
 
-// If one channel is nowhere brighter than the alpha, the plain version leaves it so.
+// Whether a channel is nowhere brighter than the alpha.
+pub spec fn Picture.is_premultiplied(self, channel: Int) -> Bool {
+  every x in @layout.left..@layout.left + @layout.width {
+    every y in 0..@layout.height {
+      @byte(Site { x, y, channel }) <= @byte(Site { x, y, channel: 3 })
+    }
+  }
+}
+
 pub proof fn stays_premultiplied(picture: Picture, site: Site) {
   spec layout = picture.layout
 
-  require every x in layout.left..layout.left + layout.width {
-    every y in 0..layout.height {
-      picture.byte(Site { x, y, channel: site.channel }) <= picture.byte(Site { x, y, channel: 3 })
-    }
-  }
+  require picture.is_premultiplied(site.channel)
 
   claim picture.blurred(site) <= picture.blurred(Site { ..site, channel: 3 })
 

@@ -54,6 +54,64 @@ spec fn beneath(band: [u8], stride: Size, columns: Span, rows: Span, softness: u
   }
 }
 
+// `whole` is the whole image, and `under` is the site's pixel.
+pub proof fn frost_stays_premultiplied(
+  whole: Picture,
+  card: Card,
+  frost: Frost,
+  site: Site,
+  under: [u8; 4],
+) {
+  spec pixels = whole.pixels
+  spec width = whole.layout.width
+  spec height = whole.layout.height
+
+  require pixels.size == 4 * width * height, whole.layout.stride == 4 * width
+  require 0 <= site.channel < 3,
+    whole.is_premultiplied(site.channel),
+    under[site.channel] <= under[3]
+
+  spec alpha_site = Site { ..site, channel: 3 }
+  spec color = blurred_beneath(pixels, width, height, card, frost.softness, site)
+  spec alpha = blurred_beneath(pixels, width, height, card, frost.softness, alpha_site)
+
+  claim frosted(card, frost.tint, site, under[site.channel], color)
+    <= frosted(card, frost.tint, alpha_site, under[3], alpha)
+
+  columns = card.columns().inside(Span { start: 0, end: width })
+  rows = card.rows().inside(Span { start: 0, end: height })
+  stride = 4 * width
+  if columns.size() > 0 and rows.size() > 0 {
+    band = pixels[rows.start * stride..rows.end * stride]
+    picture = beneath(band, stride, columns, rows, frost.softness)
+    prove every x in columns.start..columns.end {
+      every y in 0..rows.size() {
+        picture.byte(Site { x, y, channel: site.channel })
+          <= picture.byte(Site { x, y, channel: 3 })
+      }
+    } by {
+      sites.locate_pixel(x, y, width, rows.size())
+      sites.locate_pixel(x, rows.start + y, width, height)
+      own = Site { x, y: rows.start + y, channel: site.channel }
+      prove whole.byte(own) <= whole.byte(Site { ..own, channel: 3 })
+    }
+
+    plane.stays_premultiplied(picture, site)
+  }
+
+  prove color <= alpha
+
+  (ink, weight) = (frost.tint.channel(site.channel), frost.tint.alpha)
+  paint.mix_keeps_order(color, ink, alpha, 255, weight)
+  paint.mix_keeps_order(
+    under[site.channel],
+    mixed(color, ink, weight),
+    under[3],
+    mixed(alpha, 255, weight),
+    card.plain_coverage(site.x, site.y),
+  )
+}
+
 pub fn draw(edit pixels: [u8], width: Size, height: Size, card: Card, frost: Frost) {
   require pixels.size == 4 * width * height
   claim every j in 0..pixels.size {
