@@ -17,6 +17,7 @@
 4. A shadow never alters a pixel that its card covers fully, or one beyond its blur's reach.
 5. A card may be empty or huge, and lie partly or wholly off the screen, without a crash.
 6. A few dozen screens of about two million pixels render in seconds.
+7. A premultiplied image stays premultiplied.
 
 ## Other rules
 - A corner radius beyond half of a card's shorter side counts as that half, rounded down.
