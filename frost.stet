@@ -103,7 +103,6 @@ pub fn Image.blur(edit self, softness: u8) {
       }
     }
   } by {
-    sites.locate_pixel(x, y, @width, @height)
     if (old self).is_premultiplied() {
       picture_is_premultiplied(old self, softness, channel)
       plane.stays_premultiplied((old self).picture(softness), Site { x, y, channel })
@@ -138,15 +137,6 @@ proof fn picture_is_premultiplied(image: Image, softness: u8, channel: Int) {
   spec picture = image.picture(softness)
 
   claim picture.is_premultiplied(channel)
-
-  prove every x in 0..image.width {
-    every y in 0..image.height {
-      picture.byte(Site { x, y, channel }) <= picture.byte(Site { x, y, channel: 3 })
-    }
-  } by {
-    sites.locate_pixel(x, y, image.width, image.height)
-    prove image.pixel(x, y)[channel] <= image.pixel(x, y)[3]
-  }
 }
 
 // Blurs what's beneath the card, and lays the tint over it. The blur reads only the part of the
@@ -185,7 +175,6 @@ pub fn Image.frost_panel(edit self, card: Card, frost: Frost) {
       }
     }
   } by {
-    sites.locate_pixel(x, y, @width, @height)
     (site, under) = (Site { x, y, channel }, (old self).pixel(x, y))
     if (old self).is_premultiplied() {
       picture_is_premultiplied(old self, 0, channel)
@@ -211,7 +200,6 @@ pub fn Image.cast_shadow(edit self, card: Card, shadow: Shadow) {
       }
     }
   } by {
-    cards.covers_all_that_it_surrounds(card, x, y)
     sites.locate_pixel(x, y, @width, @height)
     prove every channel in 0..4 {
       @pixel(x, y)[channel] == (old self).pixel(x, y)[channel]
@@ -241,7 +229,6 @@ pub fn Image.cast_shadow(edit self, card: Card, shadow: Shadow) {
       }
     }
   } by {
-    sites.locate_pixel(x, y, @width, @height)
     under = (old self).pixel(x, y)
     shadows.shade_stays_premultiplied(
       shadow,

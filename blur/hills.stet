@@ -65,10 +65,7 @@ proof fn sum_rises(line: Line, axis: Int, radius: Int, outer: Int, inner: Int) {
   decreases inner - outer
   claim line.sum(outer - radius, outer + radius + 1) <= line.sum(inner - radius, inner + radius + 1)
 
-  if outer < inner {
-    sum_rises(line, axis, radius, outer, inner - 1)
-    lines.add_first(line, inner - radius, inner + radius + 1)
-  }
+  if outer < inner { sum_rises(line, axis, radius, outer, inner - 1) }
 }
 
 proof fn box_rises(line: Line, axis: Int, radius: Int, outer: Int, inner: Int) {
@@ -78,7 +75,6 @@ proof fn box_rises(line: Line, axis: Int, radius: Int, outer: Int, inner: Int) {
   claim Line.boxed(line, radius).at(outer) <= Line.boxed(line, radius).at(inner)
 
   from = min(outer, axis - outer)
-  prove every i in from - radius..=axis - from + radius { line.at(i) == line.at(axis - i) }
   lines.reverse_sum(line, axis, outer - radius, outer + radius + 1)
   lines.reverse_sum(line, axis, inner - radius, inner + radius + 1)
   sum_rises(line, axis, radius, from, min(inner, axis - inner))
@@ -88,7 +84,6 @@ proof fn box_rises(line: Line, axis: Int, radius: Int, outer: Int, inner: Int) {
     radius,
   )
   lines.box_is_mean(line, radius, outer)
-  lines.box_is_mean(line, radius, inner)
 }
 
 proof fn box_keeps_hill(line: Line, axis: Int, radius: Int, from: Int) {

@@ -5,7 +5,7 @@
 // A large picture is done in slabs of rows, so that there's never a whole transposed copy of it.
 
 import ./hills
-import ./lines { Line, reach_of }
+import ./lines { Line }
 import ./sites { Site, site_of }
 import ./slider { History, Slider, Source, Track, Unpacked }
 import ./strip { ColumnReader, Slab, Strip }
@@ -283,7 +283,6 @@ fn blur_strips(
 
     each_strip.blur_slab(own_pixels, layout.stride, softness, bottom - top, slab)
     if bottom == layout.height { each_strip.finish() }
-    prove rows.are_in(each_strip.turned, number)
   })
 }
 
@@ -612,7 +611,7 @@ pub proof fn stays_premultiplied(picture: Picture, site: Site) {
 
   claim picture.blurred(site) <= picture.blurred(Site { ..site, channel: 3 })
 
-  (softness, reach) = (picture.softness, reach_of(picture.softness))
+  softness = picture.softness
   prove every x in layout.left..layout.left + layout.width {
     picture.half_blurred(x, site.y, site.channel) <= picture.half_blurred(x, site.y, 3)
   } by {
@@ -620,8 +619,5 @@ pub proof fn stays_premultiplied(picture: Picture, site: Site) {
   }
 
   (colors, alphas) = (picture.row(site.y, site.channel), picture.row(site.y, 3))
-  at = site.x - layout.left
-  prove every i in at - reach..=at + reach { colors.at(i) <= alphas.at(i) }
-
-  hills.blur_keeps_order(colors, alphas, softness, at)
+  hills.blur_keeps_order(colors, alphas, softness, site.x - layout.left)
 }

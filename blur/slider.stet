@@ -297,7 +297,6 @@ inline fn Slider.fill_first<S: Source>(
   claim @contents(history, 1) == (old self).contents(old history, 1)
   claim @contents(history, 2) == (old self).contents(old history, 2)
 
-  proof windows.start(@track.filling(0, 0, 0), @contents(history, 0))
   for i in 0..radius + 1 {
     invariant @fits(history), source.is_same(old source), is_at(source, @track.lines, i)
     invariant @contents(history, 0).has(@track.filling(0, 0, i))

@@ -286,7 +286,6 @@ proof fn find_row(slab: Slab, pixels: [u8], position: Int) {
     (pixels.get(start + k) else 0) == slab.track().lines.lane(k).at(position)
   }
 
-  unfold slab.is_intact_in(pixels)
   prove every k in 0..lanes {
     (pixels.get(start + k) else 0)
       == column_line(slab.pixels, slab.stride, slab.height, k).at(position)

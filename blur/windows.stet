@@ -173,7 +173,6 @@ pub proof fn zeros_pass(all: Lines, softness: u8, first: Int, from: Int) {
   } by {
     (near, far) = (radius_of(softness, 1), radius_of(softness, 0) + radius_of(softness, 1))
     prove every i in from - far..first { all.lane(k).at(i) == 0 }
-    next_box(all, softness, 0, k)
     lines.box_keeps_flat(all.after_boxes(softness, 1, k), near, 0, from, third)
   }
 }
@@ -192,8 +191,6 @@ pub proof fn grow(window: Window, before: Contents, after: Contents, slot: Int, 
   require window.lines.give(window.softness, window.box, position, row)
 
   claim after.has(grown)
-
-  prove every at in 0..after.ring.size { after.ring[at] == grown.byte_in(at) }
 }
 
 // A full window moves on when the next row takes the place of the oldest.

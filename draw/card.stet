@@ -131,16 +131,6 @@ pub proof fn covers_only_what_it_touches(card: Card, x: Int, y: Int) {
   if column > 0 and row > 0 { arc.compare_reach(column, row, radius + 1) }
 }
 
-pub proof fn covers_all_that_it_surrounds(card: Card, x: Int, y: Int) {
-  claim if card.surrounds(x, y) { card.plain_coverage(x, y) == 255 }
-
-  radius = card.radius()
-  column = depth(x, card.x, card.width, radius)
-  row = depth(y, card.y, card.height, radius)
-  arc.bound_reach(column, row)
-  if column > 0 and row > 0 and radius > 0 { arc.compare_reach(column, row, radius) }
-}
-
 // Whether a column or row is at least as near to a side's middle as another is.
 internal spec fn Span.is_nearer(self, inner: Int, outer: Int) -> Bool {
   (2 * inner + 1 - @start - @end).abs() <= (2 * outer + 1 - @start - @end).abs()

@@ -90,8 +90,6 @@ pub proof fn frost_stays_premultiplied(
           <= picture.byte(Site { x, y, channel: 3 })
       }
     } by {
-      sites.locate_pixel(x, y, width, rows.size())
-      sites.locate_pixel(x, rows.start + y, width, height)
       own = Site { x, y: rows.start + y, channel: site.channel }
       prove whole.byte(own) <= whole.byte(Site { ..own, channel: 3 })
     }
@@ -99,17 +97,9 @@ pub proof fn frost_stays_premultiplied(
     plane.stays_premultiplied(picture, site)
   }
 
-  prove color <= alpha
-
+  // The tint, and then the coverage, mix the color and the alpha by the same weight.
   (ink, weight) = (frost.tint.channel(site.channel), frost.tint.alpha)
   paint.mix_keeps_order(color, ink, alpha, 255, weight)
-  paint.mix_keeps_order(
-    under[site.channel],
-    mixed(color, ink, weight),
-    under[3],
-    mixed(alpha, 255, weight),
-    card.plain_coverage(site.x, site.y),
-  )
 }
 
 pub fn draw(edit pixels: [u8], width: Size, height: Size, card: Card, frost: Frost) {

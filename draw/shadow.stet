@@ -63,10 +63,6 @@ pub proof fn shade_stays_premultiplied(
   claim if under <= alpha {
     shaded(shadow, card, site, under) <= shaded(shadow, card, Site { ..site, channel: 3 }, alpha)
   }
-
-  blurred = strength_at(card, shadow.softness, site.x - shadow.offset_x, site.y - shadow.offset_y)
-  weight = mixed(0, shadow.color.alpha, mixed(blurred, 0, card.plain_coverage(site.x, site.y)))
-  paint.mix_keeps_order(under, shadow.color.channel(site.channel), alpha, 255, weight)
 }
 
 pub fn draw(edit pixels: [u8], width: Size, height: Size, card: Card, shadow: Shadow) {
@@ -243,7 +239,6 @@ inline fn Caster.row_starts(self, rows: Span) -> RowStarts {
   var starts = [0; row_pixels]
   for i in 0..rows.size() {
     y = rows.start + i - @shadow.offset_y
-    proof find_run(@silhouette, @silhouette.columns.start, y, 0)
     starts[i] = corner.index(corner.columns.start, @silhouette.down.folded(y, 1))
   }
 
@@ -304,7 +299,6 @@ inline fn Caster.shade_tile(
   order = lane_order(is_reversed: folded != x)
   alphas = vectors.first_pixels(tile.size(), @shadow.color.alpha)
   shade = Shade { strengths, row_starts, order, ink, alphas }
-  prove every i in 0..rows.size() { shade.has_row(i) }
 
   prove every i in 0..rows.size() {
     every k in 0..lanes {

@@ -267,7 +267,6 @@ fn half_strengths(card: Card, softness: u8, columns: Span, rows: Span) -> Patch 
     prove every i in y - reach_of(softness)..=y + reach_of(softness) {
       line.at(i) == sharp.unfolded(down, x, i)
     } by {
-      strength.read_column(card, x, i)
       strength.coverage_repeats(card, x, i, x, down.place(i))
     }
 

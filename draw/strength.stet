@@ -55,7 +55,6 @@ proof fn half_blur_grows_inward(
 
   (line, reach, axis) = (column(card, inner_x), reach_of(softness), 2 * card.y + card.height - 1)
   prove every i in y - reach..=y + reach { column(card, x).at(i) <= line.at(i) } by {
-    read_column(card, x, i)
     coverage_grows_inward(card, x, i, inner_x, i)
   }
 
@@ -126,8 +125,6 @@ internal proof fn half_blur_repeats_across(card: Card, softness: u8, x: Int, oth
   // The two columns have the same coverage, as far as the blur looks.
   prove every i in y - reach_of(softness)..=y + reach_of(softness) {
     column(card, x).at(i) == column(card, other_x).at(i)
-  } by {
-    coverage_repeats(card, x, i, other_x, i)
   }
 
   hills.blur_is_local(column(card, x), column(card, other_x), softness, y)
