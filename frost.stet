@@ -10,14 +10,14 @@ import ./blur/sites { Site }
 import ./draw/card as cards
 import ./draw/paint
 import ./draw/panel
-import ./draw/shadow as shadows
+import ./draw/shadow as shading
 
 pub type Card = cards.Card
 pub type Offset = cards.Offset
 pub type Length = cards.Length
 pub type Color = paint.Color
 pub type Frost = panel.Frost
-pub type Shadow = shadows.Shadow
+pub type Shadow = shading.Shadow
 
 // Rows from the top down, with nothing between them. A pixel is four bytes: red, green, blue and
 // alpha, with the first three premultiplied by the alpha. That's plain RGBA if it's opaque.
@@ -205,7 +205,7 @@ pub fn Image.cast_shadow(edit self, card: Card, shadow: Shadow) {
       @pixel(x, y)[channel] == (old self).pixel(x, y)[channel]
         or (card.plain_coverage(x, y) < 255 and shadow.reaches(card, x, y))
     } by {
-      shadows.when_unshaded(shadow, card, Site { x, y, channel }, (old self).pixel(x, y)[channel])
+      shading.when_unshaded(shadow, card, Site { x, y, channel }, (old self).pixel(x, y)[channel])
     }
   }
 
@@ -214,7 +214,7 @@ pub fn Image.cast_shadow(edit self, card: Card, shadow: Shadow) {
     every x in 0..@width {
       every channel in 0..4 {
         @pixel(x, y)[channel]
-          == shadows.shaded(shadow, card, Site { x, y, channel }, (old self).pixel(x, y)[channel])
+          == shading.shaded(shadow, card, Site { x, y, channel }, (old self).pixel(x, y)[channel])
       }
     }
   } by {
@@ -230,7 +230,7 @@ pub fn Image.cast_shadow(edit self, card: Card, shadow: Shadow) {
     }
   } by {
     under = (old self).pixel(x, y)
-    shadows.shade_stays_premultiplied(
+    shading.shade_stays_premultiplied(
       shadow,
       card,
       Site { x, y, channel },
@@ -239,5 +239,11 @@ pub fn Image.cast_shadow(edit self, card: Card, shadow: Shadow) {
     )
   }
 
-  shadows.draw(edit @pixels, @width, @height, card, shadow)
+  shading.draw(edit @pixels, @width, @height, card, shadow)
+}
+
+// Draws a frosted card over its shadows, of which the last is on top.
+pub fn Image.draw_card(edit self, card: Card, frost: Frost, shadows: [Shadow]) {
+  @frost_panel(card, frost)
+  for shadow in shadows { @cast_shadow(card, shadow) }
 }

@@ -1,0 +1,99 @@
+import frost { Card, Color, Frost, Image, Shadow }
+
+const black = Color { red: 0, green: 0, blue: 0 }
+const white = Color { red: 255, green: 255, blue: 255 }
+
+// Its bottom left corner crosses row 77 at columns 29 and 30.
+const button = Card { x: 20, y: 20, width: 60, height: 60, corner_radius: 20 }
+
+const black_paint = Frost { softness: 0, tint: black }
+const milk = Frost { softness: 9, tint: Color { ..white, alpha: 64 } }
+
+const strong_shadow = Shadow { softness: 8, color: black, offset_y: 12 }
+const weaker_shadow = Shadow { ..strong_shadow, color: Color { ..black, alpha: 200 } }
+
+fn screen(color: Color) -> Image { Image.filled(100, 110, color) }
+
+fn black_and_white_screen() -> Image {
+  var image = screen(white)
+  image.frost_panel(Card { x: 0, y: 0, width: 30, height: 110 }, black_paint)
+  image
+}
+
+fn together(take image: Image, card: Card, frost: Frost, shadows: [Shadow]) -> Image {
+  image.draw_card(card, frost, shadows)
+  image
+}
+
+fn separately(take image: Image, card: Card, frost: Frost, shadows: [Shadow]) -> Image {
+  image.frost_panel(card, frost)
+  for shadow in shadows { image.cast_shadow(card, shadow) }
+  image
+}
+
+fn reds_in_row_77(image: Image, first: Size, last: Size) -> List<u8> {
+  List.filled_by(last + 1 - first, i => image.pixel(first + i, 77)[0])
+}
+
+test "no pale line shows between a blue button and its solid shadow" {
+  blue = Frost { softness: 0, tint: Color { red: 28, green: 120, blue: 246 } }
+  shadow = Shadow { softness: 0, color: Color { red: 16, green: 80, blue: 180 }, offset_y: 4 }
+  expect separately(screen(white), button, blue, [shadow]).pixel(30, 77) == [78, 136, 221, 255]
+
+  image = together(screen(white), button, blue, [shadow])
+  expect image.pixel(28, 77) == [16, 80, 180, 255]
+  expect image.pixel(30, 77) == [23, 104, 219, 255]
+  expect image.pixel(31, 77) == [28, 120, 246, 255]
+}
+
+test "a black card on a strong, soft shadow has no light rim" {
+  rimmed = separately(screen(white), button, black_paint, [strong_shadow])
+  expect reds_in_row_77(rimmed, 27, 31) == [21, 13, 27, 63, 0]
+
+  image = together(screen(white), button, black_paint, [strong_shadow])
+  expect reds_in_row_77(image, 27, 31) == [21, 13, 7, 2, 0]
+}
+
+test "a card and its shadow leave no crack in a transparent layer" {
+  layer = screen(Color { ..black, alpha: 0 })
+  paint = Frost { softness: 0, tint: white }
+  shadow = Shadow { ..strong_shadow, softness: 0 }
+  expect separately(layer, button, paint, [shadow]).pixel(30, 77) == [88, 88, 88, 193]
+  expect together(layer, button, paint, [shadow]).pixel(30, 77) == [150, 150, 150, 255]
+}
+
+test "the last shadow in the list is on top" {
+  red = Shadow { softness: 0, color: Color { ..black, red: 255, alpha: 128 }, offset_y: 6 }
+  blue = Shadow { ..red, color: Color { ..black, blue: 255, alpha: 128 } }
+
+  blue_on_top = together(screen(white), button, black_paint, [red, blue])
+  expect blue_on_top.pixel(50, 82) == [127, 63, 191, 255]
+  expect blue_on_top.pixel(30, 77) == [52, 26, 79, 255]
+
+  red_on_top = together(screen(white), button, black_paint, [blue, red])
+  expect red_on_top.pixel(50, 82) == [191, 63, 127, 255]
+  expect red_on_top.pixel(30, 77) == [79, 26, 52, 255]
+}
+
+test "a card's own shadow doesn't get into its glass" {
+  image = together(black_and_white_screen(), button, milk, [weaker_shadow])
+  expect reds_in_row_77(image, 28, 33) == [0, 14, 122, 183, 198, 212]
+}
+
+test "a card with no shadows is just a frosted panel" {
+  image = black_and_white_screen()
+  expect together(image, button, milk, []) == separately(image, button, milk, [])
+}
+
+test "an empty card draws nothing" {
+  image = black_and_white_screen()
+  card = each(Card { ..button, width: 0 }, Card { ..button, height: 0 })
+  expect together(image, card, milk, [weaker_shadow]) == image
+}
+
+test "a card that's off the image casts its shadow into it" {
+  card = Card { ..button, y: -60 }
+  image = together(screen(white), card, black_paint, [strong_shadow])
+  expect image.pixel(50, 5) == [16, 16, 16, 255]
+  expect image == separately(screen(white), card, black_paint, [strong_shadow])
+}
