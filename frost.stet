@@ -8,6 +8,7 @@ pub module
 import ./blur/plane { Layout, Picture }
 import ./blur/sites { Site }
 import ./draw/card as cards
+import ./draw/layers
 import ./draw/paint
 import ./draw/panel
 import ./draw/shadow as shading
@@ -244,6 +245,56 @@ pub fn Image.cast_shadow(edit self, card: Card, shadow: Shadow) {
 
 // Draws a frosted card over its shadows, of which the last is on top.
 pub fn Image.draw_card(edit self, card: Card, frost: Frost, shadows: [Shadow]) {
+  claim never panics
+  claim terminates
+
+  // Every pixel matches the plain version.
+  claim @width == old @width and @height == old @height
+  claim every y in 0..@height {
+    every x in 0..@width {
+      every channel in 0..4 {
+        (site, under) = (Site { x, y, channel }, (old self).pixel(x, y)[channel])
+        blurred = panel.blurred_beneath(old @pixels, @width, @height, card, frost.softness, site)
+        @pixel(x, y)[channel] == layers.layered(card, frost.tint, shadows, site, under, blurred)
+      }
+    }
+  }
+
+  // No background shows between an opaque card and a shadow that's opaque there. The pixel is what
+  // it would be on a clear image, and it's opaque.
+  claim every y in 0..@height {
+    every x in 0..@width {
+      every channel in 0..4 {
+        if frost.tint.alpha == 255 and any shadow in shadows { shadow.weight(card, x, y) == 255 } {
+          on_clear = layers.layered(card, frost.tint, shadows, Site { x, y, channel }, 0, 0)
+          @pixel(x, y)[channel] == on_clear and @pixel(x, y)[3] == 255
+        }
+      }
+    }
+  }
+
+  // Where the card covers all of a pixel or none, the separate calls give the same.
+  claim every y in 0..@height {
+    every x in 0..@width {
+      every channel in 0..4 {
+        (site, under) = (Site { x, y, channel }, (old self).pixel(x, y)[channel])
+        blurred = panel.blurred_beneath(old @pixels, @width, @height, card, frost.softness, site)
+        frosted = panel.frosted(card, frost.tint, site, under, blurred)
+        0 < card.coverage(x, y) < 255
+          or @pixel(x, y)[channel] == layers.shaded_in_turn(card, shadows, site, frosted)
+      }
+    }
+  }
+
+  // A premultiplied image stays so.
+  claim every y in 0..@height {
+    every x in 0..@width {
+      every channel in 0..3 {
+        if (old self).is_premultiplied() { @pixel(x, y)[channel] <= @pixel(x, y)[3] }
+      }
+    }
+  }
+
   @frost_panel(card, frost)
   for shadow in shadows { @cast_shadow(card, shadow) }
 }

@@ -20,6 +20,11 @@ pub spec fn Shadow.reaches(self, card: Card, x: Int, y: Int) -> Bool {
     and card.y - reach <= y - @offset_y < card.y + card.height + reach
 }
 
+// How opaque the shadow is at a pixel, if the card hides none of it.
+pub spec fn Shadow.weight(self, card: Card, x: Int, y: Int) -> u8 {
+  mixed(0, @color.alpha, strength_at(card, @softness, x - @offset_x, y - @offset_y))
+}
+
 // Up to this strength, a pixel's weight rounds to 0. That's about a fifth of the blur's reach.
 fn Shadow.faint(self) -> u8 {
   require @color.alpha > 0

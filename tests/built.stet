@@ -93,6 +93,13 @@ fn compare(image: Image, card: Card, softness: u8, color: Color) {
   if shadowed.pixels != plain.shadowed(image, card, shadow) {
     fail Mismatch { ..mismatch, effect: "shadow" }
   }
+
+  var layered = copy image
+  glow = Shadow { softness: 2, color: Color { ..color, red: 255 - color.red }, offset_x: 2 }
+  layered.draw_card(card, frost, [shadow, glow])
+  if layered.pixels != plain.with_card(image, card, frost, [shadow, glow]) {
+    fail Mismatch { ..mismatch, effect: "card" }
+  }
 }
 
 // Random bytes over large squares of dark and light, which a wide blur doesn't turn to a flat gray.

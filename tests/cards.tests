@@ -1,4 +1,7 @@
 import frost { Card, Color, Frost, Image, Shadow }
+import sim
+import ./plain
+import ./samples { Side }
 
 const black = Color { red: 0, green: 0, blue: 0 }
 const white = Color { red: 255, green: 255, blue: 255 }
@@ -96,4 +99,78 @@ test "a card that's off the image casts its shadow into it" {
   image = together(screen(white), card, black_paint, [strong_shadow])
   expect image.pixel(50, 5) == [16, 16, 16, 255]
   expect image == separately(screen(white), card, black_paint, [strong_shadow])
+}
+
+// The plain version's work grows with the cube of a shadow's softness, so tests/built.stet compares
+// the softest.
+fn shadows_nearby(colors: [Color]) -> List<Shadow> {
+  colors.map(color => Shadow {
+    softness: u8(Sim.below(8)),
+    color,
+    offset_x: Sim.below(21) - 10,
+    offset_y: Sim.below(21) - 10,
+  })
+}
+
+type FewColors = List<Color> where it.size <= 4
+
+fn expect_plain(image: Image, card: Card, frost: Frost, shadows: [Shadow]) {
+  drawn = together(image, card, frost, shadows)
+  expect drawn.pixels == plain.with_card(image, card, frost, shadows)
+  expect samples.is_premultiplied(drawn)
+}
+
+test "a card and its shadows match the plain version" (
+  width: Side,
+  height: Side,
+  frost: Frost,
+  colors: FewColors,
+) {
+  set_time_limit(120s)
+  image = samples.noise(width, height)
+  expect_plain(image, samples.card_near(image), frost, shadows_nearby(colors))
+}
+
+test "a card may be over any border or corner, or beyond it" {
+  set_time_limit(120s)
+  card = Card {
+    x: each(-30, -9, 2, 30, 35),
+    y: each(-25, -9, 3, 25, 30),
+    width: 30,
+    height: 25,
+    corner_radius: 11,
+  }
+
+  shadow = Shadow { ..weaker_shadow, softness: 2, offset_y: 3 }
+  expect_plain(samples.noise(35, 30), card, Frost { ..milk, softness: each(0, 4) }, [shadow])
+}
+
+test "any corner of a huge circle may cross the image" {
+  // The arc passes through (10, 10), since 3, 4 and 5 make a right triangle.
+  card = Card {
+    x: 10 - each(400_000_000, 1_600_000_000),
+    y: 10 - each(200_000_000, 1_800_000_000),
+    width: 2_000_000_000,
+    height: 2_000_000_000,
+    corner_radius: 1_000_000_000,
+  }
+
+  expect_plain(samples.noise(20, 20), card, milk, [Shadow { ..weaker_shadow, offset_y: 2 }])
+}
+
+test "no background shows between an opaque card and an opaque shadow" (tint: Color, ink: Color) {
+  noise = samples.noise(30, 30)
+  card = samples.card_near(noise)
+  paint = Frost { softness: 0, tint: Color { ..tint, alpha: 255 } }
+  shadow = Shadow { softness: 0, color: Color { ..ink, alpha: 255 }, offset_y: Sim.below(9) - 4 }
+
+  on_noise = together(noise, card, paint, [shadow])
+  on_white = together(Image.filled(30, 30, white), card, paint, [shadow])
+  for y in 0..30 {
+    for x in 0..30 {
+      if plain.coverage(card, x, y - shadow.offset_y) == 255 {
+        expect on_noise.pixel(x, y) == on_white.pixel(x, y)
+      }
+    }
+  }
 }

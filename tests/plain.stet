@@ -82,6 +82,10 @@ pub fn coverage(card: Card, x: Int, y: Int) -> u8 {
 }
 
 pub fn frosted(image: Image, card: Card, frost: Frost) -> List<u8> {
+  frosted_by(image, card, frost, (x, y) => coverage(card, x, y))
+}
+
+fn frosted_by(image: Image, card: Card, frost: Frost, covered: fn(Int, Int) -> u8) -> List<u8> {
   xs = List.filled_by(image.width, x => x).filter(x => card.x <= x < card.x + card.width)
   ys = List.filled_by(image.height, y => y).filter(y => card.y <= y < card.y + card.height)
   var beneath = List<u8>()
@@ -96,7 +100,7 @@ pub fn frosted(image: Image, card: Card, frost: Frost) -> List<u8> {
       for c, tint in channels(frost.tint) {
         glass = mixed(soft[4 * (j * xs.size + i) + c], tint, frost.tint.alpha)
         at = 4 * (y * image.width + x) + c
-        out[at] = mixed(out[at], glass, coverage(card, x, y))
+        out[at] = mixed(out[at], glass, covered(x, y))
       }
     }
   }
@@ -117,8 +121,12 @@ fn blurred_middle(line: [u8], softness: u8) -> List<u8> {
   out
 }
 
-// A silhouette goes on forever, so this uses no mirrors, and looks beyond the image instead.
 pub fn shadowed(image: Image, card: Card, shadow: Shadow) -> List<u8> {
+  shadowed_by(image, card, shadow, (x, y) => coverage(card, x, y))
+}
+
+// A silhouette goes on forever, so this uses no mirrors, and looks beyond the image instead.
+fn shadowed_by(image: Image, card: Card, shadow: Shadow, covered: fn(Int, Int) -> u8) -> List<u8> {
   margin = box_widths(shadow.softness).sum(width => width / 2)
   columns = List.filled_by(image.width + 2 * margin, i => {
     column = List.filled_by(
@@ -131,7 +139,7 @@ pub fn shadowed(image: Image, card: Card, shadow: Shadow) -> List<u8> {
   var out = copy image.pixels
   for y in 0..image.height {
     for x, strength in blurred_middle(columns.map(column => column[y]), shadow.softness) {
-      weight = mixed(0, shadow.color.alpha, mixed(strength, 0, coverage(card, x, y)))
+      weight = mixed(0, shadow.color.alpha, mixed(strength, 0, covered(x, y)))
       for c, byte in channels(shadow.color) {
         at = 4 * (y * image.width + x) + c
         out[at] = mixed(out[at], byte, weight)
@@ -140,4 +148,15 @@ pub fn shadowed(image: Image, card: Card, shadow: Shadow) -> List<u8> {
   }
 
   out
+}
+
+pub fn with_card(image: Image, card: Card, frost: Frost, shadows: [Shadow]) -> List<u8> {
+  glass = frosted_by(image, card, frost, (_, _) => 255)
+  var ground = copy image
+  for shadow in shadows { ground.pixels = shadowed_by(ground, card, shadow, (_, _) => 0) }
+
+  List.filled_by(glass.size, at => {
+    (x, y) = (at / 4 % image.width, at / 4 / image.width)
+    mixed(ground.pixels[at], glass[at], coverage(card, x, y))
+  })
 }

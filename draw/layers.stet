@@ -1,0 +1,35 @@
+// A card's glass over its *ground*, which is the image with the card's shadows on it.
+
+import ../blur/sites { Site }
+import ./card { Card }
+import ./paint { Color, mixed }
+import ./shadow as shading { Shadow }
+
+// The plain version: what a card and its shadows make of a byte, given the blurred one.
+pub spec fn layered(
+  card: Card,
+  tint: Color,
+  shadows: [Shadow],
+  site: Site,
+  under: u8,
+  blurred: u8,
+) -> u8 {
+  glass = mixed(blurred, tint.channel(site.channel), tint.alpha)
+  mixed(ground(card, shadows, site, under), glass, card.plain_coverage(site.x, site.y))
+}
+
+// A byte with each shadow laid over it, as if the card covered none of its pixel.
+spec fn ground(card: Card, shadows: [Shadow], site: Site, under: u8) -> u8 {
+  top = shadows.last() else return under
+  mixed(
+    ground(card, shadows[..shadows.size - 1], site, under),
+    top.color.channel(site.channel),
+    top.weight(card, site.x, site.y),
+  )
+}
+
+// What a call of `cast_shadow` for each shadow makes of a byte.
+pub spec fn shaded_in_turn(card: Card, shadows: [Shadow], site: Site, under: u8) -> u8 {
+  top = shadows.last() else return under
+  shading.shaded(top, card, site, shaded_in_turn(card, shadows[..shadows.size - 1], site, under))
+}
