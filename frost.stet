@@ -161,7 +161,7 @@ pub fn Image.frost_panel(edit self, card: Card, frost: Frost) {
       every channel in 0..4 {
         (site, under) = (Site { x, y, channel }, (old self).pixel(x, y)[channel])
         blurred = panel.blurred_beneath(old @pixels, @width, @height, card, frost.softness, site)
-        @pixel(x, y)[channel] == panel.frosted(card, frost.tint, site, under, blurred)
+        @pixel(x, y)[channel] == panel.frosted(card, :smooth, frost.tint, site, under, blurred)
       }
     }
   } by {
@@ -183,7 +183,7 @@ pub fn Image.frost_panel(edit self, card: Card, frost: Frost) {
     }
   }
 
-  panel.draw(edit @pixels, @width, @height, card, frost)
+  panel.draw(edit @pixels, @width, @height, card, :smooth, frost)
 }
 
 // Draws the card's blurred silhouette in the shadow's color. What the card itself covers is left
@@ -206,7 +206,13 @@ pub fn Image.cast_shadow(edit self, card: Card, shadow: Shadow) {
       @pixel(x, y)[channel] == (old self).pixel(x, y)[channel]
         or (card.plain_coverage(x, y) < 255 and shadow.reaches(card, x, y))
     } by {
-      shading.when_unshaded(shadow, card, Site { x, y, channel }, (old self).pixel(x, y)[channel])
+      shading.when_unshaded(
+        shadow,
+        card,
+        :smooth,
+        Site { x, y, channel },
+        (old self).pixel(x, y)[channel],
+      )
     }
   }
 
@@ -214,8 +220,13 @@ pub fn Image.cast_shadow(edit self, card: Card, shadow: Shadow) {
   claim every y in 0..@height {
     every x in 0..@width {
       every channel in 0..4 {
-        @pixel(x, y)[channel]
-          == shading.shaded(shadow, card, Site { x, y, channel }, (old self).pixel(x, y)[channel])
+        @pixel(x, y)[channel] == shading.shaded(
+          shadow,
+          card,
+          :smooth,
+          Site { x, y, channel },
+          (old self).pixel(x, y)[channel],
+        )
       }
     }
   } by {
@@ -240,10 +251,11 @@ pub fn Image.cast_shadow(edit self, card: Card, shadow: Shadow) {
     )
   }
 
-  shading.draw(edit @pixels, @width, @height, card, shadow)
+  shading.draw(edit @pixels, @width, @height, card, :smooth, shadow)
 }
 
-// Draws a frosted card over its shadows, of which the last is on top.
+// Draws a frosted card over its shadows, of which the last is on top. Unlike `frost_panel` and then
+// `cast_shadow`, this lets no background through between them along the corners.
 pub fn Image.draw_card(edit self, card: Card, frost: Frost, shadows: [Shadow]) {
   claim never panics
   claim terminates
@@ -279,7 +291,7 @@ pub fn Image.draw_card(edit self, card: Card, frost: Frost, shadows: [Shadow]) {
       every channel in 0..4 {
         (site, under) = (Site { x, y, channel }, (old self).pixel(x, y)[channel])
         blurred = panel.blurred_beneath(old @pixels, @width, @height, card, frost.softness, site)
-        frosted = panel.frosted(card, frost.tint, site, under, blurred)
+        frosted = panel.frosted(card, :smooth, frost.tint, site, under, blurred)
         0 < card.coverage(x, y) < 255
           or @pixel(x, y)[channel] == layers.shaded_in_turn(card, shadows, site, frosted)
       }
@@ -295,6 +307,5 @@ pub fn Image.draw_card(edit self, card: Card, frost: Frost, shadows: [Shadow]) {
     }
   }
 
-  @frost_panel(card, frost)
-  for shadow in shadows { @cast_shadow(card, shadow) }
+  layers.draw(edit @pixels, @width, @height, card, frost, shadows)
 }

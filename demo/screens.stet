@@ -77,12 +77,8 @@ fn discs(edit image: Image, count: Size, largest: Size, alpha: u8, edit rng: Rng
 
 // A frosted card that floats `lift` pixels above what's behind it.
 fn glass(edit image: Image, card: Card, frost: Frost, lift: u8) {
-  image.frost_panel(card, frost)
-  image.cast_shadow(card, Shadow {
-    softness: 3 * lift,
-    color: Color { ..navy, alpha: 110 },
-    offset_y: lift,
-  })
+  shadow = Shadow { softness: 3 * lift, color: Color { ..navy, alpha: 110 }, offset_y: lift }
+  image.draw_card(card, frost, [shadow])
 }
 
 // An icon, a title, and bars that stand for lines of text.

@@ -81,6 +81,13 @@ pub fn coverage(radius: Depth, column: Depth, row: Depth) -> u8 {
   u8(255 * (radius + 1) - reach(column, row))
 }
 
+// Returns how many of a row's columns have their centers within a distance, in half pixels.
+pub fn columns_within(distance: Int, row: Depth) -> Int {
+  require 0 <= distance < 1 << 31
+
+  (max(0, distance * distance - (2 * row - 1) * (2 * row - 1)).isqrt() + 1) / 2
+}
+
 // A reach can be compared with a whole number of pixels without taking the root.
 pub proof fn compare_reach(column: Int, row: Int, pixels: Int) {
   require column > 0, row > 0, pixels > 0

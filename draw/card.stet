@@ -163,3 +163,10 @@ internal fn Card.solid_columns(self, rows: Span) -> Span {
   if @rows().holds(rows) { return @straight_columns() }
   Span { start: 0, end: 0 }
 }
+
+// Returns the columns where the left and the right arc cross one of the corners' rows.
+internal fn Card.rim_columns(self, y: Int) -> [Span; 2] {
+  (straight, row) = (@straight_columns(), @straight_rows().distance_to(y))
+  solid = straight.grown(arc.columns_within(2 * @radius() - 1, row))
+  straight.grown(arc.columns_within(2 * @radius() + 1, row)).around(solid)
+}

@@ -1,8 +1,10 @@
-// A card's glass over its *ground*, which is the image with the card's shadows on it.
+// Draws a card's glass over its *ground*, which is the image with the card's shadows on it.
 
 import ../blur/sites { Site }
 import ./card { Card }
 import ./paint { Color, mixed }
+import ./panel { Frost }
+import ./rim { Rim }
 import ./shadow as shading { Shadow }
 
 // The plain version: what a card and its shadows make of a byte, given the blurred one.
@@ -31,5 +33,39 @@ spec fn ground(card: Card, shadows: [Shadow], site: Site, under: u8) -> u8 {
 // What a call of `cast_shadow` for each shadow makes of a byte.
 pub spec fn shaded_in_turn(card: Card, shadows: [Shadow], site: Site, under: u8) -> u8 {
   top = shadows.last() else return under
-  shading.shaded(top, card, site, shaded_in_turn(card, shadows[..shadows.size - 1], site, under))
+  shading.shaded(
+    top,
+    card,
+    :smooth,
+    site,
+    shaded_in_turn(card, shadows[..shadows.size - 1], site, under),
+  )
+}
+
+// Only the rim's pixels need both a glass and a ground. So each layer is drawn in place with a hard
+// edge, while the rim keeps the other, and then the two are mixed once.
+pub fn draw(
+  edit pixels: [u8],
+  width: Size,
+  height: Size,
+  card: Card,
+  frost: Frost,
+  shadows: [Shadow],
+) {
+  require pixels.size == 4 * width * height
+
+  // With no shadows, the image is the ground already.
+  if shadows.is_empty() {
+    panel.draw(edit pixels, width, height, card, :smooth, frost)
+    return
+  }
+
+  var rim = Rim(pixels, width, height, card)
+  panel.draw(edit pixels, width, height, card, :covered, frost)
+  rim.swap_with(edit pixels)
+  for shadow in shadows {
+    shading.draw(edit pixels, width, height, card, :bare, shadow)
+  }
+
+  rim.lay_over(edit pixels)
 }

@@ -10,6 +10,18 @@ import ./card { Card, Span, coverage_grows_inward, depth }
 // Each pixel has two lanes, as it does in a half of a wide row.
 pub type Mask = [Half; row_pixels]
 
+// How a pixel is drawn if the card covers only part of it: by that share, as if the card covered
+// all of it, or as if it covered none.
+pub type Edge = smooth | covered | bare
+
+pub spec fn Edge.counted(self, share: u8) -> u8 {
+  match self {
+    :smooth => share
+    :covered => if share == 0 { 0 } else { 255 }
+    :bare => if share == 255 { 255 } else { 0 }
+  }
+}
+
 // Larger corners take a square root for each pixel near their arc.
 const largest_tabled_radius = 128
 
@@ -102,6 +114,54 @@ internal simd fn fill(edit mask: Mask, card: Card, columns: Span, rows: Span) {
       unfold card.plain_coverage(columns.start + k / 2, rows.start + i)
     }
   }
+}
+
+// Does the same, with the coverage as the edge counts it.
+internal inline fn Edge.fill(self, edit mask: Mask, card: Card, columns: Span, rows: Span) {
+  require columns.size() <= row_pixels, rows.size() <= row_pixels
+  proved require columns.size() > 0, rows.size() > 0
+  proved require columns.meets(card.columns()), rows.meets(card.rows())
+  claim every i in 0..rows.size() {
+    every k in 0..32 {
+      share = card.plain_coverage(columns.start + k / 2, rows.start + i)
+      mask[i][k] == if k / 2 < columns.size() { @counted(share) } else { 0 }
+    }
+  }
+
+  fill(edit mask, card, columns, rows)
+  match self {
+    :smooth => {}
+    :covered => harden(edit mask, 1)
+    :bare => harden(edit mask, 255)
+  }
+}
+
+// Makes each coverage full if it's at least `least`, and none otherwise.
+inline fn harden(edit mask: Mask, least: u16) {
+  claim every i in 0..row_pixels {
+    every k in 0..32 {
+      mask[i][k] == if (old mask)[i][k] >= least { 255 } else { 0 }
+    }
+  }
+
+  for i in 0..row_pixels {
+    for k in 0..32 {
+      mask[i][k] = if mask[i][k] >= least { 255 } else { 0 }
+    }
+  }
+}
+
+// Returns the coverage of one pixel of the card's rectangle. On an arc, the table makes this
+// several times faster than `Card.coverage`.
+internal inline fn coverage_at(card: Card, x: Int, y: Int) -> u8 {
+  proved require card.encloses(x, y)
+  claim result == card.plain_coverage(x, y)
+
+  if card.radius() > largest_tabled_radius { return card.coverage(x, y) }
+
+  line = distances.lines[card.straight_rows().distance_to(y)]
+  reach = line[corner_size - card.straight_columns().distance_to(x)]
+  u8((255 * (card.radius() + 1) - reach).clamp(0, 255))
 }
 
 // Coverage only falls from the card's middle outward. So two pixels settle most tiles, and in the

@@ -8,17 +8,17 @@ import ../blur/vectors { Half, Lane, Row, RowChange, RowNumber, Tile, Wide, lane
 import ../blur/windows { lane_of }
 import ./bands
 import ./card { Card, Span }
-import ./masks { Mask }
+import ./masks { Edge, Mask }
 import ./paint { Color, mixed }
 
 pub data Frost { softness: u8, tint: Color }
 
 // What frost makes of a byte, given the blurred one.
-pub spec fn frosted(card: Card, tint: Color, site: Site, under: u8, blurred: u8) -> u8 {
+pub spec fn frosted(card: Card, edge: Edge, tint: Color, site: Site, under: u8, blurred: u8) -> u8 {
   mixed(
     under,
     mixed(blurred, tint.channel(site.channel), tint.alpha),
-    card.plain_coverage(site.x, site.y),
+    edge.counted(card.plain_coverage(site.x, site.y)),
   )
 }
 
@@ -75,8 +75,8 @@ pub proof fn frost_stays_premultiplied(
   spec color = blurred_beneath(pixels, width, height, card, frost.softness, site)
   spec alpha = blurred_beneath(pixels, width, height, card, frost.softness, alpha_site)
 
-  claim frosted(card, frost.tint, site, under[site.channel], color)
-    <= frosted(card, frost.tint, alpha_site, under[3], alpha)
+  claim frosted(card, :smooth, frost.tint, site, under[site.channel], color)
+    <= frosted(card, :smooth, frost.tint, alpha_site, under[3], alpha)
 
   columns = card.columns().inside(Span { start: 0, end: width })
   rows = card.rows().inside(Span { start: 0, end: height })
@@ -102,12 +102,12 @@ pub proof fn frost_stays_premultiplied(
   paint.mix_keeps_order(color, ink, alpha, 255, weight)
 }
 
-pub fn draw(edit pixels: [u8], width: Size, height: Size, card: Card, frost: Frost) {
+pub fn draw(edit pixels: [u8], width: Size, height: Size, card: Card, edge: Edge, frost: Frost) {
   require pixels.size == 4 * width * height
   claim every j in 0..pixels.size {
     site = site_of(j, 4 * width, 0)
     blurred = blurred_beneath(old pixels, width, height, card, frost.softness, site)
-    pixels[j] == frosted(card, frost.tint, site, (old pixels)[j], blurred)
+    pixels[j] == frosted(card, edge, frost.tint, site, (old pixels)[j], blurred)
   } by {
     sites.locate_in_image(j, width, height)
   }
@@ -117,12 +117,28 @@ pub fn draw(edit pixels: [u8], width: Size, height: Size, card: Card, frost: Fro
   if columns.size() == 0 or rows.size() == 0 { return }
 
   stride = 4 * width
-  draw_band(edit pixels[rows.start * stride..rows.end * stride], stride, columns, rows, card, frost)
+  draw_band(
+    edit pixels[rows.start * stride..rows.end * stride],
+    stride,
+    columns,
+    rows,
+    card,
+    edge,
+    frost,
+  )
   proof sites.locate_band(rows.start, rows.size() * stride, stride)
 }
 
 // `band` holds the whole of the given rows, each of `stride` bytes.
-fn draw_band(edit band: [u8], stride: Size, columns: Span, rows: Span, card: Card, frost: Frost) {
+fn draw_band(
+  edit band: [u8],
+  stride: Size,
+  columns: Span,
+  rows: Span,
+  card: Card,
+  edge: Edge,
+  frost: Frost,
+) {
   require band.size == rows.size() * stride, 0 <= rows.start < rows.end <= 1 << 56
   require 0 <= columns.start < columns.end, 4 * columns.end <= stride
   proved require card.columns().holds(columns), card.rows().holds(rows)
@@ -134,7 +150,7 @@ fn draw_band(edit band: [u8], stride: Size, columns: Span, rows: Span, card: Car
     blurred = picture.blurred(site_of(j, stride, 0))
     band[j]
       == if columns.start <= site.x < columns.end {
-        frosted(card, frost.tint, site, under, blurred)
+        frosted(card, edge, frost.tint, site, under, blurred)
       } else {
         under
       }
@@ -144,24 +160,24 @@ fn draw_band(edit band: [u8], stride: Size, columns: Span, rows: Span, card: Car
 
   // An opaque tint hides the blur.
   if frost.softness == 0 or frost.tint.alpha == 255 {
-    paint_band(edit band, stride, columns, rows, card, frost.tint)
+    paint_band(edit band, stride, columns, rows, card, edge, frost.tint)
     return
   }
 
   layout = Layout { left: columns.start, width: columns.size(), height: rows.size(), stride }
-  plane.blur(edit band, layout, frost.softness, Glass(card, rows.start, frost.tint))
+  plane.blur(edit band, layout, frost.softness, Glass(card, edge, rows.start, frost.tint))
 }
 
 // Tints blurred pixels, and lays them where the card is. The picture starts at row `top`.
-type Glass { card: Card, top: Size, tint: Color, ink: Half }
+type Glass { card: Card, edge: Edge, top: Size, tint: Color, ink: Half }
   claim every k in 0..32 { @ink[k] == @tint.channel(k % 4) }
 
-inline fn Glass.new(card: Card, top: Size, tint: Color) -> Glass {
-  claim result.card == card, result.top == top, result.tint == tint
+inline fn Glass.new(card: Card, edge: Edge, top: Size, tint: Color) -> Glass {
+  claim result.card == card, result.edge == edge, result.top == top, result.tint == tint
 
   var ink = [u16(0); 32]
   for k, edit lane in ink { lane = tint.opaque()[k % 4] }
-  Glass { card, top, tint, ink }
+  Glass { card, edge, top, tint, ink }
 }
 
 Glass is Finish {
@@ -170,7 +186,7 @@ Glass is Finish {
   }
 
   spec fn laid(self, site: Site, under: u8, over: u8) -> u8 {
-    mixed(under, over, @card.plain_coverage(site.x, @top + site.y))
+    mixed(under, over, @edge.counted(@card.plain_coverage(site.x, @top + site.y)))
   }
 
   spec fn accepts(self, x: Int, y: Int) -> Bool { @card.encloses(x, @top + y) }
@@ -178,7 +194,7 @@ Glass is Finish {
   inline fn recolor(self, blurred: Unpacked) -> Unpacked { tinted(blurred, @ink, @tint.alpha) }
 
   inline fn put(self, turned: Tile, spot: Spot, edit band: [u8], stride: Size) {
-    lay_tile(turned, spot, edit band, stride, @top, @card)
+    lay_tile(turned, spot, edit band, stride, @top, @card, @edge)
   }
 }
 
@@ -205,15 +221,23 @@ inline fn tinted(blurred: Unpacked, ink: Half, alpha: u8) -> Unpacked {
 
 // Lays a transposed tile of glass over its rows, as far as the card covers them. The spot counts
 // from row `top`.
-inline fn lay_tile(turned: Tile, spot: Spot, edit band: [u8], stride: Size, top: Size, card: Card) {
+inline fn lay_tile(
+  turned: Tile,
+  spot: Spot,
+  edit band: [u8],
+  stride: Size,
+  top: Size,
+  card: Card,
+  edge: Edge,
+) {
   proved require spot.fits(band.size, stride), card.encloses(spot.x, top + spot.y)
-  claim is_laid(turned, spot, old band, band, stride, top, card)
+  claim is_laid(turned, spot, old band, band, stride, top, card, edge)
 
   (columns, rows) = spans(spot, top)
   if card.solid_columns(rows).holds(columns) {
     plane.copy_tile(turned, spot, edit band, stride)
   } else {
-    lay_corner_tile(turned, spot, edit band, stride, top, card)
+    lay_corner_tile(turned, spot, edit band, stride, top, card, edge)
   }
 }
 
@@ -224,14 +248,15 @@ simd fn lay_corner_tile(
   stride: Size,
   top: Size,
   card: Card,
+  edge: Edge,
 ) {
   proved require spot.fits(band.size, stride), card.encloses(spot.x, top + spot.y)
-  claim is_laid(turned, spot, old band, band, stride, top, card)
+  claim is_laid(turned, spot, old band, band, stride, top, card, edge)
 
   glass = transpose.tile(turned)
   (columns, rows) = spans(spot, top)
   var mask = masks.blank()
-  masks.fill(edit mask, card, columns, rows)
+  edge.fill(edit mask, card, columns, rows)
   vectors.change_rows(edit band, 4 * spot.x, stride, spot.height, MaskedGlass { glass, mask })
 }
 
@@ -265,12 +290,17 @@ spec fn is_laid(
   stride: Int,
   top: Int,
   card: Card,
+  edge: Edge,
 ) -> Bool {
   before.size == after.size and every j in 0..after.size {
     site = site_of(j, stride, spot.y)
     after[j]
       == if spot.has(site) {
-        mixed(before[j], spot.byte(turned, site), card.plain_coverage(site.x, top + site.y))
+        mixed(
+          before[j],
+          spot.byte(turned, site),
+          edge.counted(card.plain_coverage(site.x, top + site.y)),
+        )
       } else {
         before[j]
       }
@@ -278,12 +308,28 @@ spec fn is_laid(
 }
 
 // What a byte becomes if the card is tinted from column `left` to `right`, without blurring.
-spec fn painted(card: Card, tint: Color, left: Int, right: Int, site: Site, under: u8) -> u8 {
-  if left <= site.x < right { frosted(card, tint, site, under, under) } else { under }
+spec fn painted(
+  card: Card,
+  edge: Edge,
+  tint: Color,
+  left: Int,
+  right: Int,
+  site: Site,
+  under: u8,
+) -> u8 {
+  if left <= site.x < right { frosted(card, edge, tint, site, under, under) } else { under }
 }
 
 // Tints the card without blurring. `band` holds the whole of the given rows.
-fn paint_band(edit band: [u8], stride: Size, columns: Span, rows: Span, card: Card, tint: Color) {
+fn paint_band(
+  edit band: [u8],
+  stride: Size,
+  columns: Span,
+  rows: Span,
+  card: Card,
+  edge: Edge,
+  tint: Color,
+) {
   proved require 0 <= columns.start < columns.end,
     4 * columns.end <= stride,
     band.size == rows.size() * stride
@@ -293,6 +339,7 @@ fn paint_band(edit band: [u8], stride: Size, columns: Span, rows: Span, card: Ca
   claim every j in 0..band.size {
     band[j] == painted(
       card,
+      edge,
       tint,
       columns.start,
       columns.end,
@@ -305,12 +352,24 @@ fn paint_band(edit band: [u8], stride: Size, columns: Span, rows: Span, card: Ca
     invariant every j in 0..band.size {
       (site, under) = (site_of(j, stride, rows.start), (old band)[j])
       band[j]
-        == if j < at { painted(card, tint, columns.start, columns.end, site, under) } else { under }
+        == if j < at {
+          painted(card, edge, tint, columns.start, columns.end, site, under)
+        } else {
+          under
+        }
     }
 
     proof sites.locate_chunk(at, part.size, row_pixels, rows.size(), stride)
     proof sites.locate_band(at / stride, part.size, stride)
-    paint_rows(edit part, stride, columns, rows.tile_from(rows.start + at / stride), card, tint)
+    paint_rows(
+      edit part,
+      stride,
+      columns,
+      rows.tile_from(rows.start + at / stride),
+      card,
+      edge,
+      tint,
+    )
   })
 }
 
@@ -321,6 +380,7 @@ simd fn paint_rows(
   columns: Span,
   rows: Span,
   card: Card,
+  edge: Edge,
   tint: Color,
 ) {
   proved require 0 <= columns.start, 4 * columns.end <= stride, 0 < rows.size() <= row_pixels
@@ -331,6 +391,7 @@ simd fn paint_rows(
   claim every j in 0..band.size {
     band[j] == painted(
       card,
+      edge,
       tint,
       columns.start,
       columns.end,
@@ -347,15 +408,22 @@ simd fn paint_rows(
   while x < columns.end {
     invariant columns.start <= x <= columns.end
     invariant every j in 0..band.size {
-      band[j]
-        == painted(card, tint, columns.start, x, site_of(j, stride, rows.start), (old band)[j])
+      band[j] == painted(
+        card,
+        edge,
+        tint,
+        columns.start,
+        x,
+        site_of(j, stride, rows.start),
+        (old band)[j],
+      )
     }
 
     tile = columns.tile_from(x)
     if tile.size() == row_pixels and solid.holds(tile) {
       vectors.change_rows(edit band, 4 * x, stride, rows.size(), Tint { ink, alphas })
     } else {
-      masks.fill(edit mask, card, tile, rows)
+      edge.fill(edit mask, card, tile, rows)
       vectors.change_rows(edit band, 4 * x, stride, rows.size(), MaskedTint { ink, alphas, mask })
     }
 

@@ -5,7 +5,7 @@ import ../blur/sites { Site, site_of }
 import ../blur/vectors { Half, Lane, Row, RowChange, RowNumber, Wide, lanes, row_pixels }
 import ./bands
 import ./card { Card, Offset, Span }
-import ./masks { Mask }
+import ./masks { Edge, Mask }
 import ./paint { Color, mixed }
 import ./silhouette { Silhouette, find_run }
 import ./strength { strength_at, strength_ends }
@@ -33,16 +33,16 @@ fn Shadow.faint(self) -> u8 {
 }
 
 // The plain version: what a shadow makes of a byte.
-pub spec fn shaded(shadow: Shadow, card: Card, site: Site, under: u8) -> u8 {
+pub spec fn shaded(shadow: Shadow, card: Card, edge: Edge, site: Site, under: u8) -> u8 {
   opaque
 
   blurred = strength_at(card, shadow.softness, site.x - shadow.offset_x, site.y - shadow.offset_y)
-  uncovered = mixed(blurred, 0, card.plain_coverage(site.x, site.y))
+  uncovered = mixed(blurred, 0, edge.counted(card.plain_coverage(site.x, site.y)))
   mixed(under, shadow.color.channel(site.channel), mixed(0, shadow.color.alpha, uncovered))
 }
 
 // A byte is unchanged if the card hides it, or the shadow doesn't reach it or is too faint there.
-pub proof fn when_unshaded(shadow: Shadow, card: Card, site: Site, under: u8) {
+pub proof fn when_unshaded(shadow: Shadow, card: Card, edge: Edge, site: Site, under: u8) {
   spec blurred =
     strength_at(card, shadow.softness, site.x - shadow.offset_x, site.y - shadow.offset_y)
   spec is_unreached =
@@ -50,7 +50,7 @@ pub proof fn when_unshaded(shadow: Shadow, card: Card, site: Site, under: u8) {
   spec is_faint = shadow.color.alpha == 0 or blurred <= shadow.faint()
 
   claim if card.plain_coverage(site.x, site.y) == 255 or is_unreached or is_faint {
-    shaded(shadow, card, site, under) == under
+    shaded(shadow, card, edge, site, under) == under
   }
 
   if is_unreached {
@@ -66,17 +66,18 @@ pub proof fn shade_stays_premultiplied(
   alpha: u8,
 ) {
   claim if under <= alpha {
-    shaded(shadow, card, site, under) <= shaded(shadow, card, Site { ..site, channel: 3 }, alpha)
+    shaded(shadow, card, :smooth, site, under)
+      <= shaded(shadow, card, :smooth, Site { ..site, channel: 3 }, alpha)
   }
 }
 
-pub fn draw(edit pixels: [u8], width: Size, height: Size, card: Card, shadow: Shadow) {
+pub fn draw(edit pixels: [u8], width: Size, height: Size, card: Card, edge: Edge, shadow: Shadow) {
   require pixels.size == 4 * width * height
   claim every j in 0..pixels.size {
-    pixels[j] == shaded(shadow, card, site_of(j, 4 * width, 0), (old pixels)[j])
+    pixels[j] == shaded(shadow, card, edge, site_of(j, 4 * width, 0), (old pixels)[j])
   } by {
     sites.locate_in_image(j, width, height)
-    when_unshaded(shadow, card, site_of(j, 4 * width, 0), (old pixels)[j])
+    when_unshaded(shadow, card, edge, site_of(j, 4 * width, 0), (old pixels)[j])
   }
 
   if card.width == 0 or card.height == 0 or shadow.color.alpha == 0 { return }
@@ -89,11 +90,11 @@ pub fn draw(edit pixels: [u8], width: Size, height: Size, card: Card, shadow: Sh
   if columns.size() == 0 or rows.size() == 0 { return }
 
   silhouette = Silhouette(card, shadow.softness, columns, rows)
-  Caster { card, shadow, silhouette, stride: 4 * width }.shade_image(edit pixels, height)
+  Caster { card, edge, shadow, silhouette, stride: 4 * width }.shade_image(edit pixels, height)
 }
 
 // A shadow that's ready to be drawn on rows of `stride` bytes.
-type Caster { card: Card, shadow: Shadow, silhouette: Silhouette, stride: Size }
+type Caster { card: Card, edge: Edge, shadow: Shadow, silhouette: Silhouette, stride: Size }
 
 spec fn Caster.is_ready(self) -> Bool {
   @silhouette.is_plain()
@@ -134,7 +135,7 @@ spec fn Caster.has_shaded(
     site = site_of(j, @stride, top)
     after[j]
       == if j < size and left <= site.x < right {
-        shaded(@shadow, @card, site, before[j])
+        shaded(@shadow, @card, @edge, site, before[j])
       } else {
         before[j]
       }
@@ -164,7 +165,7 @@ fn Caster.shade_image(self, edit pixels: [u8], _height: Size) {
 spec fn Caster.shaded_if_wanted(self, site: Site, under: u8) -> u8 {
   is_wanted = @silhouette.columns.start <= site.x - @shadow.offset_x < @silhouette.columns.end
     and @silhouette.rows.start <= site.y - @shadow.offset_y < @silhouette.rows.end
-  if is_wanted { shaded(@shadow, @card, site, under) } else { under }
+  if is_wanted { shaded(@shadow, @card, @edge, site, under) } else { under }
 }
 
 fn Caster.shade_band(self, edit band: [u8], rows: Span) {
@@ -196,9 +197,10 @@ fn Caster.shade_strong_part(self, edit band: [u8], rows: Span) {
   proved require @is_ready(), @has_band(band, rows), 0 < rows.size() <= row_pixels
   claim every j in 0..band.size {
     (site, under) = (site_of(j, @stride, rows.start), (old band)[j])
-    band[j] == if left <= site.x < right { shaded(@shadow, @card, site, under) } else { under }
+    band[j]
+      == if left <= site.x < right { shaded(@shadow, @card, @edge, site, under) } else { under }
   } by {
-    when_unshaded(@shadow, @card, site_of(j, @stride, rows.start), (old band)[j])
+    when_unshaded(@shadow, @card, @edge, site_of(j, @stride, rows.start), (old band)[j])
   }
 
   strong = @silhouette.strong_columns(rows.moved(-@shadow.offset_y), @shadow.faint())
@@ -213,12 +215,12 @@ simd fn Caster.shade_rows(self, edit band: [u8], columns: Span, rows: Span) {
     (site, under) = (site_of(j, @stride, rows.start), (old band)[j])
     band[j]
       == if columns.start <= site.x < columns.end {
-        shaded(@shadow, @card, site, under)
+        shaded(@shadow, @card, @edge, site, under)
       } else {
         under
       }
   } by {
-    when_unshaded(@shadow, @card, site_of(j, @stride, rows.start), (old band)[j])
+    when_unshaded(@shadow, @card, @edge, site_of(j, @stride, rows.start), (old band)[j])
   }
 
   var mask = masks.blank()
@@ -313,7 +315,7 @@ inline fn Caster.shade_tile(
     find_run(@silhouette, x, rows.start + i - @shadow.offset_y, k / 4)
   }
 
-  shade.lay_tile(edit band, @stride, tile, rows, @card, proof_only(@shadow), edit mask)
+  shade.lay_tile(edit band, @stride, tile, rows, @card, @edge, proof_only(@shadow), edit mask)
 }
 
 // Weakens the shade where the card covers part of the tile.
@@ -324,6 +326,7 @@ inline fn Shade.lay_tile(
   tile: Span,
   rows: Span,
   card: Card,
+  edge: Edge,
   shadow: ProofOnly<Shadow>,
   edit mask: Mask,
 ) {
@@ -348,12 +351,16 @@ inline fn Shade.lay_tile(
   claim every j in 0..band.size {
     (site, under) = (site_of(j, stride, rows.start), (old band)[j])
     band[j]
-      == if tile.start <= site.x < tile.end { shaded(shadow, card, site, under) } else { under }
+      == if tile.start <= site.x < tile.end {
+        shaded(shadow, card, edge, site, under)
+      } else {
+        under
+      }
   }
 
   proof sites.locate_all(rows.size(), stride)
   if tile.meets(card.columns()) and rows.meets(card.rows()) {
-    masks.fill(edit mask, card, tile, rows)
+    edge.fill(edit mask, card, tile, rows)
     vectors.change_rows(edit band, 4 * tile.start, stride, rows.size(), MaskedShade {
       shade: self,
       mask,

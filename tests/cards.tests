@@ -174,3 +174,32 @@ test "no background shows between an opaque card and an opaque shadow" (tint: Co
     }
   }
 }
+
+test "the separate calls differ only where the card covers part of a pixel" (
+  any_card: Card,
+  frost: Frost,
+  any_shadows: List<Shadow>,
+  colors: FewColors,
+) {
+  set_time_limit(120s)
+  image = samples.noise(21, 18)
+  card = sim.one_of([any_card, samples.card_near(image)])
+  shadows = any_shadows + shadows_nearby(colors)
+  (drawn, rimmed) = (together(image, card, frost, shadows), separately(image, card, frost, shadows))
+  for y in 0..image.height {
+    for x in 0..image.width {
+      expect 0 < plain.coverage(card, x, y) < 255 or drawn.pixel(x, y) == rimmed.pixel(x, y)
+    }
+  }
+}
+
+test "a card may have hundreds of shadows" {
+  shadows = List.filled_by(300, i => Shadow {
+    softness: u8(i % 3),
+    color: Color { ..black, red: u8(i % 256), alpha: u8(i % 5) },
+    offset_y: i % 7 - 3,
+  })
+
+  card = Card { x: 2, y: 2, width: 8, height: 8, corner_radius: 4 }
+  expect_plain(samples.noise(12, 12), card, milk, shadows)
+}

@@ -153,7 +153,9 @@ fn shadowed_by(image: Image, card: Card, shadow: Shadow, covered: fn(Int, Int) -
 pub fn with_card(image: Image, card: Card, frost: Frost, shadows: [Shadow]) -> List<u8> {
   glass = frosted_by(image, card, frost, (_, _) => 255)
   var ground = copy image
-  for shadow in shadows { ground.pixels = shadowed_by(ground, card, shadow, (_, _) => 0) }
+  for shadow in shadows {
+    ground.pixels = shadowed_by(ground, card, shadow, (_, _) => 0)
+  }
 
   List.filled_by(glass.size, at => {
     (x, y) = (at / 4 % image.width, at / 4 / image.width)
