@@ -15,6 +15,10 @@ pub fn time_all() {
   time("blur 2048 x 2048, softness 1", 2048, 2048, (edit image) => image.blur(1))
   time("blur 2048 x 2048, softest", 2048, 2048, (edit image) => image.blur(255))
 
+  pill = Card { x: 20, y: 20, width: 120, height: 40, corner_radius: 20 }
+  time_card("pill on 160 x 80", 160, 80, pill, 6)
+  time_card("pill on 3840 x 2160", 3840, 2160, pill, 6)
+
   circle = Card { x: 460, y: 40, width: 1000, height: 1000, corner_radius: 500 }
   time_card("large circle", 1920, 1080, circle, 255)
 
@@ -29,6 +33,7 @@ fn time_card(name: Str, width: Size, height: Size, card: Card, softness: u8) {
   shadow = Shadow { softness, color, offset_y: 2 }
   time("{name}, frost", width, height, (edit image) => image.frost_panel(card, frost))
   time("{name}, shadow", width, height, (edit image) => image.cast_shadow(card, shadow))
+  time("{name}, both", width, height, (edit image) => image.draw_card(card, frost, [shadow]))
 }
 
 // The image is noise of every opacity.
