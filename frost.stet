@@ -270,6 +270,8 @@ pub fn Image.draw_card(edit self, card: Card, frost: Frost, shadows: [Shadow]) {
         @pixel(x, y)[channel] == layers.layered(card, frost.tint, shadows, site, under, blurred)
       }
     }
+  } by {
+    sites.locate_pixel(x, y, @width, @height)
   }
 
   // No background shows between an opaque card and a shadow that's opaque there. The pixel is what
@@ -282,6 +284,12 @@ pub fn Image.draw_card(edit self, card: Card, frost: Frost, shadows: [Shadow]) {
           @pixel(x, y)[channel] == on_clear and @pixel(x, y)[3] == 255
         }
       }
+    }
+  } by {
+    if any shadow in shadows { shadow.weight(card, x, y) == 255 } {
+      under = (old self).pixel(x, y)
+      layers.opaque_shadow_hides(card, shadows, Site { x, y, channel }, under[channel])
+      layers.opaque_shadow_hides(card, shadows, Site { x, y, channel: 3 }, under[3])
     }
   }
 
@@ -296,6 +304,11 @@ pub fn Image.draw_card(edit self, card: Card, frost: Frost, shadows: [Shadow]) {
           or @pixel(x, y)[channel] == layers.shaded_in_turn(card, shadows, site, frosted)
       }
     }
+  } by {
+    (site, under) = (Site { x, y, channel }, (old self).pixel(x, y)[channel])
+    blurred = panel.blurred_beneath(old @pixels, @width, @height, card, frost.softness, site)
+    frosted = panel.frosted(card, :smooth, frost.tint, site, under, blurred)
+    layers.when_shaded_in_turn(card, shadows, site, frosted)
   }
 
   // A premultiplied image stays so.
@@ -304,6 +317,21 @@ pub fn Image.draw_card(edit self, card: Card, frost: Frost, shadows: [Shadow]) {
       every channel in 0..3 {
         if (old self).is_premultiplied() { @pixel(x, y)[channel] <= @pixel(x, y)[3] }
       }
+    }
+  } by {
+    (site, under) = (Site { x, y, channel }, (old self).pixel(x, y))
+    if (old self).is_premultiplied() {
+      // This is frost over a ground that's premultiplied too.
+      color = layers.ground(card, shadows, site, under[channel])
+      alpha = layers.ground(card, shadows, Site { ..site, channel: 3 }, under[3])
+      layers.ground_stays_premultiplied(card, shadows, site, under[channel], under[3])
+      picture_is_premultiplied(old self, 0, channel)
+      panel.frost_stays_premultiplied((old self).picture(0), card, frost, site, [
+        color,
+        color,
+        color,
+        alpha,
+      ])
     }
   }
 

@@ -81,9 +81,31 @@ pub fn coverage(radius: Depth, column: Depth, row: Depth) -> u8 {
   u8(255 * (radius + 1) - reach(column, row))
 }
 
+// Returns how many of a row's columns are wholly inside the arc, and how many it touches at all.
+pub fn crossing(radius: Depth, row: Depth) -> (Int, Int) {
+  require 0 < row <= radius
+  claim 0 <= result.0 <= result.1 <= radius + 1
+  claim every column in 0..=radius {
+    if 0 < plain_coverage(radius, column, row) < 255 { result.0 < column <= result.1 }
+  } by {
+    if column <= result.0 {
+      reach_grows_outward(column, row, result.0, row)
+      if result.0 > 0 { compare_reach(result.0, row, radius) }
+    } else if column > result.1 {
+      reach_grows_outward(result.1 + 1, row, column, row)
+      compare_reach(result.1 + 1, row, radius + 1)
+    }
+  }
+
+  (columns_within(2 * radius - 1, row), columns_within(2 * radius + 1, row))
+}
+
 // Returns how many of a row's columns have their centers within a distance, in half pixels.
-pub fn columns_within(distance: Int, row: Depth) -> Int {
+fn columns_within(distance: Int, row: Depth) -> Int {
   require 0 <= distance < 1 << 31
+  claim 0 <= result <= (distance + 1) / 2
+  claim result == 0 or squared_distance(result, row) <= distance * distance
+  claim squared_distance(result + 1, row) > distance * distance
 
   (max(0, distance * distance - (2 * row - 1) * (2 * row - 1)).isqrt() + 1) / 2
 }

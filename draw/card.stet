@@ -166,7 +166,13 @@ internal fn Card.solid_columns(self, rows: Span) -> Span {
 
 // Returns the columns where the left and the right arc cross one of the corners' rows.
 internal fn Card.rim_columns(self, y: Int) -> [Span; 2] {
-  (straight, row) = (@straight_columns(), @straight_rows().distance_to(y))
-  solid = straight.grown(arc.columns_within(2 * @radius() - 1, row))
-  straight.grown(arc.columns_within(2 * @radius() + 1, row)).around(solid)
+  proved require @rows().has(y), not @straight_rows().has(y)
+  claim never panics
+  claim result[0].end <= result[1].start
+  claim every x in @x..@x + @width {
+    if 0 < @plain_coverage(x, y) < 255 { result[0].has(x) or result[1].has(x) }
+  }
+
+  (solid, touched) = arc.crossing(@radius(), @straight_rows().distance_to(y))
+  @straight_columns().grown(touched).around(@straight_columns().grown(solid))
 }

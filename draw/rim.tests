@@ -1,6 +1,6 @@
 import /tests/plain
 
-test "the rim has each pixel that's partly covered, and few others" {
+test "the rim has each pixel that's partly covered, and no other" {
   corner_radius = each(0, 1, 2, 3, 20, 127, 128, 129)
   side = 2 * corner_radius + each(0, 1)
   card = Card { x: 0, y: 0, width: side, height: side, corner_radius }
@@ -8,6 +8,6 @@ test "the rim has each pixel that's partly covered, and few others" {
 
   all = List.filled_by(side * side, n => (4 * n, plain.coverage(card, n % side, n / side)))
   found = rim.pixels.map(pixel => (Int(pixel.at), pixel.coverage))
-  expect found.filter(pixel => 0 < pixel.1 < 255) == all.filter(pixel => 0 < pixel.1 < 255)
+  expect found == all.filter(pixel => 0 < pixel.1 < 255)
   expect found.size <= 8 * corner_radius
 }
