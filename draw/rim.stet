@@ -5,7 +5,8 @@ import ./card { Card, Span }
 import ./masks
 import ./paint { mixed }
 
-// Keeps a second color for each of the rim's pixels that's in the image. They're `layer`'s.
+// Keeps a second color for each of the rim's pixels that's in the image. For the proofs, `layer` is
+// the whole image that those colors came from.
 internal type Rim { pixels: List<RimPixel>, pub readonly layer: ProofOnly<Layer> }
   claim @layer.is_listed(@pixels, @layer.bytes.size)
 
@@ -63,6 +64,7 @@ internal fn Rim.new(image: [u8], width: Size, height: Size, card: Card) -> Rim {
   // An arc crosses about two pixels for each of its rows, so the list seldom has to grow.
   var pixels = List<RimPixel>()
   pixels.reserve(8 * min(card.radius(), rows.size()))
+
   prove every j in 0..4 * width * rows.start { not layer.is_on_rim(j) } by {
     sites.locate(j, 4 * width, rows.start)
   }
@@ -92,8 +94,6 @@ proof fn locate_row(layer: Layer, y: Int) {
 
   claim every j in first..first + 4 * layer.width {
     layer.coverage(j) == layer.card.plain_coverage((j - first) / 4, y)
-  } by {
-    sites.locate(j, 4 * layer.width, y)
   }
 }
 
@@ -144,6 +144,7 @@ internal fn Rim.swap_with(edit self, edit image: [u8]) {
 
   after: ProofOnly<Layer> = proof_only(Layer { ..@layer, bytes: image })
   for i, edit pixel in @pixels {
+    // The pixels stay where they are, so the list is still the rim's once they have the new colors.
     invariant every done in 0..i {
       @pixels[done].at == (old @pixels)[done].at and after.has(@pixels[done])
     }
