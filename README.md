@@ -13,10 +13,11 @@ fn main() {
   card = Card { x: 200, y: 150, width: 400, height: 300, corner_radius: 24 }
 
   milk = Color { red: 255, green: 255, blue: 255, alpha: 100 }
-  screen.frost_panel(card, Frost { softness: 40, tint: milk })
-
   ink = Color { red: 0, green: 0, blue: 0, alpha: 120 }
-  screen.cast_shadow(card, Shadow { softness: 32, color: ink, offset_y: 12 })
+  screen.draw_card(card, Frost { softness: 40, tint: milk }, [
+    Shadow { softness: 32, color: ink, offset_y: 12 },
+    Shadow { softness: 4, color: ink, offset_y: 2 },
+  ])
 
   Console.print("{screen.pixel(400, 300)[0]} in the card, {screen.pixel(400, 455)[0]} below it")
 }
@@ -26,14 +27,19 @@ fn main() {
 |-|-|
 | `Image { width, height, pixels }` | Takes your own `List<u8>`: premultiplied RGBA, row by row from the top. Read `pixels` to get the result. |
 | `Image.filled(width, height, color)` | Makes an image of one color. |
+| `image.draw_card(card, frost, shadows)` | Draws a frosted card over any number of shadows, of which the last is on top. With none, it's the same as `frost_panel`. |
 | `image.frost_panel(card, frost)` | Blurs and tints what's beneath the card. With a softness of 0, it just paints the card. |
 | `image.cast_shadow(card, shadow)` | Draws the card's blurred silhouette, except where the card itself is. |
 | `image.blur(softness)` | Blurs the whole image. |
 | `image.pixel(x, y)` | Returns a pixel's four bytes. |
 | `card.coverage(x, y)` | Says how much of a pixel the card covers, from 0 to 255. |
 
-A card may lie partly or wholly outside the image. Frost a card before you cast its shadow, or the
-shadow in its corners is blurred into the glass.
+A card may lie partly or wholly outside the image, and still casts its shadows into it.
+
+Draw a card and all of its shadows with one call of `draw_card`. The separate calls, `frost_panel` and
+`cast_shadow`, still leave a rim: up to a quarter of the background shows between the card and its
+shadow along each rounded corner. If you do use them, frost first, or the shadow in the corners is
+blurred into the glass.
 
 Your program's first `stet prove` or release takes about three minutes on four cores, since it proves
 some of this package's claims again.
@@ -57,6 +63,10 @@ them at 3840 x 2160. On the same machine, drawing them takes about 2.8 s on four
 and 4 s on four without AVX-512. Memory peaks at about 104 MB, of which the caller's own wallpapers
 and screen are 75 MB. `odd` times tiny and unusual calls.
 
+`draw_card` takes about the memory of the separate calls, however many shadows it has, and on a large
+card up to about a tenth more time. On a small one it adds a few microseconds, whatever the screen's
+size. That's about a quarter for a pill with one shadow, and a half for a small disc with no blur.
+
 A very thin image costs far more for each pixel. Blurring one of 1 x 2,000,000, or 2,000,000 x 1, takes
 up to 200 MB. A shadow can need about 2 bytes for each pixel within its reach of the image, if its
 corner is as large as that. On those two images, the softest shadow of a huge circle takes up to 3.4 GB.
@@ -74,9 +84,12 @@ corner is as large as that. On those two images, the softest shadow of a huge ci
   sides of its rectangle, as far as that's in the image. A silhouette has no borders, so a shadow
   looks the same wherever the screen's edge cuts it.
 - **Corners** are smoothed. A pixel's coverage falls evenly from full to none as its center goes
-  from half a pixel inside the arc to half a pixel outside. Frost is mixed in by that coverage, and
-  a shadow by the rest. The two mixes let up to a quarter of the background through, which shows as a
-  light rim on the corners of a dark card with a strong shadow.
+  from half a pixel inside the arc to half a pixel outside. `frost_panel` mixes frost in by that
+  coverage, and `cast_shadow` mixes a shadow in by the rest.
+- **A card with its shadows** is one mix, of the ground with the glass, by the card's coverage. The
+  *glass* is what `frost_panel` would give a pixel that the card covered fully. It's blurred from the
+  image as it was before the call, so none of these shadows gets into it. The *ground* is the old pixel
+  with each shadow laid over it in turn, as `cast_shadow` would if the card covered none of it.
 
 ## How it works
 
@@ -88,22 +101,28 @@ corner is as large as that. On those two images, the softest shadow of a huge ci
 - draw/masks.stet gets the corners' coverage from one table of distances, up to a radius of 128.
 - draw/panel.stet and draw/shadow.stet draw in tiles of 16 x 16. They skip the blur under an opaque
   tint, and the fringe of a shadow that's too faint to change a pixel.
+- draw/layers.stet draws a card's glass and then its shadows in place, each with a hard edge.
+  draw/rim.stet keeps a second color for the few partly covered pixels, and mixes those at the end.
 
 Much of the source is proofs. `stet doc FILE --code` prints a file without them.
 
 ## What's proved, and what's tested
 
-Proved, for every image, card, color and softness. These claims are on the calls themselves, in
-frost.stet:
-- Every pixel of a blur, a frosted panel and a shadow matches a plain version that adds up each
-  window afresh, with no limit on a sum.
+Proved, for every image, card, color, softness and list of shadows. These claims are on the calls
+themselves, in frost.stet:
+- Every pixel of a blur, a frosted panel, a shadow and a card with its shadows matches a plain version
+  that adds up each window afresh, with no limit on a sum.
+- With `draw_card`, no background shows between an opaque card and a shadow that's opaque there. Such
+  a pixel is opaque, and the same whatever the image held.
+- Wherever the card covers a pixel fully or not at all, `draw_card` gives just what `frost_panel` and
+  then each `cast_shadow` give.
 - `blur` leaves an image of one flat color unchanged, right up to the borders.
 - Frosting changes no pixel outside its card. That's any pixel outside the rectangle, or whose center
   is half a pixel or more outside a corner's arc.
 - A shadow changes no pixel that its card covers fully, and none beyond the blur's reach of the card's
   rectangle, once the offsets have moved that. A card fully covers each pixel of its rectangle whose
   center is at least half a pixel inside the corners' arcs.
-- `blur`, `frost_panel` and `cast_shadow` always end, and never panic.
+- `blur`, `frost_panel`, `cast_shadow` and `draw_card` always end, and never panic.
 - `Image.filled` gives every pixel its color, premultiplied.
 - Each effect keeps a premultiplied image so: no channel gets brighter than its pixel's alpha.
 
@@ -123,8 +142,8 @@ The shortcuts that those rest on are proved too:
 Where the proofs stop:
 - Their plain version is a definition, which could itself be wrong. It's `Line.at` in blur/lines.stet,
   `Picture.blurred` in blur/plane.stet, `Card.plain_coverage` in draw/card.stet, `frosted` in
-  draw/panel.stet and `shaded` in draw/shadow.stet. It shares with the real code the few lines that
-  limit a corner's radius and clip a card to the image.
+  draw/panel.stet, `shaded` in draw/shadow.stet and `layered` in draw/layers.stet. It shares with the
+  real code the few lines that limit a corner's radius and clip a card to the image.
 - They're about the source, and not the vector instructions or threads that it's compiled to.
 - They say nothing about time, or about running out of memory.
 
@@ -136,6 +155,7 @@ Only tested:
   and slabs.
 - A blurred edge is within 2% of white of a Gaussian's, at every softness from 7 up. Narrower boxes
   are coarser: measured by hand, a softness of 1 is off by 23%, and those from 2 to 6 by up to about 5%.
+- `draw_card` with no shadows is the same as `frost_panel`, and with an empty card it draws nothing.
 - Clear frost leaves a flat color unchanged.
 - The demo's 36 screens take under 10 s on one core, and the three that it saves are the same on many.
 - The benchmark's screens have the same checksum as they did before tuning.
