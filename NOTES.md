@@ -7,22 +7,26 @@ None.
 1. Every pixel matches a plain version that adds up each window afresh and rounds the same way.
 2. Blurring an image of one flat color leaves it unchanged, right up to the borders.
 3. Frosting a panel never alters a pixel outside it, even in its rounded corners.
-4. A shadow never alters a pixel that its card covers fully, or one beyond its blur's reach.
+4. An outer shadow never alters a pixel that its card covers fully, or one beyond its blur's reach
+   of its shape's rectangle.
 5. A card may be empty or huge, lie partly or wholly off the screen, and have any list of
-   shadows, without a crash.
+   shadows, of either kind and any spread, without a crash.
 6. A few dozen screens of about two million pixels render in seconds.
 7. A premultiplied image stays premultiplied.
 8. `draw_card` mixes the ground with the glass once, so no background shows between an opaque card and
-   a shadow that's opaque there.
+   an outer shadow that's opaque there.
 9. Wherever the card covers a pixel fully or not at all, `draw_card` gives just what `frost_panel` and
    then each `cast_shadow` give.
+10. An inset shadow never alters a pixel outside its card, even in the rounded corners.
 
 ## Other rules
 - A corner radius beyond half of a card's shorter side counts as that half, rounded down.
 - An image or a card with no width or no height is allowed. Such a card frosts nothing, and casts no
-  shadow.
+  shadow of either kind, whatever the spread.
 - Colors are blurred and mixed as they're stored, with no gamma conversion.
 - A panel blurs only its own rectangle, and picks up no color from outside it.
-- A shadow isn't drawn where its card is.
+- An outer shadow isn't drawn where its card is, however large or small its shape.
+- An inset shadow costs about what an outer one of the same softness does.
+- A huge spread costs about as much as painting the screen, and no more for the part that's off it.
 - The memory that a very thin image takes has no bound. README.md's warning is enough.
 - Small softnesses are only a coarse Gaussian, and stay so.
