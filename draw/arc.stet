@@ -3,8 +3,11 @@
 //
 // A pixel is named by how many columns and rows it lies beyond the card's straight ones.
 
-// No corner is larger than this, so the square of a distance fits in an Int.
-pub type Depth = Int where 0 <= it < 1 << 30
+// A shadow's spread makes a corner larger than its card's by at most this much.
+pub const largest_spread = 1 << 15
+
+// No corner is larger than this, so the square of a distance to its arc fits in an Int.
+pub type Depth = Int where 0 <= it < (1 << 30) + largest_spread
 
 // The square root, rounded down.
 spec fn root(n: Int) -> Int {
@@ -31,6 +34,7 @@ pub spec fn plain_reach(column: Int, row: Int) -> Int {
   (root(255 * 255 * squared_distance(column, row)) + 256) / 2
 }
 
+// The pixel has to be no farther out than some arc, or the square of its distance may overflow.
 pub fn reach(column: Depth, row: Depth) -> Int {
   claim result == plain_reach(column, row)
 
@@ -75,7 +79,7 @@ pub fn coverage(radius: Depth, column: Depth, row: Depth) -> u8 {
   // Most pixels are well inside or outside the arc, and need no square root.
   proof compare_reach(column, row, radius)
   (across, down) = (2 * column - 1, 2 * row - 1)
-  squared = across * across + down * down
+  squared = i128(across * across) + down * down  // The very corner is too far out for an Int.
   if squared >= (2 * radius + 1) * (2 * radius + 1) { return 0 }
   if squared <= (2 * radius - 1) * (2 * radius - 1) { return 255 }
   u8(255 * (radius + 1) - reach(column, row))
@@ -102,7 +106,7 @@ pub fn crossing(radius: Depth, row: Depth) -> (Int, Int) {
 
 // Returns how many of a row's columns have their centers within a distance, in half pixels.
 fn columns_within(distance: Int, row: Depth) -> Int {
-  require 0 <= distance < 1 << 31
+  require 0 <= distance < (1 << 31) + 2 * largest_spread
   claim 0 <= result <= (distance + 1) / 2
   claim result == 0 or squared_distance(result, row) <= distance * distance
   claim squared_distance(result + 1, row) > distance * distance

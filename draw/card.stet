@@ -1,4 +1,4 @@
-// A card's shape, which is a rectangle with rounded corners.
+// A card, and the *shapes* of it and its shadows, which are rectangles with rounded corners.
 
 import ../blur/vectors { row_pixels }
 import ./arc
@@ -10,6 +10,17 @@ pub type Length = Int where 0 <= it < 1 << 31
 // x and y are the top left pixel. A corner radius beyond half of the shorter side counts as that
 // half, rounded down.
 pub data Card { x: Offset, y: Offset, width: Length, height: Length, corner_radius: Length = 0 }
+
+// A shadow's shape may be larger than any card, or lie farther out, by the largest spread.
+internal data Shape {
+  x: Int where -(1 << 32) <= it <= 1 << 32,
+  y: Int where -(1 << 32) <= it <= 1 << 32,
+  width: Int where 0 <= it <= longest_shape,
+  height: Int where 0 <= it <= longest_shape,
+  radius: arc.Depth,
+} where 2 * radius <= min(width, height)
+
+internal const longest_shape = (1 << 31) + 2 * arc.largest_spread
 
 // A column or row of any image, card or shadow. The range spares sums of these their guards.
 internal type Place = Int where -(1 << 57) <= it <= 1 << 57
@@ -51,20 +62,32 @@ internal fn Span.around(self, inner: Span) -> [Span; 2] {
   [Span { start: @start, end: inner.start }, Span { start: inner.end, end: @end }]
 }
 
-internal fn Card.columns(self) -> Span { Span { start: @x, end: @x + @width } }
+internal fn Shape.columns(self) -> Span { Span { start: @x, end: @x + @width } }
 
-internal fn Card.rows(self) -> Span { Span { start: @y, end: @y + @height } }
+internal fn Shape.rows(self) -> Span { Span { start: @y, end: @y + @height } }
+
+// Returns the columns between the corners.
+internal fn Shape.straight_columns(self) -> Span {
+  Span { start: @x + @radius, end: @x + @width - @radius }
+}
+
+internal fn Shape.straight_rows(self) -> Span {
+  Span { start: @y + @radius, end: @y + @height - @radius }
+}
 
 internal fn Card.radius(self) -> arc.Depth { min(@corner_radius, min(@width, @height) / 2) }
 
-// Returns the columns between the corners.
-internal fn Card.straight_columns(self) -> Span {
-  Span { start: @x + @radius(), end: @x + @width - @radius() }
+internal fn Card.shape(self) -> Shape {
+  Shape { x: @x, y: @y, width: @width, height: @height, radius: @radius() }
 }
 
-internal fn Card.straight_rows(self) -> Span {
-  Span { start: @y + @radius(), end: @y + @height - @radius() }
-}
+internal fn Card.columns(self) -> Span { @shape().columns() }
+
+internal fn Card.rows(self) -> Span { @shape().rows() }
+
+internal fn Card.straight_columns(self) -> Span { @shape().straight_columns() }
+
+internal fn Card.straight_rows(self) -> Span { @shape().straight_rows() }
 
 // Whether a pixel is in the card's rectangle.
 internal spec fn Card.encloses(self, x: Int, y: Int) -> Bool {
@@ -97,15 +120,27 @@ internal spec fn depth(at: Int, start: Int, size: Int, radius: Int) -> Int {
 }
 
 // What `coverage` returns, for a pixel at any distance.
-pub spec fn Card.plain_coverage(self, x: Int, y: Int) -> u8 {
+internal spec fn Shape.plain_coverage(self, x: Int, y: Int) -> u8 {
   opaque
 
   claim result == 0 or (@x <= x < @x + @width and @y <= y < @y + @height)
 
-  (column, row) = (depth(x, @x, @width, @radius()), depth(y, @y, @height, @radius()))
+  (column, row) = (depth(x, @x, @width, @radius), depth(y, @y, @height, @radius))
   proof arc.bound_reach(column, row)
-  arc.plain_coverage(@radius(), column, row)
+  arc.plain_coverage(@radius, column, row)
 }
+
+internal fn Shape.coverage(self, x: Int, y: Int) -> u8 {
+  claim never panics
+  claim terminates
+  claim result == @plain_coverage(x, y)
+
+  if not @columns().has(x) or not @rows().has(y) { return 0 }
+
+  arc.coverage(@radius, @straight_columns().distance_to(x), @straight_rows().distance_to(y))
+}
+
+pub spec fn Card.plain_coverage(self, x: Int, y: Int) -> u8 { @shape().plain_coverage(x, y) }
 
 // Returns how much of a pixel the card covers, from 0 for none to 255 for all. In a corner, that
 // falls evenly as the pixel's center goes from half a pixel inside the arc to half a pixel outside.
@@ -116,9 +151,7 @@ pub fn Card.coverage(self, x: Int, y: Int) -> u8 {
   claim @touches(x, y) or result == 0
   claim if @surrounds(x, y) { result == 255 }
 
-  if not @columns().has(x) or not @rows().has(y) { return 0 }
-
-  arc.coverage(@radius(), @straight_columns().distance_to(x), @straight_rows().distance_to(y))
+  @shape().coverage(x, y)
 }
 
 pub proof fn covers_only_what_it_touches(card: Card, x: Int, y: Int) {
@@ -137,15 +170,15 @@ internal spec fn Span.is_nearer(self, inner: Int, outer: Int) -> Bool {
 }
 
 // Coverage never falls on the way in to the middle. So it's also the same in a mirror image.
-internal proof fn coverage_grows_inward(card: Card, x: Int, y: Int, inner_x: Int, inner_y: Int) {
-  claim if card.columns().is_nearer(inner_x, x) and card.rows().is_nearer(inner_y, y) {
-    card.plain_coverage(x, y) <= card.plain_coverage(inner_x, inner_y)
+internal proof fn coverage_grows_inward(shape: Shape, x: Int, y: Int, inner_x: Int, inner_y: Int) {
+  claim if shape.columns().is_nearer(inner_x, x) and shape.rows().is_nearer(inner_y, y) {
+    shape.plain_coverage(x, y) <= shape.plain_coverage(inner_x, inner_y)
   } by {
     arc.reach_grows_outward(
-      depth(inner_x, card.x, card.width, card.radius()),
-      depth(inner_y, card.y, card.height, card.radius()),
-      depth(x, card.x, card.width, card.radius()),
-      depth(y, card.y, card.height, card.radius()),
+      depth(inner_x, shape.x, shape.width, shape.radius),
+      depth(inner_y, shape.y, shape.height, shape.radius),
+      depth(x, shape.x, shape.width, shape.radius),
+      depth(y, shape.y, shape.height, shape.radius),
     )
   }
 }

@@ -42,3 +42,12 @@ test "the largest card's corners don't overflow" {
   expect card.coverage(most, most) == 0 and card.coverage(2 * most - 1, 2 * most - 1) == 0
   expect card.solid_columns(Span { start: most, end: most + 1 }).size() == 1
 }
+
+test "nor do the largest shape's" {
+  (side, radius) = (longest_shape - 1, longest_shape / 2 - 1)
+  shape = Shape { x: 0, y: 0, width: side, height: side, radius }
+  expect shape.coverage(0, 0) == 0 and shape.coverage(side - 1, side - 1) == 0
+
+  // The arc crosses the diagonal at (1 - sqrt(1/2)) * radius, which is 314,501,296.2.
+  expect List.filled_by(3, i => shape.coverage(314_501_295 + i, 314_501_295 + i)) == [0, 222, 255]
+}

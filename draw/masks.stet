@@ -1,11 +1,11 @@
-// A card's coverage of a tile of 16 x 16 pixels.
+// A shape's coverage of a tile of 16 x 16 pixels.
 //
 // A pixel's distance from the center of a corner's arc doesn't depend on the radius, so one table
 // of distances serves every card, and a coverage is one subtraction away.
 
 import ../blur/vectors { Half, row_pixels }
 import ./arc
-import ./card { Card, Span, coverage_grows_inward, depth }
+import ./card { Card, Shape, Span, coverage_grows_inward, depth }
 
 // Each pixel has two lanes, as it does in a half of a wide row.
 pub type Mask = [Half; row_pixels]
@@ -55,36 +55,36 @@ spec fn is_line(line: [u16; line_size], row: Int) -> Bool {
   }
 }
 
-// Whether the lanes have the card's coverage of some columns of row `y`, and then zeros.
-internal spec fn is_mask_row(coverages: Half, card: Card, columns: Span, y: Int) -> Bool {
+// Whether the lanes have the shape's coverage of some columns of row `y`, and then zeros.
+internal spec fn is_mask_row(coverages: Half, shape: Shape, columns: Span, y: Int) -> Bool {
   every k in 0..32 {
     coverages[k]
-      == if k / 2 < columns.size() { card.plain_coverage(columns.start + k / 2, y) } else { 0 }
+      == if k / 2 < columns.size() { shape.plain_coverage(columns.start + k / 2, y) } else { 0 }
   }
 }
 
 pub inline fn blank() -> Mask { [[u16(0); 32]; row_pixels] }
 
-// Writes the coverage of a tile that meets the card's rectangle. Columns past the tile's get 0.
-internal simd fn fill(edit mask: Mask, card: Card, columns: Span, rows: Span) {
+// Writes the coverage of a tile that meets the shape's rectangle. Columns past the tile's get 0.
+internal simd fn fill(edit mask: Mask, shape: Shape, columns: Span, rows: Span) {
   require columns.size() <= row_pixels, rows.size() <= row_pixels
   proved require columns.size() > 0, rows.size() > 0
-  proved require columns.meets(card.columns()), rows.meets(card.rows())
+  proved require columns.meets(shape.columns()), rows.meets(shape.rows())
   claim never panics
   claim terminates
-  claim every i in 0..rows.size() { is_mask_row(mask[i], card, columns, rows.start + i) }
+  claim every i in 0..rows.size() { is_mask_row(mask[i], shape, columns, rows.start + i) }
 
-  if card.radius() > largest_tabled_radius {
-    fill_without_table(edit mask, card, columns, rows)
+  if shape.radius > largest_tabled_radius {
+    fill_without_table(edit mask, shape, columns, rows)
     return
   }
 
-  straight_rows = card.straight_rows()
-  left = corner_size + min(0, columns.start - card.straight_columns().start)
-  right = corner_size + max(0, columns.start + row_pixels - card.straight_columns().end)
-  limits = vectors.first_pixels(columns.size(), u16(255 * (card.radius() + 1)))
+  straight_rows = shape.straight_rows()
+  left = corner_size + min(0, columns.start - shape.straight_columns().start)
+  right = corner_size + max(0, columns.start + row_pixels - shape.straight_columns().end)
+  limits = vectors.first_pixels(columns.size(), u16(255 * (shape.radius + 1)))
   for i, edit coverages in mask[..rows.size()] {
-    invariant every done in 0..i { is_mask_row(mask[done], card, columns, rows.start + done) }
+    invariant every done in 0..i { is_mask_row(mask[done], shape, columns, rows.start + done) }
 
     line = distances.lines[straight_rows.distance_to(rows.start + i)]
     (from_left, from_right) = (line[left..left + row_pixels], line[right..right + row_pixels])
@@ -94,12 +94,12 @@ internal simd fn fill(edit mask: Mask, card: Card, columns: Span, rows: Span) {
     prove is_line(line, row)
     prove every k in 0..row_pixels {
       reaches[k]
-        == arc.plain_reach(depth(columns.start + k, card.x, card.width, card.radius()), row)
+        == arc.plain_reach(depth(columns.start + k, shape.x, shape.width, shape.radius), row)
     } by {
       arc.reach_grows_outward(
         0,
         row,
-        depth(columns.start + k, card.x, card.width, card.radius()),
+        depth(columns.start + k, shape.x, shape.width, shape.radius),
         row,
       )
     }
@@ -109,14 +109,14 @@ internal simd fn fill(edit mask: Mask, card: Card, columns: Span, rows: Span) {
     }
 
     prove every k in 0..2 * columns.size() {
-      coverages[k] == card.plain_coverage(columns.start + k / 2, rows.start + i)
+      coverages[k] == shape.plain_coverage(columns.start + k / 2, rows.start + i)
     } by {
-      unfold card.plain_coverage(columns.start + k / 2, rows.start + i)
+      unfold shape.plain_coverage(columns.start + k / 2, rows.start + i)
     }
   }
 }
 
-// Does the same, with the coverage as the edge counts it.
+// Does the same for a card, with the coverage as the edge counts it.
 internal inline fn Edge.fill(self, edit mask: Mask, card: Card, columns: Span, rows: Span) {
   require columns.size() <= row_pixels, rows.size() <= row_pixels
   proved require columns.size() > 0, rows.size() > 0
@@ -128,7 +128,7 @@ internal inline fn Edge.fill(self, edit mask: Mask, card: Card, columns: Span, r
     }
   }
 
-  fill(edit mask, card, columns, rows)
+  fill(edit mask, card.shape(), columns, rows)
   match self {
     :smooth => {}
     :covered => harden(edit mask, 1)
@@ -164,22 +164,22 @@ internal inline fn coverage_at(card: Card, x: Int, y: Int) -> u8 {
   u8((255 * (card.radius() + 1) - reach).clamp(0, 255))
 }
 
-// Coverage only falls from the card's middle outward. So two pixels settle most tiles, and in the
+// Coverage only falls from the shape's middle outward. So two pixels settle most tiles, and in the
 // rest, most rows.
-fn fill_without_table(edit mask: Mask, card: Card, columns: Span, rows: Span) {
+fn fill_without_table(edit mask: Mask, shape: Shape, columns: Span, rows: Span) {
   require columns.size() <= row_pixels, rows.size() <= row_pixels
   proved require columns.size() > 0, rows.size() > 0
-  claim every i in 0..rows.size() { is_mask_row(mask[i], card, columns, rows.start + i) }
+  claim every i in 0..rows.size() { is_mask_row(mask[i], shape, columns, rows.start + i) }
 
-  (inner_x, outer_x) = innermost_and_outermost(columns, card.columns())
-  (inner_y, outer_y) = innermost_and_outermost(rows, card.rows())
-  most = card.coverage(inner_x, inner_y)
-  if most == card.coverage(outer_x, outer_y) {
+  (inner_x, outer_x) = innermost_and_outermost(columns, shape.columns())
+  (inner_y, outer_y) = innermost_and_outermost(rows, shape.rows())
+  most = shape.coverage(inner_x, inner_y)
+  if most == shape.coverage(outer_x, outer_y) {
     prove every y in rows.start..rows.end {
-      every x in columns.start..columns.end { card.plain_coverage(x, y) == most }
+      every x in columns.start..columns.end { shape.plain_coverage(x, y) == most }
     } by {
-      coverage_grows_inward(card, x, y, inner_x, inner_y)
-      coverage_grows_inward(card, outer_x, outer_y, x, y)
+      coverage_grows_inward(shape, x, y, inner_x, inner_y)
+      coverage_grows_inward(shape, outer_x, outer_y, x, y)
     }
 
     mask.fill(vectors.first_pixels(columns.size(), most))
@@ -188,12 +188,12 @@ fn fill_without_table(edit mask: Mask, card: Card, columns: Span, rows: Span) {
 
   for i, edit coverages in mask[..rows.size()] {
     y = rows.start + i
-    most_in_row = card.coverage(inner_x, y)
+    most_in_row = shape.coverage(inner_x, y)
     coverages = vectors.first_pixels(columns.size(), most_in_row)
-    if most_in_row == card.coverage(outer_x, y) {
-      prove every x in columns.start..columns.end { card.plain_coverage(x, y) == most_in_row } by {
-        coverage_grows_inward(card, x, y, inner_x, y)
-        coverage_grows_inward(card, outer_x, y, x, y)
+    if most_in_row == shape.coverage(outer_x, y) {
+      prove every x in columns.start..columns.end { shape.plain_coverage(x, y) == most_in_row } by {
+        coverage_grows_inward(shape, x, y, inner_x, y)
+        coverage_grows_inward(shape, outer_x, y, x, y)
       }
 
       continue
@@ -201,12 +201,12 @@ fn fill_without_table(edit mask: Mask, card: Card, columns: Span, rows: Span) {
 
     for k in 0..columns.size() {
       invariant every lane in 0..2 * k {
-        coverages[lane] == card.plain_coverage(columns.start + lane / 2, y)
+        coverages[lane] == shape.plain_coverage(columns.start + lane / 2, y)
       }
 
       invariant every lane in 2 * columns.size()..32 { coverages[lane] == 0 }
 
-      coverage = card.coverage(columns.start + k, y)
+      coverage = shape.coverage(columns.start + k, y)
       (coverages[2 * k], coverages[2 * k + 1]) = (coverage, coverage)
     }
   }

@@ -2,7 +2,12 @@ import /tests/plain
 
 fn expect_plain(card: Card, x: Int, y: Int, width: Int, height: Int) {
   var mask = [[u16(99); 32]; row_pixels]
-  fill(edit mask, card, Span { start: x, end: x + width }, Span { start: y, end: y + height })
+  fill(
+    edit mask,
+    card.shape(),
+    Span { start: x, end: x + width },
+    Span { start: y, end: y + height },
+  )
   for i in 0..height {
     for k in 0..row_pixels {
       expected: u16 = if k < width { plain.coverage(card, x + k, y + i) } else { 0 }

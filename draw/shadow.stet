@@ -22,7 +22,7 @@ pub spec fn Shadow.reaches(self, card: Card, x: Int, y: Int) -> Bool {
 
 // How opaque the shadow is at a pixel, if the card hides none of it.
 pub spec fn Shadow.weight(self, card: Card, x: Int, y: Int) -> u8 {
-  mixed(0, @color.alpha, strength_at(card, @softness, x - @offset_x, y - @offset_y))
+  mixed(0, @color.alpha, strength_at(card.shape(), @softness, x - @offset_x, y - @offset_y))
 }
 
 // Up to this strength, a pixel's weight rounds to 0. That's about a fifth of the blur's reach.
@@ -36,7 +36,8 @@ fn Shadow.faint(self) -> u8 {
 pub spec fn shaded(shadow: Shadow, card: Card, edge: Edge, site: Site, under: u8) -> u8 {
   opaque
 
-  blurred = strength_at(card, shadow.softness, site.x - shadow.offset_x, site.y - shadow.offset_y)
+  blurred =
+    strength_at(card.shape(), shadow.softness, site.x - shadow.offset_x, site.y - shadow.offset_y)
   uncovered = mixed(blurred, 0, edge.counted(card.plain_coverage(site.x, site.y)))
   mixed(under, shadow.color.channel(site.channel), mixed(0, shadow.color.alpha, uncovered))
 }
@@ -44,7 +45,7 @@ pub spec fn shaded(shadow: Shadow, card: Card, edge: Edge, site: Site, under: u8
 // A byte is unchanged if the card hides it, or the shadow doesn't reach it or is too faint there.
 pub proof fn when_unshaded(shadow: Shadow, card: Card, edge: Edge, site: Site, under: u8) {
   spec blurred =
-    strength_at(card, shadow.softness, site.x - shadow.offset_x, site.y - shadow.offset_y)
+    strength_at(card.shape(), shadow.softness, site.x - shadow.offset_x, site.y - shadow.offset_y)
   spec is_unreached =
     card.width == 0 or card.height == 0 or not shadow.reaches(card, site.x, site.y)
   spec is_faint = shadow.color.alpha == 0 or blurred <= shadow.faint()
@@ -54,7 +55,7 @@ pub proof fn when_unshaded(shadow: Shadow, card: Card, edge: Edge, site: Site, u
   }
 
   if is_unreached {
-    strength_ends(card, shadow.softness, site.x - shadow.offset_x, site.y - shadow.offset_y)
+    strength_ends(card.shape(), shadow.softness, site.x - shadow.offset_x, site.y - shadow.offset_y)
   }
 }
 
@@ -89,7 +90,7 @@ pub fn draw(edit pixels: [u8], width: Size, height: Size, card: Card, edge: Edge
   rows = card.rows().grown(reach).inside(Span { start: 0, end: height }.moved(-shadow.offset_y))
   if columns.size() == 0 or rows.size() == 0 { return }
 
-  silhouette = Silhouette(card, shadow.softness, columns, rows)
+  silhouette = Silhouette(card.shape(), shadow.softness, columns, rows)
   Caster { card, edge, shadow, silhouette, stride: 4 * width }.shade_image(edit pixels, height)
 }
 
@@ -98,8 +99,8 @@ type Caster { card: Card, edge: Edge, shadow: Shadow, silhouette: Silhouette, st
 
 spec fn Caster.is_ready(self) -> Bool {
   @silhouette.is_plain()
-    and @silhouette.shape.card == @card
-    and @silhouette.shape.softness == @shadow.softness
+    and @silhouette.source.shape == @card.shape()
+    and @silhouette.source.softness == @shadow.softness
     and @shadow.color.alpha > 0
     and 0 <= @silhouette.columns.start + @shadow.offset_x
     and 4 * (@silhouette.columns.end + @shadow.offset_x) <= @stride
@@ -344,7 +345,7 @@ inline fn Shade.lay_tile(
   proved require every i in 0..rows.size() {
     every k in 0..lanes {
       (x, y) = (tile.start + k / 4 - shadow.offset_x, rows.start + i - shadow.offset_y)
-      @strength(i, k) == strength_at(card, shadow.softness, x, y)
+      @strength(i, k) == strength_at(card.shape(), shadow.softness, x, y)
     }
   }
 

@@ -1,4 +1,4 @@
-// A card's blurred silhouette, which gives its shadow's strength at each pixel.
+// A shape's blurred silhouette, which gives a shadow's strength at each pixel.
 //
 // Its four corners are mirror images, and between them all its rows are alike, as are its columns.
 // So only the top left corner is ever blurred, and every other pixel is *folded* onto that.
@@ -12,11 +12,11 @@ import ../blur/transpose { block_side }
 import ../blur/vectors { Half, Row, lanes, row_pixels }
 import ../blur/windows { Lines }
 import ./bands
-import ./card { Card, Place, Span }
+import ./card { Place, Shape, Span, longest_shape }
 import ./masks { Mask }
 import ./strength { half_blurred, strength_at }
 
-// How columns or rows are folded. `side` is the card's, and those from `level` on are all alike.
+// How columns or rows are folded. `side` is the shape's, and those from `level` on are all alike.
 internal data Fold { side: Span, level: Place }
 
 // Returns where a run of `size` columns or rows starts in the mirror image.
@@ -75,8 +75,8 @@ internal fn Fold.all_folded(self, starts: Span, size: Int) -> Span {
 // A byte for each of the columns in each of the rows, padded to whole vectors and blocks.
 internal data Patch { bytes: List<u8>, stride: Size, columns: Span, rows: Span }
 
-// The longest side of a card, with room at each end for the softest blur's reach and a tile.
-const longest_side = (1 << 31) + 2 * (3 * 127 + row_pixels)
+// The longest side of a shape, with room at each end for the softest blur's reach and a tile.
+const longest_side = longest_shape + 2 * (3 * 127 + row_pixels)
 
 fn Patch.new(columns: Span, rows: Span) -> Patch {
   proved require columns.size() <= longest_side, rows.size() <= longest_side
@@ -135,13 +135,13 @@ internal data Silhouette {
   corner: Patch,
   across: Fold,
   down: Fold,
-  shape: ProofOnly<Shape>,
+  source: ProofOnly<Source>,
 }
 
-internal spec data Shape { card: Card, softness: u8 }
+internal spec data Source { shape: Shape, softness: u8 }
 
 internal spec fn Silhouette.strength(self, x: Int, y: Int) -> u8 {
-  strength_at(@shape.card, @shape.softness, x, y)
+  strength_at(@source.shape, @source.softness, x, y)
 }
 
 // Folds a side whose columns or rows are all alike from `margin` in.
@@ -149,18 +149,18 @@ fn Fold.new(side: Span, margin: Int) -> Fold { Fold { side, level: side.start + 
 
 // Whether the corner has the plain strengths, for every tile that starts at a wanted pixel.
 internal spec fn Silhouette.is_plain(self) -> Bool {
-  (card, softness) = (@shape.card, @shape.softness)
-  margin = card.radius() + reach_of(softness)
-  is_in_reach(@columns, card.columns(), softness)
-    and is_in_reach(@rows, card.rows(), softness)
-    and @across.side == card.columns()
-    and @across.level == card.x + margin
-    and @down.side == card.rows()
-    and @down.level == card.y + margin
+  (shape, softness) = (@source.shape, @source.softness)
+  margin = shape.radius + reach_of(softness)
+  is_in_reach(@columns, shape.columns(), softness)
+    and is_in_reach(@rows, shape.rows(), softness)
+    and @across.side == shape.columns()
+    and @across.level == shape.x + margin
+    and @down.side == shape.rows()
+    and @down.level == shape.y + margin
     and @corner.spans(@corner.columns, @corner.rows)
     and @across.folds_into(@columns.start, @columns.end, row_pixels, @corner.columns)
     and @down.folds_into(@rows.start, @rows.end, 1, @corner.rows)
-    and @corner.has_strengths(card, softness)
+    and @corner.has_strengths(shape, softness)
 }
 
 // Whether each run that starts in `from..to` lands inside `target`.
@@ -175,36 +175,36 @@ internal proof fn fold_one(fold: Fold, starts: Span, size: Int, target: Span, at
   claim target.start <= fold.run_place(at, size) <= target.end - size
 }
 
-internal spec fn Patch.has_strengths(self, card: Card, softness: u8) -> Bool {
+internal spec fn Patch.has_strengths(self, shape: Shape, softness: u8) -> Bool {
   every x in @columns.start..@columns.end {
-    every y in @rows.start..@rows.end { @byte(x, y) == strength_at(card, softness, x, y) }
+    every y in @rows.start..@rows.end { @byte(x, y) == strength_at(shape, softness, x, y) }
   }
 }
 
 // Works out the strengths for every tile that starts in the wanted columns, in the wanted rows.
-// Those have to be within the blur's reach of the card, which mustn't be empty.
+// Those have to be within the blur's reach of the shape, which mustn't be empty.
 internal fn Silhouette.new(
-  card: Card,
+  shape: Shape,
   softness: u8,
   wanted_columns: Span,
   wanted_rows: Span,
 ) -> Silhouette {
-  proved require is_in_reach(wanted_columns, card.columns(), softness),
-    is_in_reach(wanted_rows, card.rows(), softness)
-  claim result.is_plain(), result.shape == Shape { card, softness }
+  proved require is_in_reach(wanted_columns, shape.columns(), softness),
+    is_in_reach(wanted_rows, shape.rows(), softness)
+  claim result.is_plain(), result.source == Source { shape, softness }
   claim result.columns == wanted_columns, result.rows == wanted_rows
 
-  margin = card.radius() + boxes.reach(softness)
-  (across, down) = (Fold(card.columns(), margin), Fold(card.rows(), margin))
+  margin = shape.radius + boxes.reach(softness)
+  (across, down) = (Fold(shape.columns(), margin), Fold(shape.rows(), margin))
   columns = across.all_folded(wanted_columns, row_pixels)
   rows = down.all_folded(wanted_rows, 1)
   Silhouette {
     columns: wanted_columns,
     rows: wanted_rows,
-    corner: strengths(card, softness, columns, rows),
+    corner: strengths(shape, softness, columns, rows),
     across,
     down,
-    shape: proof_only(Shape { card, softness }),
+    source: proof_only(Source { shape, softness }),
   }
 }
 
@@ -223,22 +223,22 @@ spec fn is_near(span: Span, side: Span, softness: u8) -> Bool {
     and first < span.end
 }
 
-fn strengths(card: Card, softness: u8, columns: Span, rows: Span) -> Patch {
-  proved require is_near(columns, card.columns(), softness), is_near(rows, card.rows(), softness)
-  claim result.spans(columns, rows), result.has_strengths(card, softness)
+fn strengths(shape: Shape, softness: u8, columns: Span, rows: Span) -> Patch {
+  proved require is_near(columns, shape.columns(), softness), is_near(rows, shape.rows(), softness)
+  claim result.spans(columns, rows), result.has_strengths(shape, softness)
 
-  across = Fold(card.columns(), card.radius())
-  turned = half_strengths(card, softness, across.sources(columns, softness), rows)
+  across = Fold(shape.columns(), shape.radius)
+  turned = half_strengths(shape, softness, across.sources(columns, softness), rows)
   corner = blur_and_turn(turned, across, columns, softness)
   prove every x in columns.start..columns.end {
-    every y in rows.start..rows.end { corner.byte(x, y) == strength_at(card, softness, x, y) }
+    every y in rows.start..rows.end { corner.byte(x, y) == strength_at(shape, softness, x, y) }
   } by {
-    line = strength.row(card, softness, y)
+    line = strength.row(shape, softness, y)
     prove every i in x - reach_of(softness)..=x + reach_of(softness) {
       line.at(i) == turned.unfolded(across, y, i)
     } by {
-      strength.read_row(card, softness, i, y)
-      strength.half_blur_repeats_across(card, softness, i, across.place(i), y)
+      strength.read_row(shape, softness, i, y)
+      strength.half_blur_repeats_across(shape, softness, i, across.place(i), y)
     }
 
     blur_of_patch(turned, across, columns, softness, y, x, line)
@@ -247,27 +247,27 @@ fn strengths(card: Card, softness: u8, columns: Span, rows: Span) -> Patch {
   corner
 }
 
-// Returns some of the card's own columns, blurred down and transposed.
-fn half_strengths(card: Card, softness: u8, columns: Span, rows: Span) -> Patch {
-  proved require card.columns().holds(columns),
+// Returns some of the shape's own columns, blurred down and transposed.
+fn half_strengths(shape: Shape, softness: u8, columns: Span, rows: Span) -> Patch {
+  proved require shape.columns().holds(columns),
     columns.size() > 0,
-    is_near(rows, card.rows(), softness)
+    is_near(rows, shape.rows(), softness)
   claim result.spans(rows, columns)
   claim every x in columns.start..columns.end {
-    every y in rows.start..rows.end { result.byte(y, x) == half_blurred(card, softness, x, y) }
+    every y in rows.start..rows.end { result.byte(y, x) == half_blurred(shape, softness, x, y) }
   }
 
-  down = Fold(card.rows(), card.radius())
-  sharp = coverages(card, columns, down.sources(rows, softness))
+  down = Fold(shape.rows(), shape.radius)
+  sharp = coverages(shape, columns, down.sources(rows, softness))
   turned = blur_and_turn(sharp, down, rows, softness)
   prove every x in columns.start..columns.end {
-    every y in rows.start..rows.end { turned.byte(y, x) == half_blurred(card, softness, x, y) }
+    every y in rows.start..rows.end { turned.byte(y, x) == half_blurred(shape, softness, x, y) }
   } by {
-    line = strength.column(card, x)
+    line = strength.column(shape, x)
     prove every i in y - reach_of(softness)..=y + reach_of(softness) {
       line.at(i) == sharp.unfolded(down, x, i)
     } by {
-      strength.coverage_repeats(card, x, i, x, down.place(i))
+      strength.coverage_repeats(shape, x, i, x, down.place(i))
     }
 
     blur_of_patch(sharp, down, rows, softness, x, y, line)
@@ -372,10 +372,10 @@ proof fn is_weaker(silhouette: Silhouette, x: Int, y: Int, inner_x: Int, inner_y
   require silhouette.down.place(y) <= inner_y, silhouette.down.is_folded(inner_y)
   claim silhouette.strength(x, y) <= silhouette.strength(inner_x, inner_y)
 
-  (card, softness) = (silhouette.shape.card, silhouette.shape.softness)
+  (shape, softness) = (silhouette.source.shape, silhouette.source.softness)
   (folded_x, folded_y) = (silhouette.across.place(x), silhouette.down.place(y))
-  strength.strength_repeats(card, softness, x, y, folded_x, folded_y)
-  strength.strength_grows_inward(card, softness, folded_x, folded_y, inner_x, inner_y)
+  strength.strength_repeats(shape, softness, x, y, folded_x, folded_y)
+  strength.strength_grows_inward(shape, softness, folded_x, folded_y, inner_x, inner_y)
 }
 
 // The 16 strengths from a wanted pixel on are side by side in the corner, and reversed if they were
@@ -398,8 +398,8 @@ internal proof fn find_run(silhouette: Silhouette, x: Int, y: Int, k: Int) {
   folded_y = silhouette.down.place(y)
   find_byte(corner, folded + step, folded_y)
   strength.strength_repeats(
-    silhouette.shape.card,
-    silhouette.shape.softness,
+    silhouette.source.shape,
+    silhouette.source.softness,
     x + k,
     y,
     folded + step,
@@ -414,12 +414,12 @@ internal spec fn Silhouette.row_start(self, y: Int) -> Int {
   (@down.place(y) - @corner.rows.start) * @corner.stride
 }
 
-// Returns the card's coverage of some of its own columns and rows.
-simd fn coverages(card: Card, columns: Span, rows: Span) -> Patch {
-  proved require card.columns().holds(columns), card.rows().holds(rows), columns.size() > 0
+// Returns the shape's coverage of some of its own columns and rows.
+simd fn coverages(shape: Shape, columns: Span, rows: Span) -> Patch {
+  proved require shape.columns().holds(columns), shape.rows().holds(rows), columns.size() > 0
   claim result.spans(columns, rows)
   claim every x in columns.start..columns.end {
-    every y in rows.start..rows.end { result.byte(x, y) == card.plain_coverage(x, y) }
+    every y in rows.start..rows.end { result.byte(x, y) == shape.plain_coverage(x, y) }
   } by {
     find_byte(result, x, y)
   }
@@ -429,12 +429,12 @@ simd fn coverages(card: Card, columns: Span, rows: Span) -> Patch {
     tile_rows = rows.tile_from(y)
     var x = columns.start
     while x < columns.end {
-      invariant patch.spans(columns, rows), patch.is_covered(card, y, tile_rows.end, x)
+      invariant patch.spans(columns, rows), patch.is_covered(shape, y, tile_rows.end, x)
       invariant columns.start <= x <= columns.end,
         x == columns.end or (x - columns.start) % row_pixels == 0
 
       tile = columns.tile_from(x)
-      masks.fill(edit mask, card, tile, tile_rows)
+      masks.fill(edit mask, shape, tile, tile_rows)
       patch.put_mask(mask, x, tile_rows)
       x = tile.end
     }
@@ -447,11 +447,11 @@ simd fn coverages(card: Card, columns: Span, rows: Span) -> Patch {
 
 // Whether the coverage is there for the rows above `top`, and those above `bottom` up to column
 // `right`.
-spec fn Patch.is_covered(self, card: Card, top: Int, bottom: Int, right: Int) -> Bool {
+spec fn Patch.is_covered(self, shape: Shape, top: Int, bottom: Int, right: Int) -> Bool {
   every j in 0..@bytes.size {
     (x, y) = (@columns.start + offset_of(j, @stride), @rows.start + row_of(j, @stride))
     if x < @columns.end and (y < top or (y < bottom and x < right)) {
-      @bytes[j] == card.plain_coverage(x, y)
+      @bytes[j] == shape.plain_coverage(x, y)
     }
   }
 }

@@ -1,64 +1,67 @@
-// The plain version of a shadow's strength, which is the card's coverage after a blur down the
+// The plain version of a shadow's strength, which is its shape's coverage after a blur down the
 // columns and then along the rows, and the facts that let the real one skip work. None of this
 // runs.
 
 import ../blur/hills
 import ../blur/lines { Line, reach_of }
-import ./card { Card, Span, coverage_grows_inward }
+import ./card { Shape, Span, coverage_grows_inward }
 
-internal spec fn column(card: Card, x: Int) -> Line {
-  opaque
-
-  Line.padded(range_list(card.y, card.y + card.height).map(y => card.plain_coverage(x, y)), card.y)
-}
-
-internal spec fn half_blurred(card: Card, softness: u8, x: Int, y: Int) -> u8 {
-  opaque
-
-  column(card, x).blurred(softness).at(y)
-}
-
-internal spec fn row(card: Card, softness: u8, y: Int) -> Line {
+internal spec fn column(shape: Shape, x: Int) -> Line {
   opaque
 
   Line.padded(
-    range_list(card.x, card.x + card.width).map(x => half_blurred(card, softness, x, y)),
-    card.x,
+    range_list(shape.y, shape.y + shape.height).map(y => shape.plain_coverage(x, y)),
+    shape.y,
   )
 }
 
-internal spec fn strength_at(card: Card, softness: u8, x: Int, y: Int) -> u8 {
+internal spec fn half_blurred(shape: Shape, softness: u8, x: Int, y: Int) -> u8 {
   opaque
 
-  row(card, softness, y).blurred(softness).at(x)
+  column(shape, x).blurred(softness).at(y)
 }
 
-internal proof fn read_column(card: Card, x: Int, y: Int) {
-  claim column(card, x).at(y) == card.plain_coverage(x, y)
+internal spec fn row(shape: Shape, softness: u8, y: Int) -> Line {
+  opaque
+
+  Line.padded(
+    range_list(shape.x, shape.x + shape.width).map(x => half_blurred(shape, softness, x, y)),
+    shape.x,
+  )
 }
 
-internal proof fn read_row(card: Card, softness: u8, x: Int, y: Int) {
-  claim row(card, softness, y).at(x)
-    == if card.x <= x < card.x + card.width { half_blurred(card, softness, x, y) } else { 0 }
+internal spec fn strength_at(shape: Shape, softness: u8, x: Int, y: Int) -> u8 {
+  opaque
+
+  row(shape, softness, y).blurred(softness).at(x)
+}
+
+internal proof fn read_column(shape: Shape, x: Int, y: Int) {
+  claim column(shape, x).at(y) == shape.plain_coverage(x, y)
+}
+
+internal proof fn read_row(shape: Shape, softness: u8, x: Int, y: Int) {
+  claim row(shape, softness, y).at(x)
+    == if shape.x <= x < shape.x + shape.width { half_blurred(shape, softness, x, y) } else { 0 }
 }
 
 proof fn half_blur_grows_inward(
-  card: Card,
+  shape: Shape,
   softness: u8,
   x: Int,
   y: Int,
   inner_x: Int,
   inner_y: Int,
 ) {
-  require card.columns().is_nearer(inner_x, x), card.rows().is_nearer(inner_y, y)
-  claim half_blurred(card, softness, x, y) <= half_blurred(card, softness, inner_x, inner_y)
+  require shape.columns().is_nearer(inner_x, x), shape.rows().is_nearer(inner_y, y)
+  claim half_blurred(shape, softness, x, y) <= half_blurred(shape, softness, inner_x, inner_y)
 
-  (line, reach, axis) = (column(card, inner_x), reach_of(softness), 2 * card.y + card.height - 1)
-  prove every i in y - reach..=y + reach { column(card, x).at(i) <= line.at(i) } by {
-    coverage_grows_inward(card, x, i, inner_x, i)
+  (line, reach, axis) = (column(shape, inner_x), reach_of(softness), 2 * shape.y + shape.height - 1)
+  prove every i in y - reach..=y + reach { column(shape, x).at(i) <= line.at(i) } by {
+    coverage_grows_inward(shape, x, i, inner_x, i)
   }
 
-  hills.blur_keeps_order(column(card, x), line, softness, y)
+  hills.blur_keeps_order(column(shape, x), line, softness, y)
 
   from = min(y, axis - y) - reach
   prove every outer in from..=axis - from {
@@ -66,7 +69,7 @@ proof fn half_blur_grows_inward(
       if hills.is_nearer(axis, inner, outer) { line.at(outer) <= line.at(inner) }
     }
   } by {
-    coverage_grows_inward(card, inner_x, outer, inner_x, inner)
+    coverage_grows_inward(shape, inner_x, outer, inner_x, inner)
   }
 
   hills.blur_keeps_hill(line, softness, axis, y, inner_y)
@@ -74,23 +77,23 @@ proof fn half_blur_grows_inward(
 
 // Strength never falls on the way in to the middle. So it's also the same in a mirror image.
 internal proof fn strength_grows_inward(
-  card: Card,
+  shape: Shape,
   softness: u8,
   x: Int,
   y: Int,
   inner_x: Int,
   inner_y: Int,
 ) {
-  require card.columns().is_nearer(inner_x, x), card.rows().is_nearer(inner_y, y)
-  claim strength_at(card, softness, x, y) <= strength_at(card, softness, inner_x, inner_y)
+  require shape.columns().is_nearer(inner_x, x), shape.rows().is_nearer(inner_y, y)
+  claim strength_at(shape, softness, x, y) <= strength_at(shape, softness, inner_x, inner_y)
 
   (line, reach, axis) =
-    (row(card, softness, inner_y), reach_of(softness), 2 * card.x + card.width - 1)
-  prove every i in x - reach..=x + reach { row(card, softness, y).at(i) <= line.at(i) } by {
-    half_blur_grows_inward(card, softness, i, y, i, inner_y)
+    (row(shape, softness, inner_y), reach_of(softness), 2 * shape.x + shape.width - 1)
+  prove every i in x - reach..=x + reach { row(shape, softness, y).at(i) <= line.at(i) } by {
+    half_blur_grows_inward(shape, softness, i, y, i, inner_y)
   }
 
-  hills.blur_keeps_order(row(card, softness, y), line, softness, x)
+  hills.blur_keeps_order(row(shape, softness, y), line, softness, x)
 
   from = min(x, axis - x) - reach
   prove every outer in from..=axis - from {
@@ -98,7 +101,7 @@ internal proof fn strength_grows_inward(
       if hills.is_nearer(axis, inner, outer) { line.at(outer) <= line.at(inner) }
     }
   } by {
-    half_blur_grows_inward(card, softness, outer, inner_y, inner, inner_y)
+    half_blur_grows_inward(shape, softness, outer, inner_y, inner, inner_y)
   }
 
   hills.blur_keeps_hill(line, softness, axis, x, inner_x)
@@ -112,69 +115,75 @@ internal spec fn are_alike(side: Span, margin: Int, a: Int, b: Int) -> Bool {
     or (side.start + margin <= min(a, b) and max(a, b) < side.end - margin)
 }
 
-internal proof fn coverage_repeats(card: Card, x: Int, y: Int, other_x: Int, other_y: Int) {
-  require are_alike(card.columns(), card.radius(), x, other_x),
-    are_alike(card.rows(), card.radius(), y, other_y)
-  claim card.plain_coverage(x, y) == card.plain_coverage(other_x, other_y)
+internal proof fn coverage_repeats(shape: Shape, x: Int, y: Int, other_x: Int, other_y: Int) {
+  require are_alike(shape.columns(), shape.radius, x, other_x),
+    are_alike(shape.rows(), shape.radius, y, other_y)
+  claim shape.plain_coverage(x, y) == shape.plain_coverage(other_x, other_y)
 }
 
-internal proof fn half_blur_repeats_across(card: Card, softness: u8, x: Int, other_x: Int, y: Int) {
-  require are_alike(card.columns(), card.radius(), x, other_x)
-  claim half_blurred(card, softness, x, y) == half_blurred(card, softness, other_x, y)
+internal proof fn half_blur_repeats_across(
+  shape: Shape,
+  softness: u8,
+  x: Int,
+  other_x: Int,
+  y: Int,
+) {
+  require are_alike(shape.columns(), shape.radius, x, other_x)
+  claim half_blurred(shape, softness, x, y) == half_blurred(shape, softness, other_x, y)
 
   // The two columns have the same coverage, as far as the blur looks.
   prove every i in y - reach_of(softness)..=y + reach_of(softness) {
-    column(card, x).at(i) == column(card, other_x).at(i)
+    column(shape, x).at(i) == column(shape, other_x).at(i)
   }
 
-  hills.blur_is_local(column(card, x), column(card, other_x), softness, y)
+  hills.blur_is_local(column(shape, x), column(shape, other_x), softness, y)
 }
 
-proof fn half_blur_repeats_down(card: Card, softness: u8, x: Int, y: Int, other_y: Int) {
-  require are_alike(card.rows(), card.radius() + reach_of(softness), y, other_y)
-  claim half_blurred(card, softness, x, y) == half_blurred(card, softness, x, other_y)
+proof fn half_blur_repeats_down(shape: Shape, softness: u8, x: Int, y: Int, other_y: Int) {
+  require are_alike(shape.rows(), shape.radius + reach_of(softness), y, other_y)
+  claim half_blurred(shape, softness, x, y) == half_blurred(shape, softness, x, other_y)
 
-  if y + other_y == 2 * card.y + card.height - 1 {
-    half_blur_grows_inward(card, softness, x, y, x, other_y)
-    half_blur_grows_inward(card, softness, x, other_y, x, y)
+  if y + other_y == 2 * shape.y + shape.height - 1 {
+    half_blur_grows_inward(shape, softness, x, y, x, other_y)
+    half_blur_grows_inward(shape, softness, x, other_y, x, y)
   } else if y != other_y {
-    (straight, level) = (card.straight_rows(), card.plain_coverage(x, y))
-    prove every i in straight.start..straight.end { column(card, x).at(i) == level }
+    (straight, level) = (shape.straight_rows(), shape.plain_coverage(x, y))
+    prove every i in straight.start..straight.end { column(shape, x).at(i) == level }
 
-    lines.blur_keeps_flat(column(card, x), softness, level, y)
-    lines.blur_keeps_flat(column(card, x), softness, level, other_y)
+    lines.blur_keeps_flat(column(shape, x), softness, level, y)
+    lines.blur_keeps_flat(column(shape, x), softness, level, other_y)
   }
 }
 
 // This is why only one corner has to be blurred.
 internal proof fn strength_repeats(
-  card: Card,
+  shape: Shape,
   softness: u8,
   x: Int,
   y: Int,
   other_x: Int,
   other_y: Int,
 ) {
-  require are_alike(card.columns(), card.radius() + reach_of(softness), x, other_x)
-  require are_alike(card.rows(), card.radius() + reach_of(softness), y, other_y)
-  claim strength_at(card, softness, x, y) == strength_at(card, softness, other_x, other_y)
+  require are_alike(shape.columns(), shape.radius + reach_of(softness), x, other_x)
+  require are_alike(shape.rows(), shape.radius + reach_of(softness), y, other_y)
+  claim strength_at(shape, softness, x, y) == strength_at(shape, softness, other_x, other_y)
 
-  line = row(card, softness, other_y)
+  line = row(shape, softness, other_y)
   prove every i in x - reach_of(softness)..=x + reach_of(softness) {
-    row(card, softness, y).at(i) == line.at(i)
+    row(shape, softness, y).at(i) == line.at(i)
   } by {
-    read_row(card, softness, i, y)
-    half_blur_repeats_down(card, softness, i, y, other_y)
+    read_row(shape, softness, i, y)
+    half_blur_repeats_down(shape, softness, i, y, other_y)
   }
 
-  hills.blur_is_local(row(card, softness, y), line, softness, x)
-  if x + other_x == 2 * card.x + card.width - 1 {
-    strength_grows_inward(card, softness, x, other_y, other_x, other_y)
-    strength_grows_inward(card, softness, other_x, other_y, x, other_y)
+  hills.blur_is_local(row(shape, softness, y), line, softness, x)
+  if x + other_x == 2 * shape.x + shape.width - 1 {
+    strength_grows_inward(shape, softness, x, other_y, other_x, other_y)
+    strength_grows_inward(shape, softness, other_x, other_y, x, other_y)
   } else if x != other_x {
-    (straight, level) = (card.straight_columns(), half_blurred(card, softness, x, other_y))
+    (straight, level) = (shape.straight_columns(), half_blurred(shape, softness, x, other_y))
     prove every i in straight.start..straight.end { line.at(i) == level } by {
-      half_blur_repeats_across(card, softness, i, x, other_y)
+      half_blur_repeats_across(shape, softness, i, x, other_y)
     }
 
     lines.blur_keeps_flat(line, softness, level, x)
@@ -182,20 +191,22 @@ internal proof fn strength_repeats(
   }
 }
 
-// An empty card has no shadow, and no shadow goes beyond the blur's reach.
-internal proof fn strength_ends(card: Card, softness: u8, x: Int, y: Int) {
+// An empty shape has no shadow, and no shadow goes beyond the blur's reach.
+internal proof fn strength_ends(shape: Shape, softness: u8, x: Int, y: Int) {
   spec reach = reach_of(softness)
 
-  require card.width == 0
-    or card.height == 0
-    or not card.x - reach <= x < card.x + card.width + reach
-    or not card.y - reach <= y < card.y + card.height + reach
+  require shape.width == 0
+    or shape.height == 0
+    or not shape.x - reach <= x < shape.x + shape.width + reach
+    or not shape.y - reach <= y < shape.y + shape.height + reach
 
-  claim strength_at(card, softness, x, y) == 0
+  claim strength_at(shape, softness, x, y) == 0
 
-  prove every i in x - reach..=x + reach { row(card, softness, y).at(i) == 0 } by {
-    if card.x <= i < card.x + card.width { lines.blur_keeps_flat(column(card, i), softness, 0, y) }
+  prove every i in x - reach..=x + reach { row(shape, softness, y).at(i) == 0 } by {
+    if shape.x <= i < shape.x + shape.width {
+      lines.blur_keeps_flat(column(shape, i), softness, 0, y)
+    }
   }
 
-  lines.blur_keeps_flat(row(card, softness, y), softness, 0, x)
+  lines.blur_keeps_flat(row(shape, softness, y), softness, 0, x)
 }
