@@ -19,6 +19,7 @@ pub type Length = cards.Length
 pub type Color = paint.Color
 pub type Frost = panel.Frost
 pub type Shadow = shading.Shadow
+pub type Spread = shading.Spread
 
 // Rows from the top down, with nothing between them. A pixel is four bytes: red, green, blue and
 // alpha, with the first three premultiplied by the alpha. That's plain RGBA if it's opaque.
@@ -186,7 +187,7 @@ pub fn Image.frost_panel(edit self, card: Card, frost: Frost) {
   panel.draw(edit @pixels, @width, @height, card, :smooth, frost)
 }
 
-// Draws the card's blurred silhouette in the shadow's color. What the card itself covers is left
+// Draws the shadow's blurred shape in its color. What the card itself covers is left
 // alone, so that the shadow doesn't show through a frosted card.
 pub fn Image.cast_shadow(edit self, card: Card, shadow: Shadow) {
   claim never panics

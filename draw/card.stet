@@ -22,6 +22,8 @@ internal data Shape {
 
 internal const longest_shape = (1 << 31) + 2 * arc.largest_spread
 
+internal type Margin = Int where -arc.largest_spread <= it <= arc.largest_spread
+
 // A column or row of any image, card or shadow. The range spares sums of these their guards.
 internal type Place = Int where -(1 << 57) <= it <= 1 << 57
 
@@ -62,6 +64,8 @@ internal fn Span.around(self, inner: Span) -> [Span; 2] {
   [Span { start: @start, end: inner.start }, Span { start: inner.end, end: @end }]
 }
 
+internal fn Shape.is_empty(self) -> Bool { @width == 0 or @height == 0 }
+
 internal fn Shape.columns(self) -> Span { Span { start: @x, end: @x + @width } }
 
 internal fn Shape.rows(self) -> Span { Span { start: @y, end: @y + @height } }
@@ -79,6 +83,34 @@ internal fn Card.radius(self) -> arc.Depth { min(@corner_radius, min(@width, @he
 
 internal fn Card.shape(self) -> Shape {
   Shape { x: @x, y: @y, width: @width, height: @height, radius: @radius() }
+}
+
+// Moves each side outward by the margin, or inward if that's negative.
+internal fn Card.grown(self, margin: Margin) -> Shape {
+  spec remains = @width > 0 and @height > 0 and min(@width, @height) + 2 * margin > 0
+
+  claim remains == not result.is_empty()
+  claim if remains {
+    result.columns() == Span { start: @x - margin, end: @x + @width + margin }
+      and result.rows() == Span { start: @y - margin, end: @y + @height + margin }
+  }
+
+  // A round corner keeps its center until it has shrunk away, and a square one stays square.
+  claim if remains and @radius() > 0 and @radius() + margin > 0 {
+    result.straight_columns() == @straight_columns() and result.straight_rows() == @straight_rows()
+  } else {
+    result.radius == 0
+  }
+
+  if @width == 0 or @height == 0 { return @shape() }
+
+  Shape {
+    x: @x - margin,
+    y: @y - margin,
+    width: max(0, @width + 2 * margin),
+    height: max(0, @height + 2 * margin),
+    radius: if @radius() == 0 { 0 } else { max(0, @radius() + margin) },
+  }
 }
 
 internal fn Card.columns(self) -> Span { @shape().columns() }

@@ -4,25 +4,36 @@ import ../blur/boxes
 import ../blur/sites { Site, site_of }
 import ../blur/vectors { Half, Lane, Row, RowChange, RowNumber, Wide, lanes, row_pixels }
 import ./bands
-import ./card { Card, Offset, Span }
+import ./card { Card, Offset, Shape, Span }
 import ./masks { Edge, Mask }
 import ./paint { Color, mixed }
 import ./silhouette { Silhouette, find_run }
 import ./strength { strength_at, strength_ends }
 
-// Positive offsets move the shadow right and down.
-pub data Shadow { softness: u8, color: Color, offset_x: Offset = 0, offset_y: Offset = 0 }
+pub type Spread = Int where -(1 << 15) <= it < 1 << 15
 
-// Whether a pixel is within the blur's reach of the card's rectangle, once that has been moved.
+// Positive offsets move the shadow right and down, and a positive spread moves its sides outward.
+pub data Shadow {
+  softness: u8,
+  color: Color,
+  offset_x: Offset = 0,
+  offset_y: Offset = 0,
+  spread: Spread = 0,
+}
+
+// Returns what the shadow blurs, before the offsets move it.
+internal fn Shadow.shape(self, card: Card) -> Shape { card.grown(@spread) }
+
+// Whether a pixel is within the blur's reach of the shape's rectangle, once that has been moved.
 pub spec fn Shadow.reaches(self, card: Card, x: Int, y: Int) -> Bool {
-  reach = boxes.reach(@softness)
+  reach = boxes.reach(@softness) + @spread
   card.x - reach <= x - @offset_x < card.x + card.width + reach
     and card.y - reach <= y - @offset_y < card.y + card.height + reach
 }
 
 // How opaque the shadow is at a pixel, if the card hides none of it.
 pub spec fn Shadow.weight(self, card: Card, x: Int, y: Int) -> u8 {
-  mixed(0, @color.alpha, strength_at(card.shape(), @softness, x - @offset_x, y - @offset_y))
+  mixed(0, @color.alpha, strength_at(@shape(card), @softness, x - @offset_x, y - @offset_y))
 }
 
 // Up to this strength, a pixel's weight rounds to 0. That's about a fifth of the blur's reach.
@@ -36,18 +47,25 @@ fn Shadow.faint(self) -> u8 {
 pub spec fn shaded(shadow: Shadow, card: Card, edge: Edge, site: Site, under: u8) -> u8 {
   opaque
 
-  blurred =
-    strength_at(card.shape(), shadow.softness, site.x - shadow.offset_x, site.y - shadow.offset_y)
+  blurred = strength_at(
+    shadow.shape(card),
+    shadow.softness,
+    site.x - shadow.offset_x,
+    site.y - shadow.offset_y,
+  )
   uncovered = mixed(blurred, 0, edge.counted(card.plain_coverage(site.x, site.y)))
   mixed(under, shadow.color.channel(site.channel), mixed(0, shadow.color.alpha, uncovered))
 }
 
 // A byte is unchanged if the card hides it, or the shadow doesn't reach it or is too faint there.
 pub proof fn when_unshaded(shadow: Shadow, card: Card, edge: Edge, site: Site, under: u8) {
-  spec blurred =
-    strength_at(card.shape(), shadow.softness, site.x - shadow.offset_x, site.y - shadow.offset_y)
-  spec is_unreached =
-    card.width == 0 or card.height == 0 or not shadow.reaches(card, site.x, site.y)
+  spec blurred = strength_at(
+    shadow.shape(card),
+    shadow.softness,
+    site.x - shadow.offset_x,
+    site.y - shadow.offset_y,
+  )
+  spec is_unreached = shadow.shape(card).is_empty() or not shadow.reaches(card, site.x, site.y)
   spec is_faint = shadow.color.alpha == 0 or blurred <= shadow.faint()
 
   claim if card.plain_coverage(site.x, site.y) == 255 or is_unreached or is_faint {
@@ -55,7 +73,12 @@ pub proof fn when_unshaded(shadow: Shadow, card: Card, edge: Edge, site: Site, u
   }
 
   if is_unreached {
-    strength_ends(card.shape(), shadow.softness, site.x - shadow.offset_x, site.y - shadow.offset_y)
+    strength_ends(
+      shadow.shape(card),
+      shadow.softness,
+      site.x - shadow.offset_x,
+      site.y - shadow.offset_y,
+    )
   }
 }
 
@@ -81,16 +104,17 @@ pub fn draw(edit pixels: [u8], width: Size, height: Size, card: Card, edge: Edge
     when_unshaded(shadow, card, edge, site_of(j, 4 * width, 0), (old pixels)[j])
   }
 
-  if card.width == 0 or card.height == 0 or shadow.color.alpha == 0 { return }
+  shape = shadow.shape(card)
+  if shape.is_empty() or shadow.color.alpha == 0 { return }
 
   // The part of the silhouette that the offsets move into the image.
   reach = boxes.reach(shadow.softness)
   columns =
-    card.columns().grown(reach).inside(Span { start: 0, end: width }.moved(-shadow.offset_x))
-  rows = card.rows().grown(reach).inside(Span { start: 0, end: height }.moved(-shadow.offset_y))
+    shape.columns().grown(reach).inside(Span { start: 0, end: width }.moved(-shadow.offset_x))
+  rows = shape.rows().grown(reach).inside(Span { start: 0, end: height }.moved(-shadow.offset_y))
   if columns.size() == 0 or rows.size() == 0 { return }
 
-  silhouette = Silhouette(card.shape(), shadow.softness, columns, rows)
+  silhouette = Silhouette(shape, shadow.softness, columns, rows)
   Caster { card, edge, shadow, silhouette, stride: 4 * width }.shade_image(edit pixels, height)
 }
 
@@ -99,7 +123,7 @@ type Caster { card: Card, edge: Edge, shadow: Shadow, silhouette: Silhouette, st
 
 spec fn Caster.is_ready(self) -> Bool {
   @silhouette.is_plain()
-    and @silhouette.source.shape == @card.shape()
+    and @silhouette.source.shape == @shadow.shape(@card)
     and @silhouette.source.softness == @shadow.softness
     and @shadow.color.alpha > 0
     and 0 <= @silhouette.columns.start + @shadow.offset_x
@@ -345,7 +369,7 @@ inline fn Shade.lay_tile(
   proved require every i in 0..rows.size() {
     every k in 0..lanes {
       (x, y) = (tile.start + k / 4 - shadow.offset_x, rows.start + i - shadow.offset_y)
-      @strength(i, k) == strength_at(card.shape(), shadow.softness, x, y)
+      @strength(i, k) == strength_at(shadow.shape(card), shadow.softness, x, y)
     }
   }
 
@@ -414,7 +438,7 @@ Shade is RowChange {
   }
 
   inline fn row(self, i: RowNumber, under: Row) -> Row {
-    @lay(under, spread(@strengths, @row_starts[i], @order))
+    @lay(under, load_strengths(@strengths, @row_starts[i], @order))
   }
 }
 
@@ -429,7 +453,7 @@ MaskedShade is RowChange {
   spec fn has_row(self, i: RowNumber) -> Bool { @shade.has_row(i) and paint.are_weights(@mask[i]) }
 
   inline fn row(self, i: RowNumber, under: Row) -> Row {
-    strengths = spread(@shade.strengths, @shade.row_starts[i], @shade.order)
+    strengths = load_strengths(@shade.strengths, @shade.row_starts[i], @shade.order)
     var uncovered = [u16(0); 32]
     for k in 0..32 { uncovered[k] = paint.mix_lane(strengths[k], 0, @mask[i][k]) }
     @shade.lay(under, uncovered)
@@ -445,7 +469,7 @@ inline fn lane_order(is_reversed: Bool) -> [u8; lanes] {
 }
 
 // Returns the 16 strengths from `at` on, with each in its pixel's two lanes.
-inline fn spread(strengths: [u8], at: Int, order: [u8; lanes]) -> Half {
+inline fn load_strengths(strengths: [u8], at: Int, order: [u8; lanes]) -> Half {
   require 0 <= at <= strengths.size - row_pixels
   claim every k in 0..32 { result[k] == strengths[at + order[2 * k] % 16] }
 

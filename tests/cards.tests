@@ -1,36 +1,16 @@
 import frost { Card, Color, Frost, Image, Shadow }
 import sim
 import ./plain
-import ./samples { Side }
+import ./samples { Side, black, black_paint, button, screen, separately, together, white }
 
-const black = Color { red: 0, green: 0, blue: 0 }
-const white = Color { red: 255, green: 255, blue: 255 }
-
-// Its bottom left corner crosses row 77 at columns 29 and 30.
-const button = Card { x: 20, y: 20, width: 60, height: 60, corner_radius: 20 }
-
-const black_paint = Frost { softness: 0, tint: black }
 const milk = Frost { softness: 9, tint: Color { ..white, alpha: 64 } }
 
 const strong_shadow = Shadow { softness: 8, color: black, offset_y: 12 }
 const weaker_shadow = Shadow { ..strong_shadow, color: Color { ..black, alpha: 200 } }
 
-fn screen(color: Color) -> Image { Image.filled(100, 110, color) }
-
 fn black_and_white_screen() -> Image {
   var image = screen(white)
   image.frost_panel(Card { x: 0, y: 0, width: 30, height: 110 }, black_paint)
-  image
-}
-
-fn together(take image: Image, card: Card, frost: Frost, shadows: [Shadow]) -> Image {
-  image.draw_card(card, frost, shadows)
-  image
-}
-
-fn separately(take image: Image, card: Card, frost: Frost, shadows: [Shadow]) -> Image {
-  image.frost_panel(card, frost)
-  for shadow in shadows { image.cast_shadow(card, shadow) }
   image
 }
 
@@ -109,6 +89,7 @@ fn shadows_nearby(colors: [Color]) -> List<Shadow> {
     color,
     offset_x: Sim.below(21) - 10,
     offset_y: Sim.below(21) - 10,
+    spread: sim.one_of([0, Sim.below(21) - 10]),
   })
 }
 

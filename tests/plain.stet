@@ -60,21 +60,47 @@ fn mixed(from: u8, to: u8, weight: u8) -> u8 {
 
 fn channels(color: Color) -> [u8; 4] { [color.red, color.green, color.blue, 255] }
 
-pub fn coverage(card: Card, x: Int, y: Int) -> u8 {
-  if x < card.x or x >= card.x + card.width or y < card.y or y >= card.y + card.height { return 0 }
+// A rounded rectangle. It covers nothing if two of its sides have met or crossed.
+data Outline { left: Int, top: Int, right: Int, bottom: Int, radius: Int }
+
+fn outline(card: Card) -> Outline {
+  Outline {
+    left: card.x,
+    top: card.y,
+    right: card.x + card.width,
+    bottom: card.y + card.height,
+    radius: min(card.corner_radius, min(card.width / 2, card.height / 2)),
+  }
+}
+
+fn shape(card: Card, shadow: Shadow) -> Outline {
+  (own, outward) = (outline(card), shadow.spread)
+  Outline {
+    left: own.left - outward + shadow.offset_x,
+    top: own.top - outward + shadow.offset_y,
+    right: own.right + outward + shadow.offset_x,
+    bottom: own.bottom + outward + shadow.offset_y,
+    radius: if own.radius == 0 or own.radius + outward < 0 { 0 } else { own.radius + outward },
+  }
+}
+
+pub fn coverage(card: Card, x: Int, y: Int) -> u8 { outline(card).coverage(x, y) }
+
+fn Outline.coverage(self, x: Int, y: Int) -> u8 {
+  if x < @left or x >= @right or y < @top or y >= @bottom { return 0 }
 
   // Find the nearest point of the rectangle that joins the centers of the corners' arcs. Lengths
   // are in half pixels.
-  radius = 2 * min(card.corner_radius, min(card.width / 2, card.height / 2))
-  (center_x, center_y) = (2 * (x - card.x) + 1, 2 * (y - card.y) + 1)
-  dx = i128(center_x - center_x.clamp(radius, 2 * card.width - radius))
-  dy = i128(center_y - center_y.clamp(radius, 2 * card.height - radius))
+  radius = i128(2 * @radius)
+  (center_x, center_y) = (2 * x + 1, 2 * y + 1)
+  dx = i128(center_x - center_x.clamp(2 * (@left + @radius), 2 * (@right - @radius)))
+  dy = i128(center_y - center_y.clamp(2 * (@top + @radius), 2 * (@bottom - @radius)))
   if dx == 0 or dy == 0 { return 255 }
   if dx * dx + dy * dy >= (radius + 1) * (radius + 1) { return 0 }
 
   // Round 255 * (radius + 1 - distance) / 2 to the nearest, by comparing squares.
   for share in reverse 1..=255 {
-    limit = i128(255 * (radius + 1) - (2 * share - 1))
+    limit = 255 * (radius + 1) - (2 * share - 1)
     if 255 * 255 * (dx * dx + dy * dy) <= limit * limit { return u8(share) }
   }
 
@@ -127,12 +153,12 @@ pub fn shadowed(image: Image, card: Card, shadow: Shadow) -> List<u8> {
 
 // A silhouette goes on forever, so this uses no mirrors, and looks beyond the image instead.
 fn shadowed_by(image: Image, card: Card, shadow: Shadow, covered: fn(Int, Int) -> u8) -> List<u8> {
+  if card.width == 0 or card.height == 0 { return image.pixels }
+
+  sharp = shape(card, shadow)
   margin = box_widths(shadow.softness).sum(width => width / 2)
   columns = List.filled_by(image.width + 2 * margin, i => {
-    column = List.filled_by(
-      image.height + 2 * margin,
-      j => coverage(card, i - margin - shadow.offset_x, j - margin - shadow.offset_y),
-    )
+    column = List.filled_by(image.height + 2 * margin, j => sharp.coverage(i - margin, j - margin))
     blurred_middle(column, shadow.softness)
   })
 

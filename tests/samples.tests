@@ -1,10 +1,48 @@
 // Inputs that several tests share.
 
-import frost { Card, Image }
+import frost { Card, Color, Frost, Image, Shadow }
 import random
 import sim
+import ./plain
 
 pub type Side = Int where 0 <= it <= 40
+
+pub const black = Color { red: 0, green: 0, blue: 0 }
+pub const white = Color { red: 255, green: 255, blue: 255 }
+
+// Its bottom left corner crosses row 77 at columns 29 and 30.
+pub const button = Card { x: 20, y: 20, width: 60, height: 60, corner_radius: 20 }
+
+pub const black_paint = Frost { softness: 0, tint: black }
+pub const white_paint = Frost { softness: 0, tint: white }
+
+pub fn screen(color: Color) -> Image { Image.filled(100, 110, color) }
+
+pub fn together(take image: Image, card: Card, frost: Frost, shadows: [Shadow]) -> Image {
+  image.draw_card(card, frost, shadows)
+  image
+}
+
+pub fn separately(take image: Image, card: Card, frost: Frost, shadows: [Shadow]) -> Image {
+  image.frost_panel(card, frost)
+  for shadow in shadows { image.cast_shadow(card, shadow) }
+  image
+}
+
+pub fn alone(take image: Image, card: Card, shadow: Shadow) -> Image {
+  image.cast_shadow(card, shadow)
+  image
+}
+
+// Checks both of the calls that take a shadow.
+pub fn expect_plain_shadow(image: Image, card: Card, shadow: Shadow) {
+  cast = alone(image, card, shadow)
+  expect cast.pixels == plain.shadowed(image, card, shadow) and is_premultiplied(cast)
+
+  frost = Frost { softness: 0, tint: Color { ..white, alpha: 64 } }
+  drawn = together(image, card, frost, [shadow])
+  expect drawn.pixels == plain.with_card(image, card, frost, [shadow]) and is_premultiplied(drawn)
+}
 
 // Returns random pixels of every opacity, properly premultiplied.
 pub fn noise(width: Size, height: Size) -> Image {

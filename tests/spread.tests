@@ -1,0 +1,116 @@
+import frost { Card, Color, Frost, Shadow }
+import sim
+import ./samples {
+  Side, alone, black, black_paint, button, expect_plain_shadow, screen, together, white,
+  white_paint,
+}
+
+const hard = Shadow { softness: 0, color: black }
+const ink = Color { red: 20, green: 10, blue: 60, alpha: 230 }
+
+test "a spread makes a focus ring" {
+  ring = Shadow { ..hard, color: Color { red: 28, green: 120, blue: 246 }, spread: 3 }
+  image = together(screen(white), button, black_paint, [ring])
+  expect image.pixel(16, 50) == white.opaque()
+  expect image.pixel(each(17, 18, 19), 50) == [28, 120, 246, 255]
+  expect image.pixel(20, 50) == black.opaque()
+  expect image.pixel(30, 77) == [12, 49, 101, 255]
+  expect image.pixel(29, 80) == [149, 192, 251, 255]
+  expect image.pixel(17, 17) == white.opaque()
+
+  square = together(screen(white), Card { ..button, corner_radius: 0 }, black_paint, [ring])
+  expect square.pixel(17, 17) == [28, 120, 246, 255]
+}
+
+test "a negative spread draws a shadow in" {
+  shadow = Shadow { ..hard, softness: 8, offset_y: 12, spread: -6 }
+  image = together(screen(white), button, white_paint, [shadow])
+  expect [80, 83, 86, 89, 92].map(y => image.pixel(50, y)[0]) == [25, 72, 139, 202, 239]
+}
+
+test "a shape's corners shrink until they're square" {
+  image = alone(screen(white), button, Shadow { ..hard, offset_y: 40, spread: -25 })
+  for y in 0..image.height {
+    for x in 0..image.width {
+      color = if 45 <= x <= 54 and 85 <= y <= 94 { black } else { white }
+      expect image.pixel(x, y) == color.opaque()
+    }
+  }
+}
+
+test "a shape that has shrunk away casts nothing" {
+  shadow = Shadow { ..hard, softness: each(0, 8), offset_y: 40, spread: each(-30, -31, -32768) }
+  expect alone(screen(white), button, shadow) == screen(white)
+}
+
+test "a card that's off the image spreads its shadow into it" {
+  card = Card { ..button, y: -100 }
+  image = together(screen(white), card, white_paint, [Shadow { ..hard, spread: 45 }])
+  expect image.pixel(50, 4) == black.opaque() and image.pixel(50, 5) == white.opaque()
+}
+
+test "the largest spread dims all but the card" {
+  clear = Frost { softness: 0, tint: Color { ..black, alpha: 0 } }
+  dimming = Shadow { ..hard, color: Color { ..black, alpha: 128 }, spread: 32767 }
+  image = together(screen(white), button, clear, [dimming])
+  expect image.pixel(0, 0) == [127, 127, 127, 255] and image.pixel(99, 109) == [127, 127, 127, 255]
+  expect image.pixel(50, 50) == white.opaque()
+}
+
+test "a shape may be larger than any card" {
+  card = Card { x: 50, y: 20, width: 2147483647, height: 2147483647 }
+  image = together(screen(white), card, white_paint, [Shadow { ..hard, spread: 10 }])
+  for (x, y) in [(40, 10), (40, 50), (49, 50)] { expect image.pixel(x, y) == black.opaque() }
+  for x in [39, 50] { expect image.pixel(x, 50) == white.opaque() }
+}
+
+test "the largest shape's arc, or its very corner, may be in the image" {
+  most = (1 << 31) - 1
+
+  // The first puts the shape's top left arc through (10, 10), and the second its corner at (4, 4).
+  start = each(-314_468_519, 32_767 + 4)
+  card = Card { x: start, y: start, width: most, height: most, corner_radius: most }
+  image = samples.noise(20, 20)
+  shadow = Shadow { softness: each(0, 3), color: ink, spread: 32767 }
+  expect_plain_shadow(image, card, shadow)
+  expect (alone(image, card, shadow) == image) == (start > 0)
+}
+
+test "a shape may lie farther out than any card" {
+  most = (1 << 31) - 1
+  (start, offset) = each((-most - 1, most), (most, -most - 1))
+  card = Card { x: start, y: start, width: 9, height: 9, corner_radius: 3 }
+  shadow = Shadow { softness: 2, color: ink, offset_x: offset, offset_y: offset, spread: 6 }
+  expect_plain_shadow(samples.noise(20, 20), card, shadow)
+}
+
+// The plain version's work grows with the cube of the softness.
+type Softness = u8 where it <= 12
+
+test "a shadow with a spread matches the plain version" (
+  width: Side,
+  height: Side,
+  softness: Softness,
+  color: Color,
+) {
+  set_time_limit(120s)
+  image = samples.noise(width, height)
+  expect_plain_shadow(image, samples.card_near(image), Shadow {
+    softness,
+    color,
+    offset_x: Sim.below(31) - 15,
+    offset_y: Sim.below(31) - 15,
+    spread: Sim.below(41) - 20,
+  })
+}
+
+test "any card, offset and spread match the plain version" (
+  any_card: Card,
+  shadow: Shadow,
+  softness: Softness,
+) {
+  set_time_limit(120s)
+  image = samples.noise(21, 18)
+  card = sim.one_of([any_card, samples.card_near(image)])
+  expect_plain_shadow(image, card, Shadow { ..shadow, softness })
+}
