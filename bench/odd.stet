@@ -26,6 +26,26 @@ pub fn time_all() {
   arc = Card { x: -399_999_000, y: -199_999_500, width: side, height: side, corner_radius: side }
   time_card("arc of a huge circle", 1920, 1080, arc, 40)
   time_card("hairline", 1920, 1080, Card { x: 900, y: 0, width: 1, height: 1080 }, 8)
+
+  screen = Card { x: 0, y: 0, width: 1920, height: 1080 }
+  paint = Frost { softness: 0, tint: color }
+  time("paint the screen", 1920, 1080, (edit image) => image.frost_panel(screen, paint))
+  time_dimming("dim around the middle", 560, 310)
+  time_dimming("dim around a corner", 1600, 900)
+}
+
+// These should take about as long as painting the screen does.
+fn time_dimming(name: Str, x: Int, y: Int) {
+  dialog = Card { x, y, width: 300, height: 160, corner_radius: 24 }
+  for (spread, softness) in [(3000, 0), (32767, 0), (32767, 255)] {
+    shadow = Shadow { softness: u8(softness), color, spread }
+    time(
+      "{name}, {spread}/{softness}",
+      1920,
+      1080,
+      (edit image) => image.cast_shadow(dialog, shadow),
+    )
+  }
 }
 
 fn time_card(name: Str, width: Size, height: Size, card: Card, softness: u8) {
@@ -47,5 +67,5 @@ fn time(name: Str, width: Size, height: Size, draw: fn(edit Image)) {
   }
 
   micros = 1e6 * (Clock.monotonic() - start).float_seconds() / F64(calls)
-  Console.print("{name.pad_end(32)}{micros.to_fixed(1).pad_start(10)} us")
+  Console.print("{name.pad_end(36)}{micros.to_fixed(1).pad_start(10)} us")
 }

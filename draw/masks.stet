@@ -213,7 +213,7 @@ fn fill_without_table(edit mask: Mask, shape: Shape, columns: Span, rows: Span) 
 }
 
 // Returns the columns or rows of a tile that are nearest to and farthest from a side's middle.
-fn innermost_and_outermost(tile: Span, side: Span) -> (Int, Int) {
+internal fn innermost_and_outermost(tile: Span, side: Span) -> (Int, Int) {
   proved require tile.size() > 0
   claim every at in tile.start..tile.end {
     side.is_nearer(result.0, at) and side.is_nearer(at, result.1)

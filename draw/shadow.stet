@@ -123,8 +123,7 @@ type Caster { card: Card, edge: Edge, shadow: Shadow, silhouette: Silhouette, st
 
 spec fn Caster.is_ready(self) -> Bool {
   @silhouette.is_plain()
-    and @silhouette.source.shape == @shadow.shape(@card)
-    and @silhouette.source.softness == @shadow.softness
+    and @silhouette.shows(@shadow.shape(@card), @shadow.softness)
     and @shadow.color.alpha > 0
     and 0 <= @silhouette.columns.start + @shadow.offset_x
     and 4 * (@silhouette.columns.end + @shadow.offset_x) <= @stride

@@ -12,7 +12,7 @@ import ../blur/transpose { block_side }
 import ../blur/vectors { Half, Row, lanes, row_pixels }
 import ../blur/windows { Lines }
 import ./bands
-import ./card { Place, Shape, Span, longest_shape }
+import ./card { Place, Shape, Span, coverage_grows_inward, longest_shape }
 import ./masks { Mask }
 import ./strength { half_blurred, strength_at }
 
@@ -144,6 +144,13 @@ internal spec fn Silhouette.strength(self, x: Int, y: Int) -> u8 {
   strength_at(@source.shape, @source.softness, x, y)
 }
 
+// Whether every tile that starts at a wanted pixel has the strengths of the given blurred shape.
+internal spec fn Silhouette.shows(self, shape: Shape, softness: u8) -> Bool {
+  every x in @columns.start..@columns.end + row_pixels - 1 {
+    every y in @rows.start..@rows.end { @strength(x, y) == strength_at(shape, softness, x, y) }
+  }
+}
+
 // Folds a side whose columns or rows are all alike from `margin` in.
 fn Fold.new(side: Span, margin: Int) -> Fold { Fold { side, level: side.start + margin } }
 
@@ -183,7 +190,58 @@ internal spec fn Patch.has_strengths(self, shape: Shape, softness: u8) -> Bool {
 
 // Works out the strengths for every tile that starts in the wanted columns, in the wanted rows.
 // Those have to be within the blur's reach of the shape, which mustn't be empty.
-internal fn Silhouette.new(
+internal fn Silhouette.new(shape: Shape, softness: u8, columns: Span, rows: Span) -> Silhouette {
+  proved require is_in_reach(columns, shape.columns(), softness),
+    is_in_reach(rows, shape.rows(), softness)
+  claim result.is_plain(), result.shows(shape, softness)
+  claim result.columns == columns, result.rows == rows
+
+  // A huge spread makes a corner that fills the image, though none of its arc is in sight. A sharp
+  // rectangle then has the same strengths, and it folds down to a single run.
+  tiles = Span { ..columns, end: columns.end + row_pixels - 1 }
+  if not is_solid(shape, softness, tiles, rows) {
+    return Silhouette.blurred(shape, softness, columns, rows)
+  }
+
+  rectangle = Shape { ..shape, radius: 0 }
+  prove every x in tiles.start..tiles.end {
+    every y in rows.start..rows.end {
+      strength_at(rectangle, 0, x, y) == 255 and strength_at(shape, softness, x, y) == 255
+    }
+  } by {
+    strength.strength_is_full(rectangle, 0, x, y)
+    strength.strength_is_full(shape, softness, x, y)
+  }
+
+  Silhouette.blurred(rectangle, 0, columns, rows)
+}
+
+// Whether the shape fully covers all that a blur of some columns and rows reads.
+fn is_solid(shape: Shape, softness: u8, columns: Span, rows: Span) -> Bool {
+  spec reach = reach_of(softness)
+
+  proved require columns.size() > 0, rows.size() > 0
+  claim if result {
+    every x in columns.start - reach..columns.end + reach {
+      every y in rows.start - reach..rows.end + reach { shape.plain_coverage(x, y) == 255 }
+    }
+  }
+
+  (across, down) = (columns.grown(boxes.reach(softness)), rows.grown(boxes.reach(softness)))
+  (_, outer_x) = masks.innermost_and_outermost(across, shape.columns())
+  (_, outer_y) = masks.innermost_and_outermost(down, shape.rows())
+  prove every x in across.start..across.end {
+    every y in down.start..down.end {
+      shape.plain_coverage(outer_x, outer_y) <= shape.plain_coverage(x, y)
+    }
+  } by {
+    coverage_grows_inward(shape, outer_x, outer_y, x, y)
+  }
+
+  shape.coverage(outer_x, outer_y) == 255
+}
+
+fn Silhouette.blurred(
   shape: Shape,
   softness: u8,
   wanted_columns: Span,

@@ -191,6 +191,29 @@ internal proof fn strength_repeats(
   }
 }
 
+// The strength is full where the shape fully covers all that the blur reads.
+internal proof fn strength_is_full(shape: Shape, softness: u8, x: Int, y: Int) {
+  spec reach = reach_of(softness)
+
+  require every i in x - reach..=x + reach {
+    every j in y - reach..=y + reach { shape.plain_coverage(i, j) == 255 }
+  }
+
+  claim strength_at(shape, softness, x, y) == 255
+
+  prove every i in x - reach..=x + reach { row(shape, softness, y).at(i) == 255 } by {
+    prove every j in y - reach..=y + reach { column(shape, i).at(j) == 255 } by {
+      read_column(shape, i, j)
+    }
+
+    prove shape.plain_coverage(i, y) == 255
+    lines.blur_keeps_flat(column(shape, i), softness, 255, y)
+    read_row(shape, softness, i, y)
+  }
+
+  lines.blur_keeps_flat(row(shape, softness, y), softness, 255, x)
+}
+
 // An empty shape has no shadow, and no shadow goes beyond the blur's reach.
 internal proof fn strength_ends(shape: Shape, softness: u8, x: Int, y: Int) {
   spec reach = reach_of(softness)

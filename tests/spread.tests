@@ -84,6 +84,13 @@ test "a shape may lie farther out than any card" {
   expect_plain_shadow(samples.noise(20, 20), card, shadow)
 }
 
+// Nothing is blurred once the shape's edges are out of the blur's reach of the image.
+test "a spread may just fail to fill the image, or just fill it" {
+  card = Card { x: 27, y: 16, width: 8, height: 8, corner_radius: each(0, 3) }
+  shadow = Shadow { softness: 3, color: ink, spread: each(27..=39) }
+  expect_plain_shadow(samples.noise(36, 26), card, shadow)
+}
+
 // The plain version's work grows with the cube of the softness.
 type Softness = u8 where it <= 12
 
