@@ -1,6 +1,8 @@
 // Colors, and how they're mixed into pixels.
 
-import ../blur/vectors { Half, Row, Wide, holds_bytes, lanes, row_pixels }
+import ../blur/vectors {
+  Half, Lane, Row, RowChange, RowNumber, Wide, holds_bytes, lanes, row_pixels,
+}
 
 // An alpha of 0 is clear and 255 is opaque. The other channels aren't premultiplied.
 pub data Color { red: u8, green: u8, blue: u8, alpha: u8 = 255 }
@@ -93,6 +95,19 @@ pub inline fn lay(under: Row, over: Wide, weights: Half) -> Row {
   }
 
   vectors.narrow(mix_pixels(vectors.widen(under), over, weights))
+}
+
+// Lays the same 16 pixels over each row, by the same weights.
+internal data Tint { ink: read Wide, alphas: read Half }
+
+pub Tint is RowChange {
+  spec fn byte(self, _i: RowNumber, k: Lane, under: u8) -> u8 {
+    mixed(under, @ink[k % 2][k / 2], @alphas[k / 2])
+  }
+
+  spec fn has_row(self, _i: RowNumber) -> Bool { holds_bytes(@ink) and are_weights(@alphas) }
+
+  inline fn row(self, _i: RowNumber, under: Row) -> Row { lay(under, @ink, @alphas) }
 }
 
 // Returns 16 pixels of the color, as if it were opaque.

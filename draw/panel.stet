@@ -9,7 +9,7 @@ import ../blur/windows { lane_of }
 import ./bands
 import ./card { Card, Span }
 import ./masks { Edge, Mask }
-import ./paint { Color, mixed }
+import ./paint { Color, Tint, mixed }
 
 pub data Frost { softness: u8, tint: Color }
 
@@ -429,20 +429,6 @@ simd fn paint_rows(
 
     x = tile.end
   }
-}
-
-type Tint { ink: read Wide, alphas: read Half }
-
-Tint is RowChange {
-  spec fn byte(self, _i: RowNumber, k: Lane, under: u8) -> u8 {
-    mixed(under, @ink[k % 2][k / 2], @alphas[k / 2])
-  }
-
-  spec fn has_row(self, _i: RowNumber) -> Bool {
-    vectors.holds_bytes(@ink) and paint.are_weights(@alphas)
-  }
-
-  inline fn row(self, _i: RowNumber, under: Row) -> Row { paint.lay(under, @ink, @alphas) }
 }
 
 type MaskedTint { ink: read Wide, alphas: read Half, mask: read Mask }

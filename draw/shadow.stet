@@ -6,7 +6,7 @@ import ../blur/vectors { Half, Lane, Row, RowChange, RowNumber, Wide, lanes, row
 import ./bands
 import ./card { Card, Offset, Shape, Span }
 import ./masks { Edge, Mask }
-import ./paint { Color, mixed }
+import ./paint { Color, Tint, mixed }
 import ./silhouette { Silhouette, find_run }
 import ./strength { strength_at, strength_ends }
 
@@ -389,6 +389,10 @@ inline fn Shade.lay_tile(
       shade: self,
       mask,
     })
+  } else if @row_starts == [@row_starts[0]; row_pixels] {
+    // Between the corners all rows are alike, so shading them costs no more than painting.
+    alphas = @weights(load_strengths(@strengths, @row_starts[0], @order))
+    vectors.change_rows(edit band, 4 * tile.start, stride, rows.size(), Tint { ink: @ink, alphas })
   } else {
     vectors.change_rows(edit band, 4 * tile.start, stride, rows.size(), self)
   }
@@ -422,9 +426,17 @@ inline fn Shade.lay(self, under: Row, strengths: Half) -> Row {
     every k in 0..lanes { result[k] == @shaded(k, under[k], u8(strengths[k / 2])) }
   }
 
+  paint.lay(under, @ink, @weights(strengths))
+}
+
+inline fn Shade.weights(self, strengths: Half) -> Half {
+  claim if paint.are_weights(@alphas) and paint.are_weights(strengths) {
+    every k in 0..32 { result[k] == mixed(0, @alphas[k], strengths[k]) }
+  }
+
   var weights = [u16(0); 32]
   for k in 0..32 { weights[k] = paint.mix_lane(0, @alphas[k], strengths[k]) }
-  paint.lay(under, @ink, weights)
+  weights
 }
 
 Shade is RowChange {

@@ -102,6 +102,11 @@ test "a card may be just too narrow or just wide enough to have a level middle" 
   expect_plain(samples.noise(64, 64), card, shadow)
 }
 
+test "a tall card's sides match the plain version, where whole tiles have rows that are alike" {
+  card = Card { x: 20, y: each(-40, 3), width: 9, height: 70, corner_radius: 4 }
+  expect_plain(samples.noise(45, 80), card, Shadow { softness: 7, color: ink, offset_x: -2 })
+}
+
 test "the faintest and the strongest inks match the plain version" {
   color = Color { red: 255, green: 0, blue: 0, alpha: each(0, 1, 2, 63, 64, 127, 128, 255) }
   card = Card { x: 12, y: 10, width: 20, height: 21, corner_radius: 6 }
