@@ -16,8 +16,9 @@ import ./card { Place, Shape, Span, coverage_grows_inward, longest_shape }
 import ./masks { Mask }
 import ./strength { half_blurred, strength_at }
 
-// How columns or rows are folded. `side` is the shape's, and those from `level` on are all alike.
-internal data Fold { side: Span, level: Place }
+// How columns or rows are folded. `side` is the shape's. Those before `first` are all empty, and
+// those from `level` on are all alike.
+internal data Fold { side: Span, first: Place, level: Place }
 
 // Returns where a run of `size` columns or rows starts in the mirror image.
 internal fn Fold.mirrored(self, start: Place, size: Size) -> Int {
@@ -28,9 +29,10 @@ internal fn Fold.mirrored(self, start: Place, size: Size) -> Int {
 internal spec fn Fold.run_place(self, start: Int, size: Int) -> Int {
   opaque
 
-  claim result == min(min(start, @side.start + @side.end - start - size), @level)
+  claim result
+    == max(min(min(start, @side.start + @side.end - start - size), @level), @first - size)
 
-  min(min(start, @side.start + @side.end - start - size), @level)
+  max(min(min(start, @side.start + @side.end - start - size), @level), @first - size)
 }
 
 internal spec fn Fold.place(self, at: Int) -> Int { @run_place(at, 1) }
@@ -38,7 +40,7 @@ internal spec fn Fold.place(self, at: Int) -> Int { @run_place(at, 1) }
 internal fn Fold.folded(self, start: Place, size: Size) -> Int {
   claim result == @run_place(start, size)
 
-  min(min(start, @mirrored(start, size)), @level)
+  max(min(min(start, @mirrored(start, size)), @level), @first - size)
 }
 
 // Returns the start of the run that's nearest to the middle.
@@ -82,7 +84,7 @@ fn Patch.new(columns: Span, rows: Span) -> Patch {
   proved require columns.size() <= longest_side, rows.size() <= longest_side
   claim never panics
   claim terminates
-  claim result.spans(columns, rows)
+  claim result.spans(columns, rows), every byte in result.bytes { byte == 0 }
 
   stride = columns.size().round_up(lanes)
   Patch { bytes: List.filled(rows.size().round_up(block_side) * stride, 0), stride, columns, rows }
@@ -151,19 +153,23 @@ internal spec fn Silhouette.shows(self, shape: Shape, softness: u8) -> Bool {
   }
 }
 
-// Folds a side whose columns or rows are all alike from `margin` in.
-fn Fold.new(side: Span, margin: Int) -> Fold { Fold { side, level: side.start + margin } }
+// Folds a side that has corners of the given radius, after a blur of the given reach.
+fn Fold.new(side: Span, radius: Int, reach: Int = 0) -> Fold {
+  Fold { side, first: side.start - reach, level: side.start + radius + reach }
+}
 
 // Whether the corner has the plain strengths, for every tile that starts at a wanted pixel.
 internal spec fn Silhouette.is_plain(self) -> Bool {
   (shape, softness) = (@source.shape, @source.softness)
-  margin = shape.radius + reach_of(softness)
-  is_in_reach(@columns, shape.columns(), softness)
-    and is_in_reach(@rows, shape.rows(), softness)
+  reach = reach_of(softness)
+  @columns.size() > 0
+    and @rows.size() > 0
     and @across.side == shape.columns()
-    and @across.level == shape.x + margin
+    and @across.first == shape.x - reach
+    and @across.level == shape.x + shape.radius + reach
     and @down.side == shape.rows()
-    and @down.level == shape.y + margin
+    and @down.first == shape.y - reach
+    and @down.level == shape.y + shape.radius + reach
     and @corner.spans(@corner.columns, @corner.rows)
     and @across.folds_into(@columns.start, @columns.end, row_pixels, @corner.columns)
     and @down.folds_into(@rows.start, @rows.end, 1, @corner.rows)
@@ -189,10 +195,8 @@ internal spec fn Patch.has_strengths(self, shape: Shape, softness: u8) -> Bool {
 }
 
 // Works out the strengths for every tile that starts in the wanted columns, in the wanted rows.
-// Those have to be within the blur's reach of the shape, which mustn't be empty.
 internal fn Silhouette.new(shape: Shape, softness: u8, columns: Span, rows: Span) -> Silhouette {
-  proved require is_in_reach(columns, shape.columns(), softness),
-    is_in_reach(rows, shape.rows(), softness)
+  proved require columns.size() > 0, rows.size() > 0
   claim result.is_plain(), result.shows(shape, softness)
   claim result.columns == columns, result.rows == rows
 
@@ -247,13 +251,12 @@ fn Silhouette.blurred(
   wanted_columns: Span,
   wanted_rows: Span,
 ) -> Silhouette {
-  proved require is_in_reach(wanted_columns, shape.columns(), softness),
-    is_in_reach(wanted_rows, shape.rows(), softness)
+  proved require wanted_columns.size() > 0, wanted_rows.size() > 0
   claim result.is_plain(), result.source == Source { shape, softness }
   claim result.columns == wanted_columns, result.rows == wanted_rows
 
-  margin = shape.radius + boxes.reach(softness)
-  (across, down) = (Fold(shape.columns(), margin), Fold(shape.rows(), margin))
+  across = Fold(shape.columns(), shape.radius, boxes.reach(softness))
+  down = Fold(shape.rows(), shape.radius, boxes.reach(softness))
   columns = across.all_folded(wanted_columns, row_pixels)
   rows = down.all_folded(wanted_rows, 1)
   Silhouette {
@@ -266,24 +269,39 @@ fn Silhouette.blurred(
   }
 }
 
-// Whether neither span is empty, and the first is within the blur's reach of the second.
-internal spec fn is_in_reach(span: Span, side: Span, softness: u8) -> Bool {
-  side.start < side.end
-    and side.start - reach_of(softness) <= span.start < span.end <= side.end + reach_of(softness)
+// Whether a span isn't empty, and goes at most a tile beyond the blur's reach of a side.
+spec fn is_around(span: Span, side: Span, softness: u8) -> Bool {
+  margin = reach_of(softness) + row_pixels
+  side.start - margin <= span.start < span.end <= side.end + margin
 }
 
 // Whether neither span is empty, and the blur reaches some of the first from the second.
 spec fn is_near(span: Span, side: Span, softness: u8) -> Bool {
   (first, end) = (side.start - reach_of(softness), side.end + reach_of(softness))
   side.start < side.end
-    and first - row_pixels <= span.start < span.end <= end + row_pixels
+    and is_around(span, side, softness)
     and span.start < end
     and first < span.end
 }
 
 fn strengths(shape: Shape, softness: u8, columns: Span, rows: Span) -> Patch {
-  proved require is_near(columns, shape.columns(), softness), is_near(rows, shape.rows(), softness)
+  proved require is_around(columns, shape.columns(), softness),
+    is_around(rows, shape.rows(), softness)
   claim result.spans(columns, rows), result.has_strengths(shape, softness)
+
+  reach = boxes.reach(softness)
+  is_reached = columns.meets(shape.columns().grown(reach)) and rows.meets(shape.rows().grown(reach))
+  if shape.is_empty() or not is_reached {
+    blank = Patch(columns, rows)
+    prove every x in columns.start..columns.end {
+      every y in rows.start..rows.end { blank.byte(x, y) == strength_at(shape, softness, x, y) }
+    } by {
+      find_byte(blank, x, y)
+      strength.strength_ends(shape, softness, x, y)
+    }
+
+    return blank
+  }
 
   across = Fold(shape.columns(), shape.radius)
   turned = half_strengths(shape, softness, across.sources(columns, softness), rows)
@@ -336,7 +354,7 @@ fn half_strengths(shape: Shape, softness: u8, columns: Span, rows: Span) -> Patc
 
 // Returns the folded columns or rows that a blur of the wanted ones reads.
 fn Fold.sources(self, wanted: Span, softness: u8) -> Span {
-  proved require is_near(wanted, @side, softness), @level >= @side.start
+  proved require is_near(wanted, @side, softness), @first == @side.start, @level >= @side.start
   claim @side.holds(result), result.size() > 0, @has_sources(wanted, softness, result)
 
   @all_folded(wanted.grown(slider.lag(softness)).inside(@side), 1)

@@ -1,9 +1,11 @@
 import random
 import /tests/plain
+import ./card { Card }
 
 test "folding a span covers just what folding each of its runs does" {
   size = each(1, row_pixels)
-  fold = Fold { side: Span { start: -9, end: each(-8, -7, 12, 31) }, level: each(-9, -2, 50) }
+  side = Span { start: -9, end: each(-9, -8, -7, 12, 31) }
+  fold = Fold { side, first: each(-40, -11), level: each(-9, -2, 50) }
   for start in -14..36 {
     for end in start + 1..=36 {
       folded = List.filled_by(end - start, i => fold.folded(start + i, size))
@@ -19,7 +21,7 @@ fn expect_plain_columns(width: Size, height: Size, softness: u8) {
   var patch = Patch(Span { start: 0, end: width }, Span { start: 0, end: height })
   patch.bytes = rng.bytes(patch.bytes.size)
 
-  fold = Fold { side: Span { start: 0, end: 2 * height }, level: height }
+  fold = Fold { side: Span { start: 0, end: 2 * height }, first: 0, level: height }
   wanted = fold.side.grown(boxes.reach(softness))
   turned = blur_and_turn(patch, fold, wanted, softness)
   margin = List.filled(boxes.reach(softness), u8(0))
@@ -38,4 +40,21 @@ type Side = Int where 1 <= it <= 40
 
 test "any size and softness matches the plain version" (width: Side, height: Side, softness: u8) {
   expect_plain_columns(width, height, softness)
+}
+
+test "what's beyond the blur's reach has no strength, and folds down to a single run" {
+  shape = Shape { x: 0, y: 0, width: each(0, 30), height: 30, radius: 0 }
+
+  // The blur reaches 11 pixels, and a tile goes 15 beyond its start.
+  far = each(Span { start: -5000, end: -11 - 15 }, Span { start: 30 + 11, end: 5000 })
+  corner = Silhouette(shape, 8, far, far).corner
+  expect corner.columns.size() == row_pixels and corner.rows.size() == 1
+  expect corner.bytes.all(byte => byte == 0)
+}
+
+test "a huge spread folds down to a single run" {
+  shape = Card { x: 1600, y: 900, width: 300, height: 160, corner_radius: 24 }.grown(32767)
+  corner = Silhouette(shape, 255, Span { start: 0, end: 1920 }, Span { start: 0, end: 1080 }).corner
+  expect corner.columns.size() == row_pixels and corner.rows.size() == 1
+  expect corner.get(corner.columns.start, corner.rows.start) == 255
 }
