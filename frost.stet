@@ -187,25 +187,50 @@ pub fn Image.frost_panel(edit self, card: Card, frost: Frost) {
   panel.draw(edit @pixels, @width, @height, card, :smooth, frost)
 }
 
-// Draws the shadow's blurred shape in its color. What the card itself covers is left
-// alone, so that the shadow doesn't show through a frosted card.
+// Draws the shadow's blurred shape in its color. What the card itself covers is left alone, so that
+// the shadow doesn't show through a frosted card. An inset shadow is the opposite: it's all that
+// its blurred shape leaves out, and it's only drawn where the card is.
 pub fn Image.cast_shadow(edit self, card: Card, shadow: Shadow) {
   claim never panics
   claim terminates
 
-  // No pixel changes that the card covers fully, or that's beyond the shadow's reach.
+  // An outer shadow changes no pixel that the card covers fully, or that's beyond its reach.
   claim @width == old @width and @height == old @height
   claim every y in 0..@height {
     every x in 0..@width {
       if card.surrounds(x, y) or card.coverage(x, y) == 255 or not shadow.reaches(card, x, y) {
-        @pixel(x, y) == (old self).pixel(x, y)
+        shadow.inset or @pixel(x, y) == (old self).pixel(x, y)
       }
     }
   } by {
     sites.locate_pixel(x, y, @width, @height)
     prove every channel in 0..4 {
       @pixel(x, y)[channel] == (old self).pixel(x, y)[channel]
+        or shadow.inset
         or (card.plain_coverage(x, y) < 255 and shadow.reaches(card, x, y))
+    } by {
+      shading.when_unshaded(
+        shadow,
+        card,
+        :smooth,
+        Site { x, y, channel },
+        (old self).pixel(x, y)[channel],
+      )
+    }
+  }
+
+  // An inset shadow changes no pixel outside the card.
+  claim every y in 0..@height {
+    every x in 0..@width {
+      if shadow.inset and not card.touches(x, y) { @pixel(x, y) == (old self).pixel(x, y) }
+    }
+  } by {
+    cards.covers_only_what_it_touches(card, x, y)
+    sites.locate_pixel(x, y, @width, @height)
+    prove every channel in 0..4 {
+      @pixel(x, y)[channel] == (old self).pixel(x, y)[channel]
+        or not shadow.inset
+        or card.touches(x, y)
     } by {
       shading.when_unshaded(
         shadow,
@@ -255,8 +280,8 @@ pub fn Image.cast_shadow(edit self, card: Card, shadow: Shadow) {
   shading.draw(edit @pixels, @width, @height, card, :smooth, shadow)
 }
 
-// Draws a frosted card over its shadows, of which the last is on top. Unlike `frost_panel` and then
-// `cast_shadow`, this lets no background through between them along the corners.
+// Draws a frosted card over its outer shadows and under its inset ones. Of each kind, the last is
+// on top. Unlike `frost_panel` and then `cast_shadow`, this leaves no fringe along the corners.
 pub fn Image.draw_card(edit self, card: Card, frost: Frost, shadows: [Shadow]) {
   claim never panics
   claim terminates
@@ -275,23 +300,42 @@ pub fn Image.draw_card(edit self, card: Card, frost: Frost, shadows: [Shadow]) {
     sites.locate_pixel(x, y, @width, @height)
   }
 
-  // No background shows between an opaque card and a shadow that's opaque there. The pixel is what
-  // it would be on a clear image, and it's opaque.
+  // No background shows between an opaque card and an outer shadow that's opaque there. The pixel
+  // is what it would be on a clear image, and it's opaque.
   claim every y in 0..@height {
     every x in 0..@width {
       every channel in 0..4 {
-        if frost.tint.alpha == 255 and any shadow in shadows { shadow.weight(card, x, y) == 255 } {
+        is_backed = any shadow in shadows { not shadow.inset and shadow.weight(card, x, y) == 255 }
+        if frost.tint.alpha == 255 and is_backed {
           on_clear = layers.layered(card, frost.tint, shadows, Site { x, y, channel }, 0, 0)
           @pixel(x, y)[channel] == on_clear and @pixel(x, y)[3] == 255
         }
       }
     }
   } by {
-    if any shadow in shadows { shadow.weight(card, x, y) == 255 } {
+    if any shadow in shadows { not shadow.inset and shadow.weight(card, x, y) == 255 } {
       under = (old self).pixel(x, y)
       layers.opaque_shadow_hides(card, shadows, Site { x, y, channel }, under[channel])
       layers.opaque_shadow_hides(card, shadows, Site { x, y, channel: 3 }, under[3])
+      layers.glass_stays_opaque(card, shadows, Site { x, y, channel: 3 })
     }
+  }
+
+  // Outside the card, a pixel is what the outer shadows alone would make it.
+  claim every y in 0..@height {
+    every x in 0..@width {
+      every channel in 0..4 {
+        (site, under) = (Site { x, y, channel }, (old self).pixel(x, y)[channel])
+        outer = shadows.filter(shadow => not shadow.inset)
+        card.touches(x, y)
+          or @pixel(x, y)[channel] == layers.shaded_in_turn(card, outer, site, under)
+      }
+    }
+  } by {
+    (site, under) = (Site { x, y, channel }, (old self).pixel(x, y)[channel])
+    cards.covers_only_what_it_touches(card, x, y)
+    layers.ground_ignores_insets(card, shadows, site, under)
+    layers.when_shaded_in_turn(card, shadows.filter(shadow => not shadow.inset), site, under)
   }
 
   // Where the card covers all of a pixel or none, the separate calls give the same.
@@ -322,17 +366,23 @@ pub fn Image.draw_card(edit self, card: Card, frost: Frost, shadows: [Shadow]) {
   } by {
     (site, under) = (Site { x, y, channel }, (old self).pixel(x, y))
     if (old self).is_premultiplied() {
-      // This is frost over a ground that's premultiplied too.
-      color = layers.ground(card, shadows, site, under[channel])
-      alpha = layers.ground(card, shadows, Site { ..site, channel: 3 }, under[3])
-      layers.ground_stays_premultiplied(card, shadows, site, under[channel], under[3])
       picture_is_premultiplied(old self, 0, channel)
-      panel.frost_stays_premultiplied((old self).picture(0), card, frost, site, [
-        color,
-        color,
-        color,
-        alpha,
-      ])
+      panel.frost_stays_premultiplied((old self).picture(0), card, frost, site, under)
+
+      // The glass and the ground are both premultiplied, and they're mixed by one weight.
+      alpha_site = Site { ..site, channel: 3 }
+      color = panel.blurred_beneath(old @pixels, @width, @height, card, frost.softness, site)
+      alpha = panel.blurred_beneath(old @pixels, @width, @height, card, frost.softness, alpha_site)
+      tinted = paint.mixed(color, frost.tint.channel(channel), frost.tint.alpha)
+      layers.stack_stays_premultiplied(
+        card,
+        shadows,
+        true,
+        site,
+        tinted,
+        paint.mixed(alpha, 255, frost.tint.alpha),
+      )
+      layers.stack_stays_premultiplied(card, shadows, false, site, under[channel], under[3])
     }
   }
 

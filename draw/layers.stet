@@ -1,7 +1,9 @@
-// Draws a card's glass over its *ground*, which is the image with the card's shadows on it.
+// Draws a card's *glass*, which has its inset shadows on it, over its *ground*, which is the image
+// with its outer shadows on it.
 
 import ../blur/sites { Site, site_of }
 import ./card { Card }
+import ./masks { Edge }
 import ./paint { Color, mixed }
 import ./panel { Frost }
 import ./rim { Rim }
@@ -16,18 +18,18 @@ pub spec fn layered(
   under: u8,
   blurred: u8,
 ) -> u8 {
-  glass = mixed(blurred, tint.channel(site.channel), tint.alpha)
-  mixed(ground(card, shadows, site, under), glass, card.plain_coverage(site.x, site.y))
+  tinted = mixed(blurred, tint.channel(site.channel), tint.alpha)
+  ground = stacked(card, shadows, false, site, under)
+  glass = stacked(card, shadows, true, site, tinted)
+  mixed(ground, glass, card.plain_coverage(site.x, site.y))
 }
 
-// A byte with each shadow laid over it, as if the card covered none of its pixel.
-pub spec fn ground(card: Card, shadows: [Shadow], site: Site, under: u8) -> u8 {
+// A byte with each shadow of one kind laid over it, as if the card's edge cut none of them off.
+pub spec fn stacked(card: Card, shadows: [Shadow], inset: Bool, site: Site, under: u8) -> u8 {
   top = shadows.last() else return under
-  mixed(
-    ground(card, shadows[..shadows.size - 1], site, under),
-    top.color.channel(site.channel),
-    top.weight(card, site.x, site.y),
-  )
+  below = stacked(card, shadows[..shadows.size - 1], inset, site, under)
+  if top.inset != inset { return below }
+  mixed(below, top.color.channel(site.channel), top.weight(card, site.x, site.y))
 }
 
 // What a call of `cast_shadow` for each shadow makes of a byte.
@@ -67,56 +69,92 @@ pub fn draw(
 
   var rim = Rim(pixels, width, height, card)
   panel.draw(edit pixels, width, height, card, :covered, frost)
+  stack(edit pixels, width, height, card, shadows, inset: true)
   rim.swap_with(edit pixels)
-  spec unshaded = pixels
-  for i, shadow in shadows {
-    invariant every j in 0..pixels.size {
-      site = site_of(j, 4 * width, 0)
-      is_hidden = card.plain_coverage(site.x, site.y) == 255
-      pixels[j]
-        == if is_hidden { unshaded[j] } else { ground(card, shadows[..i], site, (old pixels)[j]) }
-    }
-
-    shading.draw(edit pixels, width, height, card, :bare, shadow)
-  }
-
+  stack(edit pixels, width, height, card, shadows, inset: false)
   rim.lay_over(edit pixels)
 }
 
-pub proof fn opaque_shadow_hides(card: Card, shadows: [Shadow], site: Site, under: u8) {
-  require any shadow in shadows { shadow.weight(card, site.x, site.y) == 255 }
-  claim ground(card, shadows, site, under) == ground(card, shadows, site, 0)
-  claim if site.channel == 3 { ground(card, shadows, site, under) == 255 }
+// Draws the shadows of one kind, in full on every pixel where any of them would show.
+fn stack(edit pixels: [u8], width: Size, height: Size, card: Card, shadows: [Shadow], inset: Bool) {
+  spec hiding = if inset { 0 } else { 255 }
 
-  if shadows[shadows.size - 1].weight(card, site.x, site.y) < 255 {
+  require pixels.size == 4 * width * height
+  claim every j in 0..pixels.size {
+    (site, under) = (site_of(j, 4 * width, 0), (old pixels)[j])
+    is_hidden = card.plain_coverage(site.x, site.y) == hiding
+    pixels[j] == if is_hidden { under } else { stacked(card, shadows, inset, site, under) }
+  }
+
+  edge: Edge = if inset { :covered } else { :bare }
+  for i, shadow in shadows {
+    invariant every j in 0..pixels.size {
+      (site, under) = (site_of(j, 4 * width, 0), (old pixels)[j])
+      is_hidden = card.plain_coverage(site.x, site.y) == hiding
+      pixels[j] == if is_hidden { under } else { stacked(card, shadows[..i], inset, site, under) }
+    }
+
+    if shadow.inset == inset { shading.draw(edit pixels, width, height, card, edge, shadow) }
+  }
+}
+
+pub proof fn opaque_shadow_hides(card: Card, shadows: [Shadow], site: Site, under: u8) {
+  spec ground = stacked(card, shadows, false, site, under)
+
+  require any shadow in shadows {
+    not shadow.inset and shadow.weight(card, site.x, site.y) == 255
+  }
+
+  claim ground == stacked(card, shadows, false, site, 0)
+  claim if site.channel == 3 { ground == 255 }
+
+  top = shadows[shadows.size - 1]
+  if top.inset or top.weight(card, site.x, site.y) < 255 {
     opaque_shadow_hides(card, shadows[..shadows.size - 1], site, under)
   }
+}
+
+pub proof fn glass_stays_opaque(card: Card, shadows: [Shadow], site: Site) {
+  require site.channel == 3
+  claim stacked(card, shadows, true, site, 255) == 255
+
+  if shadows.size > 0 { glass_stays_opaque(card, shadows[..shadows.size - 1], site) }
 }
 
 pub proof fn when_shaded_in_turn(card: Card, shadows: [Shadow], site: Site, under: u8) {
   spec coverage = card.plain_coverage(site.x, site.y)
   spec shaded = shaded_in_turn(card, shadows, site, under)
 
-  claim if coverage == 255 { shaded == under }
-  claim if coverage == 0 { shaded == ground(card, shadows, site, under) }
+  claim if coverage == 255 { shaded == stacked(card, shadows, true, site, under) }
+  claim if coverage == 0 { shaded == stacked(card, shadows, false, site, under) }
 
   if shadows.size > 0 {
     when_shaded_in_turn(card, shadows[..shadows.size - 1], site, under)
   }
 }
 
-pub proof fn ground_stays_premultiplied(
+pub proof fn ground_ignores_insets(card: Card, shadows: [Shadow], site: Site, under: u8) {
+  claim stacked(card, shadows, false, site, under)
+    == stacked(card, shadows.filter(shadow => not shadow.inset), false, site, under)
+
+  if shadows.size > 0 {
+    ground_ignores_insets(card, shadows[..shadows.size - 1], site, under)
+  }
+}
+
+pub proof fn stack_stays_premultiplied(
   card: Card,
   shadows: [Shadow],
+  inset: Bool,
   site: Site,
   under: u8,
   alpha: u8,
 ) {
   require under <= alpha
-  claim ground(card, shadows, site, under)
-    <= ground(card, shadows, Site { ..site, channel: 3 }, alpha)
+  claim stacked(card, shadows, inset, site, under)
+    <= stacked(card, shadows, inset, Site { ..site, channel: 3 }, alpha)
 
   if shadows.size > 0 {
-    ground_stays_premultiplied(card, shadows[..shadows.size - 1], site, under, alpha)
+    stack_stays_premultiplied(card, shadows[..shadows.size - 1], inset, site, under, alpha)
   }
 }

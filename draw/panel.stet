@@ -75,6 +75,8 @@ pub proof fn frost_stays_premultiplied(
   spec color = blurred_beneath(pixels, width, height, card, frost.softness, site)
   spec alpha = blurred_beneath(pixels, width, height, card, frost.softness, alpha_site)
 
+  claim mixed(color, frost.tint.channel(site.channel), frost.tint.alpha)
+    <= mixed(alpha, 255, frost.tint.alpha)
   claim frosted(card, :smooth, frost.tint, site, under[site.channel], color)
     <= frosted(card, :smooth, frost.tint, alpha_site, under[3], alpha)
 

@@ -1,4 +1,4 @@
-// Draws a card's shadow around it.
+// Draws a card's shadow around it, or inside it.
 
 import ../blur/boxes
 import ../blur/sites { Site, site_of }
@@ -12,28 +12,37 @@ import ./strength { strength_at, strength_ends }
 
 pub type Spread = Int where -(1 << 15) <= it < 1 << 15
 
-// Positive offsets move the shadow right and down, and a positive spread moves its sides outward.
+// Positive offsets move the shadow right and down. An *outer* shadow falls around its card, and an
+// inset one inside it. Either way, a positive spread makes the shadow wider.
 pub data Shadow {
   softness: u8,
   color: Color,
   offset_x: Offset = 0,
   offset_y: Offset = 0,
   spread: Spread = 0,
+  inset: Bool = false,
 }
 
 // Returns what the shadow blurs, before the offsets move it.
-internal fn Shadow.shape(self, card: Card) -> Shape { card.grown(@spread) }
+internal fn Shadow.shape(self, card: Card) -> Shape {
+  card.grown(if @inset { -@spread } else { @spread })
+}
 
-// Whether a pixel is within the blur's reach of the shape's rectangle, once that has been moved.
+// Whether a pixel is within the blur's reach of an outer shadow's shape's rectangle.
 pub spec fn Shadow.reaches(self, card: Card, x: Int, y: Int) -> Bool {
   reach = boxes.reach(@softness) + @spread
   card.x - reach <= x - @offset_x < card.x + card.width + reach
     and card.y - reach <= y - @offset_y < card.y + card.height + reach
 }
 
-// How opaque the shadow is at a pixel, if the card hides none of it.
+spec fn Shadow.strength(self, card: Card, x: Int, y: Int) -> u8 {
+  blurred = strength_at(@shape(card), @softness, x - @offset_x, y - @offset_y)
+  if @inset { 255 - blurred } else { blurred }
+}
+
+// How opaque the shadow is at a pixel, if the card's edge cuts none of it off.
 pub spec fn Shadow.weight(self, card: Card, x: Int, y: Int) -> u8 {
-  mixed(0, @color.alpha, strength_at(@shape(card), @softness, x - @offset_x, y - @offset_y))
+  mixed(0, @color.alpha, @strength(card, x, y))
 }
 
 // Up to this strength, a pixel's weight rounds to 0. That's about a fifth of the blur's reach.
@@ -47,28 +56,24 @@ fn Shadow.faint(self) -> u8 {
 pub spec fn shaded(shadow: Shadow, card: Card, edge: Edge, site: Site, under: u8) -> u8 {
   opaque
 
-  blurred = strength_at(
-    shadow.shape(card),
-    shadow.softness,
-    site.x - shadow.offset_x,
-    site.y - shadow.offset_y,
-  )
-  uncovered = mixed(blurred, 0, edge.counted(card.plain_coverage(site.x, site.y)))
-  mixed(under, shadow.color.channel(site.channel), mixed(0, shadow.color.alpha, uncovered))
+  (full, coverage) = (shadow.strength(card, site.x, site.y), card.plain_coverage(site.x, site.y))
+  shown = if shadow.inset {
+    mixed(0, full, edge.counted(coverage))
+  } else {
+    mixed(full, 0, edge.counted(coverage))
+  }
+
+  mixed(under, shadow.color.channel(site.channel), mixed(0, shadow.color.alpha, shown))
 }
 
 // A byte is unchanged if the card hides it, or the shadow doesn't reach it or is too faint there.
 pub proof fn when_unshaded(shadow: Shadow, card: Card, edge: Edge, site: Site, under: u8) {
-  spec blurred = strength_at(
-    shadow.shape(card),
-    shadow.softness,
-    site.x - shadow.offset_x,
-    site.y - shadow.offset_y,
-  )
-  spec is_unreached = shadow.shape(card).is_empty() or not shadow.reaches(card, site.x, site.y)
-  spec is_faint = shadow.color.alpha == 0 or blurred <= shadow.faint()
+  spec is_hidden = card.plain_coverage(site.x, site.y) == if shadow.inset { 0 } else { 255 }
+  spec is_unreached =
+    not shadow.inset and (shadow.shape(card).is_empty() or not shadow.reaches(card, site.x, site.y))
+  spec is_faint = shadow.color.alpha == 0 or shadow.strength(card, site.x, site.y) <= shadow.faint()
 
-  claim if card.plain_coverage(site.x, site.y) == 255 or is_unreached or is_faint {
+  claim if is_hidden or is_unreached or is_faint {
     shaded(shadow, card, edge, site, under) == under
   }
 
@@ -105,13 +110,18 @@ pub fn draw(edit pixels: [u8], width: Size, height: Size, card: Card, edge: Edge
   }
 
   shape = shadow.shape(card)
-  if shape.is_empty() or shadow.color.alpha == 0 { return }
+  if (shape.is_empty() and not shadow.inset) or shadow.color.alpha == 0 { return }
 
-  // The part of the silhouette that the offsets move into the image.
+  // The part of the silhouette that the offsets move into the image, and that may show there.
   reach = boxes.reach(shadow.softness)
-  columns =
-    shape.columns().grown(reach).inside(Span { start: 0, end: width }.moved(-shadow.offset_x))
-  rows = shape.rows().grown(reach).inside(Span { start: 0, end: height }.moved(-shadow.offset_y))
+  (across, down) = if shadow.inset {
+    (card.columns().moved(-shadow.offset_x), card.rows().moved(-shadow.offset_y))
+  } else {
+    (shape.columns().grown(reach), shape.rows().grown(reach))
+  }
+
+  columns = across.inside(Span { start: 0, end: width }.moved(-shadow.offset_x))
+  rows = down.inside(Span { start: 0, end: height }.moved(-shadow.offset_y))
   if columns.size() == 0 or rows.size() == 0 { return }
 
   silhouette = Silhouette(shape, shadow.softness, columns, rows)
@@ -125,8 +135,15 @@ spec fn Caster.is_ready(self) -> Bool {
   @silhouette.is_plain()
     and @silhouette.shows(@shadow.shape(@card), @shadow.softness)
     and @shadow.color.alpha > 0
+    and (not @shadow.inset or @is_inside_card())
     and 0 <= @silhouette.columns.start + @shadow.offset_x
     and 4 * (@silhouette.columns.end + @shadow.offset_x) <= @stride
+}
+
+spec fn Caster.is_inside_card(self) -> Bool {
+  (columns, rows) = (@silhouette.columns, @silhouette.rows)
+  @card.encloses(columns.start + @shadow.offset_x, rows.start + @shadow.offset_y)
+    and @card.encloses(columns.end - 1 + @shadow.offset_x, rows.end - 1 + @shadow.offset_y)
 }
 
 // Returns the image's columns that the silhouette was worked out for.
@@ -175,7 +192,8 @@ fn Caster.shade_image(self, edit pixels: [u8], _height: Size) {
     pixels[j] == @shaded_if_wanted(site_of(j, @stride, 0), (old pixels)[j])
   }
 
-  strong = @silhouette.strong_rows(@shadow.faint()).moved(@shadow.offset_y)
+  wanted = if @shadow.inset { @silhouette.rows } else { @silhouette.strong_rows(@shadow.faint()) }
+  strong = wanted.moved(@shadow.offset_y)
   @shade_band(edit pixels[strong.start * @stride..strong.end * @stride], strong)
   proof sites.locate_band(strong.start, strong.size() * @stride, @stride)
   prove every j in 0..pixels.size {
@@ -202,7 +220,12 @@ fn Caster.shade_band(self, edit band: [u8], rows: Span) {
   claim terminates
   claim @has_shaded(old band, band, band.size, rows.start, left, right)
 
-  hidden = @card.columns().inside(@columns()).size() * @card.rows().inside(rows).size()
+  hidden = if @shadow.inset {
+    0
+  } else {
+    @card.columns().inside(@columns()).size() * @card.rows().inside(rows).size()
+  }
+
   pixel_count = @columns().size() * rows.size() - hidden
   bands.share_out(edit band, row_pixels * @stride, pixel_count, (at, edit part) => {
     invariant @has_shaded(old band, band, at, rows.start, left, right)
@@ -227,7 +250,12 @@ fn Caster.shade_strong_part(self, edit band: [u8], rows: Span) {
     when_unshaded(@shadow, @card, @edge, site_of(j, @stride, rows.start), (old band)[j])
   }
 
-  strong = @silhouette.strong_columns(rows.moved(-@shadow.offset_y), @shadow.faint())
+  strong = if @shadow.inset {
+    @silhouette.columns
+  } else {
+    @silhouette.strong_columns(rows.moved(-@shadow.offset_y), @shadow.faint())
+  }
+
   @shade_rows(edit band, strong.moved(@shadow.offset_x), rows)
 }
 
@@ -249,7 +277,8 @@ simd fn Caster.shade_rows(self, edit band: [u8], columns: Span, rows: Span) {
 
   var mask = masks.blank()
   row_starts = @row_starts(rows)
-  [left, right] = columns.around(@card.solid_columns(rows).inside(columns))
+  skipped = if @shadow.inset { Span { start: 0, end: 0 } } else { @card.solid_columns(rows) }
+  [left, right] = columns.around(skipped.inside(columns))
   @shade_side(edit band, left, rows, row_starts, edit mask)
   @shade_side(edit band, right, rows, row_starts, edit mask)
 }
@@ -329,11 +358,11 @@ inline fn Caster.shade_tile(
   strengths = corner.bytes[folded - corner.columns.start..]
   order = lane_order(is_reversed: folded != x)
   alphas = vectors.first_pixels(tile.size(), @shadow.color.alpha)
-  shade = Shade { strengths, row_starts, order, ink, alphas }
+  shade = Shade { strengths, row_starts, order, ink, alphas, is_inset: @shadow.inset }
 
   prove every i in 0..rows.size() {
     every k in 0..lanes {
-      shade.strength(i, k) == @silhouette.strength(x + k / 4, rows.start + i - @shadow.offset_y)
+      shade.strength(i, k) == @shadow.strength(@card, tile.start + k / 4, rows.start + i)
     }
   } by {
     find_run(@silhouette, x, rows.start + i - @shadow.offset_y, k / 4)
@@ -342,7 +371,7 @@ inline fn Caster.shade_tile(
   shade.lay_tile(edit band, @stride, tile, rows, @card, @edge, proof_only(@shadow), edit mask)
 }
 
-// Weakens the shade where the card covers part of the tile.
+// Cuts the shade off at the card's edge, if that may cross the tile.
 inline fn Shade.lay_tile(
   self,
   edit band: [u8],
@@ -357,6 +386,8 @@ inline fn Shade.lay_tile(
   proved require 0 < tile.size() <= row_pixels, 0 <= tile.start, 4 * tile.end <= stride
   proved require 0 < rows.size() <= row_pixels, band.size == rows.size() * stride
   proved require every i in 0..rows.size() { @has_row(i) }
+  proved require @is_inset == shadow.inset
+  proved require not @is_inset or (card.columns().holds(tile) and card.rows().holds(rows))
   proved require every half in 0..2 {
     every k in 0..32 { @ink[half][k] == shadow.color.channel((2 * k + half) % 4) }
   }
@@ -367,8 +398,7 @@ inline fn Shade.lay_tile(
 
   proved require every i in 0..rows.size() {
     every k in 0..lanes {
-      (x, y) = (tile.start + k / 4 - shadow.offset_x, rows.start + i - shadow.offset_y)
-      @strength(i, k) == strength_at(shadow.shape(card), shadow.softness, x, y)
+      @strength(i, k) == shadow.strength(card, tile.start + k / 4, rows.start + i)
     }
   }
 
@@ -383,7 +413,13 @@ inline fn Shade.lay_tile(
   }
 
   proof sites.locate_all(rows.size(), stride)
-  if tile.meets(card.columns()) and rows.meets(card.rows()) {
+  is_cut = if @is_inset {
+    not card.solid_columns(rows).holds(tile)
+  } else {
+    tile.meets(card.columns()) and rows.meets(card.rows())
+  }
+
+  if is_cut {
     edge.fill(edit mask, card, tile, rows)
     vectors.change_rows(edit band, 4 * tile.start, stride, rows.size(), MaskedShade {
       shade: self,
@@ -391,7 +427,7 @@ inline fn Shade.lay_tile(
     })
   } else if @row_starts == [@row_starts[0]; row_pixels] {
     // Between the corners all rows are alike, so shading them costs no more than painting.
-    alphas = @weights(load_strengths(@strengths, @row_starts[0], @order))
+    alphas = @weights(@row_strengths(0))
     vectors.change_rows(edit band, 4 * tile.start, stride, rows.size(), Tint { ink: @ink, alphas })
   } else {
     vectors.change_rows(edit band, 4 * tile.start, stride, rows.size(), self)
@@ -400,19 +436,37 @@ inline fn Shade.lay_tile(
 
 type RowStarts = [Int; row_pixels]
 
-// Shades a tile. Each row's 16 strengths start at its item of `row_starts`.
+// Shades a tile. Each row's 16 bytes of the silhouette start at its item of `row_starts`.
 type Shade {
   strengths: [u8],
   row_starts: read RowStarts,
   order: read Row,
   ink: read Wide,
   alphas: read Half,
+  is_inset: Bool,
 }
 
 spec fn Shade.strength(self, i: RowNumber, k: Lane) -> u8 {
   opaque
 
-  @strengths.get(@row_starts[i] + @order[k / 2 * 2] % 16) else 0
+  blurred = @strengths.get(@row_starts[i] + @order[k / 2 * 2] % 16) else 0
+  if @is_inset { 255 - blurred } else { blurred }
+}
+
+inline fn Shade.row_strengths(self, i: RowNumber) -> Half {
+  claim if @has_row(i) {
+    every k in 0..32 {
+      result[k] == @strength(i, 2 * k) and result[k] == @strength(i, 2 * k + 1)
+    }
+  }
+
+  blurred = load_strengths(@strengths, @row_starts[i], @order)
+  var half = [u16(0); 32]
+  for k in 0..32 {
+    half[k] = if @is_inset { 255 - blurred[k] } else { blurred[k] }
+  }
+
+  half
 }
 
 spec fn Shade.shaded(self, k: Lane, under: u8, strength: u8) -> u8 {
@@ -448,26 +502,36 @@ Shade is RowChange {
       and paint.are_weights(@alphas)
   }
 
-  inline fn row(self, i: RowNumber, under: Row) -> Row {
-    @lay(under, load_strengths(@strengths, @row_starts[i], @order))
-  }
+  inline fn row(self, i: RowNumber, under: Row) -> Row { @lay(under, @row_strengths(i)) }
 }
 
-// Shades a tile as far as the card doesn't cover it.
+// Shades a tile as far as the card doesn't cover it, or for an inset shadow, as far as it does.
 type MaskedShade { shade: read Shade, mask: read Mask }
 
 MaskedShade is RowChange {
   spec fn byte(self, i: RowNumber, k: Lane, under: u8) -> u8 {
-    @shade.shaded(k, under, mixed(@shade.strength(i, k), 0, @mask[i][k / 2]))
+    (full, coverage) = (@shade.strength(i, k), @mask[i][k / 2])
+    @shade.shaded(
+      k,
+      under,
+      if @shade.is_inset { mixed(0, full, coverage) } else { mixed(full, 0, coverage) },
+    )
   }
 
   spec fn has_row(self, i: RowNumber) -> Bool { @shade.has_row(i) and paint.are_weights(@mask[i]) }
 
   inline fn row(self, i: RowNumber, under: Row) -> Row {
-    strengths = load_strengths(@shade.strengths, @shade.row_starts[i], @shade.order)
-    var uncovered = [u16(0); 32]
-    for k in 0..32 { uncovered[k] = paint.mix_lane(strengths[k], 0, @mask[i][k]) }
-    @shade.lay(under, uncovered)
+    strengths = @shade.row_strengths(i)
+    var shown = [u16(0); 32]
+    for k in 0..32 {
+      shown[k] = if @shade.is_inset {
+        paint.mix_lane(0, strengths[k], @mask[i][k])
+      } else {
+        paint.mix_lane(strengths[k], 0, @mask[i][k])
+      }
+    }
+
+    @shade.lay(under, shown)
   }
 }
 

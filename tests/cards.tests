@@ -90,6 +90,7 @@ fn shadows_nearby(colors: [Color]) -> List<Shadow> {
     offset_x: Sim.below(21) - 10,
     offset_y: Sim.below(21) - 10,
     spread: sim.one_of([0, Sim.below(21) - 10]),
+    inset: Sim.below(3) == 0,
   })
 }
 

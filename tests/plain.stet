@@ -74,7 +74,7 @@ fn outline(card: Card) -> Outline {
 }
 
 fn shape(card: Card, shadow: Shadow) -> Outline {
-  (own, outward) = (outline(card), shadow.spread)
+  (own, outward) = (outline(card), if shadow.inset { -shadow.spread } else { shadow.spread })
   Outline {
     left: own.left - outward + shadow.offset_x,
     top: own.top - outward + shadow.offset_y,
@@ -164,8 +164,14 @@ fn shadowed_by(image: Image, card: Card, shadow: Shadow, covered: fn(Int, Int) -
 
   var out = copy image.pixels
   for y in 0..image.height {
-    for x, strength in blurred_middle(columns.map(column => column[y]), shadow.softness) {
-      weight = mixed(0, shadow.color.alpha, mixed(strength, 0, covered(x, y)))
+    for x, soft in blurred_middle(columns.map(column => column[y]), shadow.softness) {
+      (strength, share) = if shadow.inset {
+        (255 - soft, covered(x, y))
+      } else {
+        (soft, 255 - covered(x, y))
+      }
+
+      weight = mixed(0, shadow.color.alpha, rounded(Int(strength) * Int(share), 255))
       for c, byte in channels(shadow.color) {
         at = 4 * (y * image.width + x) + c
         out[at] = mixed(out[at], byte, weight)
@@ -177,14 +183,18 @@ fn shadowed_by(image: Image, card: Card, shadow: Shadow, covered: fn(Int, Int) -
 }
 
 pub fn with_card(image: Image, card: Card, frost: Frost, shadows: [Shadow]) -> List<u8> {
-  glass = frosted_by(image, card, frost, (_, _) => 255)
+  var glass = Image { ..image, pixels: frosted_by(image, card, frost, (_, _) => 255) }
   var ground = copy image
   for shadow in shadows {
-    ground.pixels = shadowed_by(ground, card, shadow, (_, _) => 0)
+    if shadow.inset {
+      glass.pixels = shadowed_by(glass, card, shadow, (_, _) => 255)
+    } else {
+      ground.pixels = shadowed_by(ground, card, shadow, (_, _) => 0)
+    }
   }
 
-  List.filled_by(glass.size, at => {
+  List.filled_by(image.pixels.size, at => {
     (x, y) = (at / 4 % image.width, at / 4 / image.width)
-    mixed(ground.pixels[at], glass[at], coverage(card, x, y))
+    mixed(ground.pixels[at], glass.pixels[at], coverage(card, x, y))
   })
 }

@@ -94,11 +94,12 @@ test "a spread may just fail to fill the image, or just fill it" {
 // The plain version's work grows with the cube of the softness.
 type Softness = u8 where it <= 12
 
-test "a shadow with a spread matches the plain version" (
+test "a shadow of either kind with a spread matches the plain version" (
   width: Side,
   height: Side,
   softness: Softness,
   color: Color,
+  inset: Bool,
 ) {
   set_time_limit(120s)
   image = samples.noise(width, height)
@@ -108,6 +109,7 @@ test "a shadow with a spread matches the plain version" (
     offset_x: Sim.below(31) - 15,
     offset_y: Sim.below(31) - 15,
     spread: Sim.below(41) - 20,
+    inset,
   })
 }
 
