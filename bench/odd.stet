@@ -1,6 +1,6 @@
 // Tiny and unusual calls, which tuning for whole screens could make slower.
 
-import frost { Card, Color, Frost, Image, Shadow }
+import frost { Card, Color, Frost, Image, Shadow, Spread }
 import random
 
 const color = Color { red: 20, green: 40, blue: 90, alpha: 120 }
@@ -27,11 +27,27 @@ pub fn time_all() {
   time_card("arc of a huge circle", 1920, 1080, arc, 40)
   time_card("hairline", 1920, 1080, Card { x: 900, y: 0, width: 1, height: 1080 }, 8)
 
+  window = Card { x: 160, y: 90, width: 1600, height: 900, corner_radius: 16 }
+  time_both_kinds("window's hairline", window, 0, 1)
+  time_both_kinds("window, softness 8", window, 8, 0)
+  time_both_kinds("window, softness 60", window, 60, 0)
+  time_both_kinds("large circle's hairline", circle, 0, 1)
+  time_both_kinds("large circle, softest", circle, 255, 0)
+  time_both_kinds("pill", pill, 6, 0)
+
   screen = Card { x: 0, y: 0, width: 1920, height: 1080 }
   paint = Frost { softness: 0, tint: color }
   time("paint the screen", 1920, 1080, (edit image) => image.frost_panel(screen, paint))
   time_dimming("dim around the middle", 560, 310)
   time_dimming("dim around a corner", 1600, 900)
+}
+
+// An inset shadow should take about as long as an outer one.
+fn time_both_kinds(name: Str, card: Card, softness: u8, spread: Spread) {
+  for (kind, inset) in [("outer", false), ("inset", true)] {
+    shadow = Shadow { softness, color, spread, inset }
+    time("{name}, {kind}", 1920, 1080, (edit image) => image.cast_shadow(card, shadow))
+  }
 }
 
 // These should take about as long as painting the screen does.

@@ -220,13 +220,7 @@ fn Caster.shade_band(self, edit band: [u8], rows: Span) {
   claim terminates
   claim @has_shaded(old band, band, band.size, rows.start, left, right)
 
-  hidden = if @shadow.inset {
-    0
-  } else {
-    @card.columns().inside(@columns()).size() * @card.rows().inside(rows).size()
-  }
-
-  pixel_count = @columns().size() * rows.size() - hidden
+  pixel_count = @columns().size() * rows.size() - @skipped_count(rows)
   bands.share_out(edit band, row_pixels * @stride, pixel_count, (at, edit part) => {
     invariant @has_shaded(old band, band, at, rows.start, left, right)
 
@@ -236,7 +230,19 @@ fn Caster.shade_band(self, edit band: [u8], rows: Span) {
   })
 }
 
-// Shades at most 16 rows, and skips the fringe that's too faint to change a pixel.
+// Returns about how many pixels `shade_rows` will skip in the middle.
+fn Caster.skipped_count(self, rows: Span) -> Int {
+  if not @shadow.inset {
+    return @card.columns().inside(@columns()).size() * @card.rows().inside(rows).size()
+  }
+
+  (shape, blurred) = (@shadow.shape(@card), 2 * boxes.reach(@shadow.softness))
+  across = shape.columns().moved(@shadow.offset_x).inside(@columns()).size()
+  down = shape.rows().moved(@shadow.offset_y).inside(rows).size()
+  max(0, across - blurred) * max(0, down - blurred)
+}
+
+// Shades at most 16 rows, and skips an outer fringe that's too faint to change a pixel.
 fn Caster.shade_strong_part(self, edit band: [u8], rows: Span) {
   spec left = @silhouette.columns.start + @shadow.offset_x
   spec right = @silhouette.columns.end + @shadow.offset_x
@@ -259,7 +265,7 @@ fn Caster.shade_strong_part(self, edit band: [u8], rows: Span) {
   @shade_rows(edit band, strong.moved(@shadow.offset_x), rows)
 }
 
-// The card hides what it covers, so this skips its solid part.
+// Skips the middle, where the card hides an outer shadow, and an inset one has faded away.
 simd fn Caster.shade_rows(self, edit band: [u8], columns: Span, rows: Span) {
   require rows.size() <= row_pixels
   proved require @is_ready(), @has_band(band, rows), @has_columns(columns), rows.size() > 0
@@ -277,7 +283,12 @@ simd fn Caster.shade_rows(self, edit band: [u8], columns: Span, rows: Span) {
 
   var mask = masks.blank()
   row_starts = @row_starts(rows)
-  skipped = if @shadow.inset { Span { start: 0, end: 0 } } else { @card.solid_columns(rows) }
+  skipped = if @shadow.inset {
+    @silhouette.full_columns(rows.moved(-@shadow.offset_y), @shadow.faint()).moved(@shadow.offset_x)
+  } else {
+    @card.solid_columns(rows)
+  }
+
   [left, right] = columns.around(skipped.inside(columns))
   @shade_side(edit band, left, rows, row_starts, edit mask)
   @shade_side(edit band, right, rows, row_starts, edit mask)

@@ -424,6 +424,36 @@ internal fn Silhouette.strong_rows(self, faint: u8) -> Span {
   Span { start: first, end: max(first, @down.mirrored(first, 0)) }.inside(@rows)
 }
 
+// Returns wanted columns whose strength is within `faint` of full in all of the given rows. Only
+// the outermost row has to be searched.
+internal fn Silhouette.full_columns(self, rows: Span, faint: u8) -> Span {
+  proved require @is_plain(), @rows.holds(rows), rows.size() > 0
+  claim @columns.holds(result)
+  claim every x in result.start..result.end {
+    every y in rows.start..rows.end { @strength(x, y) >= 255 - faint }
+  }
+
+  (folded, folded_rows) = (@across.all_folded(@columns, 1), @down.all_folded(rows, 1))
+  outermost = folded_rows.start
+  proof folds_are_in_corner(self, rows, folded, folded_rows)
+  proof find_byte(@corner, folded.start, outermost)
+  at = @corner.index(folded.start, outermost)
+  first =
+    folded.start + @corner.bytes[at..at + folded.size()].partition_point(byte => byte < 255 - faint)
+  if first == folded.end { return Span { ..@columns, end: @columns.start } }
+
+  full = Span { start: first, end: @across.mirrored(first, 0) }.inside(@columns)
+  proof find_byte(@corner, first, outermost)
+  prove @strength(first, outermost) >= 255 - faint
+  prove every x in full.start..full.end {
+    every y in rows.start..rows.end { @strength(first, outermost) <= @strength(x, y) }
+  } by {
+    strength.strength_grows_inward(@source.shape, @source.softness, first, outermost, x, y)
+  }
+
+  full
+}
+
 proof fn folds_are_in_corner(
   silhouette: Silhouette,
   rows: Span,

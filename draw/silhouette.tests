@@ -58,3 +58,10 @@ test "a huge spread folds down to a single run" {
   expect corner.columns.size() == row_pixels and corner.rows.size() == 1
   expect corner.get(corner.columns.start, corner.rows.start) == 255
 }
+
+test "all of a hairline's middle is full, so that it's skipped" {
+  window = Card { x: 0, y: 0, width: 1600, height: 900, corner_radius: 12 }
+  silhouette = Silhouette(window.grown(-1), 0, window.columns(), window.rows())
+  expect silhouette.full_columns(Span { start: 16, end: 32 }, 0) == Span { start: 1, end: 1599 }
+  expect silhouette.full_columns(Span { start: 0, end: 16 }, 0).size() == 0
+}

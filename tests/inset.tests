@@ -98,6 +98,15 @@ test "an inset shadow's shape may be anywhere in its card, or beyond its blur's 
   })
 }
 
+// The fainter the ink, the more of the middle is skipped.
+test "the faintest and the strongest inks match the plain version" {
+  set_time_limit(120s)
+  color = Color { red: 255, green: 0, blue: 0, alpha: each(0, 1, 2, 63, 64, 127, 128, 255) }
+  card = Card { x: 1, y: 2, width: 41, height: 56, corner_radius: 6 }
+  shadow = Shadow { softness: each(0, 1, 5), color, offset_x: 2, spread: 1, inset: true }
+  expect_plain_shadow(samples.noise(44, 60), card, shadow)
+}
+
 type FewShadows = List<Shadow> where it.size <= 4
 
 test "inset shadows change no pixel outside their card" (any_card: Card, any_shadows: FewShadows) {
