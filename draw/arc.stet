@@ -79,9 +79,9 @@ pub fn coverage(radius: Depth, column: Depth, row: Depth) -> u8 {
   // Most pixels are well inside or outside the arc, and need no square root.
   proof compare_reach(column, row, radius)
   (across, down) = (2 * column - 1, 2 * row - 1)
-  squared = i128(across * across) + down * down  // The very corner is too far out for an Int.
-  if squared >= (2 * radius + 1) * (2 * radius + 1) { return 0 }
-  if squared <= (2 * radius - 1) * (2 * radius - 1) { return 255 }
+  squared = u64(across * across) + u64(down * down)  // The very corner is too far out for an Int.
+  if squared >= u64((2 * radius + 1) * (2 * radius + 1)) { return 0 }
+  if squared <= u64((2 * radius - 1) * (2 * radius - 1)) { return 255 }
   u8(255 * (radius + 1) - reach(column, row))
 }
 
