@@ -8,9 +8,9 @@ stet build tests/built.stet -o "$work/wide"
 stet build tests/built.stet --no-avx512 -o "$work/narrow"
 
 # The plain version uses one core, so the two can run side by side.
-"$work/wide" &
+"$work/wide" "$@" &
 wide=$!
 status=0
-"$work/narrow" || status=$?
+"$work/narrow" "$@" || status=$?
 wait "$wide"
 exit "$status"

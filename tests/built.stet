@@ -1,5 +1,6 @@
 // Compares an optimized build with the plain version. The other tests run vector code a lane at a
-// time, on one thread, so only this one tries the real instructions and whole screens.
+// time, on one thread, so only this one tries the real instructions and whole screens. Given
+// an argument, it compares spread and inset shadows instead.
 
 import frost { Card, Color, Frost, Image, Shadow }
 import random { Rng }
@@ -8,6 +9,11 @@ import ./plain
 data Mismatch { effect: Text, width: Size, height: Size, softness: u8 }
 
 fn main() {
+  if Env.args().is_empty() { compare_effects() } else { compare_spreads() }
+  Console.print("every pixel matches")
+}
+
+fn compare_effects() {
   var rng = random.new(1)
   for softness in 0..=255 {
     (width, height) = (rng.between(1, 90), rng.between(1, 90))
@@ -50,7 +56,79 @@ fn main() {
   }
 
   check_flat_colors()
-  Console.print("every pixel matches")
+}
+
+// Shadows of both kinds, with a spread.
+fn compare_spreads() {
+  var rng = random.new(2)
+  for softness in 0..=255 by 5 {
+    compare_near(rng.between(1, 90), rng.between(1, 90), softness, edit rng)
+  }
+
+  // A spread may take a corner to either side of the largest that has a table.
+  for _ in 0..150 {
+    compare_near(
+      rng.between(100, 400),
+      rng.between(100, 400),
+      rng.below(3) * rng.below(8),
+      edit rng,
+    )
+  }
+
+  screen = noise(1920, 1080, edit rng)
+  window = Card { x: 101, y: 67, width: 1703, height: 931, corner_radius: 48 }
+  dialog = Card { x: 1300, y: 700, width: 500, height: 300, corner_radius: 32 }
+  compare_shadows(screen, window, [
+    Shadow { softness: 0, color: any_color(edit rng), spread: 1, inset: true },
+    Shadow { softness: 20, color: any_color(edit rng), offset_y: 9, spread: 30, inset: true },
+  ])
+  compare_shadows(screen, dialog, [
+    Shadow { softness: 8, color: any_color(edit rng), spread: 32767 },
+    Shadow { softness: 8, color: any_color(edit rng), spread: 1350 },
+  ])
+}
+
+fn compare_near(width: Size, height: Size, softness: Int, edit rng: Rng) {
+  card = Card {
+    x: rng.between(-40, width / 2),
+    y: rng.between(-40, height / 2),
+    width: rng.between(41, width + 80),
+    height: rng.between(41, height + 80),
+    corner_radius: rng.below(160),
+  }
+
+  var shadows = List<Shadow>()
+  for inset in [true, false] {
+    most = [3, 30, 300][rng.below(3)]
+    shadows.push(Shadow {
+      softness: u8(softness),
+      color: any_color(edit rng),
+      offset_x: rng.between(-most, most),
+      offset_y: rng.between(-most, most),
+      spread: rng.between(-most, most),
+      inset,
+    })
+  }
+
+  compare_shadows(noise(width, height, edit rng), card, shadows)
+}
+
+fn compare_shadows(image: Image, card: Card, shadows: [Shadow]) {
+  (width, height) = (image.width, image.height)
+  for shadow in shadows {
+    var shadowed = copy image
+    shadowed.cast_shadow(card, shadow)
+    if shadowed.pixels != plain.shadowed(image, card, shadow) {
+      fail Mismatch { effect: "spread shadow", width, height, softness: shadow.softness }
+    }
+  }
+
+  var layered = copy image
+  frost = Frost { softness: 3, tint: Color { red: 250, green: 240, blue: 230, alpha: 90 } }
+  layered.draw_card(card, frost, shadows)
+  if layered.pixels != plain.with_card(image, card, frost, shadows) {
+    fail Mismatch { effect: "spread card", width, height, softness: shadows[0].softness }
+  }
 }
 
 // The 64 colors have each of the 256 values in one of their channels.
