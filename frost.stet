@@ -368,21 +368,10 @@ pub fn Image.draw_card(edit self, card: Card, frost: Frost, shadows: [Shadow]) {
     if (old self).is_premultiplied() {
       picture_is_premultiplied(old self, 0, channel)
       panel.frost_stays_premultiplied((old self).picture(0), card, frost, site, under)
-
-      // The glass and the ground are both premultiplied, and they're mixed by one weight.
       alpha_site = Site { ..site, channel: 3 }
       color = panel.blurred_beneath(old @pixels, @width, @height, card, frost.softness, site)
       alpha = panel.blurred_beneath(old @pixels, @width, @height, card, frost.softness, alpha_site)
-      tinted = paint.mixed(color, frost.tint.channel(channel), frost.tint.alpha)
-      layers.stack_stays_premultiplied(
-        card,
-        shadows,
-        true,
-        site,
-        tinted,
-        paint.mixed(alpha, 255, frost.tint.alpha),
-      )
-      layers.stack_stays_premultiplied(card, shadows, false, site, under[channel], under[3])
+      layers.layers_stay_premultiplied(card, frost.tint, shadows, site, under, color, alpha)
     }
   }
 

@@ -142,7 +142,37 @@ pub proof fn ground_ignores_insets(card: Card, shadows: [Shadow], site: Site, un
   }
 }
 
-pub proof fn stack_stays_premultiplied(
+// `under` is the site's pixel, and `color` and `alpha` are two of its bytes once it's blurred.
+pub proof fn layers_stay_premultiplied(
+  card: Card,
+  tint: Color,
+  shadows: [Shadow],
+  site: Site,
+  under: [u8; 4],
+  color: u8,
+  alpha: u8,
+) {
+  spec alpha_site = Site { ..site, channel: 3 }
+  spec tinted = mixed(color, tint.channel(site.channel), tint.alpha)
+  spec tinted_alpha = mixed(alpha, 255, tint.alpha)
+
+  require 0 <= site.channel < 3, under[site.channel] <= under[3], tinted <= tinted_alpha
+
+  claim layered(card, tint, shadows, site, under[site.channel], color)
+    <= layered(card, tint, shadows, alpha_site, under[3], alpha)
+
+  stack_stays_premultiplied(card, shadows, false, site, under[site.channel], under[3])
+  stack_stays_premultiplied(card, shadows, true, site, tinted, tinted_alpha)
+  paint.mix_keeps_order(
+    stacked(card, shadows, false, site, under[site.channel]),
+    stacked(card, shadows, true, site, tinted),
+    stacked(card, shadows, false, alpha_site, under[3]),
+    stacked(card, shadows, true, alpha_site, tinted_alpha),
+    card.plain_coverage(site.x, site.y),
+  )
+}
+
+proof fn stack_stays_premultiplied(
   card: Card,
   shadows: [Shadow],
   inset: Bool,

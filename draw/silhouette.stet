@@ -387,7 +387,11 @@ internal fn Silhouette.strong_columns(self, rows: Span, faint: u8) -> Span {
       if min(x, @across.mirrored(x, 1)) < first { @strength(x, y) <= faint }
     }
   } by {
-    is_weaker(self, x, y, first - 1, innermost)
+    if min(x, @across.mirrored(x, 1)) < @across.first {
+      strength.strength_ends(@source.shape, @source.softness, x, y)
+    } else {
+      is_weaker(self, x, y, first - 1, innermost)
+    }
   }
 
   Span { start: first, end: max(first, @across.mirrored(first, 0)) }.inside(@columns)
@@ -418,7 +422,11 @@ internal fn Silhouette.strong_rows(self, faint: u8) -> Span {
       if min(y, @down.mirrored(y, 1)) < first { @strength(x, y) <= faint }
     }
   } by {
-    is_weaker(self, x, y, innermost, first - 1)
+    if min(y, @down.mirrored(y, 1)) < @down.first {
+      strength.strength_ends(@source.shape, @source.softness, x, y)
+    } else {
+      is_weaker(self, x, y, innermost, first - 1)
+    }
   }
 
   Span { start: first, end: max(first, @down.mirrored(first, 0)) }.inside(@rows)
@@ -448,7 +456,11 @@ internal fn Silhouette.full_columns(self, rows: Span, faint: u8) -> Span {
   prove every x in full.start..full.end {
     every y in rows.start..rows.end { @strength(first, outermost) <= @strength(x, y) }
   } by {
-    strength.strength_grows_inward(@source.shape, @source.softness, first, outermost, x, y)
+    if outermost < @down.first {
+      strength.strength_ends(@source.shape, @source.softness, first, outermost)
+    } else {
+      strength.strength_grows_inward(@source.shape, @source.softness, first, outermost, x, y)
+    }
   }
 
   full

@@ -115,6 +115,11 @@ internal spec fn are_alike(side: Span, margin: Int, a: Int, b: Int) -> Bool {
     or (side.start + margin <= min(a, b) and max(a, b) < side.end - margin)
 }
 
+// Whether two columns or rows are both more than `reach` outside a side.
+internal spec fn are_beyond(side: Span, reach: Int, a: Int, b: Int) -> Bool {
+  not side.start - reach <= a < side.end + reach and not side.start - reach <= b < side.end + reach
+}
+
 internal proof fn coverage_repeats(shape: Shape, x: Int, y: Int, other_x: Int, other_y: Int) {
   require are_alike(shape.columns(), shape.radius, x, other_x),
     are_alike(shape.rows(), shape.radius, y, other_y)
@@ -164,9 +169,20 @@ internal proof fn strength_repeats(
   other_x: Int,
   other_y: Int,
 ) {
-  require are_alike(shape.columns(), shape.radius + reach_of(softness), x, other_x)
-  require are_alike(shape.rows(), shape.radius + reach_of(softness), y, other_y)
+  spec reach = reach_of(softness)
+  spec are_unreached =
+    are_beyond(shape.columns(), reach, x, other_x) or are_beyond(shape.rows(), reach, y, other_y)
+
+  require are_unreached or are_alike(shape.columns(), shape.radius + reach, x, other_x)
+  require are_unreached or are_alike(shape.rows(), shape.radius + reach, y, other_y)
+
   claim strength_at(shape, softness, x, y) == strength_at(shape, softness, other_x, other_y)
+
+  if are_unreached {
+    strength_ends(shape, softness, x, y)
+    strength_ends(shape, softness, other_x, other_y)
+    return
+  }
 
   line = row(shape, softness, other_y)
   prove every i in x - reach_of(softness)..=x + reach_of(softness) {
