@@ -55,6 +55,11 @@ pub fn draw(
   shadows: [Shadow],
 ) {
   require pixels.size == 4 * width * height
+
+  // Each layer claims these two for itself. Otherwise `stet prove` takes many minutes longer.
+  claim never panics
+  claim terminates
+
   claim every j in 0..pixels.size {
     site = site_of(j, 4 * width, 0)
     blurred = panel.blurred_beneath(old pixels, width, height, card, frost.softness, site)
@@ -80,6 +85,8 @@ fn stack(edit pixels: [u8], width: Size, height: Size, card: Card, shadows: [Sha
   spec hiding = if inset { 0 } else { 255 }
 
   require pixels.size == 4 * width * height
+  claim never panics
+  claim terminates
   claim every j in 0..pixels.size {
     (site, under) = (site_of(j, 4 * width, 0), (old pixels)[j])
     is_hidden = card.plain_coverage(site.x, site.y) == hiding

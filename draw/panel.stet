@@ -106,6 +106,8 @@ pub proof fn frost_stays_premultiplied(
 
 pub fn draw(edit pixels: [u8], width: Size, height: Size, card: Card, edge: Edge, frost: Frost) {
   require pixels.size == 4 * width * height
+  claim never panics
+  claim terminates
   claim every j in 0..pixels.size {
     site = site_of(j, 4 * width, 0)
     blurred = blurred_beneath(old pixels, width, height, card, frost.softness, site)

@@ -102,6 +102,8 @@ pub proof fn shade_stays_premultiplied(
 
 pub fn draw(edit pixels: [u8], width: Size, height: Size, card: Card, edge: Edge, shadow: Shadow) {
   require pixels.size == 4 * width * height
+  claim never panics
+  claim terminates
   claim every j in 0..pixels.size {
     pixels[j] == shaded(shadow, card, edge, site_of(j, 4 * width, 0), (old pixels)[j])
   } by {
