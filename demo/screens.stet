@@ -9,6 +9,13 @@ pub const height = 1080
 const white = Color { red: 255, green: 255, blue: 255 }
 const navy = Color { red: 16, green: 18, blue: 48 }
 
+const hairline = Shadow {
+  softness: 0,
+  color: Color { ..white, alpha: 130 },
+  spread: 1,
+  inset: true,
+}
+
 const brights = [
   Color { red: 255, green: 94, blue: 120 },
   Color { red: 255, green: 184, blue: 76 },
@@ -32,6 +39,8 @@ pub fn render(number: Size) -> Image {
     })
   }
 
+  search_field(edit image, Card { x: 72, y: 960, width: 256, height: 48, corner_radius: 14 })
+
   for row in 0..3 {
     for column in 0..4 {
       card = Card {
@@ -51,7 +60,9 @@ pub fn render(number: Size) -> Image {
   if number % 3 == 2 {
     image.blur(12)
     dialog = Card { x: 560, y: 310, width: 800, height: 460, corner_radius: 36 }
-    glass(edit image, dialog, Frost { softness: 120, tint: Color { ..white, alpha: 170 } }, 40)
+    dimming = Shadow { softness: 0, color: Color { ..navy, alpha: 90 }, spread: 32767 }
+    frost = Frost { softness: 120, tint: Color { ..white, alpha: 170 } }
+    image.draw_card(dialog, frost, [dimming, drop_shadow(40), hairline])
     contents(edit image, dialog, edit rng)
   }
 
@@ -75,10 +86,23 @@ fn discs(edit image: Image, count: Size, largest: Size, alpha: u8, edit rng: Rng
   }
 }
 
-// A frosted card that floats `lift` pixels above what's behind it.
+// A frosted card with a bright hairline, which floats `lift` pixels above what's behind it.
 fn glass(edit image: Image, card: Card, frost: Frost, lift: u8) {
-  shadow = Shadow { softness: 3 * lift, color: Color { ..navy, alpha: 110 }, offset_y: lift }
-  image.draw_card(card, frost, [shadow])
+  image.draw_card(card, frost, [drop_shadow(lift), hairline])
+}
+
+// The negative spread keeps it from darkening the card's top and sides.
+fn drop_shadow(lift: u8) -> Shadow {
+  color = Color { ..navy, alpha: 110 }
+  Shadow { softness: 3 * lift, color, offset_y: lift, spread: -Int(lift) / 3 }
+}
+
+// A sunken text field, with a focus ring.
+fn search_field(edit image: Image, card: Card) {
+  hollow = Shadow { softness: 8, color: Color { ..navy, alpha: 140 }, offset_y: 3, inset: true }
+  ring = Shadow { softness: 0, color: Color { red: 28, green: 120, blue: 246 }, spread: 3 }
+  image.draw_card(card, Frost { softness: 0, tint: white }, [hollow, ring])
+  fill(edit image, pill(card.x + 20, card.y + 19, 110, 12), Color { ..navy, alpha: 100 })
 }
 
 // An icon, a title, and bars that stand for lines of text.
