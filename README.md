@@ -23,13 +23,24 @@ fn main() {
 }
 ```
 
+A shadow may also have a `spread`, and be `inset`. This is a text field with a focus ring around it,
+and an inner border:
+
+```stet
+field = Card { x: 40, y: 40, width: 240, height: 36, corner_radius: 8 }
+paper = Frost { softness: 0, tint: Color { red: 255, green: 255, blue: 255 } }
+ring = Shadow { softness: 0, color: Color { red: 28, green: 120, blue: 246 }, spread: 3 }
+border = Shadow { softness: 0, color: Color { red: 0, green: 0, blue: 0 }, spread: 1, inset: true }
+screen.draw_card(field, paper, [ring, border])
+```
+
 | Call | What it does |
 |-|-|
 | `Image { width, height, pixels }` | Takes your own `List<u8>`: premultiplied RGBA, row by row from the top. Read `pixels` to get the result. |
 | `Image.filled(width, height, color)` | Makes an image of one color. |
-| `image.draw_card(card, frost, shadows)` | Draws a frosted card over any number of shadows, of which the last is on top. With none, it's the same as `frost_panel`. |
+| `image.draw_card(card, frost, shadows)` | Draws a frosted card with any number of shadows, outer and inset in any order. Of each kind, the last is on top. With none, it's the same as `frost_panel`. |
 | `image.frost_panel(card, frost)` | Blurs and tints what's beneath the card. With a softness of 0, it just paints the card. |
-| `image.cast_shadow(card, shadow)` | Draws the card's blurred silhouette, except where the card itself is. |
+| `image.cast_shadow(card, shadow)` | Draws one shadow: an outer one except where the card itself is, or an inset one only there. |
 | `image.blur(softness)` | Blurs the whole image. |
 | `image.pixel(x, y)` | Returns a pixel's four bytes. |
 | `card.coverage(x, y)` | Says how much of a pixel the card covers, from 0 to 255. |
@@ -38,8 +49,8 @@ A card may lie partly or wholly outside the image, and still casts its shadows i
 
 Draw a card and all of its shadows with one call of `draw_card`. The separate calls, `frost_panel` and
 `cast_shadow`, still leave a rim: up to a quarter of the background shows between the card and its
-shadow along each rounded corner. If you do use them, frost first, or the shadow in the corners is
-blurred into the glass.
+shadow along each rounded corner, and an inner border gets a fringe of the glass. If you do use them,
+frost first, or the shadow is blurred into the glass.
 
 Your program's first `stet prove` or release takes about three minutes on four cores, since it proves
 some of this package's claims again.
@@ -67,6 +78,10 @@ and screen are 75 MB. `odd` times tiny and unusual calls.
 card up to about a tenth more time. On a small one it adds a few microseconds, whatever the screen's
 size. That's about a quarter for a pill with one shadow, and a half for a small disc with no blur.
 
+An inset shadow takes about as long as an outer one of the same softness, or less, so a hairline around
+a window of 1600 x 900 takes about 40 microseconds. A spread that dims the whole screen takes about a
+quarter longer than painting it, however far beyond the screen it goes.
+
 A very thin image costs far more for each pixel. Blurring one of 1 x 2,000,000, or 2,000,000 x 1, takes
 up to 200 MB. A shadow can need about 2 bytes for each pixel within its reach of the image, if its
 corner is as large as that. On those two images, the softest shadow of a huge circle takes up to 3.4 GB.
@@ -85,11 +100,25 @@ corner is as large as that. On those two images, the softest shadow of a huge ci
   looks the same wherever the screen's edge cuts it.
 - **Corners** are smoothed. A pixel's coverage falls evenly from full to none as its center goes
   from half a pixel inside the arc to half a pixel outside. `frost_panel` mixes frost in by that
-  coverage, and `cast_shadow` mixes a shadow in by the rest.
+  coverage.
+- **A shadow's shape** is what it blurs. That's the card with each side moved outward by the `spread`,
+  or inward if the shadow is `inset`, and then moved by the offsets. A spread runs from -32768 to 32767,
+  and a negative one goes the other way. If they're left out, the spread is 0 and the shadow is *outer*.
+  - Its radius starts as the card's, which is at most half of the shorter side. That grows or shrinks by
+    as much as each side moves, and stops at 0. A radius of 0 stays 0.
+  - A shape that has shrunk to no width or no height covers nothing. A card with no width or no height
+    draws nothing, whatever the spread.
+  - It's smoothed as a card is, and it may be larger, or lie farther out, than a card can.
+- **A shadow's strength** at a pixel is its blurred shape, if it's outer. An inset one's is 255 less
+  that, so it's full wherever the blur doesn't reach.
+- **A shadow cast alone** is cut off by the card itself, and not by its shape. An inset one's strength
+  is multiplied by the card's coverage over 255, and an outer one's by the rest. That's rounded, and
+  multiplied by the color's alpha over 255, to give the weight by which the color is mixed in.
 - **A card with its shadows** is one mix, of the ground with the glass, by the card's coverage. The
-  *glass* is what `frost_panel` would give a pixel that the card covered fully. It's blurred from the
-  image as it was before the call, so none of these shadows gets into it. The *ground* is the old pixel
-  with each shadow laid over it in turn, as `cast_shadow` would if the card covered none of it.
+  *glass* is what `frost_panel`, and then `cast_shadow` for each inset shadow in turn, would give a
+  pixel that the card covered fully. It's blurred from the image as it was before the call, so none of
+  these shadows gets into the blur. The *ground* is the old pixel with each outer shadow laid over it in
+  turn, as `cast_shadow` would if the card covered none of it.
 
 ## How it works
 
@@ -97,10 +126,11 @@ corner is as large as that. On those two images, the softest shadow of a huge ci
   sums in its own vector lanes.
 - blur/plane.stet runs that down a picture's strips, transposes them, and runs it along the rows, on
   all cores. A tall picture of over 8 MiB goes in slabs, so that it isn't copied whole.
-- draw/silhouette.stet blurs just one corner of a card, since the rest of a shadow repeats it.
+- draw/silhouette.stet blurs just one corner of a shape, since the rest of a shadow repeats it. If a
+  spread puts all of its edges out of sight, there's nothing to blur.
 - draw/masks.stet gets the corners' coverage from one table of distances, up to a radius of 128.
 - draw/panel.stet and draw/shadow.stet draw in tiles of 16 x 16. They skip the blur under an opaque
-  tint, and the fringe of a shadow that's too faint to change a pixel.
+  tint, and the fringe or middle of a shadow that's too faint to change a pixel.
 - draw/layers.stet draws a card's glass and then its shadows in place, each with a hard edge.
   draw/rim.stet keeps a second color for the few partly covered pixels, and mixes those at the end.
 
@@ -108,20 +138,22 @@ Much of the source is proofs. `stet doc FILE --code` prints a file without them.
 
 ## What's proved, and what's tested
 
-Proved, for every image, card, color, softness and list of shadows. These claims are on the calls
-themselves, in frost.stet:
+Proved, for every image, card, color, softness and list of shadows, of both kinds and any spread. These
+claims are on the calls themselves, in frost.stet:
 - Every pixel of a blur, a frosted panel, a shadow and a card with its shadows matches a plain version
   that adds up each window afresh, with no limit on a sum.
-- With `draw_card`, no background shows between an opaque card and a shadow that's opaque there. Such
-  a pixel is opaque, and the same whatever the image held.
+- With `draw_card`, no background shows between an opaque card and an outer shadow that's opaque there.
+  Such a pixel is opaque, and the same whatever the image held.
 - Wherever the card covers a pixel fully or not at all, `draw_card` gives just what `frost_panel` and
   then each `cast_shadow` give.
 - `blur` leaves an image of one flat color unchanged, right up to the borders.
 - Frosting changes no pixel outside its card. That's any pixel outside the rectangle, or whose center
   is half a pixel or more outside a corner's arc.
-- A shadow changes no pixel that its card covers fully, and none beyond the blur's reach of the card's
-  rectangle, once the offsets have moved that. A card fully covers each pixel of its rectangle whose
-  center is at least half a pixel inside the corners' arcs.
+- An outer shadow changes no pixel that its card covers fully, and none beyond the blur's reach of its
+  shape's rectangle. A card fully covers each pixel of its rectangle whose center is at least half a
+  pixel inside the corners' arcs.
+- An inset shadow changes no pixel outside its card. With `draw_card`, such a pixel is what the outer
+  shadows alone would make it.
 - `blur`, `frost_panel`, `cast_shadow` and `draw_card` always end, and never panic.
 - `Image.filled` gives every pixel its color, premultiplied.
 - Each effect keeps a premultiplied image so: no channel gets brighter than its pixel's alpha.
@@ -136,14 +168,17 @@ The shortcuts that those rest on are proved too:
 | The columns that are drawn without a mask, or that a shadow skips, are fully covered | `Card.solid_columns` in draw/card.stet |
 | A tile's mask is the card's coverage, whether it comes from the table or from two pixels | `fill` in draw/masks.stet |
 | Coverage never falls toward a card's middle | `coverage_grows_inward` in draw/card.stet |
-| Nor does a shadow's strength, so its faint fringe can be skipped | `strength_grows_inward` in draw/strength.stet |
+| Nor does a blurred shape, so an outer shadow's faint fringe and an inset one's middle can be skipped | `strength_grows_inward` in draw/strength.stet |
+| A shape's sides move by the spread, and its round corners keep their centers | `Card.grown` in draw/card.stet |
+| A shape that covers all that its blur reads has full strength | `strength_is_full` in draw/strength.stet |
 | The rest of a shadow repeats its top left corner | `strength_repeats` in draw/strength.stet |
 
 Where the proofs stop:
 - Their plain version is a definition, which could itself be wrong. It's `Line.at` in blur/lines.stet,
-  `Picture.blurred` in blur/plane.stet, `Card.plain_coverage` in draw/card.stet, `frosted` in
+  `Picture.blurred` in blur/plane.stet, `Shape.plain_coverage` in draw/card.stet, `frosted` in
   draw/panel.stet, `shaded` in draw/shadow.stet and `layered` in draw/layers.stet. It shares with the
-  real code the few lines that limit a corner's radius and clip a card to the image.
+  real code the few lines that limit a corner's radius, work out a shadow's shape and clip a card to
+  the image.
 - They're about the source, and not the vector instructions or threads that it's compiled to.
 - They say nothing about time, or about running out of memory.
 
@@ -151,15 +186,17 @@ Only tested:
 - That the results follow "The exact rules" above. tests/plain.stet is a second plain version, written
   from those, which shares only its records with the package. Every pixel is compared with it on
   generated images and cards, and in optimized builds at every softness and on whole screens, with
-  AVX-512 allowed and without. Those builds also blur every flat value across several strips, bands
+  AVX-512 allowed and without. For spread and inset shadows, that's at every fifth softness.
+  Those builds also blur every flat value across several strips, bands
   and slabs.
 - A blurred edge is within 2% of white of a Gaussian's, at every softness from 7 up. Narrower boxes
   are coarser: measured by hand, a softness of 1 is off by 23%, and those from 2 to 6 by up to about 5%.
-- `draw_card` with no shadows is the same as `frost_panel`, and with an empty card it draws nothing.
+- `draw_card` with no shadows is the same as `frost_panel`, and with an empty card it draws nothing,
+  whatever the spread.
 - Clear frost leaves a flat color unchanged.
 - The demo's 36 screens take under 10 s on one core, and the three that it saves are the same on many.
 - The benchmark's screens have the same checksum as they did before tuning.
 
 Checked at run time, with a panic: an image has 4 * width * height bytes, a card's numbers and a
-shadow's offsets fit in signed 32 bits, no size or radius is negative, and `pixel` is given a place in
-the image.
+shadow's offsets fit in signed 32 bits, its spread fits in signed 16, no size or radius is negative, and
+`pixel` is given a place in the image.
