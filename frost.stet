@@ -227,19 +227,6 @@ pub fn Image.cast_shadow(edit self, card: Card, shadow: Shadow) {
   } by {
     cards.covers_only_what_it_touches(card, x, y)
     sites.locate_pixel(x, y, @width, @height)
-    prove every channel in 0..4 {
-      @pixel(x, y)[channel] == (old self).pixel(x, y)[channel]
-        or not shadow.inset
-        or card.touches(x, y)
-    } by {
-      shading.when_unshaded(
-        shadow,
-        card,
-        :smooth,
-        Site { x, y, channel },
-        (old self).pixel(x, y)[channel],
-      )
-    }
   }
 
   // Every pixel matches the plain version.

@@ -296,7 +296,6 @@ fn strengths(shape: Shape, softness: u8, columns: Span, rows: Span) -> Patch {
     prove every x in columns.start..columns.end {
       every y in rows.start..rows.end { blank.byte(x, y) == strength_at(shape, softness, x, y) }
     } by {
-      find_byte(blank, x, y)
       strength.strength_ends(shape, softness, x, y)
     }
 
@@ -313,7 +312,6 @@ fn strengths(shape: Shape, softness: u8, columns: Span, rows: Span) -> Patch {
     prove every i in x - reach_of(softness)..=x + reach_of(softness) {
       line.at(i) == turned.unfolded(across, y, i)
     } by {
-      strength.read_row(shape, softness, i, y)
       strength.half_blur_repeats_across(shape, softness, i, across.place(i), y)
     }
 
@@ -452,7 +450,6 @@ internal fn Silhouette.full_columns(self, rows: Span, faint: u8) -> Span {
 
   full = Span { start: first, end: @across.mirrored(first, 0) }.inside(@columns)
   proof find_byte(@corner, first, outermost)
-  prove @strength(first, outermost) >= 255 - faint
   prove every x in full.start..full.end {
     every y in rows.start..rows.end { @strength(first, outermost) <= @strength(x, y) }
   } by {

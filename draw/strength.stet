@@ -179,6 +179,7 @@ internal proof fn strength_repeats(
   claim strength_at(shape, softness, x, y) == strength_at(shape, softness, other_x, other_y)
 
   if are_unreached {
+    // Neither pixel has any strength.
     strength_ends(shape, softness, x, y)
     strength_ends(shape, softness, other_x, other_y)
     return
@@ -218,13 +219,8 @@ internal proof fn strength_is_full(shape: Shape, softness: u8, x: Int, y: Int) {
   claim strength_at(shape, softness, x, y) == 255
 
   prove every i in x - reach..=x + reach { row(shape, softness, y).at(i) == 255 } by {
-    prove every j in y - reach..=y + reach { column(shape, i).at(j) == 255 } by {
-      read_column(shape, i, j)
-    }
-
     prove shape.plain_coverage(i, y) == 255
     lines.blur_keeps_flat(column(shape, i), softness, 255, y)
-    read_row(shape, softness, i, y)
   }
 
   lines.blur_keeps_flat(row(shape, softness, y), softness, 255, x)
