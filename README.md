@@ -79,8 +79,8 @@ card up to about a tenth more time. On a small one it adds a few microseconds, w
 size. That's about a quarter for a pill with one shadow, and a half for a small disc with no blur.
 
 An inset shadow takes about as long as an outer one of the same softness, or less, so a hairline around
-a window of 1600 x 900 takes about 40 microseconds. A spread that dims the whole screen takes about a
-quarter longer than painting it, however far beyond the screen it goes.
+a window of 1600 x 900 takes about 40 microseconds. A spread that dims the whole screen, with no
+edge in sight, takes about a quarter longer than painting it, however far beyond the screen it goes.
 
 A very thin image costs far more for each pixel. Blurring one of 1 x 2,000,000, or 2,000,000 x 1, takes
 up to 200 MB. A shadow can need about 2 bytes for each pixel within its reach of the image, if its
