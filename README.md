@@ -52,7 +52,7 @@ Draw a card and all of its shadows with one call of `draw_card`. The separate ca
 shadow along each rounded corner, and an inner border gets a fringe of the glass. If you do use them,
 frost first, or the shadow is blurred into the glass.
 
-Your program's first `stet prove` or release takes about three minutes on four cores, since it proves
+Your program's first `stet prove` or release takes about two minutes on four cores, since it proves
 some of this package's claims again.
 
 ## The demo
@@ -186,9 +186,8 @@ Only tested:
 - That the results follow "The exact rules" above. tests/plain.stet is a second plain version, written
   from those, which shares only its records with the package. Every pixel is compared with it on
   generated images and cards, and in optimized builds at every softness and on whole screens, with
-  AVX-512 allowed and without. For spread and inset shadows, that's at every fifth softness.
-  Those builds also blur every flat value across several strips, bands
-  and slabs.
+  AVX-512 allowed and without. For spread and inset shadows, that's at every fifth softness. Those
+  builds also blur every flat value across several strips, bands and slabs.
 - A blurred edge is within 2% of white of a Gaussian's, at every softness from 7 up. Narrower boxes
   are coarser: measured by hand, a softness of 1 is off by 23%, and those from 2 to 6 by up to about 5%.
 - `draw_card` with no shadows is the same as `frost_panel`, and with an empty card it draws nothing,

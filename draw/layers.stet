@@ -56,7 +56,7 @@ pub fn draw(
 ) {
   require pixels.size == 4 * width * height
 
-  // Each layer claims these two for itself. Otherwise `stet prove` takes many minutes longer.
+  // Each layer claims these two for itself. Otherwise `stet prove` takes minutes longer.
   claim never panics
   claim terminates
 
