@@ -1,7 +1,9 @@
 # Notes
 
 ## Open questions
-None.
+- Saturation stops a channel "at the end of its range". Is the top of that range the pixel's alpha?
+  It's taken to be, since stopping at 255 would break rule 7 on a translucent pixel. On an opaque
+  one they're the same.
 
 ## Rules that must always hold
 1. Every pixel matches a plain version that adds up each window afresh and rounds the same way.
@@ -18,6 +20,9 @@ None.
 9. Wherever the card covers a pixel fully or not at all, `draw_card` gives just what `frost_panel` and
    then each `cast_shadow` give.
 10. An inset shadow never alters a pixel outside its card, even in the rounded corners.
+11. A gray picture looks the same at every saturation.
+12. Every pixel of saturated frost matches a plain version of the rule for saturation, which comes
+    after the blur and before the tint, at every softness.
 
 ## Other rules
 - A corner radius beyond half of a card's shorter side counts as that half, rounded down.
@@ -30,3 +35,7 @@ None.
 - A huge spread costs about as much as painting the screen, and no more for the part that's off it.
 - The memory that a very thin image takes has no bound. README.md's warning is enough.
 - Small softnesses are only a coarse Gaussian, and stay so.
+- Frost whose saturation is 100, or left out, pays no time for it. Any other saturation adds only a
+  modest part to a blurred panel's time.
+- If a channel is already brighter than its alpha, saturation doesn't make it brighter still, and
+  doesn't pull it down to the alpha.
