@@ -107,6 +107,20 @@ fn Outline.coverage(self, x: Int, y: Int) -> u8 {
   0
 }
 
+// Returns the nearest whole number to a / b. A half goes up, even below zero.
+fn half_up(a: Int, b: Int) -> Int { (2 * a + b).floor_div(2 * b) }
+
+pub fn saturated(pixel: [u8], saturation: Int) -> List<u8> {
+  gray = half_up(54 * Int(pixel[0]) + 183 * Int(pixel[1]) + 19 * Int(pixel[2]), 256)
+  var out = copy pixel
+  for edit channel in out[..3] {
+    wanted = half_up(100 * gray + (Int(channel) - gray) * saturation, 100)
+    channel = u8(wanted.clamp(0, max(pixel[3], channel)))
+  }
+
+  out
+}
+
 pub fn frosted(image: Image, card: Card, frost: Frost) -> List<u8> {
   frosted_by(image, card, frost, (x, y) => coverage(card, x, y))
 }
