@@ -11,6 +11,7 @@ import ./draw/card as cards
 import ./draw/layers
 import ./draw/paint
 import ./draw/panel
+import ./draw/saturation
 import ./draw/shadow as shading
 
 pub type Card = cards.Card
@@ -18,6 +19,7 @@ pub type Offset = cards.Offset
 pub type Length = cards.Length
 pub type Color = paint.Color
 pub type Frost = panel.Frost
+pub type Saturation = saturation.Saturation
 pub type Shadow = shading.Shadow
 pub type Spread = shading.Spread
 
@@ -141,8 +143,9 @@ proof fn picture_is_premultiplied(image: Image, softness: u8, channel: Int) {
   claim picture.is_premultiplied(channel)
 }
 
-// Blurs what's beneath the card, and lays the tint over it. The blur reads only the part of the
-// card's rectangle that's in the image, as if there were a mirror along each side of that.
+// Blurs and saturates what's beneath the card, and lays the tint over it. The blur reads only the
+// part of the card's rectangle that's in the image, as if there were a mirror along each side of
+// that.
 pub fn Image.frost_panel(edit self, card: Card, frost: Frost) {
   claim never panics
   claim terminates
@@ -161,7 +164,7 @@ pub fn Image.frost_panel(edit self, card: Card, frost: Frost) {
     every x in 0..@width {
       every channel in 0..4 {
         (site, under) = (Site { x, y, channel }, (old self).pixel(x, y)[channel])
-        blurred = panel.blurred_beneath(old @pixels, @width, @height, card, frost.softness, site)
+        blurred = panel.saturated_beneath(old @pixels, @width, @height, card, frost, site)
         @pixel(x, y)[channel] == panel.frosted(card, :smooth, frost.tint, site, under, blurred)
       }
     }
@@ -279,7 +282,7 @@ pub fn Image.draw_card(edit self, card: Card, frost: Frost, shadows: [Shadow]) {
     every x in 0..@width {
       every channel in 0..4 {
         (site, under) = (Site { x, y, channel }, (old self).pixel(x, y)[channel])
-        blurred = panel.blurred_beneath(old @pixels, @width, @height, card, frost.softness, site)
+        blurred = panel.saturated_beneath(old @pixels, @width, @height, card, frost, site)
         @pixel(x, y)[channel] == layers.layered(card, frost.tint, shadows, site, under, blurred)
       }
     }
@@ -330,7 +333,7 @@ pub fn Image.draw_card(edit self, card: Card, frost: Frost, shadows: [Shadow]) {
     every x in 0..@width {
       every channel in 0..4 {
         (site, under) = (Site { x, y, channel }, (old self).pixel(x, y)[channel])
-        blurred = panel.blurred_beneath(old @pixels, @width, @height, card, frost.softness, site)
+        blurred = panel.saturated_beneath(old @pixels, @width, @height, card, frost, site)
         frosted = panel.frosted(card, :smooth, frost.tint, site, under, blurred)
         0 < card.coverage(x, y) < 255
           or @pixel(x, y)[channel] == layers.shaded_in_turn(card, shadows, site, frosted)
@@ -338,7 +341,7 @@ pub fn Image.draw_card(edit self, card: Card, frost: Frost, shadows: [Shadow]) {
     }
   } by {
     (site, under) = (Site { x, y, channel }, (old self).pixel(x, y)[channel])
-    blurred = panel.blurred_beneath(old @pixels, @width, @height, card, frost.softness, site)
+    blurred = panel.saturated_beneath(old @pixels, @width, @height, card, frost, site)
     frosted = panel.frosted(card, :smooth, frost.tint, site, under, blurred)
     layers.when_shaded_in_turn(card, shadows, site, frosted)
   }
@@ -356,8 +359,8 @@ pub fn Image.draw_card(edit self, card: Card, frost: Frost, shadows: [Shadow]) {
       picture_is_premultiplied(old self, 0, channel)
       panel.frost_stays_premultiplied((old self).picture(0), card, frost, site, under)
       alpha_site = Site { ..site, channel: 3 }
-      color = panel.blurred_beneath(old @pixels, @width, @height, card, frost.softness, site)
-      alpha = panel.blurred_beneath(old @pixels, @width, @height, card, frost.softness, alpha_site)
+      color = panel.saturated_beneath(old @pixels, @width, @height, card, frost, site)
+      alpha = panel.saturated_beneath(old @pixels, @width, @height, card, frost, alpha_site)
       layers.layers_stay_premultiplied(card, frost.tint, shadows, site, under, color, alpha)
     }
   }

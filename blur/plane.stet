@@ -6,12 +6,12 @@
 
 import ./hills
 import ./lines { Line }
-import ./sites { Site, site_of }
+import ./sites { Pixel, Site, site_of }
 import ./slider { History, Slider, Source, Track, Unpacked }
 import ./strip { ColumnReader, Slab, Strip }
 import ./transpose
 import ./vectors { Lane, Row, RowChange, RowNumber, Tile, lanes, row_pixels }
-import ./windows { lane_of }
+import ./windows { are_bytes, lane_of, pixel_of }
 
 // The picture is `width` pixels of each row, from column `left` on. A row has `stride` bytes.
 pub data Layout { left: Size, width: Size, height: Size, stride: Size }
@@ -37,8 +37,8 @@ pub spec fn Spot.byte(self, turned: Tile, site: Site) -> u8 {
 
 // What's done with the blurred pixels.
 pub trait Finish {
-  // What `recolor` does to a byte.
-  spec recolored(self, channel: Int, blurred: u8) -> u8
+  // What `recolor` makes of one of a pixel's bytes.
+  spec recolored(self, channel: Int, blurred: Pixel) -> u8
 
   // What `put` makes of a byte, given the tile's.
   spec laid(self, site: Site, under: u8, over: u8) -> u8
@@ -48,8 +48,10 @@ pub trait Finish {
 
   // Changes a run of blurred pixels.
   recolor(self, blurred: Unpacked) -> Unpacked uses nothing
-    claim every k in 0..lanes {
-      lane_of(blurred, k) > 255 or lane_of(result, k) == @recolored(k % 4, u8(lane_of(blurred, k)))
+    claim if are_bytes(blurred) {
+      every k in 0..lanes {
+        lane_of(result, k) == @recolored(k % 4, pixel_of(blurred, k))
+      }
     }
 
   // Takes a tile of those, still transposed, along with the whole of the rows that it belongs in.
@@ -76,7 +78,7 @@ pub spec fn Layout.suits<F: Finish>(self, finish: F) -> Bool {
 pub data Overwrite {}
 
 pub Overwrite is Finish {
-  spec fn recolored(self, _channel: Int, blurred: u8) -> u8 { blurred }
+  spec fn recolored(self, channel: Int, blurred: Pixel) -> u8 { blurred.byte(channel) }
   spec fn laid(self, _site: Site, _under: u8, over: u8) -> u8 { over }
   spec fn accepts(self, _x: Int, _y: Int) -> Bool { true }
 
@@ -172,10 +174,19 @@ pub spec fn Picture.blurred(self, site: Site) -> u8 {
   @row(site.y, site.channel).blurred(@softness).at(site.x - @layout.left)
 }
 
+pub spec fn Picture.blurred_pixel(self, x: Int, y: Int) -> Pixel {
+  Pixel {
+    red: @blurred(Site { x, y, channel: 0 }),
+    green: @blurred(Site { x, y, channel: 1 }),
+    blue: @blurred(Site { x, y, channel: 2 }),
+    alpha: @blurred(Site { x, y, channel: 3 }),
+  }
+}
+
 // What a byte becomes, once the first `width` columns are finished.
 pub spec fn Picture.finished<F: Finish>(self, finish: F, width: Int, site: Site, under: u8) -> u8 {
   if not @layout.left <= site.x < @layout.left + width { return under }
-  finish.laid(site, under, finish.recolored(site.channel, @blurred(site)))
+  finish.laid(site, under, finish.recolored(site.channel, @blurred_pixel(site.x, site.y)))
 }
 
 // Whether the first `size` bytes are finished, and the rest untouched. They start at row `top`.
@@ -456,7 +467,8 @@ simd fn blur_band<F: Finish>(
     prove every j in 0..band.size {
       site = site_of(j, layout.stride, spot.y)
       if spot.has(site) {
-        spot.byte(tile, site) == finish.recolored(site.channel, rows.picture.blurred(site))
+        spot.byte(tile, site)
+          == finish.recolored(site.channel, rows.picture.blurred_pixel(site.x, site.y))
       }
     }
 
@@ -475,7 +487,7 @@ spec fn is_sliding(sums: Slider, history: History, reader: ColumnReader, track: 
 spec fn Picture.is_column<F: Finish>(self, finish: F, column: Row, x: Int, top: Int) -> Bool {
   every k in 0..lanes {
     top + k / 4 >= @layout.height
-      or column[k] == finish.recolored(k % 4, @blurred(Site { x, y: top + k / 4, channel: k % 4 }))
+      or column[k] == finish.recolored(k % 4, @blurred_pixel(x, top + k / 4))
   }
 }
 

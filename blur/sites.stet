@@ -3,6 +3,18 @@
 // A byte's pixel, and its channel in that.
 pub spec data Site { x: Int, y: Int, channel: Int }
 
+// A pixel's four bytes.
+pub spec data Pixel { red: u8, green: u8, blue: u8, alpha: u8 }
+
+pub spec fn Pixel.byte(self, channel: Int) -> u8 {
+  match channel {
+    0 => @red
+    1 => @green
+    2 => @blue
+    else => @alpha
+  }
+}
+
 // How far into its row a byte is.
 pub spec fn offset_of(at: Int, stride: Int) -> Int {
   opaque

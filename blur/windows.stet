@@ -3,6 +3,7 @@
 
 import ./boxes { Divider, radius_of }
 import ./lines { Line }
+import ./sites { Pixel }
 import ./slider { Unpacked }
 import ./vectors { Row, lanes }
 
@@ -38,6 +39,21 @@ pub spec fn lane_of(unpacked: Unpacked, k: Int) -> u16 {
   opaque
 
   if 0 <= k < lanes { unpacked[k / 8 % 2][k / 16 * 8 + k % 8] } else { 0 }
+}
+
+// The pixel that byte `k` is part of, if the lanes hold bytes.
+pub spec fn pixel_of(unpacked: Unpacked, k: Int) -> Pixel {
+  first = k / 4 * 4
+  Pixel {
+    red: u8.wrap(lane_of(unpacked, first)),
+    green: u8.wrap(lane_of(unpacked, first + 1)),
+    blue: u8.wrap(lane_of(unpacked, first + 2)),
+    alpha: u8.wrap(lane_of(unpacked, first + 3)),
+  }
+}
+
+pub spec fn are_bytes(unpacked: Unpacked) -> Bool {
+  every k in 0..lanes { lane_of(unpacked, k) <= 255 }
 }
 
 // The positions that box 0, 1 or 2 sees from `center`. The first is in slot `oldest` of its ring.

@@ -9,7 +9,8 @@ import ./panel { Frost }
 import ./rim { Rim }
 import ./shadow as shading { Shadow }
 
-// The plain version: what a card and its shadows make of a byte, given the blurred one.
+// The plain version: what a card and its shadows make of a byte, given the blurred and saturated
+// one.
 pub spec fn layered(
   card: Card,
   tint: Color,
@@ -62,7 +63,7 @@ pub fn draw(
 
   claim every j in 0..pixels.size {
     site = site_of(j, 4 * width, 0)
-    blurred = panel.blurred_beneath(old pixels, width, height, card, frost.softness, site)
+    blurred = panel.saturated_beneath(old pixels, width, height, card, frost, site)
     pixels[j] == layered(card, frost.tint, shadows, site, (old pixels)[j], blurred)
   }
 
@@ -149,7 +150,8 @@ pub proof fn ground_ignores_insets(card: Card, shadows: [Shadow], site: Site, un
   }
 }
 
-// `under` is the site's pixel, and `color` and `alpha` are two of its bytes once it's blurred.
+// `under` is the site's pixel, and `color` and `alpha` are two of its bytes once it's blurred and
+// saturated.
 pub proof fn layers_stay_premultiplied(
   card: Card,
   tint: Color,

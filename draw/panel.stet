@@ -1,7 +1,7 @@
 // Frosts the pixels beneath a card.
 
 import ../blur/plane { Finish, Layout, Picture, Spot }
-import ../blur/sites { Site, site_of }
+import ../blur/sites { Pixel, Site, site_of }
 import ../blur/slider { Unpacked }
 import ../blur/transpose
 import ../blur/vectors { Half, Lane, Row, RowChange, RowNumber, Tile, Wide, lanes, row_pixels }
@@ -10,10 +10,11 @@ import ./bands
 import ./card { Card, Span }
 import ./masks { Edge, Mask }
 import ./paint { Color, Tint, mixed }
+import ./saturation { Saturation, Saturator, saturated }
 
-pub data Frost { softness: u8, tint: Color }
+pub data Frost { softness: u8, tint: Color, saturation: Saturation = 100 }
 
-// What frost makes of a byte, given the blurred one.
+// What frost makes of a byte, given the blurred and saturated one.
 pub spec fn frosted(card: Card, edge: Edge, tint: Color, site: Site, under: u8, blurred: u8) -> u8 {
   mixed(
     under,
@@ -40,6 +41,33 @@ pub spec fn blurred_beneath(
   stride = 4 * width
   beneath(pixels[rows.start * stride..rows.end * stride], stride, columns, rows, softness)
     .blurred(Site { ..site, y: site.y - rows.start })
+}
+
+// That byte once its pixel is saturated, which is what the tint is laid on.
+pub spec fn saturated_beneath(
+  pixels: [u8],
+  width: Size,
+  height: Size,
+  card: Card,
+  frost: Frost,
+  site: Site,
+) -> u8 {
+  require pixels.size == 4 * width * height
+
+  blurred = Pixel {
+    red: blurred_beneath(pixels, width, height, card, frost.softness, Site { ..site, channel: 0 }),
+    green: blurred_beneath(pixels, width, height, card, frost.softness, Site {
+      ..site,
+      channel: 1,
+    }),
+    blue: blurred_beneath(pixels, width, height, card, frost.softness, Site { ..site, channel: 2 }),
+    alpha: blurred_beneath(pixels, width, height, card, frost.softness, Site {
+      ..site,
+      channel: 3,
+    }),
+  }
+
+  saturated(blurred, frost.saturation, site.channel)
 }
 
 spec fn beneath(band: [u8], stride: Size, columns: Span, rows: Span, softness: u8) -> Picture {
@@ -72,8 +100,8 @@ pub proof fn frost_stays_premultiplied(
     under[site.channel] <= under[3]
 
   spec alpha_site = Site { ..site, channel: 3 }
-  spec color = blurred_beneath(pixels, width, height, card, frost.softness, site)
-  spec alpha = blurred_beneath(pixels, width, height, card, frost.softness, alpha_site)
+  spec color = saturated_beneath(pixels, width, height, card, frost, site)
+  spec alpha = saturated_beneath(pixels, width, height, card, frost, alpha_site)
 
   claim mixed(color, frost.tint.channel(site.channel), frost.tint.alpha)
     <= mixed(alpha, 255, frost.tint.alpha)
@@ -110,7 +138,7 @@ pub fn draw(edit pixels: [u8], width: Size, height: Size, card: Card, edge: Edge
   claim terminates
   claim every j in 0..pixels.size {
     site = site_of(j, 4 * width, 0)
-    blurred = blurred_beneath(old pixels, width, height, card, frost.softness, site)
+    blurred = saturated_beneath(old pixels, width, height, card, frost, site)
     pixels[j] == frosted(card, edge, frost.tint, site, (old pixels)[j], blurred)
   } by {
     sites.locate_in_image(j, width, height)
@@ -151,7 +179,8 @@ fn draw_band(
 
   claim every j in 0..band.size {
     (site, under) = (site_of(j, stride, rows.start), (old band)[j])
-    blurred = picture.blurred(site_of(j, stride, 0))
+    blurred =
+      saturated(picture.blurred_pixel(site.x, site.y - rows.start), frost.saturation, site.channel)
     band[j]
       == if columns.start <= site.x < columns.end {
         frosted(card, edge, frost.tint, site, under, blurred)
@@ -162,14 +191,20 @@ fn draw_band(
     plane.sharp_is_unchanged(picture, site_of(j, stride, 0))
   }
 
-  // An opaque tint hides the blur.
-  if frost.softness == 0 or frost.tint.alpha == 255 {
+  // An opaque tint hides the blur and the saturation.
+  if (frost.softness == 0 and frost.saturation == 100) or frost.tint.alpha == 255 {
     paint_band(edit band, stride, columns, rows, card, edge, frost.tint)
     return
   }
 
   layout = Layout { left: columns.start, width: columns.size(), height: rows.size(), stride }
-  plane.blur(edit band, layout, frost.softness, Glass(card, edge, rows.start, frost.tint))
+  glass = Glass(card, edge, rows.start, frost.tint)
+  if frost.saturation == 100 {
+    plane.blur(edit band, layout, frost.softness, glass)
+  } else {
+    saturator = Saturator(frost.saturation)
+    plane.blur(edit band, layout, frost.softness, SaturatedGlass { glass, saturator })
+  }
 }
 
 // Tints blurred pixels, and lays them where the card is. The picture starts at row `top`.
@@ -185,8 +220,8 @@ inline fn Glass.new(card: Card, edge: Edge, top: Size, tint: Color) -> Glass {
 }
 
 Glass is Finish {
-  spec fn recolored(self, channel: Int, blurred: u8) -> u8 {
-    mixed(blurred, @tint.channel(channel), @tint.alpha)
+  spec fn recolored(self, channel: Int, blurred: Pixel) -> u8 {
+    mixed(blurred.byte(channel), @tint.channel(channel), @tint.alpha)
   }
 
   spec fn laid(self, site: Site, under: u8, over: u8) -> u8 {
@@ -199,6 +234,28 @@ Glass is Finish {
 
   inline fn put(self, turned: Tile, spot: Spot, edit band: [u8], stride: Size) {
     lay_tile(turned, spot, edit band, stride, @top, @card, @edge)
+  }
+}
+
+// Saturates the pixels first. As a type of its own it gets its own copy of the blur's loop, so
+// other frost doesn't pay for it.
+type SaturatedGlass { glass: Glass, saturator: Saturator }
+
+SaturatedGlass is Finish {
+  spec fn recolored(self, channel: Int, blurred: Pixel) -> u8 {
+    tint = @glass.tint
+    mixed(saturated(blurred, @saturator.saturation, channel), tint.channel(channel), tint.alpha)
+  }
+
+  spec fn laid(self, site: Site, under: u8, over: u8) -> u8 { @glass.laid(site, under, over) }
+  spec fn accepts(self, x: Int, y: Int) -> Bool { @glass.accepts(x, y) }
+
+  inline fn recolor(self, blurred: Unpacked) -> Unpacked {
+    @glass.recolor(@saturator.apply(blurred))
+  }
+
+  inline fn put(self, turned: Tile, spot: Spot, edit band: [u8], stride: Size) {
+    @glass.put(turned, spot, edit band, stride)
   }
 }
 

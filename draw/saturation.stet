@@ -1,13 +1,24 @@
 // Moves pixels' colors away from their gray, or toward it.
 
+import ../blur/sites { Pixel }
 import ../blur/slider { Unpacked }
 import ../blur/vectors { Half }
 
 // A percentage: 0 is gray, and 100 changes nothing.
 pub type Saturation = Int where 0 <= it <= 400
 
+// The plain version: what saturation makes of one of a pixel's bytes.
+pub spec fn saturated(pixel: Pixel, saturation: Saturation, channel: Int) -> u8 {
+  if not 0 <= channel < 3 { return pixel.alpha }
+
+  gray = (54 * pixel.red + 183 * pixel.green + 19 * pixel.blue + 128) / 256
+  value = pixel.byte(channel)
+  wanted = gray + ((value - gray) * saturation + 50).floor_div(100)
+  u8(wanted.clamp(0, max(pixel.alpha, value)))
+}
+
 // A saturation for each lane, split so that its products fit in 16 bits. Alpha's is always 100.
-pub type Saturator { wholes: Half, hundredths: Half }
+pub type Saturator { pub readonly saturation: Saturation, wholes: Half, hundredths: Half }
 
 pub inline fn Saturator.new(saturation: Saturation) -> Saturator {
   var wholes = [u16(0); 32], hundredths = [u16(0); 32]
@@ -17,7 +28,7 @@ pub inline fn Saturator.new(saturation: Saturation) -> Saturator {
     hundredths[k] = u16(percent % 100)
   }
 
-  Saturator { wholes, hundredths }
+  Saturator { saturation, wholes, hundredths }
 }
 
 // Saturates 16 pixels.

@@ -110,7 +110,9 @@ test "a card and its shadows match the plain version" (
 ) {
   set_time_limit(120s)
   image = samples.noise(width, height)
-  expect_plain(image, samples.card_near(image), frost, shadows_nearby(colors))
+  (card, shadows) = (samples.card_near(image), shadows_nearby(colors))
+  expect_plain(image, card, frost, shadows)
+  expect_plain(image, card, Frost { ..frost, saturation: 100 }, shadows)
 }
 
 test "a card may be over any border or corner, or beyond it" {

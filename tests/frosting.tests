@@ -13,7 +13,9 @@ fn expect_plain(take image: Image, card: Card, frost: Frost) {
 
 test "a panel matches the plain version" (width: Side, height: Side, frost: Frost) {
   image = samples.noise(width, height)
-  expect_plain(image, samples.card_near(image), frost)
+  card = samples.card_near(image)
+  expect_plain(image, card, frost)
+  expect_plain(image, card, Frost { ..frost, saturation: 100 })
 }
 
 test "a card that needs no blur matches the plain version" (
@@ -24,11 +26,13 @@ test "a card that needs no blur matches the plain version" (
   image = samples.noise(width, height)
   card = samples.card_near(image)
   expect_plain(image, card, Frost { ..frost, softness: 0 })
+  expect_plain(image, card, Frost { ..frost, softness: 0, saturation: 100 })
   expect_plain(image, card, Frost { ..frost, tint: Color { ..frost.tint, alpha: 255 } })
 }
 
 test "a panel of any size and place matches the plain version" (card: Card, frost: Frost) {
   expect_plain(samples.noise(21, 18), card, frost)
+  expect_plain(samples.noise(21, 18), card, Frost { ..frost, saturation: 100 })
 }
 
 test "a panel may be over any border or corner, or beyond it" {

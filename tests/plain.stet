@@ -137,8 +137,9 @@ fn frosted_by(image: Image, card: Card, frost: Frost, covered: fn(Int, Int) -> u
   var out = copy image.pixels
   for j, y in ys {
     for i, x in xs {
+      pixel = saturated(soft.chunk(j * xs.size + i, 4), frost.saturation)
       for c, tint in channels(frost.tint) {
-        glass = mixed(soft[4 * (j * xs.size + i) + c], tint, frost.tint.alpha)
+        glass = mixed(pixel[c], tint, frost.tint.alpha)
         at = 4 * (y * image.width + x) + c
         out[at] = mixed(out[at], glass, covered(x, y))
       }
