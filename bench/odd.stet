@@ -40,6 +40,20 @@ pub fn time_all() {
   time("paint the screen", 1920, 1080, (edit image) => image.frost_panel(screen, paint))
   time_dimming("dim around the middle", 560, 310)
   time_dimming("dim around a corner", 1600, 900)
+
+  time_saturations("window", window, 0)
+  time_saturations("window", window, 40)
+  time_saturations("card", Card { x: 410, y: 60, width: 336, height: 292, corner_radius: 24 }, 40)
+  time_saturations("pill", pill, 6)
+}
+
+// Saturating a blurred panel should add only a modest part to its time.
+fn time_saturations(name: Str, card: Card, softness: u8) {
+  for saturation in [100, 180] {
+    frost = Frost { softness, tint: color, saturation }
+    label = "{name}, softness {softness}, {saturation}%"
+    time(label, 1920, 1080, (edit image) => image.frost_panel(card, frost))
+  }
 }
 
 // An inset shadow should take about as long as an outer one.
