@@ -17,18 +17,24 @@ pub spec fn saturated(pixel: Pixel, saturation: Saturation, channel: Int) -> u8 
   u8(wanted.clamp(0, max(pixel.alpha, value)))
 }
 
-// A saturation for each lane, split so that its products fit in 16 bits. Alpha's is always 100.
-pub type Saturator { pub readonly saturation: Saturation, wholes: Half, hundredths: Half }
+// Has each lane's `Gain`. Alpha's is always that of 100.
+pub type Saturator {
+  pub readonly saturation: Saturation,
+  wholes: Half,
+  fractions: Half,
+  biases: Half,
+}
 
 pub inline fn Saturator.new(saturation: Saturation) -> Saturator {
-  var wholes = [u16(0); 32], hundredths = [u16(0); 32]
+  var wholes = [u16(0); 32], fractions = [u16(0); 32], biases = [u16(0); 32]
   for k in 0..32 {
-    percent = if k % 4 == 3 { 100 } else { saturation }
-    wholes[k] = u16(percent / 100)
-    hundredths[k] = u16(percent % 100)
+    gain = Gain(if k % 4 == 3 { 100 } else { saturation })
+    wholes[k] = gain.whole
+    fractions[k] = gain.fraction
+    biases[k] = gain.bias
   }
 
-  Saturator { saturation, wholes, hundredths }
+  Saturator { saturation, wholes, fractions, biases }
 }
 
 // Saturates 16 pixels.
@@ -39,7 +45,8 @@ pub inline fn Saturator.apply(self, pixels: Unpacked) -> Unpacked {
     var alphas = [u16(0); 32]
     for k in 0..32 { alphas[k] = pixels[half][k / 4 * 4 + 3] }
     for k in 0..32 {
-      out[half][k] = saturate_lane(pixels[half][k], grays[k], alphas[k], @wholes[k], @hundredths[k])
+      gain = Gain { whole: @wholes[k], fraction: @fractions[k], bias: @biases[k] }
+      out[half][k] = gain.apply(pixels[half][k], grays[k], alphas[k])
     }
   }
 
@@ -56,12 +63,28 @@ inline fn grays_of(pixels: Half) -> Half {
   grays
 }
 
-// A premultiplied channel stops at its alpha. One that's already brighter stops where it is.
-inline fn saturate_lane(value: u16, gray: u16, alpha: u16, wholes: u16, hundredths: u16) -> u16 {
-  // Adding 255 wholes keeps the dividend positive, so that a half goes up on both sides of the
-  // gray.
-  offset = value -% gray
-  part = (offset *% hundredths +% 25_550) / 100
-  moved = i16.wrap(gray +% offset *% wholes +% part -% 255)
-  min(u16(max(moved, 0)), max(alpha, value))
+// This is added to a channel's distance from the gray, to keep it positive. As a multiple of 100,
+// it scales to a whole number, which can be taken off again.
+const lift = 300
+
+// Twice what a saturation multiplies by, as a whole number and 65,536ths. `bias` is the scaled
+// `lift`.
+data Gain { whole: u16, fraction: u16, bias: u16 }
+
+inline fn Gain.new(saturation: Saturation) -> Gain {
+  Gain {
+    whole: u16(saturation / 50),
+    fraction: u16((saturation % 50 * 65_536).ceil_div(50)),
+    bias: u16(lift / 100 * saturation),
+  }
+}
+
+// Saturates one channel. It stops at its alpha, or where it is if it's already brighter than that.
+inline fn Gain.apply(self, value: u16, gray: u16, alpha: u16) -> u16 {
+  distance = value +% lift -% gray
+  part = u16((u32(distance) * u32(@fraction)) >> 16)
+
+  // One instruction adds these and halves them, with a half going up.
+  scaled = u16((u32(distance *% @whole) + u32(part) + 1) >> 1)
+  min((gray +% scaled).saturating_sub(@bias), max(alpha, value))
 }
