@@ -1,6 +1,6 @@
 // Compares an optimized build with the plain version. The other tests run vector code a lane at a
 // time, on one thread, so only this one tries the real instructions and whole screens. Given
-// an argument, it compares spread and inset shadows instead.
+// `spread` or `saturation`, it compares spread and inset shadows, or saturated frost, instead.
 
 import frost { Card, Color, Frost, Image, Shadow }
 import random { Rng }
@@ -9,7 +9,13 @@ import ./plain
 data Mismatch { effect: Text, width: Size, height: Size, softness: u8 }
 
 fn main() {
-  if Env.args().is_empty() { compare_effects() } else { compare_spreads() }
+  match Env.args().map(arg => "{arg}") {
+    [] => compare_effects()
+    ["spread"] => compare_spreads()
+    ["saturation"] => compare_saturations()
+    else => panic("usage: built [spread|saturation]")
+  }
+
   Console.print("every pixel matches")
 }
 
@@ -128,6 +134,51 @@ fn compare_shadows(image: Image, card: Card, shadows: [Shadow]) {
   layered.draw_card(card, frost, shadows)
   if layered.pixels != plain.with_card(image, card, frost, shadows) {
     fail Mismatch { effect: "spread card", width, height, softness: shadows[0].softness }
+  }
+}
+
+fn compare_saturations() {
+  var rng = random.new(3)
+  clear = Color { red: 0, green: 0, blue: 0, alpha: 0 }
+  for saturation in 0..=400 {
+    (width, height) = (rng.between(1, 90), rng.between(1, 90))
+    card = Card {
+      x: rng.between(-20, width / 2),
+      y: rng.between(-20, height / 2),
+      width: rng.between(21, 120),
+      height: rng.between(21, 120),
+      corner_radius: rng.below(40),
+    }
+
+    // With no blur and no tint, strong colors come through, and so would the least error.
+    sharp = Frost { softness: 0, tint: clear, saturation }
+    compare_frost(noise(100, 100, edit rng), Card { x: 0, y: 0, width: 100, height: 100 }, sharp)
+
+    frost = Frost { softness: u8(saturation % 256), tint: any_color(edit rng), saturation }
+    compare_frost(noise(width, height, edit rng), card, frost)
+  }
+
+  // This is large enough to be blurred in slabs.
+  tall = Card { x: 3, y: 5, width: 1090, height: 1980, corner_radius: 70 }
+  for softness in [0, 6] {
+    frost = Frost { softness: u8(softness), tint: any_color(edit rng), saturation: 180 }
+    compare_frost(noise(1101, 1999, edit rng), tall, frost)
+  }
+}
+
+fn compare_frost(image: Image, card: Card, frost: Frost) {
+  (width, height, softness) = (image.width, image.height, frost.softness)
+  var frosted = copy image
+  frosted.frost_panel(card, frost)
+  if frosted.pixels != plain.frosted(image, card, frost) {
+    fail Mismatch { effect: "frost at {frost.saturation}%", width, height, softness }
+  }
+
+  var layered = copy image
+  ring = Shadow { softness: 0, color: Color { red: 28, green: 120, blue: 246 }, spread: 3 }
+  layered.draw_card(card, frost, [ring])
+  if layered.pixels != plain.with_card(image, card, frost, [ring]) {
+    fail Mismatch { effect: "card at {frost.saturation}%", width, height, softness }
   }
 }
 
