@@ -10,7 +10,7 @@ import ./bands
 import ./card { Card, Span }
 import ./masks { Edge, Mask }
 import ./paint { Color, Tint, mixed }
-import ./saturation { Saturation, Saturator, saturated }
+import ./saturation as saturating { Saturation, Saturator, saturated }
 
 pub data Frost { softness: u8, tint: Color, saturation: Saturation = 100 }
 
@@ -54,20 +54,26 @@ pub spec fn saturated_beneath(
 ) -> u8 {
   require pixels.size == 4 * width * height
 
-  blurred = Pixel {
-    red: blurred_beneath(pixels, width, height, card, frost.softness, Site { ..site, channel: 0 }),
-    green: blurred_beneath(pixels, width, height, card, frost.softness, Site {
-      ..site,
-      channel: 1,
-    }),
-    blue: blurred_beneath(pixels, width, height, card, frost.softness, Site { ..site, channel: 2 }),
-    alpha: blurred_beneath(pixels, width, height, card, frost.softness, Site {
-      ..site,
-      channel: 3,
-    }),
-  }
-
+  blurred = pixel_beneath(pixels, width, height, card, frost.softness, site)
   saturated(blurred, frost.saturation, site.channel)
+}
+
+spec fn pixel_beneath(
+  pixels: [u8],
+  width: Size,
+  height: Size,
+  card: Card,
+  softness: u8,
+  site: Site,
+) -> Pixel {
+  require pixels.size == 4 * width * height
+
+  Pixel {
+    red: blurred_beneath(pixels, width, height, card, softness, Site { ..site, channel: 0 }),
+    green: blurred_beneath(pixels, width, height, card, softness, Site { ..site, channel: 1 }),
+    blue: blurred_beneath(pixels, width, height, card, softness, Site { ..site, channel: 2 }),
+    alpha: blurred_beneath(pixels, width, height, card, softness, Site { ..site, channel: 3 }),
+  }
 }
 
 spec fn beneath(band: [u8], stride: Size, columns: Span, rows: Span, softness: u8) -> Picture {
@@ -126,6 +132,9 @@ pub proof fn frost_stays_premultiplied(
 
     plane.stays_premultiplied(picture, site)
   }
+
+  blurred = pixel_beneath(pixels, width, height, card, frost.softness, site)
+  saturating.stays_premultiplied(blurred, frost.saturation, site.channel)
 
   // The tint, and then the coverage, mix the color and the alpha by the same weight.
   (ink, weight) = (frost.tint.channel(site.channel), frost.tint.alpha)
@@ -188,7 +197,9 @@ fn draw_band(
         under
       }
   } by {
-    plane.sharp_is_unchanged(picture, site_of(j, stride, 0))
+    site = site_of(j, stride, 0)
+    plane.sharp_is_unchanged(picture, site)
+    saturating.when_unchanged(picture.blurred_pixel(site.x, site.y), frost.saturation, site.channel)
   }
 
   // An opaque tint hides the blur and the saturation.
