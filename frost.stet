@@ -69,6 +69,13 @@ pub spec fn Image.is_flat(self) -> Bool {
   every j in 0..@pixels.size { @pixels[j] == @pixels[j % 4] }
 }
 
+// Whether each pixel's red, green and blue are the same.
+pub spec fn Image.is_gray(self) -> Bool {
+  every y in 0..@height {
+    every x in 0..@width { @pixel(x, y)[0] == @pixel(x, y)[1] == @pixel(x, y)[2] }
+  }
+}
+
 // Whether no channel is brighter than its pixel's alpha allows.
 pub spec fn Image.is_premultiplied(self) -> Bool {
   every y in 0..@height {
@@ -143,6 +150,14 @@ proof fn picture_is_premultiplied(image: Image, softness: u8, channel: Int) {
   claim picture.is_premultiplied(channel)
 }
 
+proof fn picture_is_gray(image: Image) {
+  require image.width > 0, image.height > 0
+
+  spec picture = image.picture(0)
+
+  claim if image.is_gray() { picture.matches_red(1) and picture.matches_red(2) }
+}
+
 // Blurs and saturates what's beneath the card, and lays the tint over it. The blur reads only the
 // part of the card's rectangle that's in the image, as if there were a mirror along each side of
 // that.
@@ -170,6 +185,23 @@ pub fn Image.frost_panel(edit self, card: Card, frost: Frost) {
     }
   } by {
     sites.locate_pixel(x, y, @width, @height)
+  }
+
+  // Saturation changes nothing at 100 or in a gray picture, and never changes an alpha.
+  claim every y in 0..@height {
+    every x in 0..@width {
+      every channel in 0..4 {
+        (site, under) = (Site { x, y, channel }, (old self).pixel(x, y)[channel])
+        blurred = panel.blurred_beneath(old @pixels, @width, @height, card, frost.softness, site)
+        if frost.saturation == 100 or (old self).is_gray() or channel == 3 {
+          @pixel(x, y)[channel] == panel.frosted(card, :smooth, frost.tint, site, under, blurred)
+        }
+      }
+    }
+  } by {
+    sites.locate_pixel(x, y, @width, @height)
+    picture_is_gray(old self)
+    panel.when_saturation_is_idle((old self).picture(0), card, frost, Site { x, y, channel })
   }
 
   // A premultiplied image stays so.
@@ -344,6 +376,23 @@ pub fn Image.draw_card(edit self, card: Card, frost: Frost, shadows: [Shadow]) {
     blurred = panel.saturated_beneath(old @pixels, @width, @height, card, frost, site)
     frosted = panel.frosted(card, :smooth, frost.tint, site, under, blurred)
     layers.when_shaded_in_turn(card, shadows, site, frosted)
+  }
+
+  // Saturation changes nothing at 100 or in a gray picture, and never changes an alpha.
+  claim every y in 0..@height {
+    every x in 0..@width {
+      every channel in 0..4 {
+        (site, under) = (Site { x, y, channel }, (old self).pixel(x, y)[channel])
+        blurred = panel.blurred_beneath(old @pixels, @width, @height, card, frost.softness, site)
+        if frost.saturation == 100 or (old self).is_gray() or channel == 3 {
+          @pixel(x, y)[channel] == layers.layered(card, frost.tint, shadows, site, under, blurred)
+        }
+      }
+    }
+  } by {
+    sites.locate_pixel(x, y, @width, @height)
+    picture_is_gray(old self)
+    panel.when_saturation_is_idle((old self).picture(0), card, frost, Site { x, y, channel })
   }
 
   // A premultiplied image stays so.

@@ -633,3 +633,28 @@ pub proof fn stays_premultiplied(picture: Picture, site: Site) {
   (colors, alphas) = (picture.row(site.y, site.channel), picture.row(site.y, 3))
   hills.blur_keeps_order(colors, alphas, softness, site.x - layout.left)
 }
+
+// Whether a channel is everywhere the same as red.
+pub spec fn Picture.matches_red(self, channel: Int) -> Bool {
+  every x in @layout.left..@layout.left + @layout.width {
+    every y in 0..@layout.height {
+      @byte(Site { x, y, channel }) == @byte(Site { x, y, channel: 0 })
+    }
+  }
+}
+
+pub proof fn still_matches_red(picture: Picture, site: Site) {
+  spec layout = picture.layout
+
+  require picture.matches_red(site.channel)
+
+  claim picture.blurred(site) == picture.blurred(Site { ..site, channel: 0 })
+
+  prove every x in layout.left..layout.left + layout.width {
+    picture.half_blurred(x, site.y, site.channel) == picture.half_blurred(x, site.y, 0)
+  } by {
+    prove picture.column(x, site.channel) == picture.column(x, 0)
+  }
+
+  prove picture.row(site.y, site.channel) == picture.row(site.y, 0)
+}

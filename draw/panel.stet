@@ -141,6 +141,60 @@ pub proof fn frost_stays_premultiplied(
   paint.mix_keeps_order(color, ink, alpha, 255, weight)
 }
 
+// `whole` is the whole image.
+pub proof fn when_saturation_is_idle(whole: Picture, card: Card, frost: Frost, site: Site) {
+  spec pixels = whole.pixels
+  spec width = whole.layout.width
+  spec height = whole.layout.height
+  spec is_gray = whole.matches_red(1) and whole.matches_red(2)
+
+  require pixels.size == 4 * width * height, whole.layout.stride == 4 * width, 0 <= site.channel < 4
+
+  claim if frost.saturation == 100 or site.channel == 3 or is_gray {
+    saturated_beneath(pixels, width, height, card, frost, site)
+      == blurred_beneath(pixels, width, height, card, frost.softness, site)
+  }
+
+  if is_gray {
+    channel_matches_red(whole, card, frost.softness, Site { ..site, channel: 1 })
+    channel_matches_red(whole, card, frost.softness, Site { ..site, channel: 2 })
+  }
+
+  blurred = pixel_beneath(pixels, width, height, card, frost.softness, site)
+  saturating.when_unchanged(blurred, frost.saturation, site.channel)
+}
+
+proof fn channel_matches_red(whole: Picture, card: Card, softness: u8, site: Site) {
+  spec pixels = whole.pixels
+  spec width = whole.layout.width
+  spec height = whole.layout.height
+
+  require pixels.size == 4 * width * height, whole.layout.stride == 4 * width
+  require 0 <= site.channel < 3, whole.matches_red(site.channel)
+
+  claim blurred_beneath(pixels, width, height, card, softness, site)
+    == blurred_beneath(pixels, width, height, card, softness, Site { ..site, channel: 0 })
+
+  columns = card.columns().inside(Span { start: 0, end: width })
+  rows = card.rows().inside(Span { start: 0, end: height })
+  stride = 4 * width
+  if columns.size() > 0 and rows.size() > 0 {
+    band = pixels[rows.start * stride..rows.end * stride]
+    picture = beneath(band, stride, columns, rows, softness)
+    prove every x in columns.start..columns.end {
+      every y in 0..rows.size() {
+        picture.byte(Site { x, y, channel: site.channel })
+          == picture.byte(Site { x, y, channel: 0 })
+      }
+    } by {
+      own = Site { x, y: rows.start + y, channel: site.channel }
+      prove whole.byte(own) == whole.byte(Site { ..own, channel: 0 })
+    }
+
+    plane.still_matches_red(picture, Site { ..site, y: site.y - rows.start })
+  }
+}
+
 pub fn draw(edit pixels: [u8], width: Size, height: Size, card: Card, edge: Edge, frost: Frost) {
   require pixels.size == 4 * width * height
   claim never panics
