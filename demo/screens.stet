@@ -30,7 +30,7 @@ pub fn render(number: Size) -> Image {
   var image = wallpaper(edit rng)
 
   sidebar = Card { x: 40, y: 40, width: 320, height: 1000, corner_radius: 28 }
-  glass(edit image, sidebar, Frost { softness: 80, tint: Color { ..navy, alpha: 150 } }, 24)
+  glass(edit image, sidebar, vivid(80, Color { ..navy, alpha: 150 }), 24)
   for i in 0..12 {
     fill(edit image, pill(76, 88 + 64 * i, 28, 28), bright(edit rng))
     fill(edit image, pill(124, 96 + 64 * i, rng.between(90, 190), 12), Color {
@@ -52,7 +52,7 @@ pub fn render(number: Size) -> Image {
       }
 
       tint = Color { ..white, alpha: if rng.chance(0.2) { 255 } else { u8(rng.between(70, 150)) } }
-      glass(edit image, card, Frost { softness: u8(rng.between(12, 60)), tint }, 14)
+      glass(edit image, card, vivid(u8(rng.between(12, 60)), tint), 14)
       contents(edit image, card, edit rng)
     }
   }
@@ -61,7 +61,7 @@ pub fn render(number: Size) -> Image {
     image.blur(12)
     dialog = Card { x: 560, y: 310, width: 800, height: 460, corner_radius: 36 }
     dimming = Shadow { softness: 0, color: Color { ..navy, alpha: 90 }, spread: 32767 }
-    frost = Frost { softness: 120, tint: Color { ..white, alpha: 170 } }
+    frost = vivid(120, Color { ..white, alpha: 170 })
     image.draw_card(dialog, frost, [dimming, drop_shadow(40), hairline])
     contents(edit image, dialog, edit rng)
   }
@@ -85,6 +85,9 @@ fn discs(edit image: Image, count: Size, largest: Size, alpha: u8, edit rng: Rng
     fill(edit image, disc, Color { ..bright(edit rng), alpha })
   }
 }
+
+// The saturation makes up for the color that the blur and the tint wash out.
+fn vivid(softness: u8, tint: Color) -> Frost { Frost { softness, tint, saturation: 180 } }
 
 // A frosted card with a bright hairline, which floats `lift` pixels above what's behind it.
 fn glass(edit image: Image, card: Card, frost: Frost, lift: u8) {
