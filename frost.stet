@@ -199,7 +199,6 @@ pub fn Image.frost_panel(edit self, card: Card, frost: Frost) {
       }
     }
   } by {
-    sites.locate_pixel(x, y, @width, @height)
     picture_is_gray(old self)
     panel.when_saturation_is_idle((old self).picture(0), card, frost, Site { x, y, channel })
   }
@@ -390,7 +389,6 @@ pub fn Image.draw_card(edit self, card: Card, frost: Frost, shadows: [Shadow]) {
       }
     }
   } by {
-    sites.locate_pixel(x, y, @width, @height)
     picture_is_gray(old self)
     panel.when_saturation_is_idle((old self).picture(0), card, frost, Site { x, y, channel })
   }

@@ -10,7 +10,7 @@ import ./bands
 import ./card { Card, Span }
 import ./masks { Edge, Mask }
 import ./paint { Color, Tint, mixed }
-import ./saturation as saturating { Saturation, Saturator, saturated }
+import ./saturation { Saturation, Saturator, saturated }
 
 pub data Frost { softness: u8, tint: Color, saturation: Saturation = 100 }
 
@@ -133,9 +133,6 @@ pub proof fn frost_stays_premultiplied(
     plane.stays_premultiplied(picture, site)
   }
 
-  blurred = pixel_beneath(pixels, width, height, card, frost.softness, site)
-  saturating.stays_premultiplied(blurred, frost.saturation, site.channel)
-
   // The tint, and then the coverage, mix the color and the alpha by the same weight.
   (ink, weight) = (frost.tint.channel(site.channel), frost.tint.alpha)
   paint.mix_keeps_order(color, ink, alpha, 255, weight)
@@ -155,13 +152,11 @@ pub proof fn when_saturation_is_idle(whole: Picture, card: Card, frost: Frost, s
       == blurred_beneath(pixels, width, height, card, frost.softness, site)
   }
 
+  // The blur keeps a gray picture gray, so each channel is its pixel's gray already.
   if is_gray {
     channel_matches_red(whole, card, frost.softness, Site { ..site, channel: 1 })
     channel_matches_red(whole, card, frost.softness, Site { ..site, channel: 2 })
   }
-
-  blurred = pixel_beneath(pixels, width, height, card, frost.softness, site)
-  saturating.when_unchanged(blurred, frost.saturation, site.channel)
 }
 
 proof fn channel_matches_red(whole: Picture, card: Card, softness: u8, site: Site) {
@@ -251,12 +246,11 @@ fn draw_band(
         under
       }
   } by {
-    site = site_of(j, stride, 0)
-    plane.sharp_is_unchanged(picture, site)
-    saturating.when_unchanged(picture.blurred_pixel(site.x, site.y), frost.saturation, site.channel)
+    plane.sharp_is_unchanged(picture, site_of(j, stride, 0))
   }
 
-  // An opaque tint hides the blur and the saturation.
+  // An opaque tint hides the blur and the saturation. Only the blur's loop saturates, so it's also
+  // run with a softness of 0.
   if (frost.softness == 0 and frost.saturation == 100) or frost.tint.alpha == 255 {
     paint_band(edit band, stride, columns, rows, card, edge, frost.tint)
     return

@@ -13,15 +13,15 @@ pub spec fn saturated(pixel: Pixel, saturation: Saturation, channel: Int) -> u8 
   opaque
 
   if not 0 <= channel < 3 { return pixel.alpha }
-  u8(
-    moved(pixel.byte(channel), gray_of(pixel.red, pixel.green, pixel.blue), pixel.alpha, saturation)
-  )
+  gray = gray_of(pixel.red, pixel.green, pixel.blue)
+  u8(moved(pixel.byte(channel), gray, pixel.alpha, saturation))
 }
 
 spec fn gray_of(red: Int, green: Int, blue: Int) -> Int {
   (54 * red + 183 * green + 19 * blue + 128) / 256
 }
 
+// A channel stops at its alpha, or where it is if it's already brighter than that.
 spec fn moved(value: Int, gray: Int, alpha: Int, saturation: Int) -> Int {
   opaque
 
@@ -30,18 +30,6 @@ spec fn moved(value: Int, gray: Int, alpha: Int, saturation: Int) -> Int {
 
   wanted = gray + ((value - gray) * saturation + 50).floor_div(100)
   min(max(wanted, 0), max(alpha, value))
-}
-
-pub proof fn when_unchanged(pixel: Pixel, saturation: Saturation, channel: Int) {
-  claim if saturation == 100 or channel == 3 or pixel.red == pixel.green == pixel.blue {
-    saturated(pixel, saturation, channel) == pixel.byte(channel)
-  }
-}
-
-pub proof fn stays_premultiplied(pixel: Pixel, saturation: Saturation, channel: Int) {
-  claim if pixel.byte(channel) <= pixel.alpha {
-    saturated(pixel, saturation, channel) <= saturated(pixel, saturation, 3)
-  }
 }
 
 // This is added to a channel's distance from the gray, to keep it positive. As a multiple of 100,
@@ -95,8 +83,6 @@ pub inline fn Saturator.apply(self, pixels: Unpacked) -> Unpacked {
     prove lane_of(pixels, k / 4 * 4 + 1) == pixels[half][first + 1]
     prove lane_of(pixels, k / 4 * 4 + 2) == pixels[half][first + 2]
     prove lane_of(pixels, k / 4 * 4 + 3) == pixels[half][first + 3]
-    unfold lane_of(result, k)
-    unfold saturated(pixel_of(pixels, k), @saturation, k % 4)
   }
 
   var out = vectors.filled(0)
@@ -110,6 +96,7 @@ pub inline fn Saturator.apply(self, pixels: Unpacked) -> Unpacked {
   out
 }
 
+// Whether eight pixels have been saturated, as far as their lanes held bytes.
 spec fn is_saturated(before: Half, after: Half, saturation: Saturation) -> Bool {
   every k in 0..32 {
     first = k / 4 * 4
@@ -151,8 +138,7 @@ inline fn grays_of(pixels: Half) -> Half {
   grays
 }
 
-// A channel stops at its alpha, or where it is if it's already brighter than that. The claim shows
-// that nothing wraps.
+// Saturates one channel. The claim shows that nothing wraps.
 inline fn Saturator.apply_to_lane(self, k: Int, value: u16, gray: u16, alpha: u16) -> u16 {
   spec percent = lane_saturation(@saturation, k)
 
@@ -178,5 +164,5 @@ inline fn fraction(fiftieths: Int) -> u16 {
 
 proof fn fraction_is_exact(distance: Int, fiftieths: Int) {
   require 0 <= distance <= lift + 255, 0 <= fiftieths < 50
-  claim distance * fraction(fiftieths) / 65_536 == distance * fiftieths / 50 by { cases fiftieths }
+  claim distance * fraction(fiftieths) / 65_536 == distance * fiftieths / 50
 }
