@@ -37,5 +37,3 @@
 - Small softnesses are only a coarse Gaussian, and stay so.
 - Frost whose saturation is 100, or left out, pays no time for it. Any other saturation adds only a
   modest part to a blurred panel's time.
-- If a channel is already brighter than its alpha, saturation doesn't make it brighter still, and
-  doesn't pull it down to the alpha.

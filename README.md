@@ -14,7 +14,7 @@ fn main() {
 
   milk = Color { red: 255, green: 255, blue: 255, alpha: 100 }
   ink = Color { red: 0, green: 0, blue: 0, alpha: 120 }
-  screen.draw_card(card, Frost { softness: 40, tint: milk }, [
+  screen.draw_card(card, Frost { softness: 40, tint: milk, saturation: 180 }, [
     Shadow { softness: 32, color: ink, offset_y: 12 },
     Shadow { softness: 4, color: ink, offset_y: 2 },
   ])
@@ -22,6 +22,9 @@ fn main() {
   Console.print("{screen.pixel(400, 300)[0]} in the card, {screen.pixel(400, 455)[0]} below it")
 }
 ```
+
+Frost's `saturation` makes up for the color that a blur and a milky tint wash out. It's a percentage,
+and 100 if it's left out. At 0 the glass shows gray, as for a window that has lost the focus.
 
 A shadow may also have a `spread`, and be `inset`. This is a text field with a focus ring around it,
 and an inner border:
@@ -39,7 +42,7 @@ screen.draw_card(field, paper, [ring, border])
 | `Image { width, height, pixels }` | Takes your own `List<u8>`: premultiplied RGBA, row by row from the top. Read `pixels` to get the result. |
 | `Image.filled(width, height, color)` | Makes an image of one color. |
 | `image.draw_card(card, frost, shadows)` | Draws a frosted card with any number of shadows, outer and inset in any order. Of each kind, the last is on top. With none, it's the same as `frost_panel`. |
-| `image.frost_panel(card, frost)` | Blurs and tints what's beneath the card. With a softness of 0, it just paints the card. |
+| `image.frost_panel(card, frost)` | Blurs, saturates and tints what's beneath the card. With a softness of 0 and a saturation of 100, it just paints the card. |
 | `image.cast_shadow(card, shadow)` | Draws one shadow: an outer one except where the card itself is, or an inset one only there. |
 | `image.blur(softness)` | Blurs the whole image. |
 | `image.pixel(x, y)` | Returns a pixel's four bytes. |
@@ -82,6 +85,10 @@ An inset shadow takes about as long as an outer one of the same softness, or les
 a window of 1600 x 900 takes about 40 microseconds. A spread that dims the whole screen, with no
 edge in sight, takes about a quarter longer than painting it, however far beyond the screen it goes.
 
+A saturation other than 100 adds about a third to a blurred panel's time on one core, and about a fifth
+on four. With a softness of 0 it takes the time and memory of a blurred panel too, which is 8 to 15 times
+as long as painting the card: about 1 ms for a window of 1600 x 900. Under an opaque tint it's free.
+
 A very thin image costs far more for each pixel. Blurring one of 1 x 2,000,000, or 2,000,000 x 1, takes
 up to 200 MB. A shadow can need about 2 bytes for each pixel within its reach of the image, if its
 corner is as large as that. On those two images, the softest shadow of a huge circle takes up to 3.4 GB.
@@ -98,6 +105,13 @@ corner is as large as that. On those two images, the softest shadow of a huge ci
 - **Borders** are mirrors, which repeat the edge pixel: `c b a | a b c`. For a panel, they're the
   sides of its rectangle, as far as that's in the image. A silhouette has no borders, so a shadow
   looks the same wherever the screen's edge cuts it.
+- **Saturation** is a whole percentage from 0 to 400. It changes each blurred pixel just before the tint
+  is laid on, at every softness, including 0. The colors of the tint and the shadows aren't saturated.
+  - The pixel's *gray* is (54 x red + 183 x green + 19 x blue) / 256.
+  - Each of red, green and blue becomes gray + (channel - gray) x saturation / 100. Alpha isn't changed.
+  - The gray is rounded first, and then each channel. Both go to the nearest, and a half goes up.
+  - A channel stops at the ends of its range. Since pixels are premultiplied, those are 0 and the
+    pixel's alpha. If a channel was already brighter than its alpha, its own value is the top.
 - **Corners** are smoothed. A pixel's coverage falls evenly from full to none as its center goes
   from half a pixel inside the arc to half a pixel outside. `frost_panel` mixes frost in by that
   coverage.
@@ -131,6 +145,7 @@ corner is as large as that. On those two images, the softest shadow of a huge ci
 - draw/masks.stet gets the corners' coverage from one table of distances, up to a radius of 128.
 - draw/panel.stet and draw/shadow.stet draw in tiles of 16 x 16. They skip the blur under an opaque
   tint, and the fringe or middle of a shadow that's too faint to change a pixel.
+- draw/saturation.stet saturates 16 pixels at a time in 16-bit lanes, as they leave the blur.
 - draw/layers.stet draws a card's glass and then its shadows in place, each with a hard edge.
   draw/rim.stet keeps a second color for the few partly covered pixels, and mixes those at the end.
 
@@ -138,10 +153,13 @@ Much of the source is proofs. `stet doc FILE --code` prints a file without them.
 
 ## What's proved, and what's tested
 
-Proved, for every image, card, color, softness and list of shadows, of both kinds and any spread. These
-claims are on the calls themselves, in frost.stet:
+Proved, for every image, card, color, softness, saturation and list of shadows, of both kinds and any
+spread. These claims are on the calls themselves, in frost.stet:
 - Every pixel of a blur, a frosted panel, a shadow and a card with its shadows matches a plain version
-  that adds up each window afresh, with no limit on a sum.
+  that adds up each window afresh, with no limit on a sum. It saturates by the rule above, in exact
+  arithmetic.
+- A gray picture looks the same at every saturation: frosting it gives what the plain version does with
+  no saturation step. So does a saturation of 100 on any picture, and no saturation changes an alpha.
 - With `draw_card`, no background shows between an opaque card and an outer shadow that's opaque there.
   Such a pixel is opaque, and the same whatever the image held.
 - Wherever the card covers a pixel fully or not at all, `draw_card` gives just what `frost_panel` and
@@ -165,6 +183,7 @@ The shortcuts that those rest on are proved too:
 | Each running sum is its window's sum plus a fixed bias for rounding, so none wraps | `Slider.is_in_step` in blur/slider.stet |
 | The multiply and shift give the mean, rounded to the nearest | `means_are_exact` in blur/boxes.stet |
 | A mix of two bytes is their weighted mean, rounded to the nearest | `mix_lane` in draw/paint.stet |
+| The 16-bit multiplies that saturate a channel give the exact answer | `Saturator.apply_to_lane` in draw/saturation.stet |
 | The columns that are drawn without a mask, or that a shadow skips, are fully covered | `Card.solid_columns` in draw/card.stet |
 | A tile's mask is the card's coverage, whether it comes from the table or from two pixels | `fill` in draw/masks.stet |
 | Coverage never falls toward a card's middle | `coverage_grows_inward` in draw/card.stet |
@@ -175,10 +194,10 @@ The shortcuts that those rest on are proved too:
 
 Where the proofs stop:
 - Their plain version is a definition, which could itself be wrong. It's `Line.at` in blur/lines.stet,
-  `Picture.blurred` in blur/plane.stet, `Shape.plain_coverage` in draw/card.stet, `frosted` in
-  draw/panel.stet, `shaded` in draw/shadow.stet and `layered` in draw/layers.stet. It shares with the
-  real code the few lines that limit a corner's radius, work out a shadow's shape and clip a card to
-  the image.
+  `Picture.blurred` in blur/plane.stet, `Shape.plain_coverage` in draw/card.stet, `saturated` in
+  draw/saturation.stet, `saturated_beneath` and `frosted` in draw/panel.stet, `shaded` in
+  draw/shadow.stet and `layered` in draw/layers.stet. It shares with the real code the few lines that
+  limit a corner's radius, work out a shadow's shape and clip a card to the image.
 - They're about the source, and not the vector instructions or threads that it's compiled to.
 - They say nothing about time, or about running out of memory.
 
@@ -186,16 +205,17 @@ Only tested:
 - That the results follow "The exact rules" above. tests/plain.stet is a second plain version, written
   from those, which shares only its records with the package. Every pixel is compared with it on
   generated images and cards, and in optimized builds at every softness and on whole screens, with
-  AVX-512 allowed and without. For spread and inset shadows, that's at every fifth softness. Those
-  builds also blur every flat value across several strips, bands and slabs.
+  AVX-512 allowed and without. For spread and inset shadows, that's at every fifth softness. Frost is
+  compared at every saturation too. Those builds also blur every flat value across several strips, bands
+  and slabs.
 - A blurred edge is within 2% of white of a Gaussian's, at every softness from 7 up. Narrower boxes
   are coarser: measured by hand, a softness of 1 is off by 23%, and those from 2 to 6 by up to about 5%.
 - `draw_card` with no shadows is the same as `frost_panel`, and with an empty card it draws nothing,
   whatever the spread.
-- Clear frost leaves a flat color unchanged.
+- Clear frost with a saturation of 100 leaves a flat color unchanged.
 - The demo's 36 screens take under 10 s on one core, and the three that it saves are the same on many.
 - The benchmark's screens have the same checksum as they did before tuning.
 
 Checked at run time, with a panic: an image has 4 * width * height bytes, a card's numbers and a
-shadow's offsets fit in signed 32 bits, its spread fits in signed 16, no size or radius is negative, and
-`pixel` is given a place in the image.
+shadow's offsets fit in signed 32 bits, its spread fits in signed 16, a saturation is from 0 to 400, no
+size or radius is negative, and `pixel` is given a place in the image.
