@@ -111,6 +111,8 @@ fn Outline.coverage(self, x: Int, y: Int) -> u8 {
 fn half_up(a: Int, b: Int) -> Int { (2 * a + b).floor_div(2 * b) }
 
 pub fn saturated(pixel: [u8], saturation: Int) -> List<u8> {
+  require pixel.size == 4
+
   gray = half_up(54 * Int(pixel[0]) + 183 * Int(pixel[1]) + 19 * Int(pixel[2]), 256)
   var out = copy pixel
   for edit channel in out[..3] {
