@@ -461,6 +461,13 @@ simd fn blur_band<F: Finish>(
       wanted_soon += layout.stride
       blurred = sums.slide(edit history, reader.next())
       proof band_has_rows(rows, strips, top, x + i)
+
+      // Without this step, the proof takes several times as long.
+      prove every k in 0..lanes {
+        spot.y + k / 4 >= layout.height
+          or pixel_of(blurred, k) == rows.picture.blurred_pixel(spot.x + i, spot.y + k / 4)
+      }
+
       vectors.store(edit tile[i], 0, slider.pack(finish.recolor(blurred)))
     }
 
