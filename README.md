@@ -156,12 +156,12 @@ Much of the source is proofs. `stet doc FILE --code` prints a file without them.
 Proved, for every image, card, color, softness, saturation and list of shadows, of both kinds and any
 spread. These claims are on the calls themselves, in frost.stet:
 - Every pixel of a blur, a frosted panel, a shadow and a card with its shadows matches a plain version
-  that adds up each window afresh, with no limit on a sum. It saturates by the rule above, in exact
-  arithmetic.
-- A gray picture looks the same at every saturation: frosting it gives what the plain version does with
-  no saturation step. So does a saturation of 100 on any picture, and no saturation changes an alpha.
-- With `draw_card`, no background shows between an opaque card and an outer shadow that's opaque there.
-  Such a pixel is opaque, and the same whatever the image held.
+  that adds up each window afresh, in arithmetic that can't overflow.
+- An image that's gray all over looks the same at every saturation.
+- On any image, a saturation of 100 leaves the blurred colors as they are, and alpha is the same at
+  every saturation.
+- With `draw_card` and an opaque tint, no background shows between the card and an outer shadow,
+  wherever that shadow is opaque. Such a pixel is opaque, and the same whatever the image held.
 - Wherever the card covers a pixel fully or not at all, `draw_card` gives just what `frost_panel` and
   then each `cast_shadow` give.
 - `blur` leaves an image of one flat color unchanged, right up to the borders.
@@ -174,7 +174,7 @@ spread. These claims are on the calls themselves, in frost.stet:
   shadows alone would make it.
 - `blur`, `frost_panel`, `cast_shadow` and `draw_card` always end, and never panic.
 - `Image.filled` gives every pixel its color, premultiplied.
-- Each effect keeps a premultiplied image so: no channel gets brighter than its pixel's alpha.
+- A premultiplied image stays premultiplied: no channel gets brighter than its pixel's alpha.
 
 The shortcuts that those rest on are proved too:
 
@@ -187,17 +187,18 @@ The shortcuts that those rest on are proved too:
 | The columns that are drawn without a mask, or that a shadow skips, are fully covered | `Card.solid_columns` in draw/card.stet |
 | A tile's mask is the card's coverage, whether it comes from the table or from two pixels | `fill` in draw/masks.stet |
 | Coverage never falls toward a card's middle | `coverage_grows_inward` in draw/card.stet |
-| Nor does a blurred shape, so an outer shadow's faint fringe and an inset one's middle can be skipped | `strength_grows_inward` in draw/strength.stet |
+| A blurred shape never fades toward its middle, so an outer shadow's faint fringe and an inset one's middle can be skipped | `strength_grows_inward` in draw/strength.stet |
 | A shape's sides move by the spread, and its round corners keep their centers | `Card.grown` in draw/card.stet |
 | A shape that covers all that its blur reads has full strength | `strength_is_full` in draw/strength.stet |
 | The rest of a shadow repeats its top left corner | `strength_repeats` in draw/strength.stet |
 
 Where the proofs stop:
-- Their plain version is a definition, which could itself be wrong. It's `Line.at` in blur/lines.stet,
-  `Picture.blurred` in blur/plane.stet, `Shape.plain_coverage` in draw/card.stet, `saturated` in
-  draw/saturation.stet, `saturated_beneath` and `frosted` in draw/panel.stet, `shaded` in
-  draw/shadow.stet and `layered` in draw/layers.stet. It shares with the real code the few lines that
-  limit a corner's radius, work out a shadow's shape and clip a card to the image.
+- Their plain version is a definition, which could itself be wrong. That it follows "The exact rules",
+  including the one for saturation, is only tested. It shares with the real code the few lines that
+  limit a corner's radius, work out a shadow's shape and clip a card to the image. To read it, start from
+  `Line.at` in blur/lines.stet, `Picture.blurred` in blur/plane.stet, `Shape.plain_coverage` in
+  draw/card.stet, `saturated` in draw/saturation.stet, `saturated_beneath` and `frosted` in
+  draw/panel.stet, `shaded` in draw/shadow.stet and `layered` in draw/layers.stet.
 - They're about the source, and not the vector instructions or threads that it's compiled to.
 - They say nothing about time, or about running out of memory.
 
