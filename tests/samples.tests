@@ -34,6 +34,23 @@ pub fn alone(take image: Image, card: Card, shadow: Shadow) -> Image {
   image
 }
 
+// Draws a shadow on 100 x 100 white pixels. The test runs once with it cast alone, and once with it
+// drawn in one call with its card in white.
+pub fn each_way(card: Card, shadow: Shadow) -> Image {
+  image = Image.filled(100, 100, white)
+  if each(true, false) { return alone(image, card, shadow) }
+  together(image, card, white_paint, [shadow])
+}
+
+// Returns the levels of some pixels, which have to be gray and opaque.
+pub fn grays(image: Image, places: [(Size, Size)]) -> List<u8> {
+  places.map(((x, y)) => {
+    level = image.pixel(x, y)[0]
+    expect image.pixel(x, y) == [level, level, level, 255]
+    level
+  })
+}
+
 // Checks both of the calls that take a shadow.
 pub fn expect_plain_shadow(image: Image, card: Card, shadow: Shadow) {
   cast = alone(image, card, shadow)
