@@ -263,6 +263,17 @@ pub fn Image.cast_shadow(edit self, card: Card, shadow: Shadow) {
     sites.locate_pixel(x, y, @width, @height)
   }
 
+  // A shadow of no size changes no pixel, and no sharp one does where it's tucked behind the card.
+  claim every y in 0..@height {
+    every x in 0..@width {
+      if shadow.has_no_size() or shadow.is_tucked(card, x, y) {
+        @pixel(x, y) == (old self).pixel(x, y)
+      }
+    }
+  } by {
+    sites.locate_pixel(x, y, @width, @height)
+  }
+
   // Every pixel matches the plain version.
   claim every y in 0..@height {
     every x in 0..@width {
@@ -357,6 +368,18 @@ pub fn Image.draw_card(edit self, card: Card, frost: Frost, shadows: [Shadow]) {
     cards.covers_only_what_it_touches(card, x, y)
     layers.ground_ignores_insets(card, shadows, site, under)
     layers.when_shaded_in_turn(card, shadows.filter(shadow => not shadow.inset), site, under)
+  }
+
+  // A pixel is the same without the shadows that have no size, or are tucked behind the card there.
+  claim every y in 0..@height {
+    every x in 0..@width {
+      every channel in 0..4 {
+        (site, under) = (Site { x, y, channel }, (old self).pixel(x, y)[channel])
+        blurred = panel.saturated_beneath(old @pixels, @width, @height, card, frost, site)
+        rest = shadows.filter(shadow => not shadow.has_no_size() and not shadow.is_tucked(card, x, y))
+        @pixel(x, y)[channel] == layers.layered(card, frost.tint, rest, site, under, blurred)
+      }
+    }
   }
 
   // Where the card covers all of a pixel or none, the separate calls give the same.

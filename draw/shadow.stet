@@ -35,6 +35,19 @@ pub spec fn Shadow.reaches(self, card: Card, x: Int, y: Int) -> Bool {
     and card.y - reach <= y - @offset_y < card.y + card.height + reach
 }
 
+// Whether a shadow has no softness, offset or spread.
+pub spec fn Shadow.has_no_size(self) -> Bool {
+  @softness == 0 and @offset_x == 0 and @offset_y == 0 and @spread == 0
+}
+
+// A sharp shadow is *tucked* behind its card's edge at a pixel where it doesn't get past that edge,
+// outward or, if it's inset, inward. It draws nothing there.
+pub spec fn Shadow.is_tucked(self, card: Card, x: Int, y: Int) -> Bool {
+  covered = @shape(card).plain_coverage(x - @offset_x, y - @offset_y)
+  own = card.plain_coverage(x, y)
+  @softness == 0 and if @inset { covered >= own } else { covered <= own }
+}
+
 spec fn Shadow.strength(self, card: Card, x: Int, y: Int) -> u8 {
   blurred = strength_at(@shape(card), @softness, x - @offset_x, y - @offset_y)
   if @inset { 255 - blurred } else { blurred }

@@ -182,6 +182,11 @@ fn shadowed_by(image: Image, card: Card, shadow: Shadow, covered: fn(Int, Int) -
   var out = copy image.pixels
   for y in 0..image.height {
     for x, soft in blurred_middle(columns.map(column => column[y]), shadow.softness) {
+      if shadow.softness == 0 {
+        (its, cards) = (sharp.coverage(x, y), coverage(card, x, y))
+        if (shadow.inset and its >= cards) or (not shadow.inset and its <= cards) { continue }
+      }
+
       (strength, share) = if shadow.inset {
         (255 - soft, covered(x, y))
       } else {

@@ -1,7 +1,8 @@
 // Shadows with a softness of 0, where their shapes run along their cards' own edges.
 
-import frost { Image, Shadow }
-import ./samples { black, button, each_way, grays, white }
+import frost { Card, Color, Frost, Image, Shadow }
+import sim
+import ./samples { alone, black, button, each_way, expect_plain_shadow, grays, together, white }
 
 const hard = Shadow { softness: 0, color: black }
 const blank = Image.filled(100, 100, white)
@@ -30,4 +31,50 @@ test "the least spread or softness still shows along a corner" {
   )
 
   expect grays(each_way(button, shadow), [(35, 20)]) == [u8(gray)]
+}
+
+test "a shadow of no size changes no pixel, wherever it is in a card's list" (
+  any_card: Card,
+  color: Color,
+  inset: Bool,
+) {
+  set_time_limit(120s)
+  image = samples.noise(21, 18)
+  card = sim.one_of([any_card, samples.card_near(image)])
+  hidden = Shadow { softness: 0, color, inset }
+  expect alone(image, card, hidden) == image
+
+  frost = Frost { softness: 2, tint: Color { ..white, alpha: 64 } }
+  other = Shadow { softness: 3, color: Color { ..black, alpha: 99 }, inset: Sim.below(2) == 0 }
+  expect together(image, card, frost, [hidden]) == together(image, card, frost, [])
+  expect together(image, card, frost, [hidden, other, hidden])
+    == together(image, card, frost, [other])
+}
+
+// This doesn't use the plain version, so it would catch a mistake that the two share.
+test "a sharp shadow that's moved down leaves the far half of its card alone" (inset: Bool) {
+  set_time_limit(120s)
+  image = samples.noise(24, 24)
+  (width, half) = (Sim.below(25), Sim.below(13))
+  card = Card { x: 0, y: 12 - half, width, height: 2 * half, corner_radius: Sim.below(13) }
+  shadow = Shadow { ..hard, offset_y: Sim.below(4), inset }
+
+  // An inset shadow shows above the middle of its shape, and an outer one below its card's.
+  (start, end) = if inset { (96 * (12 + shadow.offset_y), 96 * 24) } else { (0, 96 * 12) }
+  expect alone(image, card, shadow).pixels[start..end] == image.pixels[start..end]
+  expect together(image, card, samples.white_paint, [shadow]).pixels[start..end]
+    == together(image, card, samples.white_paint, []).pixels[start..end]
+}
+
+test "a sharp shadow near its card's edge matches the plain version" (color: Color, inset: Bool) {
+  set_time_limit(120s)
+  image = samples.noise(36, 34)
+  expect_plain_shadow(image, samples.card_near(image), Shadow {
+    softness: 0,
+    color,
+    offset_x: Sim.below(5) - 2,
+    offset_y: Sim.below(5) - 2,
+    spread: Sim.below(5) - 2,
+    inset,
+  })
 }
