@@ -23,6 +23,7 @@
 11. A gray picture looks the same at every saturation.
 12. Every pixel of saturated frost matches a plain version of the rule for saturation, which comes
     after the blur and before the tint, at every softness.
+13. A shadow with no softness, offset or spread changes no pixel.
 
 ## Other rules
 - A corner radius beyond half of a card's shorter side counts as that half, rounded down.

@@ -125,6 +125,9 @@ corner is as large as that. On those two images, the softest shadow of a huge ci
   - It's smoothed as a card is, and it may be larger, or lie farther out, than a card can.
 - **A shadow's strength** at a pixel is its blurred shape, if it's outer. An inset one's is 255 less
   that, so it's full wherever the blur doesn't reach.
+- **A sharp shadow,** with a softness of 0, draws nothing where it's *tucked* behind the card's edge,
+  whether it's cast alone or drawn with its card. An outer one is tucked where its shape covers no more
+  of the pixel than the card does, and an inset one where its shape covers at least as much.
 - **A shadow cast alone** is cut off by the card itself, and not by its shape. An inset one's strength
   is multiplied by the card's coverage over 255, and an outer one's by the rest. That's rounded, and
   multiplied by the color's alpha over 255, to give the weight by which the color is mixed in.
@@ -172,6 +175,8 @@ spread. These claims are on the calls themselves, in frost.stet:
   pixel inside the corners' arcs.
 - An inset shadow changes no pixel outside its card. With `draw_card`, such a pixel is what the outer
   shadows alone would make it.
+- A shadow with no softness, offset or spread changes no pixel, and no sharp shadow changes one where
+  it's tucked. With `draw_card`, such a pixel is what it would be without that shadow.
 - `blur`, `frost_panel`, `cast_shadow` and `draw_card` always end, and never panic.
 - `Image.filled` gives every pixel its color, premultiplied.
 - A premultiplied image stays premultiplied: no channel gets brighter than its pixel's alpha.
@@ -198,7 +203,7 @@ Where the proofs stop:
   limit a corner's radius, work out a shadow's shape and clip a card to the image. To read it, start from
   `Line.at` in blur/lines.stet, `Picture.blurred` in blur/plane.stet, `Shape.plain_coverage` in
   draw/card.stet, `saturated` in draw/saturation.stet, `saturated_beneath` and `frosted` in
-  draw/panel.stet, `shaded` in draw/shadow.stet and `layered` in draw/layers.stet.
+  draw/panel.stet, `Shadow.is_tucked` and `shaded` in draw/shadow.stet and `layered` in draw/layers.stet.
 - They're about the source, and not the vector instructions or threads that it's compiled to.
 - They say nothing about time, or about running out of memory.
 

@@ -272,6 +272,7 @@ pub fn Image.cast_shadow(edit self, card: Card, shadow: Shadow) {
     }
   } by {
     sites.locate_pixel(x, y, @width, @height)
+    shading.when_tucked(shadow, card, x, y)
   }
 
   // Every pixel matches the plain version.
@@ -347,8 +348,11 @@ pub fn Image.draw_card(edit self, card: Card, frost: Frost, shadows: [Shadow]) {
   } by {
     if any shadow in shadows { not shadow.inset and shadow.weight(card, x, y) == 255 } {
       under = (old self).pixel(x, y)
-      layers.opaque_shadow_hides(card, shadows, Site { x, y, channel }, under[channel])
-      layers.opaque_shadow_hides(card, shadows, Site { x, y, channel: 3 }, under[3])
+      if card.plain_coverage(x, y) < 255 {
+        layers.opaque_shadow_hides(card, shadows, Site { x, y, channel }, under[channel])
+        layers.opaque_shadow_hides(card, shadows, Site { x, y, channel: 3 }, under[3])
+      }
+
       layers.glass_stays_opaque(card, shadows, Site { x, y, channel: 3 })
     }
   }
@@ -376,10 +380,17 @@ pub fn Image.draw_card(edit self, card: Card, frost: Frost, shadows: [Shadow]) {
       every channel in 0..4 {
         (site, under) = (Site { x, y, channel }, (old self).pixel(x, y)[channel])
         blurred = panel.saturated_beneath(old @pixels, @width, @height, card, frost, site)
-        rest = shadows.filter(shadow => not shadow.has_no_size() and not shadow.is_tucked(card, x, y))
+        rest =
+          shadows.filter(shadow => not shadow.has_no_size() and not shadow.is_tucked(card, x, y))
         @pixel(x, y)[channel] == layers.layered(card, frost.tint, rest, site, under, blurred)
       }
     }
+  } by {
+    (site, under) = (Site { x, y, channel }, (old self).pixel(x, y)[channel])
+    blurred = panel.saturated_beneath(old @pixels, @width, @height, card, frost, site)
+    tinted = paint.mixed(blurred, frost.tint.channel(channel), frost.tint.alpha)
+    layers.stack_ignores_tucked(card, shadows, false, site, under)
+    layers.stack_ignores_tucked(card, shadows, true, site, tinted)
   }
 
   // Where the card covers all of a pixel or none, the separate calls give the same.

@@ -229,6 +229,17 @@ internal fn Card.solid_columns(self, rows: Span) -> Span {
   Span { start: 0, end: 0 }
 }
 
+// Whether some columns and rows lie between the corners, where no pixel is covered only in part.
+internal fn Card.is_straight(self, columns: Span, rows: Span) -> Bool {
+  claim every y in rows.start..rows.end {
+    every x in columns.start..columns.end {
+      if result { @plain_coverage(x, y) == 0 or @plain_coverage(x, y) == 255 }
+    }
+  }
+
+  @straight_columns().holds(columns) or @straight_rows().holds(rows)
+}
+
 // Returns the columns where the left and the right arc cross one of the corners' rows.
 internal fn Card.rim_columns(self, y: Int) -> [Span; 2] {
   proved require @rows().has(y), not @straight_rows().has(y)

@@ -25,11 +25,11 @@ pub spec fn layered(
   mixed(ground, glass, card.plain_coverage(site.x, site.y))
 }
 
-// A byte with each shadow of one kind laid over it, as if the card's edge cut none of them off.
+// A byte with each shadow of one kind laid over it in full, unless it's tucked behind the card.
 pub spec fn stacked(card: Card, shadows: [Shadow], inset: Bool, site: Site, under: u8) -> u8 {
   top = shadows.last() else return under
   below = stacked(card, shadows[..shadows.size - 1], inset, site, under)
-  if top.inset != inset { return below }
+  if top.inset != inset or top.is_tucked(card, site.x, site.y) { return below }
   mixed(below, top.color.channel(site.channel), top.weight(card, site.x, site.y))
 }
 
@@ -113,10 +113,14 @@ pub proof fn opaque_shadow_hides(card: Card, shadows: [Shadow], site: Site, unde
     not shadow.inset and shadow.weight(card, site.x, site.y) == 255
   }
 
+  // An opaque shadow is only tucked where the card hides the ground.
+  require card.plain_coverage(site.x, site.y) < 255
+
   claim ground == stacked(card, shadows, false, site, 0)
   claim if site.channel == 3 { ground == 255 }
 
   top = shadows[shadows.size - 1]
+  shading.when_tucked(top, card, site.x, site.y)
   if top.inset or top.weight(card, site.x, site.y) < 255 {
     opaque_shadow_hides(card, shadows[..shadows.size - 1], site, under)
   }
@@ -147,6 +151,25 @@ pub proof fn ground_ignores_insets(card: Card, shadows: [Shadow], site: Site, un
 
   if shadows.size > 0 {
     ground_ignores_insets(card, shadows[..shadows.size - 1], site, under)
+  }
+}
+
+pub proof fn stack_ignores_tucked(
+  card: Card,
+  shadows: [Shadow],
+  inset: Bool,
+  site: Site,
+  under: u8,
+) {
+  spec rest = shadows.filter(
+    shadow => not shadow.has_no_size() and not shadow.is_tucked(card, site.x, site.y)
+  )
+
+  claim stacked(card, shadows, inset, site, under) == stacked(card, rest, inset, site, under)
+
+  if shadows.last() is some(top) {
+    shading.when_tucked(top, card, site.x, site.y)
+    stack_ignores_tucked(card, shadows[..shadows.size - 1], inset, site, under)
   }
 }
 

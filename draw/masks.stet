@@ -129,6 +129,17 @@ internal inline fn Edge.fill(self, edit mask: Mask, card: Card, columns: Span, r
   }
 
   fill(edit mask, card.shape(), columns, rows)
+  @count(edit mask)
+}
+
+// Changes each coverage to what the edge counts it as.
+internal inline fn Edge.count(self, edit mask: Mask) {
+  claim every i in 0..row_pixels {
+    every k in 0..32 {
+      if (old mask)[i][k] <= 255 { mask[i][k] == @counted(u8((old mask)[i][k])) }
+    }
+  }
+
   match self {
     :smooth => {}
     :covered => harden(edit mask, 1)

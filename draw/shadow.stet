@@ -43,6 +43,8 @@ pub spec fn Shadow.has_no_size(self) -> Bool {
 // A sharp shadow is *tucked* behind its card's edge at a pixel where it doesn't get past that edge,
 // outward or, if it's inset, inward. It draws nothing there.
 pub spec fn Shadow.is_tucked(self, card: Card, x: Int, y: Int) -> Bool {
+  opaque
+
   covered = @shape(card).plain_coverage(x - @offset_x, y - @offset_y)
   own = card.plain_coverage(x, y)
   @softness == 0 and if @inset { covered >= own } else { covered <= own }
@@ -68,6 +70,8 @@ fn Shadow.faint(self) -> u8 {
 // The plain version: what a shadow makes of a byte.
 pub spec fn shaded(shadow: Shadow, card: Card, edge: Edge, site: Site, under: u8) -> u8 {
   opaque
+
+  if shadow.is_tucked(card, site.x, site.y) { return under }
 
   (full, coverage) = (shadow.strength(card, site.x, site.y), card.plain_coverage(site.x, site.y))
   shown = if shadow.inset {
@@ -98,6 +102,18 @@ pub proof fn when_unshaded(shadow: Shadow, card: Card, edge: Edge, site: Site, u
       site.y - shadow.offset_y,
     )
   }
+}
+
+// A sharp shadow's strength is enough to tell where it's tucked, and one of no size always is.
+pub proof fn when_tucked(shadow: Shadow, card: Card, x: Int, y: Int) {
+  spec full = shadow.strength(card, x, y)
+  spec own = card.plain_coverage(x, y)
+
+  claim shadow.is_tucked(card, x, y)
+    == (shadow.softness == 0 and if shadow.inset { 255 - full >= own } else { full <= own })
+  claim if shadow.has_no_size() { shadow.is_tucked(card, x, y) }
+
+  strength.sharp_strength_is_coverage(shadow.shape(card), x - shadow.offset_x, y - shadow.offset_y)
 }
 
 pub proof fn shade_stays_premultiplied(
@@ -384,7 +400,8 @@ inline fn Caster.shade_tile(
   strengths = corner.bytes[folded - corner.columns.start..]
   order = lane_order(is_reversed: folded != x)
   alphas = vectors.first_pixels(tile.size(), @shadow.color.alpha)
-  shade = Shade { strengths, row_starts, order, ink, alphas, is_inset: @shadow.inset }
+  (is_inset, is_sharp) = (@shadow.inset, @shadow.softness == 0)
+  shade = Shade { strengths, row_starts, order, ink, alphas, is_inset, is_sharp }
 
   prove every i in 0..rows.size() {
     every k in 0..lanes {
@@ -397,7 +414,8 @@ inline fn Caster.shade_tile(
   shade.lay_tile(edit band, @stride, tile, rows, @card, @edge, proof_only(@shadow), edit mask)
 }
 
-// Cuts the shade off at the card's edge, if that may cross the tile.
+// Cuts the shade off at the card's edge, if that may cross the tile. Only a partly covered pixel
+// needs the rule for a tucked shadow, since any other is hidden or has no strength there.
 inline fn Shade.lay_tile(
   self,
   edit band: [u8],
@@ -412,7 +430,7 @@ inline fn Shade.lay_tile(
   proved require 0 < tile.size() <= row_pixels, 0 <= tile.start, 4 * tile.end <= stride
   proved require 0 < rows.size() <= row_pixels, band.size == rows.size() * stride
   proved require every i in 0..rows.size() { @has_row(i) }
-  proved require @is_inset == shadow.inset
+  proved require @is_inset == shadow.inset, @is_sharp == (shadow.softness == 0)
   proved require not @is_inset or (card.columns().holds(tile) and card.rows().holds(rows))
   proved require every half in 0..2 {
     every k in 0..32 { @ink[half][k] == shadow.color.channel((2 * k + half) % 4) }
@@ -436,6 +454,9 @@ inline fn Shade.lay_tile(
       } else {
         under
       }
+  } by {
+    site = site_of(j, stride, rows.start)
+    when_tucked(shadow, card, site.x, site.y)
   }
 
   proof sites.locate_all(rows.size(), stride)
@@ -446,7 +467,9 @@ inline fn Shade.lay_tile(
   }
 
   if is_cut {
-    edge.fill(edit mask, card, tile, rows)
+    masks.fill(edit mask, card.shape(), tile, rows)
+    if @is_sharp and not card.is_straight(tile, rows) { @hide_tucked(edit mask, rows.size()) }
+    edge.count(edit mask)
     vectors.change_rows(edit band, 4 * tile.start, stride, rows.size(), MaskedShade {
       shade: self,
       mask,
@@ -470,6 +493,7 @@ type Shade {
   ink: read Wide,
   alphas: read Half,
   is_inset: Bool,
+  is_sharp: Bool,
 }
 
 spec fn Shade.strength(self, i: RowNumber, k: Lane) -> u8 {
@@ -493,6 +517,31 @@ inline fn Shade.row_strengths(self, i: RowNumber) -> Half {
   }
 
   half
+}
+
+// Changes the card's coverage in the first `count` rows, so that it hides all of a sharp shadow
+// wherever that's tucked behind it. Such a shadow's strength is just its shape's coverage.
+inline fn Shade.hide_tucked(self, edit mask: Mask, count: Int) {
+  require 0 <= count <= row_pixels
+  proved require every i in 0..count { @has_row(i) }
+  claim every i in 0..count {
+    every k in 0..32 {
+      mask[i][k] == @untucked(@strength(i, 2 * k), (old mask)[i][k])
+    }
+  }
+
+  for i in 0..count {
+    strengths = @row_strengths(i)
+    for k in 0..32 { mask[i][k] = @untucked(strengths[k], mask[i][k]) }
+  }
+}
+
+inline fn Shade.untucked(self, strength: u16, coverage: u16) -> u16 {
+  if @is_inset {
+    if 255 - strength >= coverage { 0 } else { coverage }
+  } else {
+    if strength <= coverage { 255 } else { coverage }
+  }
 }
 
 spec fn Shade.shaded(self, k: Lane, under: u8, strength: u8) -> u8 {

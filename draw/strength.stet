@@ -208,6 +208,16 @@ internal proof fn strength_repeats(
   }
 }
 
+// With no softness, the strength is just the shape's coverage.
+internal proof fn sharp_strength_is_coverage(shape: Shape, x: Int, y: Int) {
+  claim strength_at(shape, 0, x, y) == shape.plain_coverage(x, y)
+
+  lines.sharp_is_unchanged(column(shape, x), y)
+  lines.sharp_is_unchanged(row(shape, 0, y), x)
+  read_column(shape, x, y)
+  read_row(shape, 0, x, y)
+}
+
 // The strength is full where the shape fully covers all that the blur reads.
 internal proof fn strength_is_full(shape: Shape, softness: u8, x: Int, y: Int) {
   spec reach = reach_of(softness)
