@@ -1,8 +1,8 @@
 import frost { Card, Color, Frost, Shadow }
 import sim
 import ./samples {
-  Side, alone, black, black_paint, button, expect_plain_shadow, screen, together, white,
-  white_paint,
+  Side, alone, black, black_paint, button, each_way, expect_plain_shadow, grays, screen, together,
+  white, white_paint,
 }
 
 const hard = Shadow { softness: 0, color: black }
@@ -20,6 +20,24 @@ test "a spread makes a focus ring" {
 
   square = together(screen(white), Card { ..button, corner_radius: 0 }, black_paint, [ring])
   expect square.pixel(17, 17) == [28, 120, 246, 255]
+}
+
+const thin_pill = Card { x: 15, y: 10, width: 1, height: 20, corner_radius: 999 }
+
+test "a pill that's 1 pixel wide has a round ring, unless its radius is 0" {
+  (corner_radius, expected) =
+    each((999, [255, 9, 79, 0, 0]), (1, [255, 9, 79, 0, 0]), (0, [0, 0, 0, 0, 0]))
+  image = each_way(Card { ..thin_pill, corner_radius }, Shadow { ..hard, spread: 4 })
+  expect grays(image, [(11, 6), (12, 7), (13, 6), (15, 6), (11, 20)]) == expected.map(n => u8(n))
+}
+
+test "so has a pill that's 1 pixel high" {
+  card = Card { ..thin_pill, x: 10, y: 15, width: 20, height: 1 }
+  expect grays(each_way(card, Shadow { ..hard, spread: 4 }), [(6, 11), (7, 12)]) == [255, 9]
+}
+
+test "a thin pill's soft shadow is round too" {
+  expect grays(each_way(thin_pill, Shadow { ..hard, softness: 4, spread: 4 }), [(11, 6)]) == [190]
 }
 
 test "a negative spread draws a shadow in" {
