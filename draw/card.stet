@@ -95,8 +95,9 @@ internal fn Card.grown(self, margin: Margin) -> Shape {
       and result.rows() == Span { start: @y - margin, end: @y + @height + margin }
   }
 
-  // A round corner keeps its center until it has shrunk away, and a square one stays square.
-  claim if remains and @radius() > 0 and @radius() + margin > 0 {
+  // A round corner keeps its center until it has shrunk away, however thin the card is. One that was
+  // given no radius stays square.
+  claim if remains and @corner_radius > 0 and @radius() + margin > 0 {
     result.straight_columns() == @straight_columns() and result.straight_rows() == @straight_rows()
   } else {
     result.radius == 0

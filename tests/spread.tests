@@ -1,4 +1,4 @@
-import frost { Card, Color, Frost, Shadow }
+import frost { Card, Color, Frost, Image, Shadow }
 import sim
 import ./samples {
   Side, alone, black, black_paint, button, each_way, expect_plain_shadow, grays, screen, together,
@@ -38,6 +38,17 @@ test "so has a pill that's 1 pixel high" {
 
 test "a thin pill's soft shadow is round too" {
   expect grays(each_way(thin_pill, Shadow { ..hard, softness: 4, spread: 4 }), [(11, 6)]) == [190]
+}
+
+// This doesn't use the plain version. From a radius of 3 up, an arc misses the very corner.
+test "a ring's corners are square just when its card was given no radius" {
+  (width, height) = (each(1, 2, 3, 9), each(1, 2, 3, 9))
+  card = Card { x: 6, y: 6, width, height, corner_radius: each(0, 1, 2, 999) }
+  spread = each(3, 6)
+  image = alone(Image.filled(21, 21, white), card, Shadow { ..hard, spread })
+  (left, top, right, bottom) = (6 - spread, 6 - spread, 5 + width + spread, 5 + height + spread)
+  expect grays(image, [(left, top), (right, top), (left, bottom), (right, bottom)])
+    == List.filled(4, if card.corner_radius == 0 { u8(0) } else { u8(255) })
 }
 
 test "a negative spread draws a shadow in" {
@@ -127,6 +138,21 @@ test "a shadow of either kind with a spread matches the plain version" (
     offset_x: Sim.below(31) - 15,
     offset_y: Sim.below(31) - 15,
     spread: Sim.below(41) - 20,
+    inset,
+  })
+}
+
+test "a thin card's shadows of either kind match the plain version" (color: Color, inset: Bool) {
+  set_time_limit(120s)
+  (thin, long) = (Sim.below(3) + 1, Sim.below(9) + 1)
+  (width, height) = sim.one_of([(thin, long), (long, thin)])
+  card = Card { x: 6, y: 6, width, height, corner_radius: sim.one_of([0, 1, 999]) }
+  expect_plain_shadow(samples.noise(21, 21), card, Shadow {
+    softness: u8(Sim.below(5)),
+    color,
+    offset_x: Sim.below(13) - 6,
+    offset_y: Sim.below(13) - 6,
+    spread: Sim.below(13) - 6,
     inset,
   })
 }
