@@ -119,7 +119,8 @@ corner is as large as that. On those two images, the softest shadow of a huge ci
   or inward if the shadow is `inset`, and then moved by the offsets. A spread runs from -32768 to 32767,
   and a negative one goes the other way. If they're left out, the spread is 0 and the shadow is *outer*.
   - Its radius starts as the card's, which is at most half of the shorter side. That grows or shrinks by
-    as much as each side moves, and stops at 0. A radius of 0 stays 0.
+    as much as each side moves, and stops at 0. It only stays 0 if the card was given a radius of 0, so a
+    pill that's 1 pixel thick has a round ring.
   - A shape that has shrunk to no width or no height covers nothing. A card with no width or no height
     draws nothing, whatever the spread.
   - It's smoothed as a card is, and it may be larger, or lie farther out, than a card can.

@@ -95,8 +95,8 @@ internal fn Card.grown(self, margin: Margin) -> Shape {
       and result.rows() == Span { start: @y - margin, end: @y + @height + margin }
   }
 
-  // A round corner keeps its center until it has shrunk away, however thin the card is. One that was
-  // given no radius stays square.
+  // A round corner keeps its center until it has shrunk away, however thin the card is. One that
+  // was given no radius stays square.
   claim if remains and @corner_radius > 0 and @radius() + margin > 0 {
     result.straight_columns() == @straight_columns() and result.straight_rows() == @straight_rows()
   } else {
@@ -110,7 +110,7 @@ internal fn Card.grown(self, margin: Margin) -> Shape {
     y: @y - margin,
     width: max(0, @width + 2 * margin),
     height: max(0, @height + 2 * margin),
-    radius: if @radius() == 0 { 0 } else { max(0, @radius() + margin) },
+    radius: if @corner_radius == 0 { 0 } else { max(0, @radius() + margin) },
   }
 }
 

@@ -80,7 +80,11 @@ fn shape(card: Card, shadow: Shadow) -> Outline {
     top: own.top - outward + shadow.offset_y,
     right: own.right + outward + shadow.offset_x,
     bottom: own.bottom + outward + shadow.offset_y,
-    radius: if card.corner_radius == 0 or own.radius + outward < 0 { 0 } else { own.radius + outward },
+    radius: if card.corner_radius == 0 or own.radius + outward < 0 {
+      0
+    } else {
+      own.radius + outward
+    },
   }
 }
 
