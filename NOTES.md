@@ -24,6 +24,7 @@
 12. Every pixel of saturated frost matches a plain version of the rule for saturation, which comes
     after the blur and before the tint, at every softness.
 13. A shadow with no softness, offset or spread changes no pixel.
+14. A program that adds the package can prove that casting a shadow or drawing a card never panics.
 
 ## Other rules
 - A corner radius beyond half of a card's shorter side counts as that half, rounded down.

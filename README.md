@@ -55,8 +55,9 @@ Draw a card and all of its shadows with one call of `draw_card`. The separate ca
 shadow along each rounded corner, and an inner border gets a fringe of the glass. If you do use them,
 frost first, or the shadow is blurred into the glass.
 
-Your program's first `stet prove` or release takes about two minutes on four cores, since it proves
-some of this package's claims again.
+Your own functions can claim `never panics` and `terminates` when they call `blur`, `frost_panel`,
+`cast_shadow` or `draw_card`. Your program's first `stet prove --thorough` or release takes about two
+minutes on four cores, since it proves some of this package's claims again.
 
 ## The demo
 
@@ -221,6 +222,9 @@ Only tested:
   whatever the spread.
 - Clear frost with a saturation of 100 leaves a flat color unchanged.
 - The demo's 36 screens take under 10 s on one core, and the three that it saves are the same on many.
+- A program that adds the package can prove that its calls that draw always end, and never panic.
+  `stet test` doesn't run slow/caller.sh, which checks that, so run it after a change to the code or to
+  Stet.
 - The benchmark's screens have the same checksum as they did before tuning.
 
 Checked at run time, with a panic: an image has 4 * width * height bytes, a card's numbers and a

@@ -394,10 +394,9 @@ inline fn Caster.shade_tile(
 
   claim @has_shaded(old band, band, band.size, rows.start, tile.start, tile.end)
 
-  corner = @silhouette.corner
   x = tile.start - @shadow.offset_x
   folded = @silhouette.across.folded(x, row_pixels)
-  strengths = corner.bytes[folded - corner.columns.start..]
+  strengths = @silhouette.runs_from(x)
   order = lane_order(is_reversed: folded != x)
   alphas = vectors.first_pixels(tile.size(), @shadow.color.alpha)
   (is_inset, is_sharp) = (@shadow.inset, @shadow.softness == 0)

@@ -522,6 +522,19 @@ internal proof fn find_run(silhouette: Silhouette, x: Int, y: Int, k: Int) {
   )
 }
 
+// Returns the corner's bytes from where the tile at a wanted column is, once it's folded.
+//
+// A program that adds the package proves again that this slice is in range, and only manages that
+// in a function as small as this. slow/caller.sh checks that it can.
+internal inline fn Silhouette.runs_from(self, x: Int) -> [u8] {
+  proved require @is_plain(), @columns.has(x)
+  claim result == @corner.bytes[@across.run_place(x, row_pixels) - @corner.columns.start..]
+
+  // The tile's first row is in the corner, so its start is too.
+  proof find_run(self, x, @rows.start, 0)
+  @corner.bytes[@across.folded(x, row_pixels) - @corner.columns.start..]
+}
+
 // Where a row starts in the corner's bytes, once it's folded.
 internal spec fn Silhouette.row_start(self, y: Int) -> Int {
   opaque
