@@ -34,7 +34,9 @@
 - A panel blurs only its own rectangle, and picks up no color from outside it.
 - An outer shadow isn't drawn where its card is, however large or small its shape.
 - An inset shadow costs about what an outer one of the same softness does.
-- A huge spread costs about as much as painting the screen, and no more for the part that's off it.
+- Dimming with a spread costs about as much as painting the screen if the shape's edges are all beyond
+  the blur's reach of it, with 15 pixels to spare on the right, or if its corners are square. Otherwise
+  it may cost up to about 30 times as much, or 2 to 4 ms for 1920 x 1080 on four cores, which is accepted.
 - The memory that a very thin image takes has no bound. README.md's warning is enough.
 - Small softnesses are only a coarse Gaussian, and stay so.
 - Frost whose saturation is 100, or left out, pays no time for it. Any other saturation adds only a

@@ -83,8 +83,23 @@ card up to about a tenth more time. On a small one it adds a few microseconds, w
 size. That's about a quarter for a pill with one shadow, and a half for a small disc with no blur.
 
 An inset shadow takes about as long as an outer one of the same softness, or less, so a hairline around
-a window of 1600 x 900 takes about 40 microseconds. A spread that dims the whole screen, with no
-edge in sight, takes about a quarter longer than painting it, however far beyond the screen it goes.
+a window of 1600 x 900 takes about 40 microseconds.
+
+Dimming the screen with a spread takes up to about a quarter longer than painting it, if the shadow's
+shape fully covers the screen and a margin around it. That margin is the blur's reach, and 15 pixels more
+on the right. On 1920 x 1080, a spread of 3000 or more is always enough for a card that's on the screen,
+with no offset. A card with a radius of 0 is cheap at any spread, at up to twice the time of painting.
+
+Otherwise the shape's round corner, which grows with the spread, is worked out pixel by pixel, even if
+its arc is just off the screen. That takes up to about 30 times as long as painting. These times are for
+four cores and 1920 x 1080, with a card at (1600, 900), 300 x 160 with a radius of 24:
+
+| Spread | Softness | The shape's edge | Time |
+|-|-|-|-|
+| 3000 | any | Beyond the margin | 0.1 ms, about the same as painting |
+| 1500 | 0 | In sight | 1.6 ms |
+| 1920 | 40 | Off the screen, but in the margin | 1.9 ms |
+| 2300 | 255 | Off the screen, but in the margin | 2.7 ms |
 
 A saturation other than 100 adds about a third to a blurred panel's time on one core, and about a fifth
 on four. With a softness of 0 it takes the time and memory of a blurred panel too, which is 8 to 15 times
@@ -146,7 +161,7 @@ corner is as large as that. On those two images, the softest shadow of a huge ci
 - blur/plane.stet runs that down a picture's strips, transposes them, and runs it along the rows, on
   all cores. A tall picture of over 8 MiB goes in slabs, so that it isn't copied whole.
 - draw/silhouette.stet blurs just one corner of a shape, since the rest of a shadow repeats it. If a
-  spread puts all of its edges out of sight, there's nothing to blur.
+  spread puts all of its edges beyond the blur's reach of the image, there's nothing to blur.
 - draw/masks.stet gets the corners' coverage from one table of distances, up to a radius of 128.
 - draw/panel.stet and draw/shadow.stet draw in tiles of 16 x 16. They skip the blur under an opaque
   tint, and the fringe or middle of a shadow that's too faint to change a pixel.

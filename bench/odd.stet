@@ -64,10 +64,18 @@ fn time_both_kinds(name: Str, card: Card, softness: u8, spread: Spread) {
   }
 }
 
-// These should take about as long as painting the screen does.
+// A spread of 3000 or more should take about as long as painting the screen does. Around a corner,
+// the others leave the shape's arc in sight or within the blur's reach, and take far longer.
 fn time_dimming(name: Str, x: Int, y: Int) {
   dialog = Card { x, y, width: 300, height: 160, corner_radius: 24 }
-  for (spread, softness) in [(3000, 0), (32767, 0), (32767, 255)] {
+  for (spread, softness) in [
+    (1500, 0),
+    (1920, 40),
+    (2300, 255),
+    (3000, 0),
+    (32767, 0),
+    (32767, 255),
+  ] {
     shadow = Shadow { softness: u8(softness), color, spread }
     time(
       "{name}, {spread}/{softness}",
