@@ -231,8 +231,13 @@ Only tested:
   AVX-512 allowed and without. For spread and inset shadows, that's at every fifth softness. Frost is
   compared at every saturation too. Those builds also blur every flat value across several strips, bands
   and slabs.
-- A blurred edge is within 2% of white of a Gaussian's, at every softness from 7 up. Narrower boxes
-  are coarser: measured by hand, a softness of 1 is off by 23%, and those from 2 to 6 by up to about 5%.
+- A blurred straight edge, away from any corner or other edge, is within 2% of white of a Gaussian's,
+  at every softness from 7 up. Narrower boxes are coarser: measured by hand, a softness of 1 is off by
+  23% there, and those from 2 to 6 by up to about 5%.
+- Where edges meet or are close, their errors add up. From a softness of 7 up, a shadow is within 3.5% of
+  white of a Gaussian's at its corners, if each side of its shape is at least three times the softness.
+  A smaller or thinner one is within 6%. Those two limits are tested on a sample of sizes, radii and
+  softnesses. In a wider search by hand, the worst were 3.4% and 5.6%, both at a softness of 8.
 - `draw_card` with no shadows is the same as `frost_panel`, and with an empty card it draws nothing,
   whatever the spread.
 - Clear frost with a saturation of 100 leaves a flat color unchanged.

@@ -126,6 +126,56 @@ test "any corner of a huge circle may cast its shadow across the image" {
   expect_plain(samples.noise(20, 20), card, Shadow { softness: 6, color: ink, offset_y: 2 })
 }
 
+// Returns how far a card's blurred shape gets from a true Gaussian's blur, as a percentage of
+// white.
+fn gaussian_error(width: Size, height: Size, corner_radius: Size, softness: u8) -> F64 {
+  reach = 2 * Int(softness)
+  bell = List.filled_by(2 * reach + 1, i => (-2.0 * (F64(i - reach) / F64(softness)).powi(2)).exp())
+  total = bell.sum()
+
+  // The image has the top left quarter of the shadow, and the card is clear of it.
+  shape = Card { x: reach, y: reach, width, height, corner_radius }
+  shadow = Shadow { softness, color: samples.white, offset_x: 5000 }
+  blank = Image.filled(reach + width / 2 + 1, reach + height / 2 + 1, samples.black)
+  image = samples.alone(blank, Card { ..shape, x: reach - 5000 }, shadow)
+
+  columns = List.filled_by(image.width + 2 * reach, x => {
+    List.filled_by(image.height + 2 * reach, y => F64(plain.coverage(shape, x - reach, y - reach)))
+  })
+
+  var worst = 0.0
+  for y in 0..image.height {
+    row = columns.map(column => weighted(column[y..], bell) / total)
+    for x in 0..image.width {
+      worst = max(worst, (weighted(row[x..], bell) / total - F64(image.pixel(x, y)[0])).abs())
+    }
+  }
+
+  100.0 * worst / 255.0
+}
+
+fn weighted(values: [F64], weights: [F64]) -> F64 {
+  var sum = 0.0
+  for i, weight in weights { sum += weight * values[i] }
+  sum
+}
+
+// A search by hand found the worst to be 3.4%, at a softness of 8 with a radius of 2.
+test "a corner's shadow is within 3.5% of white of a Gaussian's" {
+  set_time_limit(120s)
+  softness: u8 = each(7, 8, 9, 10, 12, 16, 25)
+  side = each(3, 8) * Int(softness)
+  expect gaussian_error(side, side, each(0, 2, softness, side), softness) < 3.5
+}
+
+// It found 5.6% here, at a softness of 8 on a pill of 11 x 9.
+test "a small card's shadow is within 6% of white of a Gaussian's" {
+  set_time_limit(120s)
+  softness: u8 = each(7, 8, 9, 10, 12, 16, 25)
+  (width, height) = (softness + each(0, 3, softness), each(1, softness, softness + 1))
+  expect gaussian_error(width, height, each(0, 999), softness) < 6.0
+}
+
 test "a card with no width or no height casts no shadow" {
   (width, height) = each((0, 9), (9, 0), (0, 0))
   var image = samples.noise(20, 20)
