@@ -1,9 +1,7 @@
 # Notes
 
 ## Open questions
-- Saturation stops a channel "at the end of its range". Is the top of that range the pixel's alpha?
-  It's taken to be, since stopping at 255 would break rule 7 on a translucent pixel. On an opaque
-  one they're the same.
+None.
 
 ## Rules that must always hold
 1. Every pixel matches a plain version that adds up each window afresh and rounds the same way.
