@@ -168,7 +168,6 @@ pub proof fn stack_ignores_tucked(
   claim stacked(card, shadows, inset, site, under) == stacked(card, rest, inset, site, under)
 
   if shadows.last() is some(top) {
-    shading.when_tucked(top, card, site.x, site.y)
     stack_ignores_tucked(card, shadows[..shadows.size - 1], inset, site, under)
   }
 }

@@ -212,10 +212,10 @@ internal proof fn strength_repeats(
 internal proof fn sharp_strength_is_coverage(shape: Shape, x: Int, y: Int) {
   claim strength_at(shape, 0, x, y) == shape.plain_coverage(x, y)
 
+  // Neither the blur down the column nor the one along the row changes it.
   lines.sharp_is_unchanged(column(shape, x), y)
-  lines.sharp_is_unchanged(row(shape, 0, y), x)
-  read_column(shape, x, y)
   read_row(shape, 0, x, y)
+  lines.sharp_is_unchanged(row(shape, 0, y), x)
 }
 
 // The strength is full where the shape fully covers all that the blur reads.
