@@ -535,6 +535,7 @@ inline fn Shade.hide_tucked(self, edit mask: Mask, count: Int) {
   }
 }
 
+// Does that for one pixel.
 inline fn Shade.untucked(self, strength: u16, coverage: u16) -> u16 {
   if @is_inset {
     if 255 - strength >= coverage { 0 } else { coverage }
