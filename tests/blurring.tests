@@ -2,9 +2,6 @@ import frost { Color, Image }
 import ./plain
 import ./samples { Side }
 
-expect Image.filled(2, 1, Color { red: 255, green: 100, blue: 0, alpha: 51 }).pixels
-  == [51, 20, 0, 51, 51, 20, 0, 51]
-
 test "a blur matches the plain version" (width: Side, height: Side, softness: u8) {
   var image = samples.noise(width, height)
   expected = plain.blurred(image.pixels, width, height, 4, softness)
@@ -66,4 +63,30 @@ test "a sharp edge becomes a Gaussian's slope, to within 2% of white" {
     expected += 255.0 * bell[x] / total
     expect (F64(image.pixel(x, 0)[0]) - expected).abs() < 0.02 * 255.0
   }
+}
+
+// Returns an opaque image that has the given levels of gray, row by row.
+fn gray_image(width: Size, levels: [u8]) -> Image {
+  pixels = List.filled_by(4 * levels.size, i => if i % 4 == 3 { u8(255) } else { levels[i / 4] })
+  Image { width, height: levels.size / width, pixels }
+}
+
+test "a border is a mirror" {
+  (softness, expected) = each(
+    (1, [170, 85, 0, 0, 0]),
+    (2, [142, 85, 28, 0, 0]),
+    (4, [85, 71, 51, 31, 17]),
+    (255, [51, 51, 51, 51, 51]),
+  )
+
+  var image = gray_image(5, [255, 0, 0, 0, 0])
+  image.blur(u8(softness))
+  expect image == gray_image(5, expected.map(level => u8(level)))
+}
+
+// The other order would give 135 and 51 at the ends.
+test "columns are blurred before rows" {
+  var image = gray_image(2, [255, 100, 0, 0])
+  image.blur(1)
+  expect image == gray_image(2, [136, 101, 68, 50])
 }

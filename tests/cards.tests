@@ -187,3 +187,17 @@ test "a card may have hundreds of shadows" {
   card = Card { x: 2, y: 2, width: 8, height: 8, corner_radius: 4 }
   expect_plain(samples.noise(12, 12), card, milk, shadows)
 }
+
+test "a vivid, milky card has two shadows on a blue screen" {
+  var image = Image.filled(800, 600, Color { red: 90, green: 140, blue: 220 })
+  card = Card { x: 200, y: 150, width: 400, height: 300, corner_radius: 24 }
+  frost = Frost { softness: 40, tint: Color { ..white, alpha: 100 }, saturation: 180 }
+  color = Color { ..black, alpha: 120 }
+  image.draw_card(card, frost, [
+    Shadow { softness: 32, color, offset_y: 12 },
+    Shadow { softness: 4, color, offset_y: 2 },
+  ])
+
+  expect image.pixel(400, 300) == [133, 188, 255, 255]
+  expect image.pixel(400, 455) == [60, 94, 149, 255]
+}

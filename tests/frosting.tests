@@ -1,6 +1,6 @@
 import frost { Card, Color, Frost, Image }
 import ./plain
-import ./samples { Side }
+import ./samples { Side, black, black_paint, grays, separately, white }
 
 const milk = Frost { softness: 9, tint: Color { red: 255, green: 250, blue: 240, alpha: 90 } }
 
@@ -85,4 +85,15 @@ test "a tint is laid over what's beneath" {
   tint = Color { red: 255, green: 0, blue: 100, alpha: 51 }
   image.frost_panel(Card { x: 1, y: 0, width: 1, height: 1 }, Frost { softness: 20, tint })
   expect image.pixels == [0, 100, 200, 255, 51, 80, 180, 255, 0, 100, 200, 255]
+}
+
+test "a panel picks up no color from outside it" {
+  var halves = Image.filled(100, 100, white)
+  halves.frost_panel(Card { x: 0, y: 0, width: 50, height: 100 }, black_paint)
+  clear = Frost { softness: 8, tint: Color { ..black, alpha: 0 } }
+  card = Card { x: 50, y: 20, width: 40, height: 60 }
+  expect separately(halves, card, clear, []) == halves
+
+  image = separately(halves, Card { ..card, x: 49 }, clear, [])
+  expect grays(image, [(48, 50), (49, 50), (50, 50), (55, 50)]) == [0, 209, 211, 239]
 }

@@ -2,8 +2,8 @@ import frost { Card, Color, Frost, Image, Shadow }
 import sim
 import ./plain
 import ./samples {
-  alone, black, black_paint, button, expect_plain_shadow, screen, separately, together, white,
-  white_paint,
+  alone, black, black_paint, button, expect_plain_shadow, grays, screen, separately, together,
+  white, white_paint,
 }
 
 const hard = Shadow { softness: 0, color: black, inset: true }
@@ -123,4 +123,10 @@ test "inset shadows change no pixel outside their card" (any_card: Card, any_sha
       }
     }
   }
+}
+
+test "a negative spread leaves an inset shadow only on the side that it's moved from" {
+  image = alone(Image.filled(100, 100, white), button, Shadow { ..hard, offset_y: 5, spread: -2 })
+  expect grays(image, [(50, 19), (50, 20), (50, 21), (50, 22), (50, 23)]) == [255, 0, 0, 0, 255]
+  expect grays(image, [(20, 50), (50, 79)]) == [255, 255]
 }

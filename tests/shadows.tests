@@ -1,7 +1,7 @@
 import frost { Card, Color, Image, Offset, Shadow }
 import sim
 import ./plain
-import ./samples { Side }
+import ./samples { Side, alone, black, button }
 
 const ink = Color { red: 20, green: 10, blue: 60, alpha: 230 }
 
@@ -181,4 +181,14 @@ test "a card with no width or no height casts no shadow" {
   var image = samples.noise(20, 20)
   image.cast_shadow(Card { x: 5, y: 5, width, height }, Shadow { softness: 4, color: ink })
   expect image == samples.noise(20, 20)
+}
+
+test "a shadow on a clear image is premultiplied" {
+  layer = Image.filled(100, 100, Color { ..black, alpha: 0 })
+  color = Color { red: 200, green: 100, blue: 0, alpha: 128 }
+  image = alone(layer, button, Shadow { softness: 8, color, offset_y: 10 })
+  expect image.pixel(50, 79) == [0, 0, 0, 0]
+  expect image.pixel(50, 80) == [100, 50, 0, 127]
+  expect image.pixel(50, 90) == [45, 23, 0, 58]
+  expect image.pixel(50, 99) == [1, 0, 0, 1]
 }

@@ -78,3 +78,11 @@ test "a sharp shadow near its card's edge matches the plain version" (color: Col
     inset,
   })
 }
+
+// The rule only compares how much of the pixel each covers, and not which part of it.
+test "a pixel can be left out where a shadow's arc meets its card's from the opposite side" {
+  disc = Card { x: 20, y: 20, width: 30, height: 30, corner_radius: 15 }
+  shadow = Shadow { ..hard, offset_x: 21, offset_y: 21 }
+  image = together(blank, disc, samples.black_paint, [shadow])
+  expect grays(image, [(44, 44), (45, 45), (46, 46)]) == [0, 89, 0]
+}
