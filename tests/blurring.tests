@@ -1,13 +1,14 @@
 import frost { Color, Image }
+import ./checks { is_premultiplied }
 import ./plain
-import ./samples { Side }
+import ./samples { Side, noise }
 
 test "a blur matches the plain version" (width: Side, height: Side, softness: u8) {
-  var image = samples.noise(width, height)
+  var image = noise(width, height)
   expected = plain.blurred(image.pixels, width, height, 4, softness)
   image.blur(softness)
   expect image.pixels == expected
-  expect samples.is_premultiplied(image)
+  expect is_premultiplied(image)
 }
 
 test "a flat color is unchanged" (width: Side, height: Side, color: Color, softness: u8) {
@@ -41,9 +42,9 @@ test "every flat value is unchanged across several strips and bands" {
 }
 
 test "a softness of 0 changes nothing" {
-  var image = samples.noise(19, 21)
+  var image = noise(19, 21)
   image.blur(0)
-  expect image == samples.noise(19, 21)
+  expect image == noise(19, 21)
 }
 
 // This doesn't use the plain version, so it would catch a mistake that the two share. Below a

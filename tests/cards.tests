@@ -1,17 +1,10 @@
 import frost { Card, Color, Frost, Image, Shadow }
 import sim
+import ./checks { expect_plain_card, separately, together }
 import ./plain
-import ./samples { Side, black, black_paint, button, screen, separately, together, white }
-
-const milk = Frost { softness: 9, tint: Color { ..white, alpha: 64 } }
-
-const strong_shadow = Shadow { softness: 8, color: black, offset_y: 12 }
-const weaker_shadow = Shadow { ..strong_shadow, color: Color { ..black, alpha: 200 } }
-
-fn black_and_white_screen() -> Image {
-  var image = screen(white)
-  image.frost_panel(Card { x: 0, y: 0, width: 30, height: 110 }, black_paint)
-  image
+import ./samples {
+  Side, black, black_and_white_screen, black_paint, button, card_near, huge_circle, milk, noise,
+  screen, strong_shadow, weaker_shadow, white,
 }
 
 fn reds_in_row_77(image: Image, first: Size, last: Size) -> List<u8> {
@@ -96,12 +89,6 @@ fn shadows_nearby(colors: [Color]) -> List<Shadow> {
 
 type FewColors = List<Color> where it.size <= 4
 
-fn expect_plain(image: Image, card: Card, frost: Frost, shadows: [Shadow]) {
-  drawn = together(image, card, frost, shadows)
-  expect drawn.pixels == plain.with_card(image, card, frost, shadows)
-  expect samples.is_premultiplied(drawn)
-}
-
 test "a card and its shadows match the plain version" (
   width: Side,
   height: Side,
@@ -109,10 +96,10 @@ test "a card and its shadows match the plain version" (
   colors: FewColors,
 ) {
   set_time_limit(120s)
-  image = samples.noise(width, height)
-  (card, shadows) = (samples.card_near(image), shadows_nearby(colors))
-  expect_plain(image, card, frost, shadows)
-  expect_plain(image, card, Frost { ..frost, saturation: 100 }, shadows)
+  image = noise(width, height)
+  (card, shadows) = (card_near(image), shadows_nearby(colors))
+  expect_plain_card(image, card, frost, shadows)
+  expect_plain_card(image, card, Frost { ..frost, saturation: 100 }, shadows)
 }
 
 test "a card may be over any border or corner, or beyond it" {
@@ -126,27 +113,19 @@ test "a card may be over any border or corner, or beyond it" {
   }
 
   shadow = Shadow { ..weaker_shadow, softness: 2, offset_y: 3 }
-  expect_plain(samples.noise(35, 30), card, Frost { ..milk, softness: each(0, 4) }, [shadow])
+  expect_plain_card(noise(35, 30), card, Frost { ..milk, softness: each(0, 4) }, [shadow])
 }
 
 test "any corner of a huge circle may cross the image" {
-  // The arc passes through (10, 10), since 3, 4 and 5 make a right triangle.
-  card = Card {
-    x: 10 - each(400_000_000, 1_600_000_000),
-    y: 10 - each(200_000_000, 1_800_000_000),
-    width: 2_000_000_000,
-    height: 2_000_000_000,
-    corner_radius: 1_000_000_000,
-  }
-
-  expect_plain(samples.noise(20, 20), card, milk, [Shadow { ..weaker_shadow, offset_y: 2 }])
+  card = huge_circle(is_right: each(false, true), is_bottom: each(false, true))
+  expect_plain_card(noise(20, 20), card, milk, [Shadow { ..weaker_shadow, offset_y: 2 }])
 }
 
-test "no background shows between an opaque card and an opaque shadow" (tint: Color, ink: Color) {
-  noise = samples.noise(30, 30)
-  card = samples.card_near(noise)
+test "no background shows between an opaque card and an opaque shadow" (tint: Color, color: Color) {
+  noise = noise(30, 30)
+  card = card_near(noise)
   paint = Frost { softness: 0, tint: Color { ..tint, alpha: 255 } }
-  shadow = Shadow { softness: 0, color: Color { ..ink, alpha: 255 }, offset_y: Sim.below(9) - 4 }
+  shadow = Shadow { softness: 0, color: Color { ..color, alpha: 255 }, offset_y: Sim.below(9) - 4 }
 
   on_noise = together(noise, card, paint, [shadow])
   on_white = together(Image.filled(30, 30, white), card, paint, [shadow])
@@ -166,8 +145,8 @@ test "the separate calls differ only where the card covers part of a pixel" (
   colors: FewColors,
 ) {
   set_time_limit(120s)
-  image = samples.noise(21, 18)
-  card = sim.one_of([any_card, samples.card_near(image)])
+  image = noise(21, 18)
+  card = sim.one_of([any_card, card_near(image)])
   shadows = any_shadows + shadows_nearby(colors)
   (drawn, rimmed) = (together(image, card, frost, shadows), separately(image, card, frost, shadows))
   for y in 0..image.height {
@@ -185,7 +164,7 @@ test "a card may have hundreds of shadows" {
   })
 
   card = Card { x: 2, y: 2, width: 8, height: 8, corner_radius: 4 }
-  expect_plain(samples.noise(12, 12), card, milk, shadows)
+  expect_plain_card(noise(12, 12), card, milk, shadows)
 }
 
 test "a vivid, milky card has two shadows on a blue screen" {

@@ -1,21 +1,13 @@
 import frost { Card, Color, Frost, Image }
+import ./checks { expect_plain_panel, grays, separately }
 import ./plain
-import ./samples { Side, black, black_paint, grays, separately, white }
-
-const milk = Frost { softness: 9, tint: Color { red: 255, green: 250, blue: 240, alpha: 90 } }
-
-fn expect_plain(take image: Image, card: Card, frost: Frost) {
-  expected = plain.frosted(image, card, frost)
-  image.frost_panel(card, frost)
-  expect image.pixels == expected
-  expect samples.is_premultiplied(image)
-}
+import ./samples { Side, black_paint, card_near, clear_frost, cream, huge_circle, noise, white }
 
 test "a panel matches the plain version" (width: Side, height: Side, frost: Frost) {
-  image = samples.noise(width, height)
-  card = samples.card_near(image)
-  expect_plain(image, card, frost)
-  expect_plain(image, card, Frost { ..frost, saturation: 100 })
+  image = noise(width, height)
+  card = card_near(image)
+  expect_plain_panel(image, card, frost)
+  expect_plain_panel(image, card, Frost { ..frost, saturation: 100 })
 }
 
 test "a card that needs no blur matches the plain version" (
@@ -23,16 +15,16 @@ test "a card that needs no blur matches the plain version" (
   height: Side,
   frost: Frost,
 ) {
-  image = samples.noise(width, height)
-  card = samples.card_near(image)
-  expect_plain(image, card, Frost { ..frost, softness: 0 })
-  expect_plain(image, card, Frost { ..frost, softness: 0, saturation: 100 })
-  expect_plain(image, card, Frost { ..frost, tint: Color { ..frost.tint, alpha: 255 } })
+  image = noise(width, height)
+  card = card_near(image)
+  expect_plain_panel(image, card, Frost { ..frost, softness: 0 })
+  expect_plain_panel(image, card, Frost { ..frost, softness: 0, saturation: 100 })
+  expect_plain_panel(image, card, Frost { ..frost, tint: Color { ..frost.tint, alpha: 255 } })
 }
 
 test "a panel of any size and place matches the plain version" (card: Card, frost: Frost) {
-  expect_plain(samples.noise(21, 18), card, frost)
-  expect_plain(samples.noise(21, 18), card, Frost { ..frost, saturation: 100 })
+  expect_plain_panel(noise(21, 18), card, frost)
+  expect_plain_panel(noise(21, 18), card, Frost { ..frost, saturation: 100 })
 }
 
 test "a panel may be over any border or corner, or beyond it" {
@@ -44,26 +36,18 @@ test "a panel may be over any border or corner, or beyond it" {
     corner_radius: 11,
   }
 
-  expect_plain(samples.noise(35, 30), card, milk)
+  expect_plain_panel(noise(35, 30), card, cream)
 }
 
 test "a corner of a huge circle may cross the image" {
-  // The arc passes through (10, 10), since 3, 4 and 5 make a right triangle.
-  card = Card {
-    x: 10 - 400_000_000,
-    y: 10 - 200_000_000,
-    width: 2_000_000_000,
-    height: 2_000_000_000,
-    corner_radius: 1_000_000_000,
-  }
-
+  card = huge_circle(is_right: false, is_bottom: false)
   expect plain.coverage(card, 5, 5) == 0 and plain.coverage(card, 15, 15) == 255
-  expect_plain(samples.noise(20, 20), card, milk)
+  expect_plain_panel(noise(20, 20), card, cream)
 }
 
 test "no pixel outside a panel changes" (width: Side, height: Side, frost: Frost) {
-  before = samples.noise(width, height)
-  card = samples.card_near(before)
+  before = noise(width, height)
+  card = card_near(before)
   var image = copy before
   image.frost_panel(card, frost)
   for y in 0..height {
@@ -76,7 +60,7 @@ test "no pixel outside a panel changes" (width: Side, height: Side, frost: Frost
 test "clear frost leaves a flat color unchanged" (color: Color, softness: u8) {
   var image = Image.filled(30, 20, color)
   clear = Color { red: 9, green: 99, blue: 199, alpha: 0 }
-  image.frost_panel(samples.card_near(image), Frost { softness, tint: clear })
+  image.frost_panel(card_near(image), Frost { softness, tint: clear })
   expect image == Image.filled(30, 20, color)
 }
 
@@ -90,10 +74,9 @@ test "a tint is laid over what's beneath" {
 test "a panel picks up no color from outside it" {
   var halves = Image.filled(100, 100, white)
   halves.frost_panel(Card { x: 0, y: 0, width: 50, height: 100 }, black_paint)
-  clear = Frost { softness: 8, tint: Color { ..black, alpha: 0 } }
   card = Card { x: 50, y: 20, width: 40, height: 60 }
-  expect separately(halves, card, clear, []) == halves
+  expect separately(halves, card, clear_frost, []) == halves
 
-  image = separately(halves, Card { ..card, x: 49 }, clear, [])
+  image = separately(halves, Card { ..card, x: 49 }, clear_frost, [])
   expect grays(image, [(48, 50), (49, 50), (50, 50), (55, 50)]) == [0, 209, 211, 239]
 }

@@ -1,21 +1,18 @@
 import frost { Card, Color, Frost, Image, Shadow }
 import sim
+import ./checks { alone, expect_plain_shadow, grays, separately, together }
 import ./plain
 import ./samples {
-  alone, black, black_paint, button, expect_plain_shadow, grays, screen, separately, together,
-  white, white_paint,
+  black, black_paint, button, card_near, ink, noise, screen, sharp_inset, soft_inset, white,
+  white_paint,
 }
-
-const hard = Shadow { softness: 0, color: black, inset: true }
-const soft = Shadow { ..hard, softness: 8 }
-const ink = Color { red: 20, green: 10, blue: 60, alpha: 230 }
 
 fn on_white(card: Card, shadows: [Shadow]) -> Image {
   together(screen(white), card, white_paint, shadows)
 }
 
 test "an inset shadow makes a sunken field" {
-  shadow = Shadow { ..soft, offset_y: 4 }
+  shadow = Shadow { ..soft_inset, offset_y: 4 }
   for image in [on_white(button, [shadow]), alone(screen(white), button, shadow)] {
     expect [19, 20, 23, 26, 29, 50, 79, 80].map(y => image.pixel(50, y)[0])
       == [255, 53, 116, 183, 230, 255, 217, 255]
@@ -24,7 +21,7 @@ test "an inset shadow makes a sunken field" {
 }
 
 test "a border leaves no fringe" {
-  border = Shadow { ..hard, spread: 2 }
+  border = Shadow { ..sharp_inset, spread: 2 }
   image = together(screen(black), button, white_paint, [border])
   for x in 19..=21 { expect image.pixel(x, 50) == black.opaque() }
   expect image.pixel(22, 50) == white.opaque()
@@ -33,9 +30,9 @@ test "a border leaves no fringe" {
 }
 
 test "a list may hold both kinds, and the last of each is on top" {
-  red = Shadow { ..hard, color: Color { ..black, red: 255, alpha: 128 }, spread: 4 }
+  red = Shadow { ..sharp_inset, color: Color { ..black, red: 255, alpha: 128 }, spread: 4 }
   green = Shadow { softness: 0, color: Color { ..black, green: 255 }, spread: 2 }
-  blue = Shadow { ..hard, color: Color { ..black, blue: 255, alpha: 128 }, spread: 2 }
+  blue = Shadow { ..sharp_inset, color: Color { ..black, blue: 255, alpha: 128 }, spread: 2 }
 
   image = on_white(button, [red, green, blue])
   expect image.pixel(19, 50) == [0, 255, 0, 255]
@@ -51,9 +48,9 @@ test "a list may hold both kinds, and the last of each is on top" {
 
 test "an inset shadow fills its card if its shape has shrunk or moved away" {
   shadow = each(
-    Shadow { ..soft, spread: 30 },
-    Shadow { ..soft, spread: 32767 },
-    Shadow { ..soft, offset_x: 500 },
+    Shadow { ..soft_inset, spread: 30 },
+    Shadow { ..soft_inset, spread: 32767 },
+    Shadow { ..soft_inset, offset_x: 500 },
   )
   expect on_white(button, [shadow]) == separately(screen(white), button, black_paint, [])
 }
@@ -61,13 +58,13 @@ test "an inset shadow fills its card if its shape has shrunk or moved away" {
 test "an empty card draws nothing, whatever the spread" {
   card = each(Card { ..button, width: 0 }, Card { ..button, height: 0 })
   spread = each(10, -10)
-  shadows = [Shadow { ..hard, spread, inset: false }, Shadow { ..hard, spread }]
+  shadows = [Shadow { ..sharp_inset, spread, inset: false }, Shadow { ..sharp_inset, spread }]
   expect on_white(card, shadows) == screen(white)
   expect separately(screen(white), card, white_paint, shadows) == screen(white)
 }
 
 test "the screen's edge casts no inset shadow" {
-  image = on_white(Card { ..button, x: -50, width: 200 }, [soft])
+  image = on_white(Card { ..button, x: -50, width: 200 }, [soft_inset])
   expect image.pixel(0, 50) == white.opaque() and image.pixel(99, 50) == white.opaque()
   expect image.pixel(0, 20)[0] == 139 and image.pixel(50, 20)[0] == 139
 }
@@ -82,13 +79,13 @@ test "the most negative spread leaves no inset shadow, even on the largest card"
     corner_radius: most,
   })
 
-  expect alone(screen(white), card, Shadow { ..soft, spread: -32768 }) == screen(white)
+  expect alone(screen(white), card, Shadow { ..soft_inset, spread: -32768 }) == screen(white)
 }
 
 test "an inset shadow's shape may be anywhere in its card, or beyond its blur's reach" {
   set_time_limit(120s)
   card = Card { x: -3, y: 2, width: 50, height: 40, corner_radius: 9 }
-  expect_plain_shadow(samples.noise(44, 45), card, Shadow {
+  expect_plain_shadow(noise(44, 45), card, Shadow {
     softness: 3,
     color: ink,
     offset_x: each(-60, -41, -25, 0, 20, 38, 60),
@@ -104,16 +101,16 @@ test "the faintest and the strongest inks match the plain version" {
   color = Color { red: 255, green: 0, blue: 0, alpha: each(0, 1, 2, 63, 64, 127, 128, 255) }
   card = Card { x: 1, y: 2, width: 41, height: 56, corner_radius: 6 }
   shadow = Shadow { softness: each(0, 1, 5), color, offset_x: 2, spread: 1, inset: true }
-  expect_plain_shadow(samples.noise(44, 60), card, shadow)
+  expect_plain_shadow(noise(44, 60), card, shadow)
 }
 
 type FewShadows = List<Shadow> where it.size <= 4
 
 test "inset shadows change no pixel outside their card" (any_card: Card, any_shadows: FewShadows) {
   set_time_limit(120s)
-  image = samples.noise(21, 18)
-  card = sim.one_of([any_card, samples.card_near(image)])
-  near = Shadow { ..soft, offset_x: Sim.below(21) - 10, spread: Sim.below(21) - 10 }
+  image = noise(21, 18)
+  card = sim.one_of([any_card, card_near(image)])
+  near = Shadow { ..soft_inset, offset_x: Sim.below(21) - 10, spread: Sim.below(21) - 10 }
   shadows = any_shadows.map(shadow => Shadow { ..shadow, inset: true }) + [near]
   frost = Frost { softness: 3, tint: ink }
   for drawn in [together(image, card, frost, shadows), separately(image, card, frost, shadows)] {
@@ -126,7 +123,8 @@ test "inset shadows change no pixel outside their card" (any_card: Card, any_sha
 }
 
 test "a negative spread leaves an inset shadow only on the side that it's moved from" {
-  image = alone(Image.filled(100, 100, white), button, Shadow { ..hard, offset_y: 5, spread: -2 })
+  image =
+    alone(Image.filled(100, 100, white), button, Shadow { ..sharp_inset, offset_y: 5, spread: -2 })
   expect grays(image, [(50, 19), (50, 20), (50, 21), (50, 22), (50, 23)]) == [255, 0, 0, 0, 255]
   expect grays(image, [(20, 50), (50, 79)]) == [255, 255]
 }

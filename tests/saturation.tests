@@ -1,12 +1,10 @@
 import frost { Card, Color, Frost, Image, Saturation, Shadow }
 import random
+import ./checks { separately, together }
 import ./plain
-import ./samples { Side, black, button, separately, together, white }
+import ./samples { Side, black, button, card_near, clear_frost, milk, noise, screen, white }
 
 const sky = Color { red: 90, green: 140, blue: 220 }
-const clear = Frost { softness: 8, tint: Color { ..black, alpha: 0 } }
-
-fn filled(color: Color) -> Image { Image.filled(100, 100, color) }
 
 fn frosted(image: Image, frost: Frost) -> Image { separately(image, button, frost, []) }
 
@@ -14,13 +12,13 @@ test "saturation grays or brightens what's behind the glass, blurred or not" {
   (saturation, expected) =
     each((0, [135, 135, 135, 255]), (50, [113, 138, 178, 255]), (120, [81, 141, 237, 255]))
 
-  image = frosted(filled(sky), Frost { ..clear, softness: each(8, 0), saturation })
+  image = frosted(screen(sky), Frost { ..clear_frost, softness: each(8, 0), saturation })
   expect image.pixel(50, 50).map(byte => Int(byte)) == expected
 }
 
 test "a saturation of 100 changes nothing, and is the default" {
-  expect clear.saturation == 100
-  expect frosted(filled(sky), Frost { ..clear, softness: each(8, 0) }) == filled(sky)
+  expect clear_frost.saturation == 100
+  expect frosted(screen(sky), Frost { ..clear_frost, softness: each(8, 0) }) == screen(sky)
 }
 
 test "a saturation is from 0 to 400" {
@@ -28,38 +26,38 @@ test "a saturation is from 0 to 400" {
 }
 
 test "a channel stops at the end of its range" {
-  expect frosted(filled(sky), Frost { ..clear, saturation: 180 }).pixel(50, 50)
+  expect frosted(screen(sky), Frost { ..clear_frost, saturation: 180 }).pixel(50, 50)
     == [54, 144, 255, 255]
-  expect frosted(filled(sky), Frost { ..clear, saturation: 400 }).pixel(50, 50)
+  expect frosted(screen(sky), Frost { ..clear_frost, saturation: 400 }).pixel(50, 50)
     == [0, 155, 255, 255]
 }
 
 test "on a translucent image, the range ends at the alpha" {
-  image = filled(Color { ..sky, alpha: 128 })
-  frost = Frost { ..clear, softness: each(8, 0), saturation: 400 }
+  image = screen(Color { ..sky, alpha: 128 })
+  frost = Frost { ..clear_frost, softness: each(8, 0), saturation: 400 }
   expect frosted(image, frost).pixel(50, 50) == [0, 76, 128, 128]
 }
 
 test "saturated frost has smooth corners, and stays inside them" {
-  image = frosted(filled(sky), Frost { ..clear, saturation: 180 })
+  image = frosted(screen(sky), Frost { ..clear_frost, saturation: 180 })
   expect image.pixel(30, 77) == [69, 142, 241, 255]
   expect image.pixel(19, 50) == sky.opaque() and image.pixel(21, 21) == sky.opaque()
 }
 
 test "the tint comes after the saturation" {
-  milky = Frost { ..clear, tint: Color { ..white, alpha: 100 }, saturation: 180 }
-  expect frosted(filled(sky), milky).pixel(50, 50) == [133, 188, 255, 255]
+  milky = Frost { ..clear_frost, tint: Color { ..white, alpha: 100 }, saturation: 180 }
+  expect frosted(screen(sky), milky).pixel(50, 50) == [133, 188, 255, 255]
 
-  red = Frost { ..clear, tint: Color { ..black, red: 255, alpha: 128 }, saturation: 0 }
-  expect frosted(filled(sky), red).pixel(50, 50) == [195, 67, 67, 255]
+  red = Frost { ..clear_frost, tint: Color { ..black, red: 255, alpha: 128 }, saturation: 0 }
+  expect frosted(screen(sky), red).pixel(50, 50) == [195, 67, 67, 255]
 }
 
 test "the blur comes before the saturation" {
-  var halves = filled(Color { ..black, blue: 255 })
+  var halves = screen(Color { ..black, blue: 255 })
   red_paint = Frost { softness: 0, tint: Color { ..black, red: 255 } }
-  halves.frost_panel(Card { x: 0, y: 0, width: 50, height: 100 }, red_paint)
+  halves.frost_panel(Card { x: 0, y: 0, width: 50, height: 110 }, red_paint)
 
-  image = frosted(halves, Frost { ..clear, saturation: 200 })
+  image = frosted(halves, Frost { ..clear_frost, saturation: 200 })
   expect image.pixel(47, 50) == [255, 0, 100, 255]
   expect image.pixel(49, 50) == [240, 0, 194, 255]
   expect image.pixel(50, 50) == [197, 0, 243, 255]
@@ -74,7 +72,7 @@ test "a card's shadows aren't saturated" {
     inset: true,
   }
 
-  image = together(filled(sky), button, Frost { ..clear, saturation: 0 }, [ring, border])
+  image = together(screen(sky), button, Frost { ..clear_frost, saturation: 0 }, [ring, border])
   expect image.pixel(16, 50) == sky.opaque()
   expect image.pixel(19, 50) == [28, 120, 246, 255]
   expect image.pixel(20, 50) == [195, 67, 67, 255]
@@ -83,13 +81,13 @@ test "a card's shadows aren't saturated" {
 }
 
 test "a gray of a half is rounded up" {
-  image = frosted(filled(Color { ..black, red: 64 }), Frost { ..clear, saturation: 0 })
+  image = frosted(screen(Color { ..black, red: 64 }), Frost { ..clear_frost, saturation: 0 })
   expect image.pixel(50, 50) == [14, 14, 14, 255]
 }
 
 test "a flat gray is unchanged" {
-  image = filled(Color { red: 77, green: 77, blue: 77 })
-  expect frosted(image, Frost { ..clear, saturation: each(0, 400) }) == image
+  image = screen(Color { red: 77, green: 77, blue: 77 })
+  expect frosted(image, Frost { ..clear_frost, saturation: each(0, 400) }) == image
 }
 
 // The alphas are random too, so many of the pixels aren't even premultiplied.
@@ -99,14 +97,14 @@ test "a gray picture looks the same at every saturation" (width: Side, height: S
   for i in 0..width * height { pixels.chunk(i, 4)[..3].fill(u8(rng.below(256))) }
 
   image = Image { width, height, pixels }
-  card = samples.card_near(image)
+  card = card_near(image)
   expect separately(image, card, frost, [])
     == separately(image, card, Frost { ..frost, saturation: 100 }, [])
 }
 
 test "saturated frost may be over any border or corner, blurred or not" {
-  image = samples.noise(35, 30)
+  image = noise(35, 30)
   card = Card { x: each(-9, 2, 20), y: each(-9, 3, 20), width: 30, height: 25, corner_radius: 11 }
-  frost = Frost { softness: each(0, 4), tint: Color { ..white, alpha: 64 }, saturation: 180 }
+  frost = Frost { ..milk, softness: each(0, 4), saturation: 180 }
   expect separately(image, card, frost, []).pixels == plain.frosted(image, card, frost)
 }

@@ -1,44 +1,33 @@
 import frost { Card, Color, Image, Offset, Shadow }
 import sim
+import ./checks { alone, expect_plain_shadow }
 import ./plain
-import ./samples { Side, alone, black, button }
-
-const ink = Color { red: 20, green: 10, blue: 60, alpha: 230 }
-
-// The plain version's work grows with the cube of the softness, so the softest have their own test.
-type Softness = u8 where it <= 24
-
-fn expect_plain(take image: Image, card: Card, shadow: Shadow) {
-  expected = plain.shadowed(image, card, shadow)
-  image.cast_shadow(card, shadow)
-  expect image.pixels == expected
-  expect samples.is_premultiplied(image)
-}
+import ./samples { ModestSoftness, Side, black, button, card_near, huge_circle, ink, noise, white }
 
 test "a shadow matches the plain version" (
   width: Side,
   height: Side,
-  softness: Softness,
+  softness: ModestSoftness,
   color: Color,
 ) {
-  image = samples.noise(width, height)
+  image = noise(width, height)
   shadow = Shadow { softness, color, offset_x: Sim.below(31) - 15, offset_y: Sim.below(31) - 15 }
-  expect_plain(image, samples.card_near(image), shadow)
+  expect_plain_shadow(image, card_near(image), shadow)
 }
 
 test "any card and offset match the plain version" (
   card: Card,
   offset_x: Offset,
   offset_y: Offset,
-  softness: Softness,
+  softness: ModestSoftness,
 ) {
-  expect_plain(samples.noise(21, 18), card, Shadow { softness, color: ink, offset_x, offset_y })
+  expect_plain_shadow(noise(21, 18), card, Shadow { softness, color: ink, offset_x, offset_y })
 }
 
 test "the softest shadows match the plain version" {
   set_time_limit(120s)
   card = Card { x: 8, y: -200, width: 300, height: 206, corner_radius: 30 }
-  expect_plain(samples.noise(16, 12), card, Shadow {
+  expect_plain_shadow(noise(16, 12), card, Shadow {
     softness: each(100, 255),
     color: ink,
     offset_y: 5,
@@ -54,7 +43,7 @@ test "a card may be over any border or corner, or cast its shadow from beyond it
     corner_radius: 5,
   }
 
-  expect_plain(samples.noise(60, 50), card, Shadow {
+  expect_plain_shadow(noise(60, 50), card, Shadow {
     softness: 6,
     color: ink,
     offset_x: -2,
@@ -78,7 +67,7 @@ test "a huge card far away can cast its shadow on the image" {
     offset_y: each(12, (1 << 31) - 1),
   }
 
-  expect_plain(samples.noise(20, 20), card, shadow)
+  expect_plain_shadow(noise(20, 20), card, shadow)
 }
 
 test "a shadow fades away from its card, and leaves the card's own pixels alone" {
@@ -99,31 +88,23 @@ test "a card may be just too narrow or just wide enough to have a level middle" 
   size = each(16..=40)
   shadow = Shadow { softness: 5, color: ink, offset_x: 9, offset_y: 11 }
   card = Card { x: 7, y: 6, width: size, height: size, corner_radius: 3 }
-  expect_plain(samples.noise(64, 64), card, shadow)
+  expect_plain_shadow(noise(64, 64), card, shadow)
 }
 
 test "a tall card's sides match the plain version, where whole tiles have rows that are alike" {
   card = Card { x: 20, y: each(-40, 3), width: 9, height: 70, corner_radius: 4 }
-  expect_plain(samples.noise(45, 80), card, Shadow { softness: 7, color: ink, offset_x: -2 })
+  expect_plain_shadow(noise(45, 80), card, Shadow { softness: 7, color: ink, offset_x: -2 })
 }
 
 test "the faintest and the strongest inks match the plain version" {
   color = Color { red: 255, green: 0, blue: 0, alpha: each(0, 1, 2, 63, 64, 127, 128, 255) }
   card = Card { x: 12, y: 10, width: 20, height: 21, corner_radius: 6 }
-  expect_plain(samples.noise(48, 48), card, Shadow { softness: each(0, 1, 7), color, offset_y: 8 })
+  expect_plain_shadow(noise(48, 48), card, Shadow { softness: each(0, 1, 7), color, offset_y: 8 })
 }
 
 test "any corner of a huge circle may cast its shadow across the image" {
-  // The arc passes through (10, 10), since 3, 4 and 5 make a right triangle.
-  card = Card {
-    x: 10 - each(400_000_000, 1_600_000_000),
-    y: 10 - each(200_000_000, 1_800_000_000),
-    width: 2_000_000_000,
-    height: 2_000_000_000,
-    corner_radius: 1_000_000_000,
-  }
-
-  expect_plain(samples.noise(20, 20), card, Shadow { softness: 6, color: ink, offset_y: 2 })
+  card = huge_circle(is_right: each(false, true), is_bottom: each(false, true))
+  expect_plain_shadow(noise(20, 20), card, Shadow { softness: 6, color: ink, offset_y: 2 })
 }
 
 // Returns how far a card's blurred shape gets from a true Gaussian's blur, as a percentage of
@@ -135,9 +116,9 @@ fn gaussian_error(width: Size, height: Size, corner_radius: Size, softness: u8) 
 
   // The image has the top left quarter of the shadow, and the card is clear of it.
   shape = Card { x: reach, y: reach, width, height, corner_radius }
-  shadow = Shadow { softness, color: samples.white, offset_x: 5000 }
-  blank = Image.filled(reach + width / 2 + 1, reach + height / 2 + 1, samples.black)
-  image = samples.alone(blank, Card { ..shape, x: reach - 5000 }, shadow)
+  shadow = Shadow { softness, color: white, offset_x: 5000 }
+  blank = Image.filled(reach + width / 2 + 1, reach + height / 2 + 1, black)
+  image = alone(blank, Card { ..shape, x: reach - 5000 }, shadow)
 
   columns = List.filled_by(image.width + 2 * reach, x => {
     List.filled_by(image.height + 2 * reach, y => F64(plain.coverage(shape, x - reach, y - reach)))
@@ -178,9 +159,9 @@ test "a small card's shadow is within 6% of white of a Gaussian's" {
 
 test "a card with no width or no height casts no shadow" {
   (width, height) = each((0, 9), (9, 0), (0, 0))
-  var image = samples.noise(20, 20)
+  var image = noise(20, 20)
   image.cast_shadow(Card { x: 5, y: 5, width, height }, Shadow { softness: 4, color: ink })
-  expect image == samples.noise(20, 20)
+  expect image == noise(20, 20)
 }
 
 test "a shadow on a clear image is premultiplied" {
