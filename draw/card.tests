@@ -43,7 +43,7 @@ test "the largest card's corners don't overflow" {
   expect card.solid_columns(Span { start: most, end: most + 1 }).size() == 1
 }
 
-test "nor do the largest shape's" {
+test "the largest shape's corners don't overflow" {
   (side, radius) = (longest_shape - 1, longest_shape / 2 - 1)
   shape = Shape { x: 0, y: 0, width: side, height: side, radius }
   expect shape.coverage(0, 0) == 0 and shape.coverage(side - 1, side - 1) == 0

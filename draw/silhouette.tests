@@ -59,7 +59,7 @@ test "a huge spread folds down to a single run" {
   expect corner.get(corner.columns.start, corner.rows.start) == 255
 }
 
-test "so does a spread of 3000 from anywhere on a screen of 1920 x 1080" {
+test "a spread of 3000 from anywhere on a screen of 1920 x 1080 folds down to a single run" {
   card = Card { x: each(0, 1919), y: each(0, 1079), width: 1, height: 1, corner_radius: 1 }
   (columns, rows) = (Span { start: 0, end: 1920 }, Span { start: 0, end: 1080 })
   corner = Silhouette(card.grown(3000), 255, columns, rows).corner

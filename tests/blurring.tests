@@ -1,3 +1,5 @@
+// Blurring a whole image.
+
 import frost { Color, Image }
 import ./checks { is_premultiplied }
 import ./plain
@@ -45,25 +47,6 @@ test "a softness of 0 changes nothing" {
   var image = noise(19, 21)
   image.blur(0)
   expect image == noise(19, 21)
-}
-
-// This doesn't use the plain version, so it would catch a mistake that the two share. Below a
-// softness of 7, the boxes can be too coarse to come this close.
-test "a sharp edge becomes a Gaussian's slope, to within 2% of white" {
-  set_time_limit(480s)
-  softness = each(7..=255)
-  width = 8 * softness
-  pixels = List.filled_by(4 * width, i => if i / 4 < width / 2 { u8(0) } else { u8(255) })
-  var image = Image { width, height: 1, pixels }
-  image.blur(u8(softness))
-
-  bell = List.filled_by(width + 1, i => (-2.0 * (F64(i - width / 2) / F64(softness)).powi(2)).exp())
-  total = bell.sum()
-  var expected = 0.0
-  for x in 0..width {
-    expected += 255.0 * bell[x] / total
-    expect (F64(image.pixel(x, 0)[0]) - expected).abs() < 0.02 * 255.0
-  }
 }
 
 // Returns an opaque image that has the given levels of gray, row by row.

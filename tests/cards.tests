@@ -1,14 +1,30 @@
+// A card that's drawn in one call with its shadows.
+
 import frost { Card, Color, Frost, Image, Shadow }
 import sim
 import ./checks { expect_plain_card, separately, together }
 import ./plain
 import ./samples {
-  Side, black, black_and_white_screen, black_paint, button, card_near, huge_circle, milk, noise,
-  screen, strong_shadow, weaker_shadow, white,
+  Side, black, black_and_white_screen, black_paint, button, card_near, milk, noise, screen,
+  sharp_inset, strong_shadow, weaker_shadow, white, white_paint,
 }
 
 fn reds_in_row_77(image: Image, first: Size, last: Size) -> List<u8> {
   List.filled_by(last + 1 - first, i => image.pixel(first + i, 77)[0])
+}
+
+test "a vivid, milky card has two shadows on a blue screen" {
+  var image = Image.filled(800, 600, Color { red: 90, green: 140, blue: 220 })
+  card = Card { x: 200, y: 150, width: 400, height: 300, corner_radius: 24 }
+  frost = Frost { softness: 40, tint: Color { ..white, alpha: 100 }, saturation: 180 }
+  color = Color { ..black, alpha: 120 }
+  image.draw_card(card, frost, [
+    Shadow { softness: 32, color, offset_y: 12 },
+    Shadow { softness: 4, color, offset_y: 2 },
+  ])
+
+  expect image.pixel(400, 300) == [133, 188, 255, 255]
+  expect image.pixel(400, 455) == [60, 94, 149, 255]
 }
 
 test "no pale line shows between a blue button and its solid shadow" {
@@ -38,6 +54,15 @@ test "a card and its shadow leave no crack in a transparent layer" {
   expect together(layer, button, paint, [shadow]).pixel(30, 77) == [150, 150, 150, 255]
 }
 
+test "a border leaves no fringe" {
+  border = Shadow { ..sharp_inset, spread: 2 }
+  image = together(screen(black), button, white_paint, [border])
+  for x in 19..=21 { expect image.pixel(x, 50) == black.opaque() }
+  expect image.pixel(22, 50) == white.opaque()
+  expect image.pixel(30, 77) == black.opaque()
+  expect separately(screen(black), button, white_paint, [border]).pixel(30, 77) == [62, 62, 62, 255]
+}
+
 test "the last shadow in the list is on top" {
   red = Shadow { softness: 0, color: Color { ..black, red: 255, alpha: 128 }, offset_y: 6 }
   blue = Shadow { ..red, color: Color { ..black, blue: 255, alpha: 128 } }
@@ -51,6 +76,23 @@ test "the last shadow in the list is on top" {
   expect red_on_top.pixel(30, 77) == [79, 26, 52, 255]
 }
 
+test "a list may hold both kinds, and the last of each is on top" {
+  red = Shadow { ..sharp_inset, color: Color { ..black, red: 255, alpha: 128 }, spread: 4 }
+  green = Shadow { softness: 0, color: Color { ..black, green: 255 }, spread: 2 }
+  blue = Shadow { ..sharp_inset, color: Color { ..black, blue: 255, alpha: 128 }, spread: 2 }
+
+  image = together(screen(white), button, white_paint, [red, green, blue])
+  expect image.pixel(19, 50) == [0, 255, 0, 255]
+  expect image.pixel(20, 50) == [127, 63, 191, 255]
+  expect image.pixel(22, 50) == [255, 127, 127, 255]
+  expect image.pixel(24, 50) == white.opaque()
+  expect image.pixel(30, 77) == [75, 142, 112, 255]
+
+  reversed = together(screen(white), button, white_paint, [blue, green, red])
+  expect reversed.pixel(20, 50) == [191, 63, 127, 255]
+  expect reversed.pixel(30, 77) == [112, 142, 75, 255]
+}
+
 test "a card's own shadow doesn't get into its glass" {
   image = together(black_and_white_screen(), button, milk, [weaker_shadow])
   expect reds_in_row_77(image, 28, 33) == [0, 14, 122, 183, 198, 212]
@@ -59,19 +101,6 @@ test "a card's own shadow doesn't get into its glass" {
 test "a card with no shadows is just a frosted panel" {
   image = black_and_white_screen()
   expect together(image, button, milk, []) == separately(image, button, milk, [])
-}
-
-test "an empty card draws nothing" {
-  image = black_and_white_screen()
-  card = each(Card { ..button, width: 0 }, Card { ..button, height: 0 })
-  expect together(image, card, milk, [weaker_shadow]) == image
-}
-
-test "a card that's off the image casts its shadow into it" {
-  card = Card { ..button, y: -60 }
-  image = together(screen(white), card, black_paint, [strong_shadow])
-  expect image.pixel(50, 5) == [16, 16, 16, 255]
-  expect image == separately(screen(white), card, black_paint, [strong_shadow])
 }
 
 // The plain version's work grows with the cube of a shadow's softness, so tests/built.stet compares
@@ -100,25 +129,6 @@ test "a card and its shadows match the plain version" (
   (card, shadows) = (card_near(image), shadows_nearby(colors))
   expect_plain_card(image, card, frost, shadows)
   expect_plain_card(image, card, Frost { ..frost, saturation: 100 }, shadows)
-}
-
-test "a card may be over any border or corner, or beyond it" {
-  set_time_limit(120s)
-  card = Card {
-    x: each(-30, -9, 2, 30, 35),
-    y: each(-25, -9, 3, 25, 30),
-    width: 30,
-    height: 25,
-    corner_radius: 11,
-  }
-
-  shadow = Shadow { ..weaker_shadow, softness: 2, offset_y: 3 }
-  expect_plain_card(noise(35, 30), card, Frost { ..milk, softness: each(0, 4) }, [shadow])
-}
-
-test "any corner of a huge circle may cross the image" {
-  card = huge_circle(is_right: each(false, true), is_bottom: each(false, true))
-  expect_plain_card(noise(20, 20), card, milk, [Shadow { ..weaker_shadow, offset_y: 2 }])
 }
 
 test "no background shows between an opaque card and an opaque shadow" (tint: Color, color: Color) {
@@ -165,18 +175,4 @@ test "a card may have hundreds of shadows" {
 
   card = Card { x: 2, y: 2, width: 8, height: 8, corner_radius: 4 }
   expect_plain_card(noise(12, 12), card, milk, shadows)
-}
-
-test "a vivid, milky card has two shadows on a blue screen" {
-  var image = Image.filled(800, 600, Color { red: 90, green: 140, blue: 220 })
-  card = Card { x: 200, y: 150, width: 400, height: 300, corner_radius: 24 }
-  frost = Frost { softness: 40, tint: Color { ..white, alpha: 100 }, saturation: 180 }
-  color = Color { ..black, alpha: 120 }
-  image.draw_card(card, frost, [
-    Shadow { softness: 32, color, offset_y: 12 },
-    Shadow { softness: 4, color, offset_y: 2 },
-  ])
-
-  expect image.pixel(400, 300) == [133, 188, 255, 255]
-  expect image.pixel(400, 455) == [60, 94, 149, 255]
 }

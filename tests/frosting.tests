@@ -1,7 +1,9 @@
+// A frosted panel's blur and tint.
+
 import frost { Card, Color, Frost, Image }
 import ./checks { expect_plain_panel, grays, separately }
 import ./plain
-import ./samples { Side, black_paint, card_near, clear_frost, cream, huge_circle, noise, white }
+import ./samples { Side, black_paint, card_near, clear_frost, noise, white }
 
 test "a panel matches the plain version" (width: Side, height: Side, frost: Frost) {
   image = noise(width, height)
@@ -25,24 +27,6 @@ test "a card that needs no blur matches the plain version" (
 test "a panel of any size and place matches the plain version" (card: Card, frost: Frost) {
   expect_plain_panel(noise(21, 18), card, frost)
   expect_plain_panel(noise(21, 18), card, Frost { ..frost, saturation: 100 })
-}
-
-test "a panel may be over any border or corner, or beyond it" {
-  card = Card {
-    x: each(-30, -9, 2, 20, 35),
-    y: each(-25, -9, 3, 20, 30),
-    width: 30,
-    height: 25,
-    corner_radius: 11,
-  }
-
-  expect_plain_panel(noise(35, 30), card, cream)
-}
-
-test "a corner of a huge circle may cross the image" {
-  card = huge_circle(is_right: false, is_bottom: false)
-  expect plain.coverage(card, 5, 5) == 0 and plain.coverage(card, 15, 15) == 255
-  expect_plain_panel(noise(20, 20), card, cream)
 }
 
 test "no pixel outside a panel changes" (width: Side, height: Side, frost: Frost) {

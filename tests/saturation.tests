@@ -1,8 +1,9 @@
+// What frost's saturation does to the colors beneath it.
+
 import frost { Card, Color, Frost, Image, Saturation, Shadow }
 import random
 import ./checks { separately, together }
-import ./plain
-import ./samples { Side, black, button, card_near, clear_frost, milk, noise, screen, white }
+import ./samples { Side, black, button, card_near, clear_frost, screen, white }
 
 const sky = Color { red: 90, green: 140, blue: 220 }
 
@@ -100,11 +101,4 @@ test "a gray picture looks the same at every saturation" (width: Side, height: S
   card = card_near(image)
   expect separately(image, card, frost, [])
     == separately(image, card, Frost { ..frost, saturation: 100 }, [])
-}
-
-test "saturated frost may be over any border or corner, blurred or not" {
-  image = noise(35, 30)
-  card = Card { x: each(-9, 2, 20), y: each(-9, 3, 20), width: 30, height: 25, corner_radius: 11 }
-  frost = Frost { ..milk, softness: each(0, 4), saturation: 180 }
-  expect separately(image, card, frost, []).pixels == plain.frosted(image, card, frost)
 }

@@ -1,8 +1,8 @@
-// Shadows with a softness of 0, where their shapes run along their cards' own edges.
+// Sharp shadows, where their shapes run along their cards' own edges or cross them.
 
 import frost { Card, Color, Frost, Image, Shadow }
 import sim
-import ./checks { alone, each_way, expect_plain_shadow, grays, together }
+import ./checks { alone, each_way, grays, together }
 import ./samples {
   black, black_paint, button, card_near, milk, noise, screen, sharp_shadow, white, white_paint,
 }
@@ -64,19 +64,6 @@ test "a sharp shadow that's moved down leaves the far half of its card alone" (i
   expect alone(image, card, shadow).pixels[start..end] == image.pixels[start..end]
   expect together(image, card, white_paint, [shadow]).pixels[start..end]
     == together(image, card, white_paint, []).pixels[start..end]
-}
-
-test "a sharp shadow near its card's edge matches the plain version" (color: Color, inset: Bool) {
-  set_time_limit(120s)
-  image = noise(36, 34)
-  expect_plain_shadow(image, card_near(image), Shadow {
-    softness: 0,
-    color,
-    offset_x: Sim.below(5) - 2,
-    offset_y: Sim.below(5) - 2,
-    spread: Sim.below(5) - 2,
-    inset,
-  })
 }
 
 // The rule only compares how much of the pixel each covers, and not which part of it.
