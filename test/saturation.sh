@@ -1,3 +1,3 @@
 #!/bin/sh
-# Does what built.sh does for frost at every saturation.
-exec sh test/built.sh saturation
+# Compares frost with the plain version at every saturation, in optimized builds.
+exec sh tests/run_built.sh saturation

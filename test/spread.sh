@@ -1,3 +1,3 @@
 #!/bin/sh
-# Does what built.sh does for spread and inset shadows. Together they'd take about a minute.
-exec sh test/built.sh spread
+# Compares spread and inset shadows with the plain version, in optimized builds.
+exec sh tests/run_built.sh spread

@@ -1,37 +1,34 @@
 // Compares an optimized build with the plain version. The other tests run vector code a lane at a
-// time, on one thread, so only this one tries the real instructions and whole screens. Given
-// `spread` or `saturation`, it compares spread and inset shadows, or saturated frost, instead.
+// time, on one thread, so only this one tries the real instructions and whole screens. Its
+// argument picks one of three runs, and each has a script in test/.
 
 import frost { Card, Color, Frost, Image, Shadow }
 import random { Rng }
 import ./plain
 
-data Mismatch { effect: Text, width: Size, height: Size, softness: u8 }
+data Mismatch { call: Text, width: Size, height: Size }
+
+// This is large enough to be blurred in slabs.
+const tall = Card { x: 3, y: 5, width: 1090, height: 1980, corner_radius: 70 }
 
 fn main() {
   match Env.args().map(arg => "{arg}") {
-    [] => compare_effects()
+    ["effects"] => compare_effects()
     ["spread"] => compare_spreads()
     ["saturation"] => compare_saturations()
-    else => panic("usage: built [spread|saturation]")
+    else => panic("usage: built effects|spread|saturation")
   }
 
   Console.print("every pixel matches")
 }
 
+// Every call at every softness, with no spread or saturation.
 fn compare_effects() {
   var rng = random.new(1)
   for softness in 0..=255 {
     (width, height) = (rng.between(1, 90), rng.between(1, 90))
-    card = Card {
-      x: rng.between(-20, width / 2),
-      y: rng.between(-20, height / 2),
-      width: rng.between(21, 120),
-      height: rng.between(21, 120),
-      corner_radius: rng.below(40),
-    }
-
-    compare(noise(width, height, edit rng), card, u8(softness), any_color(edit rng))
+    card = small_card(width, height, edit rng)
+    compare_each_call(noise(width, height, edit rng), card, u8(softness), any_color(edit rng))
   }
 
   // Corners on both sides of the largest that has a table, and cards that are painted unblurred.
@@ -46,22 +43,30 @@ fn compare_effects() {
     }
 
     softness = if rng.chance(0.3) { 0 } else { rng.below(20) }
-    compare(noise(width, height, edit rng), card, u8(softness), any_color(edit rng))
+    compare_each_call(noise(width, height, edit rng), card, u8(softness), any_color(edit rng))
   }
 
-  // This is large enough to be blurred in slabs.
-  tall = Card { x: 3, y: 5, width: 1090, height: 1980, corner_radius: 70 }
-  compare(noise(1101, 1999, edit rng), tall, 6, any_color(edit rng))
+  compare_each_call(noise(1101, 1999, edit rng), tall, 6, any_color(edit rng))
 
   screen = noise(1920, 1080, edit rng)
   for card in [
     Card { x: 101, y: 67, width: 1703, height: 931, corner_radius: 48 },
     Card { x: -300, y: 500, width: 2000, height: 900, corner_radius: 450 },
   ] {
-    compare(screen, card, u8(rng.between(10, 30)), any_color(edit rng))
+    compare_each_call(screen, card, u8(rng.between(10, 30)), any_color(edit rng))
   }
 
   check_flat_colors()
+}
+
+fn compare_each_call(image: Image, card: Card, softness: u8, color: Color) {
+  frost = Frost { softness, tint: color }
+  shadow = Shadow { softness, color, offset_x: -3, offset_y: softness / 4 }
+  glow = Shadow { softness: 2, color: Color { ..color, red: 255 - color.red }, offset_x: 2 }
+  compare_blur(image, softness)
+  compare_panel(image, card, frost)
+  compare_shadow(image, card, shadow)
+  compare_card(image, card, frost, [shadow, glow])
 }
 
 // Shadows of both kinds, with a spread.
@@ -120,35 +125,19 @@ fn compare_near(width: Size, height: Size, softness: Int, edit rng: Rng) {
 }
 
 fn compare_shadows(image: Image, card: Card, shadows: [Shadow]) {
-  (width, height) = (image.width, image.height)
-  for shadow in shadows {
-    var shadowed = copy image
-    shadowed.cast_shadow(card, shadow)
-    if shadowed.pixels != plain.shadowed(image, card, shadow) {
-      fail Mismatch { effect: "spread shadow", width, height, softness: shadow.softness }
-    }
-  }
+  for shadow in shadows { compare_shadow(image, card, shadow) }
 
-  var layered = copy image
   frost = Frost { softness: 3, tint: Color { red: 250, green: 240, blue: 230, alpha: 90 } }
-  layered.draw_card(card, frost, shadows)
-  if layered.pixels != plain.with_card(image, card, frost, shadows) {
-    fail Mismatch { effect: "spread card", width, height, softness: shadows[0].softness }
-  }
+  compare_card(image, card, frost, shadows)
 }
 
+// Frost at every saturation.
 fn compare_saturations() {
   var rng = random.new(3)
   clear = Color { red: 0, green: 0, blue: 0, alpha: 0 }
   for saturation in 0..=400 {
     (width, height) = (rng.between(1, 90), rng.between(1, 90))
-    card = Card {
-      x: rng.between(-20, width / 2),
-      y: rng.between(-20, height / 2),
-      width: rng.between(21, 120),
-      height: rng.between(21, 120),
-      corner_radius: rng.below(40),
-    }
+    card = small_card(width, height, edit rng)
 
     // With no blur and no tint, strong colors come through, and so would the least error.
     sharp = Frost { softness: 0, tint: clear, saturation }
@@ -158,8 +147,6 @@ fn compare_saturations() {
     compare_frost(noise(width, height, edit rng), card, frost)
   }
 
-  // This is large enough to be blurred in slabs.
-  tall = Card { x: 3, y: 5, width: 1090, height: 1980, corner_radius: 70 }
   for softness in [0, 6] {
     frost = Frost { softness: u8(softness), tint: any_color(edit rng), saturation: 180 }
     compare_frost(noise(1101, 1999, edit rng), tall, frost)
@@ -167,19 +154,9 @@ fn compare_saturations() {
 }
 
 fn compare_frost(image: Image, card: Card, frost: Frost) {
-  (width, height, softness) = (image.width, image.height, frost.softness)
-  var frosted = copy image
-  frosted.frost_panel(card, frost)
-  if frosted.pixels != plain.frosted(image, card, frost) {
-    fail Mismatch { effect: "frost at {frost.saturation}%", width, height, softness }
-  }
-
-  var layered = copy image
   ring = Shadow { softness: 0, color: Color { red: 28, green: 120, blue: 246 }, spread: 3 }
-  layered.draw_card(card, frost, [ring])
-  if layered.pixels != plain.with_card(image, card, frost, [ring]) {
-    fail Mismatch { effect: "card at {frost.saturation}%", width, height, softness }
-  }
+  compare_panel(image, card, frost)
+  compare_card(image, card, frost, [ring])
 }
 
 // The 64 colors have each of the 256 values in one of their channels.
@@ -195,39 +172,47 @@ fn check_flat_colors() {
 
 fn check_flat(pixel: [u8], width: Size, height: Size, softness: u8) {
   pixels = List.filled_by(4 * width * height, i => pixel[i % 4])
-  var image = Image { width, height, pixels }
-  image.blur(softness)
-  if image.pixels != pixels { fail Mismatch { effect: "flat", width, height, softness } }
+  flat = Image { width, height, pixels }
+  compare("flat blur({softness})", flat, pixels, (edit drawn) => drawn.blur(softness))
 }
 
-fn compare(image: Image, card: Card, softness: u8, color: Color) {
-  mismatch = Mismatch { effect: "", width: image.width, height: image.height, softness }
+fn compare_blur(image: Image, softness: u8) {
+  expected = plain.blurred(image.pixels, image.width, image.height, 4, softness)
+  compare("blur({softness})", image, expected, (edit drawn) => drawn.blur(softness))
+}
 
-  var blurred = copy image
-  blurred.blur(softness)
-  if blurred.pixels != plain.blurred(image.pixels, image.width, image.height, 4, softness) {
-    fail Mismatch { ..mismatch, effect: "blur" }
+fn compare_panel(image: Image, card: Card, frost: Frost) {
+  (call, expected) = ("frost_panel({card}, {frost})", plain.frosted(image, card, frost))
+  compare(call, image, expected, (edit drawn) => drawn.frost_panel(card, frost))
+}
+
+fn compare_shadow(image: Image, card: Card, shadow: Shadow) {
+  (call, expected) = ("cast_shadow({card}, {shadow})", plain.shadowed(image, card, shadow))
+  compare(call, image, expected, (edit drawn) => drawn.cast_shadow(card, shadow))
+}
+
+fn compare_card(image: Image, card: Card, frost: Frost, shadows: [Shadow]) {
+  call = "draw_card({card}, {frost}, {shadows})"
+  expected = plain.with_card(image, card, frost, shadows)
+  compare(call, image, expected, (edit drawn) => drawn.draw_card(card, frost, shadows))
+}
+
+// Draws on a copy of the image, and fails unless that gives the expected pixels.
+fn compare(call: Str, take image: Image, expected: [u8], draw: fn(edit Image)) {
+  draw(edit image)
+  if image.pixels != expected {
+    fail Mismatch { call, width: image.width, height: image.height }
   }
+}
 
-  var frosted = copy image
-  frost = Frost { softness, tint: color }
-  frosted.frost_panel(card, frost)
-  if frosted.pixels != plain.frosted(image, card, frost) {
-    fail Mismatch { ..mismatch, effect: "frost" }
-  }
-
-  var shadowed = copy image
-  shadow = Shadow { softness, color, offset_x: -3, offset_y: softness / 4 }
-  shadowed.cast_shadow(card, shadow)
-  if shadowed.pixels != plain.shadowed(image, card, shadow) {
-    fail Mismatch { ..mismatch, effect: "shadow" }
-  }
-
-  var layered = copy image
-  glow = Shadow { softness: 2, color: Color { ..color, red: 255 - color.red }, offset_x: 2 }
-  layered.draw_card(card, frost, [shadow, glow])
-  if layered.pixels != plain.with_card(image, card, frost, [shadow, glow]) {
-    fail Mismatch { ..mismatch, effect: "card" }
+// Returns a card that overlaps an image of the given size.
+fn small_card(width: Size, height: Size, edit rng: Rng) -> Card {
+  Card {
+    x: rng.between(-20, width / 2),
+    y: rng.between(-20, height / 2),
+    width: rng.between(21, 120),
+    height: rng.between(21, 120),
+    corner_radius: rng.below(40),
   }
 }
 
