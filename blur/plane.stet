@@ -8,7 +8,7 @@ import ./hills
 import ./lines { Line }
 import ./sites { Pixel, Site, site_of }
 import ./slider { History, Slider, Source, Track, Unpacked }
-import ./strip { ColumnReader, Slab, Strip }
+import ./strip { ColumnReader, SlabStart, Strip }
 import ./transpose
 import ./vectors { Lane, Row, RowChange, RowNumber, Tile, lanes, row_pixels }
 import ./windows { are_bytes, lane_of, pixel_of }
@@ -54,7 +54,7 @@ pub trait Finish {
       }
     }
 
-  // Takes a tile of those, still transposed, along with the whole of the rows that it belongs in.
+  // Takes a transposed tile of recolored pixels, and the whole of the rows that it belongs in.
   put(self, turned: Tile, spot: Spot, edit band: [u8], stride: Size) uses nothing
     proved require spot.fits(band.size, stride), @accepts(spot.x, spot.y)
     claim every j in 0..band.size {
@@ -131,7 +131,7 @@ pub fn blur<F: Finish>(
       softness,
       edit pixels[top * layout.stride..bottom * layout.stride],
       finish,
-      proof_only(Rows { picture, top, bottom }),
+      proof_only(Slab { picture, top, bottom }),
     )
     proof sites.locate_band(top, (bottom - top) * layout.stride, layout.stride)
     top = bottom
@@ -160,7 +160,7 @@ pub spec fn Picture.half_blurred(self, x: Int, y: Int, channel: Int) -> u8 {
   @column(x, channel).blurred(@softness).at(y)
 }
 
-// One channel of a row of those.
+// One channel of a row, after the blur down the columns.
 pub spec fn Picture.row(self, y: Int, channel: Int) -> Line {
   opaque
 
@@ -208,8 +208,8 @@ pub spec fn Picture.is_finished<F: Finish>(
   }
 }
 
-// One of its slabs.
-spec data Rows { picture: Picture, top: Int, bottom: Int }
+// The rows of a picture from `top` up to but not including `bottom`.
+spec data Slab { picture: Picture, top: Int, bottom: Int }
 
 spec fn Picture.strip_pixels(self, number: Int) -> List<u8> {
   opaque
@@ -217,8 +217,8 @@ spec fn Picture.strip_pixels(self, number: Int) -> List<u8> {
   @pixels[((@layout.first_strip() + number) * lanes).clamp(0, @pixels.size)..]
 }
 
-spec fn Picture.slab(self, number: Int, top: Int) -> Slab {
-  Slab {
+spec fn Picture.slab_start(self, number: Int, top: Int) -> SlabStart {
+  SlabStart {
     pixels: @strip_pixels(number),
     stride: @layout.stride,
     height: @layout.height,
@@ -227,21 +227,21 @@ spec fn Picture.slab(self, number: Int, top: Int) -> Slab {
   }
 }
 
-fn slab_of(picture: ProofOnly<Picture>, number: Int, top: Int) -> ProofOnly<Slab> {
-  claim result == picture.slab(number, top)
+fn start_of_slab(picture: ProofOnly<Picture>, number: Int, top: Int) -> ProofOnly<SlabStart> {
+  claim result == picture.slab_start(number, top)
 
-  proof_only(picture.slab(number, top))
+  proof_only(picture.slab_start(number, top))
 }
 
 // Whether a slab can start at row `top`, and the strips have got that far.
 spec fn Picture.is_ready(self, top: Int, strips: [Strip]) -> Bool {
   (top == 0 or top + slider.lag(@softness) <= @layout.height)
     and strips.size == @layout.strip_count()
-    and every i in 0..strips.size { strips[i].is_at(@slab(i, top)) }
+    and every i in 0..strips.size { strips[i].is_at(@slab_start(i, top)) }
 }
 
 // Whether a strip has the slab's tiles, blurred down their columns.
-spec fn Rows.are_in(self, turned: [Row], number: Int) -> Bool {
+spec fn Slab.are_in(self, turned: [Row], number: Int) -> Bool {
   opaque
 
   claim if result {
@@ -249,10 +249,10 @@ spec fn Rows.are_in(self, turned: [Row], number: Int) -> Bool {
   }
 
   turned.size == (@bottom - @top + row_pixels - 1) / row_pixels * row_pixels
-    and strip.are_tiles(turned, @picture.slab(number, @top).track(), @bottom - @top)
+    and strip.are_tiles(turned, @picture.slab_start(number, @top).track(), @bottom - @top)
 }
 
-spec fn Rows.are_turned(self, strips: [Strip], layout: Layout, softness: u8, top: Int) -> Bool {
+spec fn Slab.are_turned(self, strips: [Strip], layout: Layout, softness: u8, top: Int) -> Bool {
   @picture.layout == layout
     and @picture.softness == softness
     and @top == top
@@ -272,7 +272,7 @@ fn blur_strips(
   pixels: [u8],
   picture: ProofOnly<Picture>,
 ) {
-  spec rows = Rows { picture, top, bottom }
+  spec slab = Slab { picture, top, bottom }
 
   proved require picture.layout == layout,
     picture.softness == softness,
@@ -280,44 +280,44 @@ fn blur_strips(
   proved require top < bottom <= layout.height
   proved require pixels.size == picture.pixels.size, pixels.size == layout.height * layout.stride
   proved require every j in top * layout.stride..pixels.size { pixels[j] == picture.pixels[j] }
-  claim every i in 0..strips.size { rows.are_in(strips[i].turned, i) }
+  claim every i in 0..strips.size { slab.are_in(strips[i].turned, i) }
   claim bottom == layout.height
-    or every i in 0..strips.size { strips[i].is_at(picture.slab(i, bottom)) }
+    or every i in 0..strips.size { strips[i].is_at(picture.slab_start(i, bottom)) }
 
   strips.parallel_each((number, edit each_strip) => {
     invariant bottom == layout.height
-      or every i in 0..number { strips[i].is_at(picture.slab(i, bottom)) }
+      or every i in 0..number { strips[i].is_at(picture.slab_start(i, bottom)) }
 
     own_pixels = pixels[(layout.first_strip() + number) * lanes..]
-    slab = slab_of(picture, number, top)
-    prove slab.is_intact_in(own_pixels) by { unfold picture.strip_pixels(number) }
+    slab_start = start_of_slab(picture, number, top)
+    prove slab_start.is_intact_in(own_pixels) by { unfold picture.strip_pixels(number) }
 
-    each_strip.blur_slab(own_pixels, layout.stride, softness, bottom - top, slab)
+    each_strip.blur_slab(own_pixels, layout.stride, softness, bottom - top, slab_start)
     if bottom == layout.height { each_strip.finish() }
   })
 }
 
-// Blurs along the rows of a slab that starts at row `top`.
+// Blurs along the rows of a slab that starts at row `top`. `pixels` holds just those rows.
 fn blur_bands<F: Finish>(
   strips: [Strip],
   top: Size,
   layout: Layout,
   softness: u8,
-  edit slab: [u8],
+  edit pixels: [u8],
   finish: F,
-  rows: ProofOnly<Rows>,
+  slab: ProofOnly<Slab>,
 ) {
   proved require layout.suits(finish)
-  proved require rows.are_turned(strips, layout, softness, top),
-    slab.size == (rows.bottom - top) * layout.stride
-  claim rows.picture.is_finished(finish, old slab, slab, top, slab.size)
+  proved require slab.are_turned(strips, layout, softness, top),
+    pixels.size == (slab.bottom - top) * layout.stride
+  claim slab.picture.is_finished(finish, old pixels, pixels, top, pixels.size)
 
-  slab.parallel_chunks(row_pixels * layout.stride, (at, edit band) => {
-    invariant rows.picture.is_finished(finish, old slab, slab, top, at)
+  pixels.parallel_chunks(row_pixels * layout.stride, (at, edit band) => {
+    invariant slab.picture.is_finished(finish, old pixels, pixels, top, at)
 
-    proof sites.locate_chunk(at, band.size, row_pixels, rows.bottom - top, layout.stride)
+    proof sites.locate_chunk(at, band.size, row_pixels, slab.bottom - top, layout.stride)
     proof sites.locate_band(at / layout.stride, band.size, layout.stride)
-    blur_band(strips, top, at / layout.stride, layout, softness, edit band, finish, rows)
+    blur_band(strips, top, at / layout.stride, layout, softness, edit band, finish, slab)
   })
 }
 
@@ -358,7 +358,7 @@ inline fn copy_whole_tile(turned: Tile, edit rows: [u8], stride: Size) {
   proved require stride >= lanes
   claim has_first_rows(turned, old rows, rows, stride, row_pixels)
 
-  words = transpose.colors(turned)
+  words = transpose.columns(turned)
   for i in 0..row_pixels {
     vectors.store(edit rows, i * stride, transpose.row(words[i]))
   }
@@ -411,12 +411,12 @@ simd fn blur_band<F: Finish>(
   softness: u8,
   edit band: [u8],
   finish: F,
-  rows: ProofOnly<Rows>,
+  slab: ProofOnly<Slab>,
 ) {
-  proved require layout.suits(finish), rows.are_turned(strips, layout, softness, slab_top)
-  proved require top % row_pixels == 0, slab_top + top < rows.bottom
+  proved require layout.suits(finish), slab.are_turned(strips, layout, softness, slab_top)
+  proved require top % row_pixels == 0, slab_top + top < slab.bottom
   proved require band.size == min(row_pixels, layout.height - slab_top - top) * layout.stride
-  claim rows.picture.is_finished(finish, old band, band, slab_top + top, band.size)
+  claim slab.picture.is_finished(finish, old band, band, slab_top + top, band.size)
 
   height = min(row_pixels, layout.height - slab_top - top)
   start = layout.left % row_pixels
@@ -427,7 +427,7 @@ simd fn blur_band<F: Finish>(
   var x: Size = 0
   while x < layout.width {
     invariant every j in 0..band.size {
-      band[j] == rows.picture.finished(
+      band[j] == slab.picture.finished(
         finish,
         x,
         site_of(j, layout.stride, slab_top + top),
@@ -454,18 +454,18 @@ simd fn blur_band<F: Finish>(
       })
 
       invariant every done in 0..i {
-        rows.picture.is_column(finish, tile[done], spot.x + done, spot.y)
+        slab.picture.is_column(finish, tile[done], spot.x + done, spot.y)
       }
 
       band.prefetch(wanted_soon)
       wanted_soon += layout.stride
       blurred = sums.slide(edit history, reader.next())
-      proof band_has_rows(rows, strips, top, x + i)
+      proof band_has_rows(slab, strips, top, x + i)
 
       // Without this step, the proof takes several times as long.
       prove every k in 0..lanes {
         spot.y + k / 4 >= layout.height
-          or pixel_of(blurred, k) == rows.picture.blurred_pixel(spot.x + i, spot.y + k / 4)
+          or pixel_of(blurred, k) == slab.picture.blurred_pixel(spot.x + i, spot.y + k / 4)
       }
 
       vectors.store(edit tile[i], 0, slider.pack(finish.recolor(blurred)))
@@ -475,7 +475,7 @@ simd fn blur_band<F: Finish>(
       site = site_of(j, layout.stride, spot.y)
       if spot.has(site) {
         spot.byte(tile, site)
-          == finish.recolored(site.channel, rows.picture.blurred_pixel(site.x, site.y))
+          == finish.recolored(site.channel, slab.picture.blurred_pixel(site.x, site.y))
       }
     }
 
@@ -510,60 +510,60 @@ proof fn strip_has_column(picture: Picture, number: Int, k: Int) {
 }
 
 // The strips have each byte of the slab, blurred down its column.
-proof fn strips_have_byte(rows: Rows, strips: [Strip], top: Int, i: Int, k: Lane) {
-  spec picture = rows.picture
+proof fn strips_have_byte(slab: Slab, strips: [Strip], top: Int, i: Int, k: Lane) {
+  spec picture = slab.picture
   spec layout = picture.layout
   spec x = layout.left % row_pixels + i
 
-  require rows.are_turned(strips, layout, picture.softness, rows.top)
+  require slab.are_turned(strips, layout, picture.softness, slab.top)
   require top >= 0,
     top % row_pixels == 0,
-    rows.top + top + k / 4 < rows.bottom,
+    slab.top + top + k / 4 < slab.bottom,
     0 <= i < layout.width
 
   claim strip.column_of(strips, top, x)[k]
-    == picture.half_blurred(layout.left + i, rows.top + top + k / 4, k % 4)
+    == picture.half_blurred(layout.left + i, slab.top + top + k / 4, k % 4)
 
   (number, n) = (x / row_pixels, top + x % row_pixels)
   lane = 4 * (x % row_pixels) + k % 4
-  track = picture.slab(number, rows.top).track()
-  unfold strip.is_tile_column(strips[number].turned[n], track, rows.bottom - rows.top, n)
+  track = picture.slab_start(number, slab.top).track()
+  unfold strip.is_tile_column(strips[number].turned[n], track, slab.bottom - slab.top, n)
   strip_has_column(picture, number, lane)
 }
 
-// So each lane of a band is one of the picture's rows, unless it's below the last.
-proof fn band_has_row(rows: Rows, strips: [Strip], top: Int, k: Lane) {
-  spec layout = rows.picture.layout
+// Each lane of a band is one of the picture's rows, unless it's below the last.
+proof fn band_has_row(slab: Slab, strips: [Strip], top: Int, k: Lane) {
+  spec layout = slab.picture.layout
   spec start = layout.left % row_pixels
-  spec y = rows.top + top + k / 4
+  spec y = slab.top + top + k / 4
 
-  require rows.are_turned(strips, layout, rows.picture.softness, rows.top)
-  require top >= 0, top % row_pixels == 0, y < rows.bottom
+  require slab.are_turned(strips, layout, slab.picture.softness, slab.top)
+  require top >= 0, top % row_pixels == 0, y < slab.bottom
 
-  claim strip.row_line(strips, top, start, start + layout.width, k) == rows.picture.row(y, k % 4)
+  claim strip.row_line(strips, top, start, start + layout.width, k) == slab.picture.row(y, k % 4)
 
   prove every i in 0..layout.width {
     strip.column_of(strips, top, start + i)[k]
-      == rows.picture.half_blurred(layout.left + i, y, k % 4)
+      == slab.picture.half_blurred(layout.left + i, y, k % 4)
   } by {
-    strips_have_byte(rows, strips, top, i, k)
+    strips_have_byte(slab, strips, top, i, k)
   }
 }
 
-proof fn band_has_rows(rows: Rows, strips: [Strip], top: Int, i: Int) {
-  spec picture = rows.picture
+proof fn band_has_rows(slab: Slab, strips: [Strip], top: Int, i: Int) {
+  spec picture = slab.picture
   spec start = picture.layout.left % row_pixels
   spec band = strip.row_lines(strips, top, start, start + picture.layout.width)
 
-  require rows.are_turned(strips, picture.layout, picture.softness, rows.top),
+  require slab.are_turned(strips, picture.layout, picture.softness, slab.top),
     top >= 0,
     top % row_pixels == 0
 
   claim every k in 0..lanes {
-    site = Site { x: picture.layout.left + i, y: rows.top + top + k / 4, channel: k % 4 }
-    site.y >= rows.bottom or band.after_boxes(picture.softness, 3, k).at(i) == picture.blurred(site)
+    site = Site { x: picture.layout.left + i, y: slab.top + top + k / 4, channel: k % 4 }
+    site.y >= slab.bottom or band.after_boxes(picture.softness, 3, k).at(i) == picture.blurred(site)
   } by {
-    band_has_row(rows, strips, top, k)
+    band_has_row(slab, strips, top, k)
   }
 }
 

@@ -615,7 +615,7 @@ inline fn differences(pairs: Row) -> [i16; 32] {
   out
 }
 
-// Returns the bytes that the lanes hold. This too spells out one instruction, with its clamp.
+// Returns the bytes that the lanes hold. This spells out one instruction, with its clamp.
 pub inline fn pack(unpacked: Unpacked) -> Row {
   claim every k in 0..lanes {
     lane_of(unpacked, k) > 255 or result[k] == lane_of(unpacked, k)

@@ -22,7 +22,7 @@ pub fn Strip.new() -> Strip { Strip { turned: [], progress: none } }
 type Progress { slider: Slider, history: History, at: Int, step: Step }
 
 // Where a slab starts in a strip. `pixels` are as they were before any slab was overwritten.
-pub spec data Slab { pixels: List<u8>, stride: Int, height: Int, softness: u8, top: Int }
+pub spec data SlabStart { pixels: List<u8>, stride: Int, height: Int, softness: u8, top: Int }
 
 // The column of bytes that starts at byte `k`, with zeros past the end.
 pub spec fn column_line(pixels: [u8], stride: Int, height: Int, k: Int) -> Line {
@@ -43,12 +43,12 @@ pub spec fn column_lines(pixels: [u8], stride: Int, height: Int) -> Lines {
   Lines { each: range_list(0, lanes).map(k => column_line(pixels, stride, height, k)) }
 }
 
-pub spec fn Slab.track(self) -> Track {
+pub spec fn SlabStart.track(self) -> Track {
   Track { lines: column_lines(@pixels, @stride, @height), softness: @softness, position: @top }
 }
 
 // Whether the rows that are still to be read, even in the mirror, are as they were.
-pub spec fn Slab.is_intact_in(self, pixels: [u8]) -> Bool {
+pub spec fn SlabStart.is_intact_in(self, pixels: [u8]) -> Bool {
   opaque
 
   claim if result { @stride > 0 and @height > 0 and @top >= 0 }
@@ -62,23 +62,23 @@ pub spec fn Slab.is_intact_in(self, pixels: [u8]) -> Bool {
     and every j in @top * @stride..pixels.size { pixels[j] == @pixels[j] }
 }
 
-spec fn Progress.is_at(self, slab: Slab) -> Bool {
-  walk = Walk.before(slab.top + slider.lag(slab.softness), slab.height)
+spec fn Progress.is_at(self, start: SlabStart) -> Bool {
+  walk = Walk.before(start.top + slider.lag(start.softness), start.height)
   @slider.is_in_step(@history)
-    and @slider.track == slab.track()
-    and @at == walk.at * slab.stride
-    and @step == walk.step * slab.stride
+    and @slider.track == start.track()
+    and @at == walk.at * start.stride
+    and @step == walk.step * start.stride
 }
 
-pub spec fn Strip.is_at(self, slab: Slab) -> Bool {
+pub spec fn Strip.is_at(self, start: SlabStart) -> Bool {
   opaque
 
-  claim if @progress is none and slab.top == 0 { result }
+  claim if @progress is none and start.top == 0 { result }
 
-  if @progress is some(progress) { progress.is_at(slab) } else { slab.top == 0 }
+  if @progress is some(progress) { progress.is_at(start) } else { start.top == 0 }
 }
 
-// Whether these are the transposed tiles of `height` blurred rows, from the track's position on.
+// Whether `turned` has the transposed tiles of `height` blurred rows, from the track's position on.
 pub spec fn are_tiles(turned: [Row], track: Track, height: Int) -> Bool {
   every n in 0..turned.size { is_tile_column(turned[n], track, height, n) }
 }
@@ -101,51 +101,66 @@ pub fn Strip.blur_slab(
   stride: Size,
   softness: u8,
   height: Size,
-  slab: ProofOnly<Slab>,
+  start: ProofOnly<SlabStart>,
 ) {
-  proved require slab.stride == stride, slab.softness == softness, slab.top + height <= slab.height
-  proved require slab.is_intact_in(pixels), @is_at(slab)
-  claim @is_at(Slab { ..slab, top: slab.top + height })
-  claim @turned.size == height.round_up(row_pixels), are_tiles(@turned, slab.track(), height)
+  proved require start.stride == stride,
+    start.softness == softness,
+    start.top + height <= start.height
+  proved require start.is_intact_in(pixels), @is_at(start)
+  claim @is_at(SlabStart { ..start, top: start.top + height })
+  claim @turned.size == height.round_up(row_pixels), are_tiles(@turned, start.track(), height)
 
-  if @progress is none { @progress = Progress.new(pixels, stride, softness, slab) }
-  if edit @progress is some(progress) { progress.advance(pixels, height, edit @turned, slab) }
+  if @progress is none { @progress = Progress.new(pixels, stride, softness, start) }
+  if edit @progress is some(progress) { progress.advance(pixels, height, edit @turned, start) }
 }
 
 // Frees the history, so that the next strip can have the same memory while it's in the cache.
 pub fn Strip.finish(edit self) { @progress = none }
 
-simd fn Progress.new(pixels: [u8], stride: Size, softness: u8, slab: ProofOnly<Slab>) -> Progress {
-  proved require slab.stride == stride,
-    slab.softness == softness,
-    slab.top == 0,
-    slab.is_intact_in(pixels)
-  claim result.is_at(slab)
+simd fn Progress.new(
+  pixels: [u8],
+  stride: Size,
+  softness: u8,
+  start: ProofOnly<SlabStart>,
+) -> Progress {
+  proved require start.stride == stride,
+    start.softness == softness,
+    start.top == 0,
+    start.is_intact_in(pixels)
+  claim result.is_at(start)
 
-  var reader = RowReader { pixels, at: 0, step: stride, slab, taken: proof_only(Count { rows: 0 }) }
+  var reader = RowReader {
+    pixels,
+    at: 0,
+    step: stride,
+    start,
+    taken: proof_only(Count { rows: 0 }),
+  }
+
   var history = History(softness)
   sums = Slider.after_mirror(softness, edit history, edit reader)
   Progress { slider: sums.copied(), history, at: reader.at, step: reader.step }
 }
 
-// This works on local variables, which can stay in registers, and then puts them back.
+// Blurs the next `height` rows into `tiles`. This works on local variables, which can stay in
+// registers, and then puts them back.
 simd fn Progress.advance(
   edit self,
   pixels: [u8],
   height: Size,
   edit tiles: List<Row>,
-  slab: ProofOnly<Slab>,
+  start: ProofOnly<SlabStart>,
 ) {
-  proved require slab.top + height <= slab.height, slab.is_intact_in(pixels), @is_at(slab)
-  claim @is_at(Slab { ..slab, top: slab.top + height })
-  claim tiles.size == height.round_up(row_pixels), are_tiles(tiles, slab.track(), height)
+  proved require start.top + height <= start.height, start.is_intact_in(pixels), @is_at(start)
+  claim @is_at(SlabStart { ..start, top: start.top + height })
+  claim tiles.size == height.round_up(row_pixels), are_tiles(tiles, start.track(), height)
 
   var reader = RowReader {
     pixels,
     at: @at,
     step: @step,
-    slab,
-    taken: proof_only(Count { rows: slab.top + slider.lag(slab.softness) }),
+    start,
+    taken: proof_only(Count { rows: start.top + slider.lag(start.softness) }),
   }
 
   var sums = @slider.copied()
@@ -153,13 +168,13 @@ simd fn Progress.advance(
   turned.clear()
   turned.reserve_exact(height.round_up(row_pixels))
   for number in 0..height.ceil_div(row_pixels) {
-    invariant sums.track == slab.track().moved(min(number * row_pixels, height))
-    invariant turned.size == number * row_pixels, are_tiles(turned, slab.track(), height)
+    invariant sums.track == start.track().moved(min(number * row_pixels, height))
+    invariant turned.size == number * row_pixels, are_tiles(turned, start.track(), height)
 
     y = number * row_pixels
     for i in 0..min(row_pixels, height - y) {
-      invariant sums.track == slab.track().moved(y + i)
-      invariant has_rows(tile, slab.track().moved(y), i)
+      invariant sums.track == start.track().moved(y + i)
+      invariant has_rows(tile, start.track().moved(y), i)
 
       turned.prefetch(y + i + rows_ahead)
       vectors.store(edit tile[i], 0, reader.next_blurred(edit sums, edit history))
@@ -186,58 +201,66 @@ inline fn push_columns(edit turned: List<Row>, tile: Tile) {
   claim every n in 0..first { turned[n] == (old turned)[n] }
   claim every n in first..turned.size { transpose.is_column(turned[n], tile, n - first) }
 
-  columns = transpose.colors(tile)
+  columns = transpose.columns(tile)
   for x in 0..row_pixels { turned.push(transpose.row(columns[x])) }
 }
 
 spec data Count { rows: Int }
 
 // Reads a strip's rows from the top down. At either end it turns back, as a mirror would show them.
-type RowReader { pixels: [u8], at: Int, step: Step, slab: ProofOnly<Slab>, taken: ProofOnly<Count> }
+type RowReader {
+  pixels: [u8],
+  at: Int,
+  step: Step,
+  start: ProofOnly<SlabStart>,
+  taken: ProofOnly<Count>,
+}
 
 spec fn RowReader.is_walking(self) -> Bool {
-  walk = Walk.before(@taken.rows, @slab.height)
-  @slab.is_intact_in(@pixels)
-    and @taken.rows >= @slab.top
-    and @at == walk.at * @slab.stride
-    and @step == walk.step * @slab.stride
+  walk = Walk.before(@taken.rows, @start.height)
+  @start.is_intact_in(@pixels)
+    and @taken.rows >= @start.top
+    and @at == walk.at * @start.stride
+    and @step == walk.step * @start.stride
 }
 
 // Whether the reader has the row that a slider needs next.
 spec fn RowReader.feeds(self, sums: Slider, history: History) -> Bool {
   @is_walking()
     and sums.is_in_step(history)
-    and sums.track == Track { ..@slab.track(), position: @taken.rows - slider.lag(@slab.softness) }
+    and sums.track
+      == Track { ..@start.track(), position: @taken.rows - slider.lag(@start.softness) }
 }
 
 inline fn RowReader.next_blurred(edit self, edit sums: Slider, edit history: History) -> Row {
   spec track = old sums.track
 
-  proved require @feeds(sums, history), track.position < @slab.height
-  claim @feeds(sums, history), @slab == old @slab, sums.track == track.moved(1)
+  proved require @feeds(sums, history), track.position < @start.height
+  claim @feeds(sums, history), @start == old @start, sums.track == track.moved(1)
   claim track.lines.give(track.softness, 3, track.position, result)
 
   slider.pack(sums.slide(edit history, @next_row()))
 }
 
 RowReader is Source {
-  spec fn is_ready(self) -> Bool { @is_walking() and @slab.top == 0 }
-  spec fn lines(self) -> Lines { @slab.track().lines }
+  spec fn is_ready(self) -> Bool { @is_walking() and @start.top == 0 }
+  spec fn lines(self) -> Lines { @start.track().lines }
   spec fn position(self) -> Int { @taken.rows }
-  spec fn is_same(self, other: RowReader) -> Bool { @slab == other.slab }
+  spec fn is_same(self, other: RowReader) -> Bool { @start == other.start }
 
   inline fn next(edit self) -> Row { @next_row() }
 }
 
 inline fn RowReader.next_row(edit self) -> Row {
-  spec slab = old @slab
+  spec start = old @start
   spec position = old @taken.rows
 
-  proved require @is_walking(), slab.top == 0 or position < slab.height + slider.lag(slab.softness)
-  claim @is_walking(), @slab == slab, @taken.rows == position + 1
-  claim every k in 0..lanes { result[k] == slab.track().lines.lane(k).at(position) }
+  proved require @is_walking(),
+    start.top == 0 or position < start.height + slider.lag(start.softness)
+  claim @is_walking(), @start == start, @taken.rows == position + 1
+  claim every k in 0..lanes { result[k] == start.track().lines.lane(k).at(position) }
 
-  proof find_row(slab, @pixels, position)
+  proof find_row(start, @pixels, position)
   var row = [u8(0); lanes]
   if 0 <= @at <= @pixels.size - lanes {
     @pixels.prefetch(@at + rows_ahead * @step)
@@ -265,35 +288,35 @@ inline fn RowReader.next_row(edit self) -> Row {
   row
 }
 
-// Says what `lines.walk_on` does in bytes, and that the row there hasn't been overwritten.
-proof fn find_row(slab: Slab, pixels: [u8], position: Int) {
-  require slab.is_intact_in(pixels), position >= slab.top
-  require slab.top == 0 or position < slab.height + slider.lag(slab.softness)
+// Says in bytes where a reader's next step takes it, and that the row there is still intact.
+proof fn find_row(start: SlabStart, pixels: [u8], position: Int) {
+  require start.is_intact_in(pixels), position >= start.top
+  require start.top == 0 or position < start.height + slider.lag(start.softness)
 
-  spec at = Walk.before(position, slab.height).at * slab.stride
-  spec step = Walk.before(position, slab.height).step * slab.stride
-  spec next = Walk.before(position + 1, slab.height)
-  spec start = reflected(position, slab.height) * slab.stride
+  spec at = Walk.before(position, start.height).at * start.stride
+  spec step = Walk.before(position, start.height).step * start.stride
+  spec next = Walk.before(position + 1, start.height)
+  spec first = reflected(position, start.height) * start.stride
 
-  claim 0 <= start < pixels.size, next.at * slab.stride == start + next.step * slab.stride
+  claim 0 <= first < pixels.size, next.at * start.stride == first + next.step * start.stride
   claim if 0 <= at < pixels.size {
-    start == at and next.step * slab.stride == step
+    first == at and next.step * start.stride == step
   } else {
-    start == at - step and next.step * slab.stride == -step
+    first == at - step and next.step * start.stride == -step
   }
 
   claim every k in 0..lanes {
-    (pixels.get(start + k) else 0) == slab.track().lines.lane(k).at(position)
+    (pixels.get(first + k) else 0) == start.track().lines.lane(k).at(position)
   }
 
   prove every k in 0..lanes {
-    (pixels.get(start + k) else 0)
-      == column_line(slab.pixels, slab.stride, slab.height, k).at(position)
+    (pixels.get(first + k) else 0)
+      == column_line(start.pixels, start.stride, start.height, k).at(position)
   }
 }
 
 // Reads the columns from `start` to `end` of the 16 rows that are `top` rows into the strips' slab,
-// and turns back at either end too. The next is number `at` of `run`, which starts at column
+// and turns back at either end. The next is number `at` of `run`, which starts at column
 // `left`.
 pub type ColumnReader {
   strips: [Strip],
@@ -316,7 +339,7 @@ pub spec fn column_of(strips: [Strip], top: Int, x: Int) -> Row {
   each_strip.turned.get(top + x % row_pixels) else [0; lanes]
 }
 
-// Byte `k` of each of those, from column `start` to `end`.
+// Byte `k` of what `column_of` gives for each column from `start` to `end`.
 pub spec fn row_line(strips: [Strip], top: Int, start: Int, end: Int, k: Int) -> Line {
   opaque
 

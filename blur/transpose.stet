@@ -19,8 +19,8 @@ pub spec fn byte_of(word: u32, channel: Int) -> u8 {
   word.le_bytes()[channel.floor_mod(4)]
 }
 
-// Returns a tile's columns. `row` gives the bytes of each.
-pub inline fn colors(rows: Tile) -> Words {
+// Returns a tile's columns, with a word for each pixel.
+pub inline fn columns(rows: Tile) -> Words {
   claim every x in 0..16 {
     every k in 0..lanes {
       byte_of(result[x][k / 4], k % 4) == rows[k / 4][4 * x + k % 4]
@@ -46,6 +46,7 @@ inline fn word(bytes: Row, x: Int) -> u32 {
   bytes.load_le32(4 * x)
 }
 
+// Returns the bytes of 16 words.
 pub inline fn row(words: [u32; 16]) -> Row {
   claim every k in 0..lanes { result[k] == byte_of(words[k / 4], k % 4) }
 
@@ -55,14 +56,15 @@ pub inline fn row(words: [u32; 16]) -> Row {
   bytes
 }
 
+// Returns the tile transposed.
 pub inline fn tile(rows: Tile) -> Tile {
   claim every x in 0..16 { is_column(result[x], rows, x) }
 
-  var columns = vectors.blank_tile()
-  turned = colors(rows)
-  for x in 0..16 { vectors.store(edit columns[x], 0, row(turned[x])) }
+  var turned = vectors.blank_tile()
+  words = columns(rows)
+  for x in 0..16 { vectors.store(edit turned[x], 0, row(words[x])) }
 
-  columns
+  turned
 }
 
 // Writes a strip's first columns of bytes as the rows of `out`. Both have a whole number of blocks.

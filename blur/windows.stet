@@ -175,7 +175,7 @@ pub spec fn Lines.start_at(self, position: Int) -> Bool {
   every k in 0..lanes { @lane(k) is :padded(_, first) and first == position }
 }
 
-// A box's input is zero too, until the earlier boxes reach the start.
+// Before a line starts, a box's input is zero until the earlier boxes reach that start.
 pub proof fn zeros_pass(all: Lines, softness: u8, first: Int, from: Int) {
   require all.start_at(first)
 

@@ -6,7 +6,7 @@
 // A shadow's spread makes a corner larger than its card's by at most this much.
 pub const largest_spread = 1 << 15
 
-// No corner is larger than this, so the square of a distance to its arc fits in an Int.
+// A corner's radius is within this range, so the square of a distance to its arc fits in an Int.
 pub type Depth = Int where 0 <= it < (1 << 30) + largest_spread
 
 // The square root, rounded down.
@@ -26,17 +26,19 @@ pub spec fn squared_distance(column: Int, row: Int) -> Int {
   (2 * column - 1) * (2 * column - 1) + (2 * row - 1) * (2 * row - 1)
 }
 
-// How far a pixel reaches, to the nearest 255th: the distance to its center, and half a pixel more.
-pub spec fn plain_reach(column: Int, row: Int) -> Int {
+// A pixel's *extent* is the distance from the arc's center to its own, and half a pixel more. It's
+// in 255ths of a pixel, rounded to the nearest.
+pub spec fn plain_extent(column: Int, row: Int) -> Int {
   opaque
 
   if column <= 0 or row <= 0 { return 255 * max(column, row) }
   (root(255 * 255 * squared_distance(column, row)) + 256) / 2
 }
 
-// The pixel has to be no farther out than some arc, or the square of its distance may overflow.
-pub fn reach(column: Depth, row: Depth) -> Int {
-  claim result == plain_reach(column, row)
+// Returns a pixel's extent. The pixel has to be no farther out than some arc, or the square of its
+// distance may overflow.
+pub fn extent(column: Depth, row: Depth) -> Int {
+  claim result == plain_extent(column, row)
 
   if column == 0 or row == 0 { return 255 * max(column, row) }
   (across, down) = (2 * column - 1, 2 * row - 1)
@@ -67,7 +69,7 @@ fn scaled_root(n: Int) -> Int {
 
 // How much of a pixel is inside an arc, from 0 for none to 255 for all.
 pub spec fn plain_coverage(radius: Int, column: Int, row: Int) -> u8 {
-  u8(max(0, min(255 * (radius + 1) - plain_reach(column, row), 255)))
+  u8(max(0, min(255 * (radius + 1) - plain_extent(column, row), 255)))
 }
 
 pub fn coverage(radius: Depth, column: Depth, row: Depth) -> u8 {
@@ -77,12 +79,12 @@ pub fn coverage(radius: Depth, column: Depth, row: Depth) -> u8 {
   if column == 0 or row == 0 { return 255 }
 
   // Most pixels are well inside or outside the arc, and need no square root.
-  proof compare_reach(column, row, radius)
+  proof compare_extent(column, row, radius)
   (across, down) = (2 * column - 1, 2 * row - 1)
   squared = u64(across * across) + u64(down * down)  // The very corner is too far out for an Int.
   if squared >= u64((2 * radius + 1) * (2 * radius + 1)) { return 0 }
   if squared <= u64((2 * radius - 1) * (2 * radius - 1)) { return 255 }
-  u8(255 * (radius + 1) - reach(column, row))
+  u8(255 * (radius + 1) - extent(column, row))
 }
 
 // Returns how many of a row's columns are wholly inside the arc, and how many it touches at all.
@@ -93,11 +95,11 @@ pub fn crossing(radius: Depth, row: Depth) -> (Int, Int) {
     if 0 < plain_coverage(radius, column, row) < 255 { result.0 < column <= result.1 }
   } by {
     if column <= result.0 {
-      reach_grows_outward(column, row, result.0, row)
-      if result.0 > 0 { compare_reach(result.0, row, radius) }
+      extent_grows_outward(column, row, result.0, row)
+      if result.0 > 0 { compare_extent(result.0, row, radius) }
     } else if column > result.1 {
-      reach_grows_outward(result.1 + 1, row, column, row)
-      compare_reach(result.1 + 1, row, radius + 1)
+      extent_grows_outward(result.1 + 1, row, column, row)
+      compare_extent(result.1 + 1, row, radius + 1)
     }
   }
 
@@ -114,25 +116,25 @@ fn columns_within(distance: Int, row: Depth) -> Int {
   (max(0, distance * distance - (2 * row - 1) * (2 * row - 1)).isqrt() + 1) / 2
 }
 
-// A reach can be compared with a whole number of pixels without taking the root.
-pub proof fn compare_reach(column: Int, row: Int, pixels: Int) {
+// An extent can be compared with a whole number of pixels without taking the root.
+pub proof fn compare_extent(column: Int, row: Int, pixels: Int) {
   require column > 0, row > 0, pixels > 0
 
   spec limit = (2 * pixels - 1) * (2 * pixels - 1)
 
-  claim if squared_distance(column, row) >= limit { plain_reach(column, row) >= 255 * pixels }
-  claim if squared_distance(column, row) <= limit { plain_reach(column, row) <= 255 * pixels }
+  claim if squared_distance(column, row) >= limit { plain_extent(column, row) >= 255 * pixels }
+  claim if squared_distance(column, row) <= limit { plain_extent(column, row) <= 255 * pixels }
 }
 
-// A pixel reaches at least as far as its column or its row, and no farther than both together.
-pub proof fn bound_reach(column: Int, row: Int) {
+// A pixel's extent is at least its column or its row, and at most both together.
+pub proof fn bound_extent(column: Int, row: Int) {
   require column >= 0, row >= 0
-  claim 255 * max(column, row) <= plain_reach(column, row) <= 255 * (column + row)
+  claim 255 * max(column, row) <= plain_extent(column, row) <= 255 * (column + row)
 }
 
-pub proof fn reach_grows_outward(column: Int, row: Int, outer_column: Int, outer_row: Int) {
+pub proof fn extent_grows_outward(column: Int, row: Int, outer_column: Int, outer_row: Int) {
   require 0 <= column <= outer_column, 0 <= row <= outer_row
-  claim plain_reach(column, row) <= plain_reach(outer_column, outer_row)
+  claim plain_extent(column, row) <= plain_extent(outer_column, outer_row)
 
   if column > 0 and row > 0 {
     product_grows(2 * column - 1, 2 * column - 1, 2 * outer_column - 1, 2 * outer_column - 1)

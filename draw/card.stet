@@ -3,7 +3,7 @@
 import ../blur/vectors { row_pixels }
 import ./arc
 
-// These have 32 bits so that the square of a distance fits in an Int.
+// An offset and a length have 32 bits, so that the square of a distance fits in an Int.
 pub type Offset = Int where -(1 << 31) <= it < 1 << 31
 pub type Length = Int where 0 <= it < 1 << 31
 
@@ -159,7 +159,7 @@ internal spec fn Shape.plain_coverage(self, x: Int, y: Int) -> u8 {
   claim result == 0 or (@x <= x < @x + @width and @y <= y < @y + @height)
 
   (column, row) = (depth(x, @x, @width, @radius), depth(y, @y, @height, @radius))
-  proof arc.bound_reach(column, row)
+  proof arc.bound_extent(column, row)
   arc.plain_coverage(@radius, column, row)
 }
 
@@ -193,8 +193,8 @@ pub proof fn covers_only_what_it_touches(card: Card, x: Int, y: Int) {
   radius = card.radius()
   column = depth(x, card.x, card.width, radius)
   row = depth(y, card.y, card.height, radius)
-  arc.bound_reach(column, row)
-  if column > 0 and row > 0 { arc.compare_reach(column, row, radius + 1) }
+  arc.bound_extent(column, row)
+  if column > 0 and row > 0 { arc.compare_extent(column, row, radius + 1) }
 }
 
 // Whether a column or row is at least as near to a side's middle as another is.
@@ -207,7 +207,7 @@ internal proof fn coverage_grows_inward(shape: Shape, x: Int, y: Int, inner_x: I
   claim if shape.columns().is_nearer(inner_x, x) and shape.rows().is_nearer(inner_y, y) {
     shape.plain_coverage(x, y) <= shape.plain_coverage(inner_x, inner_y)
   } by {
-    arc.reach_grows_outward(
+    arc.extent_grows_outward(
       depth(inner_x, shape.x, shape.width, shape.radius),
       depth(inner_y, shape.y, shape.height, shape.radius),
       depth(x, shape.x, shape.width, shape.radius),

@@ -57,7 +57,8 @@ pub fn draw(
 ) {
   require pixels.size == 4 * width * height
 
-  // Each layer claims these two for itself. Otherwise `stet prove` takes minutes longer.
+  // Each layer claims for itself that it ends and never panics.
+  // Otherwise `stet prove` takes minutes longer.
   claim never panics
   claim terminates
 

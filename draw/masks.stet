@@ -1,7 +1,7 @@
 // A shape's coverage of a tile of 16 x 16 pixels.
 //
-// A pixel's distance from the center of a corner's arc doesn't depend on the radius, so one table
-// of distances serves every card, and a coverage is one subtraction away.
+// A pixel's extent from the center of a corner's arc doesn't depend on the radius, so one table of
+// extents serves every card, and a coverage is one subtraction away.
 
 import ../blur/vectors { Half, row_pixels }
 import ./arc
@@ -31,27 +31,27 @@ const corner_size = largest_tabled_radius + row_pixels
 const line_size = 2 * corner_size + row_pixels
 
 // Line 0 is for the rows between the corners, and line n for the nth row beyond those.
-type Distances { lines: List<[u16; line_size]> } where lines.size == corner_size
+type Extents { lines: List<[u16; line_size]> } where lines.size == corner_size
   claim every row in 0..@lines.size { is_line(@lines[row], row) }
 
-const distances: Distances = Distances()
+const extents: Extents = Extents()
 
-fn Distances.new() -> Distances {
-  Distances { lines: List.filled_by(corner_size, row => distances_in(row)) }
+fn Extents.new() -> Extents {
+  Extents { lines: List.filled_by(corner_size, row => extents_in(row)) }
 }
 
-fn distances_in(row: Size) -> [u16; line_size] {
+fn extents_in(row: Size) -> [u16; line_size] {
   claim is_line(result, row)
 
   straight = Span { start: corner_size, end: corner_size + row_pixels }
   var line = [u16(0); line_size]
-  for i, edit item in line { item = u16(arc.reach(straight.distance_to(i), row)) }
+  for i, edit item in line { item = u16(arc.extent(straight.distance_to(i), row)) }
   line
 }
 
 spec fn is_line(line: [u16; line_size], row: Int) -> Bool {
   every i in 0..line_size {
-    line[i] == arc.plain_reach(depth(i, 0, line_size, corner_size), row)
+    line[i] == arc.plain_extent(depth(i, 0, line_size, corner_size), row)
   }
 }
 
@@ -86,17 +86,17 @@ internal simd fn fill(edit mask: Mask, shape: Shape, columns: Span, rows: Span) 
   for i, edit coverages in mask[..rows.size()] {
     invariant every done in 0..i { is_mask_row(mask[done], shape, columns, rows.start + done) }
 
-    line = distances.lines[straight_rows.distance_to(rows.start + i)]
+    line = extents.lines[straight_rows.distance_to(rows.start + i)]
     (from_left, from_right) = (line[left..left + row_pixels], line[right..right + row_pixels])
-    var reaches = [u16(0); row_pixels]
-    for k in 0..row_pixels { reaches[k] = max(from_left[k], from_right[k]) }
+    var row_extents = [u16(0); row_pixels]
+    for k in 0..row_pixels { row_extents[k] = max(from_left[k], from_right[k]) }
     spec row = straight_rows.distance_to(rows.start + i)
     prove is_line(line, row)
     prove every k in 0..row_pixels {
-      reaches[k]
-        == arc.plain_reach(depth(columns.start + k, shape.x, shape.width, shape.radius), row)
+      row_extents[k]
+        == arc.plain_extent(depth(columns.start + k, shape.x, shape.width, shape.radius), row)
     } by {
-      arc.reach_grows_outward(
+      arc.extent_grows_outward(
         0,
         row,
         depth(columns.start + k, shape.x, shape.width, shape.radius),
@@ -105,7 +105,7 @@ internal simd fn fill(edit mask: Mask, shape: Shape, columns: Span, rows: Span) 
     }
 
     for k in 0..32 {
-      coverages[k] = min(limits[k].saturating_sub(reaches[k / 2]), 255)
+      coverages[k] = min(limits[k].saturating_sub(row_extents[k / 2]), 255)
     }
 
     prove every k in 0..2 * columns.size() {
@@ -116,7 +116,7 @@ internal simd fn fill(edit mask: Mask, shape: Shape, columns: Span, rows: Span) 
   }
 }
 
-// Does the same for a card, with the coverage as the edge counts it.
+// Writes a card's coverage of a tile that meets its rectangle, as the edge counts it.
 internal inline fn Edge.fill(self, edit mask: Mask, card: Card, columns: Span, rows: Span) {
   require columns.size() <= row_pixels, rows.size() <= row_pixels
   proved require columns.size() > 0, rows.size() > 0
@@ -170,9 +170,9 @@ internal inline fn coverage_at(card: Card, x: Int, y: Int) -> u8 {
 
   if card.radius() > largest_tabled_radius { return card.coverage(x, y) }
 
-  line = distances.lines[card.straight_rows().distance_to(y)]
-  reach = line[corner_size - card.straight_columns().distance_to(x)]
-  u8((255 * (card.radius() + 1) - reach).clamp(0, 255))
+  line = extents.lines[card.straight_rows().distance_to(y)]
+  extent = line[corner_size - card.straight_columns().distance_to(x)]
+  u8((255 * (card.radius() + 1) - extent).clamp(0, 255))
 }
 
 // Coverage only falls from the shape's middle outward. So two pixels settle most tiles, and in the

@@ -10,7 +10,7 @@ pub data Color { red: u8, green: u8, blue: u8, alpha: u8 = 255 }
 // Returns the pixel that the color would be if it were opaque.
 pub fn Color.opaque(self) -> [u8; 4] { [@red, @green, @blue, 255] }
 
-// One byte of that pixel.
+// One byte of the pixel that the color would be if it were opaque.
 pub spec fn Color.channel(self, channel: Int) -> u8 {
   opaque
 
@@ -50,7 +50,7 @@ pub inline fn mix(from: u8, to: u8, weight: u8) -> u8 {
   u8(mix_lane(from, to, weight))
 }
 
-// Does `mix` for bytes that are in 16-bit lanes. The claim shows that nothing wraps.
+// Mixes two bytes that are in 16-bit lanes, as `mix` does. The claim shows that nothing wraps.
 pub inline fn mix_lane(from: u16, to: u16, weight: u16) -> u16 {
   claim if from <= 255 and to <= 255 and weight <= 255 {
     result == (from * (255 - weight) + to * weight + 127) / 255

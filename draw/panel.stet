@@ -43,7 +43,7 @@ pub spec fn blurred_beneath(
     .blurred(Site { ..site, y: site.y - rows.start })
 }
 
-// That byte once its pixel is saturated, which is what the tint is laid on.
+// A byte of the card's rectangle once it's blurred and saturated, ready for the tint.
 pub spec fn saturated_beneath(
   pixels: [u8],
   width: Size,
@@ -296,8 +296,8 @@ Glass is Finish {
   }
 }
 
-// Saturates the pixels first. As a type of its own it gets its own copy of the blur's loop, so
-// other frost doesn't pay for it.
+// Glass that saturates the pixels before it tints them. As a type of its own it gets its own copy
+// of the blur's loop, so other frost doesn't pay for it.
 type SaturatedGlass { glass: Glass, saturator: Saturator }
 
 SaturatedGlass is Finish {
@@ -493,7 +493,7 @@ fn paint_band(
   })
 }
 
-// Does that for at most 16 rows.
+// Tints the card in at most 16 rows, without blurring.
 simd fn paint_rows(
   edit band: [u8],
   stride: Size,

@@ -5,16 +5,16 @@ import ./card { Card, Span }
 import ./masks
 import ./paint { mixed }
 
-// Keeps a second color for each of the rim's pixels that's in the image. For the proofs, `layer` is
-// the whole image that those colors came from.
-internal type Rim { pixels: List<RimPixel>, pub readonly layer: ProofOnly<Layer> }
-  claim @layer.is_listed(@pixels, @layer.bytes.size)
+// Keeps a second color for each of the rim's pixels that's in the image. For the proofs, `snapshot`
+// is the whole image that those colors came from.
+internal type Rim { pixels: List<RimPixel>, pub readonly snapshot: ProofOnly<Snapshot> }
+  claim @snapshot.is_listed(@pixels, @snapshot.bytes.size)
 
 // `at` is where the pixel's bytes start in the image.
 data RimPixel { at: Size, coverage: u8, kept: [u8; 4] }
 
-// One state of the image that a card is being drawn on.
-internal spec data Layer { bytes: List<u8>, width: Size, card: Card }
+// The whole of the image that a card is being drawn on, as it was at one moment.
+internal spec data Snapshot { bytes: List<u8>, width: Size, card: Card }
 
 // How much the card covers of a byte's pixel.
 internal spec fn coverage_of(card: Card, width: Int, at: Int) -> u8 {
@@ -24,21 +24,21 @@ internal spec fn coverage_of(card: Card, width: Int, at: Int) -> u8 {
   card.plain_coverage(site.x, site.y)
 }
 
-internal spec fn Layer.coverage(self, at: Int) -> u8 { coverage_of(@card, @width, at) }
+internal spec fn Snapshot.coverage(self, at: Int) -> u8 { coverage_of(@card, @width, at) }
 
-internal spec fn Layer.is_on_rim(self, at: Int) -> Bool { 0 < @coverage(at) < 255 }
+internal spec fn Snapshot.is_on_rim(self, at: Int) -> Bool { 0 < @coverage(at) < 255 }
 
 // Whether the list has just the rim's pixels that come before byte `end`, in order.
-spec fn Layer.is_listed(self, pixels: [RimPixel], end: Int) -> Bool {
+spec fn Snapshot.is_listed(self, pixels: [RimPixel], end: Int) -> Bool {
   @is_gap(end_of(pixels, pixels.size), end)
     and every i in 0..pixels.size { @is_gap(end_of(pixels, i), pixels[i].at) and @has(pixels[i]) }
 }
 
-spec fn Layer.is_gap(self, start: Int, end: Int) -> Bool {
+spec fn Snapshot.is_gap(self, start: Int, end: Int) -> Bool {
   start <= end and every j in start..end { not @is_on_rim(j) }
 }
 
-spec fn Layer.has(self, pixel: RimPixel) -> Bool {
+spec fn Snapshot.has(self, pixel: RimPixel) -> Bool {
   0 < pixel.coverage < 255 and pixel.at + 4 <= @bytes.size and every j in pixel.at..pixel.at + 4 {
     @coverage(j) == pixel.coverage and @bytes[j] == pixel.kept[j - pixel.at]
   }
@@ -54,46 +54,46 @@ internal fn Rim.new(image: [u8], width: Size, height: Size, card: Card) -> Rim {
   require image.size == 4 * width * height
   claim never panics
   claim terminates
-  claim result.layer == Layer { bytes: image, width, card }
+  claim result.snapshot == Snapshot { bytes: image, width, card }
 
-  layer: ProofOnly<Layer> = proof_only(Layer { bytes: image, width, card })
+  snapshot: ProofOnly<Snapshot> = proof_only(Snapshot { bytes: image, width, card })
   columns = card.columns().inside(Span { start: 0, end: width })
   rows = card.rows().inside(Span { start: 0, end: height })
-  if columns.size() == 0 { return Rim { pixels: [], layer } }
+  if columns.size() == 0 { return Rim { pixels: [], snapshot } }
 
   // An arc crosses about two pixels for each of its rows, so the list seldom has to grow.
   var pixels = List<RimPixel>()
   pixels.reserve(8 * min(card.radius(), rows.size()))
 
-  prove every j in 0..4 * width * rows.start { not layer.is_on_rim(j) } by {
+  prove every j in 0..4 * width * rows.start { not snapshot.is_on_rim(j) } by {
     sites.locate(j, 4 * width, rows.start)
   }
 
-  prove every j in 4 * width * rows.end..image.size { not layer.is_on_rim(j) } by {
+  prove every j in 4 * width * rows.end..image.size { not snapshot.is_on_rim(j) } by {
     sites.locate(j, 4 * width, rows.end)
     sites.locate_in_image(j, width, height)
   }
 
   for y in rows.start..rows.end {
-    invariant layer.is_listed(pixels, 4 * width * y), pixels.size <= width * y
+    invariant snapshot.is_listed(pixels, 4 * width * y), pixels.size <= width * y
 
-    proof locate_row(layer, y)
+    proof locate_row(snapshot, y)
     if card.straight_rows().has(y) { continue }
     [left, right] = card.rim_columns(y)
     add_run(edit pixels, image, width, card, left.inside(columns), y)
     add_run(edit pixels, image, width, card, right.inside(columns), y)
   }
 
-  Rim { pixels, layer }
+  Rim { pixels, snapshot }
 }
 
-proof fn locate_row(layer: Layer, y: Int) {
-  require y >= 0, layer.width > 0
+proof fn locate_row(snapshot: Snapshot, y: Int) {
+  require y >= 0, snapshot.width > 0
 
-  spec first = 4 * layer.width * y
+  spec first = 4 * snapshot.width * y
 
-  claim every j in first..first + 4 * layer.width {
-    layer.coverage(j) == layer.card.plain_coverage((j - first) / 4, y)
+  claim every j in first..first + 4 * snapshot.width {
+    snapshot.coverage(j) == snapshot.card.plain_coverage((j - first) / 4, y)
   }
 }
 
@@ -106,7 +106,7 @@ inline fn add_run(
   columns: Span,
   y: Int,
 ) {
-  spec layer = Layer { bytes: image, width, card }
+  spec snapshot = Snapshot { bytes: image, width, card }
   spec first = 4 * width * y
 
   proved require card.columns().holds(columns), card.rows().has(y)
@@ -115,14 +115,14 @@ inline fn add_run(
     width > 0,
     y >= 0,
     first + 4 * width <= image.size
-  proved require layer.is_listed(pixels, first + 4 * columns.start),
+  proved require snapshot.is_listed(pixels, first + 4 * columns.start),
     pixels.size <= width * y + columns.start
   claim never panics
-  claim layer.is_listed(pixels, first + 4 * columns.end), pixels.size <= width * y + columns.end
+  claim snapshot.is_listed(pixels, first + 4 * columns.end), pixels.size <= width * y + columns.end
 
-  proof locate_row(layer, y)
+  proof locate_row(snapshot, y)
   for x in columns.start..columns.end {
-    invariant layer.is_listed(pixels, first + 4 * x), pixels.size <= width * y + x
+    invariant snapshot.is_listed(pixels, first + 4 * x), pixels.size <= width * y + x
 
     (at, coverage) = (4 * width * y + 4 * x, masks.coverage_at(card, x, y))
     if 0 < coverage < 255 {
@@ -133,16 +133,16 @@ inline fn add_run(
 
 // Trades the kept colors for the image's.
 internal fn Rim.swap_with(edit self, edit image: [u8]) {
-  spec before = old @layer
+  spec before = old @snapshot
 
-  proved require image.size == @layer.bytes.size
+  proved require image.size == @snapshot.bytes.size
   claim never panics
-  claim @layer == Layer { ..before, bytes: old image }
+  claim @snapshot == Snapshot { ..before, bytes: old image }
   claim every j in 0..image.size {
     image[j] == if before.is_on_rim(j) { before.bytes[j] } else { (old image)[j] }
   }
 
-  after: ProofOnly<Layer> = proof_only(Layer { ..@layer, bytes: image })
+  after: ProofOnly<Snapshot> = proof_only(Snapshot { ..@snapshot, bytes: image })
   for i, edit pixel in @pixels {
     // The pixels stay where they are, so the list is still the rim's once they have the new colors.
     invariant every done in 0..i {
@@ -159,17 +159,17 @@ internal fn Rim.swap_with(edit self, edit image: [u8]) {
     pixel.kept = shown
   }
 
-  @layer = after
+  @snapshot = after
 }
 
 // Mixes the kept colors into the image, by the card's coverage.
 internal simd fn Rim.lay_over(self, edit image: [u8]) {
-  proved require image.size == @layer.bytes.size
+  proved require image.size == @snapshot.bytes.size
   claim never panics
-  claim @layer.is_laid(old image, image, image.size)
+  claim @snapshot.is_laid(old image, image, image.size)
 
   for i, pixel in @pixels {
-    invariant @layer.is_laid(old image, image, end_of(@pixels, i))
+    invariant @snapshot.is_laid(old image, image, end_of(@pixels, i))
 
     var color = load(image, pixel.at)
     for k in 0..4 {
@@ -181,7 +181,7 @@ internal simd fn Rim.lay_over(self, edit image: [u8]) {
 }
 
 // Whether the rim has been mixed in before byte `end`, and nothing else has changed.
-internal spec fn Layer.is_laid(self, before: [u8], after: [u8], end: Int) -> Bool {
+internal spec fn Snapshot.is_laid(self, before: [u8], after: [u8], end: Int) -> Bool {
   before.size == @bytes.size and after.size == @bytes.size and every j in 0..after.size {
     after[j]
       == if j < end and @is_on_rim(j) {

@@ -32,7 +32,7 @@ spec fn moved(value: Int, gray: Int, alpha: Int, saturation: Int) -> Int {
   min(max(wanted, 0), max(alpha, value))
 }
 
-// This is added to a channel's distance from the gray, to keep it positive. As a multiple of 100,
+// `lift` is added to a channel's distance from the gray, to keep it positive. As a multiple of 100,
 // it scales to a whole number, which can be taken off again.
 const lift = 300
 

@@ -60,7 +60,7 @@ pub spec fn Shadow.weight(self, card: Card, x: Int, y: Int) -> u8 {
   mixed(0, @color.alpha, @strength(card, x, y))
 }
 
-// Up to this strength, a pixel's weight rounds to 0. That's about a fifth of the blur's reach.
+// Returns the greatest strength at which a pixel's weight still rounds to 0.
 fn Shadow.faint(self) -> u8 {
   require @color.alpha > 0
 
@@ -535,7 +535,7 @@ inline fn Shade.hide_tucked(self, edit mask: Mask, count: Int) {
   }
 }
 
-// Does that for one pixel.
+// Returns a pixel's coverage, or one that hides the shadow if that's tucked there.
 inline fn Shade.untucked(self, strength: u16, coverage: u16) -> u16 {
   if @is_inset {
     if 255 - strength >= coverage { 0 } else { coverage }

@@ -395,7 +395,7 @@ internal fn Silhouette.strong_columns(self, rows: Span, faint: u8) -> Span {
   Span { start: first, end: max(first, @across.mirrored(first, 0)) }.inside(@columns)
 }
 
-// Does the same for rows, in all of the wanted columns.
+// Narrows the wanted rows to those with more than a `faint` strength in some wanted column.
 internal fn Silhouette.strong_rows(self, faint: u8) -> Span {
   proved require @is_plain()
   claim @rows.holds(result)
@@ -839,7 +839,7 @@ spec fn Patch.blurred(self, fold: Fold, wanted: Span, softness: u8, x: Int, y: I
   @line(fold, x, max(wanted.start - lag, fold.side.start), wanted.end + lag).blurred(softness).at(y)
 }
 
-// That's the blur of any line that has the same bytes nearby.
+// A patch's plain blur is that of any line that has the same bytes nearby.
 proof fn blur_of_patch(
   patch: Patch,
   fold: Fold,

@@ -160,7 +160,7 @@ proof fn half_blur_repeats_down(shape: Shape, softness: u8, x: Int, y: Int, othe
   }
 }
 
-// This is why only one corner has to be blurred.
+// Pixels that fold onto each other have the same strength, so only one corner has to be blurred.
 internal proof fn strength_repeats(
   shape: Shape,
   softness: u8,
