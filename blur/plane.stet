@@ -4,6 +4,8 @@
 //
 // A large picture is done in slabs of rows, so that there's never a whole transposed copy of it.
 
+part plane_plain, plane_proofs
+
 import ./hills
 import ./lines { Line }
 import ./sites { Pixel, Site, site_of }
@@ -20,20 +22,6 @@ pub data Layout { left: Size, width: Size, height: Size, stride: Size }
 // Where a tile's top left pixel is in the rows, and how many of its pixels are in the picture.
 pub data Spot { x: Size, y: Size, width: Size, height: Size }
   where width <= row_pixels and height <= row_pixels
-
-// Whether the spot has some pixels, and its rows make up a band of `size` bytes.
-pub spec fn Spot.fits(self, size: Int, stride: Int) -> Bool {
-  @width > 0 and @height > 0 and 4 * (@x + @width) <= stride and size == @height * stride
-}
-
-pub spec fn Spot.has(self, site: Site) -> Bool {
-  @x <= site.x < @x + @width and @y <= site.y < @y + @height and 0 <= site.channel < 4
-}
-
-// The byte that a transposed tile has for a site.
-pub spec fn Spot.byte(self, turned: Tile, site: Site) -> u8 {
-  if @has(site) { turned[site.x - @x][4 * (site.y - @y) + site.channel] } else { 0 }
-}
 
 // What's done with the blurred pixels.
 pub trait Finish {
@@ -66,12 +54,6 @@ pub trait Finish {
           (old band)[j]
         }
     }
-}
-
-pub spec fn Layout.suits<F: Finish>(self, finish: F) -> Bool {
-  every x in @left..@left + @width {
-    every y in 0..@height { finish.accepts(x, y) }
-  }
 }
 
 // Puts the blurred pixels in place of the picture's.
@@ -143,125 +125,6 @@ fn Layout.first_strip(self) -> Size { @left / row_pixels }
 
 fn Layout.strip_count(self) -> Size { (@left + @width).ceil_div(row_pixels) - @first_strip() }
 
-// The pixels as they were before the blur.
-pub spec data Picture { pixels: List<u8>, layout: Layout, softness: u8 }
-
-// One channel of a column.
-pub spec fn Picture.column(self, x: Int, channel: Int) -> Line {
-  opaque
-
-  Line.mirrored(range_list(0, @layout.height).map(y => @byte(Site { x, y, channel })))
-}
-
-// A byte after the blur down the columns.
-pub spec fn Picture.half_blurred(self, x: Int, y: Int, channel: Int) -> u8 {
-  opaque
-
-  @column(x, channel).blurred(@softness).at(y)
-}
-
-// One channel of a row, after the blur down the columns.
-pub spec fn Picture.row(self, y: Int, channel: Int) -> Line {
-  opaque
-
-  Line.mirrored(range_list(0, @layout.width).map(i => @half_blurred(@layout.left + i, y, channel)))
-}
-
-// The plain version: a byte after the blur down the columns, and then along the rows.
-pub spec fn Picture.blurred(self, site: Site) -> u8 {
-  opaque
-
-  @row(site.y, site.channel).blurred(@softness).at(site.x - @layout.left)
-}
-
-pub spec fn Picture.blurred_pixel(self, x: Int, y: Int) -> Pixel {
-  Pixel {
-    red: @blurred(Site { x, y, channel: 0 }),
-    green: @blurred(Site { x, y, channel: 1 }),
-    blue: @blurred(Site { x, y, channel: 2 }),
-    alpha: @blurred(Site { x, y, channel: 3 }),
-  }
-}
-
-// What a byte becomes, once the first `width` columns are finished.
-pub spec fn Picture.finished<F: Finish>(self, finish: F, width: Int, site: Site, under: u8) -> u8 {
-  if not @layout.left <= site.x < @layout.left + width { return under }
-  finish.laid(site, under, finish.recolored(site.channel, @blurred_pixel(site.x, site.y)))
-}
-
-// Whether the first `size` bytes are finished, and the rest untouched. They start at row `top`.
-pub spec fn Picture.is_finished<F: Finish>(
-  self,
-  finish: F,
-  before: [u8],
-  after: [u8],
-  top: Int,
-  size: Int,
-) -> Bool {
-  before.size == after.size and every j in 0..after.size {
-    after[j]
-      == if j < size {
-        @finished(finish, @layout.width, site_of(j, @layout.stride, top), before[j])
-      } else {
-        before[j]
-      }
-  }
-}
-
-// The rows of a picture from `top` up to but not including `bottom`.
-spec data Slab { picture: Picture, top: Int, bottom: Int }
-
-spec fn Picture.strip_pixels(self, number: Int) -> List<u8> {
-  opaque
-
-  @pixels[((@layout.first_strip() + number) * lanes).clamp(0, @pixels.size)..]
-}
-
-spec fn Picture.slab_start(self, number: Int, top: Int) -> SlabStart {
-  SlabStart {
-    pixels: @strip_pixels(number),
-    stride: @layout.stride,
-    height: @layout.height,
-    softness: @softness,
-    top,
-  }
-}
-
-fn start_of_slab(picture: ProofOnly<Picture>, number: Int, top: Int) -> ProofOnly<SlabStart> {
-  claim result == picture.slab_start(number, top)
-
-  proof_only(picture.slab_start(number, top))
-}
-
-// Whether a slab can start at row `top`, and the strips have got that far.
-spec fn Picture.is_ready(self, top: Int, strips: [Strip]) -> Bool {
-  (top == 0 or top + slider.lag(@softness) <= @layout.height)
-    and strips.size == @layout.strip_count()
-    and every i in 0..strips.size { strips[i].is_at(@slab_start(i, top)) }
-}
-
-// Whether a strip has the slab's tiles, blurred down their columns.
-spec fn Slab.are_in(self, turned: [Row], number: Int) -> Bool {
-  opaque
-
-  claim if result {
-    turned.size == (@bottom - @top + row_pixels - 1) / row_pixels * row_pixels
-  }
-
-  turned.size == (@bottom - @top + row_pixels - 1) / row_pixels * row_pixels
-    and strip.are_tiles(turned, @picture.slab_start(number, @top).track(), @bottom - @top)
-}
-
-spec fn Slab.are_turned(self, strips: [Strip], layout: Layout, softness: u8, top: Int) -> Bool {
-  @picture.layout == layout
-    and @picture.softness == softness
-    and @top == top
-    and @top < @bottom <= layout.height
-    and (@bottom == layout.height or (@bottom - @top) % row_pixels == 0)
-    and strips.size == layout.strip_count()
-    and every i in 0..strips.size { @are_in(strips[i].turned, i) }
-}
-
 // Blurs down the columns of the slab from row `top` to `bottom`.
 fn blur_strips(
   edit strips: [Strip],
@@ -331,75 +194,6 @@ fn slab_rows(layout: Layout, softness: u8, slab_bytes: Size) -> Size {
   most = bands / (slider.lag(softness).ceil_div(row_pixels) + 1)
   count = max(1, min((4 * layout.width * layout.height).ceil_div(slab_bytes), most))
   bands.ceil_div(count) * row_pixels
-}
-
-// Whether a transposed tile's pixels, and no others, have been written over those in its rows.
-pub spec fn is_copied(turned: Tile, spot: Spot, before: [u8], after: [u8], stride: Int) -> Bool {
-  before.size == after.size and every j in 0..after.size {
-    site = site_of(j, stride, spot.y)
-    after[j] == if spot.has(site) { spot.byte(turned, site) } else { before[j] }
-  }
-}
-
-pub inline fn copy_tile(turned: Tile, spot: Spot, edit band: [u8], stride: Size) {
-  proved require spot.fits(band.size, stride)
-  claim is_copied(turned, spot, old band, band, stride)
-
-  if spot.width == row_pixels and spot.height == row_pixels {
-    copy_whole_tile(turned, edit band[4 * spot.x..][..(row_pixels - 1) * stride + lanes], stride)
-  } else {
-    copy_partial_tile(turned, spot, edit band, stride)
-  }
-}
-
-// `rows` runs from the tile's first byte to its last.
-inline fn copy_whole_tile(turned: Tile, edit rows: [u8], stride: Size) {
-  require rows.size == (row_pixels - 1) * stride + lanes
-  proved require stride >= lanes
-  claim has_first_rows(turned, old rows, rows, stride, row_pixels)
-
-  words = transpose.columns(turned)
-  for i in 0..row_pixels {
-    vectors.store(edit rows, i * stride, transpose.row(words[i]))
-  }
-}
-
-spec fn has_first_rows(turned: Tile, before: [u8], after: [u8], stride: Int, count: Int) -> Bool {
-  before.size == after.size and count <= row_pixels and every j in 0..after.size {
-    (y, k) = (sites.row_of(j, stride), sites.offset_of(j, stride))
-    after[j] == if y < count and k < lanes { turned[k / 4][4 * y + k % 4] } else { before[j] }
-  }
-}
-
-simd fn copy_partial_tile(turned: Tile, spot: Spot, edit band: [u8], stride: Size) {
-  proved require spot.fits(band.size, stride)
-  claim is_copied(turned, spot, old band, band, stride)
-
-  tile = transpose.tile(turned)
-  vectors.change_rows(edit band, 4 * spot.x, stride, spot.height, Paste {
-    tile,
-    size: u8(4 * spot.width),
-  })
-}
-
-// Replaces the first `size` bytes of each row with the tile's.
-type Paste { tile: read Tile, size: u8 }
-
-Paste is RowChange {
-  spec fn byte(self, i: RowNumber, k: Lane, under: u8) -> u8 {
-    if k < @size { @tile[i][k] } else { under }
-  }
-
-  spec fn has_row(self, _i: RowNumber) -> Bool { true }
-
-  inline fn row(self, i: RowNumber, under: Row) -> Row {
-    var row = vectors.load(@tile[i], 0)
-    for k in 0..lanes {
-      row[k] = if u8(k) < @size { row[k] } else { under[k] }
-    }
-
-    row
-  }
 }
 
 // Blurs along the rows of `band`, which start at row `top` of their slab.
@@ -484,184 +278,56 @@ simd fn blur_band<F: Finish>(
   }
 }
 
-spec fn is_sliding(sums: Slider, history: History, reader: ColumnReader, track: Track) -> Bool {
-  sums.is_in_step(history)
-    and sums.track == track
-    and slider.is_at(reader, track.lines, track.position + slider.lag(track.softness))
-}
+pub inline fn copy_tile(turned: Tile, spot: Spot, edit band: [u8], stride: Size) {
+  proved require spot.fits(band.size, stride)
+  claim is_copied(turned, spot, old band, band, stride)
 
-// Whether a row has the 16 blurred and recolored pixels of column `x`, from row `top` down.
-spec fn Picture.is_column<F: Finish>(self, finish: F, column: Row, x: Int, top: Int) -> Bool {
-  every k in 0..lanes {
-    top + k / 4 >= @layout.height
-      or column[k] == finish.recolored(k % 4, @blurred_pixel(x, top + k / 4))
+  if spot.width == row_pixels and spot.height == row_pixels {
+    copy_whole_tile(turned, edit band[4 * spot.x..][..(row_pixels - 1) * stride + lanes], stride)
+  } else {
+    copy_partial_tile(turned, spot, edit band, stride)
   }
 }
 
-// A strip's lane is one of the picture's columns.
-proof fn strip_has_column(picture: Picture, number: Int, k: Int) {
-  require number >= 0, k >= 0
+// `rows` runs from the tile's first byte to its last.
+inline fn copy_whole_tile(turned: Tile, edit rows: [u8], stride: Size) {
+  require rows.size == (row_pixels - 1) * stride + lanes
+  proved require stride >= lanes
+  claim has_first_rows(turned, old rows, rows, stride, row_pixels)
 
-  spec layout = picture.layout
-  spec x = (layout.first_strip() + number) * row_pixels + k / 4
-  spec pixels = picture.strip_pixels(number)
-
-  claim strip.column_line(pixels, layout.stride, layout.height, k) == picture.column(x, k % 4)
-}
-
-// The strips have each byte of the slab, blurred down its column.
-proof fn strips_have_byte(slab: Slab, strips: [Strip], top: Int, i: Int, k: Lane) {
-  spec picture = slab.picture
-  spec layout = picture.layout
-  spec x = layout.left % row_pixels + i
-
-  require slab.are_turned(strips, layout, picture.softness, slab.top)
-  require top >= 0,
-    top % row_pixels == 0,
-    slab.top + top + k / 4 < slab.bottom,
-    0 <= i < layout.width
-
-  claim strip.column_of(strips, top, x)[k]
-    == picture.half_blurred(layout.left + i, slab.top + top + k / 4, k % 4)
-
-  (number, n) = (x / row_pixels, top + x % row_pixels)
-  lane = 4 * (x % row_pixels) + k % 4
-  track = picture.slab_start(number, slab.top).track()
-  unfold strip.is_tile_column(strips[number].turned[n], track, slab.bottom - slab.top, n)
-  strip_has_column(picture, number, lane)
-}
-
-// Each lane of a band is one of the picture's rows, unless it's below the last.
-proof fn band_has_row(slab: Slab, strips: [Strip], top: Int, k: Lane) {
-  spec layout = slab.picture.layout
-  spec start = layout.left % row_pixels
-  spec y = slab.top + top + k / 4
-
-  require slab.are_turned(strips, layout, slab.picture.softness, slab.top)
-  require top >= 0, top % row_pixels == 0, y < slab.bottom
-
-  claim strip.row_line(strips, top, start, start + layout.width, k) == slab.picture.row(y, k % 4)
-
-  prove every i in 0..layout.width {
-    strip.column_of(strips, top, start + i)[k]
-      == slab.picture.half_blurred(layout.left + i, y, k % 4)
-  } by {
-    strips_have_byte(slab, strips, top, i, k)
+  words = transpose.columns(turned)
+  for i in 0..row_pixels {
+    vectors.store(edit rows, i * stride, transpose.row(words[i]))
   }
 }
 
-proof fn band_has_rows(slab: Slab, strips: [Strip], top: Int, i: Int) {
-  spec picture = slab.picture
-  spec start = picture.layout.left % row_pixels
-  spec band = strip.row_lines(strips, top, start, start + picture.layout.width)
+simd fn copy_partial_tile(turned: Tile, spot: Spot, edit band: [u8], stride: Size) {
+  proved require spot.fits(band.size, stride)
+  claim is_copied(turned, spot, old band, band, stride)
 
-  require slab.are_turned(strips, picture.layout, picture.softness, slab.top),
-    top >= 0,
-    top % row_pixels == 0
-
-  claim every k in 0..lanes {
-    site = Site { x: picture.layout.left + i, y: slab.top + top + k / 4, channel: k % 4 }
-    site.y >= slab.bottom or band.after_boxes(picture.softness, 3, k).at(i) == picture.blurred(site)
-  } by {
-    band_has_row(slab, strips, top, k)
-  }
+  tile = transpose.tile(turned)
+  vectors.change_rows(edit band, 4 * spot.x, stride, spot.height, Paste {
+    tile,
+    size: u8(4 * spot.width),
+  })
 }
 
-pub spec fn Picture.has(self, site: Site) -> Bool {
-  @layout.left <= site.x < @layout.left + @layout.width and 0 <= site.y < @layout.height
-}
+// Replaces the first `size` bytes of each row with the tile's.
+type Paste { tile: read Tile, size: u8 }
 
-pub spec fn Picture.byte(self, site: Site) -> u8 {
-  opaque
-
-  @pixels.get(site.y * @layout.stride + 4 * site.x + site.channel) else 0
-}
-
-// With a softness of 0, the plain version changes nothing.
-pub proof fn sharp_is_unchanged(picture: Picture, site: Site) {
-  claim if picture.softness == 0 and picture.has(site) {
-    picture.blurred(site) == picture.byte(site)
-  } by {
-    (row, column) = (picture.row(site.y, site.channel), picture.column(site.x, site.channel))
-    lines.sharp_is_unchanged(row, site.x - picture.layout.left)
-    prove row.at(site.x - picture.layout.left) == picture.half_blurred(site.x, site.y, site.channel)
-
-    lines.sharp_is_unchanged(column, site.y)
-  }
-}
-
-// If one channel is the same all over the picture, the plain version leaves it so.
-pub proof fn flat_is_unchanged(picture: Picture, site: Site, value: u8) {
-  spec layout = picture.layout
-
-  require every x in layout.left..layout.left + layout.width {
-    every y in 0..layout.height { picture.byte(Site { x, y, channel: site.channel }) == value }
+Paste is RowChange {
+  spec fn byte(self, i: RowNumber, k: Lane, under: u8) -> u8 {
+    if k < @size { @tile[i][k] } else { under }
   }
 
-  claim picture.blurred(site) == value
+  spec fn has_row(self, _i: RowNumber) -> Bool { true }
 
-  prove every x in layout.left..layout.left + layout.width {
-    picture.half_blurred(x, site.y, site.channel) == value
-  } by {
-    lines.mirror_keeps_flat(picture.column(x, site.channel), picture.softness, value, site.y)
-  }
-
-  lines.mirror_keeps_flat(
-    picture.row(site.y, site.channel),
-    picture.softness,
-    value,
-    site.x - layout.left,
-  )
-}
-
-// Whether a channel is nowhere brighter than the alpha.
-pub spec fn Picture.is_premultiplied(self, channel: Int) -> Bool {
-  every x in @layout.left..@layout.left + @layout.width {
-    every y in 0..@layout.height {
-      @byte(Site { x, y, channel }) <= @byte(Site { x, y, channel: 3 })
+  inline fn row(self, i: RowNumber, under: Row) -> Row {
+    var row = vectors.load(@tile[i], 0)
+    for k in 0..lanes {
+      row[k] = if u8(k) < @size { row[k] } else { under[k] }
     }
+
+    row
   }
-}
-
-pub proof fn stays_premultiplied(picture: Picture, site: Site) {
-  spec layout = picture.layout
-
-  require picture.is_premultiplied(site.channel)
-
-  claim picture.blurred(site) <= picture.blurred(Site { ..site, channel: 3 })
-
-  softness = picture.softness
-  prove every x in layout.left..layout.left + layout.width {
-    picture.half_blurred(x, site.y, site.channel) <= picture.half_blurred(x, site.y, 3)
-  } by {
-    hills.blur_keeps_order(picture.column(x, site.channel), picture.column(x, 3), softness, site.y)
-  }
-
-  (colors, alphas) = (picture.row(site.y, site.channel), picture.row(site.y, 3))
-  hills.blur_keeps_order(colors, alphas, softness, site.x - layout.left)
-}
-
-// Whether a channel is everywhere the same as red.
-pub spec fn Picture.matches_red(self, channel: Int) -> Bool {
-  every x in @layout.left..@layout.left + @layout.width {
-    every y in 0..@layout.height {
-      @byte(Site { x, y, channel }) == @byte(Site { x, y, channel: 0 })
-    }
-  }
-}
-
-pub proof fn still_matches_red(picture: Picture, site: Site) {
-  spec layout = picture.layout
-
-  require picture.matches_red(site.channel)
-
-  claim picture.blurred(site) == picture.blurred(Site { ..site, channel: 0 })
-
-  prove every x in layout.left..layout.left + layout.width {
-    picture.half_blurred(x, site.y, site.channel) == picture.half_blurred(x, site.y, 0)
-  } by {
-    prove picture.column(x, site.channel) == picture.column(x, 0)
-  }
-
-  prove picture.row(site.y, site.channel) == picture.row(site.y, 0)
 }
