@@ -1,5 +1,7 @@
 // Frosts the pixels beneath a card.
 
+part panel_plain
+
 import ../blur/plane { Finish, Layout, Picture, Spot }
 import ../blur/sites { Pixel, Site, site_of }
 import ../blur/slider { Unpacked }
@@ -13,182 +15,6 @@ import ./paint { Color, Tint, mixed }
 import ./saturation { Saturation, Saturator, saturated }
 
 pub data Frost { softness: u8, tint: Color, saturation: Saturation = 100 }
-
-// What frost makes of a byte, given the blurred and saturated one.
-pub spec fn frosted(card: Card, edge: Edge, tint: Color, site: Site, under: u8, blurred: u8) -> u8 {
-  mixed(
-    under,
-    mixed(blurred, tint.channel(site.channel), tint.alpha),
-    edge.counted(card.plain_coverage(site.x, site.y)),
-  )
-}
-
-// A byte of the plain blur of the card's rectangle, as far as that's in the image.
-pub spec fn blurred_beneath(
-  pixels: [u8],
-  width: Size,
-  height: Size,
-  card: Card,
-  softness: u8,
-  site: Site,
-) -> u8 {
-  require pixels.size == 4 * width * height
-
-  columns = card.columns().inside(Span { start: 0, end: width })
-  rows = card.rows().inside(Span { start: 0, end: height })
-  if columns.size() == 0 or rows.size() == 0 or 4 * width > 1 << 56 { return 0 }
-
-  stride = 4 * width
-  beneath(pixels[rows.start * stride..rows.end * stride], stride, columns, rows, softness)
-    .blurred(Site { ..site, y: site.y - rows.start })
-}
-
-// A byte of the card's rectangle once it's blurred and saturated, ready for the tint.
-pub spec fn saturated_beneath(
-  pixels: [u8],
-  width: Size,
-  height: Size,
-  card: Card,
-  frost: Frost,
-  site: Site,
-) -> u8 {
-  require pixels.size == 4 * width * height
-
-  blurred = pixel_beneath(pixels, width, height, card, frost.softness, site)
-  saturated(blurred, frost.saturation, site.channel)
-}
-
-spec fn pixel_beneath(
-  pixels: [u8],
-  width: Size,
-  height: Size,
-  card: Card,
-  softness: u8,
-  site: Site,
-) -> Pixel {
-  require pixels.size == 4 * width * height
-
-  Pixel {
-    red: blurred_beneath(pixels, width, height, card, softness, Site { ..site, channel: 0 }),
-    green: blurred_beneath(pixels, width, height, card, softness, Site { ..site, channel: 1 }),
-    blue: blurred_beneath(pixels, width, height, card, softness, Site { ..site, channel: 2 }),
-    alpha: blurred_beneath(pixels, width, height, card, softness, Site { ..site, channel: 3 }),
-  }
-}
-
-spec fn beneath(band: [u8], stride: Size, columns: Span, rows: Span, softness: u8) -> Picture {
-  require 0 <= columns.start < columns.end,
-    4 * columns.end <= stride,
-    0 <= rows.start < rows.end <= 1 << 56
-
-  Picture {
-    pixels: band,
-    layout: Layout { left: columns.start, width: columns.size(), height: rows.size(), stride },
-    softness,
-  }
-}
-
-// `whole` is the whole image, and `under` is the site's pixel.
-pub proof fn frost_stays_premultiplied(
-  whole: Picture,
-  card: Card,
-  frost: Frost,
-  site: Site,
-  under: [u8; 4],
-) {
-  spec pixels = whole.pixels
-  spec width = whole.layout.width
-  spec height = whole.layout.height
-
-  require pixels.size == 4 * width * height, whole.layout.stride == 4 * width
-  require 0 <= site.channel < 3,
-    whole.is_premultiplied(site.channel),
-    under[site.channel] <= under[3]
-
-  spec alpha_site = Site { ..site, channel: 3 }
-  spec color = saturated_beneath(pixels, width, height, card, frost, site)
-  spec alpha = saturated_beneath(pixels, width, height, card, frost, alpha_site)
-
-  claim mixed(color, frost.tint.channel(site.channel), frost.tint.alpha)
-    <= mixed(alpha, 255, frost.tint.alpha)
-  claim frosted(card, :smooth, frost.tint, site, under[site.channel], color)
-    <= frosted(card, :smooth, frost.tint, alpha_site, under[3], alpha)
-
-  columns = card.columns().inside(Span { start: 0, end: width })
-  rows = card.rows().inside(Span { start: 0, end: height })
-  stride = 4 * width
-  if columns.size() > 0 and rows.size() > 0 {
-    band = pixels[rows.start * stride..rows.end * stride]
-    picture = beneath(band, stride, columns, rows, frost.softness)
-    prove every x in columns.start..columns.end {
-      every y in 0..rows.size() {
-        picture.byte(Site { x, y, channel: site.channel })
-          <= picture.byte(Site { x, y, channel: 3 })
-      }
-    } by {
-      own = Site { x, y: rows.start + y, channel: site.channel }
-      prove whole.byte(own) <= whole.byte(Site { ..own, channel: 3 })
-    }
-
-    plane.stays_premultiplied(picture, site)
-  }
-
-  // The tint, and then the coverage, mix the color and the alpha by the same weight.
-  (ink, weight) = (frost.tint.channel(site.channel), frost.tint.alpha)
-  paint.mix_keeps_order(color, ink, alpha, 255, weight)
-}
-
-// `whole` is the whole image.
-pub proof fn when_saturation_is_idle(whole: Picture, card: Card, frost: Frost, site: Site) {
-  spec pixels = whole.pixels
-  spec width = whole.layout.width
-  spec height = whole.layout.height
-  spec is_gray = whole.matches_red(1) and whole.matches_red(2)
-
-  require pixels.size == 4 * width * height, whole.layout.stride == 4 * width, 0 <= site.channel < 4
-
-  claim if frost.saturation == 100 or site.channel == 3 or is_gray {
-    saturated_beneath(pixels, width, height, card, frost, site)
-      == blurred_beneath(pixels, width, height, card, frost.softness, site)
-  }
-
-  // The blur keeps a gray picture gray, so each channel is its pixel's gray already.
-  if is_gray {
-    channel_matches_red(whole, card, frost.softness, Site { ..site, channel: 1 })
-    channel_matches_red(whole, card, frost.softness, Site { ..site, channel: 2 })
-  }
-}
-
-proof fn channel_matches_red(whole: Picture, card: Card, softness: u8, site: Site) {
-  spec pixels = whole.pixels
-  spec width = whole.layout.width
-  spec height = whole.layout.height
-
-  require pixels.size == 4 * width * height, whole.layout.stride == 4 * width
-  require 0 <= site.channel < 3, whole.matches_red(site.channel)
-
-  claim blurred_beneath(pixels, width, height, card, softness, site)
-    == blurred_beneath(pixels, width, height, card, softness, Site { ..site, channel: 0 })
-
-  columns = card.columns().inside(Span { start: 0, end: width })
-  rows = card.rows().inside(Span { start: 0, end: height })
-  stride = 4 * width
-  if columns.size() > 0 and rows.size() > 0 {
-    band = pixels[rows.start * stride..rows.end * stride]
-    picture = beneath(band, stride, columns, rows, softness)
-    prove every x in columns.start..columns.end {
-      every y in 0..rows.size() {
-        picture.byte(Site { x, y, channel: site.channel })
-          == picture.byte(Site { x, y, channel: 0 })
-      }
-    } by {
-      own = Site { x, y: rows.start + y, channel: site.channel }
-      prove whole.byte(own) == whole.byte(Site { ..own, channel: 0 })
-    }
-
-    plane.still_matches_red(picture, Site { ..site, y: site.y - rows.start })
-  }
-}
 
 pub fn draw(edit pixels: [u8], width: Size, height: Size, card: Card, edge: Edge, frost: Frost) {
   require pixels.size == 4 * width * height
