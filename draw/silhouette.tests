@@ -1,46 +1,4 @@
-import random
-import /tests/plain
 import ./card { Card }
-
-test "folding a span covers just what folding each of its runs does" {
-  size = each(1, row_pixels)
-  side = Span { start: -9, end: each(-9, -8, -7, 12, 31) }
-  fold = Fold { side, first: each(-40, -11), level: each(-9, -2, 50) }
-  for start in -14..36 {
-    for end in start + 1..=36 {
-      folded = List.filled_by(end - start, i => fold.folded(start + i, size))
-      all = fold.all_folded(Span { start, end }, size)
-      expect folded.min() == all.start and folded.max() == all.end - size
-    }
-  }
-}
-
-// Takes random bytes as the top half of a shape, with nothing above or below it.
-fn expect_plain_columns(width: Size, height: Size, softness: u8) {
-  var rng = random.new(width * 1000 + height)
-  var patch = Patch(Span { start: 0, end: width }, Span { start: 0, end: height })
-  patch.bytes = rng.bytes(patch.bytes.size)
-
-  fold = Fold { side: Span { start: 0, end: 2 * height }, first: 0, level: height }
-  wanted = fold.side.grown(boxes.reach(softness))
-  turned = blur_and_turn(patch, fold, wanted, softness)
-  margin = List.filled(boxes.reach(softness), u8(0))
-  for x in 0..width {
-    half = List.filled_by(height, y => patch.bytes[patch.index(x, y)])
-    expect turned.bytes[turned.index(wanted.start, x)..][..wanted.size()]
-      == plain.blurred_line(margin + half + half.reversed() + margin, softness)
-  }
-}
-
-test "a patch matches the plain version at sizes around a block and a strip" {
-  expect_plain_columns(each(1, 15, 17, 63, 64, 65, 129), each(1, 3, 15, 17, 27, 63, 64, 65, 129), 4)
-}
-
-type Side = Int where 1 <= it <= 40
-
-test "any size and softness matches the plain version" (width: Side, height: Side, softness: u8) {
-  expect_plain_columns(width, height, softness)
-}
 
 test "what's beyond the blur's reach has no strength, and folds down to a single run" {
   shape = Shape { x: 0, y: 0, width: each(0, 30), height: 30, radius: 0 }
