@@ -163,38 +163,6 @@ fn half_strengths(shape: Shape, softness: u8, columns: Span, rows: Span) -> Patc
   turned
 }
 
-// Narrows the wanted columns to those with more than a `faint` strength in some of the wanted rows.
-// Strength never falls on the way in to the middle, so only the innermost row has to be searched.
-internal fn Silhouette.strong_columns(self, rows: Span, faint: u8) -> Span {
-  proved require @is_plain(), @rows.holds(rows), rows.size() > 0
-  claim @columns.holds(result)
-  claim every x in @columns.start..@columns.end {
-    every y in rows.start..rows.end { result.start <= x < result.end or @strength(x, y) <= faint }
-  }
-
-  (folded, folded_rows) = (@across.all_folded(@columns, 1), @down.all_folded(rows, 1))
-  innermost = folded_rows.end - 1
-  proof folds_are_in_corner(self, rows, folded, folded_rows)
-  proof find_byte(@corner, folded.start, innermost)
-  at = @corner.index(folded.start, innermost)
-  first =
-    folded.start + @corner.bytes[at..at + folded.size()].partition_point(byte => byte <= faint)
-
-  prove every x in @columns.start..@columns.end {
-    every y in rows.start..rows.end {
-      if min(x, @across.mirrored(x, 1)) < first { @strength(x, y) <= faint }
-    }
-  } by {
-    if min(x, @across.mirrored(x, 1)) < @across.first {
-      strength.strength_ends(@source.shape, @source.softness, x, y)
-    } else {
-      is_weaker(self, x, y, first - 1, innermost)
-    }
-  }
-
-  Span { start: first, end: max(first, @across.mirrored(first, 0)) }.inside(@columns)
-}
-
 // Narrows the wanted rows to those with more than a `faint` strength in some wanted column.
 internal fn Silhouette.strong_rows(self, faint: u8) -> Span {
   proved require @is_plain()
@@ -205,7 +173,8 @@ internal fn Silhouette.strong_rows(self, faint: u8) -> Span {
 
   (folded_columns, folded) = (@across.all_folded(@columns, 1), @down.all_folded(@rows, 1))
   innermost = folded_columns.end - 1
-  proof folds_are_in_corner(self, @rows, folded_columns, folded)
+  proof columns_are_in_corner(self, folded_columns)
+  proof fold_one(@down, @rows, 1, @corner.rows, @down.innermost(@rows, 1))
   var first = folded.start
   while first < folded.end and @corner.get(innermost, first) <= faint {
     // The last row that was passed is faint, and those above it are no stronger.
@@ -230,37 +199,56 @@ internal fn Silhouette.strong_rows(self, faint: u8) -> Span {
   Span { start: first, end: max(first, @down.mirrored(first, 0)) }.inside(@rows)
 }
 
-// Returns wanted columns whose strength is within `faint` of full in all of the given rows. Only
-// the outermost row has to be searched.
-internal fn Silhouette.full_columns(self, rows: Span, faint: u8) -> Span {
+// Narrows the wanted columns to those with more than a `faint` strength in some of the given rows.
+// Strength never falls on the way in to the middle, so only the innermost row has to be searched.
+internal fn Silhouette.strong_columns(self, rows: Span, faint: u8) -> Span {
   proved require @is_plain(), @rows.holds(rows), rows.size() > 0
   claim @columns.holds(result)
-  claim every x in result.start..result.end {
-    every y in rows.start..rows.end { @strength(x, y) >= 255 - faint }
+  claim every x in @columns.start..@columns.end, y in rows.start..rows.end {
+    result.start <= x < result.end or @strength(x, y) <= faint
   }
 
-  (folded, folded_rows) = (@across.all_folded(@columns, 1), @down.all_folded(rows, 1))
-  outermost = folded_rows.start
-  proof folds_are_in_corner(self, rows, folded, folded_rows)
-  proof find_byte(@corner, folded.start, outermost)
-  at = @corner.index(folded.start, outermost)
+  (innermost, _) = masks.innermost_and_outermost(rows, @down.side)
+  proof rows_grow_inward(self, rows)
+  @columns_above(innermost, faint)
+}
+
+// Narrows the wanted columns to those that are within `faint` of full strength in all of the given
+// rows. Only the outermost row has to be searched.
+internal fn Silhouette.full_columns(self, rows: Span, faint: u8) -> Span {
+  proved require @is_plain(), @rows.holds(rows), rows.size() > 0, faint < 255
+  claim @columns.holds(result)
+  claim every x in result.start..result.end, y in rows.start..rows.end {
+    @strength(x, y) >= 255 - faint
+  }
+
+  (_, outermost) = masks.innermost_and_outermost(rows, @down.side)
+  proof rows_grow_inward(self, rows)
+  @columns_above(outermost, 254 - faint)
+}
+
+// Returns the wanted columns in which row `y` is stronger than a limit. They run from the first
+// such column in the corner to its mirror image.
+fn Silhouette.columns_above(self, y: Int, limit: u8) -> Span {
+  proved require @is_plain(), @rows.has(y)
+  claim @columns.holds(result)
+  claim every x in @columns.start..@columns.end {
+    (result.start <= x < result.end) == (@strength(x, y) > limit)
+  }
+
+  (folded, folded_y) = (@across.all_folded(@columns, 1), @down.folded(y, 1))
+  proof columns_are_in_corner(self, folded)
+  proof fold_one(@down, @rows, 1, @corner.rows, y)
+  proof find_byte(@corner, folded.start, folded_y)
+  at = @corner.index(folded.start, folded_y)
   first =
-    folded.start + @corner.bytes[at..at + folded.size()].partition_point(byte => byte < 255 - faint)
+    folded.start + @corner.bytes[at..at + folded.size()].partition_point(byte => byte <= limit)
+  proof if first > folded.start { find_byte(@corner, first - 1, folded_y) }
+  proof if first < folded.end { find_byte(@corner, first, folded_y) }
+  proof row_crosses_limit(self, y, limit, folded, first)
   if first == folded.end { return Span { ..@columns, end: @columns.start } }
 
-  full = Span { start: first, end: @across.mirrored(first, 0) }.inside(@columns)
-  proof find_byte(@corner, first, outermost)
-  prove every x in full.start..full.end {
-    every y in rows.start..rows.end { @strength(first, outermost) <= @strength(x, y) }
-  } by {
-    if outermost < @down.first {
-      strength.strength_ends(@source.shape, @source.softness, first, outermost)
-    } else {
-      strength.strength_grows_inward(@source.shape, @source.softness, first, outermost, x, y)
-    }
-  }
-
-  full
+  Span { start: first, end: @across.mirrored(first, 0) }.inside(@columns)
 }
 
 // Returns the corner's bytes from where the tile at a wanted column is, once it's folded.

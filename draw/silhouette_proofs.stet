@@ -78,18 +78,9 @@ internal proof fn find_run(silhouette: Silhouette, x: Int, y: Int, k: Int) {
   )
 }
 
-proof fn folds_are_in_corner(
-  silhouette: Silhouette,
-  rows: Span,
-  folded_columns: Span,
-  folded_rows: Span,
-) {
-  require silhouette.is_plain(), silhouette.rows.holds(rows), rows.size() > 0
-  require silhouette.across.is_tight(silhouette.columns, 1, folded_columns),
-    silhouette.down.is_tight(rows, 1, folded_rows)
-  claim silhouette.corner.columns.holds(folded_columns), silhouette.corner.rows.holds(folded_rows)
-  claim silhouette.across.is_folded(folded_columns.end - 1),
-    silhouette.down.is_folded(folded_rows.end - 1)
+proof fn columns_are_in_corner(silhouette: Silhouette, folded: Span) {
+  require silhouette.is_plain(), silhouette.across.is_tight(silhouette.columns, 1, folded)
+  claim silhouette.corner.columns.holds(folded), silhouette.across.is_folded(folded.end - 1)
 
   (across, corner, columns) = (silhouette.across, silhouette.corner, silhouette.columns)
   fold_one(across, columns, row_pixels, corner.columns, across.innermost(columns, 1))
@@ -106,4 +97,52 @@ proof fn is_weaker(silhouette: Silhouette, x: Int, y: Int, inner_x: Int, inner_y
   (folded_x, folded_y) = (silhouette.across.place(x), silhouette.down.place(y))
   strength.strength_repeats(shape, softness, x, y, folded_x, folded_y)
   strength.strength_grows_inward(shape, softness, folded_x, folded_y, inner_x, inner_y)
+}
+
+// In each wanted column, a row is no stronger than one that's nearer to the middle.
+proof fn rows_grow_inward(silhouette: Silhouette, rows: Span) {
+  spec columns = silhouette.columns
+
+  require silhouette.is_plain()
+
+  claim every x in columns.start..columns.end, y in rows.start..rows.end, inner_y in rows.start..rows.end {
+    if silhouette.down.side.is_nearer(inner_y, y) {
+      silhouette.strength(x, y) <= silhouette.strength(x, inner_y)
+    }
+  } by {
+    (shape, softness) = (silhouette.source.shape, silhouette.source.softness)
+    if shape.rows().is_nearer(inner_y, y) {
+      strength.strength_grows_inward(shape, softness, x, y, x, inner_y)
+    }
+  }
+}
+
+// If a row of the corner passes a limit at column `first` of the `folded` ones, then the wanted
+// columns that are above the limit are those from `first` to its mirror image.
+proof fn row_crosses_limit(silhouette: Silhouette, y: Int, limit: u8, folded: Span, first: Int) {
+  spec across = silhouette.across
+  spec folded_y = silhouette.down.place(y)
+
+  require silhouette.is_plain(),
+    folded.start <= first <= folded.end,
+    across.is_folded(folded.end - 1)
+  require across.folds_into(silhouette.columns.start, silhouette.columns.end, 1, folded)
+  require first == folded.start or silhouette.strength(first - 1, folded_y) <= limit
+  require first == folded.end or silhouette.strength(first, folded_y) > limit
+
+  claim every x in silhouette.columns.start..silhouette.columns.end {
+    is_between = first <= x < across.side.start + across.side.end - first
+    (silhouette.strength(x, y) > limit) == (first < folded.end and is_between)
+  } by {
+    (shape, softness) = (silhouette.source.shape, silhouette.source.softness)
+    folded_x = across.place(x)
+    fold_one(across, silhouette.columns, 1, folded, x)
+    strength.strength_repeats(shape, softness, x, y, folded_x, folded_y)
+    if folded_x < across.first { strength.strength_ends(shape, softness, folded_x, folded_y) }
+    if folded_x < first {
+      strength.strength_grows_inward(shape, softness, folded_x, folded_y, first - 1, folded_y)
+    } else {
+      strength.strength_grows_inward(shape, softness, first, folded_y, folded_x, folded_y)
+    }
+  }
 }
