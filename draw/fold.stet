@@ -99,14 +99,14 @@ internal spec fn is_near(span: Span, side: Span, softness: u8) -> Bool {
 }
 
 // Returns the folded columns or rows that a blur of the wanted ones reads.
-internal fn Fold.sources(self, wanted: Span, softness: u8) -> Span {
+internal fn Fold.inputs(self, wanted: Span, softness: u8) -> Span {
   proved require is_near(wanted, @side, softness), @first == @side.start, @level >= @side.start
-  claim @side.holds(result), result.size() > 0, @has_sources(wanted, softness, result)
+  claim @side.holds(result), result.size() > 0, @has_inputs(wanted, softness, result)
 
   @all_folded(wanted.grown(slider.lag(softness)).inside(@side), 1)
 }
 
-internal spec fn Fold.has_sources(self, wanted: Span, softness: u8, sources: Span) -> Bool {
+internal spec fn Fold.has_inputs(self, wanted: Span, softness: u8, inputs: Span) -> Bool {
   lag = slider.lag(softness)
-  @folds_into(max(wanted.start - lag, @side.start), min(wanted.end + lag, @side.end), 1, sources)
+  @folds_into(max(wanted.start - lag, @side.start), min(wanted.end + lag, @side.end), 1, inputs)
 }

@@ -116,7 +116,7 @@ inline fn undoubled(doubled: Half) -> [u8; row_pixels] {
 // So running this twice blurs both ways, and turns the picture upright again.
 internal fn blur_and_turn(patch: Patch, fold: Fold, wanted: Span, softness: u8) -> Patch {
   proved require patch.spans(patch.columns, patch.rows),
-    fold.has_sources(wanted, softness, patch.rows),
+    fold.has_inputs(wanted, softness, patch.rows),
     wanted.size() > 0
   proved require patch.columns.size() <= longest_side, wanted.size() <= longest_side
   claim never panics
@@ -165,7 +165,7 @@ simd fn blur_strip(
   stride: Size,
 ) {
   proved require patch.spans(patch.columns, patch.rows),
-    fold.has_sources(wanted, softness, patch.rows)
+    fold.has_inputs(wanted, softness, patch.rows)
   proved require 0 < wanted.size() <= stride,
     stride % lanes == 0,
     left % lanes == 0,
@@ -200,7 +200,7 @@ inline fn blurred_rows(
   softness: u8,
 ) -> List<Row> {
   proved require patch.spans(patch.columns, patch.rows),
-    fold.has_sources(wanted, softness, patch.rows),
+    fold.has_inputs(wanted, softness, patch.rows),
     left + lanes <= patch.stride
   claim result.size == (wanted.size() + block_side - 1) / block_side * block_side
   claim every i in 0..result.size {

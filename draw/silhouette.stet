@@ -12,14 +12,20 @@ import ./masks
 import ./patch { Patch, blur_and_turn, blur_of_patch, coverages, find_byte }
 import ./strength { half_blurred, strength_at }
 
-// `columns` and `rows` are the wanted ones.
+// `columns` and `rows` are the *wanted* ones, whose strengths it has.
+//
+// `stand_in` is the shape and softness that were really blurred. They're usually the ones that were
+// asked for, but `Silhouette.new` may pick a cheaper pair with the same strengths at the wanted
+// pixels. So it takes two facts to say that a silhouette is right. `is_plain` says that the corner
+// is the stand-in's, which is all that the methods here need. `shows` says that the stand-in has
+// the strengths of the shape that was asked for, which is what a caller needs.
 internal data Silhouette {
   columns: Span,
   rows: Span,
   corner: Patch,
   across: Fold,
   down: Fold,
-  source: ProofOnly<Source>,
+  stand_in: ProofOnly<StandIn>,
 }
 
 // Works out the strengths for every tile that starts in the wanted columns, in the wanted rows.
@@ -29,7 +35,7 @@ internal fn Silhouette.new(shape: Shape, softness: u8, columns: Span, rows: Span
   claim result.columns == columns, result.rows == rows
 
   // A huge spread makes a corner that fills the image, though none of its arc is in sight. A sharp
-  // rectangle then has the same strengths, and it folds down to a single run.
+  // rectangle then stands in for it, which has the same strengths and folds down to a single run.
   tiles = Span { ..columns, end: columns.end + row_pixels - 1 }
   if not is_solid(shape, softness, tiles, rows) {
     return Silhouette.blurred(shape, softness, columns, rows)
@@ -73,6 +79,7 @@ fn is_solid(shape: Shape, softness: u8, columns: Span, rows: Span) -> Bool {
   shape.coverage(outer_x, outer_y) == 255
 }
 
+// Blurs just the shape that it's given, which is then its own stand-in.
 fn Silhouette.blurred(
   shape: Shape,
   softness: u8,
@@ -80,7 +87,7 @@ fn Silhouette.blurred(
   wanted_rows: Span,
 ) -> Silhouette {
   proved require wanted_columns.size() > 0, wanted_rows.size() > 0
-  claim result.is_plain(), result.source == Source { shape, softness }
+  claim result.is_plain(), result.stand_in == StandIn { shape, softness }
   claim result.columns == wanted_columns, result.rows == wanted_rows
 
   across = Fold(shape.columns(), shape.radius, boxes.reach(softness))
@@ -93,10 +100,11 @@ fn Silhouette.blurred(
     corner: strengths(shape, softness, columns, rows),
     across,
     down,
-    source: proof_only(Source { shape, softness }),
+    stand_in: proof_only(StandIn { shape, softness }),
   }
 }
 
+// Returns the blurred shape's strengths in some of its corner's columns and rows.
 fn strengths(shape: Shape, softness: u8, columns: Span, rows: Span) -> Patch {
   proved require is_around(columns, shape.columns(), softness),
     is_around(rows, shape.rows(), softness)
@@ -116,7 +124,7 @@ fn strengths(shape: Shape, softness: u8, columns: Span, rows: Span) -> Patch {
   }
 
   across = Fold(shape.columns(), shape.radius)
-  turned = half_strengths(shape, softness, across.sources(columns, softness), rows)
+  turned = half_strengths(shape, softness, across.inputs(columns, softness), rows)
   corner = blur_and_turn(turned, across, columns, softness)
   prove every x in columns.start..columns.end {
     every y in rows.start..rows.end { corner.byte(x, y) == strength_at(shape, softness, x, y) }
@@ -145,7 +153,7 @@ fn half_strengths(shape: Shape, softness: u8, columns: Span, rows: Span) -> Patc
   }
 
   down = Fold(shape.rows(), shape.radius)
-  sharp = coverages(shape, columns, down.sources(rows, softness))
+  sharp = coverages(shape, columns, down.inputs(rows, softness))
   turned = blur_and_turn(sharp, down, rows, softness)
   prove every x in columns.start..columns.end {
     every y in rows.start..rows.end { turned.byte(y, x) == half_blurred(shape, softness, x, y) }
@@ -190,7 +198,7 @@ internal fn Silhouette.strong_rows(self, faint: u8) -> Span {
     }
   } by {
     if min(y, @down.mirrored(y, 1)) < @down.first {
-      strength.strength_ends(@source.shape, @source.softness, x, y)
+      strength.strength_ends(@stand_in.shape, @stand_in.softness, x, y)
     } else {
       is_weaker(self, x, y, innermost, first - 1)
     }

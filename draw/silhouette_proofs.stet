@@ -3,15 +3,17 @@
 
 part of silhouette
 
-internal spec data Source { shape: Shape, softness: u8 }
+// What a silhouette really blurred, which may not be what it was asked for.
+internal spec data StandIn { shape: Shape, softness: u8 }
 
 internal spec fn Silhouette.strength(self, x: Int, y: Int) -> u8 {
-  strength_at(@source.shape, @source.softness, x, y)
+  strength_at(@stand_in.shape, @stand_in.softness, x, y)
 }
 
-// Whether the corner has the plain strengths, for every tile that starts at a wanted pixel.
+// Whether the corner has the stand-in's plain strengths, for each tile that starts at a wanted
+// pixel.
 internal spec fn Silhouette.is_plain(self) -> Bool {
-  (shape, softness) = (@source.shape, @source.softness)
+  (shape, softness) = (@stand_in.shape, @stand_in.softness)
   reach = reach_of(softness)
   @columns.size() > 0
     and @rows.size() > 0
@@ -35,7 +37,8 @@ spec fn has_strengths(corner: Patch, shape: Shape, softness: u8) -> Bool {
   }
 }
 
-// Whether every tile that starts at a wanted pixel has the strengths of the given blurred shape.
+// Whether the stand-in has the given blurred shape's strengths, in each tile that starts at a
+// wanted pixel.
 internal spec fn Silhouette.shows(self, shape: Shape, softness: u8) -> Bool {
   every x in @columns.start..@columns.end + row_pixels - 1 {
     every y in @rows.start..@rows.end { @strength(x, y) == strength_at(shape, softness, x, y) }
@@ -69,8 +72,8 @@ internal proof fn find_run(silhouette: Silhouette, x: Int, y: Int, k: Int) {
   folded_y = silhouette.down.place(y)
   find_byte(corner, folded + step, folded_y)
   strength.strength_repeats(
-    silhouette.source.shape,
-    silhouette.source.softness,
+    silhouette.stand_in.shape,
+    silhouette.stand_in.softness,
     x + k,
     y,
     folded + step,
@@ -93,7 +96,7 @@ proof fn is_weaker(silhouette: Silhouette, x: Int, y: Int, inner_x: Int, inner_y
   require silhouette.down.place(y) <= inner_y, silhouette.down.is_folded(inner_y)
   claim silhouette.strength(x, y) <= silhouette.strength(inner_x, inner_y)
 
-  (shape, softness) = (silhouette.source.shape, silhouette.source.softness)
+  (shape, softness) = (silhouette.stand_in.shape, silhouette.stand_in.softness)
   (folded_x, folded_y) = (silhouette.across.place(x), silhouette.down.place(y))
   strength.strength_repeats(shape, softness, x, y, folded_x, folded_y)
   strength.strength_grows_inward(shape, softness, folded_x, folded_y, inner_x, inner_y)
@@ -110,7 +113,7 @@ proof fn rows_grow_inward(silhouette: Silhouette, rows: Span) {
       silhouette.strength(x, y) <= silhouette.strength(x, inner_y)
     }
   } by {
-    (shape, softness) = (silhouette.source.shape, silhouette.source.softness)
+    (shape, softness) = (silhouette.stand_in.shape, silhouette.stand_in.softness)
     if shape.rows().is_nearer(inner_y, y) {
       strength.strength_grows_inward(shape, softness, x, y, x, inner_y)
     }
@@ -134,7 +137,7 @@ proof fn row_crosses_limit(silhouette: Silhouette, y: Int, limit: u8, folded: Sp
     is_between = first <= x < across.side.start + across.side.end - first
     (silhouette.strength(x, y) > limit) == (first < folded.end and is_between)
   } by {
-    (shape, softness) = (silhouette.source.shape, silhouette.source.softness)
+    (shape, softness) = (silhouette.stand_in.shape, silhouette.stand_in.softness)
     folded_x = across.place(x)
     fold_one(across, silhouette.columns, 1, folded, x)
     strength.strength_repeats(shape, softness, x, y, folded_x, folded_y)
