@@ -11,10 +11,10 @@ pub type Length = Int where 0 <= it < 1 << 31
 // half, rounded down.
 pub data Card { x: Offset, y: Offset, width: Length, height: Length, corner_radius: Length = 0 }
 
-// A shadow's shape may be larger than any card, or lie farther out, by the largest spread.
+// A shadow's shape may be larger than any card by its spread, and lie farther out by its offsets.
 internal data Shape {
-  x: Int where -(1 << 32) <= it <= 1 << 32,
-  y: Int where -(1 << 32) <= it <= 1 << 32,
+  x: Int where -(1 << 33) <= it <= 1 << 33,
+  y: Int where -(1 << 33) <= it <= 1 << 33,
   width: Int where 0 <= it <= longest_shape,
   height: Int where 0 <= it <= longest_shape,
   radius: arc.Depth,
@@ -44,10 +44,6 @@ internal fn Span.meets(self, other: Span) -> Bool { @start < other.end and other
 // Returns a tile's worth of the span from `start` on, or as much as is left.
 internal fn Span.tile_from(self, start: Int) -> Span {
   Span { start, end: min(start + row_pixels, @end) }
-}
-
-internal fn Span.moved(self, offset: Int) -> Span {
-  Span { start: @start + offset, end: @end + offset }
 }
 
 internal fn Span.grown(self, margin: Size) -> Span {

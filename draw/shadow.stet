@@ -30,6 +30,13 @@ internal fn Shadow.shape(self, card: Card) -> Shape {
   card.grown(if @inset { -@spread } else { @spread })
 }
 
+// Returns what the shadow blurs, where the offsets put it in the image. The code that draws only
+// uses this, so all of its columns and rows are the image's.
+fn Shadow.moved_shape(self, card: Card) -> Shape {
+  shape = @shape(card)
+  Shape { ..shape, x: shape.x + @offset_x, y: shape.y + @offset_y }
+}
+
 // Returns the greatest strength at which a pixel's weight still rounds to 0.
 fn Shadow.faint(self) -> u8 {
   require @color.alpha > 0
@@ -48,22 +55,28 @@ pub fn draw(edit pixels: [u8], width: Size, height: Size, card: Card, edge: Edge
     when_unshaded(shadow, card, edge, site_of(j, 4 * width, 0), (old pixels)[j])
   }
 
-  shape = shadow.shape(card)
+  shape = shadow.moved_shape(card)
   if (shape.is_empty() and not shadow.inset) or shadow.color.alpha == 0 { return }
 
-  // The part of the silhouette that the offsets move into the image, and that may show there.
+  // The part of the image where the shadow may show.
   reach = boxes.reach(shadow.softness)
   (across, down) = if shadow.inset {
-    (card.columns().moved(-shadow.offset_x), card.rows().moved(-shadow.offset_y))
+    (card.columns(), card.rows())
   } else {
     (shape.columns().grown(reach), shape.rows().grown(reach))
   }
 
-  columns = across.inside(Span { start: 0, end: width }.moved(-shadow.offset_x))
-  rows = down.inside(Span { start: 0, end: height }.moved(-shadow.offset_y))
+  columns = across.inside(Span { start: 0, end: width })
+  rows = down.inside(Span { start: 0, end: height })
   if columns.size() == 0 or rows.size() == 0 { return }
 
   silhouette = Silhouette(shape, shadow.softness, columns, rows)
+  prove every x in columns.start..columns.end + row_pixels - 1, y in rows.start..rows.end {
+    silhouette.strength(x, y) == shadow.blurred_shape(card, x, y)
+  } by {
+    strength.strength_moves(shape, shadow.shape(card), shadow.softness, x, y)
+  }
+
   Caster { card, edge, shadow, silhouette, stride: 4 * width }.shade_image(edit pixels, height)
 }
 
@@ -72,32 +85,28 @@ type Caster { card: Card, edge: Edge, shadow: Shadow, silhouette: Silhouette, st
 
 spec fn Caster.is_ready(self) -> Bool {
   @silhouette.is_plain()
-    and @silhouette.shows(@shadow.shape(@card), @shadow.softness)
+    and @has_strengths()
     and @shadow.color.alpha > 0
     and (not @shadow.inset or @is_inside_card())
-    and 0 <= @silhouette.columns.start + @shadow.offset_x
-    and 4 * (@silhouette.columns.end + @shadow.offset_x) <= @stride
+    and 0 <= @silhouette.columns.start
+    and 4 * @silhouette.columns.end <= @stride
+}
+
+// Whether the silhouette is the shadow's, in each tile that starts at a wanted pixel.
+spec fn Caster.has_strengths(self) -> Bool {
+  (columns, rows) = (@silhouette.columns, @silhouette.rows)
+  every x in columns.start..columns.end + row_pixels - 1, y in rows.start..rows.end {
+    @silhouette.strength(x, y) == @shadow.blurred_shape(@card, x, y)
+  }
 }
 
 spec fn Caster.is_inside_card(self) -> Bool {
-  (columns, rows) = (@silhouette.columns, @silhouette.rows)
-  @card.encloses(columns.start + @shadow.offset_x, rows.start + @shadow.offset_y)
-    and @card.encloses(columns.end - 1 + @shadow.offset_x, rows.end - 1 + @shadow.offset_y)
-}
-
-// Returns the image's columns that the silhouette was worked out for.
-fn Caster.columns(self) -> Span { @silhouette.columns.moved(@shadow.offset_x) }
-
-spec fn Caster.has_columns(self, columns: Span) -> Bool {
-  @silhouette.columns.start <= columns.start - @shadow.offset_x
-    and columns.end - @shadow.offset_x <= @silhouette.columns.end
+  @card.columns().holds(@silhouette.columns) and @card.rows().holds(@silhouette.rows)
 }
 
 // Whether `band` holds the whole of the given rows, and the silhouette has those.
 spec fn Caster.has_band(self, band: [u8], rows: Span) -> Bool {
-  band.size == rows.size() * @stride
-    and @silhouette.rows.start <= rows.start - @shadow.offset_y
-    and rows.end - @shadow.offset_y <= @silhouette.rows.end
+  band.size == rows.size() * @stride and @silhouette.rows.holds(rows)
 }
 
 // Whether the first `size` bytes are shaded from column `left` to `right`, and the rest untouched.
@@ -126,13 +135,12 @@ fn Caster.shade_image(self, edit pixels: [u8], _height: Size) {
   spec rows = @silhouette.rows
 
   proved require @is_ready(), pixels.size == _height * @stride
-  proved require 0 <= rows.start + @shadow.offset_y, rows.end + @shadow.offset_y <= _height
+  proved require 0 <= rows.start, rows.end <= _height
   claim every j in 0..pixels.size {
     pixels[j] == @shaded_if_wanted(site_of(j, @stride, 0), (old pixels)[j])
   }
 
-  wanted = if @shadow.inset { @silhouette.rows } else { @silhouette.strong_rows(@shadow.faint()) }
-  strong = wanted.moved(@shadow.offset_y)
+  strong = if @shadow.inset { @silhouette.rows } else { @silhouette.strong_rows(@shadow.faint()) }
   @shade_band(edit pixels[strong.start * @stride..strong.end * @stride], strong)
   proof sites.locate_band(strong.start, strong.size() * @stride, @stride)
   prove every j in 0..pixels.size {
@@ -144,14 +152,14 @@ fn Caster.shade_image(self, edit pixels: [u8], _height: Size) {
 }
 
 spec fn Caster.shaded_if_wanted(self, site: Site, under: u8) -> u8 {
-  is_wanted = @silhouette.columns.start <= site.x - @shadow.offset_x < @silhouette.columns.end
-    and @silhouette.rows.start <= site.y - @shadow.offset_y < @silhouette.rows.end
+  is_wanted = @silhouette.columns.start <= site.x < @silhouette.columns.end
+    and @silhouette.rows.start <= site.y < @silhouette.rows.end
   if is_wanted { shaded(@shadow, @card, @edge, site, under) } else { under }
 }
 
 fn Caster.shade_band(self, edit band: [u8], rows: Span) {
-  spec left = @silhouette.columns.start + @shadow.offset_x
-  spec right = @silhouette.columns.end + @shadow.offset_x
+  spec left = @silhouette.columns.start
+  spec right = @silhouette.columns.end
 
   proved require @is_ready(), @has_band(band, rows)
   proved require @stride <= 1 << 48  // A row fits in a list, even if this band has none.
@@ -159,7 +167,7 @@ fn Caster.shade_band(self, edit band: [u8], rows: Span) {
   claim terminates
   claim @has_shaded(old band, band, band.size, rows.start, left, right)
 
-  pixel_count = @columns().size() * rows.size() - @skipped_count(rows)
+  pixel_count = @silhouette.columns.size() * rows.size() - @skipped_count(rows)
   bands.share_out(edit band, row_pixels * @stride, pixel_count, (at, edit part) => {
     invariant @has_shaded(old band, band, at, rows.start, left, right)
 
@@ -172,19 +180,19 @@ fn Caster.shade_band(self, edit band: [u8], rows: Span) {
 // Returns about how many pixels `shade_rows` will skip in the middle.
 fn Caster.skipped_count(self, rows: Span) -> Int {
   if not @shadow.inset {
-    return @card.columns().inside(@columns()).size() * @card.rows().inside(rows).size()
+    return @card.columns().inside(@silhouette.columns).size() * @card.rows().inside(rows).size()
   }
 
-  (shape, blurred) = (@shadow.shape(@card), 2 * boxes.reach(@shadow.softness))
-  across = shape.columns().moved(@shadow.offset_x).inside(@columns()).size()
-  down = shape.rows().moved(@shadow.offset_y).inside(rows).size()
+  (shape, blurred) = (@shadow.moved_shape(@card), 2 * boxes.reach(@shadow.softness))
+  across = shape.columns().inside(@silhouette.columns).size()
+  down = shape.rows().inside(rows).size()
   max(0, across - blurred) * max(0, down - blurred)
 }
 
 // Shades at most 16 rows, and skips an outer fringe that's too faint to change a pixel.
 fn Caster.shade_strong_part(self, edit band: [u8], rows: Span) {
-  spec left = @silhouette.columns.start + @shadow.offset_x
-  spec right = @silhouette.columns.end + @shadow.offset_x
+  spec left = @silhouette.columns.start
+  spec right = @silhouette.columns.end
 
   proved require @is_ready(), @has_band(band, rows), 0 < rows.size() <= row_pixels
   claim every j in 0..band.size {
@@ -198,16 +206,19 @@ fn Caster.shade_strong_part(self, edit band: [u8], rows: Span) {
   strong = if @shadow.inset {
     @silhouette.columns
   } else {
-    @silhouette.strong_columns(rows.moved(-@shadow.offset_y), @shadow.faint())
+    @silhouette.strong_columns(rows, @shadow.faint())
   }
 
-  @shade_rows(edit band, strong.moved(@shadow.offset_x), rows)
+  @shade_rows(edit band, strong, rows)
 }
 
 // Skips the middle, where the card hides an outer shadow, and an inset one has faded away.
 simd fn Caster.shade_rows(self, edit band: [u8], columns: Span, rows: Span) {
   require rows.size() <= row_pixels
-  proved require @is_ready(), @has_band(band, rows), @has_columns(columns), rows.size() > 0
+  proved require @is_ready(),
+    @has_band(band, rows),
+    @silhouette.columns.holds(columns),
+    rows.size() > 0
   claim every j in 0..band.size {
     (site, under) = (site_of(j, @stride, rows.start), (old band)[j])
     band[j]
@@ -223,7 +234,7 @@ simd fn Caster.shade_rows(self, edit band: [u8], columns: Span, rows: Span) {
   var mask = masks.blank()
   row_starts = @row_starts(rows)
   skipped = if @shadow.inset {
-    @silhouette.full_columns(rows.moved(-@shadow.offset_y), @shadow.faint()).moved(@shadow.offset_x)
+    @silhouette.full_columns(rows, @shadow.faint())
   } else {
     @card.solid_columns(rows)
   }
@@ -234,22 +245,19 @@ simd fn Caster.shade_rows(self, edit band: [u8], columns: Span, rows: Span) {
 }
 
 spec fn Caster.are_row_starts(self, starts: RowStarts, rows: Span) -> Bool {
-  0 < rows.size() <= row_pixels and every i in 0..rows.size() {
-    starts[i] == @silhouette.row_start(rows.start + i - @shadow.offset_y)
-  }
+  0 < rows.size() <= row_pixels
+    and every i in 0..rows.size() { starts[i] == @silhouette.row_start(rows.start + i) }
 }
 
 inline fn Caster.row_starts(self, rows: Span) -> RowStarts {
   proved require @is_ready(), 0 < rows.size() <= row_pixels
-  proved require @silhouette.rows.start <= rows.start - @shadow.offset_y,
-    rows.end - @shadow.offset_y <= @silhouette.rows.end
+  proved require @silhouette.rows.holds(rows)
   claim @are_row_starts(result, rows)
 
   corner = @silhouette.corner
   var starts = [0; row_pixels]
   for i in 0..rows.size() {
-    y = rows.start + i - @shadow.offset_y
-    starts[i] = corner.index(corner.columns.start, @silhouette.down.folded(y, 1))
+    starts[i] = corner.index(corner.columns.start, @silhouette.down.folded(rows.start + i, 1))
   }
 
   starts
@@ -266,7 +274,7 @@ inline fn Caster.shade_side(
 ) {
   proved require @is_ready(),
     @has_band(band, rows),
-    @has_columns(side),
+    @silhouette.columns.holds(side),
     @are_row_starts(row_starts, rows)
   claim @has_shaded(old band, band, band.size, rows.start, side.start, side.end)
 
@@ -293,7 +301,7 @@ inline fn Caster.shade_tile(
 ) {
   proved require @is_ready(),
     @has_band(band, rows),
-    @has_columns(tile),
+    @silhouette.columns.holds(tile),
     @are_row_starts(row_starts, rows)
   proved require 0 < tile.size() <= row_pixels
   proved require every half in 0..2 {
@@ -302,7 +310,7 @@ inline fn Caster.shade_tile(
 
   claim @has_shaded(old band, band, band.size, rows.start, tile.start, tile.end)
 
-  x = tile.start - @shadow.offset_x
+  x = tile.start
   folded = @silhouette.across.folded(x, row_pixels)
   strengths = @silhouette.runs_from(x)
   order = lane_order(is_reversed: folded != x)
@@ -315,7 +323,7 @@ inline fn Caster.shade_tile(
       shade.strength(i, k) == @shadow.strength(@card, tile.start + k / 4, rows.start + i)
     }
   } by {
-    find_run(@silhouette, x, rows.start + i - @shadow.offset_y, k / 4)
+    find_run(@silhouette, x, rows.start + i, k / 4)
   }
 
   shade.lay_tile(edit band, @stride, tile, rows, @card, @edge, proof_only(@shadow), edit mask)

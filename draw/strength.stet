@@ -255,3 +255,31 @@ internal proof fn strength_ends(shape: Shape, softness: u8, x: Int, y: Int) {
 
   lines.blur_keeps_flat(row(shape, softness, y), softness, 0, x)
 }
+
+// Moving a shape moves its strengths by as much.
+internal proof fn strength_moves(moved: Shape, shape: Shape, softness: u8, x: Int, y: Int) {
+  spec across = moved.x - shape.x
+  spec down = moved.y - shape.y
+  spec reach = reach_of(softness)
+
+  require moved == Shape { ..shape, x: moved.x, y: moved.y }
+
+  claim strength_at(moved, softness, x, y) == strength_at(shape, softness, x - across, y - down)
+
+  prove every i in x - reach..=x + reach {
+    row(moved, softness, y).at(i) == row(shape, softness, y - down).at(i - across)
+  } by {
+    prove every j in y - reach..=y + reach {
+      column(moved, i).at(j) == column(shape, i - across).at(j - down)
+    } by {
+      read_column(moved, i, j)
+      read_column(shape, i - across, j - down)
+    }
+
+    lines.blur_moves(column(moved, i), column(shape, i - across), down, softness, y)
+    read_row(moved, softness, i, y)
+    read_row(shape, softness, i - across, y - down)
+  }
+
+  lines.blur_moves(row(moved, softness, y), row(shape, softness, y - down), across, softness, x)
+}
