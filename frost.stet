@@ -13,6 +13,7 @@ part frost_plain, frost_proofs
 import ./blur/plane { Layout, Picture }
 import ./blur/sites { Site }
 import ./draw/card as cards
+import ./draw/caster
 import ./draw/layers
 import ./draw/paint
 import ./draw/panel
@@ -186,7 +187,7 @@ pub fn Image.cast_shadow(edit self, card: Card, shadow: Shadow) {
   // A premultiplied image stays so.
   claim if before.is_premultiplied() { @is_premultiplied() }
 
-  shading.draw(edit @pixels, @width, @height, card, :smooth, shadow)
+  caster.draw(edit @pixels, @width, @height, card, :smooth, shadow)
   proof when_shadow_is_cast(before, card, shadow)
 }
 

@@ -5,6 +5,7 @@ part layers_plain
 
 import ../blur/sites { Site, site_of }
 import ./card { Card }
+import ./caster
 import ./masks { Edge }
 import ./paint { Color, mixed }
 import ./panel { Frost }
@@ -69,6 +70,6 @@ fn stack(edit pixels: [u8], width: Size, height: Size, card: Card, shadows: [Sha
       pixels[j] == if is_hidden { under } else { stacked(card, shadows[..i], inset, site, under) }
     }
 
-    if shadow.inset == inset { shading.draw(edit pixels, width, height, card, edge, shadow) }
+    if shadow.inset == inset { caster.draw(edit pixels, width, height, card, edge, shadow) }
   }
 }

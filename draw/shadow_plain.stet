@@ -24,11 +24,11 @@ pub spec fn Shadow.is_tucked(self, card: Card, x: Int, y: Int) -> Bool {
   @softness == 0 and if @inset { covered >= own } else { covered <= own }
 }
 
-spec fn Shadow.blurred_shape(self, card: Card, x: Int, y: Int) -> u8 {
+internal spec fn Shadow.blurred_shape(self, card: Card, x: Int, y: Int) -> u8 {
   strength_at(@shape(card), @softness, x - @offset_x, y - @offset_y)
 }
 
-spec fn Shadow.strength(self, card: Card, x: Int, y: Int) -> u8 {
+internal spec fn Shadow.strength(self, card: Card, x: Int, y: Int) -> u8 {
   blurred = @blurred_shape(card, x, y)
   if @inset { 255 - blurred } else { blurred }
 }

@@ -1,0 +1,297 @@
+// Draws a card's shadow, a band of 16 rows at a time, and skips what wouldn't change.
+
+import ../blur/boxes
+import ../blur/sites { Site, site_of }
+import ../blur/vectors { Wide, lanes, row_pixels }
+import ./bands
+import ./card { Card, Span }
+import ./masks { Edge, Mask }
+import ./shade { RowStarts, Shade, lane_order }
+import ./shadow { Shadow, shaded, when_unshaded }
+import ./silhouette { Silhouette, find_run }
+import ./strength
+
+pub fn draw(edit pixels: [u8], width: Size, height: Size, card: Card, edge: Edge, shadow: Shadow) {
+  require pixels.size == 4 * width * height
+  claim never panics
+  claim terminates
+  claim every j in 0..pixels.size {
+    pixels[j] == shaded(shadow, card, edge, site_of(j, 4 * width, 0), (old pixels)[j])
+  } by {
+    sites.locate_in_image(j, width, height)
+    when_unshaded(shadow, card, edge, site_of(j, 4 * width, 0), (old pixels)[j])
+  }
+
+  shape = shadow.moved_shape(card)
+  if (shape.is_empty() and not shadow.inset) or shadow.color.alpha == 0 { return }
+
+  // The part of the image where the shadow may show.
+  reach = boxes.reach(shadow.softness)
+  (across, down) = if shadow.inset {
+    (card.columns(), card.rows())
+  } else {
+    (shape.columns().grown(reach), shape.rows().grown(reach))
+  }
+
+  columns = across.inside(Span { start: 0, end: width })
+  rows = down.inside(Span { start: 0, end: height })
+  if columns.size() == 0 or rows.size() == 0 { return }
+
+  silhouette = Silhouette(shape, shadow.softness, columns, rows)
+  prove every x in columns.start..columns.end + row_pixels - 1, y in rows.start..rows.end {
+    silhouette.strength(x, y) == shadow.blurred_shape(card, x, y)
+  } by {
+    strength.strength_moves(shape, shadow.shape(card), shadow.softness, x, y)
+  }
+
+  Caster { card, edge, shadow, silhouette, stride: 4 * width }.shade_image(edit pixels, height)
+}
+
+// A shadow that's ready to be drawn on rows of `stride` bytes.
+type Caster { card: Card, edge: Edge, shadow: Shadow, silhouette: Silhouette, stride: Size }
+
+spec fn Caster.is_ready(self) -> Bool {
+  @silhouette.is_plain()
+    and @has_strengths()
+    and @shadow.color.alpha > 0
+    and (not @shadow.inset or @is_inside_card())
+    and 0 <= @silhouette.columns.start
+    and 4 * @silhouette.columns.end <= @stride
+}
+
+// Whether the silhouette is the shadow's, in each tile that starts at a wanted pixel.
+spec fn Caster.has_strengths(self) -> Bool {
+  (columns, rows) = (@silhouette.columns, @silhouette.rows)
+  every x in columns.start..columns.end + row_pixels - 1, y in rows.start..rows.end {
+    @silhouette.strength(x, y) == @shadow.blurred_shape(@card, x, y)
+  }
+}
+
+spec fn Caster.is_inside_card(self) -> Bool {
+  @card.columns().holds(@silhouette.columns) and @card.rows().holds(@silhouette.rows)
+}
+
+// Whether `band` holds the whole of the given rows, and the silhouette has those.
+spec fn Caster.has_band(self, band: [u8], rows: Span) -> Bool {
+  band.size == rows.size() * @stride and @silhouette.rows.holds(rows)
+}
+
+// Whether the first `size` bytes are shaded from column `left` to `right`, and the rest untouched.
+// They start at row `top`.
+spec fn Caster.has_shaded(
+  self,
+  before: [u8],
+  after: [u8],
+  size: Int,
+  top: Int,
+  left: Int,
+  right: Int,
+) -> Bool {
+  before.size == after.size and every j in 0..after.size {
+    site = site_of(j, @stride, top)
+    after[j]
+      == if j < size and left <= site.x < right {
+        shaded(@shadow, @card, @edge, site, before[j])
+      } else {
+        before[j]
+      }
+  }
+}
+
+fn Caster.shade_image(self, edit pixels: [u8], _height: Size) {
+  spec rows = @silhouette.rows
+
+  proved require @is_ready(), pixels.size == _height * @stride
+  proved require 0 <= rows.start, rows.end <= _height
+  claim every j in 0..pixels.size {
+    pixels[j] == @shaded_if_wanted(site_of(j, @stride, 0), (old pixels)[j])
+  }
+
+  strong = if @shadow.inset { @silhouette.rows } else { @silhouette.strong_rows(@shadow.faint()) }
+  @shade_band(edit pixels[strong.start * @stride..strong.end * @stride], strong)
+  proof sites.locate_band(strong.start, strong.size() * @stride, @stride)
+  prove every j in 0..pixels.size {
+    pixels[j] == @shaded_if_wanted(site_of(j, @stride, 0), (old pixels)[j])
+  } by {
+    sites.locate(j, @stride, strong.start)
+    sites.locate(j, @stride, strong.end)
+  }
+}
+
+spec fn Caster.shaded_if_wanted(self, site: Site, under: u8) -> u8 {
+  is_wanted = @silhouette.columns.start <= site.x < @silhouette.columns.end
+    and @silhouette.rows.start <= site.y < @silhouette.rows.end
+  if is_wanted { shaded(@shadow, @card, @edge, site, under) } else { under }
+}
+
+fn Caster.shade_band(self, edit band: [u8], rows: Span) {
+  spec left = @silhouette.columns.start
+  spec right = @silhouette.columns.end
+
+  proved require @is_ready(), @has_band(band, rows)
+  proved require @stride <= 1 << 48  // A row fits in a list, even if this band has none.
+  claim never panics
+  claim terminates
+  claim @has_shaded(old band, band, band.size, rows.start, left, right)
+
+  pixel_count = @silhouette.columns.size() * rows.size() - @skipped_count(rows)
+  bands.share_out(edit band, row_pixels * @stride, pixel_count, (at, edit part) => {
+    invariant @has_shaded(old band, band, at, rows.start, left, right)
+
+    proof sites.locate_chunk(at, part.size, row_pixels, rows.size(), @stride)
+    proof sites.locate_band(at / @stride, part.size, @stride)
+    @shade_strong_part(edit part, rows.tile_from(rows.start + at / @stride))
+  })
+}
+
+// Returns about how many pixels `shade_rows` will skip in the middle.
+fn Caster.skipped_count(self, rows: Span) -> Int {
+  if not @shadow.inset {
+    return @card.columns().inside(@silhouette.columns).size() * @card.rows().inside(rows).size()
+  }
+
+  (shape, blurred) = (@shadow.moved_shape(@card), 2 * boxes.reach(@shadow.softness))
+  across = shape.columns().inside(@silhouette.columns).size()
+  down = shape.rows().inside(rows).size()
+  max(0, across - blurred) * max(0, down - blurred)
+}
+
+// Shades at most 16 rows, and skips an outer fringe that's too faint to change a pixel.
+fn Caster.shade_strong_part(self, edit band: [u8], rows: Span) {
+  spec left = @silhouette.columns.start
+  spec right = @silhouette.columns.end
+
+  proved require @is_ready(), @has_band(band, rows), 0 < rows.size() <= row_pixels
+  claim every j in 0..band.size {
+    (site, under) = (site_of(j, @stride, rows.start), (old band)[j])
+    band[j]
+      == if left <= site.x < right { shaded(@shadow, @card, @edge, site, under) } else { under }
+  } by {
+    when_unshaded(@shadow, @card, @edge, site_of(j, @stride, rows.start), (old band)[j])
+  }
+
+  strong = if @shadow.inset {
+    @silhouette.columns
+  } else {
+    @silhouette.strong_columns(rows, @shadow.faint())
+  }
+
+  @shade_rows(edit band, strong, rows)
+}
+
+// Skips the middle, where the card hides an outer shadow, and an inset one has faded away.
+simd fn Caster.shade_rows(self, edit band: [u8], columns: Span, rows: Span) {
+  require rows.size() <= row_pixels
+  proved require @is_ready(),
+    @has_band(band, rows),
+    @silhouette.columns.holds(columns),
+    rows.size() > 0
+  claim every j in 0..band.size {
+    (site, under) = (site_of(j, @stride, rows.start), (old band)[j])
+    band[j]
+      == if columns.start <= site.x < columns.end {
+        shaded(@shadow, @card, @edge, site, under)
+      } else {
+        under
+      }
+  } by {
+    when_unshaded(@shadow, @card, @edge, site_of(j, @stride, rows.start), (old band)[j])
+  }
+
+  var mask = masks.blank()
+  row_starts = @row_starts(rows)
+  skipped = if @shadow.inset {
+    @silhouette.full_columns(rows, @shadow.faint())
+  } else {
+    @card.solid_columns(rows)
+  }
+
+  [left, right] = columns.around(skipped.inside(columns))
+  @shade_side(edit band, left, rows, row_starts, edit mask)
+  @shade_side(edit band, right, rows, row_starts, edit mask)
+}
+
+spec fn Caster.are_row_starts(self, starts: RowStarts, rows: Span) -> Bool {
+  0 < rows.size() <= row_pixels
+    and every i in 0..rows.size() { starts[i] == @silhouette.row_start(rows.start + i) }
+}
+
+inline fn Caster.row_starts(self, rows: Span) -> RowStarts {
+  proved require @is_ready(), 0 < rows.size() <= row_pixels
+  proved require @silhouette.rows.holds(rows)
+  claim @are_row_starts(result, rows)
+
+  corner = @silhouette.corner
+  var starts = [0; row_pixels]
+  for i in 0..rows.size() {
+    starts[i] = corner.index(corner.columns.start, @silhouette.down.folded(rows.start + i, 1))
+  }
+
+  starts
+}
+
+// `mask` is only scratch space.
+inline fn Caster.shade_side(
+  self,
+  edit band: [u8],
+  side: Span,
+  rows: Span,
+  row_starts: RowStarts,
+  edit mask: Mask,
+) {
+  proved require @is_ready(),
+    @has_band(band, rows),
+    @silhouette.columns.holds(side),
+    @are_row_starts(row_starts, rows)
+  claim @has_shaded(old band, band, band.size, rows.start, side.start, side.end)
+
+  ink = @shadow.color.opaque_pixels()
+  var x = side.start
+  while x < side.end {
+    invariant side.start <= x <= side.end,
+      @has_shaded(old band, band, band.size, rows.start, side.start, x)
+
+    tile = side.tile_from(x)
+    @shade_tile(edit band, tile, rows, row_starts, ink, edit mask)
+    x = tile.end
+  }
+}
+
+inline fn Caster.shade_tile(
+  self,
+  edit band: [u8],
+  tile: Span,
+  rows: Span,
+  row_starts: RowStarts,
+  ink: Wide,
+  edit mask: Mask,
+) {
+  proved require @is_ready(),
+    @has_band(band, rows),
+    @silhouette.columns.holds(tile),
+    @are_row_starts(row_starts, rows)
+  proved require 0 < tile.size() <= row_pixels
+  proved require every half in 0..2 {
+    every k in 0..32 { ink[half][k] == @shadow.color.channel((2 * k + half) % 4) }
+  }
+
+  claim @has_shaded(old band, band, band.size, rows.start, tile.start, tile.end)
+
+  x = tile.start
+  folded = @silhouette.across.folded(x, row_pixels)
+  strengths = @silhouette.runs_from(x)
+  order = lane_order(is_reversed: folded != x)
+  alphas = vectors.first_pixels(tile.size(), @shadow.color.alpha)
+  (is_inset, is_sharp) = (@shadow.inset, @shadow.softness == 0)
+  shade = Shade { strengths, row_starts, order, ink, alphas, is_inset, is_sharp }
+
+  prove every i in 0..rows.size() {
+    every k in 0..lanes {
+      shade.strength(i, k) == @shadow.strength(@card, tile.start + k / 4, rows.start + i)
+    }
+  } by {
+    find_run(@silhouette, x, rows.start + i, k / 4)
+  }
+
+  shade.lay_tile(edit band, @stride, tile, rows, @card, @edge, proof_only(@shadow), edit mask)
+}
