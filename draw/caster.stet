@@ -22,17 +22,10 @@ pub fn draw(edit pixels: [u8], width: Size, height: Size, card: Card, edge: Edge
     when_unshaded(shadow, card, edge, site_of(j, 4 * width, 0), (old pixels)[j])
   }
 
+  if shadow.color.alpha == 0 { return }
+
   shape = shadow.moved_shape(card)
-  if (shape.is_empty() and not shadow.inset) or shadow.color.alpha == 0 { return }
-
-  // The part of the image where the shadow may show.
-  reach = boxes.reach(shadow.softness)
-  (across, down) = if shadow.inset {
-    (card.columns(), card.rows())
-  } else {
-    (shape.columns().grown(reach), shape.rows().grown(reach))
-  }
-
+  (across, down) = shadow.kind().bounds(card, shape, boxes.reach(shadow.softness))
   columns = across.inside(Span { start: 0, end: width })
   rows = down.inside(Span { start: 0, end: height })
   if columns.size() == 0 or rows.size() == 0 { return }
@@ -54,7 +47,7 @@ spec fn Caster.is_ready(self) -> Bool {
   @silhouette.is_plain()
     and @has_strengths()
     and @shadow.color.alpha > 0
-    and (not @shadow.inset or @is_inside_card())
+    and @is_in_bounds()
     and 0 <= @silhouette.columns.start
     and 4 * @silhouette.columns.end <= @stride
 }
@@ -67,8 +60,11 @@ spec fn Caster.has_strengths(self) -> Bool {
   }
 }
 
-spec fn Caster.is_inside_card(self) -> Bool {
-  @card.columns().holds(@silhouette.columns) and @card.rows().holds(@silhouette.rows)
+// Whether the wanted pixels are all where the shadow may show.
+spec fn Caster.is_in_bounds(self) -> Bool {
+  (shape, reach) = (@shadow.moved_shape(@card), boxes.reach(@shadow.softness))
+  (columns, rows) = @shadow.kind().bounds(@card, shape, reach)
+  columns.holds(@silhouette.columns) and rows.holds(@silhouette.rows)
 }
 
 // Whether `band` holds the whole of the given rows, and the silhouette has those.
@@ -107,7 +103,7 @@ fn Caster.shade_image(self, edit pixels: [u8], _height: Size) {
     pixels[j] == @shaded_if_wanted(site_of(j, @stride, 0), (old pixels)[j])
   }
 
-  strong = if @shadow.inset { @silhouette.rows } else { @silhouette.strong_rows(@shadow.faint()) }
+  strong = @shadow.kind().rows_inside_fringe(@silhouette, @shadow.faint())
   @shade_band(edit pixels[strong.start * @stride..strong.end * @stride], strong)
   proof sites.locate_band(strong.start, strong.size() * @stride, @stride)
   prove every j in 0..pixels.size {
@@ -134,7 +130,7 @@ fn Caster.shade_band(self, edit band: [u8], rows: Span) {
   claim terminates
   claim @has_shaded(old band, band, band.size, rows.start, left, right)
 
-  pixel_count = @silhouette.columns.size() * rows.size() - @skipped_count(rows)
+  pixel_count = @pixel_count(rows)
   bands.share_out(edit band, row_pixels * @stride, pixel_count, (at, edit part) => {
     invariant @has_shaded(old band, band, at, rows.start, left, right)
 
@@ -144,19 +140,14 @@ fn Caster.shade_band(self, edit band: [u8], rows: Span) {
   })
 }
 
-// Returns about how many pixels `shade_rows` will skip in the middle.
-fn Caster.skipped_count(self, rows: Span) -> Int {
-  if not @shadow.inset {
-    return @card.columns().inside(@silhouette.columns).size() * @card.rows().inside(rows).size()
-  }
-
-  (shape, blurred) = (@shadow.moved_shape(@card), 2 * boxes.reach(@shadow.softness))
-  across = shape.columns().inside(@silhouette.columns).size()
-  down = shape.rows().inside(rows).size()
-  max(0, across - blurred) * max(0, down - blurred)
+// Returns about how many pixels of some rows will be shaded.
+fn Caster.pixel_count(self, rows: Span) -> Int {
+  (shape, reach) = (@shadow.moved_shape(@card), boxes.reach(@shadow.softness))
+  columns = @silhouette.columns
+  columns.size() * rows.size() - @shadow.kind().middle_size(@card, shape, reach, columns, rows)
 }
 
-// Shades at most 16 rows, and skips an outer fringe that's too faint to change a pixel.
+// Shades at most 16 rows, and skips any fringe that's too faint to change a pixel.
 fn Caster.shade_strong_part(self, edit band: [u8], rows: Span) {
   spec left = @silhouette.columns.start
   spec right = @silhouette.columns.end
@@ -170,16 +161,11 @@ fn Caster.shade_strong_part(self, edit band: [u8], rows: Span) {
     when_unshaded(@shadow, @card, @edge, site_of(j, @stride, rows.start), (old band)[j])
   }
 
-  strong = if @shadow.inset {
-    @silhouette.columns
-  } else {
-    @silhouette.strong_columns(rows, @shadow.faint())
-  }
-
+  strong = @shadow.kind().columns_inside_fringe(@silhouette, rows, @shadow.faint())
   @shade_rows(edit band, strong, rows)
 }
 
-// Skips the middle, where the card hides an outer shadow, and an inset one has faded away.
+// Shades some columns of at most 16 rows, and skips the middle, where the shadow doesn't show.
 simd fn Caster.shade_rows(self, edit band: [u8], columns: Span, rows: Span) {
   require rows.size() <= row_pixels
   proved require @is_ready(),
@@ -200,13 +186,8 @@ simd fn Caster.shade_rows(self, edit band: [u8], columns: Span, rows: Span) {
 
   var mask = masks.blank()
   row_starts = @row_starts(rows)
-  skipped = if @shadow.inset {
-    @silhouette.full_columns(rows, @shadow.faint())
-  } else {
-    @card.solid_columns(rows)
-  }
-
-  [left, right] = columns.around(skipped.inside(columns))
+  middle = @shadow.kind().middle(@card, @silhouette, rows, @shadow.faint())
+  [left, right] = columns.around(middle.inside(columns))
   @shade_side(edit band, left, rows, row_starts, edit mask)
   @shade_side(edit band, right, rows, row_starts, edit mask)
 }
@@ -230,7 +211,7 @@ inline fn Caster.row_starts(self, rows: Span) -> RowStarts {
   starts
 }
 
-// `mask` is only scratch space.
+// Shades the columns on one side of the middle. `mask` is only scratch space.
 inline fn Caster.shade_side(
   self,
   edit band: [u8],
@@ -282,8 +263,8 @@ inline fn Caster.shade_tile(
   strengths = @silhouette.runs_from(x)
   order = lane_order(is_reversed: folded != x)
   alphas = vectors.first_pixels(tile.size(), @shadow.color.alpha)
-  (is_inset, is_sharp) = (@shadow.inset, @shadow.softness == 0)
-  shade = Shade { strengths, row_starts, order, ink, alphas, is_inset, is_sharp }
+  (kind, is_sharp) = (@shadow.kind(), @shadow.softness == 0)
+  shade = Shade { strengths, row_starts, order, ink, alphas, kind, is_sharp }
 
   prove every i in 0..rows.size() {
     every k in 0..lanes {

@@ -3,6 +3,7 @@
 import ../blur/sites { site_of }
 import ../blur/vectors { Half, Lane, Row, RowChange, RowNumber, Wide, lanes, row_pixels }
 import ./card { Card, Span }
+import ./kind { Kind }
 import ./masks { Edge, Mask }
 import ./paint { Tint, mixed }
 import ./shadow { Shadow, shaded, when_tucked }
@@ -16,7 +17,7 @@ internal data Shade {
   order: read Row,
   ink: read Wide,
   alphas: read Half,
-  is_inset: Bool,
+  kind: Kind,
   is_sharp: Bool,
 }
 
@@ -36,8 +37,8 @@ internal inline fn Shade.lay_tile(
   proved require 0 < tile.size() <= row_pixels, 0 <= tile.start, 4 * tile.end <= stride
   proved require 0 < rows.size() <= row_pixels, band.size == rows.size() * stride
   proved require every i in 0..rows.size() { @has_row(i) }
-  proved require @is_inset == shadow.inset, @is_sharp == (shadow.softness == 0)
-  proved require not @is_inset or (card.columns().holds(tile) and card.rows().holds(rows))
+  proved require @kind == shadow.kind(), @is_sharp == (shadow.softness == 0)
+  proved require @kind is :outer or (card.columns().holds(tile) and card.rows().holds(rows))
   proved require every half in 0..2 {
     every k in 0..32 { @ink[half][k] == shadow.color.channel((2 * k + half) % 4) }
   }
@@ -66,13 +67,7 @@ internal inline fn Shade.lay_tile(
   }
 
   proof sites.locate_all(rows.size(), stride)
-  is_cut = if @is_inset {
-    not card.solid_columns(rows).holds(tile)
-  } else {
-    tile.meets(card.columns()) and rows.meets(card.rows())
-  }
-
-  if is_cut {
+  if @kind.may_be_cut(card, tile, rows) {
     masks.fill(edit mask, card.shape(), tile, rows)
     if @is_sharp and not card.is_straight(tile, rows) { @hide_tucked(edit mask, rows.size()) }
     edge.count(edit mask)
@@ -93,7 +88,7 @@ internal spec fn Shade.strength(self, i: RowNumber, k: Lane) -> u8 {
   opaque
 
   blurred = @strengths.get(@row_starts[i] + @order[k / 2 * 2] % 16) else 0
-  if @is_inset { 255 - blurred } else { blurred }
+  u8(@kind.strength(blurred))
 }
 
 inline fn Shade.row_strengths(self, i: RowNumber) -> Half {
@@ -105,9 +100,7 @@ inline fn Shade.row_strengths(self, i: RowNumber) -> Half {
 
   blurred = load_strengths(@strengths, @row_starts[i], @order)
   var half = [u16(0); 32]
-  for k in 0..32 {
-    half[k] = if @is_inset { 255 - blurred[k] } else { blurred[k] }
-  }
+  for k in 0..32 { half[k] = @kind.strength(blurred[k]) }
 
   half
 }
@@ -119,22 +112,13 @@ inline fn Shade.hide_tucked(self, edit mask: Mask, count: Int) {
   proved require every i in 0..count { @has_row(i) }
   claim every i in 0..count {
     every k in 0..32 {
-      mask[i][k] == @untucked(@strength(i, 2 * k), (old mask)[i][k])
+      mask[i][k] == @kind.untucked(@strength(i, 2 * k), (old mask)[i][k])
     }
   }
 
   for i in 0..count {
     strengths = @row_strengths(i)
-    for k in 0..32 { mask[i][k] = @untucked(strengths[k], mask[i][k]) }
-  }
-}
-
-// Returns a pixel's coverage, or one that hides the shadow if that's tucked there.
-inline fn Shade.untucked(self, strength: u16, coverage: u16) -> u16 {
-  if @is_inset {
-    if 255 - strength >= coverage { 0 } else { coverage }
-  } else {
-    if strength <= coverage { 255 } else { coverage }
+    for k in 0..32 { mask[i][k] = @kind.untucked(strengths[k], mask[i][k]) }
   }
 }
 
@@ -174,17 +158,13 @@ Shade is RowChange {
   inline fn row(self, i: RowNumber, under: Row) -> Row { @lay(under, @row_strengths(i)) }
 }
 
-// Shades a tile as far as the card doesn't cover it, or for an inset shadow, as far as it does.
+// Shades a tile as far as the card lets the shadow show. `mask` is the card's coverage.
 type MaskedShade { shade: read Shade, mask: read Mask }
 
 MaskedShade is RowChange {
   spec fn byte(self, i: RowNumber, k: Lane, under: u8) -> u8 {
     (full, coverage) = (@shade.strength(i, k), @mask[i][k / 2])
-    @shade.shaded(
-      k,
-      under,
-      if @shade.is_inset { mixed(0, full, coverage) } else { mixed(full, 0, coverage) },
-    )
+    @shade.shaded(k, under, u8.wrap(@shade.kind.cut(full, coverage)))
   }
 
   spec fn has_row(self, i: RowNumber) -> Bool { @shade.has_row(i) and paint.are_weights(@mask[i]) }
@@ -192,13 +172,7 @@ MaskedShade is RowChange {
   inline fn row(self, i: RowNumber, under: Row) -> Row {
     strengths = @shade.row_strengths(i)
     var shown = [u16(0); 32]
-    for k in 0..32 {
-      shown[k] = if @shade.is_inset {
-        paint.mix_lane(0, strengths[k], @mask[i][k])
-      } else {
-        paint.mix_lane(strengths[k], 0, @mask[i][k])
-      }
-    }
+    for k in 0..32 { shown[k] = @shade.kind.cut(strengths[k], @mask[i][k]) }
 
     @shade.lay(under, shown)
   }

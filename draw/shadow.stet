@@ -5,6 +5,7 @@ part shadow_plain
 import ../blur/boxes
 import ../blur/sites { Site }
 import ./card { Card, Offset, Shape }
+import ./kind { Kind }
 import ./masks { Edge }
 import ./paint { Color, mixed }
 import ./strength { strength_at, strength_ends }
@@ -22,10 +23,12 @@ pub data Shadow {
   inset: Bool = false,
 }
 
-// Returns what the shadow blurs, before the offsets move it.
-internal fn Shadow.shape(self, card: Card) -> Shape {
-  card.grown(if @inset { -@spread } else { @spread })
+internal fn Shadow.kind(self) -> Kind {
+  if @inset { :inset } else { :outer }
 }
+
+// Returns what the shadow blurs, before the offsets move it.
+internal fn Shadow.shape(self, card: Card) -> Shape { card.grown(@kind().margin(@spread)) }
 
 // Returns what the shadow blurs, where the offsets put it in the image. The code that draws only
 // uses this, so all of its columns and rows are the image's.
