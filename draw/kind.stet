@@ -113,10 +113,11 @@ internal inline fn Kind.cut(self, strength: u16, coverage: u16) -> u16 {
   }
 }
 
-// Returns a pixel's coverage, or one that hides a sharp shadow if that's tucked there.
-internal inline fn Kind.untucked(self, strength: u16, coverage: u16) -> u16 {
+// Whether a sharp shadow is tucked behind the card's edge at a pixel. Its strength is enough to
+// tell, since that comes straight from its shape's coverage.
+internal inline fn Kind.is_tucked(self, strength: u16, coverage: u16) -> Bool {
   match self {
-    :outer => if strength <= coverage { 255 } else { coverage }
-    :inset => if 255 - strength >= coverage { 0 } else { coverage }
+    :outer => strength <= coverage
+    :inset => 255 - strength >= coverage
   }
 }

@@ -129,22 +129,20 @@ internal inline fn Edge.fill(self, edit mask: Mask, card: Card, columns: Span, r
   }
 
   fill(edit mask, card.shape(), columns, rows)
-  @count(edit mask)
-}
-
-// Changes each coverage to what the edge counts it as.
-internal inline fn Edge.count(self, edit mask: Mask) {
-  claim every i in 0..row_pixels {
-    every k in 0..32 {
-      if (old mask)[i][k] <= 255 { mask[i][k] == @counted(u8((old mask)[i][k])) }
-    }
-  }
-
   match self {
     :smooth => {}
     :covered => harden(edit mask, 1)
     :bare => harden(edit mask, 255)
   }
+}
+
+// Returns what the edge counts one lane's coverage as.
+internal inline fn Edge.count(self, coverage: u16) -> u16 {
+  claim if coverage <= 255 { result == @counted(u8(coverage)) }
+
+  least: u16 = if self is :covered { 1 } else { 255 }
+  hard: u16 = if coverage >= least { 255 } else { 0 }
+  if self is :smooth { coverage } else { hard }
 }
 
 // Makes each coverage full if it's at least `least`, and none otherwise.

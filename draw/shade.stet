@@ -67,14 +67,15 @@ internal inline fn Shade.lay_tile(
   }
 
   proof sites.locate_all(rows.size(), stride)
-  if @kind.may_be_cut(card, tile, rows) {
+  is_cut = @kind.may_be_cut(card, tile, rows)
+  if is_cut and @is_sharp and not card.is_straight(tile, rows) {
     masks.fill(edit mask, card.shape(), tile, rows)
-    if @is_sharp and not card.is_straight(tile, rows) { @hide_tucked(edit mask, rows.size()) }
-    edge.count(edit mask)
-    vectors.change_rows(edit band, 4 * tile.start, stride, rows.size(), MaskedShade {
-      shade: self,
-      mask,
-    })
+    corner = SharpCornerShade { shade: self, mask, edge }
+    vectors.change_rows(edit band, 4 * tile.start, stride, rows.size(), corner)
+  } else if is_cut {
+    edge.fill(edit mask, card, tile, rows)
+    masked = MaskedShade { shade: self, mask }
+    vectors.change_rows(edit band, 4 * tile.start, stride, rows.size(), masked)
   } else if @row_starts == [@row_starts[0]; row_pixels] {
     // Between the corners all rows are alike, so shading them costs no more than painting.
     alphas = @weights(@row_strengths(0))
@@ -103,23 +104,6 @@ inline fn Shade.row_strengths(self, i: RowNumber) -> Half {
   for k in 0..32 { half[k] = @kind.strength(blurred[k]) }
 
   half
-}
-
-// Changes the card's coverage in the first `count` rows, so that it hides all of a sharp shadow
-// wherever that's tucked behind it. Such a shadow's strength is just its shape's coverage.
-inline fn Shade.hide_tucked(self, edit mask: Mask, count: Int) {
-  require 0 <= count <= row_pixels
-  proved require every i in 0..count { @has_row(i) }
-  claim every i in 0..count {
-    every k in 0..32 {
-      mask[i][k] == @kind.untucked(@strength(i, 2 * k), (old mask)[i][k])
-    }
-  }
-
-  for i in 0..count {
-    strengths = @row_strengths(i)
-    for k in 0..32 { mask[i][k] = @kind.untucked(strengths[k], mask[i][k]) }
-  }
 }
 
 spec fn Shade.shaded(self, k: Lane, under: u8, strength: u8) -> u8 {
@@ -158,7 +142,8 @@ Shade is RowChange {
   inline fn row(self, i: RowNumber, under: Row) -> Row { @lay(under, @row_strengths(i)) }
 }
 
-// Shades a tile as far as the card lets the shadow show. `mask` is the card's coverage.
+// Shades a tile as far as the card lets the shadow show. `mask` is the card's coverage, as its edge
+// counts it.
 type MaskedShade { shade: read Shade, mask: read Mask }
 
 MaskedShade is RowChange {
@@ -174,6 +159,31 @@ MaskedShade is RowChange {
     var shown = [u16(0); 32]
     for k in 0..32 { shown[k] = @shade.kind.cut(strengths[k], @mask[i][k]) }
 
+    @shade.lay(under, shown)
+  }
+}
+
+// Shades a tile where a sharp shadow meets one of the card's corners, and leaves out the pixels
+// where it's tucked. That takes the card's true coverage, so `mask` has that, and the edge counts
+// it here.
+type SharpCornerShade { shade: read Shade, mask: read Mask, edge: Edge }
+
+inline fn SharpCornerShade.shown(self, strength: u16, coverage: u16) -> u16 {
+  cut = @shade.kind.cut(strength, @edge.count(coverage))
+  if @shade.kind.is_tucked(strength, coverage) { 0 } else { cut }
+}
+
+SharpCornerShade is RowChange {
+  spec fn byte(self, i: RowNumber, k: Lane, under: u8) -> u8 {
+    @shade.shaded(k, under, u8.wrap(@shown(@shade.strength(i, k), @mask[i][k / 2])))
+  }
+
+  spec fn has_row(self, i: RowNumber) -> Bool { @shade.has_row(i) and paint.are_weights(@mask[i]) }
+
+  inline fn row(self, i: RowNumber, under: Row) -> Row {
+    strengths = @shade.row_strengths(i)
+    var shown = [u16(0); 32]
+    for k in 0..32 { shown[k] = @shown(strengths[k], @mask[i][k]) }
     @shade.lay(under, shown)
   }
 }
