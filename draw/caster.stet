@@ -1,5 +1,7 @@
 // Draws a card's shadow, a band of 16 rows at a time, and skips what wouldn't change.
 
+part caster_proofs
+
 import ../blur/boxes
 import ../blur/sites { Site, site_of }
 import ../blur/vectors { Wide, lanes, row_pixels }
@@ -43,57 +45,6 @@ pub fn draw(edit pixels: [u8], width: Size, height: Size, card: Card, edge: Edge
 // A shadow that's ready to be drawn on rows of `stride` bytes.
 type Caster { card: Card, edge: Edge, shadow: Shadow, silhouette: Silhouette, stride: Size }
 
-spec fn Caster.is_ready(self) -> Bool {
-  @silhouette.is_plain()
-    and @has_strengths()
-    and @shadow.color.alpha > 0
-    and @is_in_bounds()
-    and 0 <= @silhouette.columns.start
-    and 4 * @silhouette.columns.end <= @stride
-}
-
-// Whether the silhouette is the shadow's, in each tile that starts at a wanted pixel.
-spec fn Caster.has_strengths(self) -> Bool {
-  (columns, rows) = (@silhouette.columns, @silhouette.rows)
-  every x in columns.start..columns.end + row_pixels - 1, y in rows.start..rows.end {
-    @silhouette.strength(x, y) == @shadow.blurred_shape(@card, x, y)
-  }
-}
-
-// Whether the wanted pixels are all where the shadow may show.
-spec fn Caster.is_in_bounds(self) -> Bool {
-  (shape, reach) = (@shadow.moved_shape(@card), boxes.reach(@shadow.softness))
-  (columns, rows) = @shadow.kind().bounds(@card, shape, reach)
-  columns.holds(@silhouette.columns) and rows.holds(@silhouette.rows)
-}
-
-// Whether `band` holds the whole of the given rows, and the silhouette has those.
-spec fn Caster.has_band(self, band: [u8], rows: Span) -> Bool {
-  band.size == rows.size() * @stride and @silhouette.rows.holds(rows)
-}
-
-// Whether the first `size` bytes are shaded from column `left` to `right`, and the rest untouched.
-// They start at row `top`.
-spec fn Caster.has_shaded(
-  self,
-  before: [u8],
-  after: [u8],
-  size: Int,
-  top: Int,
-  left: Int,
-  right: Int,
-) -> Bool {
-  before.size == after.size and every j in 0..after.size {
-    site = site_of(j, @stride, top)
-    after[j]
-      == if j < size and left <= site.x < right {
-        shaded(@shadow, @card, @edge, site, before[j])
-      } else {
-        before[j]
-      }
-  }
-}
-
 fn Caster.shade_image(self, edit pixels: [u8], _height: Size) {
   spec rows = @silhouette.rows
 
@@ -114,12 +65,6 @@ fn Caster.shade_image(self, edit pixels: [u8], _height: Size) {
   }
 }
 
-spec fn Caster.shaded_if_wanted(self, site: Site, under: u8) -> u8 {
-  is_wanted = @silhouette.columns.start <= site.x < @silhouette.columns.end
-    and @silhouette.rows.start <= site.y < @silhouette.rows.end
-  if is_wanted { shaded(@shadow, @card, @edge, site, under) } else { under }
-}
-
 fn Caster.shade_band(self, edit band: [u8], rows: Span) {
   spec left = @silhouette.columns.start
   spec right = @silhouette.columns.end
@@ -130,7 +75,9 @@ fn Caster.shade_band(self, edit band: [u8], rows: Span) {
   claim terminates
   claim @has_shaded(old band, band, band.size, rows.start, left, right)
 
-  pixel_count = @pixel_count(rows)
+  (shape, reach) = (@shadow.moved_shape(@card), boxes.reach(@shadow.softness))
+  skipped = @shadow.kind().middle_size(@card, shape, reach, @silhouette.columns, rows)
+  pixel_count = @silhouette.columns.size() * rows.size() - skipped
   bands.share_out(edit band, row_pixels * @stride, pixel_count, (at, edit part) => {
     invariant @has_shaded(old band, band, at, rows.start, left, right)
 
@@ -138,13 +85,6 @@ fn Caster.shade_band(self, edit band: [u8], rows: Span) {
     proof sites.locate_band(at / @stride, part.size, @stride)
     @shade_strong_part(edit part, rows.tile_from(rows.start + at / @stride))
   })
-}
-
-// Returns about how many pixels of some rows will be shaded.
-fn Caster.pixel_count(self, rows: Span) -> Int {
-  (shape, reach) = (@shadow.moved_shape(@card), boxes.reach(@shadow.softness))
-  columns = @silhouette.columns
-  columns.size() * rows.size() - @shadow.kind().middle_size(@card, shape, reach, columns, rows)
 }
 
 // Shades at most 16 rows, and skips any fringe that's too faint to change a pixel.
@@ -190,11 +130,6 @@ simd fn Caster.shade_rows(self, edit band: [u8], columns: Span, rows: Span) {
   [left, right] = columns.around(middle.inside(columns))
   @shade_side(edit band, left, rows, row_starts, edit mask)
   @shade_side(edit band, right, rows, row_starts, edit mask)
-}
-
-spec fn Caster.are_row_starts(self, starts: RowStarts, rows: Span) -> Bool {
-  0 < rows.size() <= row_pixels
-    and every i in 0..rows.size() { starts[i] == @silhouette.row_start(rows.start + i) }
 }
 
 inline fn Caster.row_starts(self, rows: Span) -> RowStarts {
@@ -258,20 +193,22 @@ inline fn Caster.shade_tile(
 
   claim @has_shaded(old band, band, band.size, rows.start, tile.start, tile.end)
 
-  x = tile.start
-  folded = @silhouette.across.folded(x, row_pixels)
-  strengths = @silhouette.runs_from(x)
-  order = lane_order(is_reversed: folded != x)
+  strengths = @silhouette.runs_from(tile.start)
+  order = lane_order(is_reversed: @silhouette.across.folded(tile.start, row_pixels) != tile.start)
   alphas = vectors.first_pixels(tile.size(), @shadow.color.alpha)
   (kind, is_sharp) = (@shadow.kind(), @shadow.softness == 0)
   shade = Shade { strengths, row_starts, order, ink, alphas, kind, is_sharp }
 
-  prove every i in 0..rows.size() {
-    every k in 0..lanes {
-      shade.strength(i, k) == @shadow.strength(@card, tile.start + k / 4, rows.start + i)
-    }
+  // The package's own proof can do without this step, but a caller's can't. See slow/caller.sh.
+  prove every i in 0..rows.size() { shade.has_row(i) } by {
+    find_run(@silhouette, tile.start, rows.start + i, 0)
+  }
+
+  prove every i in 0..rows.size(), k in 0..lanes {
+    shade.strength(i, k) == @shadow.strength(@card, tile.start + k / 4, rows.start + i)
   } by {
-    find_run(@silhouette, x, rows.start + i, k / 4)
+    find_run(@silhouette, tile.start, rows.start + i, k / 4)
+    find_strength(self, tile.start, rows.start + i, k / 4)
   }
 
   shade.lay_tile(edit band, @stride, tile, rows, @card, @edge, proof_only(@shadow), edit mask)

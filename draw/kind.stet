@@ -26,6 +26,12 @@ internal inline fn Kind.bounds(self, card: Card, shape: Shape, reach: Size) -> (
   }
 }
 
+// Whether a shadow may be drawn on some columns and rows. An inset one stays in its card's
+// rectangle.
+internal spec fn Kind.may_draw_on(self, card: Card, columns: Span, rows: Span) -> Bool {
+  self is :outer or (card.columns().holds(columns) and card.rows().holds(rows))
+}
+
 // Returns the silhouette's rows without their *fringe*, where an outer shadow is no more than
 // `faint`. An inset shadow is strongest there, so it has none.
 internal inline fn Kind.rows_inside_fringe(self, silhouette: Silhouette, faint: u8) -> Span {

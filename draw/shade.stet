@@ -38,7 +38,7 @@ internal inline fn Shade.lay_tile(
   proved require 0 < rows.size() <= row_pixels, band.size == rows.size() * stride
   proved require every i in 0..rows.size() { @has_row(i) }
   proved require @kind == shadow.kind(), @is_sharp == (shadow.softness == 0)
-  proved require @kind is :outer or (card.columns().holds(tile) and card.rows().holds(rows))
+  proved require @kind.may_draw_on(card, tile, rows)
   proved require every half in 0..2 {
     every k in 0..32 { @ink[half][k] == shadow.color.channel((2 * k + half) % 4) }
   }
@@ -130,7 +130,7 @@ inline fn Shade.weights(self, strengths: Half) -> Half {
   weights
 }
 
-Shade is RowChange {
+pub Shade is RowChange {
   spec fn byte(self, i: RowNumber, k: Lane, under: u8) -> u8 { @shaded(k, under, @strength(i, k)) }
 
   spec fn has_row(self, i: RowNumber) -> Bool {
