@@ -41,7 +41,11 @@ proof fn when_card_is_drawn(image: Image, card: Card, frost: Frost, shadows: [Sh
     (site, tint) = (Site { x, y, channel }, frost.tint)
     tinted =
       paint.mixed(image.saturated_beneath(card, frost, site), tint.channel(channel), tint.alpha)
+
+    // The ground ignores them.
     layers.stack_ignores_tucked(card, shadows, false, site, image.byte(site))
+
+    // The glass ignores them.
     layers.stack_ignores_tucked(card, shadows, true, site, tinted)
   }
 
@@ -114,7 +118,6 @@ proof fn when_shadow_is_cast(image: Image, card: Card, shadow: Shadow) {
     site = Site { x, y, channel }
     cards.covers_only_what_it_touches(card, x, y)
     shading.when_unshaded(shadow, card, :smooth, site, image.byte(site))
-    shading.when_tucked(shadow, card, x, y)
   }
 
   // A premultiplied image stays so.
@@ -123,9 +126,6 @@ proof fn when_shadow_is_cast(image: Image, card: Card, shadow: Shadow) {
       image.with_shadow(card, shadow, Site { x, y, channel })
         <= image.with_shadow(card, shadow, Site { x, y, channel: 3 })
     }
-  } by {
-    (site, under) = (Site { x, y, channel }, image.pixel(x, y))
-    shading.shade_stays_premultiplied(shadow, card, site, under[channel], under[3])
   }
 }
 

@@ -210,22 +210,10 @@ pub proof fn mirror_keeps_flat(line: Line, softness: u8, value: u8, position: In
   blur_keeps_flat(line, softness, value, position)
 }
 
-proof fn moved_sum(moved: Line, line: Line, offset: Int, from: Int, to: Int) {
-  require every i in from..to { moved.at(i) == line.at(i - offset) }
-  decreases to - from
-  claim moved.sum(from, to) == line.sum(from - offset, to - offset)
-
-  if from < to { moved_sum(moved, line, offset, from, to - 1) }
-}
-
 proof fn box_moves(moved: Line, line: Line, offset: Int, radius: Int, from: Int, to: Int) {
   require radius >= 0, every i in from - radius..to + radius { moved.at(i) == line.at(i - offset) }
   claim every i in from..to {
     Line.boxed(moved, radius).at(i) == Line.boxed(line, radius).at(i - offset)
-  } by {
-    moved_sum(moved, line, offset, i - radius, i + radius + 1)
-    box_is_mean(moved, radius, i)
-    box_is_mean(line, radius, i - offset)
   }
 }
 

@@ -189,7 +189,6 @@ pub proof fn covers_only_what_it_touches(card: Card, x: Int, y: Int) {
   radius = card.radius()
   column = depth(x, card.x, card.width, radius)
   row = depth(y, card.y, card.height, radius)
-  arc.bound_extent(column, row)
   if column > 0 and row > 0 { arc.compare_extent(column, row, radius + 1) }
 }
 

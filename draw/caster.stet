@@ -57,12 +57,6 @@ fn Caster.shade_image(self, edit pixels: [u8], _height: Size) {
   strong = @shadow.kind().rows_inside_fringe(@silhouette, @shadow.faint())
   @shade_band(edit pixels[strong.start * @stride..strong.end * @stride], strong)
   proof sites.locate_band(strong.start, strong.size() * @stride, @stride)
-  prove every j in 0..pixels.size {
-    pixels[j] == @shaded_if_wanted(site_of(j, @stride, 0), (old pixels)[j])
-  } by {
-    sites.locate(j, @stride, strong.start)
-    sites.locate(j, @stride, strong.end)
-  }
 }
 
 fn Caster.shade_band(self, edit band: [u8], rows: Span) {
@@ -201,6 +195,7 @@ inline fn Caster.shade_tile(
 
   // The package's own proof can do without this step, but a caller's can't. See slow/caller.sh.
   prove every i in 0..rows.size() { shade.has_row(i) } by {
+    // Each row's run is inside the corner.
     find_run(@silhouette, tile.start, rows.start + i, 0)
   }
 

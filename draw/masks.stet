@@ -110,8 +110,6 @@ internal simd fn fill(edit mask: Mask, shape: Shape, columns: Span, rows: Span) 
 
     prove every k in 0..2 * columns.size() {
       coverages[k] == shape.plain_coverage(columns.start + k / 2, rows.start + i)
-    } by {
-      unfold shape.plain_coverage(columns.start + k / 2, rows.start + i)
     }
   }
 }

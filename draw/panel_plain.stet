@@ -135,8 +135,7 @@ pub proof fn frost_stays_premultiplied(
   blur_beneath_keeps(whole, card, frost.softness, site)
 
   // The tint, and then the coverage, mix the color and the alpha by the same weight.
-  (ink, weight) = (frost.tint.channel(site.channel), frost.tint.alpha)
-  paint.mix_keeps_order(color, ink, alpha, 255, weight)
+  paint.mix_keeps_order(color, frost.tint.channel(site.channel), alpha, 255, frost.tint.alpha)
 }
 
 // Saturation changes nothing at 100, in an alpha or in a gray image. `whole` is the whole image.

@@ -65,14 +65,8 @@ internal fn Rim.new(image: [u8], width: Size, height: Size, card: Card) -> Rim {
   var pixels = List<RimPixel>()
   pixels.reserve(8 * min(card.radius(), rows.size()))
 
-  prove every j in 0..4 * width * rows.start { not snapshot.is_on_rim(j) } by {
-    sites.locate(j, 4 * width, rows.start)
-  }
-
-  prove every j in 4 * width * rows.end..image.size { not snapshot.is_on_rim(j) } by {
-    sites.locate(j, 4 * width, rows.end)
-    sites.locate_in_image(j, width, height)
-  }
+  // None of the rim is below the card.
+  prove every j in 4 * width * rows.end..image.size { not snapshot.is_on_rim(j) }
 
   for y in rows.start..rows.end {
     invariant snapshot.is_listed(pixels, 4 * width * y), pixels.size <= width * y

@@ -86,16 +86,3 @@ pub proof fn when_tucked(shadow: Shadow, card: Card, x: Int, y: Int) {
 
   strength.sharp_strength_is_coverage(shadow.shape(card), x - shadow.offset_x, y - shadow.offset_y)
 }
-
-pub proof fn shade_stays_premultiplied(
-  shadow: Shadow,
-  card: Card,
-  site: Site,
-  under: u8,
-  alpha: u8,
-) {
-  claim if under <= alpha {
-    shaded(shadow, card, :smooth, site, under)
-      <= shaded(shadow, card, :smooth, Site { ..site, channel: 3 }, alpha)
-  }
-}

@@ -182,7 +182,6 @@ internal fn Silhouette.strong_rows(self, faint: u8) -> Span {
   (folded_columns, folded) = (@across.all_folded(@columns, 1), @down.all_folded(@rows, 1))
   innermost = folded_columns.end - 1
   proof columns_are_in_corner(self, folded_columns)
-  proof fold_one(@down, @rows, 1, @corner.rows, @down.innermost(@rows, 1))
   var first = folded.start
   while first < folded.end and @corner.get(innermost, first) <= faint {
     // The last row that was passed is faint, and those above it are no stronger.
@@ -247,12 +246,10 @@ fn Silhouette.columns_above(self, y: Int, limit: u8) -> Span {
   (folded, folded_y) = (@across.all_folded(@columns, 1), @down.folded(y, 1))
   proof columns_are_in_corner(self, folded)
   proof fold_one(@down, @rows, 1, @corner.rows, y)
-  proof find_byte(@corner, folded.start, folded_y)
   at = @corner.index(folded.start, folded_y)
   first =
     folded.start + @corner.bytes[at..at + folded.size()].partition_point(byte => byte <= limit)
   proof if first > folded.start { find_byte(@corner, first - 1, folded_y) }
-  proof if first < folded.end { find_byte(@corner, first, folded_y) }
   proof row_crosses_limit(self, y, limit, folded, first)
   if first == folded.end { return Span { ..@columns, end: @columns.start } }
 

@@ -269,13 +269,6 @@ internal proof fn strength_moves(moved: Shape, shape: Shape, softness: u8, x: In
   prove every i in x - reach..=x + reach {
     row(moved, softness, y).at(i) == row(shape, softness, y - down).at(i - across)
   } by {
-    prove every j in y - reach..=y + reach {
-      column(moved, i).at(j) == column(shape, i - across).at(j - down)
-    } by {
-      read_column(moved, i, j)
-      read_column(shape, i - across, j - down)
-    }
-
     lines.blur_moves(column(moved, i), column(shape, i - across), down, softness, y)
     read_row(moved, softness, i, y)
     read_row(shape, softness, i - across, y - down)
