@@ -1,4 +1,5 @@
-// A shadow, which falls around its card or inside it.
+// A shadow, which falls around its card or inside it. kind.stet says how those two differ, and
+// caster.stet draws either.
 
 part shadow_plain
 
